@@ -1,0 +1,18 @@
+# Notes
+
+## Open questions about the spec
+SPEC.md is a brief, so these were decided here. The owner may want other answers.
+- **When is a step free?** Only just after an access, and only for the register that the access used. A register can't step during an instruction that doesn't use it.
+- **What does a load cost?** One for each time that it runs, by the frequency that the caller gives its block. So three loads before a loop are cheaper than one inside it.
+- **What does declaration order cost?** What the same pass can make of that layout, with the same registers and the same effort. On a tie, declaration order is kept.
+- **How is an array reached at an index that's only known at run time?** By a load of the array's address plus that index, every time. The pass doesn't follow indexes, so it doesn't step through an array in a loop.
+- **Can an operation, such as a call, change an address register?** No. A routine that's called has to restore them.
+- **How many registers can the processor have?** From 1 to 256, since an instruction names one in a byte.
+
+## Rules that must always hold
+1. Every access reaches the word that I meant, on every path, however many times a loop goes around, and whatever the registers held at the start.
+2. My routine still does the same operations in the same order, with the same branches.
+3. Each variable has exactly one location, which it shares with no other, and an array's words stay together and in order.
+4. The result never costs more than declaration order, and the cost that's reported is that of the code that I get.
+5. The code uses only the registers that my processor has.
+6. A routine that makes sense always gets code, and the same code each time. One that doesn't is refused, with the reason.
