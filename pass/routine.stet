@@ -1,0 +1,92 @@
+// The routine that the pass is given, whose instructions still name their variables.
+
+// A count of words or of runs.
+pub type Count = Int where 1 <= it <= 0xffff_ffff
+
+// A variable of more than one word is an array.
+pub data Variable { name: Text, size: Count = 1 }
+
+// A variable is named by its position in the routine's list.
+pub type Operand =
+  | word(Int, Int)  // A variable, and one of its elements. A scalar has only element 0.
+  | indexed(Int)    // An array, at an index that's only known when the instruction runs.
+
+// The pass copies the operation without reading it. It mustn't jump or change an address register.
+pub data Instruction { operation: Text, operand: Operand? = none }
+
+// Instructions that run from first to last. Then any one of the successors runs, or the routine
+// returns if there are none. The frequency says how often the block runs, and only affects costs.
+pub data Block {
+  instructions: List<Instruction> = [],
+  successors: List<Int> = [],
+  frequency: Count = 1,
+}
+
+// A routine starts at block 0. `calls` is how often it starts, on the scale of its frequencies.
+pub data Routine { variables: List<Variable> = [], blocks: List<Block> = [], calls: Count = 1 }
+
+pub data Position { block: Int, instruction: Int }
+
+// Why a routine was refused.
+pub type Malformed =
+  | no_blocks
+  | unknown_successor(Int)  // The block that names it.
+  | unknown_variable(Position)
+  | element_out_of_range(Position)
+
+Position is Shown {
+  fn text(self) -> Text { "instruction {@instruction} of block {@block}" }
+}
+
+Malformed is Shown {
+  fn text(self) -> Text {
+    match self {
+      :no_blocks => "the routine has no blocks"
+      :unknown_successor(block) => "block {block} leads to a block that doesn't exist"
+      :unknown_variable(position) => "{position} uses a variable that isn't declared"
+      :element_out_of_range(position) => "{position} uses an element outside its variable"
+    }
+  }
+}
+
+// Adds a variable, and returns the number that instructions name it by.
+pub fn Routine.declare(edit self, name: Str, size: Count = 1) -> Int {
+  @variables.push(Variable { name, size })
+  @variables.size - 1
+}
+
+// An instruction that reads or writes a scalar, or a fixed element of an array.
+pub fn Instruction.on(operation: Str, variable: Int, element: Int = 0) -> Instruction {
+  Instruction { operation, operand: :word(variable, element) }
+}
+
+// An instruction that reads or writes an array at an index that's computed at run time.
+pub fn Instruction.indexed(operation: Str, array: Int) -> Instruction {
+  Instruction { operation, operand: :indexed(array) }
+}
+
+pub fn Operand.variable(self) -> Int {
+  match self {
+    :word(variable, _) | :indexed(variable) => variable
+  }
+}
+
+// Fails if the routine names a block, a variable or an element that it doesn't have.
+pub fn Routine.validate(self) fails Malformed {
+  if @blocks.is_empty() { fail :no_blocks }
+
+  for number, block in @blocks {
+    if not block.successors.all(successor => 0 <= successor < @blocks.size) {
+      fail :unknown_successor(number)
+    }
+
+    for at, instruction in block.instructions {
+      operand = instruction.operand else continue
+      position = Position { block: number, instruction: at }
+      variable = @variables.get(operand.variable()) else fail :unknown_variable(position)
+      if operand is :word(_, element) and not 0 <= element < variable.size {
+        fail :element_out_of_range(position)
+      }
+    }
+  }
+}
