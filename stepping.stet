@@ -3,6 +3,7 @@
 
 pub module
 
+import ./pass/layout as memory
 import ./pass/routine as source
 
 // What the pass is given.
@@ -14,3 +15,7 @@ pub type Operand = source.Operand
 pub type Count = source.Count
 pub type Malformed = source.Malformed
 pub type Position = source.Position
+
+// What it returns.
+pub type Layout = memory.Layout
+pub type NotAnOrder = memory.NotAnOrder
