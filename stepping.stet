@@ -3,6 +3,7 @@
 
 pub module
 
+import ./pass/code as target
 import ./pass/layout as memory
 import ./pass/routine as source
 
@@ -17,5 +18,12 @@ pub type Malformed = source.Malformed
 pub type Position = source.Position
 
 // What it returns.
+pub type Code = target.Code
+pub type CodeBlock = target.CodeBlock
+pub type CodeInstruction = target.CodeInstruction
+pub type Access = target.Access
+pub type Load = target.Load
+pub type Step = target.Step
+pub type Pointer = target.Pointer
 pub type Layout = memory.Layout
 pub type NotAnOrder = memory.NotAnOrder

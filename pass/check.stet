@@ -1,0 +1,92 @@
+// Checks rewritten code against its routine, without trusting anything that the search worked out.
+//
+// Each block is checked alone. It may assume only the pointers that it says it expects, and has to
+// leave those that its successors expect. That covers every path, including around loops.
+
+import ./code { Code, CodeBlock, CodeInstruction, Pointer, RegisterCount }
+import ./routine { Block, Instruction, Routine }
+
+// Whether the code does the routine's operations, on the words that the code's layout gives their
+// operands, with no more than this many registers.
+pub fn is_faithful(routine: Routine, code: Code, registers: RegisterCount) -> Bool {
+  if code.blocks.size != routine.blocks.size { return false }
+
+  var held = List<Int?>.filled(registers, none)
+  if not (set_pointers(edit held, code.prologue) and can_enter(held, code, 0)) { return false }
+
+  for number, block in routine.blocks {
+    held.fill(none)
+    if not run_block(edit held, block, code.blocks[number], code.layout.addresses) { return false }
+    if not block.successors.all(successor => can_enter(held, code, successor)) { return false }
+  }
+
+  true
+}
+
+// Below, `held` has each register's address, or none if that isn't known.
+
+fn can_enter(held: [Int?], code: Code, number: Int) -> Bool {
+  0 <= number < code.blocks.size
+    and code.blocks[number].expects.all(pointer => holds(held, pointer))
+}
+
+fn holds(held: [Int?], pointer: Pointer) -> Bool {
+  pointer.register < held.size and held[pointer.register] == pointer.address
+}
+
+fn set_pointers(edit held: [Int?], pointers: [Pointer]) -> Bool {
+  for pointer in pointers {
+    if pointer.register >= held.size { return false }
+    held[pointer.register] = pointer.address
+  }
+
+  true
+}
+
+fn run_block(edit held: [Int?], source: Block, block: CodeBlock, addresses: [Int]) -> Bool {
+  if block.successors != source.successors { return false }
+  if block.instructions.size != source.instructions.size { return false }
+  if not set_pointers(edit held, block.expects) { return false }
+
+  for at, instruction in block.instructions {
+    if not run_instruction(edit held, source.instructions[at], instruction, addresses) {
+      return false
+    }
+  }
+
+  set_pointers(edit held, block.preloads)
+}
+
+fn run_instruction(
+  edit held: [Int?],
+  source: Instruction,
+  instruction: CodeInstruction,
+  addresses: [Int],
+) -> Bool {
+  if instruction.operation != source.operation { return false }
+  operand = source.operand else return instruction.access is none
+  access = instruction.access else return false
+  base = addresses.get(operand.variable()) else return false
+  if access.register >= held.size { return false }
+
+  edit pointer = held[access.register]
+  match operand {
+    :word(_, element) => {
+      address = base.checked_add(element) else return false
+      is_reached = if access.load is some(load) {
+        load == :address(address)
+      } else {
+        pointer == address
+      }
+
+      if not is_reached { return false }
+      pointer = address + access.step.distance
+    }
+    :indexed(_) => {
+      if access.load != :indexed(base) { return false }
+      pointer = none
+    }
+  }
+
+  true
+}

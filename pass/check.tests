@@ -1,0 +1,114 @@
+import ./code { Access }
+import ./layout { Layout }
+import ./routine { Variable }
+
+// A loop over a, b and table[1], which goes on to table[index] and then to a again.
+fn sample() -> Routine {
+  Routine {
+    variables: [
+      Variable { name: "a" },
+      Variable { name: "b" },
+      Variable { name: "table", size: 3 },
+    ],
+    blocks: [
+      Block {
+        instructions: [
+          Instruction.on("load", 0),
+          Instruction.on("add", 1),
+          Instruction { operation: "negate" },
+          Instruction.on("store", 2, 1),
+        ],
+        successors: [0, 1],
+        frequency: 10,
+      },
+      Block { instructions: [Instruction.indexed("load", 2), Instruction.on("store", 0)] },
+    ],
+  }
+}
+
+const at_a = Pointer { register: 0, address: 0 }
+
+fn sample_code() -> Code {
+  Code {
+    layout: Layout(sample().variables, [0, 1, 2]),
+    prologue: [at_a],
+    blocks: [
+      CodeBlock {
+        expects: [at_a],
+        instructions: [
+          CodeInstruction { operation: "load", access: Access { register: 0, step: :up } },
+          CodeInstruction { operation: "add", access: Access { register: 0, step: :down } },
+          CodeInstruction { operation: "negate" },
+          CodeInstruction { operation: "store", access: Access { register: 1, load: :address(3) } },
+        ],
+        successors: [0, 1],
+      },
+      CodeBlock {
+        expects: [at_a],
+        instructions: [
+          CodeInstruction { operation: "load", access: Access { register: 1, load: :indexed(2) } },
+          CodeInstruction { operation: "store", access: Access { register: 0 } },
+        ],
+      },
+    ],
+  }
+}
+
+test "code that was written by hand passes, and each load costs its block's frequency" {
+  expect is_faithful(sample(), sample_code(), 2)
+  expect sample_code().cost(sample()) == 1 + 10 + 1
+  expect sample_code().cost(Routine { ..sample(), calls: 5 }) == 5 + 10 + 1
+}
+
+test "code that needs a register that isn't there is refused" {
+  expect not is_faithful(sample(), sample_code(), 1)
+
+  var code = sample_code()
+  code.prologue.push(Pointer { register: 2, address: 0 })
+  expect not is_faithful(sample(), code, 2)
+}
+
+test "a wrong access is refused" {
+  (block, at, access): (Int, Int, Access?) = each(
+    (0, 0, Access { register: 0, step: :stay }),  // It doesn't get to b.
+    (0, 1, Access { register: 0, step: :stay }),  // It's only wrong the second time around.
+    (0, 1, none),
+    (0, 2, Access { register: 0 }),
+    (0, 3, Access { register: 1 }),
+    (0, 3, Access { register: 1, load: :address(2) }),
+    (0, 3, Access { register: 1, load: :indexed(3) }),
+    (1, 0, Access { register: 1, load: :address(2) }),
+    (1, 0, Access { register: 1, load: :indexed(1) }),
+    (1, 0, Access { register: 0, load: :indexed(2) }),  // It loses the pointer to a.
+  )
+
+  var code = sample_code()
+  code.blocks[block].instructions[at].access = access
+  expect not is_faithful(sample(), code, 2)
+}
+
+type Damage =
+  | no_prologue
+  | nothing_expected
+  | wrong_preload
+  | other_layout
+  | other_operation
+  | other_successors
+  | lost_instruction
+  | lost_block
+
+test "damage to the rest of the code is refused" {
+  var code = sample_code()
+  match each(Damage.all) {
+    :no_prologue => code.prologue.clear()
+    :nothing_expected => code.blocks[1].expects.clear()
+    :wrong_preload => code.blocks[0].preloads.push(Pointer { register: 0, address: 1 })
+    :other_layout => code.layout = Layout(sample().variables, [1, 0, 2])
+    :other_operation => code.blocks[0].instructions[1].operation = "subtract"
+    :other_successors => code.blocks[0].successors = [1, 0]
+    :lost_instruction => code.blocks[1].instructions.truncate(1)
+    :lost_block => code.blocks.truncate(1)
+  }
+
+  expect not is_faithful(sample(), code, 2)
+}

@@ -1,0 +1,53 @@
+// The rewritten routine, which reaches memory only through address registers. It has the same
+// blocks and instructions as the routine, at the same positions.
+
+import ./layout { Layout }
+import ./routine { Routine }
+
+// An instruction names its register in one byte.
+pub type RegisterCount = Int where 1 <= it <= 256
+
+// What a register does, for free, just after an access through it.
+pub table Step | distance: Int {
+  down         | -1
+  stay         | 0
+  up           | 1
+}
+
+// An extra instruction, which sets a register just before an access through it.
+pub type Load =
+  | address(Int)
+  | indexed(Int)  // An array's address, to which the instruction adds the run-time index.
+
+pub data Access { register: u8, load: Load? = none, step: Step = :stay }
+pub data CodeInstruction { operation: Text, access: Access? = none }
+
+// A register, and an address for it to hold.
+pub data Pointer { register: u8, address: Int }
+
+pub data CodeBlock {
+  expects: List<Pointer> = [],  // What registers hold on every path into the block. It isn't code.
+  instructions: List<CodeInstruction> = [],
+  preloads: List<Pointer> = [],  // Loads for later blocks, which run last, just before the jump.
+  successors: List<Int> = [],
+}
+
+// The prologue's loads run once in each call, before block 0. A jump to block 0 skips them.
+pub data Code { layout: Layout, prologue: List<Pointer> = [], blocks: List<CodeBlock> }
+
+pub fn CodeBlock.load_count(self) -> Int {
+  @preloads.size
+    + @instructions.count(each => each.access is some(access) and access.load is not none)
+}
+
+// The number of address loads that run, by the frequencies of the routine that the code is for.
+pub fn Code.cost(self, routine: Routine) -> Int {
+  require @blocks.size == routine.blocks.size
+
+  var total = routine.calls * @prologue.size
+  for number, block in @blocks {
+    total += routine.blocks[number].frequency * block.load_count()
+  }
+
+  total
+}
