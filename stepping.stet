@@ -3,7 +3,10 @@
 
 pub module
 
+import ./pass/check { is_faithful }
 import ./pass/code as target
+import ./pass/emit { emit }
+import ./pass/flow { Flow }
 import ./pass/layout as memory
 import ./pass/routine as source
 
@@ -13,6 +16,7 @@ pub type Variable = source.Variable
 pub type Block = source.Block
 pub type Instruction = source.Instruction
 pub type Operand = source.Operand
+pub type RegisterCount = target.RegisterCount
 pub type Count = source.Count
 pub type Malformed = source.Malformed
 pub type Position = source.Position
@@ -27,3 +31,15 @@ pub type Step = target.Step
 pub type Pointer = target.Pointer
 pub type Layout = memory.Layout
 pub type NotAnOrder = memory.NotAnOrder
+
+// Rewrites a routine for a layout that the caller has chosen. `order` lists the variables from the
+// lowest address to the highest.
+pub fn rewrite(routine: Routine, order: [Int], registers: RegisterCount) -> Code
+    fails Malformed | NotAnOrder {
+  routine.validate()
+  layout = Layout(routine.variables, order)
+  flow = Flow(routine)
+  code = emit(routine, flow, layout, List.filled(flow.sites.size, u8(0)), registers)
+  if not is_faithful(routine, code, registers) { panic("the pass wrote code that's wrong") }
+  code
+}

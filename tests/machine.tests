@@ -1,0 +1,56 @@
+// A plain model of the processor, which runs code on real numbers. It shares nothing with the
+// package's own check, and ignores what blocks say that they expect.
+
+import random
+import stepping { Code, Routine }
+
+// Expects that every variable has a place of its own, and that the code does what the routine does
+// on random paths, starting with junk in the registers.
+pub fn expect_runs_correctly(routine: Routine, code: Code, registers: Int) {
+  addresses = code.layout.addresses
+  expect addresses.size == routine.variables.size
+  for one, variable in routine.variables {
+    expect 0 <= addresses[one] <= routine.variables.sum(each => each.size) - variable.size
+    for other in 0..addresses.size {
+      expect one == other or not addresses[one] <= addresses[other] < addresses[one] + variable.size
+    }
+  }
+
+  var rng = random.new(1)
+  for _ in 0..20 { run_one_path(routine, code, registers, edit rng) }
+}
+
+fn run_one_path(routine: Routine, code: Code, registers: Int, edit rng: random.Rng) {
+  var held = List.filled(registers, -1000), number = 0
+  for load in code.prologue { held[load.register] = load.address }
+
+  for _ in 0..40 {
+    (source, block) = (routine.blocks[number], code.blocks[number])
+    expect block.instructions.map(each => each.operation)
+      == source.instructions.map(each => each.operation)
+
+    for at, instruction in block.instructions {
+      index = rng.below(1000)
+      intended = source.instructions[at].operand.map(operand => match operand {
+        :word(variable, element) => code.layout.addresses[variable] + element
+        :indexed(array) => code.layout.addresses[array] + index
+      })
+
+      var reached: Int? = none
+      if instruction.access is some(access) {
+        edit register = held[access.register]
+        if access.load is some(:address(address)) { register = address }
+        if access.load is some(:indexed(base)) { register = base + index }
+        reached = register
+        if access.step == :up { register += 1 }
+        if access.step == :down { register -= 1 }
+      }
+
+      expect reached == intended
+    }
+
+    for load in block.preloads { held[load.register] = load.address }
+    expect block.successors == source.successors
+    number = rng.choice(block.successors) else return
+  }
+}

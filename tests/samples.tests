@@ -1,0 +1,56 @@
+// Routines for the tests.
+
+import random
+import stepping { Block, Instruction, Routine, Variable }
+
+// Scalars that are named a, b, c and so on.
+pub fn scalars(count: Int) -> List<Variable> {
+  List.filled_by(count, number => Variable { name: "{Char(u8(Int('a') + number))}" })
+}
+
+// A block that uses one of those scalars for each letter.
+pub fn block(letters: Str, successors: List<Int> = [], frequency: Int = 1) -> Block {
+  instructions = letters.bytes.map(letter => Instruction.on("add", letter - 'a'))
+  Block { instructions, successors, frequency }
+}
+
+pub fn straight(variables: Int, letters: Str) -> Routine {
+  Routine { variables: scalars(variables), blocks: [block(letters)] }
+}
+
+// A routine with arrays and any jumps at all, so it may have loops with two entries, jumps to its
+// first block, repeated successors, empty blocks and blocks that never run.
+pub fn tangled(seed: u64) -> Routine {
+  var rng = random.new(seed), routine = Routine {}
+  routine.calls = rng.between(1, 3)
+  for number in 0..rng.between(1, 9) {
+    _ = routine.declare("v{number}", [1, 1, 1, 1, 2, 3, 9, 0xffff_ffff][rng.below(8)])
+  }
+
+  blocks = rng.between(1, 10)
+  longest = [2, 5, 12][rng.below(3)]
+  for _ in 0..blocks {
+    var next = Block { frequency: [1, 1, 2, 10, 10, 100, 0xffff_ffff][rng.below(7)] }
+    for _ in 0..rng.between(0, longest) {
+      next.instructions.push(any_instruction(edit rng, routine.variables))
+    }
+
+    for _ in 0..[0, 1, 1, 1, 2, 2, 2, 3][rng.below(8)] { next.successors.push(rng.below(blocks)) }
+    routine.blocks.push(next)
+  }
+
+  routine
+}
+
+fn any_instruction(edit rng: random.Rng, variables: [Variable]) -> Instruction {
+  operation = "op{rng.below(100)}"
+  variable = rng.below(variables.size)
+  size = variables[variable].size
+  match rng.below(10) {
+    0 => Instruction { operation }
+    1 => Instruction.indexed(operation, variable)
+    2..=4 => Instruction.on(operation, variable, rng.below(min(size, 5)))
+    5..=7 => Instruction.on(operation, variable, size - 1 - rng.below(min(size, 2)))
+    else => Instruction.on(operation, variable)
+  }
+}
