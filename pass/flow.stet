@@ -10,9 +10,19 @@ pub const nowhere = -2
 pub fn is_near(from: Int, to: Int) -> Bool { (to >= 0) & (from - to <= 1) & (to - from <= 1) }
 
 // A block. Its sites are start..end.
-pub data Node { start: Int, end: Int, frequency: Int, successors: List<Int> }
+pub data Node {
+  start: Int,
+  end: Int,
+  frequency: Int,
+  successors: List<Int>,
+  predecessors: List<Int> = [],
+}
 
-pub type Flow { pub readonly sites: List<Operand>, pub readonly nodes: List<Node> }
+pub type Flow {
+  pub readonly sites: List<Operand>,
+  pub readonly nodes: List<Node>,         // The routine's blocks, and then the prologue.
+  pub readonly hottest_first: List<Int>,  // The nodes, by falling frequency.
+}
 
 // The routine has to be valid.
 pub fn Flow.new(routine: Routine) -> Flow {
@@ -31,8 +41,17 @@ pub fn Flow.new(routine: Routine) -> Flow {
     })
   }
 
-  Flow { sites, nodes }
+  nodes.push(Node { start: sites.size, end: sites.size, frequency: routine.calls, successors: [0] })
+  for number in 0..nodes.size {
+    for successor in copy nodes[number].successors { nodes[successor].predecessors.push(number) }
+  }
+
+  var hottest_first = List.filled_by(nodes.size, number => number)
+  hottest_first.sort_by_int(number => -nodes[number].frequency)
+  Flow { sites, nodes, hottest_first }
 }
+
+pub fn Flow.prologue(self) -> Int { @nodes.size - 1 }
 
 // The address of each site.
 pub fn Flow.addresses(self, layout: Layout) -> List<Int> {

@@ -1,0 +1,114 @@
+// Decides which addresses the registers carry from one block into the next.
+//
+// Left alone, a block loads a register when it first uses it. That load can go if every path into
+// the block leaves the address there, by a last step or by a load of its own. This module moves
+// loads backward like that, hottest first, wherever they then run less often.
+
+import ./code { RegisterCount }
+import ./flow { Flow, is_near, nowhere }
+
+// What one register does in one block.
+pub data Passage {
+  is_used: Bool = false,
+  first: Int = nowhere,  // The addresses of the register's first and last sites in the block.
+  last: Int = nowhere,
+  entry: Int = nowhere,  // What the block relies on finding in the register, or nowhere.
+  exit: Int = nowhere,   // What the block has to leave in it, or nowhere.
+}
+
+// Whether the block has to end with a load, in order to leave this address in the register.
+pub fn Passage.needs_preload(self, address: Int) -> Bool {
+  address != nowhere and if @is_used { not is_near(@last, address) } else { @entry != address }
+}
+
+// Returns a passage for each register, and in that for each node.
+pub fn plan_carries(
+  flow: Flow,
+  addresses: [Int],
+  assigned: [u8],
+  registers: RegisterCount,
+) -> List<List<Passage>> {
+  var plan = List.filled(registers, List.filled(flow.nodes.size, Passage {}))
+  for number, node in flow.nodes {
+    for site in node.start..node.end {
+      edit passage = plan[assigned[site]][number]
+      if not passage.is_used { passage.first = addresses[site] }
+      passage.is_used = true
+      passage.last = addresses[site]
+    }
+  }
+
+  var region = Region { marks: List.filled(flow.nodes.size, 0) }
+  for edit passages in plan {
+    region.allowance = flow.nodes.size
+    for number in flow.hottest_first {
+      if passages[number].first != nowhere { region.hoist(flow, edit passages, number) }
+    }
+  }
+
+  plan
+}
+
+// Searches that find nothing could each cross the whole routine. So that the time stays linear,
+// they share an allowance of blocks, to which each adds this many.
+const allowance_per_load = 16
+
+// The blocks that an address would be carried into, which grow backward from the one that uses it.
+type Region {
+  members: List<Int> = [],
+  frontier: Heap<(Int, Int)> = Heap(),  // Each block that could join, after its frequency.
+  marks: List<Int>,  // The latest search that counted each block as a predecessor.
+  search: Int = 0,
+  allowance: Int = 0,
+}
+
+// Moves a block's first load to the cheapest places that it can find, if any are cheaper.
+fn Region.hoist(edit self, flow: Flow, edit passages: [Passage], target: Int) {
+  address = passages[target].first
+  @members.clear()
+  @frontier.clear()
+  @frontier.push((flow.nodes[target].frequency, target), is_hotter)
+  @search += 1
+  @allowance += allowance_per_load
+
+  // Each block on the frontier has a load, for now. `settled` counts those that can't move.
+  var cost = flow.nodes[target].frequency, settled = 0, best_cost = cost, best_size = 0
+  while settled < best_cost and @allowance > 0 {
+    (frequency, number) = @frontier.pop(is_hotter) else break
+    @allowance -= 1
+
+    // A block that branches can leave only one address in the register.
+    predecessors = flow.nodes[number].predecessors
+    is_contested =
+      predecessors.any(each => passages[each].exit != nowhere and passages[each].exit != address)
+    if is_contested or number == flow.prologue() {
+      settled += frequency
+      continue
+    }
+
+    @members.push(number)
+    cost -= frequency
+    for predecessor in predecessors {
+      passage = passages[predecessor]
+      is_counted = replace(edit @marks[predecessor], @search) == @search
+      if is_counted or passage.exit == address or not passage.needs_preload(address) { continue }
+
+      added = flow.nodes[predecessor].frequency
+      cost += added
+      if passage.is_used {
+        settled += added
+      } else {
+        @frontier.push((added, predecessor), is_hotter)
+      }
+    }
+
+    if cost < best_cost { (best_cost, best_size) = (cost, @members.size) }
+  }
+
+  for member in @members[..best_size] {
+    passages[member].entry = address
+    for predecessor in flow.nodes[member].predecessors { passages[predecessor].exit = address }
+  }
+}
+
+fn is_hotter(a: (Int, Int), b: (Int, Int)) -> Bool { a.0 > b.0 }

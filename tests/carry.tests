@@ -1,0 +1,64 @@
+// How one register is carried between blocks, with the variables in declaration order.
+
+import stepping { Block, Code, Pointer, Routine, rewrite }
+import ./machine { expect_runs_correctly }
+import ./samples { block, scalars }
+
+// The routine is called once, so a load in its prologue costs 1.
+fn code_and_cost(blocks: List<Block>) -> (Code, Int) {
+  routine = Routine { variables: scalars(6), blocks }
+  code = rewrite(routine, [0, 1, 2, 3, 4, 5], 1)
+  expect_runs_correctly(routine, code, 1)
+  (code, code.cost(routine))
+}
+
+fn cost(blocks: List<Block>) -> Int { code_and_cost(blocks).1 }
+
+test "a step reaches into the next block, even past an empty one" {
+  expect cost([block("ab", [1]), block("", [2]), block("cd")]) == 1
+}
+
+test "a loop that steps back to its start loads only once, before it" {
+  (code, total) = code_and_cost([block("f", [1]), block("abcb", [1, 2], 100), block("")])
+  expect code.blocks[0].preloads == [Pointer { register: 0, address: 0 }]
+  expect code.blocks[1].load_count() == 0 and total == 2
+}
+
+test "a loop at the very start is loaded in the prologue" {
+  (code, total) = code_and_cost([block("ba", [0, 1], 100), block("b")])
+  expect code.prologue == [Pointer { register: 0, address: 1 }] and total == 1
+}
+
+test "a loop that ends too far from its start loads each time around" {
+  expect cost([block("", [1]), block("abc", [1, 2], 100), block("")]) == 100
+}
+
+test "a load is moved out of nested loops" {
+  expect cost([
+    block("", [1]),
+    block("", [2], 10),
+    block("ab", [2, 3], 100),
+    block("", [1, 4], 10),
+    block(""),
+  ]) == 1
+}
+
+test "paths that meet agree on the address, and a rare one pays to do so" {
+  expect cost([block("a", [1, 2], 10), block("b", [3], 9), block("bf", [3]), block("c", [], 10)])
+    == 1 + 1 + 1
+}
+
+test "where two branches want different steps, the hotter one gets its way" {
+  expect cost([block("b", [1, 2], 10), block("a", [], 3), block("c", [], 7)]) == 1 + 3
+  expect cost([block("b", [1, 2], 10), block("a", [], 7), block("c", [], 3)]) == 1 + 3
+}
+
+test "a load stays in a rare branch" {
+  expect cost([block("a", [1, 2], 10), block("f"), block("", [], 9)]) == 1 + 1
+}
+
+test "a load is moved out of a loop of many blocks" {
+  var blocks = List.filled_by(2000, number => block("", [number + 1], 100))
+  blocks.push(block("a", [0], 100))
+  expect cost(blocks) == 1
+}
