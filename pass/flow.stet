@@ -19,6 +19,7 @@ pub data Node {
 }
 
 pub type Flow {
+  pub readonly sizes: List<Int>,  // Each variable's words.
   pub readonly sites: List<Operand>,
   pub readonly nodes: List<Node>,         // The routine's blocks, and then the prologue.
   pub readonly hottest_first: List<Int>,  // The nodes, by falling frequency.
@@ -48,7 +49,7 @@ pub fn Flow.new(routine: Routine) -> Flow {
 
   var hottest_first = List.filled_by(nodes.size, number => number)
   hottest_first.sort_by_int(number => -nodes[number].frequency)
-  Flow { sites, nodes, hottest_first }
+  Flow { sizes: routine.variables.map(variable => Int(variable.size)), sites, nodes, hottest_first }
 }
 
 pub fn Flow.prologue(self) -> Int { @nodes.size - 1 }

@@ -1,0 +1,83 @@
+// Counts how often each two variables are used one after the other through the same register.
+
+import ./code { RegisterCount }
+import ./flow { Flow }
+
+// The loads that would be saved if `upper` began just above the last word of `lower`.
+pub data Pair { lower: Int, upper: Int, weight: Int }
+
+pub type Pairs {
+  pub readonly is_array: List<Bool>,  // For each variable.
+  weights: Map<(u32, u32), Int>,
+}
+
+// Two scalars do as well in either order, so they share one entry.
+fn Pairs.key(self, lower: Int, upper: Int) -> (u32, u32) {
+  if @is_array[lower] or @is_array[upper] {
+    (u32(lower), u32(upper))
+  } else {
+    (u32(min(lower, upper)), u32(max(lower, upper)))
+  }
+}
+
+pub fn Pairs.weight(self, lower: Int, upper: Int) -> Int { @weights.get(@key(lower, upper)) else 0 }
+
+// The pairs whose weights aren't 0.
+pub fn Pairs.list(self) -> List<Pair> {
+  @weights.map((key, weight) => Pair { lower: key.0, upper: key.1, weight })
+}
+
+// `assigned` has each site's register.
+pub fn count_pairs(flow: Flow, assigned: [u8], registers: RegisterCount) -> Pairs {
+  var pairs = Pairs { is_array: flow.sizes.map(size => size > 1), weights: Map() }
+  var spans = List.filled(registers, List<Span?>.filled(flow.nodes.size, none))
+  for number, node in flow.nodes {
+    for site in node.start..node.end {
+      edit slot = spans[assigned[site]][number]
+      if edit slot is some(span) {
+        pairs.count(flow, replace(edit span.last, site), site, node.frequency)
+      } else {
+        slot = Span { first: site, last: site }
+      }
+    }
+  }
+
+  for each in spans { pairs.count_between_blocks(flow, each) }
+  pairs
+}
+
+// A register's first and last sites in a block.
+data Span { first: Int, last: Int }
+
+// Pairs one register's last site in each block with the first ones that can come next. A block that
+// doesn't use the register is crossed only from the hottest block that leads to it.
+fn Pairs.count_between_blocks(edit self, flow: Flow, spans: [Span?]) {
+  var is_crossed = List.filled(spans.size, false), pending = List<Int>()
+  for origin in flow.hottest_first {
+    span = spans[origin] else continue
+    pending.push(origin)
+    while pending.pop() is some(number) {
+      frequency = min(flow.nodes[origin].frequency, flow.nodes[number].frequency)
+      for successor in flow.nodes[number].successors {
+        if spans[successor] is some(next) {
+          @count(flow, span.last, next.first, min(frequency, flow.nodes[successor].frequency))
+        } else if not replace(edit is_crossed[successor], true) {
+          pending.push(successor)
+        }
+      }
+    }
+  }
+}
+
+// A layout can only bring two sites together if each is at an end of its variable.
+fn Pairs.count(edit self, flow: Flow, from: Int, to: Int, weight: Int) {
+  :word(one, one_element) = flow.sites[from] else return
+  :word(other, other_element) = flow.sites[to] else return
+  if one == other { return }
+
+  if one_element == flow.sizes[one] - 1 and other_element == 0 {
+    @weights.get_or_insert(@key(one, other), 0) += weight
+  } else if other_element == flow.sizes[other] - 1 and one_element == 0 {
+    @weights.get_or_insert(@key(other, one), 0) += weight
+  }
+}
