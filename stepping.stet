@@ -3,11 +3,13 @@
 
 pub module
 
+import ./pass/chains { heaviest_chains }
 import ./pass/check { is_faithful }
 import ./pass/code as target
 import ./pass/emit { emit }
 import ./pass/flow { Flow }
 import ./pass/layout as memory
+import ./pass/pairs { count_pairs }
 import ./pass/routine as source
 
 // What the pass is given.
@@ -32,6 +34,29 @@ pub type Pointer = target.Pointer
 pub type Layout = memory.Layout
 pub type NotAnOrder = memory.NotAnOrder
 
+// The costs are counts of the address loads that run.
+pub data Arrangement {
+  code: Code,  // It includes the layout.
+  cost: Int,
+  declared_cost: Int,  // The cost of what `rewrite` makes of declaration order.
+}
+
+// Chooses a layout for a routine's variables, and rewrites the routine for it. The variables stay
+// in declaration order unless another order costs less.
+pub fn arrange(routine: Routine, registers: RegisterCount) -> Arrangement fails Malformed {
+  routine.validate()
+  flow = Flow(routine)
+  order = heaviest_chains(count_pairs(flow, List.filled(flow.sites.size, u8(0)), registers))
+  declared = own_rewrite(routine, memory.declaration_order(routine.variables), registers)
+  found = own_rewrite(routine, order, registers)
+  (declared_cost, found_cost) = (declared.cost(routine), found.cost(routine))
+  if found_cost < declared_cost {
+    Arrangement { code: found, cost: found_cost, declared_cost }
+  } else {
+    Arrangement { code: declared, cost: declared_cost, declared_cost }
+  }
+}
+
 // Rewrites a routine for a layout that the caller has chosen. `order` lists the variables from the
 // lowest address to the highest.
 pub fn rewrite(routine: Routine, order: [Int], registers: RegisterCount) -> Code
@@ -42,4 +67,8 @@ pub fn rewrite(routine: Routine, order: [Int], registers: RegisterCount) -> Code
   code = emit(routine, flow, layout, List.filled(flow.sites.size, u8(0)), registers)
   if not is_faithful(routine, code, registers) { panic("the pass wrote code that's wrong") }
   code
+}
+
+fn own_rewrite(routine: Routine, order: [Int], registers: RegisterCount) -> Code fails Malformed {
+  rewrite(routine, order, registers) catch NotAnOrder(_) { panic("the pass lost a variable") }
 }
