@@ -1,0 +1,154 @@
+// Shares a straight run of accesses between two registers, in the cheapest way, in linear time.
+//
+// After each access, one register has just been used, so all that matters about the choices so far
+// is which one that was, and where the other was left. Staying on the same register costs the same
+// in all of those states, so that goes in one running total. Switching makes just one new state,
+// from either the cheapest state of all or the cheapest that left the other register near the
+// access.
+
+import random
+import ./flow { is_near, nowhere }
+
+// An access. Its side says which of the two registers it uses, as 0 or 1.
+pub data Visit { address: Int, weight: Int, side: u8 }
+
+// What's asked of one register at the two ends of the run.
+pub data Bounds {
+  start: Int = nowhere,  // The address that it holds at first, which is too late to step from.
+  start_cost: Int = 0,   // The cost of relying on that.
+  end: Int = nowhere,    // The address that it has to be left at.
+  end_cost: Int = 0,     // The cost of a load to put it there.
+}
+
+// The cost of a run, with the sides that it has now.
+pub fn cost_of(visits: [Visit], bounds: [Bounds; 2]) -> Int {
+  var total = 0, latest: [Int?; 2] = [none, none]
+  for visit in visits {
+    total += match replace(edit latest[visit.side], visit.address) {
+      some(previous) => if is_near(previous, visit.address) { 0 } else { visit.weight }
+      none => bounds[visit.side].cost_to_start(visit)
+    }
+  }
+
+  total + bounds[0].cost_to_end(latest[0]) + bounds[1].cost_to_end(latest[1])
+}
+
+fn Bounds.cost_to_start(self, visit: Visit) -> Int {
+  if @start != nowhere and @start == visit.address { @start_cost } else { visit.weight }
+}
+
+// `last` is the register's last address, or none if the run doesn't use it.
+fn Bounds.cost_to_end(self, last: Int?) -> Int {
+  is_there = if last is some(address) { is_near(address, @end) } else { @start == @end }
+  if is_there or @end == nowhere { 0 } else { @end_cost }
+}
+
+// A way to do the run so far, in which the idle register was last used by visit `left_at`. Its cost
+// leaves out the running total.
+data State { cost: Int, left_at: Int }
+
+const unused = -1
+const no_state = State { cost: 1 << 62, left_at: unused }
+
+// Space that's kept from one run to the next. Each array has an item for each side that may be in
+// use.
+pub type Splitter {
+  cheapest_at: List<[State; 2]>,   // By the idle register's address, plus 1.
+  came_from: List<[Int; 2]> = [],  // For each visit that follows a switch, the state's `left_at`.
+  rng: random.Rng,
+}
+
+// Every address has to be nowhere, or from 0 to below the limit.
+pub fn Splitter.new(address_limit: Int, seed: u64) -> Splitter {
+  Splitter { cheapest_at: List.filled(address_limit + 2, [no_state; 2]), rng: random.new(seed) }
+}
+
+// Gives the visits the cheapest sides, unless even those cost more than `limit`. Ties are broken
+// at random, so that a search can wander among equally good answers.
+pub fn Splitter.split(edit self, edit visits: [Visit], bounds: [Bounds; 2], limit: Int) {
+  if visits.is_empty() { return }
+  @came_from.grow_to(visits.size, [unused; 2])
+
+  // These are the states in which the idle register hasn't been used at all.
+  alone = [bounds[0].cost_to_start(visits[0]), bounds[1].cost_to_start(visits[0])]
+  var cheapest = [no_state; 2], running = 0
+  for at in 1..visits.size {
+    (previous, visit) = (visits[at - 1].address, visits[at])
+    stay = if is_near(previous, visit.address) { 0 } else { visit.weight }
+    coins = @rng.next()
+    var switched = [no_state; 2]
+    for side in 0..2 {
+      first_use = alone[1 - side] + bounds[side].cost_to_start(visit)
+      best =
+        @best_toward(visit.address, visit.weight, 1 - side, cheapest[1 - side], first_use, coins)
+      @came_from[at][side] = best.left_at
+      switched[side] = State { cost: best.cost - stay, left_at: at - 1 }
+    }
+
+    running += stay
+    for side in 0..2 {
+      cheapest[side] = cheaper(cheapest[side], switched[side], coins >> 4)
+      if previous != nowhere {
+        edit slot = @cheapest_at[previous + 1][side]
+        slot = cheaper(slot, switched[side], coins >> 5)
+      }
+    }
+  }
+
+  var endings = [no_state; 2]
+  coins = @rng.next()
+  for side in 0..2 {
+    idle = bounds[1 - side]
+    never_used = alone[side] + idle.cost_to_end(none)
+    load = idle.cost_to_end(nowhere)
+    endings[side] = @best_toward(idle.end, load, side, cheapest[side], never_used, coins)
+    endings[side].cost += running + bounds[side].cost_to_end(visits[visits.size - 1].address)
+  }
+
+  for visit in visits {
+    if visit.address != nowhere { @cheapest_at[visit.address + 1] = [no_state; 2] }
+  }
+
+  side = Int(endings[1].cost < endings[0].cost + Int((coins >> 4) & 1))
+  if endings[side].cost <= limit { @retrace(edit visits, side, endings[side].left_at) }
+}
+
+// The cheapest way to get the idle register to an address, while `side` is in use: by a step, by a
+// load from the cheapest state, or at `unused_cost` if it hasn't been used yet.
+inline fn Splitter.best_toward(
+  self,
+  address: Int,
+  load_cost: Int,
+  side: Int,
+  cheapest: State,
+  unused_cost: Int,
+  coins: u64,
+) -> State {
+  loaded = State { cost: cheapest.cost + load_cost, left_at: cheapest.left_at }
+  var best = cheaper(loaded, State { cost: unused_cost, left_at: unused }, coins)
+  if address != nowhere {
+    for near in 0..3 {
+      best = cheaper(best, @cheapest_at[address + near][side], coins >> (near + 1))
+    }
+  }
+
+  best
+}
+
+// The lowest bit of `coins` breaks a tie.
+fn cheaper(one: State, other: State, coins: u64) -> State {
+  if other.cost < one.cost + Int(coins & 1) { other } else { one }
+}
+
+// Follows the switches back from a final state, and writes down each visit's side.
+fn Splitter.retrace(self, edit visits: [Visit], last_side: Int, last_left_at: Int) {
+  var side = last_side, left_at = last_left_at
+  for at in reverse 0..visits.size {
+    if at == left_at {
+      left_at = @came_from[at + 1][side]
+      side = 1 - side
+    }
+
+    visits[at].side = u8(side)
+  }
+}
