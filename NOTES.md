@@ -6,6 +6,7 @@ SPEC.md is a brief, so these were decided here. The owner may want other answers
 - **What does a load cost?** One for each time that it runs, by the frequency that the caller gives its block. So three loads before a loop are cheaper than one inside it.
 - **What does declaration order cost?** What the same pass can make of that layout, with the same registers and the same effort. On a tie, declaration order is kept.
 - **How is an array reached at an index that's only known at run time?** By a load of the array's address plus that index, every time. The pass doesn't follow indexes, so it doesn't step through an array in a loop.
+- **May the pass add blocks?** No, since a new block needs a jump, whose cost the spec doesn't give. So where one loop exits straight into another, a load may have to stay in the second, unless the caller puts an empty block between them.
 - **Can an operation, such as a call, change an address register?** No. A routine that's called has to restore them.
 - **How many registers can the processor have?** From 1 to 256, since an instruction names one in a byte.
 

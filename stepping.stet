@@ -11,6 +11,7 @@ import ./pass/flow { Flow }
 import ./pass/layout as memory
 import ./pass/pairs { count_pairs }
 import ./pass/routine as source
+import ./pass/search { search_registers }
 
 // What the pass is given.
 pub type Routine = source.Routine
@@ -64,7 +65,7 @@ pub fn rewrite(routine: Routine, order: [Int], registers: RegisterCount) -> Code
   routine.validate()
   layout = Layout(routine.variables, order)
   flow = Flow(routine)
-  code = emit(routine, flow, layout, List.filled(flow.sites.size, u8(0)), registers)
+  code = emit(routine, flow, layout, search_registers(flow, order, registers).assigned, registers)
   if not is_faithful(routine, code, registers) { panic("the pass wrote code that's wrong") }
   code
 }

@@ -49,6 +49,32 @@ pub fn plan_carries(
   plan
 }
 
+// The cost of the code that would be written for these addresses and registers.
+pub fn price(flow: Flow, addresses: [Int], assigned: [u8], registers: RegisterCount) -> Int {
+  var total = 0, latest = List.filled(registers, nowhere)
+  for node in flow.nodes {
+    var loads = 0
+    latest.fill(nowhere)
+    for site in node.start..node.end {
+      loads += Int(
+        not is_near(replace(edit latest[assigned[site]], addresses[site]), addresses[site])
+      )
+    }
+
+    total += loads * node.frequency
+  }
+
+  for passages in plan_carries(flow, addresses, assigned, registers) {
+    for number, passage in passages {
+      is_carried_in = passage.is_used and passage.entry != nowhere
+      change = Int(passage.needs_preload(passage.exit)) - Int(is_carried_in)
+      total += change * flow.nodes[number].frequency
+    }
+  }
+
+  total
+}
+
 // Searches that find nothing could each cross the whole routine. So that the time stays linear,
 // they share an allowance of blocks, to which each adds this many.
 const allowance_per_load = 16

@@ -23,6 +23,7 @@ pub type Flow {
   pub readonly sites: List<Operand>,
   pub readonly nodes: List<Node>,         // The routine's blocks, and then the prologue.
   pub readonly hottest_first: List<Int>,  // The nodes, by falling frequency.
+  squeezed: Squeezed,
 }
 
 // The routine has to be valid.
@@ -49,7 +50,9 @@ pub fn Flow.new(routine: Routine) -> Flow {
 
   var hottest_first = List.filled_by(nodes.size, number => number)
   hottest_first.sort_by_int(number => -nodes[number].frequency)
-  Flow { sizes: routine.variables.map(variable => Int(variable.size)), sites, nodes, hottest_first }
+  sizes = routine.variables.map(variable => Int(variable.size))
+  squeezed = squeeze(sizes, sites)
+  Flow { sizes, sites, nodes, hottest_first, squeezed }
 }
 
 pub fn Flow.prologue(self) -> Int { @nodes.size - 1 }
@@ -60,4 +63,47 @@ pub fn Flow.addresses(self, layout: Layout) -> List<Int> {
     :word(variable, element) => layout.addresses[variable] + element
     :indexed(_) => nowhere
   })
+}
+
+// Stand-ins for the sites' addresses, with the variables in this order. Two positions are near just
+// when the addresses are, but positions are small enough to index a table, however large the
+// arrays.
+pub fn Flow.positions(self, order: [Int]) -> List<Int> {
+  var bases = List.filled(@sizes.size, 0), next = 0
+  for variable in order {
+    bases[variable] = next
+    next += @squeezed.widths[variable]
+  }
+
+  List.filled_by(@sites.size, site => match @sites[site] {
+    :word(variable, _) => bases[variable] + @squeezed.offsets[site]
+    :indexed(_) => nowhere
+  })
+}
+
+// Every position is below this.
+pub fn Flow.position_limit(self) -> Int { @squeezed.widths.sum() }
+
+// Each variable's width and each site's offset in it, when runs of unused words are cut to one.
+data Squeezed { widths: List<Int>, offsets: List<Int> }
+
+fn squeeze(sizes: [Int], sites: [Operand]) -> Squeezed {
+  var later_elements = List<(Int, Int)>()
+  for site, operand in sites {
+    if operand is :word(_, element) and element > 0 { later_elements.push((element, site)) }
+  }
+
+  later_elements.sort_by_int(each => each.0)
+
+  // `reached` is the highest element so far of each variable.
+  var offsets = List.filled(sites.size, 0), widths = List.filled(sizes.size, 1)
+  var reached = List.filled(sizes.size, 0)
+  for (element, site) in later_elements {
+    variable = sites[site].variable()
+    widths[variable] += min(element - replace(edit reached[variable], element), 2)
+    offsets[site] = widths[variable] - 1
+  }
+
+  for variable, size in sizes { widths[variable] += min(size - 1 - reached[variable], 2) }
+  Squeezed { widths, offsets }
 }

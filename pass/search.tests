@@ -1,0 +1,13 @@
+import ./emit { emit }
+import ./layout { Layout, declaration_order }
+import ../tests/samples { tangled }
+
+type Few = Int where 1 <= it <= 5
+
+test "the search's cost is that of the code" (seed: u64, registers: Few) {
+  routine = tangled(seed)
+  flow = Flow(routine)
+  choice = search_registers(flow, declaration_order(routine.variables), registers)
+  code = emit(routine, flow, Layout(routine.variables, choice.order), choice.assigned, registers)
+  expect choice.cost == code.cost(routine)
+}

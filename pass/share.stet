@@ -1,0 +1,200 @@
+// Chooses a register for each site, for a layout that's given.
+//
+// Each round pairs the registers up at random, and shares each pair's sites out again between the
+// two, one trace at a time. A trace fits in with the hotter ones that it branches from and rejoins.
+// This only estimates costs. Any choice of registers gives correct code.
+
+import arrays
+import random
+import ./code { RegisterCount }
+import ./flow { Flow, is_near, nowhere }
+import ./split { Bounds, Splitter, Visit, cost_of }
+import ./traces { Trace, find_traces }
+
+// What a trace does with a register, at the border between two of its nodes.
+type Hold =
+  | untouched  // It never uses the register.
+  | spare      // It will load the register before it next uses it.
+  | holds(Int)
+
+fn Hold.address(self) -> Int {
+  if self is :holds(address) { address } else { nowhere }
+}
+
+// The holds on a pair of registers, before and after a node.
+data Borders { entry: [Hold; 2] = [:untouched; 2], exit: [Hold; 2] = [:untouched; 2] }
+
+pub type Sharer {
+  traces: List<Trace>,
+  registers: RegisterCount,
+  splitter: Splitter,
+  rng: random.Rng,
+  // The rest is working space.
+  borders: List<Borders>,
+  visits: List<Visit> = [],
+  sites: List<Int> = [],           // The site of each visit.
+  is_stepped_to: List<Bool> = [],  // Whether each visit does without a load.
+}
+
+pub fn Sharer.new(flow: Flow, registers: RegisterCount) -> Sharer {
+  Sharer {
+    traces: find_traces(flow),
+    registers,
+    splitter: Splitter(flow.position_limit(), 1),
+    rng: random.new(2),
+    borders: List.filled(flow.nodes.size, Borders {}),
+  }
+}
+
+// Returns a register for each site to start the rounds from: one that's a step away along the
+// trace, or else the one that's been idle longest. `positions` comes from the flow.
+pub fn Sharer.first_guess(self, flow: Flow, positions: [Int]) -> List<u8> {
+  var assigned = List.filled(flow.sites.size, u8(0)), time = 0
+  var held = List.filled(@registers, nowhere), used_at = List.filled(@registers, 0)
+  for trace in @traces {
+    for member in trace.nodes {
+      for site in flow.nodes[member].start..flow.nodes[member].end {
+        register = held.find_where(each => is_near(each, positions[site]))
+          else used_at.find_min_by(each => each)
+          else panic("there's at least one register")
+
+        time += 1
+        (assigned[site], held[register], used_at[register]) = (u8(register), positions[site], time)
+      }
+    }
+  }
+
+  assigned
+}
+
+// Does one round. `assigned` has each site's register.
+pub fn Sharer.improve(edit self, flow: Flow, positions: [Int], edit assigned: [u8]) {
+  // Unused registers are all alike, so one of them is enough to try.
+  var is_used = List.filled(@registers, false), players = List<u8>()
+  for register in assigned { is_used[register] = true }
+  if is_used.find(false) is some(spare) { is_used[spare] = true }
+  for register in 0..@registers {
+    if is_used[register] { players.push(u8(register)) }
+  }
+
+  @rng.shuffle(edit players)
+  for at in 0..players.size / 2 {
+    pair = [players[2 * at], players[2 * at + 1]]
+    @borders.fill(Borders {})
+    for number in 0..@traces.size { @improve_trace(flow, number, pair, positions, edit assigned) }
+  }
+}
+
+fn Sharer.improve_trace(
+  edit self,
+  flow: Flow,
+  number: Int,
+  pair: [u8; 2],
+  positions: [Int],
+  edit assigned: [u8],
+) {
+  trace = @traces[number]
+  @visits.clear()
+  @sites.clear()
+  for member in trace.nodes {
+    node = flow.nodes[member]
+    for site in node.start..node.end {
+      register = assigned[site]
+      if (register != pair[0]) & (register != pair[1]) { continue }
+      @visits.push(Visit {
+        address: positions[site],
+        weight: node.frequency,
+        side: u8(register == pair[1]),
+      })
+
+      @sites.push(site)
+    }
+  }
+
+  starts = if trace.before is some(before) { @borders[before].exit } else { [Hold.spare; 2] }
+  ends = if trace.after is some(after) { @borders[after].entry } else { [Hold.spare; 2] }
+  end_cost = min(
+    flow.nodes[trace.nodes[trace.nodes.size - 1]].frequency,
+    if trace.after is some(after) { flow.nodes[after].frequency } else { 0 },
+  )
+
+  // A register that only this trace uses, in a loop, has to come around to its own first address.
+  is_ring = arrays.map(
+    [0, 1],
+    side => trace.repeats and starts[side] == :untouched and ends[side] == :untouched,
+  )
+  fixed = arrays.map([0, 1], side => Bounds {
+    start: starts[side].address(),
+    end: ends[side].address(),
+    end_cost,
+  })
+
+  if not @visits.is_empty() {
+    // The splitter has to be told where a ring starts, so try some other places.
+    current = close_rings(fixed, is_ring, @visits)
+    var tried = copy current
+    for side in 0..2 {
+      if is_ring[side] and (current[side].start == nowhere or @rng.below(2) == 0) {
+        early = @rng.below(@rng.below(@visits.size) + 1)
+        tried[side] = ring_through(@visits[early].address, end_cost)
+      }
+    }
+
+    limit = if tried == current { Int.max_value() } else { cost_of(@visits, current) }
+    @splitter.split(edit @visits, tried, limit)
+    for at, site in @sites { assigned[site] = pair[@visits[at].side] }
+  }
+
+  idle =
+    arrays.map([0, 1], side => if starts[side] == ends[side] { ends[side] } else { Hold.spare })
+  @record_borders(flow, number, close_rings(fixed, is_ring, @visits), idle)
+}
+
+// The start's cost stands for a load before the loop, so that a loop takes no register needlessly.
+fn ring_through(address: Int, end_cost: Int) -> Bounds {
+  Bounds { start: address, start_cost: 1, end: address, end_cost }
+}
+
+fn close_rings(bounds: [Bounds; 2], is_ring: [Bool; 2], visits: [Visit]) -> [Bounds; 2] {
+  var closed = bounds
+  for side in 0..2 {
+    if is_ring[side] and visits.first_where(visit => visit.side == side) is some(first) {
+      closed[side] = ring_through(first.address, bounds[side].end_cost)
+    }
+  }
+
+  closed
+}
+
+// Notes which addresses a trace carries over each of its borders, for the colder traces to keep to.
+// `idle` has the hold on a register that the trace doesn't use.
+fn Sharer.record_borders(edit self, flow: Flow, number: Int, bounds: [Bounds; 2], idle: [Hold; 2]) {
+  var latest: [Int?; 2] = [none, none]
+  @is_stepped_to.clear()
+  for visit in @visits {
+    @is_stepped_to.push(match replace(edit latest[visit.side], visit.address) {
+      some(previous) => is_near(previous, visit.address)
+      none => visit.address != nowhere and visit.address == bounds[visit.side].start
+    })
+  }
+
+  var holds = idle, at = @visits.size
+  for side in 0..2 {
+    last = latest[side] else continue
+    holds[side] = if is_near(last, bounds[side].end) { :holds(bounds[side].end) } else { :spare }
+  }
+
+  for member in reverse @traces[number].nodes {
+    @borders[member].exit = holds
+    while at > 0 and flow.nodes[member].start <= @sites[at - 1] < flow.nodes[member].end {
+      at -= 1
+      holds[@visits[at].side] = if @is_stepped_to[at] {
+        :holds(@visits[at].address)
+      } else {
+        :spare
+      }
+    }
+
+    @borders[member].entry = holds
+  }
+}

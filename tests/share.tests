@@ -1,0 +1,48 @@
+// How several registers are shared, with the variables in declaration order.
+
+import stepping { Block, Routine, rewrite }
+import ./machine { expect_runs_correctly }
+import ./samples { block, scalars }
+
+fn cost(registers: Int, blocks: List<Block>) -> Int {
+  routine = Routine { variables: scalars(26), blocks }
+  code = rewrite(routine, List.filled_by(26, each => each), registers)
+  expect_runs_correctly(routine, code, registers)
+  code.cost(routine)
+}
+
+test "each interleaved walk gets a register, and spare ones cost nothing" {
+  walks = block("akzblycmxdnw")
+  expect cost(1, [walks]) == 12
+  expect cost(each(3, 4, 8, 256), [walks]) == 3
+}
+
+test "the registers stay in place around a loop" {
+  expect cost(2, [block("akbl", [0, 1], 100), block("")]) == 2
+  expect cost(4, [block("aeimbfjn", [0, 1], 100), block("")]) == 4
+}
+
+test "each loop has all of the registers" {
+  expect cost(2, [
+    block("ae", [0, 1], 100),
+    block("", [2]),
+    block("ai", [2, 3], 100),
+    block("", [4]),
+    block("ei", [4], 100),
+  ]) == 4
+}
+
+test "a rare branch leaves the loop's registers alone" {
+  expect cost(3, [
+    block("a", [1, 2], 100),
+    block("z", [3], 10),
+    block("k", [3], 90),
+    block("b", [0, 4], 100),
+    block(""),
+  ]) == 3
+}
+
+test "an outer loop keeps a register that its inner loop doesn't need" {
+  expect cost(3, [block("x", [1], 10), block("ak", [1, 2], 100), block("y", [0, 3], 10), block("")])
+    == 3
+}
