@@ -105,8 +105,9 @@ fn Region.hoist(edit self, flow: Flow, edit passages: [Passage], target: Int) {
 
     // A block that branches can leave only one address in the register.
     predecessors = flow.nodes[number].predecessors
-    is_contested =
-      predecessors.any(each => passages[each].exit != nowhere and passages[each].exit != address)
+    is_contested = predecessors.any(
+      each => passages[each.node].exit != nowhere and passages[each.node].exit != address
+    )
     if is_contested or number == flow.prologue() {
       settled += frequency
       continue
@@ -114,7 +115,8 @@ fn Region.hoist(edit self, flow: Flow, edit passages: [Passage], target: Int) {
 
     @members.push(number)
     cost -= frequency
-    for predecessor in predecessors {
+    for link in predecessors {
+      predecessor = link.node
       passage = passages[predecessor]
       is_counted = replace(edit @marks[predecessor], @search) == @search
       if is_counted or passage.exit == address or not passage.needs_preload(address) { continue }
@@ -133,7 +135,7 @@ fn Region.hoist(edit self, flow: Flow, edit passages: [Passage], target: Int) {
 
   for member in @members[..best_size] {
     passages[member].entry = address
-    for predecessor in flow.nodes[member].predecessors { passages[predecessor].exit = address }
+    for link in flow.nodes[member].predecessors { passages[link.node].exit = address }
   }
 }
 

@@ -1,5 +1,6 @@
 // A routine, flattened for the search. Its accesses are numbered in block order, and called sites.
 
+import ./edges { Edge, estimate_frequencies }
 import ./layout { Layout }
 import ./routine { Operand, Routine }
 
@@ -9,13 +10,16 @@ pub const nowhere = -2
 // Whether a register that's just been used at one address can get to another without a load.
 pub fn is_near(from: Int, to: Int) -> Bool { (to >= 0) & (from - to <= 1) & (to - from <= 1) }
 
+// The node at the other end of a jump, and how often the jump is taken.
+pub data Link { node: Int, frequency: Int }
+
 // A block. Its sites are start..end.
 pub data Node {
   start: Int,
   end: Int,
   frequency: Int,
-  successors: List<Int>,
-  predecessors: List<Int> = [],
+  successors: List<Link> = [],
+  predecessors: List<Link> = [],
 }
 
 pub type Flow {
@@ -28,24 +32,23 @@ pub type Flow {
 
 // The routine has to be valid.
 pub fn Flow.new(routine: Routine) -> Flow {
-  var sites = List<Operand>(), nodes = List<Node>()
-  for block in routine.blocks {
+  var sites = List<Operand>(), nodes = List<Node>(), edges = List<Edge>()
+  for number, block in routine.blocks {
     start = sites.size
     for instruction in block.instructions {
       if instruction.operand is some(operand) { sites.push(operand) }
     }
 
-    nodes.push(Node {
-      start,
-      end: sites.size,
-      frequency: block.frequency,
-      successors: block.successors,
-    })
+    nodes.push(Node { start, end: sites.size, frequency: block.frequency })
+    for successor in block.successors { edges.push(Edge { from: number, to: successor }) }
   }
 
-  nodes.push(Node { start: sites.size, end: sites.size, frequency: routine.calls, successors: [0] })
-  for number in 0..nodes.size {
-    for successor in copy nodes[number].successors { nodes[successor].predecessors.push(number) }
+  edges.push(Edge { from: nodes.size, to: 0 })
+  nodes.push(Node { start: sites.size, end: sites.size, frequency: routine.calls })
+  estimate_frequencies(edit edges, nodes.map(node => node.frequency))
+  for edge in edges {
+    nodes[edge.from].successors.push(Link { node: edge.to, frequency: edge.frequency })
+    nodes[edge.to].predecessors.push(Link { node: edge.from, frequency: edge.frequency })
   }
 
   var hottest_first = List.filled_by(nodes.size, number => number)

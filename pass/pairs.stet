@@ -57,12 +57,11 @@ fn Pairs.count_between_blocks(edit self, flow: Flow, spans: [Span?]) {
     span = spans[origin] else continue
     pending.push(origin)
     while pending.pop() is some(number) {
-      frequency = min(flow.nodes[origin].frequency, flow.nodes[number].frequency)
-      for successor in flow.nodes[number].successors {
-        if spans[successor] is some(next) {
-          @count(flow, span.last, next.first, min(frequency, flow.nodes[successor].frequency))
-        } else if not replace(edit is_crossed[successor], true) {
-          pending.push(successor)
+      for link in flow.nodes[number].successors {
+        if spans[link.node] is some(next) {
+          @count(flow, span.last, next.first, min(link.frequency, flow.nodes[origin].frequency))
+        } else if not replace(edit is_crossed[link.node], true) {
+          pending.push(link.node)
         }
       }
     }

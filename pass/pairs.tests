@@ -23,7 +23,7 @@ test "a loop's end is paired with its start, past a block that uses nothing" {
     blocks: [block("abc", [1], 50), block("", [0, 2], 50), block("d")],
   })
 
-  expect pairs.weight(0, 1) == 50 and pairs.weight(2, 0) == 50 and pairs.weight(2, 3) == 1
+  expect pairs.weight(0, 1) == 50 and pairs.weight(2, 0) == 49 and pairs.weight(2, 3) == 1
 }
 
 test "an array is paired only at its ends, and each on its own side" {

@@ -111,12 +111,9 @@ fn Sharer.improve_trace(
     }
   }
 
-  starts = if trace.before is some(before) { @borders[before].exit } else { [Hold.spare; 2] }
-  ends = if trace.after is some(after) { @borders[after].entry } else { [Hold.spare; 2] }
-  end_cost = min(
-    flow.nodes[trace.nodes[trace.nodes.size - 1]].frequency,
-    if trace.after is some(after) { flow.nodes[after].frequency } else { 0 },
-  )
+  starts = if trace.before is some(before) { @borders[before.node].exit } else { [Hold.spare; 2] }
+  ends = if trace.after is some(after) { @borders[after.node].entry } else { [Hold.spare; 2] }
+  end_cost = trace.after?.frequency else 0
 
   // A register that only this trace uses, in a loop, has to come around to its own first address.
   is_ring = arrays.map(

@@ -1,11 +1,11 @@
 // Cuts a routine into traces, which are runs of blocks that usually follow one another.
 
-import ./flow { Flow }
+import ./flow { Flow, Link }
 
 pub data Trace {
   nodes: List<Int>,
-  before: Int?,  // The hottest node that leads to it. For a whole loop, that's its own last.
-  after: Int?,   // The hottest node that it leads to.
+  before: Link?,  // The usual way into it. For a whole loop, that's from its own last node.
+  after: Link?,   // The usual way out.
   // Whether both its ends run more often than the routine does, and so are in a loop.
   repeats: Bool,
 }
@@ -31,13 +31,13 @@ pub fn find_traces(flow: Flow) -> List<Trace> {
 
 type Direction = forward | backward
 
-// Extends a path to its hottest neighbor until that's already in a trace, and returns that one.
-fn grow(flow: Flow, edit path: List<Int>, edit is_taken: [Bool], direction: Direction) -> Int? {
+// Extends a path by its commonest jump, until that leads into a trace, and returns that jump.
+fn grow(flow: Flow, edit path: List<Int>, edit is_taken: [Bool], direction: Direction) -> Link? {
   loop {
     node = flow.nodes[path[path.size - 1]]
-    neighbors = if direction == :forward { node.successors[..] } else { node.predecessors[..] }
-    next = try neighbors.max_by(each => flow.nodes[each].frequency)
-    if replace(edit is_taken[next], true) { return next }
-    path.push(next)
+    links = if direction == :forward { node.successors[..] } else { node.predecessors[..] }
+    next = try links.max_by(link => link.frequency)
+    if replace(edit is_taken[next.node], true) { return next }
+    path.push(next.node)
   }
 }
