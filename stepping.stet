@@ -47,7 +47,7 @@ pub data Arrangement {
 pub fn arrange(routine: Routine, registers: RegisterCount) -> Arrangement fails Malformed {
   routine.validate()
   flow = Flow(routine)
-  order = heaviest_chains(count_pairs(flow, List.filled(flow.sites.size, u8(0)), registers))
+  order = heaviest_chains(count_pairs(flow, flow.on_one_register()))
   declared = own_rewrite(routine, memory.declaration_order(routine.variables), registers)
   found = own_rewrite(routine, order, registers)
   (declared_cost, found_cost) = (declared.cost(routine), found.cost(routine))
@@ -65,7 +65,7 @@ pub fn rewrite(routine: Routine, order: [Int], registers: RegisterCount) -> Code
   routine.validate()
   layout = Layout(routine.variables, order)
   flow = Flow(routine)
-  code = emit(routine, flow, layout, search_registers(flow, order, registers).assigned, registers)
+  code = emit(routine, flow, layout, search_registers(flow, order, registers).assignment)
   if not is_faithful(routine, code, registers) { panic("the pass wrote code that's wrong") }
   code
 }

@@ -4,8 +4,7 @@
 // the block leaves the address there, by a last step or by a load of its own. This module moves
 // loads backward like that, hottest first, wherever they then run less often.
 
-import ./code { RegisterCount }
-import ./flow { Flow, is_near, nowhere }
+import ./flow { Assignment, Flow, is_near, nowhere }
 
 // What one register does in one block.
 pub data Passage {
@@ -22,16 +21,11 @@ pub fn Passage.needs_preload(self, address: Int) -> Bool {
 }
 
 // Returns a passage for each register, and in that for each node.
-pub fn plan_carries(
-  flow: Flow,
-  addresses: [Int],
-  assigned: [u8],
-  registers: RegisterCount,
-) -> List<List<Passage>> {
-  var plan = List.filled(registers, List.filled(flow.nodes.size, Passage {}))
+pub fn plan_carries(flow: Flow, addresses: [Int], assignment: Assignment) -> List<List<Passage>> {
+  var plan = List.filled(assignment.registers, List.filled(flow.nodes.size, Passage {}))
   for number, node in flow.nodes {
     for site in node.start..node.end {
-      edit passage = plan[assigned[site]][number]
+      edit passage = plan[assignment.of_site[site]][number]
       if not passage.is_used { passage.first = addresses[site] }
       passage.is_used = true
       passage.last = addresses[site]
@@ -50,21 +44,24 @@ pub fn plan_carries(
 }
 
 // The cost of the code that would be written for these addresses and registers.
-pub fn price(flow: Flow, addresses: [Int], assigned: [u8], registers: RegisterCount) -> Int {
-  var total = 0, latest = List.filled(registers, nowhere)
+pub fn price(flow: Flow, addresses: [Int], assignment: Assignment) -> Int {
+  var total = 0, latest = List.filled(assignment.registers, nowhere)
   for node in flow.nodes {
     var loads = 0
     latest.fill(nowhere)
     for site in node.start..node.end {
       loads += Int(
-        not is_near(replace(edit latest[assigned[site]], addresses[site]), addresses[site])
+        not is_near(
+          replace(edit latest[assignment.of_site[site]], addresses[site]),
+          addresses[site],
+        )
       )
     }
 
     total += loads * node.frequency
   }
 
-  for passages in plan_carries(flow, addresses, assigned, registers) {
+  for passages in plan_carries(flow, addresses, assignment) {
     for number, passage in passages {
       is_carried_in = passage.is_used and passage.entry != nowhere
       change = Int(passage.needs_preload(passage.exit)) - Int(is_carried_in)

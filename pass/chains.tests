@@ -5,7 +5,7 @@ import ../tests/samples { straight }
 
 fn order_for(routine: Routine) -> List<Int> {
   flow = Flow(routine)
-  heaviest_chains(count_pairs(flow, List.filled(flow.sites.size, u8(0)), 1))
+  heaviest_chains(count_pairs(flow, flow.on_one_register()))
 }
 
 test "the lightest pair of a cycle is left out, and unused variables are kept" {

@@ -1,27 +1,20 @@
 // Writes the code, once the layout and each site's register have been chosen.
 
 import ./carry { Passage, plan_carries }
-import ./code { Access, Code, CodeBlock, CodeInstruction, Load, Pointer, RegisterCount, Step }
-import ./flow { Flow, is_near, nowhere }
+import ./code { Access, Code, CodeBlock, CodeInstruction, Load, Pointer, Step }
+import ./flow { Assignment, Flow, is_near, nowhere }
 import ./layout { Layout }
 import ./routine { Operand, Routine }
 
-// `assigned` has each site's register.
-pub fn emit(
-  routine: Routine,
-  flow: Flow,
-  take layout: Layout,
-  assigned: [u8],
-  registers: RegisterCount,
-) -> Code {
+pub fn emit(routine: Routine, flow: Flow, take layout: Layout, assignment: Assignment) -> Code {
   addresses = flow.addresses(layout)
-  plan = plan_carries(flow, addresses, assigned, registers)
+  plan = plan_carries(flow, addresses, assignment)
 
   var blocks = List<CodeBlock>()
   for number, source in routine.blocks {
     node = flow.nodes[number]
     var accesses = List.filled_by(node.end - node.start, at => Access {
-      register: assigned[node.start + at],
+      register: assignment.of_site[node.start + at],
       load: load_for(flow.sites[node.start + at], layout),
     })
 

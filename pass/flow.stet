@@ -1,5 +1,6 @@
 // A routine, flattened for the search. Its accesses are numbered in block order, and called sites.
 
+import ./code { RegisterCount }
 import ./edges { Edge, estimate_frequencies }
 import ./layout { Layout }
 import ./routine { Operand, Routine }
@@ -59,6 +60,13 @@ pub fn Flow.new(routine: Routine) -> Flow {
 }
 
 pub fn Flow.prologue(self) -> Int { @nodes.size - 1 }
+
+// Which of the processor's registers each site uses.
+pub data Assignment { registers: RegisterCount, of_site: List<u8> }
+
+pub fn Flow.on_one_register(self) -> Assignment {
+  Assignment { registers: 1, of_site: List.filled(@sites.size, u8(0)) }
+}
 
 // The address of each site.
 pub fn Flow.addresses(self, layout: Layout) -> List<Int> {

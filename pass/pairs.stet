@@ -1,7 +1,6 @@
 // Counts how often each two variables are used one after the other through the same register.
 
-import ./code { RegisterCount }
-import ./flow { Flow }
+import ./flow { Assignment, Flow }
 
 // The loads that would be saved if `upper` began just above the last word of `lower`.
 pub data Pair { lower: Int, upper: Int, weight: Int }
@@ -27,13 +26,12 @@ pub fn Pairs.list(self) -> List<Pair> {
   @weights.map((key, weight) => Pair { lower: key.0, upper: key.1, weight })
 }
 
-// `assigned` has each site's register.
-pub fn count_pairs(flow: Flow, assigned: [u8], registers: RegisterCount) -> Pairs {
+pub fn count_pairs(flow: Flow, assignment: Assignment) -> Pairs {
   var pairs = Pairs { is_array: flow.sizes.map(size => size > 1), weights: Map() }
-  var spans = List.filled(registers, List<Span?>.filled(flow.nodes.size, none))
+  var spans = List.filled(assignment.registers, List<Span?>.filled(flow.nodes.size, none))
   for number, node in flow.nodes {
     for site in node.start..node.end {
-      edit slot = spans[assigned[site]][number]
+      edit slot = spans[assignment.of_site[site]][number]
       if edit slot is some(span) {
         pairs.count(flow, replace(edit span.last, site), site, node.frequency)
       } else {

@@ -3,7 +3,7 @@ import ../tests/samples { block, scalars, straight }
 
 fn pairs_with_one_register(routine: Routine) -> Pairs {
   flow = Flow(routine)
-  count_pairs(flow, List.filled(flow.sites.size, u8(0)), 1)
+  count_pairs(flow, flow.on_one_register())
 }
 
 test "two scalars count in either order, and a repeat doesn't count" {
@@ -13,7 +13,8 @@ test "two scalars count in either order, and a repeat doesn't count" {
 }
 
 test "only sites that share a register are paired" {
-  expect count_pairs(Flow(straight(4, "abcd")), [0, 1, 0, 1], 2).list()
+  expect count_pairs(Flow(straight(4, "abcd")), Assignment { registers: 2, of_site: [0, 1, 0, 1] })
+      .list()
     == [Pair { lower: 0, upper: 2, weight: 1 }, Pair { lower: 1, upper: 3, weight: 1 }]
 }
 

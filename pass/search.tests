@@ -8,6 +8,6 @@ test "the search's cost is that of the code" (seed: u64, registers: Few) {
   routine = tangled(seed)
   flow = Flow(routine)
   choice = search_registers(flow, declaration_order(routine.variables), registers)
-  code = emit(routine, flow, Layout(routine.variables, choice.order), choice.assigned, registers)
+  code = emit(routine, flow, Layout(routine.variables, choice.order), choice.assignment)
   expect choice.cost == code.cost(routine)
 }

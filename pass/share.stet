@@ -7,7 +7,7 @@
 import arrays
 import random
 import ./code { RegisterCount }
-import ./flow { Flow, is_near, nowhere }
+import ./flow { Assignment, Flow, is_near, nowhere }
 import ./split { Bounds, Splitter, Visit, cost_of }
 import ./traces { Trace, find_traces }
 
@@ -48,7 +48,7 @@ pub fn Sharer.new(flow: Flow, registers: RegisterCount) -> Sharer {
 
 // Returns a register for each site to start the rounds from: one that's a step away along the
 // trace, or else the one that's been idle longest. `positions` comes from the flow.
-pub fn Sharer.first_guess(self, flow: Flow, positions: [Int]) -> List<u8> {
+pub fn Sharer.first_guess(self, flow: Flow, positions: [Int]) -> Assignment {
   var assigned = List.filled(flow.sites.size, u8(0)), time = 0
   var held = List.filled(@registers, nowhere), used_at = List.filled(@registers, 0)
   for trace in @traces {
@@ -64,14 +64,14 @@ pub fn Sharer.first_guess(self, flow: Flow, positions: [Int]) -> List<u8> {
     }
   }
 
-  assigned
+  Assignment { registers: @registers, of_site: assigned }
 }
 
-// Does one round. `assigned` has each site's register.
-pub fn Sharer.improve(edit self, flow: Flow, positions: [Int], edit assigned: [u8]) {
+// Does one round.
+pub fn Sharer.improve(edit self, flow: Flow, positions: [Int], edit assignment: Assignment) {
   // Unused registers are all alike, so one of them is enough to try.
   var is_used = List.filled(@registers, false), players = List<u8>()
-  for register in assigned { is_used[register] = true }
+  for register in assignment.of_site { is_used[register] = true }
   if is_used.find(false) is some(spare) { is_used[spare] = true }
   for register in 0..@registers {
     if is_used[register] { players.push(u8(register)) }
@@ -81,7 +81,9 @@ pub fn Sharer.improve(edit self, flow: Flow, positions: [Int], edit assigned: [u
   for at in 0..players.size / 2 {
     pair = [players[2 * at], players[2 * at + 1]]
     @borders.fill(Borders {})
-    for number in 0..@traces.size { @improve_trace(flow, number, pair, positions, edit assigned) }
+    for number in 0..@traces.size {
+      @improve_trace(flow, number, pair, positions, edit assignment)
+    }
   }
 }
 
@@ -91,7 +93,7 @@ fn Sharer.improve_trace(
   number: Int,
   pair: [u8; 2],
   positions: [Int],
-  edit assigned: [u8],
+  edit assignment: Assignment,
 ) {
   trace = @traces[number]
   @visits.clear()
@@ -99,7 +101,7 @@ fn Sharer.improve_trace(
   for member in trace.nodes {
     node = flow.nodes[member]
     for site in node.start..node.end {
-      register = assigned[site]
+      register = assignment.of_site[site]
       if (register != pair[0]) & (register != pair[1]) { continue }
       @visits.push(Visit {
         address: positions[site],
@@ -139,7 +141,7 @@ fn Sharer.improve_trace(
 
     limit = if tried == current { Int.max_value() } else { cost_of(@visits, current) }
     @splitter.split(edit @visits, tried, limit)
-    for at, site in @sites { assigned[site] = pair[@visits[at].side] }
+    for at, site in @sites { assignment.of_site[site] = pair[@visits[at].side] }
   }
 
   idle =
