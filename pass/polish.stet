@@ -1,0 +1,138 @@
+// Improves an order by moving short runs of variables, since the greedy chains can't take back a
+// join that turns out to block two better ones.
+
+import random
+import ./pairs { Pairs }
+
+// Longer runs are seldom worth the time that they take to try.
+const longest_run = 8
+
+// Tries once to bring each pair together, and returns an order whose neighbors weigh no less. A
+// move that gains nothing is made too, since it may open the way for one that does.
+pub fn polish(order: [Int], pairs: Pairs, edit rng: random.Rng) -> List<Int> {
+  var ring = Ring(order, pairs)
+  for pair in pairs.list() {
+    coins = rng.next()
+
+    // Two scalars can meet either way up.
+    is_flipped =
+      (coins & 1) == 1 and not pairs.is_array[pair.lower] and not pairs.is_array[pair.upper]
+    (lower, upper) = if is_flipped { (pair.upper, pair.lower) } else { (pair.lower, pair.upper) }
+    heading = Int((coins >> 1) & 1)
+    attempt = if (coins & 4) == 0 {
+      Move { anchor: lower, side: above, mover: upper, heading }
+    } else {
+      Move { anchor: upper, side: below, mover: lower, heading }
+    }
+
+    if ring.best_run(pairs, attempt, pair.weight) is some(length) {
+      ring.apply(pairs, attempt, length)
+    }
+  }
+
+  ring.order()
+}
+
+const below = 0
+const above = 1
+
+// Takes the run that starts at `mover` and goes on toward `heading`, and puts it on one side of
+// `anchor`, with the mover nearest.
+data Move { anchor: Int, side: Int, mover: Int, heading: Int }
+
+// A variable's neighbors below and above it, and the weight of its pair with each.
+data Place { neighbors: [Int; 2], weights: [Int; 2] }
+
+// The order as a circular list. An extra place, `border`, is between the top and the bottom.
+type Ring { places: List<Place>, border: Int }
+
+fn Ring.new(order: [Int], pairs: Pairs) -> Ring {
+  border = order.size
+  var ring = Ring {
+    places: List.filled(border + 1, Place { neighbors: [border; 2], weights: [0; 2] }),
+    border,
+  }
+
+  var top = border
+  for variable in order {
+    ring.link(pairs, replace(edit top, variable), above, variable)
+  }
+
+  ring.link(pairs, top, above, border)
+  ring
+}
+
+fn Ring.order(self) -> List<Int> {
+  var order = List<Int>(), variable = @places[@border].neighbors[above]
+  while variable != @border {
+    order.push(variable)
+    variable = @places[variable].neighbors[above]
+  }
+
+  order
+}
+
+// What it would save to have `other` on that side of `one`.
+fn Ring.weight(self, pairs: Pairs, one: Int, side: Int, other: Int) -> Int {
+  if one == @border or other == @border { return 0 }
+  if side == above { pairs.weight(one, other) } else { pairs.weight(other, one) }
+}
+
+fn Ring.link(edit self, pairs: Pairs, one: Int, side: Int, other: Int) {
+  weight = @weight(pairs, one, side, other)
+  @places[one].neighbors[side] = other
+  @places[one].weights[side] = weight
+  @places[other].neighbors[1 - side] = one
+  @places[other].weights[1 - side] = weight
+}
+
+// The length of the run that gains most by a move, or none if they all lose. `joined` is the weight
+// of the anchor and the mover together.
+fn Ring.best_run(self, pairs: Pairs, move: Move, joined: Int) -> Int? {
+  Move { anchor, side, mover, heading } = move
+  displaced = @places[anchor].neighbors[side]
+  if displaced == mover or joined < @places[anchor].weights[side] { return none }
+
+  behind = @places[mover].neighbors[1 - heading]
+  var fixed_gain = joined - @places[anchor].weights[side] - @places[mover].weights[1 - heading]
+  var last = mover, best: Int? = none, best_gain = 0
+  for length in 1..=longest_run {
+    (ahead, cut) = (@places[last].neighbors[heading], @places[last].weights[heading])
+
+    // A run that reaches the anchor's side is just turned around where it is.
+    gain = if last == displaced {
+      fixed_gain + @weight(pairs, last, side, behind)
+    } else {
+      fixed_gain
+        - cut
+        + @weight(pairs, behind, heading, ahead)
+        + @weight(pairs, last, side, displaced)
+    }
+
+    if gain >= best_gain { (best, best_gain) = (length, gain) }
+    if ahead == anchor or ahead == @border { break }
+
+    if side != heading and (pairs.is_array[last] or pairs.is_array[ahead]) {
+      fixed_gain += @weight(pairs, last, side, ahead) - cut
+    }
+
+    last = ahead
+  }
+
+  best
+}
+
+fn Ring.apply(edit self, pairs: Pairs, move: Move, length: Int) {
+  Move { anchor, side, mover, heading } = move
+  var run = [mover; longest_run + 1]
+  for at in 0..length { run[at + 1] = @places[run[at]].neighbors[heading] }
+  @link(pairs, @places[mover].neighbors[1 - heading], heading, run[length])
+
+  displaced = @places[anchor].neighbors[side]
+  var previous = anchor
+  for variable in run[..length] {
+    @link(pairs, replace(edit previous, variable), side, variable)
+  }
+
+  @link(pairs, previous, side, displaced)
+}
