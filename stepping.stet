@@ -3,15 +3,13 @@
 
 pub module
 
-import ./pass/chains { heaviest_chains }
 import ./pass/check { is_faithful }
 import ./pass/code as target
 import ./pass/emit { emit }
 import ./pass/flow { Flow }
 import ./pass/layout as memory
-import ./pass/pairs { count_pairs }
 import ./pass/routine as source
-import ./pass/search { search_registers }
+import ./pass/search { Choice, search_layout, search_registers }
 
 // What the pass is given.
 pub type Routine = source.Routine
@@ -42,14 +40,23 @@ pub data Arrangement {
   declared_cost: Int,  // The cost of what `rewrite` makes of declaration order.
 }
 
+// The search takes time in proportion to its effort. It's random, but its seed is fixed, so the
+// same arguments always give the same code.
+pub const default_effort = 4
+
 // Chooses a layout for a routine's variables, and rewrites the routine for it. The variables stay
 // in declaration order unless another order costs less.
-pub fn arrange(routine: Routine, registers: RegisterCount) -> Arrangement fails Malformed {
+pub fn arrange(
+  routine: Routine,
+  registers: RegisterCount,
+  effort: Count = default_effort,
+) -> Arrangement fails Malformed {
   routine.validate()
   flow = Flow(routine)
-  order = heaviest_chains(count_pairs(flow, flow.on_one_register()))
-  declared = own_rewrite(routine, memory.declaration_order(routine.variables), registers)
-  found = own_rewrite(routine, order, registers)
+  order = memory.declaration_order(routine.variables)
+  declared =
+    checked_code(routine, flow, search_registers(flow, order, registers, effort), registers)
+  found = checked_code(routine, flow, search_layout(flow, registers, effort), registers)
   (declared_cost, found_cost) = (declared.cost(routine), found.cost(routine))
   if found_cost < declared_cost {
     Arrangement { code: found, cost: found_cost, declared_cost }
@@ -60,16 +67,21 @@ pub fn arrange(routine: Routine, registers: RegisterCount) -> Arrangement fails 
 
 // Rewrites a routine for a layout that the caller has chosen. `order` lists the variables from the
 // lowest address to the highest.
-pub fn rewrite(routine: Routine, order: [Int], registers: RegisterCount) -> Code
-    fails Malformed | NotAnOrder {
+pub fn rewrite(
+  routine: Routine,
+  order: [Int],
+  registers: RegisterCount,
+  effort: Count = default_effort,
+) -> Code fails Malformed | NotAnOrder {
   routine.validate()
-  layout = Layout(routine.variables, order)
+  _ = Layout(routine.variables, order)
   flow = Flow(routine)
-  code = emit(routine, flow, layout, search_registers(flow, order, registers).assignment)
-  if not is_faithful(routine, code, registers) { panic("the pass wrote code that's wrong") }
-  code
+  checked_code(routine, flow, search_registers(flow, order, registers, effort), registers)
 }
 
-fn own_rewrite(routine: Routine, order: [Int], registers: RegisterCount) -> Code fails Malformed {
-  rewrite(routine, order, registers) catch NotAnOrder(_) { panic("the pass lost a variable") }
+fn checked_code(routine: Routine, flow: Flow, choice: Choice, registers: RegisterCount) -> Code {
+  layout = Layout(routine.variables, choice.order) catch _ { panic("the search lost a variable") }
+  code = emit(routine, flow, layout, choice.assignment)
+  if not is_faithful(routine, code, registers) { panic("the pass wrote code that's wrong") }
+  code
 }

@@ -1,27 +1,89 @@
 // Runs the search, and keeps the cheapest answer that it sees.
 
+import random
 import ./carry { price }
+import ./chains { heaviest_chains }
 import ./code { RegisterCount }
 import ./flow { Assignment, Flow }
+import ./pairs { count_pairs }
+import ./polish { polish }
+import ./routine { Count }
 import ./share { Sharer }
 
 // An order for the variables, a register for each site, and the cost of the code for those.
 pub data Choice { order: List<Int>, assignment: Assignment, cost: Int }
 
-const rounds = 24
+// Each unit of effort is this many rounds. More rounds from one start gain less than a new start.
+const rounds = 32
 
 // Chooses the registers for an order that's given.
-pub fn search_registers(flow: Flow, order: [Int], registers: RegisterCount) -> Choice {
+pub fn search_registers(
+  flow: Flow,
+  order: [Int],
+  registers: RegisterCount,
+  effort: Count,
+) -> Choice {
   positions = flow.positions(order)
-  var sharer = Sharer(flow, registers), assignment = sharer.first_guess(flow, positions)
+  var sharer = Sharer(flow), assignment = sharer.first_guess(flow, positions, registers)
   var best = Choice { order, assignment, cost: price(flow, positions, assignment) }
   if registers == 1 { return best }
 
-  for _ in 0..rounds {
+  for _ in 0..effort * rounds {
     sharer.improve(flow, positions, edit assignment)
-    cost = price(flow, positions, assignment)
-    if cost < best.cost { best = Choice { order, assignment, cost } }
+    best.keep_cheaper(order, assignment, price(flow, positions, assignment))
   }
 
   best
+}
+
+// Chooses an order and the registers, from one start for each unit of effort. The best order
+// depends on which sites share a register, and the other way around, so each round improves them in
+// turn.
+pub fn search_layout(flow: Flow, registers: RegisterCount, effort: Count) -> Choice {
+  var sharer = Sharer(flow), rng = random.new(3)
+  var best = Choice { order: [], assignment: flow.on_one_register(), cost: Int.max_value() }
+  for start in 0..effort {
+    // Each register costs a load to set up, and the rounds seldom give one up. So every other start
+    // does its first half with one fewer than the best answer has.
+    is_frugal = start % 2 == 1
+    groups = if is_frugal {
+      max(Set.of(best.assignment.of_site).size - 1, 1)
+    } else if start == 0 {
+      1
+    } else {
+      rng.between(1, registers)
+    }
+
+    var assignment = deal_variables(flow, groups, edit rng)
+    var pairs = count_pairs(flow, assignment), order = heaviest_chains(pairs)
+    if start > 0 and groups == 1 { rng.shuffle(edit order) }
+
+    var positions = flow.positions(order)
+    if not is_frugal { assignment = sharer.first_guess(flow, positions, registers) }
+
+    for round in 0..rounds {
+      if round == rounds / 2 { assignment.registers = registers }
+      if assignment.registers > 1 {
+        sharer.improve(flow, positions, edit assignment)
+        pairs = count_pairs(flow, assignment)
+        if round < rounds / 2 and round % 4 == 0 { order = heaviest_chains(pairs) }
+      }
+
+      order = polish(order, pairs, edit rng)
+      positions = flow.positions(order)
+      best.keep_cheaper(order, assignment, price(flow, positions, assignment))
+    }
+  }
+
+  best
+}
+
+fn Choice.keep_cheaper(edit self, order: [Int], assignment: Assignment, cost: Int) {
+  if cost < @cost { self = Choice { order, assignment, cost } }
+}
+
+// Gives each variable one of the registers at random, for all of its sites.
+fn deal_variables(flow: Flow, registers: RegisterCount, edit rng: random.Rng) -> Assignment {
+  homes = List.filled_by(flow.sizes.size, _ => u8(rng.below(registers)))
+  Assignment { registers, of_site: flow.sites.map(site => homes[site.variable()]) }
 }

@@ -7,7 +7,10 @@ type Few = Int where 1 <= it <= 5
 test "the search's cost is that of the code" (seed: u64, registers: Few) {
   routine = tangled(seed)
   flow = Flow(routine)
-  choice = search_registers(flow, declaration_order(routine.variables), registers)
+  choice = each(
+    search_registers(flow, declaration_order(routine.variables), registers, 1),
+    search_layout(flow, registers, 2),
+  )
   code = emit(routine, flow, Layout(routine.variables, choice.order), choice.assignment)
   expect choice.cost == code.cost(routine)
 }

@@ -26,7 +26,6 @@ data Borders { entry: [Hold; 2] = [:untouched; 2], exit: [Hold; 2] = [:untouched
 
 pub type Sharer {
   traces: List<Trace>,
-  registers: RegisterCount,
   splitter: Splitter,
   rng: random.Rng,
   // The rest is working space.
@@ -36,10 +35,9 @@ pub type Sharer {
   is_stepped_to: List<Bool> = [],  // Whether each visit does without a load.
 }
 
-pub fn Sharer.new(flow: Flow, registers: RegisterCount) -> Sharer {
+pub fn Sharer.new(flow: Flow) -> Sharer {
   Sharer {
     traces: find_traces(flow),
-    registers,
     splitter: Splitter(flow.position_limit(), 1),
     rng: random.new(2),
     borders: List.filled(flow.nodes.size, Borders {}),
@@ -48,9 +46,14 @@ pub fn Sharer.new(flow: Flow, registers: RegisterCount) -> Sharer {
 
 // Returns a register for each site to start the rounds from: one that's a step away along the
 // trace, or else the one that's been idle longest. `positions` comes from the flow.
-pub fn Sharer.first_guess(self, flow: Flow, positions: [Int]) -> Assignment {
+pub fn Sharer.first_guess(
+  self,
+  flow: Flow,
+  positions: [Int],
+  registers: RegisterCount,
+) -> Assignment {
   var assigned = List.filled(flow.sites.size, u8(0)), time = 0
-  var held = List.filled(@registers, nowhere), used_at = List.filled(@registers, 0)
+  var held = List.filled(registers, nowhere), used_at = List.filled(registers, 0)
   for trace in @traces {
     for member in trace.nodes {
       for site in flow.nodes[member].start..flow.nodes[member].end {
@@ -64,16 +67,16 @@ pub fn Sharer.first_guess(self, flow: Flow, positions: [Int]) -> Assignment {
     }
   }
 
-  Assignment { registers: @registers, of_site: assigned }
+  Assignment { registers, of_site: assigned }
 }
 
 // Does one round.
 pub fn Sharer.improve(edit self, flow: Flow, positions: [Int], edit assignment: Assignment) {
   // Unused registers are all alike, so one of them is enough to try.
-  var is_used = List.filled(@registers, false), players = List<u8>()
+  var is_used = List.filled(assignment.registers, false), players = List<u8>()
   for register in assignment.of_site { is_used[register] = true }
   if is_used.find(false) is some(spare) { is_used[spare] = true }
-  for register in 0..@registers {
+  for register in 0..assignment.registers {
     if is_used[register] { players.push(u8(register)) }
   }
 
