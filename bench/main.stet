@@ -1,0 +1,28 @@
+// Times the pass on made-up routines, and shows how many loads it saves. Its argument is the number
+// of accesses in each routine.
+
+import stepping { Routine, arrange }
+import ./workloads { nested_loops, straight_line }
+
+fn report(title: Str, routine: Routine) {
+  for registers in [1, 2, 4, 8] {
+    start = Clock.monotonic()
+    arranged = arrange(routine, registers)
+    elapsed = Clock.monotonic() - start
+    costs = "{arranged.declared_cost} -> {arranged.cost} loads"
+    Console.print("{title}, {registers.with_noun("register", "registers")}: {costs} in {elapsed.ms()} ms")
+  }
+}
+
+fn main() -> u8 {
+  accesses = Env.args().first()?.to_int() else 0
+  if accesses < 1 {
+    Log.line("usage: bench ACCESSES")
+    return 2
+  }
+
+  variables = accesses.ceil_div(8)
+  report("straight line", straight_line(variables, accesses, 1))
+  report("nested loops", nested_loops(variables, accesses, 1))
+  0
+}
