@@ -10,7 +10,9 @@ fn report(title: Str, routine: Routine) {
     arranged = arrange(routine, registers)
     elapsed = Clock.monotonic() - start
     costs = "{arranged.declared_cost} -> {arranged.cost} loads"
-    Console.print("{title}, {registers.with_noun("register", "registers")}: {costs} in {elapsed.ms()} ms")
+    Console.print(
+      "{title}, {registers.with_noun("register", "registers")}: {costs} in {elapsed.ms()} ms"
+    )
   }
 }
 

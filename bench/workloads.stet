@@ -47,7 +47,12 @@ fn Builder.add_statement(edit self, frequency: Int, depth: Int) {
     _ = @add_block([before], taken)
     @add_statement(taken, depth - 1)
     one = @routine.blocks.size - 1
-    other = if @rng.below(2) == 0 { before } else { @add_block([before], max(frequency - taken, 1)) }
+    other = if @rng.below(2) == 0 {
+      before
+    } else {
+      @add_block([before], max(frequency - taken, 1))
+    }
+
     _ = @add_block([one, other], frequency)
   }
 }
@@ -57,15 +62,20 @@ fn Builder.add_block(edit self, predecessors: [Int], frequency: Int) -> Int {
   for _ in 0..@rng.between(1, 12) {
     variable = @in_use.get(@rng.below(16)) else break
     size = @routine.variables[variable].size
-    instructions.push(if size > 1 and @rng.below(5) == 0 {
-      Instruction.indexed("add", variable)
-    } else {
-      Instruction.on("add", variable, @rng.below(size))
-    })
+    instructions.push(
+      if size > 1 and @rng.below(5) == 0 {
+        Instruction.indexed("add", variable)
+      } else {
+        Instruction.on("add", variable, @rng.below(size))
+      }
+    )
   }
 
   @accesses += instructions.size
-  for predecessor in predecessors { @routine.blocks[predecessor].successors.push(@routine.blocks.size) }
+  for predecessor in predecessors {
+    @routine.blocks[predecessor].successors.push(@routine.blocks.size)
+  }
+
   @routine.blocks.push(Block { instructions, frequency })
   @routine.blocks.size - 1
 }

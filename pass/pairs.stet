@@ -8,7 +8,12 @@ pub data Pair { lower: Int, upper: Int, weight: Int }
 pub type Pairs {
   pub readonly is_array: List<Bool>,  // For each variable.
   weights: Map<(u32, u32), Int>,
+  // For each variable, the mark of each of its partners. Most pairs that the search asks about were
+  // never used together, and this usually says so without a lookup.
+  partners: List<u64>,
 }
+
+fn mark(variable: Int) -> u64 { u64(1) << (variable % 64) }
 
 // Two scalars do as well in either order, so they share one entry.
 fn Pairs.key(self, lower: Int, upper: Int) -> (u32, u32) {
@@ -19,7 +24,16 @@ fn Pairs.key(self, lower: Int, upper: Int) -> (u32, u32) {
   }
 }
 
-pub fn Pairs.weight(self, lower: Int, upper: Int) -> Int { @weights.get(@key(lower, upper)) else 0 }
+pub inline fn Pairs.weight(self, lower: Int, upper: Int) -> Int {
+  if (@partners[lower] & mark(upper)) == 0 { return 0 }
+  @weights.get(@key(lower, upper)) else 0
+}
+
+fn Pairs.add(edit self, lower: Int, upper: Int, weight: Int) {
+  @weights.get_or_insert(@key(lower, upper), 0) += weight
+  @partners[lower] |= mark(upper)
+  @partners[upper] |= mark(lower)
+}
 
 // The pairs whose weights aren't 0.
 pub fn Pairs.list(self) -> List<Pair> {
@@ -27,7 +41,12 @@ pub fn Pairs.list(self) -> List<Pair> {
 }
 
 pub fn count_pairs(flow: Flow, assignment: Assignment) -> Pairs {
-  var pairs = Pairs { is_array: flow.sizes.map(size => size > 1), weights: Map() }
+  var pairs = Pairs {
+    is_array: flow.sizes.map(size => size > 1),
+    weights: Map(),
+    partners: List.filled(flow.sizes.size, u64(0)),
+  }
+
   var spans = List.filled(assignment.registers, List<Span?>.filled(flow.nodes.size, none))
   for number, node in flow.nodes {
     for site in node.start..node.end {
@@ -73,8 +92,8 @@ fn Pairs.count(edit self, flow: Flow, from: Int, to: Int, weight: Int) {
   if one == other { return }
 
   if one_element == flow.sizes[one] - 1 and other_element == 0 {
-    @weights.get_or_insert(@key(one, other), 0) += weight
+    @add(one, other, weight)
   } else if other_element == flow.sizes[other] - 1 and one_element == 0 {
-    @weights.get_or_insert(@key(other, one), 0) += weight
+    @add(other, one, weight)
   }
 }

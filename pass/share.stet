@@ -4,7 +4,6 @@
 // two, one trace at a time. A trace fits in with the hotter ones that it branches from and rejoins.
 // This only estimates costs. Any choice of registers gives correct code.
 
-import arrays
 import random
 import ./code { RegisterCount }
 import ./flow { Assignment, Flow, is_near, nowhere }
@@ -31,7 +30,7 @@ pub type Sharer {
   // The rest is working space.
   borders: List<Borders>,
   visits: List<Visit> = [],
-  sites: List<Int> = [],           // The site of each visit.
+  sites: List<Int>,                // It begins with the site of each visit.
   is_stepped_to: List<Bool> = [],  // Whether each visit does without a load.
 }
 
@@ -41,6 +40,7 @@ pub fn Sharer.new(flow: Flow) -> Sharer {
     splitter: Splitter(flow.position_limit(), 1),
     rng: random.new(2),
     borders: List.filled(flow.nodes.size, Borders {}),
+    sites: List.filled(flow.sites.size, 0),
   }
 }
 
@@ -98,58 +98,73 @@ fn Sharer.improve_trace(
   positions: [Int],
   edit assignment: Assignment,
 ) {
-  trace = @traces[number]
-  @visits.clear()
-  @sites.clear()
-  for member in trace.nodes {
-    node = flow.nodes[member]
-    for site in node.start..node.end {
-      register = assignment.of_site[site]
-      if (register != pair[0]) & (register != pair[1]) { continue }
-      @visits.push(Visit {
-        address: positions[site],
-        weight: node.frequency,
-        side: u8(register == pair[1]),
-      })
+  @gather(flow, number, pair, positions, assignment)
 
-      @sites.push(site)
-    }
+  Trace { before, after, repeats, .. } = @traces[number]
+  starts = if before is some(link) { @borders[link.node].exit } else { [Hold.spare; 2] }
+  ends = if after is some(link) { @borders[link.node].entry } else { [Hold.spare; 2] }
+  end_cost = after?.frequency else 0
+
+  var fixed = [Bounds {}; 2], is_ring = [false; 2], idle = [Hold.spare; 2]
+  for side in 0..2 {
+    (start, end) = (starts[side], ends[side])
+    fixed[side] = Bounds { start: start.address(), end: end.address(), end_cost }
+    if start == end { idle[side] = end }
+
+    // In a loop, a register that no hotter trace uses has to come around to its own first address.
+    is_ring[side] = repeats and start == :untouched and end == :untouched
   }
-
-  starts = if trace.before is some(before) { @borders[before.node].exit } else { [Hold.spare; 2] }
-  ends = if trace.after is some(after) { @borders[after.node].entry } else { [Hold.spare; 2] }
-  end_cost = trace.after?.frequency else 0
-
-  // A register that only this trace uses, in a loop, has to come around to its own first address.
-  is_ring = arrays.map(
-    [0, 1],
-    side => trace.repeats and starts[side] == :untouched and ends[side] == :untouched,
-  )
-  fixed = arrays.map([0, 1], side => Bounds {
-    start: starts[side].address(),
-    end: ends[side].address(),
-    end_cost,
-  })
 
   if not @visits.is_empty() {
-    // The splitter has to be told where a ring starts, so try some other places.
-    current = close_rings(fixed, is_ring, @visits)
-    var tried = copy current
-    for side in 0..2 {
-      if is_ring[side] and (current[side].start == nowhere or @rng.below(2) == 0) {
-        early = @rng.below(@rng.below(@visits.size) + 1)
-        tried[side] = ring_through(@visits[early].address, end_cost)
-      }
-    }
-
-    limit = if tried == current { Int.max_value() } else { cost_of(@visits, current) }
-    @splitter.split(edit @visits, tried, limit)
-    for at, site in @sites { assignment.of_site[site] = pair[@visits[at].side] }
+    @split_visits(close_rings(fixed, is_ring, @visits), is_ring)
+    for at, visit in @visits { assignment.of_site[@sites[at]] = pair[visit.side] }
   }
 
-  idle =
-    arrays.map([0, 1], side => if starts[side] == ends[side] { ends[side] } else { Hold.spare })
   @record_borders(flow, number, close_rings(fixed, is_ring, @visits), idle)
+}
+
+// Lists a trace's visits by either register of a pair.
+fn Sharer.gather(
+  edit self,
+  flow: Flow,
+  number: Int,
+  pair: [u8; 2],
+  positions: [Int],
+  assignment: Assignment,
+) {
+  @visits.clear()
+  for member in @traces[number].nodes {
+    node = flow.nodes[member]
+
+    // A branch on the register would be mispredicted, so each site is stored, and then kept or not.
+    var count = @visits.size
+    for site in node.start..node.end {
+      register = assignment.of_site[site]
+      @sites[count] = site
+      count += Int((register == pair[0]) | (register == pair[1]))
+    }
+
+    for site in @sites[@visits.size..count] {
+      side = u8(assignment.of_site[site] == pair[1])
+      @visits.push(Visit { address: positions[site], weight: node.frequency, side })
+    }
+  }
+}
+
+// The splitter has to be told where a ring starts, so this sometimes tries another place, and keeps
+// the answer if it's no worse.
+fn Sharer.split_visits(edit self, current: [Bounds; 2], is_ring: [Bool; 2]) {
+  var tried = copy current, is_guess = false
+  for side in 0..2 {
+    if is_ring[side] and (current[side].start == nowhere or @rng.below(2) == 0) {
+      early = @rng.below(@rng.below(@visits.size) + 1)
+      tried[side] = ring_through(@visits[early].address, current[side].end_cost)
+      is_guess = true
+    }
+  }
+
+  limit = if is_guess { cost_of(@visits, current) } else { Int.max_value() }
+  @splitter.split(edit @visits, tried, limit)
 }
 
 // The start's cost stands for a load before the loop, so that a loop takes no register needlessly.
