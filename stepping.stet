@@ -8,6 +8,7 @@ import ./pass/code as target
 import ./pass/emit { emit }
 import ./pass/flow { Flow }
 import ./pass/layout as memory
+import ./pass/listing as assembly
 import ./pass/routine as source
 import ./pass/search { Choice, search_layout, search_registers }
 
@@ -78,6 +79,9 @@ pub fn rewrite(
   flow = Flow(routine)
   checked_code(routine, flow, search_registers(flow, order, registers, effort), registers)
 }
+
+// The layout and the code as assembly, for people to read. The code has to be for this routine.
+pub fn listing(routine: Routine, code: Code) -> Text { assembly.listing(routine, code) }
 
 fn checked_code(routine: Routine, flow: Flow, choice: Choice, registers: RegisterCount) -> Code {
   layout = Layout(routine.variables, choice.order) catch _ { panic("the search lost a variable") }
