@@ -2,7 +2,7 @@
 // of accesses in each routine.
 
 import stepping { Routine, arrange }
-import ./workloads { nested_loops, straight_line }
+import ./workloads { nested_loops, straight_line, wide_switch }
 
 fn report(title: Str, routine: Routine) {
   for registers in [1, 2, 4, 8] {
@@ -26,5 +26,6 @@ fn main() -> u8 {
   variables = accesses.ceil_div(8)
   report("straight line", straight_line(variables, accesses, 1))
   report("nested loops", nested_loops(variables, accesses, 1))
+  report("wide switch", wide_switch(variables, accesses, 1))
   0
 }

@@ -12,6 +12,21 @@ pub fn straight_line(variables: Int, accesses: Int, seed: u64) -> Routine {
   routine
 }
 
+// An interpreter's loop: one empty block that branches to each of many short cases, which all jump
+// back to it.
+pub fn wide_switch(variables: Int, accesses: Int, seed: u64) -> Routine {
+  var routine = straight_line(variables, accesses, seed)
+  cases = routine.blocks[0].instructions.chunks(4)
+    .map(chunk => Block { instructions: chunk, successors: [0], frequency: 10 })
+  dispatch = Block {
+    successors: List.filled_by(cases.size, at => at + 1),
+    frequency: 10 * cases.size,
+  }
+
+  routine.blocks = [dispatch] + cases
+  routine
+}
+
 // Loops and ifs, nested up to three deep, with about this many accesses. Each outermost statement
 // works on a few of the variables, and a tenth of them are arrays.
 pub fn nested_loops(variables: Int, accesses: Int, seed: u64) -> Routine {
@@ -32,10 +47,12 @@ pub fn nested_loops(variables: Int, accesses: Int, seed: u64) -> Routine {
 type Builder { rng: random.Rng, routine: Routine, in_use: List<Int> = [], accesses: Int = 0 }
 
 // Adds blocks that follow on from the last one so far.
-fn Builder.add_statement(edit self, frequency: Int, depth: Int) {
-  before = @routine.blocks.size - 1
+fn Builder.add_statement(edit self, frequency: Int, depth: Size) {
+  decreases depth
+
   if depth == 0 { return }
 
+  before = @routine.blocks.size - 1
   if @rng.below(2) == 0 {
     head = @add_block([before], 10 * frequency)
     @add_statement(10 * frequency, @rng.below(depth))
