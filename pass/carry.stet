@@ -20,6 +20,9 @@ pub fn Passage.needs_preload(self, address: Int) -> Bool {
   address != nowhere and if @is_used { not is_near(@last, address) } else { @entry != address }
 }
 
+// A block that branches can leave only one address in the register.
+fn Passage.can_leave(self, address: Int) -> Bool { @exit == nowhere or @exit == address }
+
 // Returns a passage for each register, and in that for each node.
 pub fn plan_carries(flow: Flow, addresses: [Int], assignment: Assignment) -> List<List<Passage>> {
   var plan = List.filled(assignment.registers, List.filled(flow.nodes.size, Passage {}))
@@ -33,8 +36,9 @@ pub fn plan_carries(flow: Flow, addresses: [Int], assignment: Assignment) -> Lis
   }
 
   var region = Region { marks: List.filled(flow.nodes.size, 0) }
+  jumps = flow.nodes.sum(node => node.predecessors.size)
   for edit passages in plan {
-    region.allowance = flow.nodes.size
+    region.allowance = jumps
     for number in flow.hottest_first {
       if passages[number].first != nowhere { region.hoist(flow, edit passages, number) }
     }
@@ -73,8 +77,9 @@ pub fn price(flow: Flow, addresses: [Int], assignment: Assignment) -> Int {
 }
 
 // Searches that find nothing could each cross the whole routine. So that the time stays linear,
-// they share an allowance of blocks, to which each adds this many.
-const allowance_per_load = 16
+// they share an allowance of jumps to look at. Each adds the jumps into its own block, and this
+// many more.
+const allowance_per_load = 24
 
 // The blocks that an address would be carried into, which grow backward from the one that uses it.
 type Region {
@@ -92,20 +97,18 @@ fn Region.hoist(edit self, flow: Flow, edit passages: [Passage], target: Int) {
   @frontier.clear()
   @frontier.push((flow.nodes[target].frequency, target), is_hotter)
   @search += 1
-  @allowance += allowance_per_load
+  @allowance += flow.nodes[target].predecessors.size + allowance_per_load
 
   // Each block on the frontier has a load, for now. `settled` counts those that can't move.
   var cost = flow.nodes[target].frequency, settled = 0, best_cost = cost, best_size = 0
-  while settled < best_cost and @allowance > 0 {
+  while settled < best_cost {
     (frequency, number) = @frontier.pop(is_hotter) else break
-    @allowance -= 1
-
-    // A block that branches can leave only one address in the register.
     predecessors = flow.nodes[number].predecessors
-    is_contested = predecessors.any(
-      each => passages[each.node].exit != nowhere and passages[each.node].exit != address
-    )
-    if is_contested or number == flow.prologue() {
+    can_join = number != flow.prologue()
+      and @spend(predecessors.size)
+      and predecessors.all(link => passages[link.node].can_leave(address))
+
+    if not can_join {
       settled += frequency
       continue
     }
@@ -134,6 +137,13 @@ fn Region.hoist(edit self, flow: Flow, edit passages: [Passage], target: Int) {
     passages[member].entry = address
     for link in flow.nodes[member].predecessors { passages[link.node].exit = address }
   }
+}
+
+// Takes this many jumps from the allowance, or returns false if it has too few.
+fn Region.spend(edit self, jumps: Int) -> Bool {
+  if jumps > @allowance { return false }
+  @allowance -= jumps
+  true
 }
 
 fn is_hotter(a: (Int, Int), b: (Int, Int)) -> Bool { a.0 > b.0 }

@@ -62,3 +62,10 @@ test "a load is moved out of a loop of many blocks" {
   blocks.push(block("a", [0], 100))
   expect cost(blocks) == 1
 }
+
+// This runs out of time if each case's load looks at every jump back to the switch.
+test "a switch with very many cases takes linear time" {
+  cases = 100_000
+  switch = block("", List.filled_by(cases, at => at + 1), cases)
+  expect cost([switch] + List.filled(cases, block("af", [0]))) == 2 * cases
+}
