@@ -62,7 +62,11 @@ pub fn Flow.new(routine: Routine) -> Flow {
 pub fn Flow.prologue(self) -> Int { @nodes.size - 1 }
 
 // Which of the processor's registers each site uses.
-pub data Assignment { registers: RegisterCount, of_site: List<u8> }
+pub data Assignment {
+  registers: RegisterCount,
+  of_site: List<u8>,
+  parked: Size = 0,  // The registers below this each stay on one word, and aren't shared out.
+}
 
 pub fn Flow.on_one_register(self) -> Assignment {
   Assignment { registers: 1, of_site: List.filled(@sites.size, u8(0)) }

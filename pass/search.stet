@@ -16,6 +16,9 @@ pub data Choice { order: List<Int>, assignment: Assignment, cost: Int }
 // Each unit of effort is this many rounds. More rounds from one start gain less than a new start.
 const rounds = 32
 
+// With most registers parked, there's less to share out.
+const parked_rounds = 4
+
 // Chooses the registers for an order that's given.
 pub fn search_registers(
   flow: Flow,
@@ -33,6 +36,7 @@ pub fn search_registers(
     best.keep_cheaper(order, assignment, price(flow, positions, assignment))
   }
 
+  best.try_parking(flow, registers, edit sharer)
   best
 }
 
@@ -75,7 +79,35 @@ pub fn search_layout(flow: Flow, registers: RegisterCount, effort: Count) -> Cho
     }
   }
 
+  best.try_parking(flow, registers, edit sharer)
+  if best.assignment.parked > 0 { best.refine(flow, edit sharer, edit rng) }
   best
+}
+
+// The rounds fit the registers to the hottest path, which serves badly where many paths are about
+// as hot, as in an interpreter's loop. So this tries parking all but 1, 2, 4 and so on of the
+// registers on the most used words, which suits every path.
+fn Choice.try_parking(edit self, flow: Flow, registers: RegisterCount, edit sharer: Sharer) {
+  order = @order
+  positions = flow.positions(order)
+  var free = 1
+  while free < registers {
+    var assignment = sharer.first_guess(flow, positions, registers, parked: registers - free)
+    for _ in 0..parked_rounds { sharer.improve(flow, positions, edit assignment) }
+    @keep_cheaper(order, assignment, price(flow, positions, assignment))
+    free *= 2
+  }
+}
+
+// Does more rounds from this choice, whose order was found for other registers than it has now.
+fn Choice.refine(edit self, flow: Flow, edit sharer: Sharer, edit rng: random.Rng) {
+  var order = copy @order, assignment = copy @assignment
+  for _ in 0..rounds {
+    order = polish(order, count_pairs(flow, assignment), edit rng)
+    positions = flow.positions(order)
+    sharer.improve(flow, positions, edit assignment)
+    @keep_cheaper(order, assignment, price(flow, positions, assignment))
+  }
 }
 
 fn Choice.keep_cheaper(edit self, order: [Int], assignment: Assignment, cost: Int) {

@@ -44,30 +44,58 @@ pub fn Sharer.new(flow: Flow) -> Sharer {
   }
 }
 
-// Returns a register for each site to start the rounds from: one that's a step away along the
-// trace, or else the one that's been idle longest. `positions` comes from the flow.
+// Returns a register for each site to start the rounds from. The most used words get the parked
+// registers. Any other site gets one that's a step away along the trace, or else the one that's
+// been idle longest. `positions` comes from the flow.
 pub fn Sharer.first_guess(
   self,
   flow: Flow,
   positions: [Int],
   registers: RegisterCount,
+  parked: Size = 0,
 ) -> Assignment {
+  require parked < registers
+
+  homes = park(flow, positions, parked)
   var assigned = List.filled(flow.sites.size, u8(0)), time = 0
-  var held = List.filled(registers, nowhere), used_at = List.filled(registers, 0)
+  var held = List.filled(registers - parked, nowhere), used_at = List.filled(held.size, 0)
   for trace in @traces {
     for member in trace.nodes {
       for site in flow.nodes[member].start..flow.nodes[member].end {
-        register = held.find_where(each => is_near(each, positions[site]))
+        position = positions[site]
+        if position != nowhere and homes[position] is some(home) {
+          assigned[site] = home
+          continue
+        }
+
+        free = held.find_where(each => is_near(each, position))
           else used_at.find_min_by(each => each)
-          else panic("there's at least one register")
+          else panic("at least one register isn't parked")
 
         time += 1
-        (assigned[site], held[register], used_at[register]) = (u8(register), positions[site], time)
+        (assigned[site], held[free], used_at[free]) = (u8(parked + free), position, time)
       }
     }
   }
 
-  Assignment { registers, of_site: assigned }
+  Assignment { registers, of_site: assigned, parked }
+}
+
+// Parks this many registers on the most used words, and returns the one at each position.
+fn park(flow: Flow, positions: [Int], count: Size) -> List<u8?> {
+  var uses = List.filled(flow.position_limit(), 0)
+  for node in flow.nodes {
+    for position in positions[node.start..node.end] {
+      if position != nowhere { uses[position] += node.frequency }
+    }
+  }
+
+  var ranked = List.filled_by(uses.size, position => position)
+  ranked.sort_by_int(position => -uses[position])
+
+  var homes = List<u8?>.filled(uses.size, none)
+  for register, position in ranked.first_items(count) { homes[position] = u8(register) }
+  homes
 }
 
 // Does one round.
@@ -76,7 +104,7 @@ pub fn Sharer.improve(edit self, flow: Flow, positions: [Int], edit assignment: 
   var is_used = List.filled(assignment.registers, false), players = List<u8>()
   for register in assignment.of_site { is_used[register] = true }
   if is_used.find(false) is some(spare) { is_used[spare] = true }
-  for register in 0..assignment.registers {
+  for register in assignment.parked..assignment.registers {
     if is_used[register] { players.push(u8(register)) }
   }
 

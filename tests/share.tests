@@ -1,5 +1,6 @@
 // How several registers are shared, with the variables in declaration order.
 
+import random
 import stepping { Block, Routine, rewrite }
 import ./machine { expect_runs_correctly }
 import ./samples { block, scalars }
@@ -45,4 +46,22 @@ test "a rare branch leaves the loop's registers alone" {
 test "an outer loop keeps a register that its inner loop doesn't need" {
   expect cost(3, [block("x", [1], 10), block("ak", [1, 2], 100), block("y", [0, 3], 10), block("")])
     == 3
+}
+
+// A loop that runs each of 20 cases 100 times, in any order. Each uses three of these letters.
+fn switch(letters: Str, seed: Int) -> List<Block> {
+  var rng = random.new(u64(seed))
+  dispatch = block("", List.filled_by(20, at => at + 1), 2000)
+  uses = List.filled_by(60, _ => "{Char(letters[rng.below(letters.size)])}")
+  [dispatch] + uses.chunks(3).map(chunk => block(chunk.join(""), [0], 100))
+}
+
+test "with a register for each variable, a switch in a loop needs no loads" {
+  expect cost(each(12, 16), switch("abcdefghijkl", each(0..5))) <= 12
+}
+
+test "the words that most cases use keep their registers, and only the others need loads" {
+  blocks = switch("aaaabbbbccccddddwxyz", each(0..5))
+  others = blocks.sum(each => each.instructions.count(use => use.operand is :word(22..=25, _)))
+  expect cost(5, blocks) <= 5 + 100 * others
 }
