@@ -47,6 +47,7 @@ pub fn nested_loops(variables: Int, accesses: Int, seed: u64) -> Routine {
 type Builder { rng: random.Rng, routine: Routine, in_use: List<Int> = [], accesses: Int = 0 }
 
 // Adds blocks that follow on from the last one so far.
+// allow(deep-input): the depth starts at 3, and falls with each call.
 fn Builder.add_statement(edit self, frequency: Int, depth: Size) {
   decreases depth
 
