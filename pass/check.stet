@@ -3,23 +3,44 @@
 // Each block is checked alone. It may assume only the pointers that it says it expects, and has to
 // leave those that its successors expect. That covers every path, including around loops.
 
-import ./code { Code, CodeBlock, CodeInstruction, Pointer, RegisterCount }
-import ./routine { Block, Instruction, Routine }
+part check_proof
+
+import ./code { Access, Code, CodeBlock, CodeInstruction, Pointer, RegisterCount }
+import ./processor {
+  Run, after_instructions, after_loads, after_path, always_reaches, is_correct, is_same_block,
+  is_same_instruction, is_word_of, leads_to, loads_fit, reaches,
+}
+import ./routine { Block, Instruction, Operand, Routine }
 
 // Whether the code does the routine's operations, on the words that the code's layout gives their
 // operands, with no more than this many registers.
 pub fn is_faithful(routine: Routine, code: Code, registers: RegisterCount) -> Bool {
+  claim if result { is_correct(routine, code, registers) }
+
   if code.blocks.size != routine.blocks.size { return false }
 
   var held = List<Int?>.filled(registers, none)
   if not (set_pointers(edit held, code.prologue) and can_enter(held, code, 0)) { return false }
 
   for number, block in routine.blocks {
+    invariant held.size == registers
+    invariant every done in 0..number {
+      is_same_block(routine.blocks[done], code.blocks[done], registers)
+        and is_sure_block(routine.blocks[done], code.blocks[done], code.layout.addresses)
+    }
+
+    invariant every done in 0..number {
+      every successor in code.blocks[done].successors {
+        hands_over(code, code.blocks[done], successor)
+      }
+    }
+
     held.fill(none)
     if not run_block(edit held, block, code.blocks[number], code.layout.addresses) { return false }
     if not block.successors.all(successor => can_enter(held, code, successor)) { return false }
   }
 
+  proof sure_code_is_correct(routine, code, registers)
   true
 }
 
@@ -35,7 +56,18 @@ fn holds(held: [Int?], pointer: Pointer) -> Bool {
 }
 
 fn set_pointers(edit held: [Int?], pointers: [Pointer]) -> Bool {
-  for pointer in pointers {
+  claim if result {
+    loads_fit(pointers, held.size) and every register, known in held {
+      known == known_after_loads(pointers, register, (old held)[register])
+    }
+  }
+
+  for at, pointer in pointers {
+    invariant loads_fit(pointers[..at], held.size)
+    invariant every register, known in held {
+      known == known_after_loads(pointers[..at], register, (old held)[register])
+    }
+
     if pointer.register >= held.size { return false }
     held[pointer.register] = pointer.address
   }
@@ -44,11 +76,30 @@ fn set_pointers(edit held: [Int?], pointers: [Pointer]) -> Bool {
 }
 
 fn run_block(edit held: [Int?], source: Block, block: CodeBlock, addresses: [Int]) -> Bool {
+  proved require every known in held { known is none }
+  claim if result {
+    is_same_block(source, block, held.size) and is_sure_block(source, block, addresses)
+  }
+
+  claim if result {
+    every register, known in held { known == known_at_exit(block, register) }
+  }
+
   if block.successors != source.successors { return false }
   if block.instructions.size != source.instructions.size { return false }
   if not set_pointers(edit held, block.expects) { return false }
 
   for at, instruction in block.instructions {
+    invariant every register, known in held {
+      known == known_within(block, block.instructions[..at], register)
+    }
+
+    invariant every done in 0..at {
+      is_same_instruction(source.instructions[done], block.instructions[done], held.size)
+    }
+
+    invariant every done in 0..at { is_sure_at(source, block, done, addresses) }
+
     if not run_instruction(edit held, source.instructions[at], instruction, addresses) {
       return false
     }
@@ -63,6 +114,17 @@ fn run_instruction(
   instruction: CodeInstruction,
   addresses: [Int],
 ) -> Bool {
+  claim if result { is_same_instruction(source, instruction, held.size) }
+  claim if result and source.operand is some(operand) and instruction.access is some(access) {
+    is_sure(operand, access, addresses, (old held)[access.register])
+  }
+
+  claim if result {
+    every register, known in held {
+      known == known_after_instruction(instruction, register, (old held)[register])
+    }
+  }
+
   if instruction.operation != source.operation { return false }
   operand = source.operand else return instruction.access is none
   access = instruction.access else return false
