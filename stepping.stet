@@ -9,6 +9,7 @@ import ./pass/emit { emit }
 import ./pass/flow { Flow }
 import ./pass/layout as memory
 import ./pass/listing as assembly
+import ./pass/processor { is_correct }
 import ./pass/routine as source
 import ./pass/search { Choice, search_layout, search_registers }
 
@@ -52,6 +53,23 @@ pub fn arrange(
   registers: RegisterCount,
   effort: Count = default_effort,
 ) -> Arrangement fails Malformed {
+  claim succeeds == routine.makes_sense()
+  claim if succeeds { result.code.layout.separates(routine.variables) }
+
+  // This holds because the code is checked on every call.
+  claim if succeeds { is_correct(routine, result.code, registers) }
+
+  // The costs are those of real code, and a new order is only used if it's cheaper.
+  claim if succeeds {
+    result.code.cost(routine) == result.cost <= result.declared_cost
+  }
+
+  spec unchanged = memory.declaration_order(routine.variables)
+  claim if succeeds and rewrite(routine, unchanged, registers, effort) returns baseline {
+    result.declared_cost == baseline.cost(routine)
+      and (result.cost < result.declared_cost or result.code == baseline)
+  }
+
   routine.validate()
   flow = Flow(routine)
   order = memory.declaration_order(routine.variables)
@@ -74,6 +92,14 @@ pub fn rewrite(
   registers: RegisterCount,
   effort: Count = default_effort,
 ) -> Code fails Malformed | NotAnOrder {
+  claim succeeds == (routine.makes_sense() and memory.is_order(order, routine.variables.size))
+  claim if succeeds {
+    result.layout.order == order and result.layout.separates(routine.variables)
+  }
+
+  // This holds because the code is checked on every call.
+  claim if succeeds { is_correct(routine, result, registers) }
+
   routine.validate()
   _ = Layout(routine.variables, order)
   flow = Flow(routine)

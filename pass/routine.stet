@@ -71,8 +71,27 @@ pub fn Operand.variable(self) -> Int {
   }
 }
 
+// Whether the routine has a block to start at, and each block, variable and element that it names.
+pub spec fn Routine.makes_sense(self) -> Bool {
+  @blocks.size > 0 and every block in @blocks {
+    (every successor in block.successors { 0 <= successor < @blocks.size })
+      and every instruction in block.instructions { is_declared(instruction.operand, @variables) }
+  }
+}
+
+spec fn is_declared(operand: Operand?, variables: [Variable]) -> Bool {
+  match operand {
+    some(:word(number, element)) =>
+      variables.get(number) is some(variable) and 0 <= element < variable.size
+    some(:indexed(number)) => 0 <= number < variables.size
+    none => true
+  }
+}
+
 // Fails if the routine names a block, a variable or an element that it doesn't have.
 pub fn Routine.validate(self) fails Malformed {
+  claim succeeds == @makes_sense()
+
   if @blocks.is_empty() { fail :no_blocks }
 
   for number, block in @blocks {
