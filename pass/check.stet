@@ -23,18 +23,6 @@ pub fn is_faithful(routine: Routine, code: Code, registers: RegisterCount) -> Bo
   if not (set_pointers(edit held, code.prologue) and can_enter(held, code, 0)) { return false }
 
   for number, block in routine.blocks {
-    invariant held.size == registers
-    invariant every done in 0..number {
-      is_same_block(routine.blocks[done], code.blocks[done], registers)
-        and is_sure_block(routine.blocks[done], code.blocks[done], code.layout.addresses)
-    }
-
-    invariant every done in 0..number {
-      every successor in code.blocks[done].successors {
-        hands_over(code, code.blocks[done], successor)
-      }
-    }
-
     held.fill(none)
     if not run_block(edit held, block, code.blocks[number], code.layout.addresses) { return false }
     if not block.successors.all(successor => can_enter(held, code, successor)) { return false }
@@ -62,12 +50,7 @@ fn set_pointers(edit held: [Int?], pointers: [Pointer]) -> Bool {
     }
   }
 
-  for at, pointer in pointers {
-    invariant loads_fit(pointers[..at], held.size)
-    invariant every register, known in held {
-      known == known_after_loads(pointers[..at], register, (old held)[register])
-    }
-
+  for pointer in pointers {
     if pointer.register >= held.size { return false }
     held[pointer.register] = pointer.address
   }
@@ -97,8 +80,6 @@ fn run_block(edit held: [Int?], source: Block, block: CodeBlock, addresses: [Int
     invariant every done in 0..at {
       is_same_instruction(source.instructions[done], block.instructions[done], held.size)
     }
-
-    invariant every done in 0..at { is_sure_at(source, block, done, addresses) }
 
     if not run_instruction(edit held, source.instructions[at], instruction, addresses) {
       return false

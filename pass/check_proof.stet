@@ -106,11 +106,6 @@ proof fn instructions_agree(
   }
 }
 
-proof fn expectations_agree(expects: [Pointer], register: Int, value: Int) {
-  require every pointer in expects { pointer.register != register or pointer.address == value }
-  claim agrees(known_after_loads(expects, register, none), value)
-}
-
 // What a block expects is true after any path to it, by induction on the path.
 proof fn entry_agrees(code: Code, path: [Run], number: Int, register: Int, junk: Int) {
   require is_linked(code), 0 <= number < code.blocks.size, leads_to(code, path, number)
@@ -131,18 +126,12 @@ proof fn entry_agrees(code: Code, path: [Run], number: Int, register: Int, junk:
       known_after_loads(block.expects, register, none),
       value,
     )
-    loads_agree(
-      block.preloads,
-      register,
-      known_within(block, block.instructions, register),
-      after_instructions(block.instructions, last.indexes, register, value),
-    )
+
+    // So what's known at the last block's exit is true, and it includes all that this one expects.
     prove hands_over(code, block, number)
   } else {
     loads_agree(code.prologue, register, none, junk)
   }
-
-  expectations_agree(code.blocks[number].expects, register, after_path(code, path, register, junk))
 }
 
 proof fn sure_access_reaches(

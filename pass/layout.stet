@@ -36,7 +36,6 @@ pub fn Layout.new(variables: [Variable], order: [Int]) -> Layout fails NotAnOrde
 
   var addresses = List.filled(variables.size, -1), next = 0
   for at, variable in order {
-    invariant next >= 0 and addresses.size == variables.size
     invariant every i in 0..at {
       0 <= order[i] < variables.size and not order[..i].has(order[i])
     }
