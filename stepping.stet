@@ -54,7 +54,7 @@ pub fn arrange(
   effort: Count = default_effort,
 ) -> Arrangement fails Malformed {
   claim succeeds == routine.makes_sense()
-  claim if succeeds { result.code.layout.separates(routine.variables) }
+  claim if succeeds { result.code.layout.packs(routine.variables) }
 
   // This holds because the code is checked on every call.
   claim if succeeds { is_correct(routine, result.code, registers) }
@@ -94,7 +94,7 @@ pub fn rewrite(
 ) -> Code fails Malformed | NotAnOrder {
   claim succeeds == (routine.makes_sense() and memory.is_order(order, routine.variables.size))
   claim if succeeds {
-    result.layout.order == order and result.layout.separates(routine.variables)
+    result.layout.order == order and result.layout.packs(routine.variables)
   }
 
   // This holds because the code is checked on every call.

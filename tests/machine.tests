@@ -4,8 +4,8 @@
 import random
 import stepping { Code, Routine }
 
-// Expects that every variable has a place of its own, and that the code does what the routine does
-// on random paths, starting with junk in the registers.
+// Expects that every variable has a place of its own, in the layout's order, and that the code does
+// what the routine does on random paths, starting with junk in the registers.
 pub fn expect_runs_correctly(routine: Routine, code: Code, registers: Int) {
   addresses = code.layout.addresses
   expect addresses.size == routine.variables.size
@@ -15,6 +15,14 @@ pub fn expect_runs_correctly(routine: Routine, code: Code, registers: Int) {
       expect one == other or not addresses[one] <= addresses[other] < addresses[one] + variable.size
     }
   }
+
+  var next = 0
+  for variable in code.layout.order {
+    expect addresses[variable] == next
+    next += routine.variables[variable].size
+  }
+
+  expect code.layout.order.size == addresses.size
 
   var rng = random.new(1)
   for _ in 0..20 { run_one_path(routine, code, registers, edit rng) }
