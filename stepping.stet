@@ -9,7 +9,7 @@ import ./pass/emit { emit }
 import ./pass/flow { Flow }
 import ./pass/layout as memory
 import ./pass/listing as assembly
-import ./pass/processor { is_correct }
+import ./pass/processor { Run, is_correct, is_cost, is_profile, loads_run }
 import ./pass/routine as source
 import ./pass/search { Choice, search_layout, search_registers }
 
@@ -64,10 +64,19 @@ pub fn arrange(
     result.code.cost(routine) == result.cost <= result.declared_cost
   }
 
+  claim if succeeds { is_cost(result.cost, routine, result.code) }
+
   spec unchanged = memory.declaration_order(routine.variables)
   claim if succeeds and rewrite(routine, unchanged, registers, effort) returns baseline {
     result.declared_cost == baseline.cost(routine)
       and (result.cost < result.declared_cost or result.code == baseline)
+  }
+
+  // So the processor never runs more loads than it would have.
+  claim if succeeds and rewrite(routine, unchanged, registers, effort) returns baseline {
+    every calls: List<List<Run>> {
+      if is_profile(routine, calls) { loads_run(result.code, calls) <= loads_run(baseline, calls) }
+    }
   }
 
   routine.validate()

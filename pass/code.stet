@@ -1,7 +1,10 @@
 // The rewritten routine, which reaches memory only through address registers. It has the same
 // blocks and instructions as the routine, at the same positions.
 
+part cost_proof
+
 import ./layout { Layout }
+import ./processor { Run, is_cost, is_profile, loads_in, loads_run, times_run, weighted_loads }
 import ./routine { Routine }
 
 // An instruction names its register in one byte.
@@ -43,11 +46,19 @@ pub fn CodeBlock.load_count(self) -> Int {
 // The number of address loads that run, by the frequencies of the routine that the code is for.
 pub fn Code.cost(self, routine: Routine) -> Int {
   require @blocks.size == routine.blocks.size
+  claim is_cost(result, routine, self)
 
   var total = routine.calls * @prologue.size
   for number, block in @blocks {
+    invariant total
+      == routine.calls * @prologue.size + range_list(0, number).sum(each => {
+        (routine.blocks.get(each)?.frequency else 0) * loads_in(self, each)
+      })
+
+    prove block.load_count() == loads_in(self, number)
     total += routine.blocks[number].frequency * block.load_count()
   }
 
+  proof weighted_loads_run(routine, self)
   total
 }

@@ -97,6 +97,44 @@ pub spec fn accessed(access: Access, index: Int, value: Int) -> Int {
   }
 }
 
+// Whether these calls, each a path through the blocks, are as many as the routine says, and between
+// them run each block as often as it says.
+pub spec fn is_profile(routine: Routine, calls: [List<Run>]) -> Bool {
+  calls.size == routine.calls
+    and every number, block in routine.blocks { times_run(calls, number) == block.frequency }
+}
+
+pub spec fn times_run(calls: [List<Run>], number: Int) -> Int {
+  calls.sum(path => path.count(run => run.block == number))
+}
+
+// The number of loads that the processor runs in these calls.
+pub spec fn loads_run(code: Code, calls: [List<Run>]) -> Int {
+  calls.sum(path => code.prologue.size + path.sum(run => loads_in(code, run.block)))
+}
+
+// The number of loads in one run of a block.
+pub spec fn loads_in(code: Code, number: Int) -> Int {
+  block = code.blocks.get(number) else return 0
+  block.instructions.count(instruction => instruction.access?.load is not none)
+    + block.preloads.size
+}
+
+// Whether the processor runs just this many loads, in any calls that have the routine's
+// frequencies. Frequencies may be guesses that no calls could have, so it also says what the cost
+// is in general.
+pub spec fn is_cost(cost: Int, routine: Routine, code: Code) -> Bool {
+  cost == weighted_loads(routine, code) and every calls: List<List<Run>> {
+    if is_profile(routine, calls) { loads_run(code, calls) == cost }
+  }
+}
+
+pub spec fn weighted_loads(routine: Routine, code: Code) -> Int {
+  routine.calls * code.prologue.size + range_list(0, code.blocks.size).sum(number => {
+    (routine.blocks.get(number)?.frequency else 0) * loads_in(code, number)
+  })
+}
+
 // The rest give a register's value after some code.
 
 pub spec fn after_path(code: Code, path: [Run], register: Int, junk: Int) -> Int {

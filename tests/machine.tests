@@ -25,14 +25,40 @@ pub fn expect_runs_correctly(routine: Routine, code: Code, registers: Int) {
   expect code.layout.order.size == addresses.size
 
   var rng = random.new(1)
-  for _ in 0..20 { run_one_path(routine, code, registers, edit rng) }
+  for _ in 0..20 {
+    _ = run_path(routine, code, registers, random_path(routine, edit rng), edit rng)
+  }
 }
 
-fn run_one_path(routine: Routine, code: Code, registers: Int, edit rng: random.Rng) {
-  var held = List.filled(registers, -1000), number = 0
-  for load in code.prologue { held[load.register] = load.address }
-
+fn random_path(routine: Routine, edit rng: random.Rng) -> List<Int> {
+  var path = List<Int>(), number = 0
   for _ in 0..40 {
+    path.push(number)
+    number = rng.choice(routine.blocks[number].successors) else break
+  }
+
+  path
+}
+
+data Machine { held: List<Int>, loads: Int = 0 }
+
+fn Machine.load(edit self, register: u8, address: Int) {
+  @held[register] = address
+  @loads += 1
+}
+
+// Makes one call that runs these blocks, and returns how many loads it ran.
+pub fn run_path(
+  routine: Routine,
+  code: Code,
+  registers: Int,
+  path: [Int],
+  edit rng: random.Rng,
+) -> Int {
+  var machine = Machine { held: List.filled(registers, -1000) }
+  for load in code.prologue { machine.load(load.register, load.address) }
+
+  for number in path {
     (source, block) = (routine.blocks[number], code.blocks[number])
     expect block.instructions.map(each => each.operation)
       == source.instructions.map(each => each.operation)
@@ -46,9 +72,9 @@ fn run_one_path(routine: Routine, code: Code, registers: Int, edit rng: random.R
 
       var reached: Int? = none
       if instruction.access is some(access) {
-        edit register = held[access.register]
-        if access.load is some(:address(address)) { register = address }
-        if access.load is some(:indexed(base)) { register = base + index }
+        if access.load is some(:address(address)) { machine.load(access.register, address) }
+        if access.load is some(:indexed(base)) { machine.load(access.register, base + index) }
+        edit register = machine.held[access.register]
         reached = register
         if access.step == :up { register += 1 }
         if access.step == :down { register -= 1 }
@@ -57,8 +83,9 @@ fn run_one_path(routine: Routine, code: Code, registers: Int, edit rng: random.R
       expect reached == intended
     }
 
-    for load in block.preloads { held[load.register] = load.address }
+    for load in block.preloads { machine.load(load.register, load.address) }
     expect block.successors == source.successors
-    number = rng.choice(block.successors) else return
   }
+
+  machine.loads
 }

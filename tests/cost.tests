@@ -1,0 +1,47 @@
+// Compares the reported costs with the loads that the model of the processor runs.
+
+import random
+import stepping { Routine, arrange, rewrite }
+import ./machine { run_path }
+import ./samples { tangled }
+
+// Makes up some calls, and gives the routine just their jumps and frequencies.
+fn profile(edit routine: Routine, edit rng: random.Rng) -> List<List<Int>> {
+  blocks = routine.blocks.size
+
+  // No frequency can be 0, so the first call runs every block.
+  var calls: List<List<Int>> = [List.filled_by(blocks, number => number)]
+  for _ in 1..routine.calls {
+    calls.push([0] + List.filled_by(rng.below(40), _ => rng.below(rng.below(blocks) + 1)))
+  }
+
+  for number in 0..blocks {
+    routine.blocks[number].successors.clear()
+    routine.blocks[number].frequency = calls.sum(path => path.count(each => each == number))
+  }
+
+  for path in calls {
+    for at in 1..path.size {
+      routine.blocks[path[at - 1]].successors.push_unique(path[at])
+    }
+  }
+
+  calls
+}
+
+test "with measured frequencies, both costs are the loads that really run" (seed: u64) {
+  var rng = random.new(seed), routine = tangled(seed)
+  calls = profile(edit routine, edit rng)
+  registers = rng.between(1, 5)
+  arranged = arrange(routine, registers)
+  declared = rewrite(routine, List.filled_by(routine.variables.size, each => each), registers)
+
+  var loads = 0, declared_loads = 0
+  for path in calls {
+    loads += run_path(routine, arranged.code, registers, path, edit rng)
+    declared_loads += run_path(routine, declared, registers, path, edit rng)
+  }
+
+  expect (loads, declared_loads) == (arranged.cost, arranged.declared_cost)
+  expect loads <= declared_loads
+}
