@@ -27,6 +27,12 @@ test "a loop's end is paired with its start, past a block that uses nothing" {
   expect pairs.weight(0, 1) == 50 and pairs.weight(2, 0) == 49 and pairs.weight(2, 3) == 1
 }
 
+test "each register's sites are paired across blocks" {
+  flow = Flow(Routine { variables: scalars(4), blocks: [block("ab", [1], 7), block("cd", [], 7)] })
+  expect count_pairs(flow, Assignment { registers: 2, of_site: [0, 1, 0, 1] }).list()
+    == [Pair { lower: 0, upper: 2, weight: 7 }, Pair { lower: 1, upper: 3, weight: 7 }]
+}
+
 test "an array is paired only at its ends, and each on its own side" {
   (instruction, below, above) = each(
     (Instruction.on("add", 1, 0), 2, 0),

@@ -1,0 +1,44 @@
+// Holds the search to the results that it gets today, on routines too large to solve exactly.
+
+import stepping { Routine, arrange }
+import ../bench/workloads { nested_loops, straight_line, wide_switch }
+
+type Shape = straight | nested | switch
+
+// A routine of 40 to 300 accesses.
+fn sample(shape: Shape, number: Int) -> Routine {
+  (accesses, seed) = (40 + 260 * (number % 10) / 9, u64(number))
+  match shape {
+    :straight => straight_line(accesses / 6, accesses, seed)
+    :nested => nested_loops(25, accesses, seed)
+    :switch => wide_switch(16, accesses, seed)
+  }
+}
+
+// For a shape and a number of registers, the total declared cost and cost of the first 40 samples.
+// A gain has to be recorded here too, so that it can't be lost later. Merely changing the search's
+// seeds moves most of these by under 2%, but the nested costs with 4 and 8 registers by up to 6%.
+const recorded: List<(Shape, Int, Int, Int)> = [
+  (:straight, 1, 6_065, 4_590),
+  (:straight, 2, 4_402, 3_130),
+  (:straight, 4, 2_851, 2_016),
+  (:straight, 8, 1_482, 1_167),
+  (:nested, 1, 519_706, 280_101),
+  (:nested, 2, 338_104, 141_516),
+  (:nested, 4, 148_505, 57_102),
+  (:nested, 8, 37_252, 28_760),
+  (:switch, 1, 58_210, 49_590),
+  (:switch, 2, 51_881, 44_584),
+  (:switch, 4, 42_897, 37_450),
+  (:switch, 8, 26_899, 23_029),
+]
+
+test "the costs are within 2% of those recorded" {
+  set_time_limit(120s)
+  (shape, registers, declared_cost, cost) = each(recorded)
+  results = List.filled_by(40, number => arrange(sample(shape, number), registers))
+  expect declared_cost * 98 / 100
+    <= results.sum(each => each.declared_cost)
+    <= declared_cost * 102 / 100
+  expect cost * 98 / 100 <= results.sum(each => each.cost) <= cost * 102 / 100
+}
