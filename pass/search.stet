@@ -26,6 +26,8 @@ pub fn search_registers(
   registers: RegisterCount,
   effort: Count,
 ) -> Choice {
+  claim if succeeds and registers > 1 { Sharer.improve.calls.size >= effort * rounds }
+
   positions = flow.positions(order)
   var sharer = Sharer(flow), assignment = sharer.first_guess(flow, positions, registers)
   var best = Choice { order, assignment, cost: price(flow, positions, assignment) }
@@ -44,6 +46,9 @@ pub fn search_registers(
 // depends on which sites share a register, and the other way around, so each round improves them in
 // turn.
 pub fn search_layout(flow: Flow, registers: RegisterCount, effort: Count) -> Choice {
+  // Each start deals once.
+  claim if succeeds { deal_variables.calls.size == effort }
+
   var sharer = Sharer(flow), rng = random.new(3)
   var best = Choice { order: [], assignment: flow.on_one_register(), cost: Int.max_value() }
   for start in 0..effort {

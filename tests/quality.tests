@@ -1,6 +1,6 @@
 // Holds the search to the results that it gets today, on routines too large to solve exactly.
 
-import stepping { Routine, arrange }
+import stepping { Routine, arrange, rewrite }
 import ../bench/workloads { nested_loops, straight_line, wide_switch }
 
 type Shape = straight | nested | switch
@@ -41,4 +41,28 @@ test "the costs are within 2% of those recorded" {
     <= results.sum(each => each.declared_cost)
     <= declared_cost * 102 / 100
   expect cost * 98 / 100 <= results.sum(each => each.cost) <= cost * 102 / 100
+}
+
+test "each fourfold rise in effort finds cheaper code, for both orders" {
+  set_time_limit(120s)
+  effort = each(1, 4)
+  routines = List.filled_by(10, number => sample(:nested, number))
+  less = routines.map(routine => arrange(routine, 6, effort))
+  more = routines.map(routine => arrange(routine, 6, 4 * effort))
+  expect more.sum(each => each.cost) < less.sum(each => each.cost)
+  expect more.sum(each => each.declared_cost) < less.sum(each => each.declared_cost)
+}
+
+test "rewrite spends its effort as arrange does" {
+  (routine, effort) = (sample(:nested, each(5..10)), each(1, 16))
+  order = List.filled_by(routine.variables.size, variable => variable)
+  expect rewrite(routine, order, 8, effort).cost(routine)
+    == arrange(routine, 8, effort).declared_cost
+}
+
+test "the effort is 4 unless it's given" {
+  routine = sample(:nested, each(5..10))
+  order = List.filled_by(routine.variables.size, variable => variable)
+  expect rewrite(routine, order, 8) == rewrite(routine, order, 8, 4)
+  expect arrange(routine, 8) == arrange(routine, 8, 4)
 }
