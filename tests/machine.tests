@@ -5,7 +5,7 @@ import random
 import stepping { Code, Routine }
 
 // Expects that every variable has a place of its own, in the layout's order, and that the code does
-// what the routine does on random paths, starting with junk in the registers.
+// what the routine does on each jump and on random paths, starting with junk in the registers.
 pub fn expect_runs_correctly(routine: Routine, code: Code, registers: Int) {
   addresses = code.layout.addresses
   expect addresses.size == routine.variables.size
@@ -25,16 +25,35 @@ pub fn expect_runs_correctly(routine: Routine, code: Code, registers: Int) {
   expect code.layout.order.size == addresses.size
 
   var rng = random.new(1)
-  for _ in 0..20 {
-    _ = run_path(routine, code, registers, random_path(routine, edit rng), edit rng)
+  for start in List.filled(20, List.filled(1, 0)) + paths_to_jumps(routine) {
+    _ = run_path(routine, code, registers, wander(routine, start, edit rng), edit rng)
   }
 }
 
-fn random_path(routine: Routine, edit rng: random.Rng) -> List<Int> {
-  var path = List<Int>(), number = 0
+// A shortest path that ends with each jump, since random ones miss much of a large routine. This
+// stops at the nearest 1,000, as a few tests have a hundred times as many.
+fn paths_to_jumps(routine: Routine) -> List<List<Int>> {
+  var paths: List<List<Int>> = [[0]], is_left = List.filled(routine.blocks.size, false), at = 0
+  while at < paths.size {
+    path = copy paths[at]
+    at += 1
+    last = path[path.size - 1]
+    if replace(edit is_left[last], true) { continue }
+
+    for successor in routine.blocks[last].successors {
+      if paths.size > 1000 { return paths }
+      paths.push(path + [successor])
+    }
+  }
+
+  paths
+}
+
+// Carries a path on for up to 40 more blocks.
+fn wander(routine: Routine, take path: List<Int>, edit rng: random.Rng) -> List<Int> {
   for _ in 0..40 {
-    path.push(number)
-    number = rng.choice(routine.blocks[number].successors) else break
+    next = rng.choice(routine.blocks[path[path.size - 1]].successors) else break
+    path.push(next)
   }
 
   path

@@ -20,14 +20,14 @@ pub fn straight(variables: Int, letters: Str) -> Routine {
 
 // A routine with arrays and any jumps at all, so it may have loops with two entries, jumps to its
 // first block, repeated successors, empty blocks and blocks that never run.
-pub fn tangled(seed: u64) -> Routine {
+pub fn tangled(seed: u64, most_blocks: Int = 10, most_variables: Int = 9) -> Routine {
   var rng = random.new(seed), routine = Routine {}
   routine.calls = rng.between(1, 3)
-  for number in 0..rng.between(1, 9) {
+  for number in 0..rng.between(1, most_variables) {
     _ = routine.declare("v{number}", [1, 1, 1, 1, 2, 3, 9, 0xffff_ffff][rng.below(8)])
   }
 
-  blocks = rng.between(1, 10)
+  blocks = rng.between(1, most_blocks)
   longest = [2, 5, 12][rng.below(3)]
   for _ in 0..blocks {
     var next = Block { frequency: [1, 1, 2, 10, 10, 100, 0xffff_ffff][rng.below(7)] }

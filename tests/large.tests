@@ -1,0 +1,42 @@
+// Routines with arbitrary jumps that are far larger than the other tests', and the limits of the
+// arguments' types.
+
+import random
+import stepping { Block, Instruction, RegisterCount, Routine, Variable, arrange, rewrite }
+import ./machine { expect_runs_correctly }
+import ./samples { tangled }
+
+fn expect_gets_code(routine: Routine, registers: Int, seed: u64) {
+  arranged = arrange(routine, registers, effort: 3)
+  expect_runs_correctly(routine, arranged.code, registers)
+  expect arranged.cost <= arranged.declared_cost
+
+  var order = List.filled_by(routine.variables.size, variable => variable), rng = random.new(seed)
+  rng.shuffle(edit order)
+  expect_runs_correctly(routine, rewrite(routine, order, registers, effort: 1), registers)
+}
+
+test "a tangle of hundreds of blocks and variables gets code" {
+  set_time_limit(120s)
+  (registers, seed) = (each(1, 3, 8, 33), u64(each(0..3)))
+  expect_gets_code(tangled(seed + u64(10 * registers), 600, 300), registers, seed)
+}
+
+test "any number of registers gets code" (seed: u64, registers: RegisterCount) {
+  expect_gets_code(tangled(seed, 30, 30), registers, seed)
+}
+
+test "all 256 registers can be used, with the largest arrays and frequencies" {
+  set_time_limit(120s)
+  most = 0xffff_ffff
+  instructions = List.filled_by(256, array => Instruction.on("add", array, most / 2))
+  routine = Routine {
+    variables: List.filled(256, Variable { name: "table", size: most }),
+    blocks: [Block { instructions, successors: [0], frequency: most }],
+  }
+
+  (registers, cost) = each((1, 256 * most), (256, 256))
+  arranged = arrange(routine, registers, effort: 1)
+  expect_runs_correctly(routine, arranged.code, registers)
+  expect arranged.cost == cost
+}
