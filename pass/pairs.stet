@@ -5,6 +5,10 @@ import ./flow { Assignment, Flow }
 // The loads that would be saved if `upper` began just above the last word of `lower`.
 pub data Pair { lower: Int, upper: Int, weight: Int }
 
+pub spec fn Pair.is_among(self, variables: Int) -> Bool {
+  @lower != @upper and 0 <= @lower < variables and 0 <= @upper < variables
+}
+
 pub type Pairs {
   pub readonly is_array: List<Bool>,  // For each variable.
   weights: Map<(u32, u32), Int>,
@@ -12,6 +16,11 @@ pub type Pairs {
   // never used together, and this usually says so without a lookup.
   partners: List<u64>,
 }
+  // A pair is two different variables.
+  claim every key, _ in @weights {
+    key.0 != key.1 and key.0 < @is_array.size and key.1 < @is_array.size
+  }
+  claim @partners.size == @is_array.size
 
 fn mark(variable: Int) -> u64 { u64(1) << (variable % 64) }
 
@@ -30,6 +39,8 @@ pub inline fn Pairs.weight(self, lower: Int, upper: Int) -> Int {
 }
 
 fn Pairs.add(edit self, lower: Int, upper: Int, weight: Int) {
+  proved require lower != upper
+
   @weights.get_or_insert(@key(lower, upper), 0) += weight
   @partners[lower] |= mark(upper)
   @partners[upper] |= mark(lower)
@@ -37,10 +48,14 @@ fn Pairs.add(edit self, lower: Int, upper: Int, weight: Int) {
 
 // The pairs whose weights aren't 0.
 pub fn Pairs.list(self) -> List<Pair> {
+  claim every pair in result { pair.is_among(@is_array.size) }
+
   @weights.map((key, weight) => Pair { lower: key.0, upper: key.1, weight })
 }
 
 pub fn count_pairs(flow: Flow, assignment: Assignment) -> Pairs {
+  claim result.is_array.size == flow.sizes.size
+
   var pairs = Pairs {
     is_array: flow.sizes.map(size => size > 1),
     weights: Map(),
