@@ -119,8 +119,20 @@ pub fn rewrite(
 pub fn listing(routine: Routine, code: Code) -> Text { assembly.listing(routine, code) }
 
 fn checked_code(routine: Routine, flow: Flow, choice: Choice, registers: RegisterCount) -> Code {
-  layout = Layout(routine.variables, choice.order) catch _ { panic("the search lost a variable") }
+  proved require memory.is_order(choice.order, routine.variables.size)
+
+  layout = Layout(routine.variables, choice.order) catch _ {
+    impossible("the search lost a variable")
+  }
+
   code = emit(routine, flow, layout, choice.assignment)
   if not is_faithful(routine, code, registers) { panic("the pass wrote code that's wrong") }
   code
+}
+
+// The prover has to show that no call of this is ever reached.
+fn impossible(message: Str) -> never {
+  proved require false
+
+  panic("{message}")
 }

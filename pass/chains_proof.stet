@@ -107,8 +107,8 @@ spec fn Chains.bottom(self, variable: Int) -> Int {
   if @looks_down(2 * variable) { 2 * variable } else { 2 * variable + 1 }
 }
 
-// Whether a side's variable is in a chain whose lower end is below `limit`, and isn't at or above
-// `next`.
+// Whether the walk has passed a side that looks down. It has begun each chain whose lower end is
+// below `limit`, and is at `next` in the last of them.
 spec fn Chains.is_passed(self, side: Int, limit: Int, next: Int?) -> Bool {
   view = @views.get(side) else return false
   reached = @views.get(next else -1) else return view.end < limit

@@ -33,6 +33,8 @@ pub type Flow {
 
 // The routine has to be valid.
 pub fn Flow.new(routine: Routine) -> Flow {
+  claim result.sizes.size == routine.variables.size
+
   var sites = List<Operand>(), nodes = List<Node>(), edges = List<Edge>()
   for number, block in routine.blocks {
     start = sites.size

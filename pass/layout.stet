@@ -92,6 +92,22 @@ pub fn Layout.new(variables: [Variable], order: [Int]) -> Layout fails NotAnOrde
   Layout { order, addresses }
 }
 
+pub proof fn order_size(order: [Int], count: Int) {
+  require is_order(order, count), count >= 0
+  claim order.size == count
+
+  pigeonhole_in_range(order, variable => variable, 0, count)
+  pigeonhole(range_list(0, count), variable => variable, order)
+}
+
+pub proof fn shuffling_keeps_order(shuffled: [Int], order: [Int], count: Int) {
+  require is_order(order, count), is_permutation(shuffled, order)
+  claim is_order(shuffled, count)
+
+  permutation_has_same_items(shuffled, order)
+  permutation_distinct(shuffled, order, variable => variable)
+}
+
 proof fn order_has_every_word(order: [Int], variables: [Variable]) {
   require is_order(order, variables.size)
   claim words_in(order, variables) == variables.sum(each => each.size)

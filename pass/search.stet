@@ -5,6 +5,7 @@ import ./carry { price }
 import ./chains { heaviest_chains }
 import ./code { RegisterCount }
 import ./flow { Assignment, Flow }
+import ./layout { is_order, shuffling_keeps_order }
 import ./pairs { count_pairs }
 import ./polish { polish }
 import ./routine { Count }
@@ -26,6 +27,7 @@ pub fn search_registers(
   registers: RegisterCount,
   effort: Count,
 ) -> Choice {
+  claim result.order == order
   claim if succeeds and registers > 1 { Sharer.improve.calls.size >= effort * rounds }
 
   positions = flow.positions(order)
@@ -46,12 +48,21 @@ pub fn search_registers(
 // depends on which sites share a register, and the other way around, so each round improves them in
 // turn.
 pub fn search_layout(flow: Flow, registers: RegisterCount, effort: Count) -> Choice {
+  claim is_order(result.order, flow.sizes.size)
+
   // Each start deals once.
   claim if succeeds { deal_variables.calls.size == effort }
 
   var sharer = Sharer(flow), rng = random.new(3)
-  var best = Choice { order: [], assignment: flow.on_one_register(), cost: Int.max_value() }
+  var best = Choice {
+    order: List.filled_by(flow.sizes.size, variable => variable),
+    assignment: flow.on_one_register(),
+    cost: Int.max_value(),
+  }
+
   for start in 0..effort {
+    invariant is_order(best.order, flow.sizes.size)
+
     // Each register costs a load to set up, and the rounds seldom give one up. So every other start
     // does its first half with one fewer than the best answer has.
     is_frugal = start % 2 == 1
@@ -65,12 +76,17 @@ pub fn search_layout(flow: Flow, registers: RegisterCount, effort: Count) -> Cho
 
     var assignment = deal_variables(flow, groups, edit rng)
     var pairs = count_pairs(flow, assignment), order = heaviest_chains(pairs)
+    spec chained = order
     if start > 0 and groups == 1 { rng.shuffle(edit order) }
+    proof shuffling_keeps_order(order, chained, flow.sizes.size)
 
     var positions = flow.positions(order)
     if not is_frugal { assignment = sharer.first_guess(flow, positions, registers) }
 
     for round in 0..rounds {
+      invariant is_order(order, flow.sizes.size) and is_order(best.order, flow.sizes.size)
+      invariant pairs.is_array.size == flow.sizes.size
+
       if round == rounds / 2 { assignment.registers = registers }
       if assignment.registers > 1 {
         sharer.improve(flow, positions, edit assignment)
@@ -93,6 +109,8 @@ pub fn search_layout(flow: Flow, registers: RegisterCount, effort: Count) -> Cho
 // as hot, as in an interpreter's loop. So this tries parking all but 1, 2, 4 and so on of the
 // registers on the most used words, which suits every path.
 fn Choice.try_parking(edit self, flow: Flow, registers: RegisterCount, edit sharer: Sharer) {
+  claim @order == old @order
+
   order = @order
   positions = flow.positions(order)
   var free = 1
@@ -106,8 +124,13 @@ fn Choice.try_parking(edit self, flow: Flow, registers: RegisterCount, edit shar
 
 // Does more rounds from this choice, whose order was found for other registers than it has now.
 fn Choice.refine(edit self, flow: Flow, edit sharer: Sharer, edit rng: random.Rng) {
+  proved require is_order(@order, flow.sizes.size)
+  claim is_order(@order, flow.sizes.size)
+
   var order = copy @order, assignment = copy @assignment
   for _ in 0..rounds {
+    invariant is_order(order, flow.sizes.size) and is_order(@order, flow.sizes.size)
+
     order = polish(order, count_pairs(flow, assignment), edit rng)
     positions = flow.positions(order)
     sharer.improve(flow, positions, edit assignment)
