@@ -6,9 +6,13 @@
 part check_proof
 
 import ./code { Access, Code, CodeBlock, CodeInstruction, Pointer, RegisterCount }
+import ./known {
+  hands_over, is_good_block, is_linked, is_sure, is_sure_at, is_sure_block, is_sure_code,
+  known_after_instruction, known_after_instructions, known_after_loads, known_at_exit, known_within,
+}
 import ./processor {
-  Run, after_instructions, after_loads, after_path, always_reaches, is_correct, is_same_block,
-  is_same_instruction, is_word_of, leads_to, loads_fit, reaches,
+  Run, after_instructions, after_loads, after_path, always_reaches, is_correct, is_same_instruction,
+  is_word_of, leads_to, loads_fit, reaches,
 }
 import ./routine { Block, Instruction, Operand, Routine }
 
@@ -16,6 +20,7 @@ import ./routine { Block, Instruction, Operand, Routine }
 // operands, with no more than this many registers.
 pub fn is_faithful(routine: Routine, code: Code, registers: RegisterCount) -> Bool {
   claim if result { is_correct(routine, code, registers) }
+  claim result == is_sure_code(routine, code, registers)
 
   if code.blocks.size != routine.blocks.size { return false }
 
@@ -44,8 +49,9 @@ fn holds(held: [Int?], pointer: Pointer) -> Bool {
 }
 
 fn set_pointers(edit held: [Int?], pointers: [Pointer]) -> Bool {
+  claim result == loads_fit(pointers, held.size)
   claim if result {
-    loads_fit(pointers, held.size) and every register, known in held {
+    every register, known in held {
       known == known_after_loads(pointers, register, (old held)[register])
     }
   }
@@ -60,10 +66,7 @@ fn set_pointers(edit held: [Int?], pointers: [Pointer]) -> Bool {
 
 fn run_block(edit held: [Int?], source: Block, block: CodeBlock, addresses: [Int]) -> Bool {
   proved require every known in held { known is none }
-  claim if result {
-    is_same_block(source, block, held.size) and is_sure_block(source, block, addresses)
-  }
-
+  claim result == is_good_block(source, block, addresses, held.size)
   claim if result {
     every register, known in held { known == known_at_exit(block, register) }
   }
@@ -95,10 +98,11 @@ fn run_instruction(
   instruction: CodeInstruction,
   addresses: [Int],
 ) -> Bool {
-  claim if result { is_same_instruction(source, instruction, held.size) }
-  claim if result and source.operand is some(operand) and instruction.access is some(access) {
-    is_sure(operand, access, addresses, (old held)[access.register])
-  }
+  claim result
+    == (is_same_instruction(source, instruction, held.size)
+      and if source.operand is some(operand) and instruction.access is some(access) {
+        is_sure(operand, access, addresses, (old held)[access.register])
+      })
 
   claim if result {
     every register, known in held {

@@ -64,7 +64,13 @@ test "code that needs a register that isn't there is refused" {
   expect not is_faithful(sample(), sample_code(), 1)
 
   var code = sample_code()
-  code.prologue.push(Pointer { register: 2, address: 0 })
+  extra = Pointer { register: 2, address: 0 }
+  match each(0..3) {
+    0 => code.prologue.push(extra)
+    1 => code.blocks[1].preloads.push(extra)
+    else => code.blocks[1].expects.push(extra)
+  }
+
   expect not is_faithful(sample(), code, 2)
 }
 
@@ -92,6 +98,7 @@ type Damage =
   | nothing_expected
   | wrong_preload
   | other_layout
+  | lost_variable
   | other_operation
   | other_successors
   | lost_instruction
@@ -104,6 +111,7 @@ test "damage to the rest of the code is refused" {
     :nothing_expected => code.blocks[1].expects.clear()
     :wrong_preload => code.blocks[0].preloads.push(Pointer { register: 0, address: 1 })
     :other_layout => code.layout = Layout(sample().variables, [1, 0, 2])
+    :lost_variable => code.layout = Layout(sample().variables[..2], [0, 1])
     :other_operation => code.blocks[0].instructions[1].operation = "subtract"
     :other_successors => code.blocks[0].successors = [1, 0]
     :lost_instruction => code.blocks[1].instructions.truncate(1)

@@ -1,0 +1,110 @@
+// What's known of each register, given only what its block expects. This is only for claims.
+//
+// The check accepts just the code that `is_sure_code` describes.
+
+import ./code { Access, Code, CodeBlock, CodeInstruction, Pointer }
+import ./processor { is_same_block, is_word_of, loads_fit }
+import ./routine { Block, Operand, Routine }
+
+pub spec fn known_after_loads(loads: [Pointer], register: Int, known: Int?) -> Int? {
+  last = loads.last() else return known
+  if last.register == register { return last.address }
+  known_after_loads(loads[..loads.size - 1], register, known)
+}
+
+pub spec fn known_after_instruction(
+  instruction: CodeInstruction,
+  register: Int,
+  known: Int?,
+) -> Int? {
+  access = instruction.access else return known
+  if access.register != register { return known }
+
+  match access.load {
+    some(:address(address)) => address + access.step.distance
+    some(:indexed(_)) => none
+    none => (try known) + access.step.distance
+  }
+}
+
+pub spec fn known_after_instructions(
+  instructions: [CodeInstruction],
+  register: Int,
+  known: Int?,
+) -> Int? {
+  last = instructions.last() else return known
+  before = known_after_instructions(instructions[..instructions.size - 1], register, known)
+  known_after_instruction(last, register, before)
+}
+
+// What's known of a register after the first few of a block's instructions.
+pub spec fn known_within(block: CodeBlock, done: [CodeInstruction], register: Int) -> Int? {
+  known_after_instructions(done, register, known_after_loads(block.expects, register, none))
+}
+
+pub spec fn known_at_exit(block: CodeBlock, register: Int) -> Int? {
+  known_after_loads(block.preloads, register, known_within(block, block.instructions, register))
+}
+
+// Whether an access is sure to reach its operand, given what's known of its register.
+pub spec fn is_sure(operand: Operand, access: Access, addresses: [Int], known: Int?) -> Bool {
+  match access.load {
+    some(:address(address)) => operand is :word(_, _) and is_word_of(operand, 0, addresses, address)
+    some(:indexed(base)) => operand is :indexed(_) and is_word_of(operand, 0, addresses, base)
+    none => operand is :word(_, _)
+      and known is some(address)
+      and is_word_of(operand, 0, addresses, address)
+  }
+}
+
+pub spec fn is_sure_at(source: Block, block: CodeBlock, at: Int, addresses: [Int]) -> Bool {
+  operand = source.instructions.get(at)?.operand else return true
+  access = block.instructions.get(at)?.access else return false
+  is_sure(
+    operand,
+    access,
+    addresses,
+    known_within(block, block.instructions[..at], access.register),
+  )
+}
+
+// Whether a block is known to leave all that another one expects.
+pub spec fn hands_over(code: Code, block: CodeBlock, successor: Int) -> Bool {
+  code.blocks.get(successor) is some(next)
+    and every pointer in next.expects { known_at_exit(block, pointer.register) == pointer.address }
+}
+
+// Whether the prologue and each jump are known to leave all that the next block expects.
+pub spec fn is_linked(code: Code) -> Bool {
+  code.blocks.size > 0
+    and (every pointer in code.blocks[0].expects {
+      known_after_loads(code.prologue, pointer.register, none) == pointer.address
+    })
+    and every block in code.blocks {
+      every successor in block.successors { hands_over(code, block, successor) }
+    }
+}
+
+pub spec fn is_sure_block(source: Block, block: CodeBlock, addresses: [Int]) -> Bool {
+  every at in 0..block.instructions.size { is_sure_at(source, block, at, addresses) }
+}
+
+pub spec fn is_good_block(
+  source: Block,
+  block: CodeBlock,
+  addresses: [Int],
+  registers: Int,
+) -> Bool {
+  is_same_block(source, block, registers)
+    and loads_fit(block.expects, registers)
+    and is_sure_block(source, block, addresses)
+}
+
+pub spec fn is_sure_code(routine: Routine, code: Code, registers: Int) -> Bool {
+  code.blocks.size == routine.blocks.size
+    and is_linked(code)
+    and loads_fit(code.prologue, registers)
+    and every number, block in code.blocks {
+      is_good_block(routine.blocks[number], block, code.layout.addresses, registers)
+    }
+}
