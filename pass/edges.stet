@@ -14,6 +14,10 @@ data Total {
 // may settle others. Any that are left get the most that they could be. The caller's frequencies
 // may be rough guesses that don't add up, so no jump is taken to be impossible.
 pub fn estimate_frequencies(edit edges: [Edge], frequencies: [Int]) {
+  claim every number, edge in edges {
+    edge.from == (old edges)[number].from and edge.to == (old edges)[number].to
+  }
+
   var totals = List.filled_by(2 * frequencies.size, at => Total { remaining: frequencies[at / 2] })
   for number, edge in edges {
     for at in edge.totals() {

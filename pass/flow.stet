@@ -3,7 +3,7 @@
 import ./code { RegisterCount }
 import ./edges { Edge, estimate_frequencies }
 import ./layout { Layout }
-import ./routine { Operand, Routine }
+import ./routine { Block, Operand, Routine, operands_of }
 
 // Stands for an address that isn't known, such as an indexed site's. No real address is near it.
 pub const nowhere = -2
@@ -31,25 +31,72 @@ pub type Flow {
   squeezed: Squeezed,
 }
 
+// A node's part of a list that has an item for each site.
+pub spec fn Node.part_of<T: Exact>(self, items: [T]) -> [T] {
+  if 0 <= @start <= @end <= items.size { items[@start..@end] } else { [] }
+}
+
+// Whether the flow has each of the routine's accesses and jumps.
+pub spec fn Flow.describes(self, routine: Routine) -> Bool {
+  has_sites(@nodes, @sites, routine.blocks + [Block {}])
+    and has_jump(@nodes, routine.blocks.size, 0)
+    and every number, block in routine.blocks {
+      every successor in block.successors { has_jump(@nodes, number, successor) }
+    }
+}
+
+spec fn has_sites(nodes: [Node], sites: [Operand], blocks: [Block]) -> Bool {
+  nodes.size == blocks.size and every number, node in nodes {
+    0 <= node.start <= node.end <= sites.size
+      and sites[node.start..node.end] == operands_of(blocks[number].instructions)
+  }
+}
+
+pub spec fn has_jump(nodes: [Node], from: Int, to: Int) -> Bool {
+  nodes.get(to) is some(node) and any link in node.predecessors { link.node == from }
+}
+
+spec fn has_edge(edges: [Edge], from: Int, to: Int) -> Bool {
+  any edge in edges { edge.from == from and edge.to == to }
+}
+
 // The routine has to be valid.
 pub fn Flow.new(routine: Routine) -> Flow {
   claim result.sizes.size == routine.variables.size
+  claim result.describes(routine)
 
   var sites = List<Operand>(), nodes = List<Node>(), edges = List<Edge>()
   for number, block in routine.blocks {
+    invariant has_sites(nodes, sites, routine.blocks[..number])
+    invariant every done in 0..number {
+      every successor in routine.blocks[done].successors { has_edge(edges, done, successor) }
+    }
+
     start = sites.size
-    for instruction in block.instructions {
+    spec earlier = sites
+    for at, instruction in block.instructions {
+      invariant sites == earlier + operands_of(block.instructions[..at])
+
       if instruction.operand is some(operand) { sites.push(operand) }
     }
 
     nodes.push(Node { start, end: sites.size, frequency: block.frequency })
-    for successor in block.successors { edges.push(Edge { from: number, to: successor }) }
+    spec known = edges
+    for at, successor in block.successors {
+      invariant known.is_prefix_of(edges)
+      invariant every done in 0..at { has_edge(edges, number, block.successors[done]) }
+
+      edges.push(Edge { from: number, to: successor })
+    }
   }
 
   edges.push(Edge { from: nodes.size, to: 0 })
   nodes.push(Node { start: sites.size, end: sites.size, frequency: routine.calls })
   estimate_frequencies(edit edges, nodes.map(node => node.frequency))
-  for edge in edges {
+  for at, edge in edges {
+    invariant has_sites(nodes, sites, routine.blocks + [Block {}])
+    invariant every done in 0..at { has_jump(nodes, edges[done].from, edges[done].to) }
+
     nodes[edge.from].successors.push(Link { node: edge.to, frequency: edge.frequency })
     nodes[edge.to].predecessors.push(Link { node: edge.from, frequency: edge.frequency })
   }

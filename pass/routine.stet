@@ -71,6 +71,10 @@ pub fn Operand.variable(self) -> Int {
   }
 }
 
+pub spec fn operands_of(instructions: [Instruction]) -> [Operand] {
+  instructions.filter_map(instruction => instruction.operand)
+}
+
 // Whether the routine has a block to start at, and each block, variable and element that it names.
 pub spec fn Routine.makes_sense(self) -> Bool {
   @blocks.size > 0 and every block in @blocks {
