@@ -4,7 +4,9 @@
 // the block leaves the address there, by a last step or by a load of its own. This module moves
 // loads backward like that, hottest first, wherever they then run less often.
 
-import ./flow { Assignment, Flow, is_near, nowhere }
+part carry_proof
+
+import ./flow { Assignment, Flow, Node, is_near, nowhere }
 
 // What one register does in one block.
 pub data Passage {
@@ -25,9 +27,21 @@ fn Passage.can_leave(self, address: Int) -> Bool { @exit == nowhere or @exit == 
 
 // Returns a passage for each register, and in that for each node.
 pub fn plan_carries(flow: Flow, addresses: [Int], assignment: Assignment) -> List<List<Passage>> {
+  spec fits = assignment.fits(flow) and addresses.size == flow.sites.size
+  claim if fits { is_plan(result, flow, addresses, assignment) }
+
   var plan = List.filled(assignment.registers, List.filled(flow.nodes.size, Passage {}))
   for number, node in flow.nodes {
+    invariant if fits { is_summed_up(plan, flow, addresses, assignment, number, 0) }
+    invariant carries_nothing(plan, flow)
+
     for site in node.start..node.end {
+      invariant if fits {
+        is_summed_up(plan, flow, addresses, assignment, number, site - node.start)
+      }
+
+      invariant carries_nothing(plan, flow)
+
       edit passage = plan[assignment.of_site[site]][number]
       if not passage.is_used { passage.first = addresses[site] }
       passage.is_used = true
@@ -37,9 +51,16 @@ pub fn plan_carries(flow: Flow, addresses: [Int], assignment: Assignment) -> Lis
 
   var region = Region { marks: List.filled(flow.nodes.size, 0) }
   jumps = flow.nodes.sum(node => node.predecessors.size)
-  for edit passages in plan {
+  spec uses = plan
+  for register, edit passages in plan {
+    invariant every each, planned in plan {
+      is_carried(planned, flow) and has_same_uses(planned, uses[each])
+    }
+
     region.allowance = jumps
     for number in flow.hottest_first {
+      invariant is_carried(passages, flow) and has_same_uses(passages, uses[register])
+
       if passages[number].first != nowhere { region.hoist(flow, edit passages, number) }
     }
   }
@@ -92,6 +113,9 @@ type Region {
 
 // Moves a block's first load to the cheapest places that it can find, if any are cheaper.
 fn Region.hoist(edit self, flow: Flow, edit passages: [Passage], target: Int) {
+  proved require is_carried(passages, flow) and passages.get(target)?.first != nowhere
+  claim is_carried(passages, flow) and has_same_uses(passages, old passages)
+
   address = passages[target].first
   @members.clear()
   @frontier.clear()
@@ -102,6 +126,9 @@ fn Region.hoist(edit self, flow: Flow, edit passages: [Passage], target: Int) {
   // Each block on the frontier has a load, for now. `settled` counts those that can't move.
   var cost = flow.nodes[target].frequency, settled = 0, best_cost = cost, best_size = 0
   while settled < best_cost {
+    invariant every member in @members { can_receive(passages, flow, member, address) }
+    invariant every item in @frontier.items() { could_use(passages, item.1, address) }
+
     (frequency, number) = @frontier.pop(is_hotter) else break
     predecessors = flow.nodes[number].predecessors
     can_join = number != flow.prologue()
@@ -116,6 +143,8 @@ fn Region.hoist(edit self, flow: Flow, edit passages: [Passage], target: Int) {
     @members.push(number)
     cost -= frequency
     for link in predecessors {
+      invariant every item in @frontier.items() { could_use(passages, item.1, address) }
+
       predecessor = link.node
       passage = passages[predecessor]
       is_counted = replace(edit @marks[predecessor], @search) == @search
@@ -134,8 +163,17 @@ fn Region.hoist(edit self, flow: Flow, edit passages: [Passage], target: Int) {
   }
 
   for member in @members[..best_size] {
+    invariant is_carried(passages, flow) and only_adds_exits(passages, old passages, address)
+
+    predecessors = flow.nodes[member].predecessors
+    for at, link in predecessors {
+      invariant is_carried(passages, flow) and only_adds_exits(passages, old passages, address)
+      invariant every done in 0..at { passages.get(predecessors[done].node)?.exit == address }
+
+      passages[link.node].exit = address
+    }
+
     passages[member].entry = address
-    for link in flow.nodes[member].predecessors { passages[link.node].exit = address }
   }
 }
 

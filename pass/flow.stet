@@ -30,6 +30,7 @@ pub type Flow {
   pub readonly hottest_first: List<Int>,  // The nodes, by falling frequency.
   squeezed: Squeezed,
 }
+  claim every node in @nodes { 0 <= node.start <= node.end <= @sites.size }
 
 // A node's part of a list that has an item for each site.
 pub spec fn Node.part_of<T: Exact>(self, items: [T]) -> [T] {
@@ -115,6 +116,11 @@ pub data Assignment {
   registers: RegisterCount,
   of_site: List<u8>,
   parked: Size = 0,  // The registers below this each stay on one word, and aren't shared out.
+}
+
+// Whether each site has a register, and it's one that the processor has.
+pub spec fn Assignment.fits(self, flow: Flow) -> Bool {
+  @of_site.size == flow.sites.size and every register in @of_site { register < @registers }
 }
 
 pub fn Flow.on_one_register(self) -> Assignment {
