@@ -123,6 +123,15 @@ pub spec fn Assignment.fits(self, flow: Flow) -> Bool {
   @of_site.size == flow.sites.size and every register in @of_site { register < @registers }
 }
 
+pub fn Assignment.registers_used(self) -> Int {
+  proved require every register in @of_site { register < @registers }
+  claim result <= @registers
+
+  used = Set.of(@of_site)
+  proof pigeonhole_in_range(used.keys(), register => Int(register), 0, @registers)
+  used.size
+}
+
 pub fn Flow.on_one_register(self) -> Assignment {
   Assignment { registers: 1, of_site: List.filled(@sites.size, u8(0)) }
 }

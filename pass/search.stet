@@ -14,6 +14,13 @@ import ./share { Sharer }
 // An order for the variables, a register for each site, and the cost of the code for those.
 pub data Choice { order: List<Int>, assignment: Assignment, cost: Int }
 
+// Whether a choice has each variable once, and gives each site one of this many registers.
+pub spec fn Choice.is_valid(self, flow: Flow, registers: Int) -> Bool {
+  is_order(@order, flow.sizes.size)
+    and @assignment.fits(flow)
+    and @assignment.registers <= registers
+}
+
 // Each unit of effort is this many rounds. More rounds from one start gain less than a new start.
 const rounds = 32
 
@@ -27,7 +34,8 @@ pub fn search_registers(
   registers: RegisterCount,
   effort: Count,
 ) -> Choice {
-  claim result.order == order
+  proved require is_order(order, flow.sizes.size)
+  claim result.is_valid(flow, registers) and result.order == order
   claim if succeeds and registers > 1 { Sharer.improve.calls.size >= effort * rounds }
 
   positions = flow.positions(order)
@@ -48,7 +56,7 @@ pub fn search_registers(
 // depends on which sites share a register, and the other way around, so each round improves them in
 // turn.
 pub fn search_layout(flow: Flow, registers: RegisterCount, effort: Count) -> Choice {
-  claim is_order(result.order, flow.sizes.size)
+  claim result.is_valid(flow, registers)
 
   // Each start deals once.
   claim if succeeds { deal_variables.calls.size == effort }
@@ -61,13 +69,13 @@ pub fn search_layout(flow: Flow, registers: RegisterCount, effort: Count) -> Cho
   }
 
   for start in 0..effort {
-    invariant is_order(best.order, flow.sizes.size)
+    invariant best.is_valid(flow, registers)
 
     // Each register costs a load to set up, and the rounds seldom give one up. So every other start
     // does its first half with one fewer than the best answer has.
     is_frugal = start % 2 == 1
     groups = if is_frugal {
-      max(Set.of(best.assignment.of_site).size - 1, 1)
+      max(best.assignment.registers_used() - 1, 1)
     } else if start == 0 {
       1
     } else {
@@ -84,7 +92,8 @@ pub fn search_layout(flow: Flow, registers: RegisterCount, effort: Count) -> Cho
     if not is_frugal { assignment = sharer.first_guess(flow, positions, registers) }
 
     for round in 0..rounds {
-      invariant is_order(order, flow.sizes.size) and is_order(best.order, flow.sizes.size)
+      invariant is_order(order, flow.sizes.size) and best.is_valid(flow, registers)
+      invariant assignment.fits(flow) and assignment.registers <= registers
       invariant pairs.is_array.size == flow.sizes.size
 
       if round == rounds / 2 { assignment.registers = registers }
@@ -109,7 +118,8 @@ pub fn search_layout(flow: Flow, registers: RegisterCount, effort: Count) -> Cho
 // as hot, as in an interpreter's loop. So this tries parking all but 1, 2, 4 and so on of the
 // registers on the most used words, which suits every path.
 fn Choice.try_parking(edit self, flow: Flow, registers: RegisterCount, edit sharer: Sharer) {
-  claim @order == old @order
+  proved require @is_valid(flow, registers)
+  claim @is_valid(flow, registers) and @order == old @order
 
   order = @order
   positions = flow.positions(order)
@@ -124,12 +134,13 @@ fn Choice.try_parking(edit self, flow: Flow, registers: RegisterCount, edit shar
 
 // Does more rounds from this choice, whose order was found for other registers than it has now.
 fn Choice.refine(edit self, flow: Flow, edit sharer: Sharer, edit rng: random.Rng) {
-  proved require is_order(@order, flow.sizes.size)
-  claim is_order(@order, flow.sizes.size)
+  proved require @is_valid(flow, @assignment.registers)
+  claim @is_valid(flow, old @assignment.registers)
 
   var order = copy @order, assignment = copy @assignment
   for _ in 0..rounds {
-    invariant is_order(order, flow.sizes.size) and is_order(@order, flow.sizes.size)
+    invariant is_order(order, flow.sizes.size) and @is_valid(flow, old @assignment.registers)
+    invariant assignment.fits(flow) and assignment.registers == old @assignment.registers
 
     order = polish(order, count_pairs(flow, assignment), edit rng)
     positions = flow.positions(order)
@@ -144,6 +155,8 @@ fn Choice.keep_cheaper(edit self, order: [Int], assignment: Assignment, cost: In
 
 // Gives each variable one of the registers at random, for all of its sites.
 fn deal_variables(flow: Flow, registers: RegisterCount, edit rng: random.Rng) -> Assignment {
+  claim result.fits(flow) and result.registers == registers
+
   homes = List.filled_by(flow.sizes.size, _ => u8(rng.below(registers)))
   Assignment { registers, of_site: flow.sites.map(site => homes[site.variable()]) }
 }

@@ -55,6 +55,7 @@ pub fn Sharer.first_guess(
   parked: Size = 0,
 ) -> Assignment {
   require parked < registers
+  claim result.fits(flow) and result.registers == registers
 
   homes = park(flow, positions, parked)
   var assigned = List.filled(flow.sites.size, u8(0)), time = 0
@@ -100,6 +101,9 @@ fn park(flow: Flow, positions: [Int], count: Size) -> List<u8?> {
 
 // Does one round.
 pub fn Sharer.improve(edit self, flow: Flow, positions: [Int], edit assignment: Assignment) {
+  proved require assignment.fits(flow)
+  claim assignment.fits(flow) and assignment.registers == old assignment.registers
+
   // Unused registers are all alike, so one of them is enough to try.
   var is_used = List.filled(assignment.registers, false), players = List<u8>()
   for register in assignment.of_site { is_used[register] = true }
@@ -126,6 +130,10 @@ fn Sharer.improve_trace(
   positions: [Int],
   edit assignment: Assignment,
 ) {
+  proved require assignment.fits(flow)
+    and every register in pair { register < assignment.registers }
+  claim assignment.fits(flow) and assignment.registers == old assignment.registers
+
   @gather(flow, number, pair, positions, assignment)
 
   Trace { before, after, repeats, .. } = @traces[number]
