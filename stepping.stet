@@ -55,8 +55,6 @@ pub fn arrange(
 ) -> Arrangement fails Malformed {
   claim succeeds == routine.makes_sense()
   claim if succeeds { result.code.layout.packs(routine.variables) }
-
-  // This holds because the code is checked on every call.
   claim if succeeds { is_correct(routine, result.code, registers) }
 
   // The costs are those of real code, and a new order is only used if it's cheaper.
@@ -106,7 +104,6 @@ pub fn rewrite(
     result.layout.order == order and result.layout.packs(routine.variables)
   }
 
-  // This holds because the code is checked on every call.
   claim if succeeds { is_correct(routine, result, registers) }
 
   routine.validate()
@@ -118,15 +115,20 @@ pub fn rewrite(
 // The layout and the code as assembly, for people to read. The code has to be for this routine.
 pub fn listing(routine: Routine, code: Code) -> Text { assembly.listing(routine, code) }
 
+// The code is proved to pass the check. It's still run, as it costs little beside the search.
 fn checked_code(routine: Routine, flow: Flow, choice: Choice, registers: RegisterCount) -> Code {
-  proved require memory.is_order(choice.order, routine.variables.size)
+  proved require routine.makes_sense()
+    and flow.describes(routine)
+    and choice.is_valid(flow, registers)
+  claim result.layout.order == choice.order and result.layout.packs(routine.variables)
+  claim is_correct(routine, result, registers)
 
   layout = Layout(routine.variables, choice.order) catch _ {
     impossible("the search lost a variable")
   }
 
   code = emit(routine, flow, layout, choice.assignment)
-  if not is_faithful(routine, code, registers) { panic("the pass wrote code that's wrong") }
+  if not is_faithful(routine, code, registers) { impossible("the pass wrote code that's wrong") }
   code
 }
 

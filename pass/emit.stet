@@ -1,42 +1,96 @@
 // Writes the code, once the layout and each site's register have been chosen.
 
-import ./carry { Passage, plan_carries }
+part emit_proof
+
+import ./carry { Passage, is_plan, last_use, plan_carries }
 import ./code { Access, Code, CodeBlock, CodeInstruction, Load, Pointer, Step }
-import ./flow { Assignment, Flow, is_near, nowhere }
+import ./flow { Assignment, Flow, has_jump, is_near, nowhere }
+import ./known {
+  hands_over, is_good_block, is_linked, is_sure_at, is_sure_code, known_after_instructions,
+  known_after_loads, known_at_exit,
+}
 import ./layout { Layout }
-import ./routine { Operand, Routine }
+import ./processor { is_same_instruction, is_word_of, loads_fit }
+import ./routine { Block, Instruction, Operand, Routine, operands_of }
 
 pub fn emit(routine: Routine, flow: Flow, take layout: Layout, assignment: Assignment) -> Code {
+  proved require routine.makes_sense() and flow.describes(routine)
+  proved require layout.separates(routine.variables) and assignment.fits(flow)
+  claim result.layout == old layout
+  claim is_sure_code(routine, result, assignment.registers)
+
   addresses = flow.addresses(layout)
   plan = plan_carries(flow, addresses, assignment)
 
   var blocks = List<CodeBlock>()
   for number, source in routine.blocks {
-    node = flow.nodes[number]
-    var accesses = List.filled_by(node.end - node.start, at => Access {
-      register: assignment.of_site[node.start + at],
-      load: load_for(flow.sites[node.start + at], layout),
-    })
-
-    passages = plan.map(each => each[number])
-    replace_loads(edit accesses, addresses[node.start..node.end], passages)
-
-    var used = 0, instructions = List<CodeInstruction>()
-    for instruction in source.instructions {
-      access: Access? = if instruction.operand is none { none } else { accesses[used] }
-      instructions.push(CodeInstruction { operation: instruction.operation, access })
-      used += Int(access is not none)
+    invariant blocks.size == number and every done, block in blocks {
+      is_good_block(routine.blocks[done], block, layout.addresses, assignment.registers)
+        and keeps_to(block, passages_at(plan, done))
     }
 
-    blocks.push(CodeBlock {
-      expects: expected_pointers(passages),
-      instructions,
-      preloads: preloads(passages),
-      successors: source.successors,
-    })
+    (start, end) = (flow.nodes[number].start, flow.nodes[number].end)
+    sites = Sites {
+      operands: flow.sites[start..end],
+      registers: assignment.of_site[start..end],
+      addresses: addresses[start..end],
+    }
+
+    passages = plan.map(each => each[number])
+    prove passages == passages_at(plan, number)
+    proof words_have_addresses(routine, number, layout)
+    blocks.push(emit_block(source, sites, passages, layout))
   }
 
-  Code { layout, prologue: preloads(plan.map(each => each[flow.prologue()])), blocks }
+  passages = plan.map(each => each[flow.prologue()])
+  prove passages == passages_at(plan, blocks.size)
+  code = Code { layout, prologue: preloads(passages), blocks }
+  proof plan_links_blocks(routine, flow, addresses, assignment, plan, code)
+  code
+}
+
+// One block's sites.
+data Sites { operands: [Operand], registers: [u8], addresses: [Int] }
+
+// Below, `passages` has what each register does in one block.
+
+fn emit_block(source: Block, sites: Sites, passages: [Passage], layout: Layout) -> CodeBlock {
+  proved require sites.belong_to(source, layout) and sites.agree_with(passages)
+  claim is_good_block(source, result, layout.addresses, passages.size)
+    and keeps_to(result, passages)
+
+  var accesses = List.filled_by(sites.operands.size, at => Access {
+    register: sites.registers[at],
+    load: load_for(sites.operands[at], layout),
+  })
+
+  replace_loads(edit accesses, sites, passages)
+  block = CodeBlock {
+    expects: expected_pointers(passages),
+    instructions: with_accesses(source.instructions, accesses),
+    preloads: preloads(passages),
+    successors: source.successors,
+  }
+
+  proof block_is_good(source, sites, accesses, passages, layout, block)
+  block
+}
+
+// Gives each instruction that has an operand the next of the accesses.
+fn with_accesses(source: [Instruction], accesses: [Access]) -> List<CodeInstruction> {
+  claim has_accesses(result, source, accesses)
+
+  var used = 0, instructions = List<CodeInstruction>()
+  for at, instruction in source {
+    invariant used == sites_before(source, at) and instructions.size == at
+    invariant every done in 0..at { has_access_at(instructions, source, accesses, done) }
+
+    access: Access? = if instruction.operand is none { none } else { accesses[used] }
+    instructions.push(CodeInstruction { operation: instruction.operation, access })
+    used += Int(access is not none)
+  }
+
+  instructions
 }
 
 fn load_for(operand: Operand, layout: Layout) -> Load {
@@ -46,12 +100,25 @@ fn load_for(operand: Operand, layout: Layout) -> Load {
   }
 }
 
-// Below, `passages` has what each register does in one block.
-
 // A block's accesses all start out with loads. This takes away those that aren't needed.
-fn replace_loads(edit accesses: [Access], addresses: [Int], passages: [Passage]) {
+fn replace_loads(edit accesses: [Access], sites: Sites, passages: [Passage]) {
+  proved require sites.agree_with(passages) and accesses.size == sites.registers.size
+  proved require every at, access in accesses {
+    access.register == sites.registers[at] and access.load is not none
+  }
+
+  claim only_drops_loads(accesses, old accesses)
+  claim every at in 0..accesses.size { sites.is_ready(accesses, passages, at) }
+  claim every register in 0..passages.size { sites.steps_out(accesses, passages, register) }
+
+  addresses = sites.addresses
   var latest = List<Int?>.filled(passages.size, none)
   for at, address in addresses {
+    invariant only_drops_loads(accesses, old accesses)
+    invariant every each in 0..accesses.size { sites.is_ready(accesses, passages, each) }
+    invariant every later in at..accesses.size { accesses[later].load is not none }
+    invariant every each, last in latest { last == last_use(sites.registers, at, each) }
+
     register = accesses[at].register
     if replace(edit latest[register], at) is some(previous) {
       if not is_near(addresses[previous], address) { continue }
@@ -63,6 +130,10 @@ fn replace_loads(edit accesses: [Access], addresses: [Int], passages: [Passage])
   }
 
   for register, passage in passages {
+    invariant only_drops_loads(accesses, old accesses)
+    invariant every each in 0..accesses.size { sites.is_ready(accesses, passages, each) }
+    invariant every done in 0..register { sites.steps_out(accesses, passages, done) }
+
     if latest[register] is some(last) and is_near(passage.last, passage.exit) {
       accesses[last].step = step_between(passage.last, passage.exit)
     }
@@ -74,8 +145,12 @@ fn step_between(from: Int, to: Int) -> Step {
 }
 
 fn expected_pointers(passages: [Passage]) -> List<Pointer> {
+  claim sets_just(result, entries(passages))
+
   var pointers = List<Pointer>()
   for register, passage in passages {
+    invariant sets_just(pointers, entries(passages)[..register])
+
     if passage.entry != nowhere {
       pointers.push(Pointer { register: u8(register), address: passage.entry })
     }
@@ -85,8 +160,12 @@ fn expected_pointers(passages: [Passage]) -> List<Pointer> {
 }
 
 fn preloads(passages: [Passage]) -> List<Pointer> {
+  claim sets_just(result, loaded_exits(passages))
+
   var pointers = List<Pointer>()
   for register, passage in passages {
+    invariant sets_just(pointers, loaded_exits(passages)[..register])
+
     if passage.needs_preload(passage.exit) {
       pointers.push(Pointer { register: u8(register), address: passage.exit })
     }

@@ -37,9 +37,10 @@ pub spec fn Node.part_of<T: Exact>(self, items: [T]) -> [T] {
   if 0 <= @start <= @end <= items.size { items[@start..@end] } else { [] }
 }
 
-// Whether the flow has each of the routine's accesses and jumps.
+// Whether the flow has each of the routine's variables, accesses and jumps.
 pub spec fn Flow.describes(self, routine: Routine) -> Bool {
-  has_sites(@nodes, @sites, routine.blocks + [Block {}])
+  @sizes.size == routine.variables.size
+    and has_sites(@nodes, @sites, routine.blocks + [Block {}])
     and has_jump(@nodes, routine.blocks.size, 0)
     and every number, block in routine.blocks {
       every successor in block.successors { has_jump(@nodes, number, successor) }
@@ -63,7 +64,6 @@ spec fn has_edge(edges: [Edge], from: Int, to: Int) -> Bool {
 
 // The routine has to be valid.
 pub fn Flow.new(routine: Routine) -> Flow {
-  claim result.sizes.size == routine.variables.size
   claim result.describes(routine)
 
   var sites = List<Operand>(), nodes = List<Node>(), edges = List<Edge>()

@@ -1,6 +1,6 @@
 // What's known of each register, given only what its block expects. This is only for claims.
 //
-// The check accepts just the code that `is_sure_code` describes.
+// The check accepts just the code that `is_sure_code` describes, and `emit` writes only such code.
 
 import ./code { Access, Code, CodeBlock, CodeInstruction, Pointer }
 import ./processor { is_same_block, is_word_of, loads_fit }
