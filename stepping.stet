@@ -53,6 +53,7 @@ pub fn arrange(
   registers: RegisterCount,
   effort: Count = default_effort,
 ) -> Arrangement fails Malformed {
+  claim terminates
   claim succeeds == routine.makes_sense()
   claim if succeeds { result.code.layout.packs(routine.variables) }
   claim if succeeds { is_correct(routine, result.code, registers) }
@@ -99,6 +100,7 @@ pub fn rewrite(
   registers: RegisterCount,
   effort: Count = default_effort,
 ) -> Code fails Malformed | NotAnOrder {
+  claim terminates
   claim succeeds == (routine.makes_sense() and memory.is_order(order, routine.variables.size))
   claim if succeeds {
     result.layout.order == order and result.layout.packs(routine.variables)

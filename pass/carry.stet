@@ -128,6 +128,7 @@ fn Region.hoist(edit self, flow: Flow, edit passages: [Passage], target: Int) {
   while settled < best_cost {
     invariant every member in @members { can_receive(passages, flow, member, address) }
     invariant every item in @frontier.items() { could_use(passages, item.1, address) }
+    decreases @frontier.size + max(@allowance, 0)
 
     (frequency, number) = @frontier.pop(is_hotter) else break
     predecessors = flow.nodes[number].predecessors
@@ -142,7 +143,9 @@ fn Region.hoist(edit self, flow: Flow, edit passages: [Passage], target: Int) {
 
     @members.push(number)
     cost -= frequency
-    for link in predecessors {
+    spec waiting = @frontier.size
+    for at, link in predecessors {
+      invariant @frontier.size <= waiting + at
       invariant every item in @frontier.items() { could_use(passages, item.1, address) }
 
       predecessor = link.node

@@ -1,5 +1,7 @@
 // Works out how often each jump is taken, from how often each block runs.
 
+part edges_proof
+
 // A jump between two blocks, which are numbered by their place in the list of frequencies.
 pub data Edge { from: Int, to: Int, frequency: Int = 0 }
 
@@ -19,17 +21,28 @@ pub fn estimate_frequencies(edit edges: [Edge], frequencies: [Int]) {
   }
 
   var totals = List.filled_by(2 * frequencies.size, at => Total { remaining: frequencies[at / 2] })
+  var is_known = List.filled(edges.size, false)
   for number, edge in edges {
+    invariant tally(totals, edges, is_known, number)
+
     for at in edge.totals() {
       totals[at].unknown += 1
       totals[at].unknown_sum += number
     }
   }
 
-  var is_known = List.filled(edges.size, false), pending = List.filled_by(totals.size, at => at)
+  var pending = List.filled_by(totals.size, at => at)
   while pending.pop() is some(next) {
+    invariant tally(totals, old edges, is_known, edges.size)
+    invariant every each, edge in edges {
+      edge.from == (old edges)[each].from and edge.to == (old edges)[each].to
+    }
+
+    decreases (is_known.count(each => not each), pending.size)
+
     if totals[next].unknown != 1 { continue }
     number = totals[next].unknown_sum
+    proof settling_keeps_tally(old edges, is_known, number, edges.size)
     is_known[number] = true
     edges[number].frequency = edges[number].room(totals)
     for at in edges[number].totals() {

@@ -89,7 +89,12 @@ fn Pairs.count_between_blocks(edit self, flow: Flow, spans: [Span?]) {
     span = spans[origin] else continue
     pending.push(origin)
     while pending.pop() is some(number) {
+      decreases pending.size + is_crossed.count(each => not each)
+
+      spec left = pending.size + is_crossed.count(each => not each)
       for link in flow.nodes[number].successors {
+        invariant pending.size + is_crossed.count(each => not each) == left
+
         if spans[link.node] is some(next) {
           @count(flow, span.last, next.first, min(link.frequency, flow.nodes[origin].frequency))
         } else if not replace(edit is_crossed[link.node], true) {

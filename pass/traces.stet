@@ -34,6 +34,8 @@ type Direction = forward | backward
 // Extends a path by its commonest jump, until that leads into a trace, and returns that jump.
 fn grow(flow: Flow, edit path: List<Int>, edit is_taken: [Bool], direction: Direction) -> Link? {
   loop {
+    decreases is_taken.count(each => not each)
+
     node = flow.nodes[path[path.size - 1]]
     links = if direction == :forward { node.successors[..] } else { node.predecessors[..] }
     next = try links.max_by(link => link.frequency)
