@@ -52,9 +52,10 @@ pub fn arrange(
   routine: Routine,
   registers: RegisterCount,
   effort: Count = default_effort,
-) -> Arrangement fails Malformed {
+) -> Arrangement fails Malformed uses nothing {
   claim terminates
   claim succeeds == routine.makes_sense()
+  claim if fails reason { routine.has_fault(reason) }
   claim if succeeds { result.code.layout.packs(routine.variables) }
   claim if succeeds { is_correct(routine, result.code, registers) }
 
@@ -99,9 +100,11 @@ pub fn rewrite(
   order: [Int],
   registers: RegisterCount,
   effort: Count = default_effort,
-) -> Code fails Malformed | NotAnOrder {
+) -> Code fails Malformed | NotAnOrder uses nothing {
   claim terminates
   claim succeeds == (routine.makes_sense() and memory.is_order(order, routine.variables.size))
+  claim if fails Malformed(reason) { routine.has_fault(reason) }
+  claim if fails NotAnOrder(_) { not memory.is_order(order, routine.variables.size) }
   claim if succeeds {
     result.layout.order == order and result.layout.packs(routine.variables)
   }

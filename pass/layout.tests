@@ -14,3 +14,5 @@ test "an order that skips, repeats or invents a variable is refused" {
   orders: List<List<Int>> = [[], [0, 1], [0, 1, 1], [0, 1, 2, 0], [0, 1, 3], [-1, 0, 1]]
   for order in orders { expect Layout(variables, order) fails NotAnOrder {} }
 }
+
+expect "{NotAnOrder {}}" == "the order doesn't name each variable exactly once"

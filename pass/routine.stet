@@ -92,9 +92,30 @@ spec fn is_declared(operand: Operand?, variables: [Variable]) -> Bool {
   }
 }
 
+// Whether a reason for refusing the routine is true of it, at the place that it names.
+pub spec fn Routine.has_fault(self, reason: Malformed) -> Bool {
+  match reason {
+    :no_blocks => @blocks.size == 0
+    :unknown_successor(number) => @blocks.get(number) is some(block)
+      and any successor in block.successors { @blocks.get(successor) is none }
+    :unknown_variable(position) => @operand_at(position)
+        is some(:word(number, _) | :indexed(number))
+      and @variables.get(number) is none
+    :element_out_of_range(position) => @operand_at(position) is some(:word(number, element))
+      and @variables.get(number) is some(variable)
+      and not 0 <= element < variable.size
+  }
+}
+
+spec fn Routine.operand_at(self, position: Position) -> Operand? {
+  block = try @blocks.get(position.block)
+  block.instructions.get(position.instruction)?.operand
+}
+
 // Fails if the routine names a block, a variable or an element that it doesn't have.
 pub fn Routine.validate(self) fails Malformed {
   claim succeeds == @makes_sense()
+  claim if fails reason { @has_fault(reason) }
 
   if @blocks.is_empty() { fail :no_blocks }
 

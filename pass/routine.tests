@@ -40,3 +40,9 @@ test "a routine needs a block to start at, and every block that it jumps to" {
 
 expect "{Malformed.unknown_variable(second)}"
   == "instruction 1 of block 1 uses a variable that isn't declared"
+
+expect "{Malformed.element_out_of_range(Position { block: 2, instruction: 5 })}"
+  == "instruction 5 of block 2 uses an element outside its variable"
+
+expect "{Malformed.unknown_successor(3)}" == "block 3 leads to a block that doesn't exist"
+expect "{Malformed.no_blocks}" == "the routine has no blocks"
