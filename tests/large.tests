@@ -22,6 +22,13 @@ test "a tangle of hundreds of blocks and variables gets code" {
   expect_gets_code(tangled(seed + u64(10 * registers), 600, 300), registers, seed)
 }
 
+test "a tangle of over 10,000 blocks gets code" {
+  set_time_limit(120s)
+  routine = tangled(1, 20_000, 1_000)
+  expect routine.blocks.size > 10_000
+  expect_gets_code(routine, 4, 1)
+}
+
 test "any number of registers gets code" (seed: u64, registers: RegisterCount) {
   expect_gets_code(tangled(seed, 30, 30), registers, seed)
 }
