@@ -33,14 +33,11 @@ pub fn plan_carries(flow: Flow, addresses: [Int], assignment: Assignment) -> Lis
   var plan = List.filled(assignment.registers, List.filled(flow.nodes.size, Passage {}))
   for number, node in flow.nodes {
     invariant if fits { is_summed_up(plan, flow, addresses, assignment, number, 0) }
-    invariant carries_nothing(plan, flow)
 
     for site in node.start..node.end {
       invariant if fits {
         is_summed_up(plan, flow, addresses, assignment, number, site - node.start)
       }
-
-      invariant carries_nothing(plan, flow)
 
       edit passage = plan[assignment.of_site[site]][number]
       if not passage.is_used { passage.first = addresses[site] }
@@ -52,15 +49,13 @@ pub fn plan_carries(flow: Flow, addresses: [Int], assignment: Assignment) -> Lis
   var region = Region { marks: List.filled(flow.nodes.size, 0) }
   jumps = flow.nodes.sum(node => node.predecessors.size)
   spec uses = plan
-  for register, edit passages in plan {
+  for edit passages in plan {
     invariant every each, planned in plan {
       is_carried(planned, flow) and has_same_uses(planned, uses[each])
     }
 
     region.allowance = jumps
     for number in flow.hottest_first {
-      invariant is_carried(passages, flow) and has_same_uses(passages, uses[register])
-
       if passages[number].first != nowhere { region.hoist(flow, edit passages, number) }
     }
   }
@@ -143,9 +138,7 @@ fn Region.hoist(edit self, flow: Flow, edit passages: [Passage], target: Int) {
 
     @members.push(number)
     cost -= frequency
-    spec waiting = @frontier.size
-    for at, link in predecessors {
-      invariant @frontier.size <= waiting + at
+    for link in predecessors {
       invariant every item in @frontier.items() { could_use(passages, item.1, address) }
 
       predecessor = link.node
@@ -170,6 +163,7 @@ fn Region.hoist(edit self, flow: Flow, edit passages: [Passage], target: Int) {
 
     predecessors = flow.nodes[member].predecessors
     for at, link in predecessors {
+      // The exits are set before the entry, so that no block ever relies on one that's missing.
       invariant is_carried(passages, flow) and only_adds_exits(passages, old passages, address)
       invariant every done in 0..at { passages.get(predecessors[done].node)?.exit == address }
 

@@ -115,9 +115,3 @@ spec fn only_adds_exits(passages: [Passage], before: [Passage], address: Int) ->
       or (before[number].exit == nowhere and passage.exit == address)
   }
 }
-
-spec fn carries_nothing(plan: [List<Passage>], flow: Flow) -> Bool {
-  every passages in plan {
-    passages.size == flow.nodes.size and every passage in passages { passage.entry == nowhere }
-  }
-}

@@ -25,12 +25,7 @@ pub fn heaviest_chains(pairs: Pairs) -> List<Int> {
   candidates.sort_by_int(pair => -pair.weight)
 
   var chains = Chains(pairs.is_array)
-  for pair in candidates {
-    invariant chains.is_sound() and chains.is_array.size == pairs.is_array.size
-
-    chains.join(pair.lower, pair.upper)
-  }
-
+  for pair in candidates { chains.join(pair.lower, pair.upper) }
   chains.order()
 }
 

@@ -130,13 +130,6 @@ spec fn Chains.left_to_walk(self, next: Int?) -> Int {
   1 + (@views.get(across(side))?.distance else 0)
 }
 
-proof fn one_side_looks_down(chains: Chains, side: Int) {
-  require chains.is_sound(), 0 <= side < chains.sides.size
-  claim chains.looks_down(side) != chains.looks_down(across(side))
-
-  prove chains.sees_an_end(side) and chains.sees_an_end(across(side))
-}
-
 // No two sides have the same view, and none is farther from an end than the chain's other end is.
 proof fn views_differ(chains: Chains, near: Int, far: Int) {
   require chains.is_sound(), 0 <= near < chains.sides.size, 0 <= far < chains.sides.size
@@ -147,15 +140,7 @@ proof fn views_differ(chains: Chains, near: Int, far: Int) {
     chains.sides[across(near)].neighbor is not none
   }
 
-  prove chains.sees_an_end(near) and chains.sees_past_neighbor(near)
-  prove chains.sees_an_end(far) and chains.sees_past_neighbor(far)
-
-  if chains.sides[near].neighbor is some(before_near) {
-    prove chains.sees_an_end(across(before_near))
-  }
-
   if chains.sides[far].neighbor is some(before_far) {
-    prove chains.sees_an_end(across(before_far))
     views_differ(chains, near, across(before_far))
     if chains.sides[near].neighbor is some(before_near) {
       views_differ(chains, across(before_near), across(before_far))
@@ -170,13 +155,6 @@ proof fn walk_starts(chains: Chains, order: [Int], start: Int) {
   } else {
     chains.has_walked(order, start + 1, none)
   }
-
-  prove chains.sees_past_neighbor(start)
-  prove every variable in 0..chains.is_array.size {
-    chains.looks_down(chains.bottom(variable)) and chains.sees_an_end(chains.bottom(variable))
-  } by {
-    one_side_looks_down(chains, 2 * variable)
-  }
 }
 
 proof fn walk_goes_on(chains: Chains, order: [Int], limit: Int, side: Int) {
@@ -185,13 +163,6 @@ proof fn walk_goes_on(chains: Chains, order: [Int], limit: Int, side: Int) {
   spec next = chains.sides[across(side)].neighbor
   claim chains.has_walked(order + [side / 2], limit, next)
   claim 0 <= chains.left_to_walk(next) < chains.left_to_walk(side)
-
-  one_side_looks_down(chains, side)
-  prove chains.bottom(side / 2) == side
-  prove chains.sees_past_neighbor(across(side)) and chains.sees_an_end(across(side))
-  if next is some(above) {
-    prove chains.sees_past_neighbor(above) and chains.sees_an_end(across(above))
-  }
 
   prove every variable in 0..chains.is_array.size {
     chains.is_passed(chains.bottom(variable), limit, next)

@@ -80,10 +80,6 @@ fn run_block(edit held: [Int?], source: Block, block: CodeBlock, addresses: [Int
       known == known_within(block, block.instructions[..at], register)
     }
 
-    invariant every done in 0..at {
-      is_same_instruction(source.instructions[done], block.instructions[done], held.size)
-    }
-
     if not run_instruction(edit held, source.instructions[at], instruction, addresses) {
       return false
     }

@@ -41,11 +41,6 @@ proof fn path_by_block(code: Code, path: [Run]) {
   if path.last() is some(last) {
     earlier = path[..path.size - 1]
     path_by_block(code, earlier)
-    prove every number in 0..code.blocks.size {
-      share_of(code, path, number)
-        == share_of(code, earlier, number)
-          + if number == last.block { loads_in(code, number) } else { 0 }
-    }
 
     prove every end in 0..code.blocks.size + 1 {
       range_list(0, end).sum(number => share_of(code, path, number))

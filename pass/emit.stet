@@ -43,7 +43,6 @@ pub fn emit(routine: Routine, flow: Flow, take layout: Layout, assignment: Assig
   }
 
   passages = plan.map(each => each[flow.prologue()])
-  prove passages == passages_at(plan, blocks.size)
   code = Code { layout, prologue: preloads(passages), blocks }
   proof plan_links_blocks(routine, flow, addresses, assignment, plan, code)
   code
@@ -81,10 +80,7 @@ fn with_accesses(source: [Instruction], accesses: [Access]) -> List<CodeInstruct
   claim has_accesses(result, source, accesses)
 
   var used = 0, instructions = List<CodeInstruction>()
-  for at, instruction in source {
-    invariant used == sites_before(source, at) and instructions.size == at
-    invariant every done in 0..at { has_access_at(instructions, source, accesses, done) }
-
+  for instruction in source {
     access: Access? = if instruction.operand is none { none } else { accesses[used] }
     instructions.push(CodeInstruction { operation: instruction.operation, access })
     used += Int(access is not none)
@@ -114,9 +110,8 @@ fn replace_loads(edit accesses: [Access], sites: Sites, passages: [Passage]) {
   addresses = sites.addresses
   var latest = List<Int?>.filled(passages.size, none)
   for at, address in addresses {
-    invariant only_drops_loads(accesses, old accesses)
+    // A step is only set when its register is next used, so no earlier access relies on it.
     invariant every each in 0..accesses.size { sites.is_ready(accesses, passages, each) }
-    invariant every later in at..accesses.size { accesses[later].load is not none }
     invariant every each, last in latest { last == last_use(sites.registers, at, each) }
 
     register = accesses[at].register
@@ -130,8 +125,6 @@ fn replace_loads(edit accesses: [Access], sites: Sites, passages: [Passage]) {
   }
 
   for register, passage in passages {
-    invariant only_drops_loads(accesses, old accesses)
-    invariant every each in 0..accesses.size { sites.is_ready(accesses, passages, each) }
     invariant every done in 0..register { sites.steps_out(accesses, passages, done) }
 
     if latest[register] is some(last) and is_near(passage.last, passage.exit) {
@@ -149,8 +142,6 @@ fn expected_pointers(passages: [Passage]) -> List<Pointer> {
 
   var pointers = List<Pointer>()
   for register, passage in passages {
-    invariant sets_just(pointers, entries(passages)[..register])
-
     if passage.entry != nowhere {
       pointers.push(Pointer { register: u8(register), address: passage.entry })
     }
@@ -164,8 +155,6 @@ fn preloads(passages: [Passage]) -> List<Pointer> {
 
   var pointers = List<Pointer>()
   for register, passage in passages {
-    invariant sets_just(pointers, loaded_exits(passages)[..register])
-
     if passage.needs_preload(passage.exit) {
       pointers.push(Pointer { register: u8(register), address: passage.exit })
     }

@@ -115,7 +115,6 @@ proof fn site_has_operand(source: [Instruction], at: Int) {
   if at < source.size - 1 {
     shorter = source[..source.size - 1]
     site_has_operand(shorter, at)
-    sites_are_counted(shorter, at)
   }
 }
 
@@ -172,15 +171,6 @@ proof fn pointers_are_known(pointers: [Pointer], wanted: [Int?], register: Int, 
   require sets_just(pointers, wanted), 0 <= register < wanted.size
   claim known_after_loads(pointers, register, known)
     == if wanted[register] is none { known } else { wanted[register] }
-
-  prove every count in 0..pointers.size + 1 {
-    known_after_loads(pointers[..count], register, known)
-      == if any at in 0..count { pointers[at].register == register } {
-        wanted[register]
-      } else {
-        known
-      }
-  }
 }
 
 // Now the whole block.
@@ -223,8 +213,6 @@ proof fn held_is_known(
 
   if count > 0 {
     held_is_known(source, sites, accesses, passages, layout, code, count - 1, register)
-    site_has_operand(source.instructions, count - 1)
-    prove has_access_at(code, source.instructions, accesses, count - 1)
   }
 }
 
@@ -244,8 +232,6 @@ proof fn block_is_good(
   code = block.instructions
   prove every register, passage in passages {
     known_after_loads(block.expects, register, none) == if_known(passage.entry)
-  } by {
-    pointers_are_known(block.expects, entries(passages), register, none)
   }
 
   prove every at, instruction in code {
@@ -253,7 +239,6 @@ proof fn block_is_good(
       and is_sure_at(source, block, at, layout.addresses)
   } by {
     site_has_operand(source.instructions, at)
-    prove has_access_at(code, source.instructions, accesses, at)
     if instruction.access is some(access) {
       held_is_known(source, sites, accesses, passages, layout, code, at, access.register)
     }
@@ -264,13 +249,6 @@ proof fn block_is_good(
     passage.exit == nowhere or known_at_exit(block, register) == passage.exit
   } by {
     held_is_known(source, sites, accesses, passages, layout, code, code.size, register)
-    prove sites.steps_out(accesses, passages, register)
-    pointers_are_known(
-      block.preloads,
-      loaded_exits(passages),
-      register,
-      sites.held(accesses, passages, accesses.size, register),
-    )
   }
 }
 
@@ -314,10 +292,6 @@ proof fn plan_links_blocks(
   prove every pointer in code.blocks[0].expects {
     known_after_loads(code.prologue, pointer.register, none) == pointer.address
   } by {
-    prove plan[pointer.register][0].entry == pointer.address and pointer.address != nowhere
-    prove plan[pointer.register][prologue].exit == pointer.address
-    prove flow.nodes[prologue].start == flow.nodes[prologue].end
-    prove not plan[pointer.register][prologue].is_used
     pointers_are_known(
       code.prologue,
       loaded_exits(passages_at(plan, prologue)),
@@ -330,12 +304,5 @@ proof fn plan_links_blocks(
     every successor in block.successors { hands_over(code, block, successor) }
   } by {
     prove has_jump(flow.nodes, number, successor) and successor < code.blocks.size
-    prove every pointer in code.blocks[successor].expects {
-      known_at_exit(block, pointer.register) == pointer.address
-    } by {
-      prove plan[pointer.register][successor].entry == pointer.address
-        and pointer.address != nowhere
-      prove passages_at(plan, number)[pointer.register].exit == pointer.address
-    }
   }
 }

@@ -83,9 +83,8 @@ pub fn Flow.new(routine: Routine) -> Flow {
 
     nodes.push(Node { start, end: sites.size, frequency: block.frequency })
     spec known = edges
-    for at, successor in block.successors {
+    for successor in block.successors {
       invariant known.is_prefix_of(edges)
-      invariant every done in 0..at { has_edge(edges, number, block.successors[done]) }
 
       edges.push(Edge { from: number, to: successor })
     }

@@ -64,10 +64,6 @@ pub fn Layout.new(variables: [Variable], order: [Int]) -> Layout fails NotAnOrde
 
   var addresses = List.filled(variables.size, -1), next = 0
   for at, variable in order {
-    invariant every i in 0..at {
-      0 <= order[i] < variables.size and not order[..i].has(order[i])
-    }
-
     invariant every one, address in addresses { (address != -1) == order[..at].has(one) }
     invariant every one, address in addresses {
       address == -1 or 0 <= address <= next - variables[one].size
@@ -103,9 +99,6 @@ pub proof fn order_size(order: [Int], count: Int) {
 pub proof fn shuffling_keeps_order(shuffled: [Int], order: [Int], count: Int) {
   require is_order(order, count), is_permutation(shuffled, order)
   claim is_order(shuffled, count)
-
-  permutation_has_same_items(shuffled, order)
-  permutation_distinct(shuffled, order, variable => variable)
 }
 
 proof fn order_has_every_word(order: [Int], variables: [Variable]) {

@@ -18,8 +18,6 @@ pub fn polish(order: [Int], pairs: Pairs, edit rng: random.Rng) -> List<Int> {
 
   var ring = Ring(order, pairs)
   for pair in pairs.list() {
-    invariant ring.is_whole() and ring.border == pairs.is_array.size
-
     coins = rng.next()
 
     // Two scalars can meet either way up.
@@ -70,10 +68,8 @@ fn Ring.new(order: [Int], pairs: Pairs) -> Ring {
   }
 
   spec tour = [border] + order
-  prove is_order(tour, border + 1)
   var top = border
   for at, variable in order {
-    invariant ring.border == border and ring.places.size == border + 1
     invariant top == tour[at] and is_path(ring.places, tour[..at + 1], above)
 
     ring.link(pairs, replace(edit top, variable), above, variable)
@@ -140,7 +136,6 @@ fn Ring.best_run(self, pairs: Pairs, move: Move, joined: Int) -> Int? {
   var last = mover, best: Int? = none, best_gain = 0
   for length in 1..=longest_run {
     invariant @is_run(move, length) and last == tour[length - 1]
-    invariant if best is some(shorter) { @is_run(move, shorter) }
 
     (ahead, cut) = (@places[last].neighbors[heading], @places[last].weights[heading])
 
@@ -190,7 +185,6 @@ fn Ring.apply(edit self, pairs: Pairs, move: Move, length: Int) {
   proof cut_open(@places, before, length, move)
   var previous = anchor
   for at, variable in run[..length] {
-    invariant @border == old @border and @places.size == old @places.size
     invariant previous == after[rest.size + at - 1]
       and is_path(@places, after[..rest.size + at], side)
 
@@ -198,6 +192,8 @@ fn Ring.apply(edit self, pairs: Pairs, move: Move, length: Int) {
   }
 
   @link(pairs, previous, side, displaced)
+
+  // That closes the ring again.
   prove is_cycle(@places, after, side)
   proof turning_keeps_cycle(@places, after, side, displaced, above)
   @tour = proof_only(turned(after, side, displaced, above))

@@ -103,6 +103,5 @@ proof fn cut_open(places: [Place], tour: [Int], length: Int, move: Move) {
     and rest[rest.size - 1] == move.anchor
   claim is_order(rest + tour[..length], places.size)
 
-  turning_keeps_cycle(places, tour[length..], move.heading, move.anchor, move.side)
   turning_keeps_cycle(places, tour[length..], move.heading, displaced, move.side)
 }

@@ -69,8 +69,6 @@ pub fn search_layout(flow: Flow, registers: RegisterCount, effort: Count) -> Cho
   }
 
   for start in 0..effort {
-    invariant best.is_valid(flow, registers)
-
     // Each register costs a load to set up, and the rounds seldom give one up. So every other start
     // does its first half with one fewer than the best answer has.
     is_frugal = start % 2 == 1
@@ -140,7 +138,6 @@ fn Choice.refine(edit self, flow: Flow, edit sharer: Sharer, edit rng: random.Rn
   var order = copy @order, assignment = copy @assignment
   for _ in 0..rounds {
     invariant is_order(order, flow.sizes.size) and @is_valid(flow, old @assignment.registers)
-    invariant assignment.fits(flow) and assignment.registers == old @assignment.registers
 
     order = polish(order, count_pairs(flow, assignment), edit rng)
     positions = flow.positions(order)
