@@ -27,6 +27,7 @@ const recorded: List<(Shape, Int, Int, Int)> = [
   (:nested, 2, 338_104, 141_516),
   (:nested, 4, 148_505, 57_102),
   (:nested, 8, 37_252, 28_760),
+  (:nested, 16, 23_954, 22_021),
   (:switch, 1, 58_210, 49_590),
   (:switch, 2, 51_881, 44_584),
   (:switch, 4, 42_897, 37_450),
