@@ -13,7 +13,7 @@ SPEC.md is a brief, so these were decided here. The owner may want other answers
 ## Rules that must always hold
 1. Every access reaches the word that I meant, on every path, however many times a loop goes around, and whatever the registers held at the start.
 2. My routine still does the same operations in the same order, with the same branches.
-3. Each variable has exactly one location, which it shares with no other, and an array's words stay together and in order.
+3. Each variable has exactly one location, which it shares with no other, and an array's words stay together and in order. The variables are packed from address 0 with no gaps, in the layout's order.
 4. The result never costs more than declaration order, and the cost that's reported is that of the code that I get.
 5. The code uses only the registers that my processor has.
 6. A routine that makes sense always gets code, and the same code each time. One that doesn't is refused, with the reason.

@@ -72,17 +72,21 @@ It counts which variables are used one after another, joins the heaviest pairs i
 With up to 8 registers, the routines in bench/ took 5 to 65 ms for 1,000 accesses, and 1 to 9 s for 100,000. For 400,000 they took up to 50 s and 250 MB. A routine with many blocks takes longer with more registers: some 8 s for 10,000 accesses and 256 registers. Against declaration order, the nested loops there lose about half of their loads, and code that uses its variables at random loses 12 to 20%.
 
 ## What's proved, and what's only tested
-**Proved,** for each call of `arrange` or `rewrite` that returns or fails:
-- Each variable has one run of words, which it shares with no other.
-- `arrange` returns just what `rewrite` makes of declaration order, unless its own code costs less. Both costs are as `Code.cost` counts them, and that count is only tested.
-- A routine or an order is refused just when it's malformed. Which reason is given is only tested.
-
-**Checked on every call,** by a check that's proved against the processor in [pass/processor.stet](pass/processor.stet). The pass would panic before it returned code that broke one of these:
+**Proved,** for each call of `arrange` or `rewrite` that returns or fails. The processor is the one that [pass/processor.stet](pass/processor.stet) defines.
 - Every access reaches its intended word on every path, including around loops, whatever the registers held at the start. Element i of an array is i words above its first. Keeping a run-time index inside its array is up to you.
-- The operations and the jumps are unchanged.
-- Only your processor's registers are used.
+- The operations and the jumps are unchanged, and only your processor's registers are used.
+- Each variable has one run of words, which it shares with no other. They're packed from address 0 with no gaps, in the order of `layout.order`. For `rewrite`, that's the order that you gave.
+- A cost counts each load by its block's frequency, or in the prologue by `calls`. If your frequencies are exact, that's the number of loads that the processor runs.
+- `arrange` returns just what `rewrite` makes of declaration order, unless its own code costs less. This supposes that `rewrite` would return.
+- A routine or an order is refused just when it's malformed. The reason is true, at the place that it names.
+
+**Proved,** for every call:
+- It ends, and reads nothing but its arguments, so the same ones always give the same code.
+- The search never loses a variable, and the code never fails the pass's final check. That check still runs.
+
+**Checked at run time,** and not proved: that the pass's own indexes are in range, and that its numbers don't overflow. If one were wrong, it would panic and return no code. So the proof that a sensible routine always gets code stops there. Routines with arbitrary jumps are tested, at over 10,000 blocks, with up to 256 registers, and with the largest sizes and frequencies. Their code is run on a separate model of the processor.
 
 **Only tested:**
-- That the search always ends with code that passes the check. Random routines with arbitrary jumps are arranged, and run on a separate model of the processor.
-- How few loads it finds. On the small straight runs that are tested, it matches a search of every layout and choice of registers.
-- The listing.
+- How few loads it finds. On the small straight runs that are tested, it matches a search of every layout and choice of registers. On 120 larger routines, with loops, branches and switches, its total costs have to stay within 2% of those in [tests/quality.tests](tests/quality.tests).
+- That more `effort` finds cheaper code on the whole. It's only proved that the search makes a start for each unit.
+- The listing, and the wording of the refusals.
