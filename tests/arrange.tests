@@ -1,4 +1,5 @@
 import stepping { Block, Instruction, Routine, Variable, arrange, rewrite }
+import ../bench/workloads { nested_loops }
 import ./machine { expect_runs_correctly }
 import ./samples { block, scalars, straight, tangled }
 
@@ -45,6 +46,12 @@ test "scalars are put at the ends of the array that they're used with" {
 
 test "declaration order is kept when nothing beats it" {
   expect arrange(straight(4, "dcba"), 1).code.layout.order == [0, 1, 2, 3]
+}
+
+test "two nested loops get code as cheap as rewrite's for the same layout" {
+  routine = nested_loops(8, 6, 61)
+  arranged = arrange(routine, 4)
+  expect arranged.cost <= rewrite(routine, arranged.code.layout.order, 4).cost(routine)
 }
 
 test "a routine needn't have any variables, but has to make sense" {
