@@ -79,6 +79,12 @@ pub fn arrange(
     }
   }
 
+  // A caller gains nothing by handing the layout to `rewrite`.
+  claim if succeeds
+      and rewrite(routine, result.code.layout.order, registers, effort) returns again {
+    result.cost <= again.cost(routine)
+  }
+
   routine.validate()
   flow = Flow(routine)
   order = memory.declaration_order(routine.variables)
