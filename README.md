@@ -77,7 +77,7 @@ With up to 8 registers, the routines in bench/ took 5 to 65 ms for 1,000 accesse
 - The operations and the jumps are unchanged, and only your processor's registers are used.
 - Each variable has one run of words, which it shares with no other. They're packed from address 0 with no gaps, in the order of `layout.order`. For `rewrite`, that's the order that you gave.
 - A cost counts each load by its block's frequency, or in the prologue by `calls`. If your frequencies are exact, that's the number of loads that the processor runs.
-- `arrange` returns just what `rewrite` makes of declaration order, unless its own code costs less. This supposes that `rewrite` would return.
+- `arrange` returns just what `rewrite` makes of declaration order, unless its own code costs less. Nor does its code cost more than what `rewrite` makes of the layout that it returns. Both are for the same registers and effort, and suppose that `rewrite` would return.
 - A routine or an order is refused just when it's malformed. The reason is true, at the place that it names.
 
 **Proved,** for every call:

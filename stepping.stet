@@ -90,7 +90,13 @@ pub fn arrange(
   order = memory.declaration_order(routine.variables)
   declared =
     checked_code(routine, flow, search_registers(flow, order, registers, effort), registers)
-  found = checked_code(routine, flow, search_layout(flow, registers, effort), registers)
+
+  // The search for a layout gives each order few rounds, so its registers can often be bettered.
+  searched = checked_code(routine, flow, search_layout(flow, registers, effort), registers)
+  reassigned = search_registers(flow, searched.layout.order, registers, effort)
+  rewritten = checked_code(routine, flow, reassigned, registers)
+  found = if rewritten.cost(routine) < searched.cost(routine) { rewritten } else { searched }
+
   (declared_cost, found_cost) = (declared.cost(routine), found.cost(routine))
   if found_cost < declared_cost {
     Arrangement { code: found, cost: found_cost, declared_cost }

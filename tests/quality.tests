@@ -21,17 +21,17 @@ fn sample(shape: Shape, number: Int) -> Routine {
 const recorded: List<(Shape, Int, Int, Int)> = [
   (:straight, 1, 6_065, 4_590),
   (:straight, 2, 4_402, 3_130),
-  (:straight, 4, 2_851, 2_016),
-  (:straight, 8, 1_482, 1_167),
+  (:straight, 4, 2_851, 1_980),
+  (:straight, 8, 1_482, 1_079),
   (:nested, 1, 519_706, 280_101),
-  (:nested, 2, 338_104, 141_516),
-  (:nested, 4, 148_505, 57_102),
-  (:nested, 8, 37_252, 28_760),
-  (:nested, 16, 23_954, 22_021),
+  (:nested, 2, 338_104, 140_838),
+  (:nested, 4, 148_505, 55_831),
+  (:nested, 8, 37_252, 27_255),
+  (:nested, 16, 23_954, 21_851),
   (:switch, 1, 58_210, 49_590),
-  (:switch, 2, 51_881, 44_584),
-  (:switch, 4, 42_897, 37_450),
-  (:switch, 8, 26_899, 23_029),
+  (:switch, 2, 51_881, 44_354),
+  (:switch, 4, 42_897, 37_005),
+  (:switch, 8, 26_899, 23_019),
 ]
 
 test "the costs are within 2% of those recorded" {
