@@ -23,6 +23,22 @@ test "the registers stay in place around a loop" {
   expect cost(4, [block("aeimbfjn", [0, 1], 100), block("")]) == 4
 }
 
+test "they do so too in a loop that few calls reach" {
+  calls = each(1, 99, 100, 1000)
+  routine = Routine {
+    variables: scalars(4),
+    blocks: [
+      block("", [1, 3], calls),
+      block("", [2]),
+      block("abcd", [2, 3], 100),
+      block("", [], calls),
+    ],
+    calls,
+  }
+
+  expect rewrite(routine, [0, 1, 2, 3], 2).cost(routine) == 2
+}
+
 test "each loop has all of the registers" {
   expect cost(2, [
     block("ae", [0, 1], 100),
