@@ -1,6 +1,6 @@
 // Holds the search to the results that it gets today, on routines too large to solve exactly.
 
-import stepping { Routine, arrange, rewrite }
+import stepping { Block, Routine, arrange, rewrite }
 import ../bench/workloads { nested_loops, straight_line, wide_switch }
 
 type Shape = straight | nested | switch
@@ -42,6 +42,35 @@ test "the costs are within 2% of those recorded" {
     <= results.sum(each => each.declared_cost)
     <= declared_cost * 102 / 100
   expect cost * 98 / 100 <= results.sum(each => each.cost) <= cost * 102 / 100
+}
+
+// Adds this many calls, which return at once and use no variable. The others start with an empty
+// block, where a load costs what it did in the prologue.
+fn with_early_returns(take routine: Routine, calls: Int) -> Routine {
+  start: List<Block> = [
+    Block { successors: [1, 2], frequency: routine.calls + calls },
+    Block { frequency: calls },
+    Block { successors: [3], frequency: routine.calls },
+  ]
+
+  for edit block in routine.blocks {
+    for edit successor in block.successors { successor += start.size }
+  }
+
+  routine.blocks = start + routine.blocks
+  routine.calls += calls
+  routine
+}
+
+test "calls that return at once don't make the others cost more" {
+  set_time_limit(120s)
+  (shape, registers) = (each(Shape.all), each(2, 4, 8))
+  costs = [1, 1_000_000].map(calls => {
+    routines = List.filled_by(20, number => with_early_returns(sample(shape, number), calls))
+    routines.sum(routine => arrange(routine, registers).cost)
+  })
+
+  expect costs[1] <= costs[0] * 102 / 100
 }
 
 test "each fourfold rise in effort finds cheaper code, for both orders" {
