@@ -1,17 +1,19 @@
 // Cuts a routine into traces, which are runs of blocks that usually follow one another.
 
+import graph { Graph }
 import ./flow { Flow, Link }
 
 pub data Trace {
   nodes: List<Int>,
   before: Link?,  // The usual way into it. For a whole loop, that's from its own last node.
   after: Link?,   // The usual way out.
-  // Whether both its ends run more often than the routine does, and so are in a loop.
-  repeats: Bool,
+  repeats: Bool,  // Whether both its ends are in loops.
 }
 
 // Returns traces that have each node once, beginning with the hottest.
 pub fn find_traces(flow: Flow) -> List<Trace> {
+  jumps = Graph.of_lists(flow.nodes.map(node => node.successors.map(link => link.node)))
+  cycles = jumps.cycles()
   var traces = List<Trace>(), is_taken = List.filled(flow.nodes.size, false)
   for seed in flow.hottest_first {
     if replace(edit is_taken[seed], true) { continue }
@@ -20,9 +22,7 @@ pub fn find_traces(flow: Flow) -> List<Trace> {
     after = grow(flow, edit forward, edit is_taken, :forward)
     before = grow(flow, edit backward, edit is_taken, :backward)
     nodes = backward.reversed() + forward[1..]
-
-    calls = flow.nodes[flow.prologue()].frequency
-    repeats = [nodes[0], nodes[nodes.size - 1]].all(end => flow.nodes[end].frequency > calls)
+    repeats = [nodes[0], nodes[nodes.size - 1]].all(end => cycles[end] is not none)
     traces.push(Trace { nodes, before, after, repeats })
   }
 

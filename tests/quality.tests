@@ -25,9 +25,9 @@ const recorded: List<(Shape, Int, Int, Int)> = [
   (:straight, 8, 1_482, 1_079),
   (:nested, 1, 519_706, 280_101),
   (:nested, 2, 338_104, 140_838),
-  (:nested, 4, 148_505, 55_831),
-  (:nested, 8, 37_252, 27_255),
-  (:nested, 16, 23_954, 21_851),
+  (:nested, 4, 148_505, 56_121),
+  (:nested, 8, 37_162, 27_307),
+  (:nested, 16, 24_104, 21_858),
   (:switch, 1, 58_210, 49_590),
   (:switch, 2, 51_881, 44_354),
   (:switch, 4, 42_897, 37_005),
