@@ -3,7 +3,7 @@
 import random
 import stepping { Routine, arrange, rewrite }
 import ./machine { run_path }
-import ./samples { tangled }
+import ./samples { block, scalars, tangled }
 
 // Makes up some calls, and gives the routine just their jumps and frequencies.
 fn profile(edit routine: Routine, edit rng: random.Rng) -> List<List<Int>> {
@@ -44,4 +44,15 @@ test "with measured frequencies, both costs are the loads that really run" (seed
 
   expect (loads, declared_loads) == (arranged.cost, arranged.declared_cost)
   expect loads <= declared_loads
+}
+
+test "a profile may have a branch that was never taken" {
+  path = [0, 2]
+  runs = List.filled_by(3, number => path.count(each => each == number))
+  routine = Routine {
+    variables: scalars(6),
+    blocks: [block("a", [1, 2], runs[0]), block("fafc", [], runs[1]), block("b", [], runs[2])],
+  }
+
+  expect arrange(routine, 1).cost == 1
 }
