@@ -5,19 +5,29 @@ import stepping { Routine, arrange, rewrite }
 import ./machine { run_path }
 import ./samples { block, scalars, tangled }
 
-// Makes up some calls, and gives the routine just their jumps and frequencies.
+// Makes up some calls, and gives the routine their jumps and frequencies. It keeps only those of
+// its own jumps that lead to or from a block that never runs.
 fn profile(edit routine: Routine, edit rng: random.Rng) -> List<List<Int>> {
   blocks = routine.blocks.size
+  routine.calls = rng.below(6)
 
-  // No frequency can be 0, so the first call runs every block.
-  var calls: List<List<Int>> = [List.filled_by(blocks, number => number)]
-  for _ in 1..routine.calls {
+  // Half of the time, the first call runs every block. Otherwise some may never run.
+  var calls = List<List<Int>>()
+  if routine.calls > 0 and rng.below(2) == 0 {
+    calls.push(List.filled_by(blocks, number => number))
+  }
+
+  for _ in calls.size..routine.calls {
     calls.push([0] + List.filled_by(rng.below(40), _ => rng.below(rng.below(blocks) + 1)))
   }
 
   for number in 0..blocks {
-    routine.blocks[number].successors.clear()
     routine.blocks[number].frequency = calls.sum(path => path.count(each => each == number))
+  }
+
+  never_runs = routine.blocks.map(each => each.frequency == 0)
+  for edit each in routine.blocks {
+    if each.frequency > 0 { each.successors.retain(successor => never_runs[successor]) }
   }
 
   for path in calls {
