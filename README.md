@@ -59,7 +59,8 @@ block 1:
 
 - A routine ([pass/routine.stet](pass/routine.stet)) starts at block 0, and may have any jumps. Each instruction uses at most one word: a scalar, a fixed element as in `Instruction.on("add", history, 3)`, or an array at a run-time index.
 - The code ([pass/code.stet](pass/code.stet)) has the same blocks and instructions, with a register, a step and perhaps a load for each access. Emit its `prologue` and each block's `preloads` too. `code.layout.addresses` has each variable's first word.
-- A cost is the number of loads that run, by your blocks' frequencies.
+- A cost is the number of loads that run, by your blocks' frequencies and the routine's `calls`. Loads cost nothing in a block whose frequency is 0, so give it 1 if you still want it to have few.
+- A frequency is from 0 to 2^32 - 1, and a size or an effort from 1 to that. A number outside its type panics where you pass it, so scale a larger profile down first.
 - A routine that has no blocks, or names something that it doesn't have, fails with `Malformed`. A bad order fails with `NotAnOrder`.
 
 [demo/main.stet](demo/main.stet) arranges a biquad filter for two registers, and is a good file to start from:

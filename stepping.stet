@@ -21,6 +21,7 @@ pub type Instruction = source.Instruction
 pub type Operand = source.Operand
 pub type RegisterCount = target.RegisterCount
 pub type Count = source.Count
+pub type Frequency = source.Frequency
 pub type Malformed = source.Malformed
 pub type Position = source.Position
 

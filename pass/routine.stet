@@ -1,7 +1,10 @@
 // The routine that the pass is given, whose instructions still name their variables.
 
-// A count of words or of runs.
+// A count of words, or of units of effort.
 pub type Count = Int where 1 <= it <= 0xffff_ffff
+
+// How often something runs. The limit leaves room to add up costs, so scale a larger profile down.
+pub type Frequency = Int where 0 <= it <= 0xffff_ffff
 
 // A variable of more than one word is an array.
 pub data Variable { name: Text, size: Count = 1 }
@@ -19,11 +22,11 @@ pub data Instruction { operation: Text, operand: Operand? = none }
 pub data Block {
   instructions: List<Instruction> = [],
   successors: List<Int> = [],
-  frequency: Count = 1,
+  frequency: Frequency = 1,
 }
 
 // A routine starts at block 0. `calls` is how often it starts, on the scale of its frequencies.
-pub data Routine { variables: List<Variable> = [], blocks: List<Block> = [], calls: Count = 1 }
+pub data Routine { variables: List<Variable> = [], blocks: List<Block> = [], calls: Frequency = 1 }
 
 pub data Position { block: Int, instruction: Int }
 
