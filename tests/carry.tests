@@ -69,3 +69,14 @@ test "a switch with very many cases takes linear time" {
   switch = block("", List.filled_by(cases, at => at + 1), cases)
   expect cost([switch] + List.filled(cases, block("af", [0]))) == 2 * cases
 }
+
+// Each case's load is followed back through all of the empty blocks, and can't be moved.
+test "a load is moved out of a short loop, even after long searches have failed" {
+  var blocks = List.filled_by(100, number => block("", [number + 1], 8000))
+  blocks[99].successors = List.filled_by(9, at => 100 + at)
+  blocks.extend(List.filled(8, block("af", [0], 1000)))
+  blocks.push(block("", [109]))
+  for _ in 0..10 { blocks.push(block("", [blocks.size + 1], 500)) }
+  blocks.push(block("c", [109], 500))
+  expect cost(blocks) == 8 * 2 * 1000 + 1
+}
