@@ -68,9 +68,11 @@ block 1:
     stet build demo/main.stet -o tmp/demo && tmp/demo
 
 ## How it searches
-It counts which variables are used one after another, joins the heaviest pairs into chains, and then improves the order and the choice of registers in turn, from one start for each unit of `effort`. Loads move out of loops where they can. The search is a heuristic, so it may miss the best answer, and more registers now and then give a worse one.
+It counts which variables are used one after another, joins the heaviest pairs into chains, and then improves the order and the choice of registers in turn, from one start for each unit of `effort`. It ends by choosing the registers afresh for the best order. The search is a heuristic, so it may miss the best answer, for declaration order too.
+- More registers can give a worse answer. On nested loops, about one call in five costs more than it would with fewer, and the worst that's been seen cost three times as much. More `effort` can give a worse one too, less often.
+- Loads move out of loops one at a time, so those that only gain by moving together stay, as in the cases of a switch. To keep the time linear, a load may also stay in a loop of dozens of blocks.
 
-With up to 8 registers, the routines in bench/ took 5 to 65 ms for 1,000 accesses, and 1 to 9 s for 100,000. For 400,000 they took up to 50 s and 250 MB. A routine with many blocks takes longer with more registers: some 8 s for 10,000 accesses and 256 registers. Against declaration order, the nested loops there lose about half of their loads, and code that uses its variables at random loses 12 to 20%.
+With up to 8 registers, the routines in bench/ took 5 to 90 ms for 1,000 accesses, and 1 to 11 s for 100,000. For 400,000 they took up to 80 s and 260 MB. A routine with many blocks takes longer with more registers: some 11 s for 10,000 accesses and 256 registers. Against declaration order, the nested loops there lose about half of their loads, and code that uses its variables at random loses 12 to 21%.
 
 ## What's proved, and what's only tested
 **Proved,** for each call of `arrange` or `rewrite` that returns or fails. The processor is the one that [pass/processor.stet](pass/processor.stet) defines.
@@ -88,6 +90,8 @@ With up to 8 registers, the routines in bench/ took 5 to 65 ms for 1,000 accesse
 **Checked at run time,** and not proved: that the pass's own indexes are in range, and that its numbers don't overflow. If one were wrong, it would panic and return no code. So the proof that a sensible routine always gets code stops there. Routines with arbitrary jumps are tested, at over 10,000 blocks, with up to 256 registers, and with the largest sizes and frequencies. Their code is run on a separate model of the processor.
 
 **Only tested:**
-- How few loads it finds. On the small straight runs that are tested, it matches a search of every layout and choice of registers. On 120 larger routines, with loops, branches and switches, its total costs have to stay within 2% of those in [tests/quality.tests](tests/quality.tests).
+- How few loads it finds. On the small straight runs that are tested, it matches a search of every layout and choice of registers, though with two or three registers it misses on about one in eight others like them. On 120 larger routines, with loops, branches and switches, its total costs have to stay within 2% of those in [tests/quality.tests](tests/quality.tests).
+- How good `declared_cost` is, for the same reason. It's what this search makes of declaration order, so the best possible code for that order can cost less than `arrange`'s.
 - That more `effort` finds cheaper code on the whole. It's only proved that the search makes a start for each unit.
+- That `declare`, `Instruction.on` and `Instruction.indexed` build what you ask for. The proofs start from the routine that's built.
 - The listing, and the wording of the refusals.
