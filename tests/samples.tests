@@ -18,6 +18,17 @@ pub fn straight(variables: Int, letters: Str) -> Routine {
   Routine { variables: scalars(variables), blocks: [block(letters)] }
 }
 
+// A loop that runs 1,000 times, through its head, one of its arms and its tail. The head is block 1,
+// and the arms come next. They share the runs equally.
+pub fn looped_switch(variables: Int, head: Str, arms: [Text], tail: Str) -> Routine {
+  end = arms.size + 2
+  var blocks: List<Block> = [block("", [1])]
+  blocks.push(block(head, List.filled_by(arms.size, at => at + 2), 1000))
+  for arm in arms { blocks.push(block(arm, [end], 1000 / arms.size)) }
+  blocks.extend([block(tail, [1, end + 1], 1000), block("")])
+  Routine { variables: scalars(variables), blocks }
+}
+
 // A routine with arrays and any jumps at all, so it may have loops with two entries, jumps to its
 // first block, repeated successors, empty blocks and blocks that never run.
 pub fn tangled(seed: u64, most_blocks: Int = 10, most_variables: Int = 9) -> Routine {
