@@ -18,8 +18,8 @@ pub fn straight(variables: Int, letters: Str) -> Routine {
   Routine { variables: scalars(variables), blocks: [block(letters)] }
 }
 
-// A loop that runs 1,000 times, through its head, one of its arms and its tail. The head is block 1,
-// and the arms come next. They share the runs equally.
+// A loop that runs 1,000 times, through its head, one of its arms and its tail. The head is block
+// 1, and the arms come next. They share the runs equally.
 pub fn looped_switch(variables: Int, head: Str, arms: [Text], tail: Str) -> Routine {
   end = arms.size + 2
   var blocks: List<Block> = [block("", [1])]
@@ -27,6 +27,36 @@ pub fn looped_switch(variables: Int, head: Str, arms: [Text], tail: Str) -> Rout
   for arm in arms { blocks.push(block(arm, [end], 1000 / arms.size)) }
   blocks.extend([block(tail, [1, end + 1], 1000), block("")])
   Routine { variables: scalars(variables), blocks }
+}
+
+// A loop like that, whose arms have their own frequencies. The head may name an arm twice, an arm
+// may fall through to the next, and any block may be empty.
+pub fn any_switch(seed: u64) -> Routine {
+  var rng = random.new(seed)
+  variables = rng.between(3, 6)
+  ends = List.filled_by(2, _ => any_letters(edit rng, variables, 2 * rng.below(2)))
+  arms = List.filled_by(rng.between(2, 7), _ => any_letters(edit rng, variables, rng.below(4)))
+  var routine = looped_switch(variables, ends[0], arms, ends[1])
+
+  var runs = 0, fallen = 0
+  for arm in 2..arms.size + 2 {
+    entered = [1, 50, 100, 100, 400][rng.below(5)]
+    runs += entered
+    routine.blocks[arm].frequency = entered + replace(edit fallen, 0)
+    if rng.below(6) == 0 { routine.blocks[1].successors.push(arm) }
+    if rng.below(6) == 0 {
+      routine.blocks[arm].successors = [arm + 1]
+      fallen = routine.blocks[arm].frequency
+    }
+  }
+
+  for end in [1, arms.size + 2] { routine.blocks[end].frequency = runs }
+  routine
+}
+
+fn any_letters(edit rng: random.Rng, variables: Int, count: Int) -> Text {
+  names = scalars(variables)
+  List.filled_by(count, _ => names[rng.below(variables)].name).join("")
 }
 
 // A routine with arrays and any jumps at all, so it may have loops with two entries, jumps to its

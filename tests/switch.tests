@@ -1,8 +1,8 @@
 // How the loads of a switch's cases move together, with the variables in declaration order.
 
-import stepping { Code, Pointer, Routine, rewrite }
+import stepping { Block, Code, Pointer, Routine, rewrite }
 import ./machine { expect_runs_correctly }
-import ./samples { looped_switch }
+import ./samples { any_switch, looped_switch }
 
 fn code_for(routine: Routine) -> Code {
   code = rewrite(routine, List.filled_by(routine.variables.size, each => each), 1)
@@ -29,4 +29,55 @@ test "they do so too when another case begins elsewhere" {
 
 test "the loads stay in the cases if it would cost more to move them" {
   expect cost(looped_switch(3, "", ["abc", "abc"], "")) == 1000
+}
+
+fn words(source: Block) -> List<Int> {
+  source.instructions.filter_map(each => each.operand?.variable())
+}
+
+// What a routine of scalars costs if just these blocks find this word in the register.
+fn cost_if_carried(routine: Routine, word: Int, relying: [Int]) -> Int {
+  var total = routine.calls * Int(relying.has(0))
+  for number, source in routine.blocks {
+    var loads = 0, in_reach: List<Int> = if relying.has(number) { [word] } else { [] }
+    for used in words(source) {
+      loads += Int(not in_reach.has(used))
+      in_reach = [used - 1, used, used + 1]
+    }
+
+    if source.successors.any(next => relying.has(next)) { loads += Int(not in_reach.has(word)) }
+    total += loads * source.frequency
+  }
+
+  total
+}
+
+fn subsets(items: [Int]) -> List<List<Int>> {
+  var all: List<List<Int>> = [[]]
+  for item in items { all += all.map(smaller => smaller + [item]) }
+  all
+}
+
+// The word may be carried through any empty block but a case that falls through. The pass tries
+// those in another order, and can end a load above the best.
+test "no cases that begin at one word would do better by moving their loads together" {
+  routine = any_switch(u64(each(0..1000)))
+  found = cost(routine)
+  numbers = List.filled_by(routine.blocks.size, number => number)
+  tail = routine.blocks.size - 2
+  empty = numbers.filter(number => {
+    falls_through = 1 < number < tail and routine.blocks[number].successors != [tail]
+    routine.blocks[number].instructions.is_empty() and not falls_through
+  })
+
+  for word in 0..routine.variables.size {
+    cases = numbers.filter(number => {
+      routine.blocks[1].successors.has(number) and words(routine.blocks[number]).first() == word
+    })
+
+    if cases.size < 2 { continue }
+    for relying in subsets(cases + empty) {
+      expect found <= cost_if_carried(routine, word, relying)
+    }
+  }
 }
