@@ -2,11 +2,13 @@
 //
 // Left alone, a block loads a register when it first uses it. That load can go if every path into
 // the block leaves the address there, by a last step or by a load of its own. This module moves
-// loads backward like that, hottest first, wherever they then run less often.
+// loads backward like that, hottest first, wherever they then run less often. Where several
+// successors of a branch begin at one address, it also tries moving their loads together.
 
 part carry_proof
 
 import ./flow { Assignment, Flow, Node, is_near, nowhere }
+import ./groups { find_groups }
 
 // What one register does in one block.
 pub data Passage {
@@ -46,18 +48,15 @@ pub fn plan_carries(flow: Flow, addresses: [Int], assignment: Assignment) -> Lis
     }
   }
 
-  var region = Region { marks: List.filled(flow.nodes.size, 0) }
   jumps = flow.nodes.sum(node => node.predecessors.size)
+  var region = Region { marks: List.filled(flow.nodes.size, 0), jumps }
   spec uses = plan
   for edit passages in plan {
     invariant every each, planned in plan {
       is_carried(planned, flow) and has_same_uses(planned, uses[each])
     }
 
-    region.allowance = jumps
-    for number in flow.hottest_first {
-      if passages[number].first != nowhere { region.hoist(flow, edit passages, number) }
-    }
+    region.hoist(flow, edit passages)
   }
 
   plan
@@ -81,52 +80,124 @@ pub fn price(flow: Flow, addresses: [Int], assignment: Assignment) -> Int {
     total += loads * node.frequency
   }
 
-  for passages in plan_carries(flow, addresses, assignment) {
-    for number, passage in passages {
-      is_carried_in = passage.is_used and passage.entry != nowhere
-      change = Int(passage.needs_preload(passage.exit)) - Int(is_carried_in)
-      total += change * flow.nodes[number].frequency
-    }
+  total - plan_carries(flow, addresses, assignment).sum(passages => saving(flow, passages))
+}
+
+// How many fewer loads of one register run than if each block loaded it for itself.
+fn saving(flow: Flow, passages: [Passage]) -> Int {
+  var total = 0
+  for number, passage in passages {
+    is_carried_in = passage.is_used and passage.entry != nowhere
+    saved = Int(is_carried_in) - Int(passage.needs_preload(passage.exit))
+    total += saved * flow.nodes[number].frequency
   }
 
   total
 }
 
 // Searches that find nothing could each cross the whole routine. So that the time stays linear,
-// they share an allowance of jumps to look at. Each adds the jumps into its own block, and this
-// many more.
+// they share an allowance of jumps to look at. Each load that's tried adds this many.
 const allowance_per_load = 24
 
-// The blocks that an address would be carried into, which grow backward from the one that uses it.
+// The blocks that an address would be carried into, which grow backward from those that use it.
 type Region {
   members: List<Int> = [],
-  frontier: Heap<(Int, Int)> = Heap(),  // Each block that could join, after its frequency.
+  frontier: Heap<(Int, Int)> = Heap(),  // Each block that could join, after its priority.
   marks: List<Int>,  // The latest search that counted each block as a predecessor.
   search: Int = 0,
+  jumps: Int,  // How many the routine has, which each allowance starts from.
   allowance: Int = 0,
 }
 
-// Moves a block's first load to the cheapest places that it can find, if any are cheaper.
-fn Region.hoist(edit self, flow: Flow, edit passages: [Passage], target: Int) {
-  proved require is_carried(passages, flow) and passages.get(target)?.first != nowhere
+// Moves one register's loads. A load that moves can get in the way of a group that would have
+// gained more, and the other way around, so this lets each go first.
+fn Region.hoist(edit self, flow: Flow, edit passages: List<Passage>) {
+  proved require is_carried(passages, flow)
   claim is_carried(passages, flow) and has_same_uses(passages, old passages)
 
-  address = passages[target].first
+  var groups_first = copy passages
+  has_moved = @hoist_groups(flow, edit groups_first)
+  @hoist_singly(flow, edit passages)
+  if not has_moved { return }
+
+  @hoist_singly(flow, edit groups_first)
+  _ = @hoist_groups(flow, edit passages)
+  if saving(flow, groups_first) > saving(flow, passages) { passages = groups_first }
+}
+
+// Moves each block's first load, if that gains by itself.
+fn Region.hoist_singly(edit self, flow: Flow, edit passages: [Passage]) {
+  proved require is_carried(passages, flow)
+  claim is_carried(passages, flow) and has_same_uses(passages, old passages)
+
+  @allowance = @jumps
+  for number in flow.hottest_first {
+    address = passages[number].first
+    if address == nowhere { continue }
+
+    @allowance += flow.nodes[number].predecessors.size
+    if @grow(flow, passages, [number], address) > 0 {
+      carry_into(flow, edit passages, @members, address)
+    }
+  }
+}
+
+// At each branch, moves the loads of the group that gains most. Returns whether any did gain.
+fn Region.hoist_groups(edit self, flow: Flow, edit passages: [Passage]) -> Bool {
+  proved require is_carried(passages, flow)
+  claim is_carried(passages, flow) and has_same_uses(passages, old passages)
+
+  @allowance = @jumps
+  var has_moved = false
+  for branch in flow.hottest_first {
+    if flow.nodes[branch].successors.size < 2 { continue }
+
+    var best_gain = 0, members = List<Int>(), address = nowhere
+    for group in find_groups(flow, passages, branch) {
+      if group.frequency <= best_gain { break }
+      gain = @grow(flow, passages, group.nodes, group.address)
+      if gain > best_gain {
+        (best_gain, members, address) = (gain, @members, group.address)
+      }
+    }
+
+    carry_into(flow, edit passages, members, address)
+    if best_gain > 0 { has_moved = true }
+  }
+
+  has_moved
+}
+
+// Looks for cheaper places for these blocks' first loads, which are all of this address. Returns
+// what the best would save, and leaves its blocks in `members`.
+fn Region.grow(edit self, flow: Flow, passages: [Passage], targets: [Int], address: Int) -> Int {
+  proved require passages.size == flow.nodes.size
+  proved require every target in targets { passages.get(target)?.first == address }
+  claim every member in @members { can_receive(passages, flow, member, address) }
+
   @members.clear()
   @frontier.clear()
-  @frontier.push((flow.nodes[target].frequency, target), is_hotter)
   @search += 1
-  @allowance += flow.nodes[target].predecessors.size + allowance_per_load
 
-  // Each block on the frontier has a load, for now. `settled` counts those that can't move.
-  var cost = flow.nodes[target].frequency, settled = 0, best_cost = cost, best_size = 0
+  // Each block on the frontier has a load, for now. The targets join first, and then the hottest.
+  var cost = 0
+  for target in targets {
+    if passages[target].entry != nowhere { continue }
+    @frontier.push((Int.max_value(), target), is_hotter)
+    @allowance += allowance_per_load
+    cost += flow.nodes[target].frequency
+  }
+
+  // `settled` counts the loads that can't move.
+  unmoved_cost = cost
+  var settled = 0, best_cost = cost, best_size = 0
   while settled < best_cost {
     invariant every member in @members { can_receive(passages, flow, member, address) }
     invariant every item in @frontier.items() { could_use(passages, item.1, address) }
     decreases @frontier.size + max(@allowance, 0)
 
-    (frequency, number) = @frontier.pop(is_hotter) else break
-    predecessors = flow.nodes[number].predecessors
+    (_, number) = @frontier.pop(is_hotter) else break
+    Node { frequency, predecessors, .. } = flow.nodes[number]
     can_join = number != flow.prologue()
       and @spend(predecessors.size)
       and predecessors.all(link => passages[link.node].can_leave(address))
@@ -158,7 +229,17 @@ fn Region.hoist(edit self, flow: Flow, edit passages: [Passage], target: Int) {
     if cost < best_cost { (best_cost, best_size) = (cost, @members.size) }
   }
 
-  for member in @members[..best_size] {
+  @members.truncate(best_size)
+  unmoved_cost - best_cost
+}
+
+// Has these blocks rely on an address, and has every block that leads to one of them leave it.
+fn carry_into(flow: Flow, edit passages: [Passage], members: [Int], address: Int) {
+  proved require is_carried(passages, flow)
+  proved require every member in members { can_receive(passages, flow, member, address) }
+  claim is_carried(passages, flow) and has_same_uses(passages, old passages)
+
+  for member in members {
     invariant is_carried(passages, flow) and only_adds_exits(passages, old passages, address)
 
     predecessors = flow.nodes[member].predecessors

@@ -1,8 +1,8 @@
 // How the loads of a switch's cases move together, with the variables in declaration order.
 
-import stepping { Block, Code, Pointer, Routine, rewrite }
+import stepping { Block, Code, Instruction, Pointer, Routine, Variable, rewrite }
 import ./machine { expect_runs_correctly }
-import ./samples { any_switch, looped_switch }
+import ./samples { any_switch, block, looped_switch, scalars }
 
 fn code_for(routine: Routine) -> Code {
   code = rewrite(routine, List.filled_by(routine.variables.size, each => each), 1)
@@ -29,6 +29,59 @@ test "they do so too when another case begins elsewhere" {
 
 test "the loads stay in the cases if it would cost more to move them" {
   expect cost(looped_switch(3, "", ["abc", "abc"], "")) == 1000
+}
+
+test "each branch steps toward the cases that run most often between them" {
+  routine = Routine {
+    variables: scalars(6),
+    blocks: [
+      block("b", [1, 2, 3], 100),
+      block("a", [4], 40),
+      block("c", [4], 30),
+      block("c", [4], 30),
+      block("e", [5, 6, 7], 100),
+      block("d", [], 80),
+      block("f", [], 10),
+      block("f", [], 10),
+    ],
+  }
+
+  // The loads are of b, a, e and both f's.
+  expect cost(routine) == 1 + 40 + 100 + 10 + 10
+}
+
+test "a case that a hot loop falls into doesn't hold the others back" {
+  var routine = looped_switch(4, "", ["d", "abc"] + List<Text>.filled(8, "ab"), "")
+  inner = routine.blocks.size
+  routine.blocks.push(block("d", [inner, 4], 100_000))
+  routine.blocks[2].successors = [inner]
+  routine.blocks[4].frequency = 200
+
+  // The loads are before the switch, before "d", after "abc", and in the case after the loop.
+  expect cost(routine) == 1 + 100 + 100 + 200
+}
+
+// This runs out of time if each group's search looks at every jump back to the switch.
+test "a switch with very many groups of cases takes linear time" {
+  cases = 100_000
+  var routine = Routine {
+    variables: List.filled(cases / 2, Variable { name: "v" }),
+    blocks: [block("", List.filled_by(cases, at => at + 1), cases)],
+  }
+
+  for at in 0..cases {
+    routine.blocks.push(Block { instructions: [Instruction.on("add", at / 2)], successors: [0] })
+  }
+
+  expect rewrite(routine, List.filled_by(cases / 2, each => each), 1).cost(routine) == cases
+}
+
+// And this does if each group's search looks at every jump into the block that they share.
+test "very many branches with one successor in common take linear time" {
+  branches = 100_000
+  blocks = List.filled_by(branches, number => block("af", [number + 1, branches])) + [block("a")]
+  routine = Routine { variables: scalars(6), blocks }
+  expect rewrite(routine, [0, 1, 2, 3, 4, 5], 1).cost(routine) == 2 * branches + 1
 }
 
 fn words(source: Block) -> List<Int> {
