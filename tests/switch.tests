@@ -50,6 +50,24 @@ test "each branch steps toward the cases that run most often between them" {
   expect cost(routine) == 1 + 40 + 100 + 10 + 10
 }
 
+test "rare cases give way to a hotter load further on, and other groups still move" {
+  routine = Routine {
+    variables: scalars(4),
+    blocks: [
+      block("b", [1, 2, 3], 100),
+      block("c", [], 10),
+      block("c", [], 10),
+      block("", [4], 80),
+      block("ad", [5, 6], 80),
+      block("a", [6], 40),
+      block("a", [], 80),
+    ],
+  }
+
+  // The loads are of b, both c's, d, and one a for the last two blocks.
+  expect cost(routine) == 1 + 10 + 10 + 80 + 80
+}
+
 test "a case that a hot loop falls into doesn't hold the others back" {
   var routine = looped_switch(4, "", ["d", "abc"] + List<Text>.filled(8, "ab"), "")
   inner = routine.blocks.size

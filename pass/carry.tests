@@ -1,0 +1,14 @@
+import ./layout { declaration_order }
+import ../tests/samples { tangled }
+
+test "a group only moves if that saves loads, even where some have moved already" {
+  routine = tangled(u64(each(0..300)), 20, 3)
+  flow = Flow(routine)
+  positions = flow.positions(declaration_order(routine.variables))
+  var plan = plan_carries(flow, positions, flow.on_one_register())
+  before = saving(flow, plan[0])
+
+  var region = Region { marks: List.filled(flow.nodes.size, 0), jumps: 100 }
+  has_moved = region.hoist_groups(flow, edit plan[0])
+  expect (saving(flow, plan[0]) - before).sign() == Int(has_moved)
+}
