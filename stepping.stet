@@ -130,6 +130,26 @@ pub fn rewrite(
   checked_code(routine, flow, search_registers(flow, order, registers, effort), registers)
 }
 
+// Nobody gets cheaper code by claiming fewer registers than they have, for any number up to 8.
+pub proof fn spare_registers_cost_nothing(
+  routine: Routine,
+  order: [Int],
+  claimed: RegisterCount,
+  registers: RegisterCount,
+  effort: Count,
+) {
+  require claimed <= min(registers, 8)
+  claim if arrange(routine, registers, effort) returns honest
+      and arrange(routine, claimed, effort) returns modest {
+    honest.cost <= modest.cost and honest.declared_cost <= modest.declared_cost
+  }
+
+  claim if rewrite(routine, order, registers, effort) returns honest
+      and rewrite(routine, order, claimed, effort) returns modest {
+    honest.cost(routine) <= modest.cost(routine)
+  }
+}
+
 // The layout and the code as assembly, for people to read. The code has to be for this routine.
 pub fn listing(routine: Routine, code: Code) -> Text { assembly.listing(routine, code) }
 
