@@ -3,15 +3,13 @@
 
 pub module
 
-import ./pass/check { is_faithful }
+import ./pass/cheapest { code_for_any_order, code_for_order }
 import ./pass/code as target
-import ./pass/emit { emit }
 import ./pass/flow { Flow }
 import ./pass/layout as memory
 import ./pass/listing as assembly
 import ./pass/processor { Run, is_correct, is_cost, is_profile, loads_run }
 import ./pass/routine as source
-import ./pass/search { Choice, search_layout, search_registers }
 
 // What the pass is given.
 pub type Routine = source.Routine
@@ -89,14 +87,8 @@ pub fn arrange(
   routine.validate()
   flow = Flow(routine)
   order = memory.declaration_order(routine.variables)
-  declared =
-    checked_code(routine, flow, search_registers(flow, order, registers, effort), registers)
-
-  // The search for a layout gives each order few rounds, so its registers can often be bettered.
-  searched = checked_code(routine, flow, search_layout(flow, registers, effort), registers)
-  reassigned = search_registers(flow, searched.layout.order, registers, effort)
-  rewritten = checked_code(routine, flow, reassigned, registers)
-  found = if rewritten.cost(routine) < searched.cost(routine) { rewritten } else { searched }
+  declared = code_for_order(routine, flow, order, registers, effort)
+  found = code_for_any_order(routine, flow, registers, effort)
 
   (declared_cost, found_cost) = (declared.cost(routine), found.cost(routine))
   if found_cost < declared_cost {
@@ -127,7 +119,7 @@ pub fn rewrite(
   routine.validate()
   _ = Layout(routine.variables, order)
   flow = Flow(routine)
-  checked_code(routine, flow, search_registers(flow, order, registers, effort), registers)
+  code_for_order(routine, flow, order, registers, effort)
 }
 
 // Nobody gets cheaper code by claiming fewer registers than they have, for any number up to 8.
@@ -148,31 +140,16 @@ pub proof fn spare_registers_cost_nothing(
       and rewrite(routine, order, claimed, effort) returns modest {
     honest.cost(routine) <= modest.cost(routine)
   }
+
+  if routine.makes_sense() and Flow(routine) returns flow {
+    unchanged = memory.declaration_order(routine.variables)
+    cheapest.given_order_never_loses(routine, flow, unchanged, claimed, registers, effort)
+    cheapest.any_order_never_loses(routine, flow, claimed, registers, effort)
+    if memory.is_order(order, routine.variables.size) {
+      cheapest.given_order_never_loses(routine, flow, order, claimed, registers, effort)
+    }
+  }
 }
 
 // The layout and the code as assembly, for people to read. The code has to be for this routine.
 pub fn listing(routine: Routine, code: Code) -> Text { assembly.listing(routine, code) }
-
-// The code is proved to pass the check. It's still run, as it costs little beside the search.
-fn checked_code(routine: Routine, flow: Flow, choice: Choice, registers: RegisterCount) -> Code {
-  proved require routine.makes_sense()
-    and flow.describes(routine)
-    and choice.is_valid(flow, registers)
-  claim result.layout.order == choice.order and result.layout.packs(routine.variables)
-  claim is_correct(routine, result, registers)
-
-  layout = Layout(routine.variables, choice.order) catch _ {
-    impossible("the search lost a variable")
-  }
-
-  code = emit(routine, flow, layout, choice.assignment)
-  if not is_faithful(routine, code, registers) { impossible("the pass wrote code that's wrong") }
-  code
-}
-
-// The prover has to show that no call of this is ever reached.
-fn impossible(message: Str) -> never {
-  proved require false
-
-  panic("{message}")
-}

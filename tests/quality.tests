@@ -22,16 +22,16 @@ const recorded: List<(Shape, Int, Int, Int)> = [
   (:straight, 1, 6_065, 4_590),
   (:straight, 2, 4_402, 3_130),
   (:straight, 4, 2_851, 1_980),
-  (:straight, 8, 1_482, 1_079),
-  (:nested, 1, 519_706, 280_101),
-  (:nested, 2, 338_104, 140_838),
-  (:nested, 4, 148_505, 56_121),
-  (:nested, 8, 37_162, 27_307),
-  (:nested, 16, 24_104, 21_858),
+  (:straight, 8, 1_481, 1_065),
+  (:nested, 1, 519_615, 279_984),
+  (:nested, 2, 337_714, 140_642),
+  (:nested, 4, 148_153, 56_078),
+  (:nested, 8, 36_860, 26_050),
+  (:nested, 16, 24_021, 21_528),
   (:switch, 1, 58_210, 49_590),
-  (:switch, 2, 51_881, 44_354),
-  (:switch, 4, 42_897, 37_005),
-  (:switch, 8, 26_899, 23_019),
+  (:switch, 2, 51_476, 43_724),
+  (:switch, 4, 42_300, 36_417),
+  (:switch, 8, 26_879, 22_901),
 ]
 
 test "the costs are within 2% of those recorded" {
