@@ -8,7 +8,7 @@
 part carry_proof
 
 import ./flow { Assignment, Flow, Node, is_near, nowhere }
-import ./groups { find_groups }
+import ./groups { find_groups, may_gain_together }
 
 // What one register does in one block.
 pub data Passage {
@@ -19,13 +19,15 @@ pub data Passage {
   exit: Int = nowhere,   // What the block has to leave in it, or nowhere.
 }
 
-// Whether the block has to end with a load, in order to leave this address in the register.
+// Whether the block has to end with a load, in order to leave this address in the register. The
+// tests of passages are hard to predict, so the hottest ones don't branch.
 pub fn Passage.needs_preload(self, address: Int) -> Bool {
-  address != nowhere and if @is_used { not is_near(@last, address) } else { @entry != address }
+  is_there = (@is_used & is_near(@last, address)) | ((not @is_used) & (@entry == address))
+  (address != nowhere) & (not is_there)
 }
 
 // A block that branches can leave only one address in the register.
-fn Passage.can_leave(self, address: Int) -> Bool { @exit == nowhere or @exit == address }
+fn Passage.can_leave(self, address: Int) -> Bool { (@exit == nowhere) | (@exit == address) }
 
 // Returns a passage for each register, and in that for each node.
 pub fn plan_carries(flow: Flow, addresses: [Int], assignment: Assignment) -> List<List<Passage>> {
@@ -87,7 +89,7 @@ pub fn price(flow: Flow, addresses: [Int], assignment: Assignment) -> Int {
 fn saving(flow: Flow, passages: [Passage]) -> Int {
   var total = 0
   for number, passage in passages {
-    is_carried_in = passage.is_used and passage.entry != nowhere
+    is_carried_in = passage.is_used & (passage.entry != nowhere)
     saved = Int(is_carried_in) - Int(passage.needs_preload(passage.exit))
     total += saved * flow.nodes[number].frequency
   }
@@ -115,43 +117,46 @@ fn Region.hoist(edit self, flow: Flow, edit passages: List<Passage>) {
   proved require is_carried(passages, flow)
   claim is_carried(passages, flow) and has_same_uses(passages, old passages)
 
-  var groups_first = copy passages
-  has_moved = @hoist_groups(flow, edit groups_first)
-  @hoist_singly(flow, edit passages)
-  if not has_moved { return }
+  var gain = @hoist_singly(flow, edit passages)
+  branches = flow.branches.filter(branch => may_gain_together(flow.nodes[branch], passages))
+  if branches.is_empty() { return }
 
-  @hoist_singly(flow, edit groups_first)
-  _ = @hoist_groups(flow, edit passages)
-  if saving(flow, groups_first) > saving(flow, passages) { passages = groups_first }
+  var groups_first = passages.map(passage => Passage { ..passage, entry: nowhere, exit: nowhere })
+  var other_gain = @hoist_groups(flow, edit groups_first, branches)
+  if other_gain == 0 { return }
+
+  other_gain += @hoist_singly(flow, edit groups_first)
+  gain += @hoist_groups(flow, edit passages, branches)
+  if other_gain > gain { passages = groups_first }
 }
 
-// Moves each block's first load, if that gains by itself.
-fn Region.hoist_singly(edit self, flow: Flow, edit passages: [Passage]) {
+// Moves each block's first load, if that gains by itself. Returns the total gain.
+fn Region.hoist_singly(edit self, flow: Flow, edit passages: [Passage]) -> Int {
   proved require is_carried(passages, flow)
   claim is_carried(passages, flow) and has_same_uses(passages, old passages)
 
   @allowance = @jumps
+  var total = 0
   for number in flow.hottest_first {
     address = passages[number].first
     if address == nowhere { continue }
 
     @allowance += flow.nodes[number].predecessors.size
-    if @grow(flow, passages, [number], address) > 0 {
-      carry_into(flow, edit passages, @members, address)
-    }
+    total += @grow(flow, passages, [number], address)
+    carry_into(flow, edit passages, @members, address)
   }
+
+  total
 }
 
-// At each branch, moves the loads of the group that gains most. Returns whether any did gain.
-fn Region.hoist_groups(edit self, flow: Flow, edit passages: [Passage]) -> Bool {
+// At each branch, moves the loads of the group that gains most. Returns the total gain.
+fn Region.hoist_groups(edit self, flow: Flow, edit passages: [Passage], branches: [Int]) -> Int {
   proved require is_carried(passages, flow)
   claim is_carried(passages, flow) and has_same_uses(passages, old passages)
 
   @allowance = @jumps
-  var has_moved = false
-  for branch in flow.hottest_first {
-    if flow.nodes[branch].successors.size < 2 { continue }
-
+  var total = 0
+  for branch in branches {
     var best_gain = 0, members = List<Int>(), address = nowhere
     for group in find_groups(flow, passages, branch) {
       if group.frequency <= best_gain { break }
@@ -161,11 +166,11 @@ fn Region.hoist_groups(edit self, flow: Flow, edit passages: [Passage]) -> Bool 
       }
     }
 
+    total += best_gain
     carry_into(flow, edit passages, members, address)
-    if best_gain > 0 { has_moved = true }
   }
 
-  has_moved
+  total
 }
 
 // Looks for cheaper places for these blocks' first loads, which are all of this address. Returns
@@ -215,12 +220,13 @@ fn Region.grow(edit self, flow: Flow, passages: [Passage], targets: [Int], addre
       predecessor = link.node
       passage = passages[predecessor]
       is_counted = replace(edit @marks[predecessor], @search) == @search
-      if is_counted or passage.exit == address or not passage.needs_preload(address) { continue }
+      if is_counted | (passage.exit == address) | (not passage.needs_preload(address)) { continue }
 
       added = flow.nodes[predecessor].frequency
       cost += added
       if passage.is_used {
         settled += added
+        if settled >= best_cost { break }
       } else {
         @frontier.push((added, predecessor), is_hotter)
       }

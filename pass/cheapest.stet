@@ -35,10 +35,9 @@ pub fn code_for_order(
   claim result.layout.order == order and result.layout.packs(routine.variables)
   claim is_correct(routine, result, registers)
 
-  choice = search_registers(flow, order, registers, effort)
-  fewer = next_fewer(registers) else return checked_code(routine, flow, choice, registers)
+  fewer = next_fewer(registers) else return try_order(routine, flow, order, registers, effort)
   frugal = code_for_order(routine, flow, order, fewer, effort)
-  cheaper(routine, checked_code(routine, flow, choice, registers), frugal)
+  cheaper(routine, frugal, try_order(routine, flow, order, registers, effort))
 }
 
 // The cheapest code that's found for an order of the search's own.
@@ -55,27 +54,39 @@ pub fn code_for_any_order(
     result.cost(routine) <= again.cost(routine)
   }
 
-  fewer = next_fewer(registers) else return code_for_new_order(routine, flow, registers, effort)
+  fewer = next_fewer(registers) else return try_new_order(routine, flow, registers, effort)
   frugal = code_for_any_order(routine, flow, fewer, effort)
-  found = code_for_new_order(routine, flow, registers, effort)
-  if found.cost(routine) <= frugal.cost(routine) { return found }
+  found = try_new_order(routine, flow, registers, effort)
 
-  // The order that wins has only been tried with fewer registers.
-  reassigned = search_registers(flow, frugal.layout.order, registers, effort)
-  cheaper(routine, frugal, checked_code(routine, flow, reassigned, registers))
+  // The order that wins is tried with each number of registers that it hasn't had yet.
+  if found.cost(routine) < frugal.cost(routine) {
+    cheaper(routine, found, code_for_order(routine, flow, found.layout.order, fewer, effort))
+  } else {
+    cheaper(routine, frugal, try_order(routine, flow, frugal.layout.order, registers, effort))
+  }
 }
 
-// The search for a layout gives each order few rounds, so its registers can often be bettered.
-fn code_for_new_order(
+// The next two search with just one number of registers.
+
+fn try_order(
   routine: Routine,
   flow: Flow,
+  order: [Int],
   registers: RegisterCount,
   effort: Count,
 ) -> Code {
   proved require routine.makes_sense() and flow.describes(routine)
+  proved require is_order(order, flow.sizes.size)
+
+  checked_code(routine, flow, search_registers(flow, order, registers, effort), registers)
+}
+
+// The search for a layout gives each order few rounds, so its registers can often be bettered.
+fn try_new_order(routine: Routine, flow: Flow, registers: RegisterCount, effort: Count) -> Code {
+  proved require routine.makes_sense() and flow.describes(routine)
 
   searched = checked_code(routine, flow, search_layout(flow, registers, effort), registers)
-  rewritten = code_for_order(routine, flow, searched.layout.order, registers, effort)
+  rewritten = try_order(routine, flow, searched.layout.order, registers, effort)
   cheaper(routine, searched, rewritten)
 }
 

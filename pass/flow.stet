@@ -28,6 +28,7 @@ pub type Flow {
   pub readonly sites: List<Operand>,
   pub readonly nodes: List<Node>,         // The routine's blocks, and then the prologue.
   pub readonly hottest_first: List<Int>,  // The nodes, by falling frequency.
+  pub readonly branches: List<Int>,       // Those of them that have several jumps out.
   squeezed: Squeezed,
 }
   claim every node in @nodes { 0 <= node.start <= node.end <= @sites.size }
@@ -103,9 +104,10 @@ pub fn Flow.new(routine: Routine) -> Flow {
 
   var hottest_first = List.filled_by(nodes.size, number => number)
   hottest_first.sort_by_int(number => -nodes[number].frequency)
+  branches = hottest_first.filter(number => nodes[number].successors.size > 1)
   sizes = routine.variables.map(variable => Int(variable.size))
   squeezed = squeeze(sizes, sites)
-  Flow { sizes, sites, nodes, hottest_first, squeezed }
+  Flow { sizes, sites, nodes, hottest_first, branches, squeezed }
 }
 
 pub fn Flow.prologue(self) -> Int { @nodes.size - 1 }

@@ -1,13 +1,25 @@
 // Finds the loads that might gain by moving together, as in the cases of a switch.
 
 import ./carry { Passage }
-import ./flow { Flow, nowhere }
+import ./flow { Flow, Node, nowhere }
 
 // Successors of one branch that begin their use of a register at this address.
 pub data Group { address: Int, nodes: List<Int>, frequency: Int }
 
 pub spec fn Group.is_found_in(self, passages: [Passage]) -> Bool {
   @address != nowhere and every node in @nodes { passages.get(node)?.first == @address }
+}
+
+// A quick test of a branch, which rules it out if its successors have no loads left, or plainly no
+// address in common.
+pub fn may_gain_together(node: Node, passages: [Passage]) -> Bool {
+  if node.successors is [one, other] and passages[one.node].first != passages[other.node].first {
+    return false
+  }
+
+  node.successors.any(link => {
+    passages[link.node].first != nowhere and passages[link.node].entry == nowhere
+  })
 }
 
 // Returns a branch's groups for one register, beginning with the hottest. It returns none of them

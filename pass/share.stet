@@ -25,6 +25,7 @@ data Borders { entry: [Hold; 2] = [:untouched; 2], exit: [Hold; 2] = [:untouched
 
 pub type Sharer {
   traces: List<Trace>,
+  is_joined: List<Bool>,  // Whether a colder trace starts or ends at each trace.
   splitter: Splitter,
   rng: random.Rng,
   // The rest is working space.
@@ -35,13 +36,26 @@ pub type Sharer {
 }
 
 pub fn Sharer.new(flow: Flow) -> Sharer {
+  traces = find_traces(flow)
   Sharer {
-    traces: find_traces(flow),
+    is_joined: find_joined(flow, traces),
+    traces,
     splitter: Splitter(flow.position_limit(), 1),
     rng: random.new(2),
     borders: List.filled(flow.nodes.size, Borders {}),
     sites: List.filled(flow.sites.size, 0),
   }
+}
+
+fn find_joined(flow: Flow, traces: [Trace]) -> List<Bool> {
+  var is_linked = List.filled(flow.nodes.size, false), is_joined = List.filled(traces.size, false)
+  for number, trace in reverse traces {
+    is_joined[number] = trace.nodes.any(member => is_linked[member])
+    if trace.before is some(link) { is_linked[link.node] = true }
+    if trace.after is some(link) { is_linked[link.node] = true }
+  }
+
+  is_joined
 }
 
 // Returns a register for each site to start the rounds from. The most used words get the parked
@@ -156,7 +170,9 @@ fn Sharer.improve_trace(
     for at, visit in @visits { assignment.of_site[@sites[at]] = pair[visit.side] }
   }
 
-  @record_borders(flow, number, close_rings(fixed, is_ring, @visits), idle)
+  if @is_joined[number] {
+    @record_borders(flow, number, close_rings(fixed, is_ring, @visits), idle)
+  }
 }
 
 // Lists a trace's visits by either register of a pair.

@@ -22,12 +22,12 @@ const recorded: List<(Shape, Int, Int, Int)> = [
   (:straight, 1, 6_065, 4_590),
   (:straight, 2, 4_402, 3_130),
   (:straight, 4, 2_851, 1_980),
-  (:straight, 8, 1_481, 1_065),
+  (:straight, 8, 1_481, 1_062),
   (:nested, 1, 519_615, 279_984),
   (:nested, 2, 337_714, 140_642),
   (:nested, 4, 148_153, 56_078),
-  (:nested, 8, 36_860, 26_050),
-  (:nested, 16, 24_021, 21_528),
+  (:nested, 8, 36_860, 26_046),
+  (:nested, 16, 24_028, 21_384),
   (:switch, 1, 58_210, 49_590),
   (:switch, 2, 51_476, 43_724),
   (:switch, 4, 42_300, 36_417),
