@@ -8,7 +8,7 @@
 part carry_proof
 
 import ./flow { Assignment, Flow, Node, is_near, nowhere }
-import ./groups { find_groups, may_gain_together }
+import ./groups { Group, are_found_in, find_groups }
 
 // What one register does in one block.
 pub data Passage {
@@ -118,15 +118,14 @@ fn Region.hoist(edit self, flow: Flow, edit passages: List<Passage>) {
   claim is_carried(passages, flow) and has_same_uses(passages, old passages)
 
   var gain = @hoist_singly(flow, edit passages)
-  branches = flow.branches.filter(branch => may_gain_together(flow.nodes[branch], passages))
+  branches = find_groups(flow, passages)
   if branches.is_empty() { return }
+  gain += @hoist_groups(flow, edit passages, branches)
 
   var groups_first = passages.map(passage => Passage { ..passage, entry: nowhere, exit: nowhere })
   var other_gain = @hoist_groups(flow, edit groups_first, branches)
   if other_gain == 0 { return }
-
   other_gain += @hoist_singly(flow, edit groups_first)
-  gain += @hoist_groups(flow, edit passages, branches)
   if other_gain > gain { passages = groups_first }
 }
 
@@ -150,16 +149,24 @@ fn Region.hoist_singly(edit self, flow: Flow, edit passages: [Passage]) -> Int {
 }
 
 // At each branch, moves the loads of the group that gains most. Returns the total gain.
-fn Region.hoist_groups(edit self, flow: Flow, edit passages: [Passage], branches: [Int]) -> Int {
+fn Region.hoist_groups(
+  edit self,
+  flow: Flow,
+  edit passages: [Passage],
+  branches: [List<Group>],
+) -> Int {
   proved require is_carried(passages, flow)
+  proved require every groups in branches { are_found_in(groups, passages) }
   claim is_carried(passages, flow) and has_same_uses(passages, old passages)
 
   @allowance = @jumps
   var total = 0
-  for branch in branches {
+  for groups in branches {
     var best_gain = 0, members = List<Int>(), address = nowhere
-    for group in find_groups(flow, passages, branch) {
-      if group.frequency <= best_gain { break }
+    for group in groups {
+      // Lone successors come last, and are only tried as rivals to a group that gains.
+      if group.nodes.size == 1 and best_gain == 0 { break }
+      if group.frequency <= best_gain { continue }
       gain = @grow(flow, passages, group.nodes, group.address)
       if gain > best_gain {
         (best_gain, members, address) = (gain, @members, group.address)

@@ -9,6 +9,6 @@ test "a group only moves if that saves loads, even where some have moved already
   before = saving(flow, plan[0])
 
   var region = Region { marks: List.filled(flow.nodes.size, 0), jumps: 100 }
-  gain = region.hoist_groups(flow, edit plan[0], flow.hottest_first)
+  gain = region.hoist_groups(flow, edit plan[0], find_groups(flow, plan[0]))
   expect saving(flow, plan[0]) - before == gain >= 0
 }

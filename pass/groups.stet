@@ -6,13 +6,30 @@ import ./flow { Flow, Node, nowhere }
 // Successors of one branch that begin their use of a register at this address.
 pub data Group { address: Int, nodes: List<Int>, frequency: Int }
 
-pub spec fn Group.is_found_in(self, passages: [Passage]) -> Bool {
-  @address != nowhere and every node in @nodes { passages.get(node)?.first == @address }
+pub spec fn are_found_in(groups: [Group], passages: [Passage]) -> Bool {
+  every group in groups {
+    group.address != nowhere
+      and every node in group.nodes { passages.get(node)?.first == group.address }
+  }
+}
+
+// Returns one register's groups at each branch where they're worth trying, from the hottest branch.
+pub fn find_groups(flow: Flow, passages: [Passage]) -> List<List<Group>> {
+  claim every groups in result { are_found_in(groups, passages) }
+
+  var found = List<List<Group>>()
+  for branch in flow.branches {
+    if not may_gain_together(flow.nodes[branch], passages) { continue }
+    groups = groups_at(flow, passages, branch)
+    if not groups.is_empty() { found.push(groups) }
+  }
+
+  found
 }
 
 // A quick test of a branch, which rules it out if its successors have no loads left, or plainly no
 // address in common.
-pub fn may_gain_together(node: Node, passages: [Passage]) -> Bool {
+fn may_gain_together(node: Node, passages: [Passage]) -> Bool {
   if node.successors is [one, other] and passages[one.node].first != passages[other.node].first {
     return false
   }
@@ -22,10 +39,10 @@ pub fn may_gain_together(node: Node, passages: [Passage]) -> Bool {
   })
 }
 
-// Returns a branch's groups for one register, beginning with the hottest. It returns none of them
-// unless one has several successors.
-pub fn find_groups(flow: Flow, passages: [Passage], branch: Int) -> List<Group> {
-  claim every group in result { group.is_found_in(passages) }
+// Returns a branch's groups of several successors and then its lone ones, each from the hottest. If
+// they're all alone, it returns none.
+fn groups_at(flow: Flow, passages: [Passage], branch: Int) -> List<Group> {
+  claim are_found_in(result, passages)
 
   var starts = List<(Int, Int)>(), groups = List<Group>()
   for link in flow.nodes[branch].successors {
@@ -43,7 +60,7 @@ pub fn find_groups(flow: Flow, passages: [Passage], branch: Int) -> List<Group> 
   if runs.size == starts.size { return groups }
 
   for run in runs {
-    invariant every group in groups { group.is_found_in(passages) }
+    invariant are_found_in(groups, passages)
 
     prove every start in run {
       start.0 != nowhere and passages.get(start.1)?.first == start.0
@@ -58,7 +75,7 @@ pub fn find_groups(flow: Flow, passages: [Passage], branch: Int) -> List<Group> 
     if 1 < own.size < nodes.size { groups.push(group_of(flow, run[0].0, own)) }
   }
 
-  groups.sort_by_int(group => -group.frequency)
+  groups.sort_by(group => (group.nodes.size == 1, -group.frequency))
   groups
 }
 

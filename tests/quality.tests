@@ -26,8 +26,8 @@ const recorded: List<(Shape, Int, Int, Int)> = [
   (:nested, 1, 519_615, 279_984),
   (:nested, 2, 337_714, 140_642),
   (:nested, 4, 148_153, 56_078),
-  (:nested, 8, 36_860, 26_046),
-  (:nested, 16, 24_028, 21_384),
+  (:nested, 8, 36_857, 26_046),
+  (:nested, 16, 24_014, 21_384),
   (:switch, 1, 58_210, 49_590),
   (:switch, 2, 51_476, 43_724),
   (:switch, 4, 42_300, 36_417),

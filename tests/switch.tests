@@ -68,6 +68,23 @@ test "rare cases give way to a hotter load further on, and other groups still mo
   expect cost(routine) == 1 + 10 + 10 + 80 + 80
 }
 
+test "a group can gain by a load that has been moved out of a loop" {
+  routine = Routine {
+    variables: scalars(6),
+    blocks: [
+      block("f", [1, 2], 120),
+      block("f", [3, 4], 100),
+      block("f", [4], 20),
+      block("a", [3], 1000),
+      block("", [5, 6], 30),
+      block("a", [], 15),
+      block("a", [], 15),
+    ],
+  }
+
+  expect cost(routine) == 1 + 100 + 20
+}
+
 test "a case that a hot loop falls into doesn't hold the others back" {
   var routine = looped_switch(4, "", ["d", "abc"] + List<Text>.filled(8, "ab"), "")
   inner = routine.blocks.size
