@@ -1,7 +1,7 @@
 import stepping { Block, Instruction, Routine, Variable, arrange, rewrite }
 import ../bench/workloads { nested_loops }
 import ./machine { expect_runs_correctly }
-import ./samples { block, scalars, straight, tangled }
+import ./samples { block, looped_switch, scalars, straight, tangled }
 
 // The pairs are ad 5 times, cd and af twice, and six others once. A chain can have five of them,
 // so at best it saves 5 + 2 + 2 + 1 + 1 of the 16 loads.
@@ -52,6 +52,12 @@ test "two nested loops get code as cheap as rewrite's for the same layout" {
   routine = nested_loops(8, 6, 61)
   arranged = arrange(routine, 4)
   expect arranged.cost <= rewrite(routine, arranged.code.layout.order, 4).cost(routine)
+}
+
+// These cost 1,002 and 502 if the search only starts from the heaviest chains.
+test "a start from a shuffled order finds layouts that the chains miss" {
+  routine = each(looped_switch(5, "ab", ["ec", "d"], "de"), looped_switch(5, "a", ["b", "de"], "d"))
+  expect arrange(routine, 2).cost == 2
 }
 
 test "a routine needn't have any variables, but has to make sense" {
