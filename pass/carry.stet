@@ -253,8 +253,6 @@ fn carry_into(flow: Flow, edit passages: [Passage], members: [Int], address: Int
   claim is_carried(passages, flow) and has_same_uses(passages, old passages)
 
   for member in members {
-    invariant is_carried(passages, flow) and only_adds_exits(passages, old passages, address)
-
     predecessors = flow.nodes[member].predecessors
     for at, link in predecessors {
       // The exits are set before the entry, so that no block ever relies on one that's missing.

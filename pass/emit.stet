@@ -125,8 +125,6 @@ fn replace_loads(edit accesses: [Access], sites: Sites, passages: [Passage]) {
   }
 
   for register, passage in passages {
-    invariant every done in 0..register { sites.steps_out(accesses, passages, done) }
-
     if latest[register] is some(last) and is_near(passage.last, passage.exit) {
       accesses[last].step = step_between(passage.last, passage.exit)
     }

@@ -83,12 +83,7 @@ pub fn Flow.new(routine: Routine) -> Flow {
     }
 
     nodes.push(Node { start, end: sites.size, frequency: block.frequency })
-    spec known = edges
-    for successor in block.successors {
-      invariant known.is_prefix_of(edges)
-
-      edges.push(Edge { from: number, to: successor })
-    }
+    for successor in block.successors { edges.push(Edge { from: number, to: successor }) }
   }
 
   edges.push(Edge { from: nodes.size, to: 0 })

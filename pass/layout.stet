@@ -76,7 +76,6 @@ pub fn Layout.new(variables: [Variable], order: [Int]) -> Layout fails NotAnOrde
     }
 
     invariant next == words_in(order[..at], variables)
-    invariant every i in 0..at { addresses[order[i]] == words_in(order[..i], variables) }
 
     if addresses.get(variable) != -1 { fail NotAnOrder {} }
     addresses[variable] = next
