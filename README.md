@@ -69,10 +69,20 @@ block 1:
 
 ## How it searches
 It counts which variables are used one after another, joins the heaviest pairs into chains, and then improves the order and the choice of registers in turn, from one start for each unit of `effort`. It ends by choosing the registers afresh for the best order. The search is a heuristic, so it may miss the best answer, for declaration order too.
-- More registers can give a worse answer. On nested loops, about one call in five costs more than it would with fewer, and the worst that's been seen cost three times as much. More `effort` can give a worse one too, less often.
-- Loads move out of loops one at a time, so those that only gain by moving together stay, as in the cases of a switch. To keep the time linear, a load may also stay in a loop of dozens of blocks.
+- A spare register never costs loads, up to a limit. The pass also searches with each smaller number of registers from 1 to 8, and keeps the cheapest code. So 256 registers never lose to 8, but may lose to 9. More `effort` can give a worse answer.
+- Where several successors of a branch begin their use of a register at the same word, as the cases of a switch may, their loads move together if that makes the code cheaper. That doesn't find the best code for every switch:
+  - It tries all of those successors, and those that no other block jumps to, but no other choice among them.
+  - It only counts a successor that uses the register in its own block, and takes one branch at a time. So loads may stay in the arms of a chain of ifs, or in cases that begin with an empty block.
+  - To keep the time linear, a load may stay in a loop of dozens of blocks, and a few cases may keep theirs in a switch that has dozens of others.
 
-With up to 8 registers, the routines in bench/ took 5 to 90 ms for 1,000 accesses, and 1 to 11 s for 100,000. For 400,000 they took up to 80 s and 260 MB. A routine with many blocks takes longer with more registers: some 11 s for 10,000 accesses and 256 registers. Against declaration order, the nested loops there lose about half of their loads, and code that uses its variables at random loses 12 to 21%.
+`arrange` took these times on the routines in bench/, with the default effort. They grow about linearly with the routine's size and with the effort, so lower the effort if you're in a hurry. With 8 registers, `rewrite` takes about a fifth as long.
+
+| Accesses | 1 register | 2 | 4 | 8 |
+|-|-|-|-|-|
+| 1,000 | 5 to 15 ms | 25 to 60 ms | 70 to 210 ms | 180 to 780 ms |
+| 100,000 | 1 to 4 s | 6 to 14 s | 14 to 37 s | 33 to 116 s |
+
+For 400,000 accesses and 8 registers, it took 4 to 13 minutes and up to 330 MB. A routine with many blocks takes longer still with more registers: some 25 s for 10,000 accesses and 256 registers. Against declaration order, the nested loops there lose about half of their loads, and code that uses its variables at random loses 12 to 21%.
 
 ## What's proved, and what's only tested
 **Proved,** for each call of `arrange` or `rewrite` that returns or fails. The processor is the one that [pass/processor.stet](pass/processor.stet) defines.
@@ -81,6 +91,7 @@ With up to 8 registers, the routines in bench/ took 5 to 90 ms for 1,000 accesse
 - Each variable has one run of words, which it shares with no other. They're packed from address 0 with no gaps, in the order of `layout.order`. For `rewrite`, that's the order that you gave.
 - A cost counts each load by its block's frequency, or in the prologue by `calls`. If your frequencies are exact, that's the number of loads that the processor runs.
 - `arrange` returns just what `rewrite` makes of declaration order, unless its own code costs less. Nor does its code cost more than what `rewrite` makes of the layout that it returns. Both are for the same registers and effort, and suppose that `rewrite` would return.
+- With the same effort, no smaller number of registers from 1 to 8 gives a lower `cost` or `declared_cost` from `arrange`, or cheaper code from `rewrite` for the same order. That supposes that both calls return.
 - A routine or an order is refused just when it's malformed. The reason is true, at the place that it names.
 
 **Proved,** for every call:
@@ -90,7 +101,8 @@ With up to 8 registers, the routines in bench/ took 5 to 90 ms for 1,000 accesse
 **Checked at run time,** and not proved: that the pass's own indexes are in range, and that its numbers don't overflow. If one were wrong, it would panic and return no code. So the proof that a sensible routine always gets code stops there. Routines with arbitrary jumps are tested, at over 10,000 blocks, with up to 256 registers, and with the largest sizes and frequencies. Their code is run on a separate model of the processor.
 
 **Only tested:**
-- How few loads it finds. On the small straight runs that are tested, it matches a search of every layout and choice of registers, though with two or three registers it misses on about one in eight others like them. On 120 larger routines, with loops, branches and switches, its total costs have to stay within 2% of those in [tests/quality.tests](tests/quality.tests).
+- How few loads it finds. On the small straight runs that are tested, it matches a search of every layout and choice of registers, though with two or three registers it misses on about one in twelve others like them. On 120 larger routines, with loops, branches and switches, its total costs have to stay within 2% of those in [tests/quality.tests](tests/quality.tests).
+- That loads move together where that's cheaper. With one register, 1,000 small switches are compared with a model that tries each set of the cases that begin at one word.
 - How good `declared_cost` is, for the same reason. It's what this search makes of declaration order, so the best possible code for that order can cost less than `arrange`'s.
 - That more `effort` finds cheaper code on the whole. It's only proved that the search makes a start for each unit.
 - That `declare`, `Instruction.on` and `Instruction.indexed` build what you ask for. The proofs start from the routine that's built.
