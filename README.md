@@ -75,7 +75,7 @@ It counts which variables are used one after another, joins the heaviest pairs i
   - It only counts a successor that uses the register in its own block, and takes one branch at a time. So loads may stay in the arms of a chain of ifs, or in cases that begin with an empty block.
   - To keep the time linear, a load may stay in a loop of dozens of blocks, and a few cases may keep theirs in a switch that has dozens of others.
 
-`arrange` took these times on the routines in bench/, with the default effort. They grow about linearly with the routine's size and with the effort, so lower the effort if you're in a hurry. With 8 registers, `rewrite` takes about a fifth as long.
+`arrange` took these times on the routines in bench/, with the default effort. They grow about linearly with the routine's size and with the effort, so lower the effort if you're in a hurry. With 8 registers, `rewrite` takes about a sixth as long.
 
 | Accesses | 1 register | 2 | 4 | 8 |
 |-|-|-|-|-|
