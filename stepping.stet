@@ -17,6 +17,8 @@ pub type Variable = source.Variable
 pub type Block = source.Block
 pub type Instruction = source.Instruction
 pub type Operand = source.Operand
+pub type Change = source.Change
+pub type Offset = source.Offset
 pub type RegisterCount = target.RegisterCount
 pub type Count = source.Count
 pub type Frequency = source.Frequency

@@ -7,14 +7,15 @@ part check_proof
 
 import ./code { Access, Code, CodeBlock, CodeInstruction, Pointer, RegisterCount }
 import ./known {
-  hands_over, is_good_block, is_linked, is_sure, is_sure_at, is_sure_block, is_sure_code,
-  known_after_instruction, known_after_instructions, known_after_loads, known_at_exit, known_within,
+  Known, known_from, hands_over, is_good_block, is_linked, is_sure, is_sure_at, is_sure_block,
+  is_sure_code, known_after_instruction, known_after_instructions, known_after_loads, known_at_exit,
+  known_within,
 }
 import ./processor {
-  Run, after_instructions, after_loads, after_path, always_reaches, is_correct, is_same_instruction,
-  is_word_of, leads_to, loads_fit, reaches,
+  Call, Inputs, Run, Start, counter_within, after_instructions, after_loads, after_path,
+  always_reaches, is_correct, is_same_instruction, is_word_of, leads_to, loads_fit, reaches,
 }
-import ./routine { Block, Instruction, Operand, Routine }
+import ./routine { Block, Change, Instruction, Operand, Routine }
 
 // Whether the code does the routine's operations, on the words that the code's layout gives their
 // operands, with no more than this many registers.
@@ -24,7 +25,7 @@ pub fn is_faithful(routine: Routine, code: Code, registers: RegisterCount) -> Bo
 
   if code.blocks.size != routine.blocks.size { return false }
 
-  var held = List<Int?>.filled(registers, none)
+  var held = List<Held?>.filled(registers, none)
   if not (set_pointers(edit held, code.prologue) and can_enter(held, code, 0)) { return false }
 
   for number, block in routine.blocks {
@@ -37,38 +38,42 @@ pub fn is_faithful(routine: Routine, code: Code, registers: RegisterCount) -> Bo
   true
 }
 
+// An address, plus the counter's present value if there is one.
+data Held { address: Int, counter: Int? = none }
+
 // Below, `held` has each register's address, or none if that isn't known.
 
-fn can_enter(held: [Int?], code: Code, number: Int) -> Bool {
+fn can_enter(held: [Held?], code: Code, number: Int) -> Bool {
   0 <= number < code.blocks.size
     and code.blocks[number].expects.all(pointer => holds(held, pointer))
 }
 
-fn holds(held: [Int?], pointer: Pointer) -> Bool {
-  pointer.register < held.size and held[pointer.register] == pointer.address
+fn holds(held: [Held?], pointer: Pointer) -> Bool {
+  pointer.register < held.size
+    and held[pointer.register] == Held { address: pointer.address, counter: pointer.counter }
 }
 
-fn set_pointers(edit held: [Int?], pointers: [Pointer]) -> Bool {
+fn set_pointers(edit held: [Held?], pointers: [Pointer]) -> Bool {
   claim result == loads_fit(pointers, held.size)
   claim if result {
     every register, known in held {
-      known == known_after_loads(pointers, register, (old held)[register])
+      as_known(known) == known_after_loads(pointers, register, as_known((old held)[register]))
     }
   }
 
   for pointer in pointers {
     if pointer.register >= held.size { return false }
-    held[pointer.register] = pointer.address
+    held[pointer.register] = Held { address: pointer.address, counter: pointer.counter }
   }
 
   true
 }
 
-fn run_block(edit held: [Int?], source: Block, block: CodeBlock, addresses: [Int]) -> Bool {
+fn run_block(edit held: [Held?], source: Block, block: CodeBlock, addresses: [Int]) -> Bool {
   proved require every known in held { known is none }
   claim result == is_good_block(source, block, addresses, held.size)
   claim if result {
-    every register, known in held { known == known_at_exit(block, register) }
+    every register, known in held { as_known(known) == known_at_exit(block, register) }
   }
 
   if block.successors != source.successors { return false }
@@ -77,7 +82,7 @@ fn run_block(edit held: [Int?], source: Block, block: CodeBlock, addresses: [Int
 
   for at, instruction in block.instructions {
     invariant every register, known in held {
-      known == known_within(block, block.instructions[..at], register)
+      as_known(known) == known_within(block, block.instructions[..at], register)
     }
 
     if not run_instruction(edit held, source.instructions[at], instruction, addresses) {
@@ -89,7 +94,7 @@ fn run_block(edit held: [Int?], source: Block, block: CodeBlock, addresses: [Int
 }
 
 fn run_instruction(
-  edit held: [Int?],
+  edit held: [Held?],
   source: Instruction,
   instruction: CodeInstruction,
   addresses: [Int],
@@ -97,39 +102,67 @@ fn run_instruction(
   claim result
     == (is_same_instruction(source, instruction, held.size)
       and if source.operand is some(operand) and instruction.access is some(access) {
-        is_sure(operand, access, addresses, (old held)[access.register])
+        is_sure(operand, access, addresses, as_known((old held)[access.register]))
       })
 
   claim if result {
     every register, known in held {
-      known == known_after_instruction(instruction, register, (old held)[register])
+      as_known(known)
+        == known_after_instruction(instruction, register, as_known((old held)[register]))
     }
   }
 
   if instruction.operation != source.operation { return false }
-  operand = source.operand else return instruction.access is none
-  access = instruction.access else return false
-  base = addresses.get(operand.variable()) else return false
-  if access.register >= held.size { return false }
+  if instruction.change != source.change { return false }
+  if source.operand is some(operand) {
+    access = instruction.access else return false
+    if access.register >= held.size { return false }
+    if not run_access(edit held[access.register], operand, access, addresses) { return false }
+  } else if instruction.access is not none {
+    return false
+  }
 
-  edit pointer = held[access.register]
-  match operand {
-    :word(_, element) => {
-      address = base.checked_add(element) else return false
-      is_reached = if access.load is some(load) {
-        load == :address(address)
-      } else {
-        pointer == address
-      }
-
-      if not is_reached { return false }
-      pointer = address + access.step.distance
-    }
-    :indexed(_) => {
-      if access.load != :indexed(base) { return false }
-      pointer = none
-    }
+  if instruction.change is some(change) {
+    for edit pointer in held { pointer = after_change(pointer, change) }
   }
 
   true
+}
+
+fn run_access(edit pointer: Held?, operand: Operand, access: Access, addresses: [Int]) -> Bool {
+  base = addresses.get(operand.variable()) else return false
+  wanted = match operand {
+    :word(_, element) => Held { address: base.checked_add(element) else return false }
+    :counted(_, counter, offset) => Held {
+      address: base.checked_add(offset) else return false,
+      counter,
+    }
+    :indexed(_) => {
+      pointer = none
+      return access.load == :indexed(base)
+    }
+  }
+
+  reached: Held? = match access.load {
+    some(:address(address)) => Held { address }
+    some(:counted(address, counter)) => Held { address, counter }
+    some(:indexed(_)) => none
+    none => pointer
+  }
+
+  if reached != wanted { return false }
+  pointer = Held { ..wanted, address: wanted.address + access.step.distance }
+  true
+}
+
+fn after_change(pointer: Held?, change: Change) -> Held? {
+  before = try pointer
+  match change {
+    :add(counter, amount) if before.counter == counter => Held {
+      ..before,
+      address: before.address - amount,
+    }
+    :set(counter) if before.counter == counter => none
+    else => before
+  }
 }

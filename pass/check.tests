@@ -1,4 +1,4 @@
-import ./code { Access }
+import ./code { Access, Load, Step }
 import ./layout { Layout }
 import ./routine { Variable }
 
@@ -119,4 +119,46 @@ test "damage to the rest of the code is refused" {
   }
 
   expect not is_faithful(sample(), code, 2)
+}
+
+const at_counter = Pointer { register: 0, address: -1, counter: 0 }
+
+// Whether a loop of one access to x[i-1], which then makes this change, passes with this code.
+fn counted_loop_passes(access: Access, change: Change?, start: Pointer = at_counter) -> Bool {
+  instruction = Instruction { ..Instruction.counted("add", 0, 0, -1), change }
+  routine = Routine {
+    variables: [Variable { name: "x", size: 8 }],
+    counters: ["i", "j"],
+    blocks: [Block { instructions: [instruction], successors: [0] }],
+  }
+
+  block = CodeBlock {
+    expects: [start],
+    instructions: [CodeInstruction { operation: "add", access, change }],
+    successors: [0],
+  }
+
+  code = Code { layout: Layout(routine.variables, [0]), prologue: [start], blocks: [block] }
+  var other_change = copy routine
+  other_change.blocks[0].instructions[0].change = :add(1, 7)
+  expect not is_faithful(other_change, code, 2)
+  is_faithful(routine, code, 2)
+}
+
+test "a register's steps have to keep up with its own counter" {
+  step = each(Step.all)
+  access = Access { register: 0, step }
+  amount = each(-2..=2)
+  expect counted_loop_passes(access, :add(0, amount)) == (step.distance == amount)
+  expect counted_loop_passes(access, each(:add(1, amount), :set(1))) == (step == :stay)
+  expect not counted_loop_passes(access, :set(0))
+}
+
+test "a load has to add the right counter to the right number" {
+  load = each(Load.counted(-1, 0), :counted(-1, 1), :counted(0, 0), :address(-1), :indexed(-1))
+  expect counted_loop_passes(Access { register: 1, load }, none) == (load == :counted(-1, 0))
+
+  counter: Int? = each(none, 0, 1)
+  expect counted_loop_passes(Access { register: 0 }, none, Pointer { ..at_counter, counter })
+    == (counter == 0)
 }

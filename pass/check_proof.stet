@@ -5,82 +5,124 @@
 
 part of check
 
-spec fn agrees(known: Int?, value: Int) -> Bool { known is none or known == value }
+spec fn as_known(pointer: Held?) -> Known? {
+  held = try pointer
+  Known { address: held.address, counter: held.counter }
+}
 
-proof fn loads_agree(loads: [Pointer], register: Int, known: Int?, value: Int) {
-  require agrees(known, value)
-  claim agrees(known_after_loads(loads, register, known), after_loads(loads, register, value))
+// Whether what's known of a register is true of its value, after a path and some instructions.
+spec fn agrees(
+  call: Call,
+  done: [CodeInstruction],
+  inputs: Inputs,
+  known: Known?,
+  value: Int,
+) -> Bool {
+  held = known else return true
+  counter = held.counter else return value == held.address
+  value == held.address + counter_within(call, done, inputs, counter)
+}
+
+proof fn loads_agree(
+  call: Call,
+  done: [CodeInstruction],
+  inputs: Inputs,
+  loads: [Pointer],
+  register: Int,
+  known: Known?,
+  value: Int,
+) {
+  require agrees(call, done, inputs, known, value)
+  claim agrees(
+    call,
+    done,
+    inputs,
+    known_after_loads(loads, register, known),
+    after_loads(call, done, inputs, loads, register, value),
+  )
+
+  if loads.size > 0 {
+    loads_agree(call, done, inputs, loads[..loads.size - 1], register, known, value)
+  }
 }
 
 proof fn instructions_agree(
-  instructions: [CodeInstruction],
-  indexes: [Int],
+  call: Call,
+  done: [CodeInstruction],
+  inputs: Inputs,
   register: Int,
-  known: Int?,
+  known: Known?,
   value: Int,
 ) {
-  require agrees(known, value)
+  require agrees(call, [], inputs, known, value)
   claim agrees(
-    known_after_instructions(instructions, register, known),
-    after_instructions(instructions, indexes, register, value),
+    call,
+    done,
+    inputs,
+    known_after_instructions(done, register, known),
+    after_instructions(call, done, inputs, register, value),
   )
 
-  if instructions.size > 0 {
-    instructions_agree(instructions[..instructions.size - 1], indexes, register, known, value)
+  if done.size > 0 {
+    instructions_agree(call, done[..done.size - 1], inputs, register, known, value)
   }
 }
 
 // What a block expects is true after any path to it, by induction on the path.
-proof fn entry_agrees(code: Code, path: [Run], number: Int, register: Int, junk: Int) {
-  require is_linked(code), 0 <= number < code.blocks.size, leads_to(code, path, number)
+proof fn entry_agrees(call: Call, number: Int, inputs: Inputs, register: Int) {
+  require is_linked(call.code), 0 <= number < call.code.blocks.size
+  require leads_to(call.code, call.path, number)
+  decreases call.path.size
   claim agrees(
-    known_after_loads(code.blocks[number].expects, register, none),
-    after_path(code, path, register, junk),
+    call,
+    [],
+    inputs,
+    known_after_loads(call.code.blocks[number].expects, register, none),
+    after_path(call, register),
   )
 
-  if path.last() is some(last) {
-    earlier = path[..path.size - 1]
-    block = code.blocks[last.block]
-    value = after_path(code, earlier, register, junk)
-    entry_agrees(code, earlier, last.block, register, junk)
-    instructions_agree(
-      block.instructions,
-      last.indexes,
+  if call.path.last() is some(last) {
+    earlier = Call { ..call, path: call.path[..call.path.size - 1] }
+    block = call.code.blocks[last.block]
+    done = block.instructions
+    expected = known_after_loads(block.expects, register, none)
+    value = after_path(earlier, register)
+    entry_agrees(earlier, last.block, last.inputs, register)
+    instructions_agree(earlier, done, last.inputs, register, expected, value)
+    loads_agree(
+      earlier,
+      done,
+      last.inputs,
+      block.preloads,
       register,
-      known_after_loads(block.expects, register, none),
-      value,
+      known_within(block, done, register),
+      after_instructions(earlier, done, last.inputs, register, value),
     )
 
     // So what's known at the last block's exit is true, and it includes all that this one expects.
-    prove hands_over(code, block, number)
+    prove hands_over(call.code, block, number)
   } else {
-    loads_agree(code.prologue, register, none, junk)
+    loads_agree(call, [], Inputs {}, call.code.prologue, register, none, call.start.junk)
   }
 }
 
-proof fn sure_access_reaches(
-  source: Block,
-  code: Code,
-  number: Int,
-  at: Int,
-  path: [Run],
-  indexes: [Int],
-  junk: Int,
-) {
-  require is_linked(code), 0 <= number < code.blocks.size, leads_to(code, path, number)
-  require is_sure_at(source, code.blocks[number], at, code.layout.addresses)
-  claim reaches(source, code.blocks[number], at, code, path, indexes, junk)
+proof fn sure_access_reaches(source: Block, call: Call, number: Int, at: Int, inputs: Inputs) {
+  require is_linked(call.code), 0 <= number < call.code.blocks.size
+  require leads_to(call.code, call.path, number)
+  require is_sure_at(source, call.code.blocks[number], at, call.code.layout.addresses)
+  claim reaches(source, call.code.blocks[number], at, call, inputs)
 
-  block = code.blocks[number]
+  block = call.code.blocks[number]
   if block.instructions.get(at)?.access is some(access) {
     register = access.register
-    entry_agrees(code, path, number, register, junk)
+    entry_agrees(call, number, inputs, register)
     instructions_agree(
+      call,
       block.instructions[..at],
-      indexes,
+      inputs,
       register,
       known_after_loads(block.expects, register, none),
-      after_path(code, path, register, junk),
+      after_path(call, register),
     )
   }
 }
@@ -91,13 +133,13 @@ proof fn sure_block_reaches(source: Block, code: Code, number: Int, path: [Run])
   claim always_reaches(source, code.blocks[number], code, path)
 
   prove every at in 0..code.blocks[number].instructions.size {
-    every indexes: List<Int> {
-      every junk: Int {
-        reaches(source, code.blocks[number], at, code, path, indexes, junk)
+    every inputs: Inputs {
+      every start: Start {
+        reaches(source, code.blocks[number], at, Call { code, start, path }, inputs)
       }
     }
   } by {
-    sure_access_reaches(source, code, number, at, path, indexes, junk)
+    sure_access_reaches(source, Call { code, start, path }, number, at, inputs)
   }
 }
 

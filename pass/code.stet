@@ -5,7 +5,7 @@ part cost_proof
 
 import ./layout { Layout }
 import ./processor { Run, is_cost, is_profile, loads_in, loads_run, times_run, weighted_loads }
-import ./routine { Routine }
+import ./routine { Change, Routine }
 
 // An instruction names its register in one byte.
 pub type RegisterCount = Int where 1 <= it <= 256
@@ -20,13 +20,17 @@ pub table Step | distance: Int {
 // An extra instruction, which sets a register just before an access through it.
 pub type Load =
   | address(Int)
-  | indexed(Int)  // An array's address, to which the instruction adds the run-time index.
+  | indexed(Int)       // An array's address, to which the instruction adds the run-time index.
+  | counted(Int, Int)  // A fixed number, and the counter whose value is added to it.
 
 pub data Access { register: u8, load: Load? = none, step: Step = :stay }
-pub data CodeInstruction { operation: Text, access: Access? = none }
 
-// A register, and an address for it to hold.
-pub data Pointer { register: u8, address: Int }
+// The access comes before the change.
+pub data CodeInstruction { operation: Text, access: Access? = none, change: Change? = none }
+
+// A register, and an address for it to hold. If there's a counter, its value at that moment is
+// added.
+pub data Pointer { register: u8, address: Int, counter: Int? = none }
 
 pub data CodeBlock {
   expects: List<Pointer> = [],  // What registers hold on every path into the block. It isn't code.

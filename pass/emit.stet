@@ -6,8 +6,8 @@ import ./carry { Passage, is_plan, last_use, plan_carries }
 import ./code { Access, Code, CodeBlock, CodeInstruction, Load, Pointer, Step }
 import ./flow { Assignment, Flow, has_jump, is_near, nowhere }
 import ./known {
-  hands_over, is_good_block, is_linked, is_sure_at, is_sure_code, known_after_instructions,
-  known_after_loads, known_at_exit,
+  Known, known_from, hands_over, is_good_block, is_linked, is_sure, is_sure_at, is_sure_code,
+  known_after_instructions, known_after_loads, known_at_exit,
 }
 import ./layout { Layout }
 import ./processor { is_same_instruction, is_word_of, loads_fit }
@@ -82,7 +82,12 @@ fn with_accesses(source: [Instruction], accesses: [Access]) -> List<CodeInstruct
   var used = 0, instructions = List<CodeInstruction>()
   for instruction in source {
     access: Access? = if instruction.operand is none { none } else { accesses[used] }
-    instructions.push(CodeInstruction { operation: instruction.operation, access })
+    instructions.push(CodeInstruction {
+      operation: instruction.operation,
+      access,
+      change: instruction.change,
+    })
+
     used += Int(access is not none)
   }
 
@@ -93,6 +98,7 @@ fn load_for(operand: Operand, layout: Layout) -> Load {
   match operand {
     :word(variable, element) => :address(layout.addresses[variable] + element)
     :indexed(array) => :indexed(layout.addresses[array])
+    :counted(array, counter, offset) => :counted(layout.addresses[array] + offset, counter)
   }
 }
 

@@ -2,8 +2,8 @@
 
 part of emit
 
-spec fn if_known(address: Int) -> Int? {
-  if address == nowhere { none } else { address }
+spec fn if_known(address: Int) -> Known? {
+  if address == nowhere { none } else { Known { address, counter: none } }
 }
 
 // First, one block's accesses.
@@ -36,11 +36,11 @@ spec fn Sites.held(
   passages: [Passage],
   count: Int,
   register: Int,
-) -> Int? {
+) -> Known? {
   last =
     last_use(@registers, count, register) else return if_known(try passages.get(register)?.entry)
-  address = try if_known(try @addresses.get(last))
-  address + (try accesses.get(last)).step.distance
+  used = try if_known(try @addresses.get(last))
+  Known { ..used, address: used.address + (try accesses.get(last)).step.distance }
 }
 
 // Whether an access has a load, or else finds its address in its register.
@@ -48,7 +48,7 @@ spec fn Sites.is_ready(self, accesses: [Access], passages: [Passage], at: Int) -
   access = accesses.get(at) else return false
   address = @addresses.get(at) else return false
   access.load is not none
-    or (address != nowhere and @held(accesses, passages, at, access.register) == address)
+    or (address != nowhere and @held(accesses, passages, at, access.register) == if_known(address))
 }
 
 // Whether a register's last step takes it to its exit, if that's in reach.
@@ -56,7 +56,7 @@ spec fn Sites.steps_out(self, accesses: [Access], passages: [Passage], register:
   passage = passages.get(register) else return false
   not passage.is_used
     or not is_step(passage.last, passage.exit)
-    or @held(accesses, passages, accesses.size, register) == passage.exit
+    or @held(accesses, passages, accesses.size, register) == if_known(passage.exit)
 }
 
 spec fn is_step(from: Int, to: Int) -> Bool { to >= 0 and -1 <= to - from <= 1 }
@@ -69,13 +69,7 @@ spec fn only_drops_loads(accesses: [Access], before: [Access]) -> Bool {
 }
 
 spec fn is_load_for(load: Load?, operand: Operand, layout: Layout) -> Bool {
-  match load {
-    some(:address(address)) =>
-      operand is :word(_, _) and is_word_of(operand, 0, layout.addresses, address)
-    some(:indexed(base)) =>
-      operand is :indexed(_) and is_word_of(operand, 0, layout.addresses, base)
-    none => true
-  }
+  load is none or is_sure(operand, Access { register: 0, load }, layout.addresses, none)
 }
 
 spec fn Sites.are_reached(self, accesses: [Access], passages: [Passage], layout: Layout) -> Bool {
@@ -127,6 +121,7 @@ spec fn has_access_at(
   instruction = code.get(at) else return false
   original = source.get(at) else return false
   instruction.operation == original.operation
+    and instruction.change == original.change
     and if original.operand is none {
       instruction.access is none
     } else {
@@ -141,13 +136,15 @@ spec fn has_accesses(code: [CodeInstruction], source: [Instruction], accesses: [
 
 // Then the pointers at its two ends. These lists have an item for each register.
 
-spec fn entries(passages: [Passage]) -> [Int?] { passages.map(passage => if_known(passage.entry)) }
+spec fn entries(passages: [Passage]) -> [Known?] {
+  passages.map(passage => if_known(passage.entry))
+}
 
-spec fn loaded_exits(passages: [Passage]) -> [Int?] {
+spec fn loaded_exits(passages: [Passage]) -> [Known?] {
   passages.map(passage => loaded_exit(passage))
 }
 
-spec fn loaded_exit(passage: Passage) -> Int? {
+spec fn loaded_exit(passage: Passage) -> Known? {
   is_there = if passage.is_used {
     is_step(passage.last, passage.exit)
   } else {
@@ -158,16 +155,16 @@ spec fn loaded_exit(passage: Passage) -> Int? {
 }
 
 // Whether some pointers give each register the address that it wants, and leave the others alone.
-spec fn sets_just(pointers: [Pointer], wanted: [Int?]) -> Bool {
+spec fn sets_just(pointers: [Pointer], wanted: [Known?]) -> Bool {
   (every pointer in pointers {
-    pointer.register < wanted.size and wanted[pointer.register] == pointer.address
+    pointer.register < wanted.size and wanted[pointer.register] == known_from(pointer)
   })
     and every register, address in wanted {
       address is none or any pointer in pointers { pointer.register == register }
     }
 }
 
-proof fn pointers_are_known(pointers: [Pointer], wanted: [Int?], register: Int, known: Int?) {
+proof fn pointers_are_known(pointers: [Pointer], wanted: [Known?], register: Int, known: Known?) {
   require sets_just(pointers, wanted), 0 <= register < wanted.size
   claim known_after_loads(pointers, register, known)
     == if wanted[register] is none { known } else { wanted[register] }
@@ -190,7 +187,7 @@ spec fn is_made_from(
 // Whether a block expects only its passages' entries, and is known to leave all of their exits.
 spec fn keeps_to(block: CodeBlock, passages: [Passage]) -> Bool {
   sets_just(block.expects, entries(passages)) and every register, passage in passages {
-    passage.exit == nowhere or known_at_exit(block, register) == passage.exit
+    passage.exit == nowhere or known_at_exit(block, register) == if_known(passage.exit)
   }
 }
 
@@ -246,7 +243,7 @@ proof fn block_is_good(
 
   sites_are_counted(source.instructions, code.size)
   prove every register, passage in passages {
-    passage.exit == nowhere or known_at_exit(block, register) == passage.exit
+    passage.exit == nowhere or known_at_exit(block, register) == if_known(passage.exit)
   } by {
     held_is_known(source, sites, accesses, passages, layout, code, code.size, register)
   }
@@ -290,7 +287,7 @@ proof fn plan_links_blocks(
 
   prologue = code.blocks.size
   prove every pointer in code.blocks[0].expects {
-    known_after_loads(code.prologue, pointer.register, none) == pointer.address
+    known_after_loads(code.prologue, pointer.register, none) == known_from(pointer)
   } by {
     pointers_are_known(
       code.prologue,

@@ -136,7 +136,7 @@ pub fn Flow.on_one_register(self) -> Assignment {
 pub fn Flow.addresses(self, layout: Layout) -> List<Int> {
   @sites.map(site => match site {
     :word(variable, element) => layout.addresses[variable] + element
-    :indexed(_) => nowhere
+    :indexed(_) | :counted(_, _, _) => nowhere
   })
 }
 
@@ -152,7 +152,7 @@ pub fn Flow.positions(self, order: [Int]) -> List<Int> {
 
   List.filled_by(@sites.size, site => match @sites[site] {
     :word(variable, _) => bases[variable] + @squeezed.offsets[site]
-    :indexed(_) => nowhere
+    :indexed(_) | :counted(_, _, _) => nowhere
   })
 }
 

@@ -1,6 +1,6 @@
 import ./code { CodeInstruction }
 import ./layout { Layout }
-import ./routine { Instruction }
+import ./routine { Instruction, Variable }
 
 test "each kind of line" {
   routine = Routine {
@@ -56,6 +56,50 @@ test "each kind of line" {
       ar0 = 1
       goto block 0 or block 1
     block 1:
+      return
+
+    """
+}
+
+test "each kind of line that names a counter" {
+  instructions: List<Instruction> = [
+    Instruction.counted("load", 0, 1, -1),
+    Instruction.counted("add", 0, 1).then_add(0, -2),
+    Instruction.counted("store", 0, 1, 1),
+    Instruction { operation: "seek" }.then_set(1),
+  ]
+
+  routine = Routine {
+    variables: [Variable { name: "x", size: 8 }],
+    counters: ["i", "j"],
+    blocks: [Block { instructions }],
+  }
+
+  var block = CodeBlock { preloads: [Pointer { register: 0, address: 5, counter: 0 }] }
+  for at, source in instructions {
+    access = source.operand.map(_ => Access { register: 0, load: :counted(at - 1, 1) })
+    block.instructions.push(CodeInstruction {
+      operation: source.operation,
+      access,
+      change: source.change,
+    })
+  }
+
+  code = Code { layout: Layout(routine.variables, [0]), blocks: [block] }
+  expect listing(routine, code) == """
+    memory:
+      0: x[8]
+    block 0:
+      ar0 = -1 + j
+      load *ar0       ; x[j-1]
+      ar0 = 0 + j
+      add *ar0        ; x[j]
+      ; i += -2
+      ar0 = 1 + j
+      store *ar0      ; x[j+1]
+      seek
+      ; j = ?
+      ar0 = 5 + i
       return
 
     """

@@ -1,17 +1,25 @@
 // What the processor does, and what it means for code to be correct. This is only for claims, and
 // shares nothing with the check that's proved against it.
 //
-// No register affects another, so each function follows just one. `junk` is what that register held
-// when the routine was called.
+// No register affects another, so each function follows just one.
 
 import ./code { Access, Code, CodeBlock, CodeInstruction, Pointer }
 import ./routine { Block, Instruction, Operand, Routine }
 
-// One run of a block, with the run-time index of each of its instructions.
-pub data Run { block: Int, indexes: List<Int> }
+// For each of a block's instructions, its run-time index, and the value that it sets a counter to.
+pub data Inputs { indexes: List<Int> = [], settings: List<Int> = [] }
+
+// One run of a block.
+pub data Run { block: Int, inputs: Inputs }
+
+// What the register and each counter held when the routine was called.
+pub data Start { junk: Int, counters: List<Int> }
+
+// A call, as far as the end of a path.
+pub spec data Call { code: Code, start: Start, path: [Run] }
 
 // The code does the routine's operations and jumps with only this many registers, and each access
-// reaches its word after any path, whatever the indexes are and whatever the registers first held.
+// reaches its word after any path, whatever the inputs are and however the call starts.
 pub spec fn is_correct(routine: Routine, code: Code, registers: Int) -> Bool {
   code.blocks.size == routine.blocks.size
     and loads_fit(code.prologue, registers)
@@ -42,10 +50,12 @@ pub spec fn is_same_instruction(
   instruction: CodeInstruction,
   registers: Int,
 ) -> Bool {
-  instruction.operation == source.operation and match instruction.access {
-    some(access) => source.operand is not none and access.register < registers
-    none => source.operand is none
-  }
+  instruction.operation == source.operation
+    and instruction.change == source.change
+    and match instruction.access {
+      some(access) => source.operand is not none and access.register < registers
+      none => source.operand is none
+    }
 }
 
 // Whether a call can begin with these runs, and then enter this block.
@@ -58,41 +68,54 @@ pub spec fn leads_to(code: Code, path: [Run], number: Int) -> Bool {
 // Whether each of a block's accesses reaches its word, when the block runs after this path.
 pub spec fn always_reaches(source: Block, block: CodeBlock, code: Code, path: [Run]) -> Bool {
   every at in 0..block.instructions.size {
-    every indexes: List<Int> {
-      every junk: Int { reaches(source, block, at, code, path, indexes, junk) }
+    every inputs: Inputs {
+      every start: Start {
+        reaches(source, block, at, Call { code, start, path }, inputs)
+      }
     }
   }
 }
 
-pub spec fn reaches(
-  source: Block,
-  block: CodeBlock,
-  at: Int,
-  code: Code,
-  path: [Run],
-  indexes: [Int],
-  junk: Int,
-) -> Bool {
+pub spec fn reaches(source: Block, block: CodeBlock, at: Int, call: Call, inputs: Inputs) -> Bool {
   operand = source.instructions.get(at)?.operand else return true
   access = block.instructions.get(at)?.access else return false
-  at_entry = after_path(code, path, access.register, junk)
-  value = after_instructions(block.instructions[..at], indexes, access.register, at_entry)
-  index = indexes.get(at) else 0
-  is_word_of(operand, index, code.layout.addresses, accessed(access, index, value))
+  done = block.instructions[..at]
+  value = after_instructions(call, done, inputs, access.register, after_path(call, access.register))
+  index = match operand {
+    :counted(_, counter, _) => counter_within(call, done, inputs, counter)
+    :word(_, _) | :indexed(_) => inputs.indexes.get(at) else 0
+  }
+
+  is_word_of(
+    operand,
+    index,
+    call.code.layout.addresses,
+    accessed(call, done, inputs, access, value),
+  )
 }
 
+// `index` is the run-time index, or the value of the operand's counter.
 pub spec fn is_word_of(operand: Operand, index: Int, addresses: [Int], address: Int) -> Bool {
   match operand {
     :word(variable, element) => addresses.get(variable) is some(base) and address == base + element
     :indexed(array) => addresses.get(array) is some(base) and address == base + index
+    :counted(array, _, offset) =>
+      addresses.get(array) is some(base) and address == base + index + offset
   }
 }
 
-// The address that an access uses, if its register held this value.
-pub spec fn accessed(access: Access, index: Int, value: Int) -> Int {
+// The address that an access uses after these instructions, if its register held this value.
+pub spec fn accessed(
+  call: Call,
+  done: [CodeInstruction],
+  inputs: Inputs,
+  access: Access,
+  value: Int,
+) -> Int {
   match access.load {
     some(:address(address)) => address
-    some(:indexed(base)) => base + index
+    some(:indexed(base)) => base + (inputs.indexes.get(done.size) else 0)
+    some(:counted(base, counter)) => base + counter_within(call, done, inputs, counter)
     none => value
   }
 }
@@ -135,32 +158,71 @@ pub spec fn weighted_loads(routine: Routine, code: Code) -> Int {
   })
 }
 
+// The next three give a counter's value. `done` has the instructions that have run since the path.
+
+pub spec fn counter_within(
+  call: Call,
+  done: [CodeInstruction],
+  inputs: Inputs,
+  counter: Int,
+) -> Int {
+  after_changes(done, inputs, counter, counter_after_path(call, counter))
+}
+
+pub spec fn counter_after_path(call: Call, counter: Int) -> Int {
+  decreases call.path.size
+
+  last = call.path.last() else return (call.start.counters.get(counter) else 0)
+  before = counter_after_path(Call { ..call, path: call.path[..call.path.size - 1] }, counter)
+  block = call.code.blocks.get(last.block) else return before
+  after_changes(block.instructions, last.inputs, counter, before)
+}
+
+pub spec fn after_changes(
+  done: [CodeInstruction],
+  inputs: Inputs,
+  counter: Int,
+  value: Int,
+) -> Int {
+  last = done.last() else return value
+  at = done.size - 1
+  before = after_changes(done[..at], inputs, counter, value)
+  match last.change {
+    some(:add(changed, amount)) if changed == counter => before + amount
+    some(:set(changed)) if changed == counter => inputs.settings.get(at) else 0
+    else => before
+  }
+}
+
 // The rest give a register's value after some code.
 
-pub spec fn after_path(code: Code, path: [Run], register: Int, junk: Int) -> Int {
-  last = path.last() else return after_loads(code.prologue, register, junk)
-  before = after_path(code, path[..path.size - 1], register, junk)
-  block = code.blocks.get(last.block) else return before
-  after_loads(
-    block.preloads,
-    register,
-    after_instructions(block.instructions, last.indexes, register, before),
-  )
+pub spec fn after_path(call: Call, register: Int) -> Int {
+  decreases call.path.size
+
+  last = call.path.last()
+    else return after_loads(call, [], Inputs {}, call.code.prologue, register, call.start.junk)
+
+  earlier = Call { ..call, path: call.path[..call.path.size - 1] }
+  before = after_path(earlier, register)
+  block = call.code.blocks.get(last.block) else return before
+  value = after_instructions(earlier, block.instructions, last.inputs, register, before)
+  after_loads(earlier, block.instructions, last.inputs, block.preloads, register, value)
 }
 
 pub spec fn after_instructions(
-  instructions: [CodeInstruction],
-  indexes: [Int],
+  call: Call,
+  done: [CodeInstruction],
+  inputs: Inputs,
   register: Int,
   value: Int,
 ) -> Int {
-  last = instructions.last() else return value
-  at = instructions.size - 1
-  before = after_instructions(instructions[..at], indexes, register, value)
+  last = done.last() else return value
+  earlier = done[..done.size - 1]
+  before = after_instructions(call, earlier, inputs, register, value)
   access = last.access else return before
   if access.register != register { return before }
 
-  address = accessed(access, indexes.get(at) else 0, before)
+  address = accessed(call, earlier, inputs, access, before)
   match access.step {
     :down => address - 1
     :stay => address
@@ -168,8 +230,19 @@ pub spec fn after_instructions(
   }
 }
 
-pub spec fn after_loads(loads: [Pointer], register: Int, value: Int) -> Int {
+pub spec fn after_loads(
+  call: Call,
+  done: [CodeInstruction],
+  inputs: Inputs,
+  loads: [Pointer],
+  register: Int,
+  value: Int,
+) -> Int {
   last = loads.last() else return value
-  if last.register == register { return last.address }
-  after_loads(loads[..loads.size - 1], register, value)
+  if last.register != register {
+    return after_loads(call, done, inputs, loads[..loads.size - 1], register, value)
+  }
+
+  counter = last.counter else return last.address
+  last.address + counter_within(call, done, inputs, counter)
 }

@@ -2,10 +2,11 @@
 // package's own check, and ignores what blocks say that they expect.
 
 import random
-import stepping { Code, Routine }
+import stepping { Code, Pointer, Routine }
 
 // Expects that every variable has a place of its own, in the layout's order, and that the code does
-// what the routine does on each jump and on random paths, starting with junk in the registers.
+// what the routine does on each jump and on random paths, starting with junk in the registers and
+// the counters.
 pub fn expect_runs_correctly(routine: Routine, code: Code, registers: Int) {
   addresses = code.layout.addresses
   expect addresses.size == routine.variables.size
@@ -59,12 +60,19 @@ fn wander(routine: Routine, take path: List<Int>, edit rng: random.Rng) -> List<
   path
 }
 
-data Machine { held: List<Int>, loads: Int = 0 }
+data Machine { held: List<Int>, counters: List<Int>, loads: Int = 0 }
 
 fn Machine.load(edit self, register: u8, address: Int) {
   @held[register] = address
   @loads += 1
 }
+
+fn Machine.preload(edit self, load: Pointer) {
+  added = if load.counter is some(counter) { @counters[counter] } else { 0 }
+  @load(load.register, load.address + added)
+}
+
+fn any_value(edit rng: random.Rng) -> Int { rng.between(-1_000_000, 1_000_000) }
 
 // Makes one call that runs these blocks, and returns how many loads it ran.
 pub fn run_path(
@@ -74,8 +82,9 @@ pub fn run_path(
   path: [Int],
   edit rng: random.Rng,
 ) -> Int {
-  var machine = Machine { held: List.filled(registers, -1000) }
-  for load in code.prologue { machine.load(load.register, load.address) }
+  counters = List.filled_by(routine.counters.size, _ => any_value(edit rng))
+  var machine = Machine { held: List.filled(registers, -1000), counters }
+  for load in code.prologue { machine.preload(load) }
 
   for number in path {
     (source, block) = (routine.blocks[number], code.blocks[number])
@@ -87,12 +96,18 @@ pub fn run_path(
       intended = source.instructions[at].operand.map(operand => match operand {
         :word(variable, element) => code.layout.addresses[variable] + element
         :indexed(array) => code.layout.addresses[array] + index
+        :counted(array, counter, offset) =>
+          code.layout.addresses[array] + machine.counters[counter] + offset
       })
 
       var reached: Int? = none
       if instruction.access is some(access) {
         if access.load is some(:address(address)) { machine.load(access.register, address) }
         if access.load is some(:indexed(base)) { machine.load(access.register, base + index) }
+        if access.load is some(:counted(base, counter)) {
+          machine.load(access.register, base + machine.counters[counter])
+        }
+
         edit register = machine.held[access.register]
         reached = register
         if access.step == :up { register += 1 }
@@ -100,9 +115,15 @@ pub fn run_path(
       }
 
       expect reached == intended
+      expect instruction.change == source.instructions[at].change
+      match instruction.change {
+        some(:add(counter, amount)) => machine.counters[counter] += amount
+        some(:set(counter)) => machine.counters[counter] = any_value(edit rng)
+        none => {}
+      }
     }
 
-    for load in block.preloads { machine.load(load.register, load.address) }
+    for load in block.preloads { machine.preload(load) }
     expect block.successors == source.successors
   }
 

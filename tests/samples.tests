@@ -95,3 +95,31 @@ fn any_instruction(edit rng: random.Rng, variables: [Variable]) -> Instruction {
     else => Instruction.on(operation, variable)
   }
 }
+
+// A tangle in which about half of the accesses are counted, and some instructions change a counter.
+pub fn counted_tangle(seed: u64, most_blocks: Int = 10, most_variables: Int = 9) -> Routine {
+  var rng = random.new(~seed), routine = tangled(seed, most_blocks, most_variables)
+  counters = rng.between(1, 3)
+  for number in 0..counters { _ = routine.declare_counter("c{number}") }
+
+  arrays = rng.between(1, min(routine.variables.size, 3))
+  for edit each in routine.blocks {
+    for edit instruction in each.instructions {
+      if rng.below(2) == 0 {
+        instruction.operand = :counted(rng.below(arrays), rng.below(counters), any_offset(edit rng))
+      }
+
+      instruction.change = match rng.below(12) {
+        0 => :set(rng.below(counters))
+        1..=3 => :add(rng.below(counters), any_offset(edit rng))
+        else => none
+      }
+    }
+  }
+
+  routine
+}
+
+fn any_offset(edit rng: random.Rng) -> Int {
+  [0, 0, 0, 0, 1, 1, 1, -1, -1, 2, 0xffff_ffff, -0xffff_ffff][rng.below(12)]
+}
