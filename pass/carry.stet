@@ -7,51 +7,54 @@
 
 part carry_proof
 
-import ./flow { Assignment, Flow, Node, is_near, nowhere }
+import ./address { Address, Shift, Shifts, Spot, unknown }
+import ./flow { Assignment, Flow, Node, has_jump }
 import ./groups { Group, are_found_in, find_groups }
 
-// What one register does in one block.
+// What one register does in one block. `first` and `entry` go by the counters' values as the block
+// starts, and `last` and `exit` by those as it ends.
 pub data Passage {
   is_used: Bool = false,
-  first: Int = nowhere,  // The addresses of the register's first and last sites in the block.
-  last: Int = nowhere,
-  entry: Int = nowhere,  // What the block relies on finding in the register, or nowhere.
-  exit: Int = nowhere,   // What the block has to leave in it, or nowhere.
+  first: Address = unknown,  // The addresses of the register's first and last sites in the block.
+  last: Address = unknown,
+  entry: Address = unknown,  // What the block relies on finding in the register, or unknown.
+  exit: Address = unknown,   // What the block has to leave in it, or unknown.
 }
 
 // Whether the block has to end with a load, in order to leave this address in the register. The
 // tests of passages are hard to predict, so the hottest ones don't branch.
-pub fn Passage.needs_preload(self, address: Int) -> Bool {
-  is_there = (@is_used & is_near(@last, address)) | ((not @is_used) & (@entry == address))
-  (address != nowhere) & (not is_there)
+pub fn Passage.needs_preload(self, shifts: Shifts, address: Address) -> Bool {
+  is_there =
+    (@is_used & @last.is_near(address)) | ((not @is_used) & (shifts.forward(@entry) == address))
+  (address != unknown) & (not is_there)
 }
 
 // A block that branches can leave only one address in the register.
-fn Passage.can_leave(self, address: Int) -> Bool { (@exit == nowhere) | (@exit == address) }
+fn Passage.can_leave(self, address: Address) -> Bool { (@exit == unknown) | (@exit == address) }
 
 // Returns a passage for each register, and in that for each node.
-pub fn plan_carries(flow: Flow, addresses: [Int], assignment: Assignment) -> List<List<Passage>> {
-  spec fits = assignment.fits(flow) and addresses.size == flow.sites.size
-  claim if fits { is_plan(result, flow, addresses, assignment) }
+pub fn plan_carries(flow: Flow, spots: [Spot], assignment: Assignment) -> List<List<Passage>> {
+  spec fits = assignment.fits(flow) and spots.size == flow.sites.size
+  claim if fits { is_plan(result, flow, spots, assignment) }
 
   var plan = List.filled(assignment.registers, List.filled(flow.nodes.size, Passage {}))
   for number, node in flow.nodes {
-    invariant if fits { is_summed_up(plan, flow, addresses, assignment, number, 0) }
+    invariant if fits { is_summed_up(plan, flow, spots, assignment, number, 0) }
 
     for site in node.start..node.end {
       invariant if fits {
-        is_summed_up(plan, flow, addresses, assignment, number, site - node.start)
+        is_summed_up(plan, flow, spots, assignment, number, site - node.start)
       }
 
       edit passage = plan[assignment.of_site[site]][number]
-      if not passage.is_used { passage.first = addresses[site] }
+      if not passage.is_used { passage.first = spots[site].at_start() }
       passage.is_used = true
-      passage.last = addresses[site]
+      passage.last = flow.shifts[number].at_end(spots[site])
     }
   }
 
   jumps = flow.nodes.sum(node => node.predecessors.size)
-  var region = Region { marks: List.filled(flow.nodes.size, 0), jumps }
+  var region = Region { marks: List.filled(flow.nodes.size, Mark {}), jumps }
   spec uses = plan
   for edit passages in plan {
     invariant every each, planned in plan {
@@ -65,32 +68,28 @@ pub fn plan_carries(flow: Flow, addresses: [Int], assignment: Assignment) -> Lis
 }
 
 // The cost of the code that would be written for these addresses and registers.
-pub fn price(flow: Flow, addresses: [Int], assignment: Assignment) -> Int {
-  var total = 0, latest = List.filled(assignment.registers, nowhere)
+pub fn price(flow: Flow, spots: [Spot], assignment: Assignment) -> Int {
+  var total = 0, latest = List.filled(assignment.registers, Spot { address: unknown })
   for node in flow.nodes {
     var loads = 0
-    latest.fill(nowhere)
+    latest.fill(Spot { address: unknown })
     for site in node.start..node.end {
-      loads += Int(
-        not is_near(
-          replace(edit latest[assignment.of_site[site]], addresses[site]),
-          addresses[site],
-        )
-      )
+      previous = replace(edit latest[assignment.of_site[site]], spots[site])
+      loads += Int(not previous.is_near(spots[site]))
     }
 
     total += loads * node.frequency
   }
 
-  total - plan_carries(flow, addresses, assignment).sum(passages => saving(flow, passages))
+  total - plan_carries(flow, spots, assignment).sum(passages => saving(flow, passages))
 }
 
 // How many fewer loads of one register run than if each block loaded it for itself.
 fn saving(flow: Flow, passages: [Passage]) -> Int {
   var total = 0
   for number, passage in passages {
-    is_carried_in = passage.is_used & (passage.entry != nowhere)
-    saved = Int(is_carried_in) - Int(passage.needs_preload(passage.exit))
+    is_carried_in = passage.is_used & (passage.entry != unknown)
+    saved = Int(is_carried_in) - Int(passage.needs_preload(flow.shifts[number], passage.exit))
     total += saved * flow.nodes[number].frequency
   }
 
@@ -101,11 +100,17 @@ fn saving(flow: Flow, passages: [Passage]) -> Int {
 // they share an allowance of jumps to look at. Each load that's tried adds this many.
 const allowance_per_load = 24
 
+// A block, and the address that it would rely on finding.
+data Member { node: Int, address: Address }
+
+// The latest search that counted a block as a predecessor, and what it asked the block to leave.
+data Mark { search: Int = 0, exit: Address = unknown }
+
 // The blocks that an address would be carried into, which grow backward from those that use it.
 type Region {
-  members: List<Int> = [],
-  frontier: Heap<(Int, Int)> = Heap(),  // Each block that could join, after its priority.
-  marks: List<Int>,  // The latest search that counted each block as a predecessor.
+  members: List<Member> = [],
+  frontier: Heap<(Int, Member)> = Heap(),  // Each block that could join, after its priority.
+  marks: List<Mark>,
   search: Int = 0,
   jumps: Int,  // How many the routine has, which each allowance starts from.
   allowance: Int = 0,
@@ -122,7 +127,7 @@ fn Region.hoist(edit self, flow: Flow, edit passages: List<Passage>) {
   if branches.is_empty() { return }
   gain += @hoist_groups(flow, edit passages, branches)
 
-  var groups_first = passages.map(passage => Passage { ..passage, entry: nowhere, exit: nowhere })
+  var groups_first = passages.map(passage => Passage { ..passage, entry: unknown, exit: unknown })
   var other_gain = @hoist_groups(flow, edit groups_first, branches)
   if other_gain == 0 { return }
   other_gain += @hoist_singly(flow, edit groups_first)
@@ -138,11 +143,11 @@ fn Region.hoist_singly(edit self, flow: Flow, edit passages: [Passage]) -> Int {
   var total = 0
   for number in flow.hottest_first {
     address = passages[number].first
-    if address == nowhere { continue }
+    if address == unknown { continue }
 
     @allowance += flow.nodes[number].predecessors.size
     total += @grow(flow, passages, [number], address)
-    carry_into(flow, edit passages, @members, address)
+    carry_into(flow, edit passages, @members)
   }
 
   total
@@ -162,19 +167,17 @@ fn Region.hoist_groups(
   @allowance = @jumps
   var total = 0
   for groups in branches {
-    var best_gain = 0, members = List<Int>(), address = nowhere
+    var best_gain = 0, members = List<Member>()
     for group in groups {
       // Lone successors come last, and are only tried as rivals to a group that gains.
       if group.nodes.size == 1 and best_gain == 0 { break }
       if group.frequency <= best_gain { continue }
       gain = @grow(flow, passages, group.nodes, group.address)
-      if gain > best_gain {
-        (best_gain, members, address) = (gain, @members, group.address)
-      }
+      if gain > best_gain { (best_gain, members) = (gain, @members) }
     }
 
     total += best_gain
-    carry_into(flow, edit passages, members, address)
+    carry_into(flow, edit passages, members)
   }
 
   total
@@ -182,10 +185,16 @@ fn Region.hoist_groups(
 
 // Looks for cheaper places for these blocks' first loads, which are all of this address. Returns
 // what the best would save, and leaves its blocks in `members`.
-fn Region.grow(edit self, flow: Flow, passages: [Passage], targets: [Int], address: Int) -> Int {
+fn Region.grow(
+  edit self,
+  flow: Flow,
+  passages: [Passage],
+  targets: [Int],
+  address: Address,
+) -> Int {
   proved require passages.size == flow.nodes.size
   proved require every target in targets { passages.get(target)?.first == address }
-  claim every member in @members { can_receive(passages, flow, member, address) }
+  claim can_all_receive(passages, flow, @members)
 
   @members.clear()
   @frontier.clear()
@@ -194,8 +203,8 @@ fn Region.grow(edit self, flow: Flow, passages: [Passage], targets: [Int], addre
   // Each block on the frontier has a load, for now. The targets join first, and then the hottest.
   var cost = 0
   for target in targets {
-    if passages[target].entry != nowhere { continue }
-    @frontier.push((Int.max_value(), target), is_hotter)
+    if passages[target].entry != unknown { continue }
+    @frontier.push((Int.max_value(), Member { node: target, address }), is_hotter)
     @allowance += allowance_per_load
     cost += flow.nodes[target].frequency
   }
@@ -204,41 +213,60 @@ fn Region.grow(edit self, flow: Flow, passages: [Passage], targets: [Int], addre
   unmoved_cost = cost
   var settled = 0, best_cost = cost, best_size = 0
   while settled < best_cost {
-    invariant every member in @members { can_receive(passages, flow, member, address) }
-    invariant every item in @frontier.items() { could_use(passages, item.1, address) }
+    invariant every member in @members {
+      can_receive(passages, flow, member) and is_marked(@marks, @search, flow, member)
+    }
+
+    invariant every item in @frontier.items() { could_use(passages, item.1) }
     decreases @frontier.size + max(@allowance, 0)
 
-    (_, number) = @frontier.pop(is_hotter) else break
-    Node { frequency, predecessors, .. } = flow.nodes[number]
-    can_join = number != flow.prologue()
+    (_, member) = @frontier.pop(is_hotter) else break
+    Node { frequency, predecessors, .. } = flow.nodes[member.node]
+    wanted = member.address
+    can_join = member.node != flow.prologue()
+      and wanted != unknown
       and @spend(predecessors.size)
-      and predecessors.all(link => passages[link.node].can_leave(address))
+      and predecessors.all(
+        link => passages[link.node].can_leave(wanted) & @marks[link.node].allows(@search, wanted)
+      )
 
     if not can_join {
       settled += frequency
       continue
     }
 
-    @members.push(number)
     cost -= frequency
-    for link in predecessors {
-      invariant every item in @frontier.items() { could_use(passages, item.1, address) }
+    for at, link in predecessors {
+      invariant every item in @frontier.items() { could_use(passages, item.1) }
+      invariant every each in @members { is_marked(@marks, @search, flow, each) }
+      invariant every each in predecessors {
+        @marks.get(each.node) is some(mark) and mark.allows(@search, wanted)
+      }
 
-      predecessor = link.node
-      passage = passages[predecessor]
-      is_counted = replace(edit @marks[predecessor], @search) == @search
-      if is_counted | (passage.exit == address) | (not passage.needs_preload(address)) { continue }
+      invariant every done in 0..at {
+        @marks.get(predecessors[done].node) == Mark { search: @search, exit: wanted }
+      }
 
-      added = flow.nodes[predecessor].frequency
+      node = link.node
+      passage = passages[node]
+      is_counted =
+        replace(edit @marks[node], Mark { search: @search, exit: wanted }).search == @search
+      is_free = (passage.exit == wanted) | (not passage.needs_preload(flow.shifts[node], wanted))
+      if is_counted | is_free { continue }
+
+      added = flow.nodes[node].frequency
       cost += added
       if passage.is_used {
         settled += added
-        if settled >= best_cost { break }
       } else {
-        @frontier.push((added, predecessor), is_hotter)
+        @frontier.push(
+          (added, Member { node, address: flow.shifts[node].backward(wanted) }),
+          is_hotter,
+        )
       }
     }
 
+    @members.push(member)
     if cost < best_cost { (best_cost, best_size) = (cost, @members.size) }
   }
 
@@ -246,23 +274,31 @@ fn Region.grow(edit self, flow: Flow, passages: [Passage], targets: [Int], addre
   unmoved_cost - best_cost
 }
 
-// Has these blocks rely on an address, and has every block that leads to one of them leave it.
-fn carry_into(flow: Flow, edit passages: [Passage], members: [Int], address: Int) {
-  proved require is_carried(passages, flow)
-  proved require every member in members { can_receive(passages, flow, member, address) }
+// Two paths back to a block may change a counter by different amounts, and it can only serve one.
+fn Mark.allows(self, search: Int, exit: Address) -> Bool { (@search != search) | (@exit == exit) }
+
+// Has these blocks rely on their addresses, and has every block that leads to one of them leave it.
+fn carry_into(flow: Flow, edit passages: [Passage], members: [Member]) {
+  proved require is_carried(passages, flow) and can_all_receive(passages, flow, members)
   claim is_carried(passages, flow) and has_same_uses(passages, old passages)
 
   for member in members {
-    predecessors = flow.nodes[member].predecessors
+    invariant is_carried(passages, flow) and has_same_uses(passages, old passages)
+    invariant can_all_receive(passages, flow, members)
+
+    predecessors = flow.nodes[member.node].predecessors
     for at, link in predecessors {
       // The exits are set before the entry, so that no block ever relies on one that's missing.
-      invariant is_carried(passages, flow) and only_adds_exits(passages, old passages, address)
-      invariant every done in 0..at { passages.get(predecessors[done].node)?.exit == address }
+      invariant is_carried(passages, flow) and has_same_uses(passages, old passages)
+      invariant can_all_receive(passages, flow, members)
+      invariant every done in 0..at {
+        passages.get(predecessors[done].node)?.exit == member.address
+      }
 
-      passages[link.node].exit = address
+      passages[link.node].exit = member.address
     }
 
-    passages[member].entry = address
+    passages[member.node].entry = member.address
   }
 }
 
@@ -273,4 +309,4 @@ fn Region.spend(edit self, jumps: Int) -> Bool {
   true
 }
 
-fn is_hotter(a: (Int, Int), b: (Int, Int)) -> Bool { a.0 > b.0 }
+fn is_hotter(a: (Int, Member), b: (Int, Member)) -> Bool { a.0 > b.0 }

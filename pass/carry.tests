@@ -4,11 +4,11 @@ import ../tests/samples { tangled }
 test "a group only moves if that saves loads, even where some have moved already" {
   routine = tangled(u64(each(0..300)), 20, 3)
   flow = Flow(routine)
-  positions = flow.positions(declaration_order(routine.variables))
-  var plan = plan_carries(flow, positions, flow.on_one_register())
+  spots = flow.spots_for(declaration_order(routine.variables))
+  var plan = plan_carries(flow, spots, flow.on_one_register())
   before = saving(flow, plan[0])
 
-  var region = Region { marks: List.filled(flow.nodes.size, 0), jumps: 100 }
+  var region = Region { marks: List.filled(flow.nodes.size, Mark {}), jumps: 100 }
   gain = region.hoist_groups(flow, edit plan[0], find_groups(flow, plan[0]))
   expect saving(flow, plan[0]) - before == gain >= 0
 }

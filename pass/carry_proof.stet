@@ -3,7 +3,7 @@
 
 part of carry
 
-// Below, `registers` and `addresses` have an item for each of one block's sites.
+// Below, `registers` and `spots` have an item for each of one block's sites.
 
 // The last of the first `count` sites that uses a register.
 pub spec fn last_use(registers: [u8], count: Int, register: Int) -> Int? {
@@ -21,27 +21,36 @@ pub spec fn last_use(registers: [u8], count: Int, register: Int) -> Int? {
   last_use(registers, count - 1, register)
 }
 
+spec fn is_after(address: Address, spot: Spot, shift: Shift) -> Bool {
+  if spot.sets != shift.sets { return address == unknown }
+  address.counter == spot.address.counter and address.offset == spot.address.offset - shift.added
+}
+
 // Whether a passage is right about its register's part in the first `count` sites.
 pub spec fn Passage.sums_up(
   self,
   register: Int,
   registers: [u8],
-  addresses: [Int],
+  spots: [Spot],
+  shifts: Shifts,
   count: Int,
 ) -> Bool {
-  last = last_use(registers, count, register) else return not @is_used and @first == nowhere
-  @is_used and addresses.get(last) == @last and every at, used in registers {
-    if used == register and last_use(registers, at, register) is none {
-      addresses.get(at) == @first
+  last = last_use(registers, count, register) else return not @is_used and @first == unknown
+  @is_used
+    and spots.get(last) is some(spot)
+    and is_after(@last, spot, shifts.of(spot.address.counter))
+    and every at, used in registers {
+      if used == register and last_use(registers, at, register) is none {
+        spots.get(at) is some(first) and is_after(@first, first, Shift {})
+      }
     }
-  }
 }
 
 // Whether a plan has summed up the nodes before this one, and `count` of this one's sites.
 spec fn is_summed_up(
   plan: [List<Passage>],
   flow: Flow,
-  addresses: [Int],
+  spots: [Spot],
   assignment: Assignment,
   reached: Int,
   count: Int,
@@ -51,7 +60,8 @@ spec fn is_summed_up(
       passages[number].sums_up(
         register,
         node.part_of(assignment.of_site),
-        node.part_of(addresses),
+        node.part_of(spots),
+        flow.shifts[number],
         if number < reached {
           node.end - node.start
         } else if number == reached {
@@ -67,7 +77,7 @@ spec fn is_summed_up(
 // Whether every block gets what it relies on finding in one register, from every jump into it.
 pub spec fn is_carried(passages: [Passage], flow: Flow) -> Bool {
   passages.size == flow.nodes.size and every number, passage in passages {
-    if passage.entry != nowhere {
+    if passage.entry != unknown {
       number != flow.nodes.size - 1
         and (passage.entry == passage.first or not passage.is_used)
         and every link in flow.nodes[number].predecessors {
@@ -80,10 +90,10 @@ pub spec fn is_carried(passages: [Passage], flow: Flow) -> Bool {
 pub spec fn is_plan(
   plan: [List<Passage>],
   flow: Flow,
-  addresses: [Int],
+  spots: [Spot],
   assignment: Assignment,
 ) -> Bool {
-  is_summed_up(plan, flow, addresses, assignment, flow.nodes.size, 0)
+  is_summed_up(plan, flow, spots, assignment, flow.nodes.size, 0)
     and every passages in plan { is_carried(passages, flow) }
 }
 
@@ -95,23 +105,36 @@ spec fn has_same_uses(passages: [Passage], others: [Passage]) -> Bool {
   }
 }
 
-// Whether a block can come to rely on this address, without taking back what another relies on.
-spec fn can_receive(passages: [Passage], flow: Flow, number: Int, address: Int) -> Bool {
-  0 <= number < flow.nodes.size - 1
-    and could_use(passages, number, address)
-    and every link in flow.nodes[number].predecessors {
-      passages.get(link.node) is some(passage) and passage.can_leave(address)
+// Whether a block can come to rely on its address, without taking back what another relies on.
+spec fn can_receive(passages: [Passage], flow: Flow, member: Member) -> Bool {
+  0 <= member.node < flow.nodes.size - 1
+    and could_use(passages, member)
+    and every link in flow.nodes[member.node].predecessors {
+      passages.get(link.node) is some(passage) and passage.can_leave(member.address)
     }
 }
 
-spec fn could_use(passages: [Passage], number: Int, address: Int) -> Bool {
-  passages.get(number) is some(passage) and (passage.first == address or not passage.is_used)
+// Whether they can do so together, since those that share a predecessor ask it for one address.
+spec fn can_all_receive(passages: [Passage], flow: Flow, members: [Member]) -> Bool {
+  (every member in members { can_receive(passages, flow, member) }) and every one in members {
+    every other in members { agree(flow, one, other) }
+  }
 }
 
-// Whether the only exits that have changed were free, and now have this address.
-spec fn only_adds_exits(passages: [Passage], before: [Passage], address: Int) -> Bool {
-  has_same_uses(passages, before) and every number, passage in passages {
-    passage.exit == before[number].exit
-      or (before[number].exit == nowhere and passage.exit == address)
+spec fn agree(flow: Flow, one: Member, other: Member) -> Bool {
+  node = flow.nodes.get(one.node) else return true
+  one.address == other.address
+    or every link in node.predecessors { not has_jump(flow.nodes, link.node, other.node) }
+}
+
+spec fn could_use(passages: [Passage], member: Member) -> Bool {
+  passages.get(member.node) is some(passage)
+    and (passage.first == member.address or not passage.is_used)
+}
+
+// Whether this search has asked each of a member's predecessors for its address.
+spec fn is_marked(marks: [Mark], search: Int, flow: Flow, member: Member) -> Bool {
+  flow.nodes.get(member.node) is some(node) and every link in node.predecessors {
+    marks.get(link.node) is some(mark) and mark.search == search and mark.exit == member.address
   }
 }

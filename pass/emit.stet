@@ -2,15 +2,16 @@
 
 part emit_proof
 
+import ./address { Address, Shifts, Spot, added_in, sets_in, unknown }
 import ./carry { Passage, is_plan, last_use, plan_carries }
 import ./code { Access, Code, CodeBlock, CodeInstruction, Load, Pointer, Step }
-import ./flow { Assignment, Flow, has_jump, is_near, nowhere }
+import ./flow { Assignment, Flow, are_site_shifts, has_jump }
 import ./known {
-  Known, known_from, hands_over, is_good_block, is_linked, is_sure, is_sure_at, is_sure_code,
-  known_after_instructions, known_after_loads, known_at_exit,
+  Known, known_from, hands_over, is_address_of, is_good_block, is_linked, is_sure, is_sure_at,
+  is_sure_code, known_after_instructions, known_after_loads, known_at_exit,
 }
 import ./layout { Layout }
-import ./processor { is_same_instruction, is_word_of, loads_fit }
+import ./processor { is_same_instruction, loads_fit }
 import ./routine { Block, Instruction, Operand, Routine, operands_of }
 
 pub fn emit(routine: Routine, flow: Flow, take layout: Layout, assignment: Assignment) -> Code {
@@ -19,8 +20,8 @@ pub fn emit(routine: Routine, flow: Flow, take layout: Layout, assignment: Assig
   claim result.layout == old layout
   claim is_sure_code(routine, result, assignment.registers)
 
-  addresses = flow.addresses(layout)
-  plan = plan_carries(flow, addresses, assignment)
+  spots = flow.spots(layout.addresses)
+  plan = plan_carries(flow, spots, assignment)
 
   var blocks = List<CodeBlock>()
   for number, source in routine.blocks {
@@ -33,23 +34,24 @@ pub fn emit(routine: Routine, flow: Flow, take layout: Layout, assignment: Assig
     sites = Sites {
       operands: flow.sites[start..end],
       registers: assignment.of_site[start..end],
-      addresses: addresses[start..end],
+      spots: spots[start..end],
+      shifts: flow.shifts[number],
     }
 
     passages = plan.map(each => each[number])
     prove passages == passages_at(plan, number)
-    proof words_have_addresses(routine, number, layout)
+    proof sites_belong(routine, flow, number, layout, spots, sites)
     blocks.push(emit_block(source, sites, passages, layout))
   }
 
   passages = plan.map(each => each[flow.prologue()])
-  code = Code { layout, prologue: preloads(passages), blocks }
-  proof plan_links_blocks(routine, flow, addresses, assignment, plan, code)
+  code = Code { layout, prologue: preloads(passages, Shifts {}), blocks }
+  proof plan_links_blocks(routine, flow, spots, assignment, plan, code)
   code
 }
 
-// One block's sites.
-data Sites { operands: [Operand], registers: [u8], addresses: [Int] }
+// One block's sites, and what it does to the counters.
+data Sites { operands: [Operand], registers: [u8], spots: [Spot], shifts: Shifts }
 
 // Below, `passages` has what each register does in one block.
 
@@ -67,7 +69,7 @@ fn emit_block(source: Block, sites: Sites, passages: [Passage], layout: Layout) 
   block = CodeBlock {
     expects: expected_pointers(passages),
     instructions: with_accesses(source.instructions, accesses),
-    preloads: preloads(passages),
+    preloads: preloads(passages, sites.shifts),
     successors: source.successors,
   }
 
@@ -113,32 +115,37 @@ fn replace_loads(edit accesses: [Access], sites: Sites, passages: [Passage]) {
   claim every at in 0..accesses.size { sites.is_ready(accesses, passages, at) }
   claim every register in 0..passages.size { sites.steps_out(accesses, passages, register) }
 
-  addresses = sites.addresses
+  spots = sites.spots
   var latest = List<Int?>.filled(passages.size, none)
-  for at, address in addresses {
+  for at, spot in spots {
     // A step is only set when its register is next used, so no earlier access relies on it.
     invariant every each in 0..accesses.size { sites.is_ready(accesses, passages, each) }
     invariant every each, last in latest { last == last_use(sites.registers, at, each) }
 
     register = accesses[at].register
     if replace(edit latest[register], at) is some(previous) {
-      if not is_near(addresses[previous], address) { continue }
-      accesses[previous].step = step_between(addresses[previous], address)
+      if not spots[previous].is_near(spot) { continue }
+      accesses[previous].step = step_between(spots[previous].address, spot.address)
       accesses[at].load = none
-    } else if passages[register].entry != nowhere {
+    } else if passages[register].entry != unknown {
       accesses[at].load = none
     }
   }
 
   for register, passage in passages {
-    if latest[register] is some(last) and is_near(passage.last, passage.exit) {
+    if latest[register] is some(last) and passage.last.is_near(passage.exit) {
       accesses[last].step = step_between(passage.last, passage.exit)
     }
   }
 }
 
-fn step_between(from: Int, to: Int) -> Step {
-  if to < from { :down } else if to > from { :up } else { :stay }
+fn step_between(from: Address, to: Address) -> Step {
+  if to.offset < from.offset { :down } else if to.offset > from.offset { :up } else { :stay }
+}
+
+fn pointer_to(register: u8, address: Address) -> Pointer {
+  counter: Int? = if address.is_counted() { address.counter } else { none }
+  Pointer { register, address: address.offset, counter }
 }
 
 fn expected_pointers(passages: [Passage]) -> List<Pointer> {
@@ -146,21 +153,19 @@ fn expected_pointers(passages: [Passage]) -> List<Pointer> {
 
   var pointers = List<Pointer>()
   for register, passage in passages {
-    if passage.entry != nowhere {
-      pointers.push(Pointer { register: u8(register), address: passage.entry })
-    }
+    if passage.entry != unknown { pointers.push(pointer_to(u8(register), passage.entry)) }
   }
 
   pointers
 }
 
-fn preloads(passages: [Passage]) -> List<Pointer> {
-  claim sets_just(result, loaded_exits(passages))
+fn preloads(passages: [Passage], shifts: Shifts) -> List<Pointer> {
+  claim sets_just(result, loaded_exits(passages, shifts))
 
   var pointers = List<Pointer>()
   for register, passage in passages {
-    if passage.needs_preload(passage.exit) {
-      pointers.push(Pointer { register: u8(register), address: passage.exit })
+    if passage.needs_preload(shifts, passage.exit) {
+      pointers.push(pointer_to(u8(register), passage.exit))
     }
   }
 

@@ -2,64 +2,100 @@
 
 part of emit
 
-spec fn if_known(address: Int) -> Known? {
-  if address == nowhere { none } else { Known { address, counter: none } }
+// A spot, in numbers that have no limit.
+spec data Held { counter: Int, sets: Int, offset: Int }
+
+spec fn held_at(spot: Spot, step: Int) -> Held? {
+  if spot.address == unknown { return none }
+  Held { counter: spot.address.counter, sets: spot.sets, offset: spot.address.offset + step }
+}
+
+// What's known after these instructions, of a register that's at this spot.
+spec fn known_after(held: Held?, done: [Instruction]) -> Known? {
+  Held { counter, sets, offset } = try held
+  if sets != sets_in(done, counter) { return none }
+  Known {
+    address: offset - added_in(done, counter),
+    counter: if counter >= 0 { counter } else { none },
+  }
+}
+
+spec fn if_known(address: Address) -> Known? {
+  if address == unknown { return none }
+  Known {
+    address: address.offset,
+    counter: if address.counter >= 0 { address.counter } else { none },
+  }
 }
 
 // First, one block's accesses.
 
+// Whether this is an operand's spot, when it's used after these instructions.
+spec fn is_spot_of(spot: Spot, operand: Operand, done: [Instruction], layout: Layout) -> Bool {
+  if operand is :indexed(_) { return spot == Spot { address: unknown } }
+  known_after(held_at(spot, 0), done) is some(known)
+    and is_address_of(operand, layout.addresses, known)
+}
+
+spec fn Sites.has_spot_at(self, source: Block, layout: Layout, at: Int) -> Bool {
+  operand = source.instructions.get(at)?.operand else return true
+  @spots.get(sites_before(source.instructions, at)) is some(spot)
+    and is_spot_of(spot, operand, source.instructions[..at], layout)
+}
+
 spec fn Sites.belong_to(self, source: Block, layout: Layout) -> Bool {
   @operands == operands_of(source.instructions)
-    and @addresses.size == @operands.size
-    and every at, operand in @operands {
-      if operand is :word(_, _) {
-        @addresses[at] != nowhere and is_word_of(operand, 0, layout.addresses, @addresses[at])
-      } else {
-        @addresses[at] == nowhere
-      }
-    }
+    and @spots.size == @operands.size
+    and @shifts.are_of(source.instructions)
+    and every at in 0..source.instructions.size { @has_spot_at(source, layout, at) }
 }
 
 spec fn Sites.agree_with(self, passages: [Passage]) -> Bool {
-  @registers.size == @addresses.size
+  @registers.size == @spots.size
     and (every register in @registers { register < passages.size })
     and every register, passage in passages {
-      passage.sums_up(register, @registers, @addresses, @registers.size)
-        and (passage.entry == nowhere or passage.entry == passage.first or not passage.is_used)
+      passage.sums_up(register, @registers, @spots, @shifts, @registers.size)
+        and (passage.entry == unknown or passage.entry == passage.first or not passage.is_used)
     }
 }
 
-// What's known of a register after the first `count` accesses, if each of those reached its site.
+// Where a register is after the first `count` accesses, if each of those reached its site.
 spec fn Sites.held(
   self,
   accesses: [Access],
   passages: [Passage],
   count: Int,
   register: Int,
-) -> Known? {
-  last =
-    last_use(@registers, count, register) else return if_known(try passages.get(register)?.entry)
-  used = try if_known(try @addresses.get(last))
-  Known { ..used, address: used.address + (try accesses.get(last)).step.distance }
+) -> Held? {
+  last = last_use(@registers, count, register)
+    else return held_at(Spot { address: try passages.get(register)?.entry }, 0)
+
+  held_at(try @spots.get(last), (try accesses.get(last)).step.distance)
 }
 
 // Whether an access has a load, or else finds its address in its register.
 spec fn Sites.is_ready(self, accesses: [Access], passages: [Passage], at: Int) -> Bool {
   access = accesses.get(at) else return false
-  address = @addresses.get(at) else return false
+  spot = @spots.get(at) else return false
   access.load is not none
-    or (address != nowhere and @held(accesses, passages, at, access.register) == if_known(address))
+    or (spot.address != unknown
+      and @held(accesses, passages, at, access.register) == held_at(spot, 0))
 }
 
 // Whether a register's last step takes it to its exit, if that's in reach.
 spec fn Sites.steps_out(self, accesses: [Access], passages: [Passage], register: Int) -> Bool {
   passage = passages.get(register) else return false
-  not passage.is_used
-    or not is_step(passage.last, passage.exit)
-    or @held(accesses, passages, accesses.size, register) == if_known(passage.exit)
+  last = last_use(@registers, accesses.size, register) else return true
+  not is_step(passage.last, passage.exit)
+    or (accesses.get(last) is some(access)
+      and passage.last.offset + access.step.distance == passage.exit.offset)
 }
 
-spec fn is_step(from: Int, to: Int) -> Bool { to >= 0 and -1 <= to - from <= 1 }
+spec fn is_step(from: Address, to: Address) -> Bool {
+  from.counter == to.counter
+    and to.counter != unknown.counter
+    and -1 <= to.offset - from.offset <= 1
+}
 
 spec fn only_drops_loads(accesses: [Access], before: [Access]) -> Bool {
   accesses.size == before.size and every at, access in accesses {
@@ -140,18 +176,20 @@ spec fn entries(passages: [Passage]) -> [Known?] {
   passages.map(passage => if_known(passage.entry))
 }
 
-spec fn loaded_exits(passages: [Passage]) -> [Known?] {
-  passages.map(passage => loaded_exit(passage))
+spec fn loaded_exits(passages: [Passage], shifts: Shifts) -> [Known?] {
+  passages.map(passage => loaded_exit(passage, shifts))
 }
 
-spec fn loaded_exit(passage: Passage) -> Known? {
+spec fn loaded_exit(passage: Passage, shifts: Shifts) -> Known? {
+  Passage { entry, exit, .. } = passage
+  shift = shifts.of(entry.counter)
   is_there = if passage.is_used {
-    is_step(passage.last, passage.exit)
+    is_step(passage.last, exit)
   } else {
-    passage.entry == passage.exit
+    shift.sets == 0 and entry.counter == exit.counter and entry.offset - shift.added == exit.offset
   }
 
-  if is_there { none } else { if_known(passage.exit) }
+  if is_there { none } else { if_known(exit) }
 }
 
 // Whether some pointers give each register the address that it wants, and leave the others alone.
@@ -177,17 +215,18 @@ spec fn is_made_from(
   source: Block,
   accesses: [Access],
   passages: [Passage],
+  shifts: Shifts,
 ) -> Bool {
   sets_just(block.expects, entries(passages))
     and has_accesses(block.instructions, source.instructions, accesses)
-    and sets_just(block.preloads, loaded_exits(passages))
+    and sets_just(block.preloads, loaded_exits(passages, shifts))
     and block.successors == source.successors
 }
 
 // Whether a block expects only its passages' entries, and is known to leave all of their exits.
 spec fn keeps_to(block: CodeBlock, passages: [Passage]) -> Bool {
   sets_just(block.expects, entries(passages)) and every register, passage in passages {
-    passage.exit == nowhere or known_at_exit(block, register) == if_known(passage.exit)
+    passage.exit == unknown or known_at_exit(block, register) == if_known(passage.exit)
   }
 }
 
@@ -205,11 +244,19 @@ proof fn held_is_known(
   require has_accesses(code, source.instructions, accesses)
   require 0 <= count <= code.size, 0 <= register < passages.size
   decreases count
+
+  spec held = sites.held(accesses, passages, sites_before(source.instructions, count), register)
   claim known_after_instructions(code[..count], register, if_known(passages[register].entry))
-    == sites.held(accesses, passages, sites_before(source.instructions, count), register)
+    == known_after(held, source.instructions[..count])
+  claim if held is some(spot) {
+    spot.sets <= sets_in(source.instructions[..count], spot.counter)
+  }
 
   if count > 0 {
     held_is_known(source, sites, accesses, passages, layout, code, count - 1, register)
+    site_has_operand(source.instructions, count - 1)
+    prove sites.has_spot_at(source, layout, count - 1)
+    prove has_access_at(code, source.instructions, accesses, count - 1)
   }
 }
 
@@ -223,7 +270,7 @@ proof fn block_is_good(
 ) {
   require sites.belong_to(source, layout), sites.agree_with(passages)
   require sites.are_reached(accesses, passages, layout),
-    is_made_from(block, source, accesses, passages)
+    is_made_from(block, source, accesses, passages, sites.shifts)
   claim is_good_block(source, block, layout.addresses, passages.size) and keeps_to(block, passages)
 
   code = block.instructions
@@ -243,7 +290,7 @@ proof fn block_is_good(
 
   sites_are_counted(source.instructions, code.size)
   prove every register, passage in passages {
-    passage.exit == nowhere or known_at_exit(block, register) == if_known(passage.exit)
+    passage.exit == unknown or known_at_exit(block, register) == if_known(passage.exit)
   } by {
     held_is_known(source, sites, accesses, passages, layout, code, code.size, register)
   }
@@ -255,29 +302,40 @@ spec fn passages_at(plan: [List<Passage>], number: Int) -> [Passage] {
   plan.map(passages => passages.get(number) else Passage {})
 }
 
-// No word is mistaken for `nowhere`.
-proof fn words_have_addresses(routine: Routine, number: Int, layout: Layout) {
-  require routine.makes_sense(),
-    layout.separates(routine.variables),
-    0 <= number < routine.blocks.size
-  claim every operand in operands_of(routine.blocks[number].instructions) {
-    if operand is :word(variable, element) {
-      layout.addresses.get(variable) is some(base) and base + element >= 0
-    }
+proof fn sites_belong(
+  routine: Routine,
+  flow: Flow,
+  number: Int,
+  layout: Layout,
+  spots: [Spot],
+  sites: Sites,
+) {
+  require routine.makes_sense(), flow.describes(routine), 0 <= number < routine.blocks.size
+  require flow.has_spots(layout.addresses, spots), identical(sites.shifts, flow.shifts[number])
+  require sites.operands == flow.nodes[number].part_of(flow.sites)
+  require sites.spots == flow.nodes[number].part_of(spots)
+  claim sites.belong_to(routine.blocks[number], layout)
+
+  source = routine.blocks[number]
+  prove sites.operands == operands_of(source.instructions)
+  prove are_site_shifts(flow.nodes[number].part_of(flow.site_shifts), source.instructions)
+  prove every at in 0..source.instructions.size { sites.has_spot_at(source, layout, at) } by {
+    site_has_operand(source.instructions, at)
+    sites_are_counted(source.instructions, at)
   }
 }
 
 proof fn plan_links_blocks(
   routine: Routine,
   flow: Flow,
-  addresses: [Int],
+  spots: [Spot],
   assignment: Assignment,
   plan: [List<Passage>],
   code: Code,
 ) {
-  require routine.makes_sense(), flow.describes(routine), is_plan(plan, flow, addresses, assignment)
+  require routine.makes_sense(), flow.describes(routine), is_plan(plan, flow, spots, assignment)
   require code.blocks.size == routine.blocks.size
-  require sets_just(code.prologue, loaded_exits(passages_at(plan, code.blocks.size)))
+  require sets_just(code.prologue, loaded_exits(passages_at(plan, code.blocks.size), Shifts {}))
   require every number, block in code.blocks {
     block.successors == routine.blocks[number].successors
       and keeps_to(block, passages_at(plan, number))
@@ -291,7 +349,7 @@ proof fn plan_links_blocks(
   } by {
     pointers_are_known(
       code.prologue,
-      loaded_exits(passages_at(plan, prologue)),
+      loaded_exits(passages_at(plan, prologue), Shifts {}),
       pointer.register,
       none,
     )

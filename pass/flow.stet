@@ -1,14 +1,14 @@
 // A routine, flattened for the search. Its accesses are numbered in block order, and called sites.
 
+import ./address { Address, Shift, Shifts, Spot, fixed, unknown }
 import ./code { RegisterCount }
 import ./edges { Edge, estimate_frequencies }
-import ./layout { Layout }
-import ./routine { Block, Operand, Routine, operands_of }
+import ./routine { Block, Instruction, Operand, Routine, operands_of }
 
-// Stands for an address that isn't known, such as an indexed site's. No real address is near it.
+// Stands for a position that isn't known, such as an indexed site's. No real position is near it.
 pub const nowhere = -2
 
-// Whether a register that's just been used at one address can get to another without a load.
+// Whether a register that's just been used at one position can get to another without a load.
 pub fn is_near(from: Int, to: Int) -> Bool { (to >= 0) & (from - to <= 1) & (to - from <= 1) }
 
 // The node at the other end of a jump, and how often the jump is taken.
@@ -29,19 +29,23 @@ pub type Flow {
   pub readonly nodes: List<Node>,         // The routine's blocks, and then the prologue.
   pub readonly hottest_first: List<Int>,  // The nodes, by falling frequency.
   pub readonly branches: List<Int>,       // Those of them that have several jumps out.
+  pub readonly shifts: List<Shifts>,      // What each node does to the counters.
+  pub readonly site_shifts: List<Shift>,  // What each site's block has done to its counter by then.
   squeezed: Squeezed,
 }
   claim every node in @nodes { 0 <= node.start <= node.end <= @sites.size }
+  claim @shifts.size == @nodes.size and @site_shifts.size == @sites.size
 
 // A node's part of a list that has an item for each site.
 pub spec fn Node.part_of<T: Exact>(self, items: [T]) -> [T] {
   if 0 <= @start <= @end <= items.size { items[@start..@end] } else { [] }
 }
 
-// Whether the flow has each of the routine's variables, accesses and jumps.
+// Whether the flow has each of the routine's variables, accesses, changes and jumps.
 pub spec fn Flow.describes(self, routine: Routine) -> Bool {
   @sizes.size == routine.variables.size
     and has_sites(@nodes, @sites, routine.blocks + [Block {}])
+    and has_shifts(@nodes, @shifts, @site_shifts, routine.blocks + [Block {}])
     and has_jump(@nodes, routine.blocks.size, 0)
     and every number, block in routine.blocks {
       every successor in block.successors { has_jump(@nodes, number, successor) }
@@ -52,6 +56,23 @@ spec fn has_sites(nodes: [Node], sites: [Operand], blocks: [Block]) -> Bool {
   nodes.size == blocks.size and every number, node in nodes {
     0 <= node.start <= node.end <= sites.size
       and sites[node.start..node.end] == operands_of(blocks[number].instructions)
+  }
+}
+
+spec fn has_shifts(nodes: [Node], shifts: [Shifts], site_shifts: [Shift], blocks: [Block]) -> Bool {
+  nodes.size == shifts.size == blocks.size and every number, node in nodes {
+    0 <= node.start <= node.end <= site_shifts.size
+      and shifts[number].are_of(blocks[number].instructions)
+      and are_site_shifts(site_shifts[node.start..node.end], blocks[number].instructions)
+  }
+}
+
+pub spec fn are_site_shifts(shifts: [Shift], instructions: [Instruction]) -> Bool {
+  every at, instruction in instructions {
+    if instruction.operand is some(:counted(_, counter, _)) {
+      shifts.get(operands_of(instructions[..at]).size) is some(shift)
+        and shift.is_of(instructions[..at], counter)
+    }
   }
 }
 
@@ -68,8 +89,10 @@ pub fn Flow.new(routine: Routine) -> Flow {
   claim result.describes(routine)
 
   var sites = List<Operand>(), nodes = List<Node>(), edges = List<Edge>()
+  var shifts = List<Shifts>(), site_shifts = List<Shift>()
   for number, block in routine.blocks {
-    invariant has_sites(nodes, sites, routine.blocks[..number])
+    invariant has_sites(nodes, sites, routine.blocks[..number]) and site_shifts.size == sites.size
+    invariant has_shifts(nodes, shifts, site_shifts, routine.blocks[..number])
     invariant every done in 0..number {
       every successor in routine.blocks[done].successors { has_edge(edges, done, successor) }
     }
@@ -82,15 +105,20 @@ pub fn Flow.new(routine: Routine) -> Flow {
       if instruction.operand is some(operand) { sites.push(operand) }
     }
 
+    (at_sites, at_end) = find_shifts(block.instructions)
+    site_shifts.extend(at_sites)
+    shifts.push(at_end)
     nodes.push(Node { start, end: sites.size, frequency: block.frequency })
     for successor in block.successors { edges.push(Edge { from: number, to: successor }) }
   }
 
   edges.push(Edge { from: nodes.size, to: 0 })
   nodes.push(Node { start: sites.size, end: sites.size, frequency: routine.calls })
+  shifts.push(Shifts {})
   estimate_frequencies(edit edges, nodes.map(node => node.frequency))
   for at, edge in edges {
     invariant has_sites(nodes, sites, routine.blocks + [Block {}])
+    invariant has_shifts(nodes, shifts, site_shifts, routine.blocks + [Block {}])
     invariant every done in 0..at { has_jump(nodes, edges[done].from, edges[done].to) }
 
     nodes[edge.from].successors.push(Link { node: edge.to, frequency: edge.frequency })
@@ -102,7 +130,27 @@ pub fn Flow.new(routine: Routine) -> Flow {
   branches = hottest_first.filter(number => nodes[number].successors.size > 1)
   sizes = routine.variables.map(variable => Int(variable.size))
   squeezed = squeeze(sizes, sites)
-  Flow { sizes, sites, nodes, hottest_first, branches, squeezed }
+  Flow { sizes, sites, nodes, hottest_first, branches, shifts, site_shifts, squeezed }
+}
+
+// What a block has done to each site's counter by then, and to every counter by its end.
+fn find_shifts(instructions: [Instruction]) -> (List<Shift>, Shifts) {
+  claim result.0.size == operands_of(instructions).size
+  claim are_site_shifts(result.0, instructions) and result.1.are_of(instructions)
+
+  var at_sites = List<Shift>(), shifts = Shifts {}
+  for at, instruction in instructions {
+    invariant at_sites.size == operands_of(instructions[..at]).size
+    invariant are_site_shifts(at_sites, instructions[..at]) and shifts.are_of(instructions[..at])
+
+    if instruction.operand is some(operand) {
+      at_sites.push(if operand is :counted(_, counter, _) { shifts.of(counter) } else { Shift {} })
+    }
+
+    if instruction.change is some(change) { shifts.apply(change) }
+  }
+
+  (at_sites, shifts)
 }
 
 pub fn Flow.prologue(self) -> Int { @nodes.size - 1 }
@@ -132,24 +180,54 @@ pub fn Flow.on_one_register(self) -> Assignment {
   Assignment { registers: 1, of_site: List.filled(@sites.size, u8(0)) }
 }
 
-// The address of each site.
-pub fn Flow.addresses(self, layout: Layout) -> List<Int> {
-  @sites.map(site => match site {
-    :word(variable, element) => layout.addresses[variable] + element
-    :indexed(_) | :counted(_, _, _) => nowhere
+pub spec fn Flow.has_spots(self, bases: [Int], spots: [Spot]) -> Bool {
+  spots.size == @sites.size
+    and every site, spot in spots { is_spot(spot, @sites[site], @site_shifts[site], bases) }
+}
+
+spec fn is_spot(spot: Spot, site: Operand, shift: Shift, bases: [Int]) -> Bool {
+  Spot { address, sets } = spot
+  match site {
+    :word(variable, element) =>
+      address.counter == fixed and sets == 0 and bases.get(variable) == address.offset - element
+    :indexed(_) => address == unknown and sets == 0
+    :counted(array, counter, offset) => address.counter == counter
+      and sets == shift.sets
+      and bases.get(array) == address.offset - offset - shift.added
+  }
+}
+
+// The spot of each site in its block, given each variable's first word.
+pub fn Flow.spots(self, bases: [Int]) -> List<Spot> {
+  claim @has_spots(bases, result)
+
+  List.filled_by(@sites.size, site => match @sites[site] {
+    :word(variable, element) => Spot { address: Address { offset: bases[variable] + element } }
+    :indexed(_) => Spot { address: unknown }
+    :counted(array, counter, offset) =>
+      Address { counter, offset: bases[array] + offset }.spot(@site_shifts[site])
   })
+}
+
+// The same, with the variables in this order.
+pub fn Flow.spots_for(self, order: [Int]) -> List<Spot> { @spots(pack(@sizes, order)) }
+
+// Where each variable starts, if they're this wide.
+fn pack(widths: [Int], order: [Int]) -> List<Int> {
+  var bases = List.filled(widths.size, 0), next = 0
+  for variable in order {
+    bases[variable] = next
+    next += widths[variable]
+  }
+
+  bases
 }
 
 // Stand-ins for the sites' addresses, with the variables in this order. Two positions are near just
 // when the addresses are, but positions are small enough to index a table, however large the
 // arrays.
 pub fn Flow.positions(self, order: [Int]) -> List<Int> {
-  var bases = List.filled(@sizes.size, 0), next = 0
-  for variable in order {
-    bases[variable] = next
-    next += @squeezed.widths[variable]
-  }
-
+  bases = pack(@squeezed.widths, order)
   List.filled_by(@sites.size, site => match @sites[site] {
     :word(variable, _) => bases[variable] + @squeezed.offsets[site]
     :indexed(_) | :counted(_, _, _) => nowhere

@@ -1,5 +1,5 @@
 import random
-import ./layout { declaration_order }
+import ./layout { Layout, declaration_order }
 import ../tests/samples { tangled }
 
 test "two positions are a step apart just when their addresses are" (seed: u64) {
@@ -8,7 +8,9 @@ test "two positions are a step apart just when their addresses are" (seed: u64) 
   var order = declaration_order(routine.variables), rng = random.new(seed)
   rng.shuffle(edit order)
 
-  (positions, addresses) = (flow.positions(order), flow.addresses(Layout(routine.variables, order)))
+  (positions, spots) = (flow.positions(order), flow.spots_for(order))
+  expect spots == flow.spots(Layout(routine.variables, order).addresses)
+  addresses = spots.map(spot => if spot.address == unknown { nowhere } else { spot.address.offset })
   for site, position in positions {
     expect if addresses[site] == nowhere {
       position == nowhere

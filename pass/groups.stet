@@ -1,14 +1,15 @@
 // Finds the loads that might gain by moving together, as in the cases of a switch.
 
+import ./address { Address, unknown }
 import ./carry { Passage }
-import ./flow { Flow, Node, nowhere }
+import ./flow { Flow, Node }
 
 // Successors of one branch that begin their use of a register at this address.
-pub data Group { address: Int, nodes: List<Int>, frequency: Int }
+pub data Group { address: Address, nodes: List<Int>, frequency: Int }
 
 pub spec fn are_found_in(groups: [Group], passages: [Passage]) -> Bool {
   every group in groups {
-    group.address != nowhere
+    group.address != unknown
       and every node in group.nodes { passages.get(node)?.first == group.address }
   }
 }
@@ -35,7 +36,7 @@ fn may_gain_together(node: Node, passages: [Passage]) -> Bool {
   }
 
   node.successors.any(link => {
-    passages[link.node].first != nowhere and passages[link.node].entry == nowhere
+    passages[link.node].first != unknown and passages[link.node].entry == unknown
   })
 }
 
@@ -44,16 +45,16 @@ fn may_gain_together(node: Node, passages: [Passage]) -> Bool {
 fn groups_at(flow: Flow, passages: [Passage], branch: Int) -> List<Group> {
   claim are_found_in(result, passages)
 
-  var starts = List<(Int, Int)>(), groups = List<Group>()
+  var starts = List<(Address, Int)>(), groups = List<Group>()
   for link in flow.nodes[branch].successors {
     first = passages[link.node].first
-    if first != nowhere { starts.push((first, link.node)) }
+    if first != unknown { starts.push((first, link.node)) }
   }
 
   starts.sort()
   starts.dedup()
   prove every start in starts {
-    start.0 != nowhere and passages.get(start.1)?.first == start.0
+    start.0 != unknown and passages.get(start.1)?.first == start.0
   }
 
   runs = starts.chunks_by(start => start.0)
@@ -63,7 +64,7 @@ fn groups_at(flow: Flow, passages: [Passage], branch: Int) -> List<Group> {
     invariant are_found_in(groups, passages)
 
     prove every start in run {
-      start.0 != nowhere and passages.get(start.1)?.first == start.0
+      start.0 != unknown and passages.get(start.1)?.first == start.0
     }
 
     prove every start in run { start.0 == run[0].0 }
@@ -79,6 +80,6 @@ fn groups_at(flow: Flow, passages: [Passage], branch: Int) -> List<Group> {
   groups
 }
 
-fn group_of(flow: Flow, address: Int, nodes: [Int]) -> Group {
+fn group_of(flow: Flow, address: Address, nodes: [Int]) -> Group {
   Group { address, nodes, frequency: nodes.sum(node => flow.nodes[node].frequency) }
 }

@@ -38,14 +38,14 @@ pub fn search_registers(
   claim result.is_valid(flow, registers) and result.order == order
   claim if succeeds and registers > 1 { Sharer.improve.calls.size >= effort * rounds }
 
-  positions = flow.positions(order)
+  (positions, spots) = (flow.positions(order), flow.spots_for(order))
   var sharer = Sharer(flow), assignment = sharer.first_guess(flow, positions, registers)
-  var best = Choice { order, assignment, cost: price(flow, positions, assignment) }
+  var best = Choice { order, assignment, cost: price(flow, spots, assignment) }
   if registers == 1 { return best }
 
   for _ in 0..effort * rounds {
     sharer.improve(flow, positions, edit assignment)
-    best.keep_cheaper(order, assignment, price(flow, positions, assignment))
+    best.keep_cheaper(order, assignment, price(flow, spots, assignment))
   }
 
   best.try_parking(flow, registers, edit sharer)
@@ -103,7 +103,7 @@ pub fn search_layout(flow: Flow, registers: RegisterCount, effort: Count) -> Cho
 
       order = polish(order, pairs, edit rng)
       positions = flow.positions(order)
-      best.keep_cheaper(order, assignment, price(flow, positions, assignment))
+      best.keep_cheaper(order, assignment, price(flow, flow.spots_for(order), assignment))
     }
   }
 
@@ -120,12 +120,12 @@ fn Choice.try_parking(edit self, flow: Flow, registers: RegisterCount, edit shar
   claim @is_valid(flow, registers) and @order == old @order
 
   order = @order
-  positions = flow.positions(order)
+  (positions, spots) = (flow.positions(order), flow.spots_for(order))
   var free = 1
   while free < registers {
     var assignment = sharer.first_guess(flow, positions, registers, parked: registers - free)
     for _ in 0..parked_rounds { sharer.improve(flow, positions, edit assignment) }
-    @keep_cheaper(order, assignment, price(flow, positions, assignment))
+    @keep_cheaper(order, assignment, price(flow, spots, assignment))
     free *= 2
   }
 }
@@ -142,7 +142,7 @@ fn Choice.refine(edit self, flow: Flow, edit sharer: Sharer, edit rng: random.Rn
     order = polish(order, count_pairs(flow, assignment), edit rng)
     positions = flow.positions(order)
     sharer.improve(flow, positions, edit assignment)
-    @keep_cheaper(order, assignment, price(flow, positions, assignment))
+    @keep_cheaper(order, assignment, price(flow, flow.spots_for(order), assignment))
   }
 }
 

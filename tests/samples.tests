@@ -1,7 +1,7 @@
 // Routines for the tests.
 
 import random
-import stepping { Block, Instruction, Routine, Variable }
+import stepping { Block, Instruction, Operand, Routine, Variable }
 
 // Scalars that are named a, b, c and so on.
 pub fn scalars(count: Int) -> List<Variable> {
@@ -123,3 +123,53 @@ pub fn counted_tangle(seed: u64, most_blocks: Int = 10, most_variables: Int = 9)
 fn any_offset(edit rng: random.Rng) -> Int {
   [0, 0, 0, 0, 1, 1, 1, -1, -1, 2, 0xffff_ffff, -0xffff_ffff][rng.below(12)]
 }
+
+// A block, given as its frequency, its instructions and its successors.
+pub type Written = (Int, Text, List<Int>)
+
+// A routine whose instructions are written as in "sum, x[i-1], x[?], i += 1, set i", where ? is a
+// plain index. "x[i] & set i" is one instruction. Counters are declared as they're first named.
+pub fn written(variables: Str, blocks: [Written]) -> Routine {
+  var routine = Routine {}
+  for variable in variables.words() {
+    (name, size) = variable.trim_suffix("]").cut('[')
+    _ = routine.declare(name, number_in(size else "1"))
+  }
+
+  for (frequency, text, successors) in blocks {
+    var instructions = List<Instruction>()
+    for parts in text.split(',').filter(each => not each.is_blank()) {
+      var instruction = Instruction { operation: "add" }
+      for each in parts.split('&') { read_into(edit instruction, edit routine, each.trim()) }
+      instructions.push(instruction)
+    }
+
+    routine.blocks.push(Block { instructions, successors, frequency })
+  }
+
+  routine
+}
+
+fn read_into(edit instruction: Instruction, edit routine: Routine, text: Str) {
+  match text.words().list() {
+    ["set", name] => instruction.change = :set(counter_named(edit routine, name))
+    [name, "+=", amount] =>
+      instruction.change = :add(counter_named(edit routine, name), number_in(amount))
+    else => instruction.operand = read_operand(edit routine, text)
+  }
+}
+
+fn read_operand(edit routine: Routine, text: Str) -> Operand {
+  (name, inside) = text.trim_suffix("]").cut('[')
+  variable = routine.variables.find_where(each => each.name == name) else panic("no {name}")
+  index = inside else return :word(variable, 0)
+  if index == "?" { return :indexed(variable) }
+  offset = if index.size > 1 { number_in(index[1..]) } else { 0 }
+  :counted(variable, counter_named(edit routine, index[..1]), offset)
+}
+
+fn counter_named(edit routine: Routine, name: Str) -> Int {
+  routine.counters.find_where(each => each == name) else routine.declare_counter(name)
+}
+
+fn number_in(text: Str) -> Int { text.to_int() else panic("{text} isn't a number") }

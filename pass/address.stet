@@ -1,0 +1,107 @@
+// Addresses that may depend on a counter, and what a change of the counter does to them.
+//
+// Changing a counter moves no register, so one that holds 5 + i holds 4 + i after `i += 1`. After
+// i is set, nothing is known of it.
+
+import ./routine { Change, Instruction }
+
+// Stands for no counter. The search compares addresses all the time, and an optional is slower.
+pub const fixed = -1
+
+// A number, plus a counter's value at some moment.
+pub data Address { counter: Int = fixed, offset: Int }
+
+Address is Ordered
+
+// Stands for an address that isn't known, such as an indexed site's.
+pub const unknown = Address { counter: -2, offset: 0 }
+
+pub fn Address.is_counted(self) -> Bool { @counter >= 0 }
+
+// Whether a register that's just been used at this address can get to another without a load.
+pub fn Address.is_near(self, to: Address) -> Bool {
+  is_comparable = (@counter == to.counter) & (to.counter != unknown.counter)
+  is_comparable & (@offset - to.offset <= 1) & (to.offset - @offset <= 1)
+}
+
+// What some instructions do to one counter: how often they set it, and all that they add to it.
+pub data Shift { sets: Int = 0, added: Int = 0 }
+
+pub fn Shift.then(self, next: Shift) -> Shift {
+  Shift { sets: @sets + next.sets, added: @added + next.added }
+}
+
+// An address in a run of instructions, restated so that it stays the same as the run goes on. Two
+// can only be compared if their counter wasn't set in between.
+pub data Spot { address: Address, sets: Int = 0 }
+
+// Below, `shift` is what the run has done to the address's counter so far.
+
+pub fn Address.spot(self, shift: Shift) -> Spot {
+  Spot { address: Address { ..self, offset: @offset + shift.added }, sets: shift.sets }
+}
+
+pub fn Spot.after(self, shift: Shift) -> Address {
+  if @sets != shift.sets { return unknown }
+  Address { ..@address, offset: @address.offset - shift.added }
+}
+
+pub fn Spot.at_start(self) -> Address { @after(Shift {}) }
+
+pub fn Spot.is_near(self, to: Spot) -> Bool { (@sets == to.sets) & @address.is_near(to.address) }
+
+// What a run of instructions does to each counter.
+pub data Shifts { by_counter: Map<Int, Shift> = Map() }
+
+pub inline fn Shifts.of(self, counter: Int) -> Shift {
+  if counter < 0 { Shift {} } else { @by_counter.get(counter) else Shift {} }
+}
+
+pub fn Shifts.add(edit self, counter: Int, shift: Shift) {
+  @by_counter[counter] = @of(counter).then(shift)
+}
+
+pub fn Shifts.apply(edit self, change: Change) {
+  match change {
+    :add(counter, amount) => @add(counter, Shift { added: amount })
+    :set(counter) => @add(counter, Shift { sets: 1 })
+  }
+}
+
+pub inline fn Shifts.at_end(self, spot: Spot) -> Address { spot.after(@of(spot.address.counter)) }
+
+// What an idle register holds after the run, if it held this address before it.
+pub inline fn Shifts.forward(self, address: Address) -> Address { @at_end(Spot { address }) }
+
+// What an idle register has to hold before the run, in order to hold this address after it.
+pub inline fn Shifts.backward(self, address: Address) -> Address {
+  address.spot(@of(address.counter)).at_start()
+}
+
+pub spec fn sets_in(instructions: [Instruction], counter: Int) -> Int {
+  claim result >= 0 and (counter >= 0 or result == 0)
+
+  last = instructions.last() else return 0
+  is_set = last.change is some(:set(changed)) and changed == counter >= 0
+  sets_in(instructions[..instructions.size - 1], counter) + Int(is_set)
+}
+
+pub spec fn added_in(instructions: [Instruction], counter: Int) -> Int {
+  claim counter >= 0 or result == 0
+
+  last = instructions.last() else return 0
+  before = added_in(instructions[..instructions.size - 1], counter)
+  if last.change is some(:add(changed, amount)) and changed == counter >= 0 {
+    before + amount
+  } else {
+    before
+  }
+}
+
+pub spec fn Shift.is_of(self, instructions: [Instruction], counter: Int) -> Bool {
+  @sets == sets_in(instructions, counter) and @added == added_in(instructions, counter)
+}
+
+pub spec fn Shifts.are_of(self, instructions: [Instruction]) -> Bool {
+  every counter: Int { @of(counter).is_of(instructions, counter) }
+}

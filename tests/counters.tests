@@ -1,0 +1,90 @@
+// How registers follow counters.
+
+import stepping { Routine, arrange, listing }
+import ./machine { expect_runs_correctly }
+import ./samples { Written, written }
+
+// The cost, which has to be the same in declaration order as where the pass chooses the layout.
+fn cost(routine: Routine, registers: Int) -> Int {
+  arranged = arrange(routine, registers)
+  expect_runs_correctly(routine, arranged.code, registers)
+  expect arranged.cost == arranged.declared_cost
+  arranged.cost
+}
+
+fn over_arrays(blocks: [Written]) -> Routine { written("x[4096] y[4096]", blocks) }
+
+fn loop_of(instructions: Str) -> Routine {
+  over_arrays([(1, "set i", [1]), (1000, instructions, [1, 2]), (1, "", [])])
+}
+
+test "the load leaves a loop just where free steps keep up with the counter" {
+  (instructions, loads) = each(
+    ("x[i], x[i-1], x[i], i += 1", 1),
+    ("i += -1, x[i]", 1),
+    ("x[i], x[i+1], i += 2", 1),
+    ("x[i], i += 2", 1000),
+    ("x[i], x[i+1] & set i", 1000),
+    ("x[i] & i += 0, set j", 1),
+    ("x[i], i += 4294967295, x[i-4294967294], i += -4294967293", 1),
+    ("x[i], set i, x[i+1]", 1001),
+    ("x[?], i += 1", 1000),
+  )
+
+  expect cost(loop_of(instructions), 1) == loads
+}
+
+test "a rare path with no access gets the load" {
+  routine = over_arrays([
+    (1, "set i", [1]),
+    (1000, "", [2, 3]),
+    (900, "x[i]", [4]),
+    (100, "", [4]),
+    (1000, "i += 1", [1, 5]),
+    (1, "", []),
+  ])
+
+  expect cost(routine, 1) == 101
+  expect arrange(routine, 1).code.blocks.map(each => each.preloads.size) == [1, 0, 0, 1, 0, 0]
+}
+
+test "a ring buffer loads in the prologue, and where its counter is set" {
+  routine = over_arrays([
+    (1000, "x[i], i += 1", [1, 2]),
+    (10, "set i", [2]),
+    (1000, "", [0, 3]),
+    (1, "", []),
+  ])
+
+  expect cost(routine, 1) == 11
+  code = arrange(routine, 1).code
+  expect code.prologue.size == 1 and code.blocks[1].preloads.size == 1
+}
+
+test "an offset isn't checked against its array" {
+  expect cost(written("x[8]", [(1, "x[i+100]", [])]), 1) == 1
+}
+
+test "an address may be below 0" { expect cost(loop_of("x[i{each(-4..0)}], i += 1"), 1) == 1 }
+
+test "the listing of a loop over an array" {
+  var routine = written("x[8] s", [(8, "x[i-1] & i += 1", [0, 1]), (1, "s", [])])
+  routine.blocks[1].instructions[0].operation = "store"
+  expect cost(routine, 1) == 2
+  expect listing(routine, arrange(routine, 1).code) == """
+    memory:
+      0: x[8]
+      8: s
+    prologue:
+      ar0 = -1 + i
+    block 0:
+      add *ar0+       ; x[i-1]
+      ; i += 1
+      goto block 0 or block 1
+    block 1:
+      ar0 = 8
+      store *ar0      ; s
+      return
+
+    """
+}
