@@ -16,10 +16,10 @@ Address is Ordered
 // Stands for an address that isn't known, such as an indexed site's.
 pub const unknown = Address { counter: -2, offset: 0 }
 
-pub fn Address.is_counted(self) -> Bool { @counter >= 0 }
+pub inline fn Address.is_counted(self) -> Bool { @counter >= 0 }
 
 // Whether a register that's just been used at this address can get to another without a load.
-pub fn Address.is_near(self, to: Address) -> Bool {
+pub inline fn Address.is_near(self, to: Address) -> Bool {
   is_comparable = (@counter == to.counter) & (to.counter != unknown.counter)
   is_comparable & (@offset - to.offset <= 1) & (to.offset - @offset <= 1)
 }
@@ -37,18 +37,20 @@ pub data Spot { address: Address, sets: Int = 0 }
 
 // Below, `shift` is what the run has done to the address's counter so far.
 
-pub fn Address.spot(self, shift: Shift) -> Spot {
+pub inline fn Address.spot(self, shift: Shift) -> Spot {
   Spot { address: Address { ..self, offset: @offset + shift.added }, sets: shift.sets }
 }
 
-pub fn Spot.after(self, shift: Shift) -> Address {
+pub inline fn Spot.after(self, shift: Shift) -> Address {
   if @sets != shift.sets { return unknown }
   Address { ..@address, offset: @address.offset - shift.added }
 }
 
-pub fn Spot.at_start(self) -> Address { @after(Shift {}) }
+pub inline fn Spot.at_start(self) -> Address { @after(Shift {}) }
 
-pub fn Spot.is_near(self, to: Spot) -> Bool { (@sets == to.sets) & @address.is_near(to.address) }
+pub inline fn Spot.is_near(self, to: Spot) -> Bool {
+  (@sets == to.sets) & @address.is_near(to.address)
+}
 
 // What a run of instructions does to each counter.
 pub data Shifts { by_counter: Map<Int, Shift> = Map() }

@@ -24,13 +24,14 @@ pub data Passage {
 // Whether the block has to end with a load, in order to leave this address in the register. The
 // tests of passages are hard to predict, so the hottest ones don't branch.
 pub fn Passage.needs_preload(self, shifts: Shifts, address: Address) -> Bool {
-  is_there =
-    (@is_used & @last.is_near(address)) | ((not @is_used) & (shifts.forward(@entry) == address))
+  is_there = @steps_to(address) | ((not @is_used) & (shifts.forward(@entry) == address))
   (address != unknown) & (not is_there)
 }
 
+inline fn Passage.steps_to(self, address: Address) -> Bool { @is_used & @last.is_near(address) }
+
 // A block that branches can leave only one address in the register.
-fn Passage.can_leave(self, address: Address) -> Bool { (@exit == unknown) | (@exit == address) }
+inline fn Passage.can_leave(self, address: Address) -> Bool { @exit == unknown or @exit == address }
 
 // Returns a passage for each register, and in that for each node.
 pub fn plan_carries(flow: Flow, spots: [Spot], assignment: Assignment) -> List<List<Passage>> {
@@ -218,6 +219,7 @@ fn Region.grow(
     }
 
     invariant every item in @frontier.items() { could_use(passages, item.1) }
+    invariant @stays_at_if_fixed(address)
     decreases @frontier.size + max(@allowance, 0)
 
     (_, member) = @frontier.pop(is_hotter) else break
@@ -226,9 +228,9 @@ fn Region.grow(
     can_join = member.node != flow.prologue()
       and wanted != unknown
       and @spend(predecessors.size)
-      and predecessors.all(
-        link => passages[link.node].can_leave(wanted) & @marks[link.node].allows(@search, wanted)
-      )
+      and predecessors.all(link => passages[link.node].can_leave(wanted))
+      and not (address.is_counted()
+        and predecessors.any(link => @marks[link.node].forbids(@search, wanted)))
 
     if not can_join {
       settled += frequency
@@ -238,9 +240,12 @@ fn Region.grow(
     cost -= frequency
     for at, link in predecessors {
       invariant every item in @frontier.items() { could_use(passages, item.1) }
+      invariant @stays_at_if_fixed(address)
       invariant every each in @members { is_marked(@marks, @search, flow, each) }
-      invariant every each in predecessors {
-        @marks.get(each.node) is some(mark) and mark.allows(@search, wanted)
+      invariant if address.is_counted() {
+        every each in predecessors {
+          @marks.get(each.node) is some(mark) and not mark.forbids(@search, wanted)
+        }
       }
 
       invariant every done in 0..at {
@@ -251,13 +256,14 @@ fn Region.grow(
       passage = passages[node]
       is_counted =
         replace(edit @marks[node], Mark { search: @search, exit: wanted }).search == @search
-      is_free = (passage.exit == wanted) | (not passage.needs_preload(flow.shifts[node], wanted))
+      is_free = (passage.exit == wanted) | passage.steps_to(wanted)
       if is_counted | is_free { continue }
 
       added = flow.nodes[node].frequency
       cost += added
       if passage.is_used {
         settled += added
+        if settled >= best_cost { break }
       } else {
         @frontier.push(
           (added, Member { node, address: flow.shifts[node].backward(wanted) }),
@@ -266,6 +272,7 @@ fn Region.grow(
       }
     }
 
+    if settled >= best_cost { break }
     @members.push(member)
     if cost < best_cost { (best_cost, best_size) = (cost, @members.size) }
   }
@@ -275,7 +282,7 @@ fn Region.grow(
 }
 
 // Two paths back to a block may change a counter by different amounts, and it can only serve one.
-fn Mark.allows(self, search: Int, exit: Address) -> Bool { (@search != search) | (@exit == exit) }
+fn Mark.forbids(self, search: Int, exit: Address) -> Bool { @search == search and @exit != exit }
 
 // Has these blocks rely on their addresses, and has every block that leads to one of them leave it.
 fn carry_into(flow: Flow, edit passages: [Passage], members: [Member]) {

@@ -138,3 +138,10 @@ spec fn is_marked(marks: [Mark], search: Int, flow: Flow, member: Member) -> Boo
     marks.get(link.node) is some(mark) and mark.search == search and mark.exit == member.address
   }
 }
+
+// An address with no counter is the same all through its region, so its marks can't clash.
+spec fn Region.stays_at_if_fixed(self, address: Address) -> Bool {
+  address.is_counted()
+    or ((every member in @members { member.address == address })
+      and every item in @frontier.items() { item.1.address == address })
+}
