@@ -8,6 +8,7 @@ import ./pass/code as target
 import ./pass/flow { Flow }
 import ./pass/layout as memory
 import ./pass/listing as assembly
+import ./pass/plain { plain_version }
 import ./pass/processor { Run, is_correct, is_cost, is_profile, loads_run }
 import ./pass/routine as source
 
@@ -87,10 +88,10 @@ pub fn arrange(
   }
 
   routine.validate()
-  flow = Flow(routine)
+  (flow, plain) = (Flow(routine), plain_version(routine))
   order = memory.declaration_order(routine.variables)
-  declared = code_for_order(routine, flow, order, registers, effort)
-  found = code_for_any_order(routine, flow, registers, effort)
+  declared = code_for_order(routine, flow, plain, order, registers, effort)
+  found = code_for_any_order(routine, flow, plain, registers, effort).code
 
   (declared_cost, found_cost) = (declared.cost(routine), found.cost(routine))
   if found_cost < declared_cost {
@@ -120,8 +121,8 @@ pub fn rewrite(
 
   routine.validate()
   _ = Layout(routine.variables, order)
-  flow = Flow(routine)
-  code_for_order(routine, flow, order, registers, effort)
+  (flow, plain) = (Flow(routine), plain_version(routine))
+  code_for_order(routine, flow, plain, order, registers, effort)
 }
 
 // Nobody gets cheaper code by claiming fewer registers than they have, for any number up to 8.
@@ -143,12 +144,12 @@ pub proof fn spare_registers_cost_nothing(
     honest.cost(routine) <= modest.cost(routine)
   }
 
-  if routine.makes_sense() and Flow(routine) returns flow {
+  if routine.makes_sense() and Flow(routine) returns flow and plain_version(routine) returns plain {
     unchanged = memory.declaration_order(routine.variables)
-    cheapest.given_order_never_loses(routine, flow, unchanged, claimed, registers, effort)
-    cheapest.any_order_never_loses(routine, flow, claimed, registers, effort)
+    cheapest.given_order_never_loses(routine, flow, plain, unchanged, claimed, registers, effort)
+    cheapest.any_order_never_loses(routine, flow, plain, claimed, registers, effort)
     if memory.is_order(order, routine.variables.size) {
-      cheapest.given_order_never_loses(routine, flow, order, claimed, registers, effort)
+      cheapest.given_order_never_loses(routine, flow, plain, order, claimed, registers, effort)
     }
   }
 }

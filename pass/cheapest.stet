@@ -1,7 +1,8 @@
 // Turns the searches' choices into code, and keeps the cheapest.
 //
 // A search can do worse with more registers, but code for fewer runs on a processor with more. So
-// each search is also made with every smaller number, up to a limit.
+// each search is also made with every smaller number, up to a limit. In the same way, it's also
+// made for the routine's plain version, if it has one.
 
 part cheapest_proof
 
@@ -10,6 +11,7 @@ import ./code { Code, RegisterCount }
 import ./emit { emit }
 import ./flow { Flow }
 import ./layout { Layout, is_order }
+import ./plain { Plain, stands_for, with_counters }
 import ./processor { is_correct }
 import ./routine { Count, Routine }
 import ./search { Choice, search_layout, search_registers }
@@ -25,69 +27,110 @@ fn next_fewer(registers: RegisterCount) -> RegisterCount? {
 pub fn code_for_order(
   routine: Routine,
   flow: Flow,
+  plain: Plain?,
   order: [Int],
   registers: RegisterCount,
   effort: Count,
 ) -> Code {
-  proved require routine.makes_sense() and flow.describes(routine)
-  proved require is_order(order, flow.sizes.size)
+  proved require is_ready(routine, flow, plain) and is_order(order, flow.sizes.size)
   decreases registers
   claim result.layout.order == order and result.layout.packs(routine.variables)
   claim is_correct(routine, result, registers)
 
-  fewer = next_fewer(registers) else return try_order(routine, flow, order, registers, effort)
-  frugal = code_for_order(routine, flow, order, fewer, effort)
-  cheaper(routine, frugal, try_order(routine, flow, order, registers, effort))
+  fewer =
+    next_fewer(registers) else return try_order(routine, flow, plain, order, registers, effort)
+  frugal = code_for_order(routine, flow, plain, order, fewer, effort)
+  cheaper(routine, frugal, try_order(routine, flow, plain, order, registers, effort))
 }
+
+// The cheapest code for a routine, and the code that its plain version would get.
+pub data Cheapest { code: Code, plain: Code? }
 
 // The cheapest code that's found for an order of the search's own.
 pub fn code_for_any_order(
   routine: Routine,
   flow: Flow,
+  plain: Plain?,
+  registers: RegisterCount,
+  effort: Count,
+) -> Cheapest {
+  proved require is_ready(routine, flow, plain)
+  decreases registers
+  claim result.code.layout.packs(routine.variables) and is_correct(routine, result.code, registers)
+  claim if code_for_order(
+    routine, flow, plain, result.code.layout.order, registers, effort,
+  ) returns again {
+    result.code.cost(routine) <= again.cost(routine)
+  }
+
+  var frugal: Cheapest? = none, plain_code: Code? = none
+  if next_fewer(registers) is some(fewer) {
+    frugal = code_for_any_order(routine, flow, plain, fewer, effort)
+  }
+
+  var searched = checked_code(routine, flow, search_layout(flow, registers, effort), registers)
+  if plain is some(other) {
+    unsettled = checked_code(
+      other.routine,
+      other.flow,
+      search_layout(other.flow, registers, effort),
+      registers,
+    )
+    rival = settle(other.routine, other.flow, none, frugal?.plain, unsettled, registers, effort)
+    searched = cheaper(routine, searched, recast(routine, other, rival, registers))
+    plain_code = rival
+  }
+
+  code = settle(routine, flow, plain, frugal?.code, searched, registers, effort)
+  Cheapest { code, plain: plain_code }
+}
+
+// Chooses between the code from a search for a layout, and the cheapest for fewer registers.
+fn settle(
+  routine: Routine,
+  flow: Flow,
+  plain: Plain?,
+  earlier: Code?,
+  take searched: Code,
   registers: RegisterCount,
   effort: Count,
 ) -> Code {
-  proved require routine.makes_sense() and flow.describes(routine)
-  decreases registers
-  claim result.layout.packs(routine.variables) and is_correct(routine, result, registers)
-  claim if code_for_order(routine, flow, result.layout.order, registers, effort) returns again {
-    result.cost(routine) <= again.cost(routine)
-  }
+  proved require is_ready(routine, flow, plain)
 
-  fewer = next_fewer(registers) else return try_new_order(routine, flow, registers, effort)
-  frugal = code_for_any_order(routine, flow, fewer, effort)
-  found = try_new_order(routine, flow, registers, effort)
+  // The search for a layout gives each order few rounds, so its registers can often be bettered.
+  rewritten = try_order(routine, flow, plain, searched.layout.order, registers, effort)
+  found = cheaper(routine, searched, rewritten)
+  fewer = next_fewer(registers) else return found
+  frugal = earlier else return found
 
   // The order that wins is tried with each number of registers that it hasn't had yet.
   if found.cost(routine) < frugal.cost(routine) {
-    cheaper(routine, found, code_for_order(routine, flow, found.layout.order, fewer, effort))
+    cheaper(routine, found, code_for_order(routine, flow, plain, found.layout.order, fewer, effort))
   } else {
-    cheaper(routine, frugal, try_order(routine, flow, frugal.layout.order, registers, effort))
+    cheaper(
+      routine,
+      frugal,
+      try_order(routine, flow, plain, frugal.layout.order, registers, effort),
+    )
   }
 }
 
-// The next two search with just one number of registers.
-
+// Searches with just one number of registers.
 fn try_order(
   routine: Routine,
   flow: Flow,
+  plain: Plain?,
   order: [Int],
   registers: RegisterCount,
   effort: Count,
 ) -> Code {
-  proved require routine.makes_sense() and flow.describes(routine)
-  proved require is_order(order, flow.sizes.size)
+  proved require is_ready(routine, flow, plain) and is_order(order, flow.sizes.size)
 
-  checked_code(routine, flow, search_registers(flow, order, registers, effort), registers)
-}
-
-// The search for a layout gives each order few rounds, so its registers can often be bettered.
-fn try_new_order(routine: Routine, flow: Flow, registers: RegisterCount, effort: Count) -> Code {
-  proved require routine.makes_sense() and flow.describes(routine)
-
-  searched = checked_code(routine, flow, search_layout(flow, registers, effort), registers)
-  rewritten = try_order(routine, flow, searched.layout.order, registers, effort)
-  cheaper(routine, searched, rewritten)
+  code = checked_code(routine, flow, search_registers(flow, order, registers, effort), registers)
+  other = plain else return code
+  choice = search_registers(other.flow, order, registers, effort)
+  rival = checked_code(other.routine, other.flow, choice, registers)
+  cheaper(routine, code, recast(routine, other, rival, registers))
 }
 
 // The first wins a tie.
@@ -108,6 +151,13 @@ fn checked_code(routine: Routine, flow: Flow, choice: Choice, registers: Registe
   }
 
   code = emit(routine, flow, layout, choice.assignment)
+  if not is_faithful(routine, code, registers) { impossible("the pass wrote code that's wrong") }
+  code
+}
+
+// Turns code for the plain version into code for the routine, and checks it in the same way.
+fn recast(routine: Routine, _plain: Plain, rival: Code, registers: RegisterCount) -> Code {
+  code = with_counters(routine, rival)
   if not is_faithful(routine, code, registers) { impossible("the pass wrote code that's wrong") }
   code
 }

@@ -3,42 +3,48 @@
 
 part of cheapest
 
+pub spec fn is_ready(routine: Routine, flow: Flow, plain: Plain?) -> Bool {
+  routine.makes_sense() and flow.describes(routine) and stands_for(plain, routine)
+}
+
 pub proof fn given_order_never_loses(
   routine: Routine,
   flow: Flow,
+  plain: Plain?,
   order: [Int],
   claimed: RegisterCount,
   registers: RegisterCount,
   effort: Count,
 ) {
-  require routine.makes_sense(), flow.describes(routine), is_order(order, flow.sizes.size)
+  require is_ready(routine, flow, plain), is_order(order, flow.sizes.size)
   require claimed <= min(registers, most_retried)
   decreases registers
-  claim if code_for_order(routine, flow, order, registers, effort) returns honest
-      and code_for_order(routine, flow, order, claimed, effort) returns modest {
+  claim if code_for_order(routine, flow, plain, order, registers, effort) returns honest
+      and code_for_order(routine, flow, plain, order, claimed, effort) returns modest {
     honest.cost(routine) <= modest.cost(routine)
   }
 
   if claimed < registers and next_fewer(registers) is some(fewer) {
-    given_order_never_loses(routine, flow, order, claimed, fewer, effort)
+    given_order_never_loses(routine, flow, plain, order, claimed, fewer, effort)
   }
 }
 
 pub proof fn any_order_never_loses(
   routine: Routine,
   flow: Flow,
+  plain: Plain?,
   claimed: RegisterCount,
   registers: RegisterCount,
   effort: Count,
 ) {
-  require routine.makes_sense(), flow.describes(routine), claimed <= min(registers, most_retried)
+  require is_ready(routine, flow, plain), claimed <= min(registers, most_retried)
   decreases registers
-  claim if code_for_any_order(routine, flow, registers, effort) returns honest
-      and code_for_any_order(routine, flow, claimed, effort) returns modest {
-    honest.cost(routine) <= modest.cost(routine)
+  claim if code_for_any_order(routine, flow, plain, registers, effort) returns honest
+      and code_for_any_order(routine, flow, plain, claimed, effort) returns modest {
+    honest.code.cost(routine) <= modest.code.cost(routine)
   }
 
   if claimed < registers and next_fewer(registers) is some(fewer) {
-    any_order_never_loses(routine, flow, claimed, fewer, effort)
+    any_order_never_loses(routine, flow, plain, claimed, fewer, effort)
   }
 }
