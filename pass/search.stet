@@ -38,8 +38,9 @@ pub fn search_registers(
   claim result.is_valid(flow, registers) and result.order == order
   claim if succeeds and registers > 1 { Sharer.improve.calls.size >= effort * rounds }
 
-  (positions, spots) = (flow.positions(order), flow.spots_for(order))
-  var sharer = Sharer(flow), assignment = sharer.first_guess(flow, positions, registers)
+  var sharer = Sharer(flow, order)
+  (positions, spots) = (sharer.positions(flow, order), flow.spots_for(order))
+  var assignment = sharer.first_guess(flow, positions, registers)
   var best = Choice { order, assignment, cost: price(flow, spots, assignment) }
   if registers == 1 { return best }
 
@@ -61,13 +62,13 @@ pub fn search_layout(flow: Flow, registers: RegisterCount, effort: Count) -> Cho
   // Each start deals once.
   claim if succeeds { deal_variables.calls.size == effort }
 
-  var sharer = Sharer(flow), rng = random.new(3)
   var best = Choice {
     order: List.filled_by(flow.sizes.size, variable => variable),
     assignment: flow.on_one_register(),
     cost: Int.max_value(),
   }
 
+  var sharer = Sharer(flow, best.order), rng = random.new(3)
   for start in 0..effort {
     // Each register costs a load to set up, and the rounds seldom give one up. So every other start
     // does its first half with one fewer than the best answer has.
@@ -86,7 +87,7 @@ pub fn search_layout(flow: Flow, registers: RegisterCount, effort: Count) -> Cho
     if start > 0 and groups == 1 { rng.shuffle(edit order) }
     proof shuffling_keeps_order(order, chained, flow.sizes.size)
 
-    var positions = flow.positions(order)
+    var positions = sharer.positions(flow, order)
     if not is_frugal { assignment = sharer.first_guess(flow, positions, registers) }
 
     for round in 0..rounds {
@@ -102,7 +103,7 @@ pub fn search_layout(flow: Flow, registers: RegisterCount, effort: Count) -> Cho
       }
 
       order = polish(order, pairs, edit rng)
-      positions = flow.positions(order)
+      positions = sharer.positions(flow, order)
       best.keep_cheaper(order, assignment, price(flow, flow.spots_for(order), assignment))
     }
   }
@@ -120,7 +121,7 @@ fn Choice.try_parking(edit self, flow: Flow, registers: RegisterCount, edit shar
   claim @is_valid(flow, registers) and @order == old @order
 
   order = @order
-  (positions, spots) = (flow.positions(order), flow.spots_for(order))
+  (positions, spots) = (sharer.positions(flow, order), flow.spots_for(order))
   var free = 1
   while free < registers {
     var assignment = sharer.first_guess(flow, positions, registers, parked: registers - free)
@@ -140,7 +141,7 @@ fn Choice.refine(edit self, flow: Flow, edit sharer: Sharer, edit rng: random.Rn
     invariant is_order(order, flow.sizes.size) and @is_valid(flow, old @assignment.registers)
 
     order = polish(order, count_pairs(flow, assignment), edit rng)
-    positions = flow.positions(order)
+    positions = sharer.positions(flow, order)
     sharer.improve(flow, positions, edit assignment)
     @keep_cheaper(order, assignment, price(flow, flow.spots_for(order), assignment))
   }

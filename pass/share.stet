@@ -5,19 +5,21 @@
 // This only estimates costs. Any choice of registers gives correct code.
 
 import random
+import ./address { Address, unknown }
 import ./code { RegisterCount }
 import ./flow { Assignment, Flow, is_near, nowhere }
 import ./split { Bounds, Splitter, Visit, cost_of }
 import ./traces { Trace, find_traces }
+import ./tracks { Tracks }
 
 // What a trace does with a register, at the border between two of its nodes.
 type Hold =
   | untouched  // It never uses the register.
   | spare      // It will load the register before it next uses it.
-  | holds(Int)
+  | holds(Address)
 
-fn Hold.address(self) -> Int {
-  if self is :holds(address) { address } else { nowhere }
+fn Hold.address(self) -> Address {
+  if self is :holds(address) { address } else { unknown }
 }
 
 // The holds on a pair of registers, before and after a node.
@@ -26,6 +28,7 @@ data Borders { entry: [Hold; 2] = [:untouched; 2], exit: [Hold; 2] = [:untouched
 pub type Sharer {
   traces: List<Trace>,
   is_joined: List<Bool>,  // Whether a colder trace starts or ends at each trace.
+  tracks: Tracks,
   splitter: Splitter,
   rng: random.Rng,
   // The rest is working space.
@@ -35,16 +38,23 @@ pub type Sharer {
   is_stepped_to: List<Bool> = [],  // Whether each visit does without a load.
 }
 
-pub fn Sharer.new(flow: Flow) -> Sharer {
+// It can be used for other orders than this, but then misjudges counted steps between two arrays.
+pub fn Sharer.new(flow: Flow, order: [Int]) -> Sharer {
   traces = find_traces(flow)
+  tracks = Tracks(flow, traces, order)
   Sharer {
     is_joined: find_joined(flow, traces),
     traces,
-    splitter: Splitter(flow.position_limit(), 1),
+    splitter: Splitter(tracks.position_limit(), 1),
+    tracks,
     rng: random.new(2),
     borders: List.filled(flow.nodes.size, Borders {}),
     sites: List.filled(flow.sites.size, 0),
   }
+}
+
+pub fn Sharer.positions(self, flow: Flow, order: [Int]) -> List<Int> {
+  @tracks.site_positions(flow, order)
 }
 
 fn find_joined(flow: Flow, traces: [Trace]) -> List<Bool> {
@@ -60,7 +70,7 @@ fn find_joined(flow: Flow, traces: [Trace]) -> List<Bool> {
 
 // Returns a register for each site to start the rounds from. The most used words get the parked
 // registers. Any other site gets one that's a step away along the trace, or else the one that's
-// been idle longest. `positions` comes from the flow.
+// been idle longest.
 pub fn Sharer.first_guess(
   self,
   flow: Flow,
@@ -78,7 +88,7 @@ pub fn Sharer.first_guess(
     for member in trace.nodes {
       for site in flow.nodes[member].start..flow.nodes[member].end {
         position = positions[site]
-        if position != nowhere and homes[position] is some(home) {
+        if 0 <= position < homes.size and homes[position] is some(home) {
           assigned[site] = home
           continue
         }
@@ -101,7 +111,7 @@ fn park(flow: Flow, positions: [Int], count: Size) -> List<u8?> {
   var uses = List.filled(flow.position_limit(), 0)
   for node in flow.nodes {
     for position in positions[node.start..node.end] {
-      if position != nowhere { uses[position] += node.frequency }
+      if 0 <= position < uses.size { uses[position] += node.frequency }
     }
   }
 
@@ -158,20 +168,32 @@ fn Sharer.improve_trace(
   var fixed = [Bounds {}; 2], is_ring = [false; 2], idle = [Hold.spare; 2]
   for side in 0..2 {
     (start, end) = (starts[side], ends[side])
-    fixed[side] = Bounds { start: start.address(), end: end.address(), end_cost }
-    if start == end { idle[side] = end }
+    is_kept = if end is :holds(address) {
+      @tracks.keeps(number, start.address(), address)
+    } else {
+      start == end
+    }
+
+    fixed[side] = Bounds {
+      start: @tracks.at_start(number, start.address()),
+      end: @tracks.at_end(number, end.address()),
+      end_cost,
+      may_idle: is_kept,
+    }
+
+    if is_kept { idle[side] = end }
 
     // In a loop, a register that no hotter trace uses has to come around to its own first address.
     is_ring[side] = repeats and start == :untouched and end == :untouched
   }
 
   if not @visits.is_empty() {
-    @split_visits(close_rings(fixed, is_ring, @visits), is_ring)
+    @split_visits(@close_rings(fixed, is_ring), is_ring)
     for at, visit in @visits { assignment.of_site[@sites[at]] = pair[visit.side] }
   }
 
   if @is_joined[number] {
-    @record_borders(flow, number, close_rings(fixed, is_ring, @visits), idle)
+    @record_borders(flow, number, @close_rings(fixed, is_ring), ends, idle)
   }
 }
 
@@ -210,7 +232,7 @@ fn Sharer.split_visits(edit self, current: [Bounds; 2], is_ring: [Bool; 2]) {
   for side in 0..2 {
     if is_ring[side] and (current[side].start == nowhere or @rng.below(2) == 0) {
       early = @rng.below(@rng.below(@visits.size) + 1)
-      tried[side] = ring_through(@visits[early].address, current[side].end_cost)
+      tried[side] = @ring_through(@visits[early].address, current[side].end_cost)
       is_guess = true
     }
   }
@@ -220,15 +242,17 @@ fn Sharer.split_visits(edit self, current: [Bounds; 2], is_ring: [Bool; 2]) {
 }
 
 // The start's cost stands for a load before the loop, so that a loop takes no register needlessly.
-fn ring_through(address: Int, end_cost: Int) -> Bounds {
-  Bounds { start: address, start_cost: 1, end: address, end_cost }
+fn Sharer.ring_through(self, position: Int, end_cost: Int) -> Bounds {
+  end = @tracks.lap(position)
+  start = if end == nowhere { nowhere } else { position }
+  Bounds { start, start_cost: 1, end, end_cost, may_idle: true }
 }
 
-fn close_rings(bounds: [Bounds; 2], is_ring: [Bool; 2], visits: [Visit]) -> [Bounds; 2] {
+fn Sharer.close_rings(self, bounds: [Bounds; 2], is_ring: [Bool; 2]) -> [Bounds; 2] {
   var closed = bounds
   for side in 0..2 {
-    if is_ring[side] and visits.first_where(visit => visit.side == side) is some(first) {
-      closed[side] = ring_through(first.address, bounds[side].end_cost)
+    if is_ring[side] and @visits.first_where(visit => visit.side == side) is some(first) {
+      closed[side] = @ring_through(first.address, bounds[side].end_cost)
     }
   }
 
@@ -236,11 +260,23 @@ fn close_rings(bounds: [Bounds; 2], is_ring: [Bool; 2], visits: [Visit]) -> [Bou
 }
 
 // Notes which addresses a trace carries over each of its borders, for the colder traces to keep to.
-// `idle` has the hold on a register that the trace doesn't use.
-fn Sharer.record_borders(edit self, flow: Flow, number: Int, bounds: [Bounds; 2], idle: [Hold; 2]) {
-  var latest: [Int?; 2] = [none, none]
+// `ends` has the holds that it leads to, and `idle` the hold on a register that it doesn't use.
+fn Sharer.record_borders(
+  edit self,
+  flow: Flow,
+  number: Int,
+  bounds: [Bounds; 2],
+  ends: [Hold; 2],
+  idle: [Hold; 2],
+) {
+  var latest: [Int?; 2] = [none, none], targets = ends
   @is_stepped_to.clear()
-  for visit in @visits {
+  for at, visit in @visits {
+    // With no address to lead to, the only end that a register can have is a ring's.
+    if latest[visit.side] is none and ends[visit.side] is not :holds(_) {
+      targets[visit.side] = :holds(@tracks.address_of(@sites[at], visit.address))
+    }
+
     @is_stepped_to.push(match replace(edit latest[visit.side], visit.address) {
       some(previous) => is_near(previous, visit.address)
       none => visit.address != nowhere and visit.address == bounds[visit.side].start
@@ -250,15 +286,21 @@ fn Sharer.record_borders(edit self, flow: Flow, number: Int, bounds: [Bounds; 2]
   var holds = idle, at = @visits.size
   for side in 0..2 {
     last = latest[side] else continue
-    holds[side] = if is_near(last, bounds[side].end) { :holds(bounds[side].end) } else { :spare }
+    holds[side] = if is_near(last, bounds[side].end) { targets[side] } else { :spare }
   }
 
   for member in reverse @traces[number].nodes {
     @borders[member].exit = holds
+    for edit hold in holds {
+      if hold is :holds(address) and address.is_counted() {
+        hold = :holds(flow.shifts[member].backward(address))
+      }
+    }
+
     while at > 0 and flow.nodes[member].start <= @sites[at - 1] < flow.nodes[member].end {
       at -= 1
       holds[@visits[at].side] = if @is_stepped_to[at] {
-        :holds(@visits[at].address)
+        :holds(@tracks.address_of(@sites[at], @visits[at].address))
       } else {
         :spare
       }

@@ -14,10 +14,11 @@ pub data Visit { address: Int, weight: Int, side: u8 }
 
 // What's asked of one register at the two ends of the run.
 pub data Bounds {
-  start: Int = nowhere,  // The address that it holds at first, which is too late to step from.
-  start_cost: Int = 0,   // The cost of relying on that.
-  end: Int = nowhere,    // The address that it has to be left at.
-  end_cost: Int = 0,     // The cost of a load to put it there.
+  start: Int = nowhere,    // The address that it holds at first, which is too late to step from.
+  start_cost: Int = 0,     // The cost of relying on that.
+  end: Int = nowhere,      // The address that it has to be left at.
+  end_cost: Int = 0,       // The cost of a load to put it there.
+  may_idle: Bool = false,  // Whether it needs no such load if the run doesn't use it.
 }
 
 // The cost of a run, with the sides that it has now.
@@ -39,7 +40,7 @@ fn Bounds.cost_to_start(self, visit: Visit) -> Int {
 
 // `last` is the register's last address, or none if the run doesn't use it.
 fn Bounds.cost_to_end(self, last: Int?) -> Int {
-  is_there = if last is some(address) { is_near(address, @end) } else { @start == @end }
+  is_there = if last is some(address) { is_near(address, @end) } else { @may_idle }
   if is_there or @end == nowhere { 0 } else { @end_cost }
 }
 

@@ -18,7 +18,7 @@ test "nothing changes if the best answer is over the limit" {
 }
 
 test "a register is left alone if it has to keep its address" {
-  bounds = [Bounds { start: 3, end: 3, end_cost: 5 }, Bounds {}]
+  bounds = [Bounds { start: 3, end: 3, end_cost: 5, may_idle: true }, Bounds {}]
   var visits = visits_at([0, 7, 0]), splitter = Splitter(8, 1)
   splitter.split(edit visits, bounds, 99)
   expect visits.all(visit => visit.side == 1)
@@ -34,6 +34,7 @@ fn any_bounds(edit rng: random.Rng) -> Bounds {
     start_cost: rng.below(2),
     end: any_address(edit rng),
     end_cost: rng.below(4),
+    may_idle: rng.below(2) == 0,
   }
 }
 

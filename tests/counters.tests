@@ -31,7 +31,7 @@ test "the load leaves a loop just where free steps keep up with the counter" {
     ("x[?], i += 1", 1000),
   )
 
-  expect cost(loop_of(instructions), 1) == loads
+  expect cost(loop_of(instructions), each(1, 4)) == loads
 }
 
 test "a rare path with no access gets the load" {
@@ -87,4 +87,34 @@ test "the listing of a loop over an array" {
       return
 
     """
+}
+
+test "a filter keeps a register on each array that it can spare one for" {
+  routine = written("h[32] x[287] y[256] sum gain", [
+    (1, "set n", [1]),
+    (256, "sum, set i, set j", [2]),
+    (8192, "h[i], x[j], sum, i += 1, j += -1", [2, 3]),
+    (256, "sum, gain, y[n], n += 1", [1, 4]),
+    (1, "", []),
+  ])
+
+  (registers, loads) = each((4, 514), (3, 769), (2, 16_641))
+  expect cost(routine, registers) == loads
+}
+
+test "several registers follow one counter" {
+  (registers, loads) = each((3, 3), (2, 2001), (1, 3000))
+  expect cost(loop_of("x[i], x[i+8], y[i], i += 1"), registers) == loads
+}
+
+test "a register follows a counter that only moves on a side path" {
+  routine = over_arrays([
+    (1, "set i, set j", [1]),
+    (1000, "x[i]", [2, 3]),
+    (300, "y[j], j += 1", [3]),
+    (1000, "i += 1", [1, 4]),
+    (1, "", []),
+  ])
+
+  expect cost(routine, 2) == 2
 }

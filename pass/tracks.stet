@@ -1,0 +1,111 @@
+// Gives the counted sites positions, so that they're shared among the registers like any others.
+//
+// Along one trace, what has been done to each counter is known, so each counted site has a spot.
+// Each trace's spots get their own positions, above those of the fixed words.
+
+import ./address { Address, Shifts, Spot, unknown }
+import ./flow { Flow, nowhere }
+import ./traces { Trace }
+
+pub type Tracks {
+  site_spots: List<Spot>,  // Each site's spot in its block.
+  elsewhere: Int,  // Stands for any counted address that's near none of a trace's sites.
+  shifts: List<Shifts> = [],  // What each trace does to the counters.
+  positions: List<Map<Spot, Int>> = [],  // For each trace, those of its spots and their neighbors.
+  counted: List<(Int, Int)> = [],  // Each counted site, and its position.
+  laps: List<Int>,
+}
+
+// The order only matters where a register could step from one array into the next.
+pub fn Tracks.new(flow: Flow, traces: [Trace], order: [Int]) -> Tracks {
+  elsewhere = flow.position_limit() + 1
+  laps = List.filled_by(elsewhere + 1, position => position)
+  var tracks = Tracks { site_spots: flow.spots_for(order), elsewhere, laps }
+  var trace_of = List.filled(flow.nodes.size, 0)
+  for number, trace in traces {
+    for member in trace.nodes { trace_of[member] = number }
+    joined = [trace.before, trace.after].filter_map(end => end.map(link => trace_of[link.node]))
+    tracks.add(flow, trace, joined.filter(other => other != number))
+  }
+
+  tracks
+}
+
+// `hotter` has the traces that this one branches from and rejoins.
+fn Tracks.add(edit self, flow: Flow, trace: Trace, hotter: [Int]) {
+  var shifts = Shifts {}, sites = List<(Spot, Int)>()
+  for member in trace.nodes {
+    for site in flow.nodes[member].start..flow.nodes[member].end {
+      spot = @site_spots[site]
+      if not spot.address.is_counted() { continue }
+      moved = spot.address.spot(shifts.of(spot.address.counter))
+      sites.push((Spot { ..moved, sets: moved.sets + spot.sets }, site))
+    }
+
+    for counter, shift in flow.shifts[member].by_counter { shifts.add(counter, shift) }
+  }
+
+  // With its neighbors on either side, a site is only near the spots that it can step to.
+  sites.sort_by(((spot, _)) => (spot.address.counter, spot.sets, spot.address.offset))
+  var positions = Map<Spot, Int>()
+  for (spot, site) in sites {
+    for step in -1..=1 {
+      near = Spot {
+        ..spot,
+        address: Address { ..spot.address, offset: spot.address.offset + step },
+      }
+
+      position = positions.get_or_insert(near, @laps.size + positions.size)
+      if step == 0 { @counted.push((site, position)) }
+    }
+  }
+
+  starts = positions.keys().map(spot => spot.at_start())
+  @shifts.push(shifts)
+  @positions.push(positions)
+  for start in starts {
+    is_kept = hotter.all(other => @keeps(other, start, start))
+    @laps.push(if is_kept { @at_end(@shifts.size - 1, start) } else { nowhere })
+  }
+}
+
+// Every position is below this.
+pub fn Tracks.position_limit(self) -> Int { @laps.size }
+
+// The position of each site, with the variables in this order.
+pub fn Tracks.site_positions(self, flow: Flow, order: [Int]) -> List<Int> {
+  var positions = flow.positions(order)
+  for (site, position) in @counted { positions[site] = position }
+  positions
+}
+
+// Where a trace in a loop has to leave a register, to find it at this position the next time. It's
+// nowhere if the counter is set before that, or is changed by the rest of the loop.
+pub fn Tracks.lap(self, position: Int) -> Int {
+  if position == nowhere { nowhere } else { @laps[position] }
+}
+
+// Between traces, what a register holds is an address. Below, a fixed one's offset is its position.
+
+pub fn Tracks.at_start(self, trace: Int, address: Address) -> Int {
+  @position(trace, Spot { address })
+}
+
+pub fn Tracks.at_end(self, trace: Int, address: Address) -> Int {
+  @position(trace, address.spot(@shifts[trace].of(address.counter)))
+}
+
+inline fn Tracks.position(self, trace: Int, spot: Spot) -> Int {
+  if spot.address.is_counted() { return @positions[trace].get(spot) else @elsewhere }
+  if spot.address == unknown { nowhere } else { spot.address.offset }
+}
+
+// The address of a site that has this position, as its block starts.
+pub fn Tracks.address_of(self, site: Int, position: Int) -> Address {
+  if position > @elsewhere { @site_spots[site].at_start() } else { Address { offset: position } }
+}
+
+// Whether a register that a trace doesn't use gets from one address to the other.
+pub fn Tracks.keeps(self, trace: Int, start: Address, end: Address) -> Bool {
+  @shifts[trace].forward(start) == end
+}
