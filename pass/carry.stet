@@ -30,6 +30,12 @@ pub fn Passage.needs_preload(self, shifts: Shifts, address: Address) -> Bool {
 
 inline fn Passage.steps_to(self, address: Address) -> Bool { @is_used & @last.is_near(address) }
 
+// The address that would save the block a load, if it found it in the register. A counted load that
+// has been moved to a block may move on from there.
+inline fn Passage.wants(self, shifts: Shifts) -> Address {
+  if @exit.is_counted() and not @is_used { shifts.backward(@exit) } else { @first }
+}
+
 // A block that branches can leave only one address in the register.
 inline fn Passage.can_leave(self, address: Address) -> Bool { @exit == unknown or @exit == address }
 
@@ -143,7 +149,7 @@ fn Region.hoist_singly(edit self, flow: Flow, edit passages: [Passage]) -> Int {
   @allowance = @jumps
   var total = 0
   for number in flow.hottest_first {
-    address = passages[number].first
+    address = passages[number].wants(flow.shifts[number])
     if address == unknown { continue }
 
     @allowance += flow.nodes[number].predecessors.size
@@ -194,7 +200,7 @@ fn Region.grow(
   address: Address,
 ) -> Int {
   proved require passages.size == flow.nodes.size
-  proved require every target in targets { passages.get(target)?.first == address }
+  proved require every target in targets { could_use(passages, Member { node: target, address }) }
   claim can_all_receive(passages, flow, @members)
 
   @members.clear()
@@ -275,6 +281,10 @@ fn Region.grow(
     if settled >= best_cost { break }
     @members.push(member)
     if cost < best_cost { (best_cost, best_size) = (cost, @members.size) }
+
+    // Each path that skips an access asks its branch for another address than the access does. So
+    // the colder loads that are left wait for their own turns, and the hotter path gets its way.
+    if address.is_counted() and targets.size == 1 and best_size > 0 { break }
   }
 
   @members.truncate(best_size)

@@ -48,6 +48,34 @@ test "a rare path with no access gets the load" {
   expect arrange(routine, 1).code.blocks.map(each => each.preloads.size) == [1, 0, 0, 1, 0, 0]
 }
 
+test "it does so too where a hotter access could step along that path" {
+  routine = over_arrays([
+    (1, "set i", [1]),
+    (1000, "x[i]", [2, 3]),
+    (900, "x[i]", [4]),
+    (100, "", [4]),
+    (1000, "i += 1", [1, 5]),
+    (1, "", []),
+  ])
+
+  expect cost(routine, 1) == 101
+}
+
+test "a load leaves nested loops, as far as its counter keeps in step" {
+  (between, loads) = each(("", 1), ("set j", 1), ("i += 3", 10), ("set i", 10))
+  routine = over_arrays([
+    (1, "set i", [1]),
+    (10, "", [2]),
+    (100, "", [3]),
+    (1000, "x[i], i += 1", [3, 4]),
+    (100, "", [2, 5]),
+    (10, between, [1, 6]),
+    (1, "", []),
+  ])
+
+  expect cost(routine, 1) == loads
+}
+
 test "a ring buffer loads in the prologue, and where its counter is set" {
   routine = over_arrays([
     (1000, "x[i], i += 1", [1, 2]),
