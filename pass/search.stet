@@ -27,6 +27,8 @@ const rounds = 32
 // With most registers parked, there's less to share out.
 const parked_rounds = 4
 
+const settling_rounds = 16
+
 // Chooses the registers for an order that's given.
 pub fn search_registers(
   flow: Flow,
@@ -50,6 +52,7 @@ pub fn search_registers(
   }
 
   best.try_parking(flow, registers, edit sharer)
+  best.try_settling(flow, registers, edit sharer)
   best
 }
 
@@ -110,6 +113,7 @@ pub fn search_layout(flow: Flow, registers: RegisterCount, effort: Count) -> Cho
 
   best.try_parking(flow, registers, edit sharer)
   if best.assignment.parked > 0 { best.refine(flow, edit sharer, edit rng) }
+  best.try_settling(flow, registers, edit sharer)
   best
 }
 
@@ -128,6 +132,29 @@ fn Choice.try_parking(edit self, flow: Flow, registers: RegisterCount, edit shar
     for _ in 0..parked_rounds { sharer.improve(flow, positions, edit assignment) }
     @keep_cheaper(order, assignment, price(flow, spots, assignment))
     free *= 2
+  }
+}
+
+// A register can only follow a counter if the whole loop leaves it alone, which seldom happens in
+// every loop at once by chance. So this does settling rounds, from this choice and from a new
+// start.
+fn Choice.try_settling(edit self, flow: Flow, registers: RegisterCount, edit sharer: Sharer) {
+  proved require @is_valid(flow, registers)
+  claim @is_valid(flow, registers) and @order == old @order
+
+  if registers == 1 or not sharer.has_counted_sites() { return }
+
+  order = @order
+  (positions, spots) = (sharer.positions(flow, order), flow.spots_for(order))
+  starts = [Assignment { registers, of_site: @assignment.of_site }, sharer.spread(flow, registers)]
+  sharer.is_settling = true
+  for start in take starts {
+    var assignment = start
+    @keep_cheaper(order, assignment, price(flow, spots, assignment))
+    for _ in 0..settling_rounds {
+      sharer.improve(flow, positions, edit assignment)
+      @keep_cheaper(order, assignment, price(flow, spots, assignment))
+    }
   }
 }
 

@@ -8,6 +8,7 @@ import random
 import ./address { Address, unknown }
 import ./code { RegisterCount }
 import ./flow { Assignment, Flow, is_near, nowhere }
+import ./routine { Operand }
 import ./split { Bounds, Splitter, Visit, cost_of }
 import ./traces { Trace, find_traces }
 import ./tracks { Tracks }
@@ -31,6 +32,10 @@ pub type Sharer {
   tracks: Tracks,
   splitter: Splitter,
   rng: random.Rng,
+  // A round usually lets a trace wander among equally good answers, which upsets the colder ones.
+  // In a settling round, it only changes for the better, and gives up any register that it can
+  // spare.
+  pub is_settling: Bool = false,
   // The rest is working space.
   borders: List<Borders>,
   visits: List<Visit> = [],
@@ -56,6 +61,8 @@ pub fn Sharer.new(flow: Flow, order: [Int]) -> Sharer {
 pub fn Sharer.positions(self, flow: Flow, order: [Int]) -> List<Int> {
   @tracks.site_positions(flow, order)
 }
+
+pub fn Sharer.has_counted_sites(self) -> Bool { not @tracks.is_empty() }
 
 fn find_joined(flow: Flow, traces: [Trace]) -> List<Bool> {
   var is_linked = List.filled(flow.nodes.size, false), is_joined = List.filled(traces.size, false)
@@ -122,6 +129,39 @@ fn park(flow: Flow, positions: [Int], count: Size) -> List<u8?> {
   for register, position in ranked.first_items(count) { homes[position] = u8(register) }
   homes
 }
+
+// Returns another start for the rounds, in which each loop gives a register each to the operands
+// that it uses most, and the rest share the last one. The rounds can't get there by small gains,
+// since x[i], x[i-1], x[i-2] need three registers to lose their one load, and gain nothing from a
+// second.
+pub fn Sharer.spread(self, flow: Flow, registers: RegisterCount) -> Assignment {
+  claim result.fits(flow) and result.registers == registers
+
+  // A trace counts as part of the hotter one that it branches from.
+  var loop_of = List<Int?>.filled(flow.nodes.size, none), demands = Map<(Int, Operand), Demand>()
+  for number, trace in @traces {
+    owner = if trace.before is some(link) { loop_of[link.node] else number } else { number }
+    for member in trace.nodes {
+      loop_of[member] = owner
+      for site in flow.nodes[member].start..flow.nodes[member].end {
+        edit demand = demands.get_or_insert((owner, flow.sites[site]), Demand { owner })
+        demand.sites.push(site)
+        if flow.sites[site] is not :indexed(_) { demand.uses += flow.nodes[member].frequency }
+      }
+    }
+  }
+
+  var assigned = List.filled(flow.sites.size, u8(0)), given = List.filled(@traces.size, 0)
+  for demand in demands.values().sorted_by(each => -each.uses) {
+    for site in demand.sites { assigned[site] = u8(min(given[demand.owner], registers - 1)) }
+    given[demand.owner] += 1
+  }
+
+  Assignment { registers, of_site: assigned }
+}
+
+// One loop's sites of one operand, and how often a register of their own could save a load.
+data Demand { owner: Int, sites: List<Int> = [], uses: Int = 0 }
 
 // Does one round.
 pub fn Sharer.improve(edit self, flow: Flow, positions: [Int], edit assignment: Assignment) {
@@ -232,27 +272,35 @@ fn Sharer.split_visits(edit self, current: [Bounds; 2], is_ring: [Bool; 2]) {
   for side in 0..2 {
     if is_ring[side] and (current[side].start == nowhere or @rng.below(2) == 0) {
       early = @rng.below(@rng.below(@visits.size) + 1)
-      tried[side] = @ring_through(@visits[early].address, current[side].end_cost)
+      tried[side] = @ring_through(@visits[early], current[side].end_cost)
       is_guess = true
     }
   }
 
-  limit = if is_guess { cost_of(@visits, current) } else { Int.max_value() }
+  limit = if is_guess or @is_settling {
+    cost_of(@visits, current) - Int(@is_settling)
+  } else {
+    Int.max_value()
+  }
+
   @splitter.split(edit @visits, tried, limit)
 }
 
 // The start's cost stands for a load before the loop, so that a loop takes no register needlessly.
-fn Sharer.ring_through(self, position: Int, end_cost: Int) -> Bounds {
-  end = @tracks.lap(position)
-  start = if end == nowhere { nowhere } else { position }
-  Bounds { start, start_cost: 1, end, end_cost, may_idle: true }
+fn Sharer.ring_through(self, first: Visit, end_cost: Int) -> Bounds {
+  end = @tracks.lap(first.address)
+  start = if end == nowhere { nowhere } else { first.address }
+  ring = Bounds { start, start_cost: 1, end, end_cost, may_idle: true }
+
+  // When it's settling, a register that doesn't come around has to cost more than its load.
+  if @is_settling { Bounds { ..ring, surcharge: 1, end_cost: first.weight } } else { ring }
 }
 
 fn Sharer.close_rings(self, bounds: [Bounds; 2], is_ring: [Bool; 2]) -> [Bounds; 2] {
   var closed = bounds
   for side in 0..2 {
     if is_ring[side] and @visits.first_where(visit => visit.side == side) is some(first) {
-      closed[side] = @ring_through(first.address, bounds[side].end_cost)
+      closed[side] = @ring_through(first, bounds[side].end_cost)
     }
   }
 

@@ -16,6 +16,7 @@ pub data Visit { address: Int, weight: Int, side: u8 }
 pub data Bounds {
   start: Int = nowhere,    // The address that it holds at first, which is too late to step from.
   start_cost: Int = 0,     // The cost of relying on that.
+  surcharge: Int = 0,      // What its first use costs otherwise, beyond the load.
   end: Int = nowhere,      // The address that it has to be left at.
   end_cost: Int = 0,       // The cost of a load to put it there.
   may_idle: Bool = false,  // Whether it needs no such load if the run doesn't use it.
@@ -35,7 +36,11 @@ pub fn cost_of(visits: [Visit], bounds: [Bounds; 2]) -> Int {
 }
 
 fn Bounds.cost_to_start(self, visit: Visit) -> Int {
-  if @start != nowhere and @start == visit.address { @start_cost } else { visit.weight }
+  if @start != nowhere and @start == visit.address {
+    @start_cost
+  } else {
+    visit.weight + @surcharge
+  }
 }
 
 // `last` is the register's last address, or none if the run doesn't use it.

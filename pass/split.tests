@@ -32,6 +32,7 @@ fn any_bounds(edit rng: random.Rng) -> Bounds {
   Bounds {
     start: any_address(edit rng),
     start_cost: rng.below(2),
+    surcharge: rng.below(2),
     end: any_address(edit rng),
     end_cost: rng.below(4),
     may_idle: rng.below(2) == 0,

@@ -69,6 +69,8 @@ fn Tracks.add(edit self, flow: Flow, trace: Trace, hotter: [Int]) {
   }
 }
 
+pub fn Tracks.is_empty(self) -> Bool { @counted.is_empty() }
+
 // Every position is below this.
 pub fn Tracks.position_limit(self) -> Int { @laps.size }
 

@@ -1,6 +1,6 @@
 // How registers follow counters.
 
-import stepping { Routine, arrange, listing }
+import stepping { Routine, arrange, listing, rewrite }
 import ./machine { expect_runs_correctly }
 import ./samples { Written, written }
 
@@ -145,4 +145,77 @@ test "a register follows a counter that only moves on a side path" {
   ])
 
   expect cost(routine, 2) == 2
+}
+
+test "taps that are read against the counter get a register each" {
+  taps = each(3..=8)
+  instructions = List.filled_by(taps, tap => "x[i-{tap}]").join(",")
+  expect cost(loop_of("{instructions}, i += 1"), taps) == taps
+}
+
+// The routine many times over, with new counters each time. It has to return from its last block.
+fn repeated(routine: Routine, times: Int) -> Routine {
+  var all = Routine { variables: routine.variables }
+  for _ in 0..times {
+    (blocks, counters) = (all.blocks.size, all.counters.size)
+    if blocks > 0 { all.blocks[blocks - 1].successors.push(blocks) }
+    all.blocks += routine.blocks
+    all.counters += routine.counters
+    for edit block in all.blocks[blocks..] {
+      for edit successor in block.successors { successor += blocks }
+      for edit instruction in block.instructions {
+        if edit instruction.operand is some(:counted(_, counter, _)) { counter += counters }
+        if edit instruction.change is some(:add(counter, _) | :set(counter)) { counter += counters }
+      }
+    }
+  }
+
+  all
+}
+
+// A loop that reads x[i], and then runs any one of these arms.
+fn switch_of(arms: [Text]) -> List<Written> {
+  tail = arms.size + 2
+  var blocks: List<Written> = [
+    (1, "", [1]),
+    (1000, "x[i]", List.filled_by(arms.size, at => at + 2)),
+  ]
+  for arm in arms { blocks.push((1000 / arms.size, arm, [tail])) }
+  blocks.extend([(1000, "i += 1", [1, tail + 1]), (1, "", [])])
+  blocks
+}
+
+// A loop that runs an inner one ten times around, and then writes y[n].
+fn nest_of(inner: Str) -> List<Written> {
+  [
+    (1, "", [1]),
+    (100, "set i", [2]),
+    (1000, inner, [2, 3]),
+    (100, "y[n], n += 1", [1, 4]),
+    (1, "", []),
+  ]
+}
+
+test "each of many loops leaves a register alone for a colder path to keep" {
+  (blocks, registers, loads) = each(
+    (nest_of("x[i], x[i+8], y[i], i += 1"), 4, 301),
+    (nest_of("x[i], x[i+8], y[i], i += 2"), 2, 3001),
+    (nest_of("x[?], x[?], x[?], x[?], x[?], x[?]"), 2, 6001),
+    (switch_of(["y[j] & j += 1", "y[k] & k += 1", "y[m] & m += 1", "y[n] & n += 1"]), 5, 5),
+    (switch_of(["x[?]", "x[?], y[j] & j += 1", "y[j] & j += 1, x[?]", "x[?]"]), 3, 1002),
+    (switch_of(["x[?]", "x[?], y[i]", "y[i], x[?]", "x[?], y[i]"]), 3, 1252),
+  )
+
+  times = each(1, 50)
+  routine = repeated(over_arrays(blocks), times)
+  code = rewrite(routine, [0, 1], registers)
+  expect_runs_correctly(routine, code, registers)
+  expect code.cost(routine) == times * loads
+}
+
+// This runs out of time if any work is done for each counter in each block.
+test "thousands of loops with a counter each take linear time" {
+  set_time_limit(120s)
+  routine = repeated(loop_of("x[i], y[i], i += 1"), 10_000)
+  expect rewrite(routine, [0, 1], 2, effort: 1).cost(routine) == 2 * 10_000
 }
