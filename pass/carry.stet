@@ -243,7 +243,10 @@ fn Region.grow(
       continue
     }
 
-    cost -= frequency
+    is_skipping = address.is_counted() and not passages[member.node].is_used
+    lost = if is_skipping { steps_lost(flow, passages, member) } else { 0 }
+    cost += lost - frequency
+    settled += lost
     for at, link in predecessors {
       invariant every item in @frontier.items() { could_use(passages, item.1) }
       invariant @stays_at_if_fixed(address)
@@ -289,6 +292,22 @@ fn Region.grow(
 
   @members.truncate(best_size)
   unmoved_cost - best_cost
+}
+
+// How often a free step into the other arm of an if would be lost, if a block relied on its
+// address.
+fn steps_lost(flow: Flow, passages: [Passage], member: Member) -> Int {
+  var total = 0
+  for link in flow.nodes[member.node].predecessors {
+    [one, other] = flow.nodes[link.node].successors else continue
+    arm = if one.node == member.node { other.node } else { one.node }
+    (branch, first) = (passages[link.node], passages[arm].first)
+    is_free =
+      branch.exit == unknown and branch.steps_to(first) and flow.nodes[arm].predecessors.size == 1
+    if is_free and first != member.address { total += flow.nodes[arm].frequency }
+  }
+
+  total
 }
 
 // Two paths back to a block may change a counter by different amounts, and it can only serve one.

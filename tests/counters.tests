@@ -61,6 +61,18 @@ test "it does so too where a hotter access could step along that path" {
   expect cost(routine, 1) == 101
 }
 
+test "a load stays in the loop if moving it would lose a hotter step" {
+  routine = over_arrays([
+    (1, "set i", [1]),
+    (1000, "x[i]", [2, 3]),
+    (900, "x[i-1], set i", [3]),
+    (1000, "i += 1", [1, 4]),
+    (1, "", []),
+  ])
+
+  expect cost(routine, 1) == 1000
+}
+
 test "a load leaves nested loops, as far as its counter keeps in step" {
   (between, loads) = each(("", 1), ("set j", 1), ("i += 3", 10), ("set i", 10))
   routine = over_arrays([
