@@ -2,6 +2,7 @@
 // of accesses in each routine.
 
 import stepping { Routine, arrange }
+import ./filters { counted_loops, without_counters }
 import ./workloads { nested_loops, straight_line, wide_switch }
 
 fn report(title: Str, routine: Routine) {
@@ -27,5 +28,7 @@ fn main() -> u8 {
   report("straight line", straight_line(variables, accesses, 1))
   report("nested loops", nested_loops(variables, accesses, 1))
   report("wide switch", wide_switch(variables, accesses, 1))
+  report("counted loops", counted_loops(accesses, 1))
+  report("the same with plain indexes", without_counters(counted_loops(accesses, 1)))
   0
 }

@@ -128,6 +128,8 @@ fn try_order(
 
   code = checked_code(routine, flow, search_registers(flow, order, registers, effort), registers)
   other = plain else return code
+  if code.cost(routine) <= other.floor { return code }
+
   choice = search_registers(other.flow, order, registers, effort)
   rival = checked_code(other.routine, other.flow, choice, registers)
   cheaper(routine, code, recast(routine, other, rival, registers))

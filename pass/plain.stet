@@ -14,7 +14,8 @@ import ./known {
 import ./processor { loads_in, weighted_loads }
 import ./routine { Block, Instruction, Routine }
 
-pub data Plain { routine: Routine, flow: Flow }
+// No code for the plain routine can cost less than its floor.
+pub data Plain { routine: Routine, flow: Flow, floor: Int }
 
 // Returns none if the routine has no counted accesses.
 pub fn plain_version(routine: Routine) -> Plain? {
@@ -23,7 +24,20 @@ pub fn plain_version(routine: Routine) -> Plain? {
 
   if not has_counted_access(routine) { return none }
   plain = with_plain_indexes(routine)
-  Plain { routine: plain, flow: Flow(plain) }
+  Plain { routine: plain, flow: Flow(plain), floor: cost_of_indexes(plain) }
+}
+
+fn cost_of_indexes(routine: Routine) -> Int {
+  claim result == indexed_loads(routine, routine.blocks.size)
+
+  var total = 0
+  for number, block in routine.blocks {
+    invariant total == indexed_loads(routine, number)
+
+    total += block.frequency * block.instructions.count(each => each.operand is some(:indexed(_)))
+  }
+
+  total
 }
 
 pub fn has_counted_access(routine: Routine) -> Bool {

@@ -35,6 +35,7 @@ pub spec fn stands_for(version: Plain?, routine: Routine) -> Bool {
   is_plain_version(plain.routine, routine)
     and plain.routine.makes_sense()
     and plain.flow.describes(plain.routine)
+    and plain.floor == indexed_loads(plain.routine, plain.routine.blocks.size)
 }
 
 pub spec fn is_recast(code: Code, plain: Code, routine: Routine) -> Bool {
@@ -74,4 +75,13 @@ spec fn is_recast_instruction(
     and access.step == before.step
     and address == base + offset
     and added == counter
+}
+
+// How often the first `count` blocks use a plain index.
+spec fn indexed_loads(routine: Routine, count: Int) -> Int {
+  decreases max(count, 0)
+
+  block = routine.blocks.get(count - 1) else return 0
+  indexed_loads(routine, count - 1)
+    + block.frequency * block.instructions.count(each => each.operand is some(:indexed(_)))
 }

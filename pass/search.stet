@@ -27,7 +27,9 @@ const rounds = 32
 // With most registers parked, there's less to share out.
 const parked_rounds = 4
 
-const settling_rounds = 16
+// Where there are counted sites, half of a unit's rounds go to settling, from each of two starts.
+// They seldom make things worse, so only the last of them is priced.
+const settling_rounds = rounds / 4
 
 // Chooses the registers for an order that's given.
 pub fn search_registers(
@@ -46,13 +48,14 @@ pub fn search_registers(
   var best = Choice { order, assignment, cost: price(flow, spots, assignment) }
   if registers == 1 { return best }
 
-  for _ in 0..effort * rounds {
+  wandering = if sharer.has_counted_sites() { rounds - 2 * settling_rounds } else { rounds }
+  for _ in 0..effort * wandering {
     sharer.improve(flow, positions, edit assignment)
     best.keep_cheaper(order, assignment, price(flow, spots, assignment))
   }
 
   best.try_parking(flow, registers, edit sharer)
-  best.try_settling(flow, registers, edit sharer)
+  best.try_settling(flow, registers, effort, edit sharer)
   best
 }
 
@@ -113,7 +116,6 @@ pub fn search_layout(flow: Flow, registers: RegisterCount, effort: Count) -> Cho
 
   best.try_parking(flow, registers, edit sharer)
   if best.assignment.parked > 0 { best.refine(flow, edit sharer, edit rng) }
-  best.try_settling(flow, registers, edit sharer)
   best
 }
 
@@ -138,7 +140,13 @@ fn Choice.try_parking(edit self, flow: Flow, registers: RegisterCount, edit shar
 // A register can only follow a counter if the whole loop leaves it alone, which seldom happens in
 // every loop at once by chance. So this does settling rounds, from this choice and from a new
 // start.
-fn Choice.try_settling(edit self, flow: Flow, registers: RegisterCount, edit sharer: Sharer) {
+fn Choice.try_settling(
+  edit self,
+  flow: Flow,
+  registers: RegisterCount,
+  effort: Count,
+  edit sharer: Sharer,
+) {
   proved require @is_valid(flow, registers)
   claim @is_valid(flow, registers) and @order == old @order
 
@@ -151,8 +159,8 @@ fn Choice.try_settling(edit self, flow: Flow, registers: RegisterCount, edit sha
   for start in take starts {
     var assignment = start
     @keep_cheaper(order, assignment, price(flow, spots, assignment))
-    for _ in 0..settling_rounds {
-      sharer.improve(flow, positions, edit assignment)
+    for _ in 0..effort {
+      for _ in 0..settling_rounds { sharer.improve(flow, positions, edit assignment) }
       @keep_cheaper(order, assignment, price(flow, spots, assignment))
     }
   }

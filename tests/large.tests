@@ -4,7 +4,7 @@
 import random
 import stepping { Block, Instruction, RegisterCount, Routine, Variable, arrange, rewrite }
 import ./machine { expect_runs_correctly }
-import ./samples { tangled }
+import ./samples { counted_tangle, tangled }
 
 fn expect_gets_code(routine: Routine, registers: Int, seed: u64) {
   arranged = arrange(routine, registers, effort: 3)
@@ -22,6 +22,12 @@ test "a tangle of hundreds of blocks and variables gets code" {
   expect_gets_code(tangled(seed + u64(10 * registers), 600, 300), registers, seed)
 }
 
+test "so does one with counters" {
+  set_time_limit(120s)
+  registers = each(1, 3, 9)
+  expect_gets_code(counted_tangle(u64(registers), 600, 300), registers, 1)
+}
+
 test "a tangle of over 10,000 blocks gets code" {
   set_time_limit(120s)
   routine = tangled(1, 20_000, 1_000)
@@ -31,6 +37,10 @@ test "a tangle of over 10,000 blocks gets code" {
 
 test "any number of registers gets code" (seed: u64, registers: RegisterCount) {
   expect_gets_code(tangled(seed, 30, 30), registers, seed)
+}
+
+test "so does any number with counters" (seed: u64, registers: RegisterCount) {
+  expect_gets_code(counted_tangle(seed), registers, seed)
 }
 
 test "all 256 registers can be used, with the largest arrays and frequencies" {

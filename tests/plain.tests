@@ -1,25 +1,10 @@
 // Naming a counter never costs loads.
 
 import random
-import stepping { Routine, arrange, rewrite }
+import stepping { arrange, rewrite }
+import ../bench/filters { without_counters }
 import ./machine { expect_runs_correctly }
 import ./samples { counted_tangle }
-
-// The routine as it had to be written before there were counters.
-fn without_counters(take routine: Routine) -> Routine {
-  routine.counters.clear()
-  for edit block in routine.blocks {
-    for edit instruction in block.instructions {
-      if instruction.operand is some(:counted(array, _, _)) {
-        instruction.operand = :indexed(array)
-      }
-
-      instruction.change = none
-    }
-  }
-
-  routine
-}
 
 test "no cost is more than with plain indexes" {
   seed = u64(each(0..150))

@@ -1,6 +1,7 @@
 // Holds the search to the results that it gets today, on routines too large to solve exactly.
 
 import stepping { Block, Routine, arrange, rewrite }
+import ../bench/filters { counted_loops }
 import ../bench/workloads { nested_loops, straight_line, wide_switch }
 
 type Shape = straight | nested | switch
@@ -42,6 +43,13 @@ test "the costs are within 2% of those recorded" {
     <= results.sum(each => each.declared_cost)
     <= declared_cost * 102 / 100
   expect cost * 98 / 100 <= results.sum(each => each.cost) <= cost * 102 / 100
+}
+
+test "so are those of loops with counters" {
+  set_time_limit(120s)
+  (registers, cost) = each((1, 734_590), (2, 467_770), (4, 265_775))
+  total = List.filled_by(60, seed => arrange(counted_loops(1, u64(seed)), registers).cost).sum()
+  expect cost * 98 / 100 <= total <= cost * 102 / 100
 }
 
 // Adds this many calls, which return at once and use no variable. The others start with an empty
