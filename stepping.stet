@@ -8,7 +8,7 @@ import ./pass/code as target
 import ./pass/flow { Flow }
 import ./pass/layout as memory
 import ./pass/listing as assembly
-import ./pass/plain { plain_version }
+import ./pass/plain { is_plain_version, plain_version, plain_version_is_unique }
 import ./pass/processor { Run, is_correct, is_cost, is_profile, loads_run }
 import ./pass/routine as source
 
@@ -150,6 +150,48 @@ pub proof fn spare_registers_cost_nothing(
     cheapest.any_order_never_loses(routine, flow, plain, claimed, registers, effort)
     if memory.is_order(order, routine.variables.size) {
       cheapest.given_order_never_loses(routine, flow, plain, order, claimed, registers, effort)
+    }
+  }
+}
+
+// Nobody gets cheaper code by writing all of their counted accesses as plain run-time indexes.
+pub proof fn counters_cost_nothing(
+  routine: Routine,
+  indexed: Routine,
+  order: [Int],
+  registers: RegisterCount,
+  effort: Count,
+) {
+  require is_plain_version(indexed, routine)
+  claim if arrange(routine, registers, effort) returns named
+      and arrange(indexed, registers, effort) returns unnamed {
+    named.cost <= unnamed.cost and named.declared_cost <= unnamed.declared_cost
+  }
+
+  claim if rewrite(routine, order, registers, effort) returns named
+      and rewrite(indexed, order, registers, effort) returns unnamed {
+    named.cost(routine) <= unnamed.cost(indexed)
+  }
+
+  if routine.makes_sense()
+      and Flow(routine) returns flow
+      and plain_version(routine) returns plain
+      and Flow(indexed) returns own_flow
+      and plain_version(indexed) returns own_plain {
+    plain_version_is_unique(routine, indexed)
+    if plain is not none {
+      unchanged = memory.declaration_order(routine.variables)
+      cheapest.given_order_beats_plain(
+        routine, flow, plain, indexed, own_flow, own_plain, unchanged, registers, effort,
+      )
+      cheapest.any_order_finds_plain(
+        routine, flow, plain, indexed, own_flow, own_plain, registers, effort,
+      )
+      if memory.is_order(order, routine.variables.size) {
+        cheapest.given_order_beats_plain(
+          routine, flow, plain, indexed, own_flow, own_plain, order, registers, effort,
+        )
+      }
     }
   }
 }

@@ -10,9 +10,10 @@ import ./check { is_faithful }
 import ./code { Code, RegisterCount }
 import ./emit { emit }
 import ./flow { Flow }
+import ./known { is_sure_code }
 import ./layout { Layout, is_order }
-import ./plain { Plain, stands_for, with_counters }
-import ./processor { is_correct }
+import ./plain { Plain, each_index_loads, recasting_is_sound, stands_for, with_counters }
+import ./processor { is_correct, weighted_loads }
 import ./routine { Count, Routine }
 import ./search { Choice, search_layout, search_registers }
 
@@ -34,8 +35,7 @@ pub fn code_for_order(
 ) -> Code {
   proved require is_ready(routine, flow, plain) and is_order(order, flow.sizes.size)
   decreases registers
-  claim result.layout.order == order and result.layout.packs(routine.variables)
-  claim is_correct(routine, result, registers)
+  claim result.layout.order == order and is_sound(routine, result, registers)
 
   fewer =
     next_fewer(registers) else return try_order(routine, flow, plain, order, registers, effort)
@@ -56,7 +56,13 @@ pub fn code_for_any_order(
 ) -> Cheapest {
   proved require is_ready(routine, flow, plain)
   decreases registers
-  claim result.code.layout.packs(routine.variables) and is_correct(routine, result.code, registers)
+  claim is_sound(routine, result.code, registers)
+  claim if plain is some(other) {
+    result.plain is some(rival)
+      and is_sound(other.routine, rival, registers)
+      and weighted_loads(routine, result.code) <= weighted_loads(other.routine, rival)
+  }
+
   claim if code_for_order(
     routine, flow, plain, result.code.layout.order, registers, effort,
   ) returns again {
@@ -70,23 +76,23 @@ pub fn code_for_any_order(
 
   var searched = checked_code(routine, flow, search_layout(flow, registers, effort), registers)
   if plain is some(other) {
-    unsettled = checked_code(
+    candidate = checked_code(
       other.routine,
       other.flow,
       search_layout(other.flow, registers, effort),
       registers,
     )
-    rival = settle(other.routine, other.flow, none, frugal?.plain, unsettled, registers, effort)
+    rival = choose(other.routine, other.flow, none, frugal?.plain, candidate, registers, effort)
     searched = cheaper(routine, searched, recast(routine, other, rival, registers))
     plain_code = rival
   }
 
-  code = settle(routine, flow, plain, frugal?.code, searched, registers, effort)
+  code = choose(routine, flow, plain, frugal?.code, searched, registers, effort)
   Cheapest { code, plain: plain_code }
 }
 
 // Chooses between the code from a search for a layout, and the cheapest for fewer registers.
-fn settle(
+fn choose(
   routine: Routine,
   flow: Flow,
   plain: Plain?,
@@ -95,7 +101,8 @@ fn settle(
   registers: RegisterCount,
   effort: Count,
 ) -> Code {
-  proved require is_ready(routine, flow, plain)
+  proved require is_ready(routine, flow, plain) and is_sound(routine, searched, registers)
+  proved require if earlier is some(code) { is_sound(routine, code, registers) }
 
   // The search for a layout gives each order few rounds, so its registers can often be bettered.
   rewritten = try_order(routine, flow, plain, searched.layout.order, registers, effort)
@@ -125,6 +132,7 @@ fn try_order(
   effort: Count,
 ) -> Code {
   proved require is_ready(routine, flow, plain) and is_order(order, flow.sizes.size)
+  claim result.layout.order == order and is_sound(routine, result, registers)
 
   code = checked_code(routine, flow, search_registers(flow, order, registers, effort), registers)
   other = plain else return code
@@ -145,8 +153,7 @@ fn checked_code(routine: Routine, flow: Flow, choice: Choice, registers: Registe
   proved require routine.makes_sense()
     and flow.describes(routine)
     and choice.is_valid(flow, registers)
-  claim result.layout.order == choice.order and result.layout.packs(routine.variables)
-  claim is_correct(routine, result, registers)
+  claim result.layout.order == choice.order and is_sound(routine, result, registers)
 
   layout = Layout(routine.variables, choice.order) catch _ {
     impossible("the search lost a variable")
@@ -159,7 +166,12 @@ fn checked_code(routine: Routine, flow: Flow, choice: Choice, registers: Registe
 
 // Turns code for the plain version into code for the routine, and checks it in the same way.
 fn recast(routine: Routine, _plain: Plain, rival: Code, registers: RegisterCount) -> Code {
+  proved require stands_for(_plain, routine) and is_sound(_plain.routine, rival, registers)
+  claim result.layout == rival.layout and is_sound(routine, result, registers)
+  claim weighted_loads(routine, result) == weighted_loads(_plain.routine, rival)
+
   code = with_counters(routine, rival)
+  proof recasting_is_sound(routine, _plain.routine, rival, code, registers)
   if not is_faithful(routine, code, registers) { impossible("the pass wrote code that's wrong") }
   code
 }

@@ -7,6 +7,12 @@ pub spec fn is_ready(routine: Routine, flow: Flow, plain: Plain?) -> Bool {
   routine.makes_sense() and flow.describes(routine) and stands_for(plain, routine)
 }
 
+pub spec fn is_sound(routine: Routine, code: Code, registers: Int) -> Bool {
+  code.layout.packs(routine.variables)
+    and is_sure_code(routine, code, registers)
+    and is_correct(routine, code, registers)
+}
+
 pub proof fn given_order_never_loses(
   routine: Routine,
   flow: Flow,
@@ -46,5 +52,67 @@ pub proof fn any_order_never_loses(
 
   if claimed < registers and next_fewer(registers) is some(fewer) {
     any_order_never_loses(routine, flow, plain, claimed, fewer, effort)
+  }
+}
+
+// Nor does a counter cost anything, since the plain version is searched just as it would be alone.
+
+// Whether these are the arguments that a plain version is searched with, when it's given alone.
+spec fn is_alone(version: Plain?, indexed: Routine, own_flow: Flow, own_plain: Plain?) -> Bool {
+  version is some(plain)
+    and identical(plain.routine, indexed)
+    and identical(plain.flow, own_flow)
+    and own_plain is none
+}
+
+pub proof fn given_order_beats_plain(
+  routine: Routine,
+  flow: Flow,
+  plain: Plain?,
+  indexed: Routine,
+  own_flow: Flow,
+  own_plain: Plain?,
+  order: [Int],
+  registers: RegisterCount,
+  effort: Count,
+) {
+  require is_ready(routine, flow, plain), is_order(order, flow.sizes.size)
+  require is_alone(plain, indexed, own_flow, own_plain)
+  decreases registers
+  claim if code_for_order(routine, flow, plain, order, registers, effort) returns code
+      and code_for_order(indexed, own_flow, own_plain, order, registers, effort) returns rival {
+    weighted_loads(routine, code) <= weighted_loads(indexed, rival)
+  }
+
+  if next_fewer(registers) is some(fewer) {
+    given_order_beats_plain(
+      routine, flow, plain, indexed, own_flow, own_plain, order, fewer, effort,
+    )
+  }
+
+  if try_order(indexed, own_flow, own_plain, order, registers, effort) returns tried {
+    each_index_loads(indexed, tried, registers, tried.blocks.size)
+  }
+}
+
+pub proof fn any_order_finds_plain(
+  routine: Routine,
+  flow: Flow,
+  plain: Plain?,
+  indexed: Routine,
+  own_flow: Flow,
+  own_plain: Plain?,
+  registers: RegisterCount,
+  effort: Count,
+) {
+  require is_ready(routine, flow, plain), is_alone(plain, indexed, own_flow, own_plain)
+  decreases registers
+  claim if code_for_any_order(routine, flow, plain, registers, effort) returns both
+      and code_for_any_order(indexed, own_flow, own_plain, registers, effort) returns alone {
+    both.plain == alone.code
+  }
+
+  if next_fewer(registers) is some(fewer) {
+    any_order_finds_plain(routine, flow, plain, indexed, own_flow, own_plain, fewer, effort)
   }
 }

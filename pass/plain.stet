@@ -5,7 +5,7 @@
 
 part plain_proof
 
-import ./code { Access, Code, CodeBlock, CodeInstruction }
+import ./code { Access, Code, CodeBlock, CodeInstruction, Pointer }
 import ./flow { Flow }
 import ./known {
   Known, hands_over, is_good_block, is_sure_at, is_sure_code, known_after_instructions,
@@ -20,7 +20,10 @@ pub data Plain { routine: Routine, flow: Flow, floor: Int }
 // Returns none if the routine has no counted accesses.
 pub fn plain_version(routine: Routine) -> Plain? {
   proved require routine.makes_sense()
-  claim stands_for(result, routine)
+  claim stands_for(result, routine) and (result is none) == not has_counted_access(routine)
+  claim if result is some(plain) and Flow(plain.routine) returns flow {
+    identical(plain.flow, flow)
+  }
 
   if not has_counted_access(routine) { return none }
   plain = with_plain_indexes(routine)

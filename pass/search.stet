@@ -28,7 +28,6 @@ const rounds = 32
 const parked_rounds = 4
 
 // Where there are counted sites, half of a unit's rounds go to settling, from each of two starts.
-// They seldom make things worse, so only the last of them is priced.
 const settling_rounds = rounds / 4
 
 // Chooses the registers for an order that's given.
@@ -48,14 +47,24 @@ pub fn search_registers(
   var best = Choice { order, assignment, cost: price(flow, spots, assignment) }
   if registers == 1 { return best }
 
-  wandering = if sharer.has_counted_sites() { rounds - 2 * settling_rounds } else { rounds }
+  will_settle = sharer.has_counted_sites()
+  wandering = if will_settle { rounds - 2 * settling_rounds } else { rounds }
   for _ in 0..effort * wandering {
     sharer.improve(flow, positions, edit assignment)
     best.keep_cheaper(order, assignment, price(flow, spots, assignment))
   }
 
   best.try_parking(flow, registers, edit sharer)
-  best.try_settling(flow, registers, effort, edit sharer)
+  if will_settle {
+    best.settle(
+      flow,
+      Assignment { registers, of_site: best.assignment.of_site },
+      effort,
+      edit sharer,
+    )
+    best.settle(flow, sharer.spread(flow, registers), effort, edit sharer)
+  }
+
   best
 }
 
@@ -138,29 +147,27 @@ fn Choice.try_parking(edit self, flow: Flow, registers: RegisterCount, edit shar
 }
 
 // A register can only follow a counter if the whole loop leaves it alone, which seldom happens in
-// every loop at once by chance. So this does settling rounds, from this choice and from a new
-// start.
-fn Choice.try_settling(
+// every loop at once by chance. So this does settling rounds from a start, and keeps any gain.
+fn Choice.settle(
   edit self,
   flow: Flow,
-  registers: RegisterCount,
+  take assignment: Assignment,
   effort: Count,
   edit sharer: Sharer,
 ) {
-  proved require @is_valid(flow, registers)
-  claim @is_valid(flow, registers) and @order == old @order
-
-  if registers == 1 or not sharer.has_counted_sites() { return }
+  proved require @is_valid(flow, assignment.registers) and assignment.fits(flow)
+  claim @is_valid(flow, old assignment.registers) and @order == old @order
+  claim if succeeds { Sharer.improve.calls.size >= effort * settling_rounds }
 
   order = @order
   (positions, spots) = (sharer.positions(flow, order), flow.spots_for(order))
-  starts = [Assignment { registers, of_site: @assignment.of_site }, sharer.spread(flow, registers)]
   sharer.is_settling = true
-  for start in take starts {
-    var assignment = start
-    @keep_cheaper(order, assignment, price(flow, spots, assignment))
-    for _ in 0..effort {
-      for _ in 0..settling_rounds { sharer.improve(flow, positions, edit assignment) }
+  @keep_cheaper(order, assignment, price(flow, spots, assignment))
+  for round in 1..effort * settling_rounds + 1 {
+    sharer.improve(flow, positions, edit assignment)
+
+    // These rounds seldom make things worse, so few of them need a price.
+    if round % settling_rounds == 0 {
       @keep_cheaper(order, assignment, price(flow, spots, assignment))
     }
   }
