@@ -249,13 +249,7 @@ fn Region.grow(
     settled += lost
     for at, link in predecessors {
       invariant every item in @frontier.items() { could_use(passages, item.1) }
-      invariant @stays_at_if_fixed(address)
       invariant every each in @members { is_marked(@marks, @search, flow, each) }
-      invariant if address.is_counted() {
-        every each in predecessors {
-          @marks.get(each.node) is some(mark) and not mark.forbids(@search, wanted)
-        }
-      }
 
       invariant every done in 0..at {
         @marks.get(predecessors[done].node) == Mark { search: @search, exit: wanted }
@@ -319,9 +313,6 @@ fn carry_into(flow: Flow, edit passages: [Passage], members: [Member]) {
   claim is_carried(passages, flow) and has_same_uses(passages, old passages)
 
   for member in members {
-    invariant is_carried(passages, flow) and has_same_uses(passages, old passages)
-    invariant can_all_receive(passages, flow, members)
-
     predecessors = flow.nodes[member.node].predecessors
     for at, link in predecessors {
       // The exits are set before the entry, so that no block ever relies on one that's missing.

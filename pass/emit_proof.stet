@@ -282,7 +282,6 @@ proof fn block_is_good(
     is_same_instruction(source.instructions[at], instruction, passages.size)
       and is_sure_at(source, block, at, layout.addresses)
   } by {
-    site_has_operand(source.instructions, at)
     if instruction.access is some(access) {
       held_is_known(source, sites, accesses, passages, layout, code, at, access.register)
     }
@@ -318,9 +317,7 @@ proof fn sites_belong(
 
   source = routine.blocks[number]
   prove sites.operands == operands_of(source.instructions)
-  prove are_site_shifts(flow.nodes[number].part_of(flow.site_shifts), source.instructions)
   prove every at in 0..source.instructions.size { sites.has_spot_at(source, layout, at) } by {
-    site_has_operand(source.instructions, at)
     sites_are_counted(source.instructions, at)
   }
 }

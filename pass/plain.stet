@@ -34,9 +34,7 @@ fn cost_of_indexes(routine: Routine) -> Int {
   claim result == indexed_loads(routine, routine.blocks.size)
 
   var total = 0
-  for number, block in routine.blocks {
-    invariant total == indexed_loads(routine, number)
-
+  for block in routine.blocks {
     total += block.frequency * block.instructions.count(each => each.operand is some(:indexed(_)))
   }
 

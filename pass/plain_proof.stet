@@ -124,13 +124,6 @@ proof fn block_stays_good(
     known_is_kept(source, plain, block, block.instructions.size, register)
     loads_keep_known(block.preloads, register, known_within(block, block.instructions, register))
   }
-
-  prove every at in 0..block.instructions.size { is_sure_at(source, block, at, addresses) } by {
-    prove is_sure_at(plain_source, plain, at, addresses)
-    if block.instructions[at].access is some(access) {
-      known_is_kept(source, plain, block, at, access.register)
-    }
-  }
 }
 
 pub proof fn recasting_is_sound(
@@ -181,14 +174,7 @@ pub proof fn each_index_loads(routine: Routine, code: Code, registers: Int, coun
 
   if count > 0 {
     each_index_loads(routine, code, registers, count - 1)
-    (source, block) = (routine.blocks[count - 1], code.blocks[count - 1])
-    prove every at, instruction in source.instructions {
-      if instruction.operand is some(:indexed(_)) {
-        block.instructions[at].access?.load is not none
-      }
-    } by {
-      prove is_sure_at(source, block, at, code.layout.addresses)
-    }
+    source = routine.blocks[count - 1]
 
     prove source.instructions.count(each => each.operand is some(:indexed(_)))
       <= loads_in(code, count - 1)
