@@ -22,7 +22,7 @@ None.
 - **A counter** is a whole number that never wraps, takes no memory and no address register, and may hold anything when the routine is called. An instruction may add a fixed amount to one counter, or set it to a value that the pass doesn't know. Nothing else changes it. A change costs no load and moves no register, and the same instruction's access sees the old value.
 - **An array at a counter plus an offset** isn't checked against the array's size. Offsets and amounts run from -(2^32 - 1) to 2^32 - 1.
 - **A load may add a counter's value** at that moment to a fixed number, wherever a load may stand, and still costs one. Between accesses, a register may point anywhere.
-- **A register follows a counter** across blocks and around loops, where free steps keep up with it and the frequencies say that the register can be spared. Where only a rare path loses track, the load goes on that path.
+- **A register follows a counter** across blocks and around loops, where free steps keep up with it and the frequencies say that the register can be spared. Where only a rare path loses track, the load goes on that path, if it has a block of its own.
 - **The pass adds no blocks,** since a new block needs a jump, whose cost the spec doesn't give. So where a loop is entered straight from another loop, or from a block that runs as often as it does, a load may have to stay in it, unless the caller puts an empty block between them.
 - **An operation, such as a call, can't change an address register.** A routine that's called has to restore them.
 - **A frequency or an array's size** can be up to 2^32 - 1, and a routine's size has no limit. With frequencies that large, a cost could overflow at about a billion accesses, and the pass would panic. Its own index and overflow guards may stay as run-time checks.

@@ -51,16 +51,92 @@ block 1:
 2 loads, down from 201
 ```
 
+### Stepping through an array
+A plain index needs a load each time. If you say how an index moves, by naming a counter, a register can follow it by free steps. This is a 32-tap filter over 256 samples.
+
+```stet
+import stepping { Block, Instruction, Routine }
+
+fn main() {
+  var routine = Routine {}
+  h = routine.declare("h", size: 32)
+  x = routine.declare("x", size: 287)
+  y = routine.declare("y", size: 256)
+  sum = routine.declare("sum")
+  gain = routine.declare("gain")
+  n = routine.declare_counter("n")
+  i = routine.declare_counter("i")
+  j = routine.declare_counter("j")
+
+  // The pass isn't told that n and i start at 0, or that j starts at n + 31.
+  start = Instruction { operation: "start" }
+  routine.blocks = [
+    Block { instructions: [start.then_set(n)], successors: [1] },
+    Block {
+      instructions: [Instruction.on("zero", sum), start.then_set(i), start.then_set(j)],
+      successors: [2],
+      frequency: 256,
+    },
+    Block {
+      instructions: [
+        Instruction.counted("take", h, i).then_add(i, 1),
+        Instruction.counted("mul", x, j).then_add(j, -1),
+        Instruction.on("acc", sum),
+      ],
+      successors: [2, 3],
+      frequency: 256 * 32,
+    },
+    Block {
+      instructions: [
+        Instruction.on("take", sum),
+        Instruction.on("mul", gain),
+        Instruction.counted("put", y, n).then_add(n, 1),
+      ],
+      successors: [1, 4],
+      frequency: 256,
+    },
+    Block {},
+  ]
+
+  arranged = stepping.arrange(routine, registers: 4)
+  Console.print(stepping.listing(routine, arranged.code))
+  Console.print("{arranged.cost} loads")
+}
+```
+
+It costs 514 loads, against 16,641 with plain indexes. This part of the listing has the inner loop, which needs none.
+
+```
+block 1:
+  zero *ar2       ; sum
+  start
+  ; i = ?
+  start
+  ; j = ?
+  ar0 = 0 + i
+  ar1 = 32 + j
+  goto block 2
+block 2:
+  take *ar0+      ; h[i]
+  ; i += 1
+  mul *ar1-       ; x[j]
+  ; j += -1
+  acc *ar2        ; sum
+  goto block 2 or block 3
+```
+
+### The calls
 | Call | What it does |
 |-|-|
 | `arrange(routine, registers, effort = 4)` | Chooses a layout. Returns the `code`, its `cost`, and the `declared_cost` of declaration order. |
 | `rewrite(routine, order, registers, effort = 4)` | Returns the code for an order of the variables that you choose. |
 | `listing(routine, code)` | Returns the layout and the code as text. |
 
-- A routine ([pass/routine.stet](pass/routine.stet)) starts at block 0, and may have any jumps. Each instruction uses at most one word: a scalar, a fixed element as in `Instruction.on("add", history, 3)`, or an array at a run-time index.
-- The code ([pass/code.stet](pass/code.stet)) has the same blocks and instructions, with a register, a step and perhaps a load for each access. Emit its `prologue` and each block's `preloads` too. `code.layout.addresses` has each variable's first word.
+- A routine ([pass/routine.stet](pass/routine.stet)) starts at block 0, and may have any jumps. Each instruction uses at most one word: a scalar, a fixed element as in `Instruction.on("add", history, 3)`, an array at a run-time index, or an array at a counter plus an offset, as in `Instruction.counted("add", x, i, -1)` for x[i-1].
+- A counter is a whole number that never wraps, and may hold anything when the routine is called. An instruction may change one, after its access: `then_add` adds a fixed amount, and `then_set` gives it a value that the pass doesn't know. Mark every change, or the code will reach the wrong words. A second `then_add` or `then_set` on one instruction panics.
+- The code ([pass/code.stet](pass/code.stet)) has the same blocks and instructions, with a register, a step and perhaps a load for each access. Emit its `prologue` and each block's `preloads` too. If one of those has a `counter`, or an access's load is `:counted(number, counter)`, the load adds that counter's value at that moment. Each instruction keeps its `change`. `code.layout.addresses` has each variable's first word.
 - A cost is the number of loads that run, by your blocks' frequencies and the routine's `calls`. Loads cost nothing in a block whose frequency is 0, so give it 1 if you still want it to have few.
-- A frequency is from 0 to 2^32 - 1, and a size or an effort from 1 to that. A number outside its type panics where you pass it, so scale a larger profile down first.
+- A frequency is from 0 to 2^32 - 1, and a size or an effort from 1 to that. An offset or an amount can be that far from 0 either way. A number outside its type panics where you pass it, so scale a larger profile down first.
 - A routine that has no blocks, or names something that it doesn't have, fails with `Malformed`. A bad order fails with `NotAnOrder`.
 
 [demo/main.stet](demo/main.stet) arranges a biquad filter for two registers, and is a good file to start from:
@@ -75,7 +151,14 @@ It counts which variables are used one after another, joins the heaviest pairs i
   - It only counts a successor that uses the register in its own block, and takes one branch at a time. So loads may stay in the arms of a chain of ifs, or in cases that begin with an empty block.
   - To keep the time linear, a load may stay in a loop of dozens of blocks, and a few cases may keep theirs in a switch that has dozens of others.
 
-`arrange` took these times on the routines in bench/, with the default effort. They grow about linearly with the routine's size and with the effort, so lower the effort if you're in a hurry. With 8 registers, `rewrite` takes about a sixth as long.
+With counters, it also follows each register along with its counter, across blocks and around loops. It searches the routine with plain indexes as well, and keeps the cheaper code. It falls short in these ways:
+- A register only steps just after an access. So if a path skips the access, and the counter still moves, that path needs a load. Give it a block, even an empty one, or the load stays on the usual path. A stride of 2 needs two accesses.
+- It shares the registers by the usual path through each loop, and misses some ways in which a second register could spare a side path its load.
+- It shares them for one loop at a time. Where several inner loops have one outer loop, or a loop runs straight into another, they may not agree on which registers to leave alone.
+- A large routine does a little worse than its loops would do apart: up to 9% for 200 of those in [bench/filters.stet](bench/filters.stet).
+- It doesn't know that two counters move together, and counted accesses don't draw their arrays together in the layout.
+
+`arrange` took these times on the routines in bench/ that have no counters, with the default effort. They grow about linearly with the routine's size and with the effort, so lower the effort if you're in a hurry. With 8 registers, `rewrite` takes about a sixth as long.
 
 | Accesses | 1 register | 2 | 4 | 8 |
 |-|-|-|-|-|
@@ -84,14 +167,17 @@ It counts which variables are used one after another, joins the heaviest pairs i
 
 For 400,000 accesses and 8 registers, it took 4 to 13 minutes and up to 330 MB. A routine with many blocks takes longer still with more registers: some 25 s for 10,000 accesses and 256 registers. Against declaration order, the nested loops there lose about half of their loads, and code that uses its variables at random loses 12 to 21%.
 
+Those times are from before the pass had counters, and the same routines now take 10 to 20% longer. A routine with counters takes 2 to 3 times as long as with plain indexes. The worst that was seen is 4 to 6 times, on a wide switch with hundreds of counters and no other accesses. The loops in bench/filters.stet have about one access in each block, and 100,000 of their accesses took 83 s with 2 registers, and 5 minutes and 440 MB with 4, with four runs side by side.
+
 ## What's proved, and what's only tested
 **Proved,** for each call of `arrange` or `rewrite` that returns or fails. The processor is the one that [pass/processor.stet](pass/processor.stet) defines.
-- Every access reaches its intended word on every path, including around loops, whatever the registers held at the start. Element i of an array is i words above its first. Keeping a run-time index inside its array is up to you.
-- The operations and the jumps are unchanged, and only your processor's registers are used.
+- Every access reaches its intended word on every path, including around loops, whatever the registers held at the start, and whatever the counters start at or are set to. Element i of an array is i words above its first. Keeping a run-time index or a counted access inside its array is up to you.
+- The operations, the changes of counters and the jumps are unchanged, and only your processor's registers are used.
 - Each variable has one run of words, which it shares with no other. They're packed from address 0 with no gaps, in the order of `layout.order`. For `rewrite`, that's the order that you gave.
 - A cost counts each load by its block's frequency, or in the prologue by `calls`. If your frequencies are exact, that's the number of loads that the processor runs.
 - `arrange` returns just what `rewrite` makes of declaration order, unless its own code costs less. Nor does its code cost more than what `rewrite` makes of the layout that it returns. Both are for the same registers and effort, and suppose that `rewrite` would return.
 - With the same effort, no smaller number of registers from 1 to 8 gives a lower `cost` or `declared_cost` from `arrange`, or cheaper code from `rewrite` for the same order. That supposes that both calls return.
+- With the same registers and effort, writing all of your counted accesses as plain indexes gives no lower `cost` or `declared_cost`, and no cheaper code from `rewrite` for the same order. That also supposes that both calls return.
 - A routine or an order is refused just when it's malformed. The reason is true, at the place that it names.
 
 **Proved,** for every call:
@@ -102,8 +188,10 @@ For 400,000 accesses and 8 registers, it took 4 to 13 minutes and up to 330 MB. 
 
 **Only tested:**
 - How few loads it finds. On the small straight runs that are tested, it matches a search of every layout and choice of registers, though with two or three registers it misses on about one in twelve others like them. On 120 larger routines, with loops, branches and switches, its total costs have to stay within 2% of those in [tests/quality.tests](tests/quality.tests).
+- That a register follows a counter at all, and how well. Small routines have to get their exact costs, some of them also when they're repeated 50 or 10,000 times, and 60 made-up loops have to stay within 2% of recorded totals.
+- That plain indexes are still no cheaper if you also drop the counters and their changes. The proof leaves those in.
 - That loads move together where that's cheaper. With one register, 1,000 small switches are compared with a model that tries each set of the cases that begin at one word.
 - How good `declared_cost` is, for the same reason. It's what this search makes of declaration order, so the best possible code for that order can cost less than `arrange`'s.
 - That more `effort` finds cheaper code on the whole. It's only proved that the search makes a start for each unit.
-- That `declare`, `Instruction.on` and `Instruction.indexed` build what you ask for. The proofs start from the routine that's built.
+- That `declare`, `declare_counter` and the calls that make an `Instruction` build what you ask for. The proofs start from the routine that's built.
 - The listing, and the wording of the refusals.

@@ -4,6 +4,8 @@
 // the block leaves the address there, by a last step or by a load of its own. This module moves
 // loads backward like that, hottest first, wherever they then run less often. Where several
 // successors of a branch begin at one address, it also tries moving their loads together.
+//
+// A counted address is restated as it moves back past each change of its counter.
 
 part carry_proof
 

@@ -15,9 +15,9 @@ import ./tracks { Tracks }
 
 // What a trace does with a register, at the border between two of its nodes.
 type Hold =
-  | untouched  // It never uses the register.
-  | spare      // It will load the register before it next uses it.
-  | holds(Address)
+  | untouched       // It never uses the register.
+  | spare           // It will load the register before it next uses it.
+  | holds(Address)  // A fixed address has its position for an offset.
 
 fn Hold.address(self) -> Address {
   if self is :holds(address) { address } else { unknown }

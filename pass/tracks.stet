@@ -13,7 +13,7 @@ pub type Tracks {
   shifts: List<Shifts> = [],  // What each trace does to the counters.
   positions: List<Map<Spot, Int>> = [],  // For each trace, those of its spots and their neighbors.
   counted: List<(Int, Int)> = [],  // Each counted site, and its position.
-  laps: List<Int>,
+  laps: List<Int>,  // What `lap` returns for each position.
 }
 
 // The order only matters where a register could step from one array into the next.
