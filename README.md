@@ -55,7 +55,7 @@ block 1:
 A plain index needs a load each time. If you say how an index moves, by naming a counter, a register can follow it by free steps. This is a 32-tap filter over 256 samples.
 
 ```stet
-import stepping { Block, Instruction, Routine }
+import dsp/stepping { Block, Instruction, Routine }
 
 fn main() {
   var routine = Routine {}
