@@ -1,7 +1,7 @@
 // Addresses that may depend on a counter, and what a change of the counter does to them.
 //
 // Changing a counter moves no register, so one that holds 5 + i holds 4 + i after `i += 1`. After
-// i is set, nothing is known of it.
+// i is set, nothing is known of it. A change that may be skipped counts as setting it.
 
 import ./routine { Change, Instruction }
 
@@ -19,9 +19,18 @@ pub const unknown = Address { counter: -2, offset: 0 }
 pub inline fn Address.is_counted(self) -> Bool { @counter >= 0 }
 
 // Whether a register that's just been used at this address can get to another without a load.
-pub inline fn Address.is_near(self, to: Address) -> Bool {
+pub inline fn Address.is_near(self, to: Address, can_step: Bool) -> Bool {
   is_comparable = (@counter == to.counter) & (to.counter != unknown.counter)
-  is_comparable & (@offset - to.offset <= 1) & (to.offset - @offset <= 1)
+  reach = Int(can_step)
+  is_comparable & (@offset - to.offset <= reach) & (to.offset - @offset <= reach)
+}
+
+// An instruction's change, as far as the pass can know it.
+pub fn known_change(instruction: Instruction) -> Change? {
+  match instruction.change {
+    some(:add(counter, amount)) if instruction.is_conditional and amount != 0 => :set(counter)
+    else => instruction.change
+  }
 }
 
 // What some instructions do to one counter: how often they set it, and all that they add to it.
@@ -48,8 +57,8 @@ pub inline fn Spot.after(self, shift: Shift) -> Address {
 
 pub inline fn Spot.at_start(self) -> Address { @after(Shift {}) }
 
-pub inline fn Spot.is_near(self, to: Spot) -> Bool {
-  (@sets == to.sets) & @address.is_near(to.address)
+pub inline fn Spot.is_near(self, to: Spot, can_step: Bool) -> Bool {
+  (@sets == to.sets) & @address.is_near(to.address, can_step)
 }
 
 // What a run of instructions does to each counter.
@@ -84,7 +93,7 @@ pub spec fn sets_in(instructions: [Instruction], counter: Int) -> Int {
   claim result >= 0 and (counter >= 0 or result == 0)
 
   last = instructions.last() else return 0
-  is_set = last.change is some(:set(changed)) and changed == counter >= 0
+  is_set = known_change(last) is some(:set(changed)) and changed == counter >= 0
   sets_in(instructions[..instructions.size - 1], counter) + Int(is_set)
 }
 
@@ -93,7 +102,7 @@ pub spec fn added_in(instructions: [Instruction], counter: Int) -> Int {
 
   last = instructions.last() else return 0
   before = added_in(instructions[..instructions.size - 1], counter)
-  if last.change is some(:add(changed, amount)) and changed == counter >= 0 {
+  if known_change(last) is some(:add(changed, amount)) and changed == counter >= 0 {
     before + amount
   } else {
     before

@@ -10,6 +10,7 @@
 part carry_proof
 
 import ./address { Address, Shift, Shifts, Spot, unknown }
+import ./code { Step }
 import ./flow { Assignment, Flow, Node, has_jump }
 import ./groups { Group, are_found_in, find_groups }
 
@@ -17,6 +18,7 @@ import ./groups { Group, are_found_in, find_groups }
 // starts, and `last` and `exit` by those as it ends.
 pub data Passage {
   is_used: Bool = false,
+  can_step: Bool = true,     // Whether it can step from `last`.
   first: Address = unknown,  // The addresses of the register's first and last sites in the block.
   last: Address = unknown,
   entry: Address = unknown,  // What the block relies on finding in the register, or unknown.
@@ -30,7 +32,9 @@ pub fn Passage.needs_preload(self, shifts: Shifts, address: Address) -> Bool {
   (address != unknown) & (not is_there)
 }
 
-inline fn Passage.steps_to(self, address: Address) -> Bool { @is_used & @last.is_near(address) }
+inline fn Passage.steps_to(self, address: Address) -> Bool {
+  @is_used & @last.is_near(address, @can_step)
+}
 
 // The address that would save the block a load, if it found it in the register. A counted load that
 // has been moved to a block may move on from there.
@@ -58,6 +62,7 @@ pub fn plan_carries(flow: Flow, spots: [Spot], assignment: Assignment) -> List<L
       edit passage = plan[assignment.of_site[site]][number]
       if not passage.is_used { passage.first = spots[site].at_start() }
       passage.is_used = true
+      passage.can_step = flow.can_step(site)
       passage.last = flow.shifts[number].at_end(spots[site])
     }
   }
@@ -78,13 +83,14 @@ pub fn plan_carries(flow: Flow, spots: [Spot], assignment: Assignment) -> List<L
 
 // The cost of the code that would be written for these addresses and registers.
 pub fn price(flow: Flow, spots: [Spot], assignment: Assignment) -> Int {
-  var total = 0, latest = List.filled(assignment.registers, Spot { address: unknown })
+  var total = 0, latest = List.filled(assignment.registers, -1)
   for node in flow.nodes {
     var loads = 0
-    latest.fill(Spot { address: unknown })
     for site in node.start..node.end {
-      previous = replace(edit latest[assignment.of_site[site]], spots[site])
-      loads += Int(not previous.is_near(spots[site]))
+      previous = replace(edit latest[assignment.of_site[site]], site)
+      is_free =
+        previous >= node.start and spots[previous].is_near(spots[site], flow.can_step(previous))
+      loads += Int(not is_free)
     }
 
     total += loads * node.frequency

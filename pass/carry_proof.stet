@@ -3,7 +3,7 @@
 
 part of carry
 
-// Below, `registers` and `spots` have an item for each of one block's sites.
+// Below, `registers`, `spots` and `forced_steps` have an item for each of one block's sites.
 
 // The last of the first `count` sites that uses a register.
 pub spec fn last_use(registers: [u8], count: Int, register: Int) -> Int? {
@@ -32,12 +32,15 @@ pub spec fn Passage.sums_up(
   register: Int,
   registers: [u8],
   spots: [Spot],
+  forced_steps: [Step?],
   shifts: Shifts,
   count: Int,
 ) -> Bool {
   last = last_use(registers, count, register) else return not @is_used and @first == unknown
   @is_used
     and spots.get(last) is some(spot)
+    and last < forced_steps.size
+    and @can_step == (forced_steps[last] is none)
     and is_after(@last, spot, shifts.of(spot.address.counter))
     and every at, used in registers {
       if used == register and last_use(registers, at, register) is none {
@@ -61,6 +64,7 @@ spec fn is_summed_up(
         register,
         node.part_of(assignment.of_site),
         node.part_of(spots),
+        node.part_of(flow.forced_steps),
         flow.shifts[number],
         if number < reached {
           node.end - node.start

@@ -114,6 +114,7 @@ fn run_instruction(
 
   if instruction.operation != source.operation { return false }
   if instruction.change != source.change { return false }
+  if instruction.is_conditional != source.is_conditional { return false }
   if source.operand is some(operand) {
     access = instruction.access else return false
     if access.register >= held.size { return false }
@@ -122,13 +123,18 @@ fn run_instruction(
     return false
   }
 
-  if instruction.change is some(change) {
-    for edit pointer in held { pointer = after_change(pointer, change) }
+  if instruction.change is not none {
+    for register in 0..held.size {
+      held[register] = after_instruction(held[register], register, instruction)
+    }
+  } else if instruction.access is some(Access { register, .. }) {
+    held[register] = after_instruction(held[register], register, instruction)
   }
 
   true
 }
 
+// Runs any load, and leaves the register at the access's word.
 fn run_access(edit pointer: Held?, operand: Operand, access: Access, addresses: [Int]) -> Bool {
   base = addresses.get(operand.variable()) else return false
   wanted = match operand {
@@ -151,18 +157,28 @@ fn run_access(edit pointer: Held?, operand: Operand, access: Access, addresses: 
   }
 
   if reached != wanted { return false }
-  pointer = Held { ..wanted, address: wanted.address + access.step.distance }
+  pointer = wanted
   true
 }
 
-fn after_change(pointer: Held?, change: Change) -> Held? {
-  before = try pointer
+// Makes an instruction's step and its change. If they may be skipped, they have to cancel out.
+fn after_instruction(pointer: Held?, register: Int, instruction: CodeInstruction) -> Held? {
+  var stepped = try pointer
+  if instruction.access is some(access) and access.register == register {
+    stepped.address += access.step.distance
+  }
+
+  ran = after_change(stepped, instruction.change)
+  if instruction.is_conditional and ran != pointer { none } else { ran }
+}
+
+fn after_change(before: Held, change: Change?) -> Held? {
   match change {
-    :add(counter, amount) if before.counter == counter => Held {
+    some(:add(counter, amount)) if before.counter == counter => Held {
       ..before,
       address: before.address - amount,
     }
-    :set(counter) if before.counter == counter => none
+    some(:set(counter)) if before.counter == counter => none
     else => before
   }
 }

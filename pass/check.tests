@@ -100,6 +100,7 @@ type Damage =
   | other_layout
   | lost_variable
   | other_operation
+  | added_mark
   | other_successors
   | lost_instruction
   | lost_block
@@ -113,6 +114,7 @@ test "damage to the rest of the code is refused" {
     :other_layout => code.layout = Layout(sample().variables, [1, 0, 2])
     :lost_variable => code.layout = Layout(sample().variables[..2], [0, 1])
     :other_operation => code.blocks[0].instructions[1].operation = "subtract"
+    :added_mark => code.blocks[0].instructions[2].is_conditional = true
     :other_successors => code.blocks[0].successors = [1, 0]
     :lost_instruction => code.blocks[1].instructions.truncate(1)
     :lost_block => code.blocks.truncate(1)
@@ -121,11 +123,27 @@ test "damage to the rest of the code is refused" {
   expect not is_faithful(sample(), code, 2)
 }
 
+test "a conditional access can rely on its load, but nothing can rely on its step" {
+  (at, passes) = each((0, false), (1, false), (2, true), (3, true))
+  var routine = sample(), code = sample_code()
+  code.blocks[1].expects.push(Pointer { register: 1, address: 3 })
+  routine.blocks[0].instructions[at].is_conditional = true
+  expect not is_faithful(routine, code, 2)
+
+  code.blocks[0].instructions[at].is_conditional = true
+  expect is_faithful(routine, code, 2) == passes
+}
+
 const at_counter = Pointer { register: 0, address: -1, counter: 0 }
 
 // Whether a loop of one access to x[i-1], which then makes this change, passes with this code.
-fn counted_loop_passes(access: Access, change: Change?, start: Pointer = at_counter) -> Bool {
-  instruction = Instruction { ..Instruction.counted("add", 0, 0, -1), change }
+fn counted_loop_passes(
+  access: Access,
+  change: Change?,
+  start: Pointer = at_counter,
+  is_conditional: Bool = false,
+) -> Bool {
+  instruction = Instruction { ..Instruction.counted("add", 0, 0, -1), change, is_conditional }
   routine = Routine {
     variables: [Variable { name: "x", size: 8 }],
     counters: ["i", "j"],
@@ -134,7 +152,7 @@ fn counted_loop_passes(access: Access, change: Change?, start: Pointer = at_coun
 
   block = CodeBlock {
     expects: [start],
-    instructions: [CodeInstruction { operation: "add", access, change }],
+    instructions: [CodeInstruction { operation: "add", access, change, is_conditional }],
     successors: [0],
   }
 
@@ -161,4 +179,13 @@ test "a load has to add the right counter to the right number" {
   counter: Int? = each(none, 0, 1)
   expect counted_loop_passes(Access { register: 0 }, none, Pointer { ..at_counter, counter })
     == (counter == 0)
+}
+
+test "a conditional change loses its counter, unless the same instruction's step keeps up" {
+  (step, amount) = (each(Step.all), each(-2..=2))
+  expect counted_loop_passes(Access { register: 0, step }, :add(0, amount), is_conditional: true)
+    == (step.distance == amount)
+
+  other = Access { register: 1, load: :counted(-1, 0), step }
+  expect counted_loop_passes(other, :add(0, amount), is_conditional: true) == (amount == 0)
 }

@@ -25,8 +25,14 @@ pub type Load =
 
 pub data Access { register: u8, load: Load? = none, step: Step = :stay }
 
-// The access comes before the change.
-pub data CodeInstruction { operation: Text, access: Access? = none, change: Change? = none }
+// The access comes before the change. If a conditional instruction is skipped, so are its step and
+// its change, but its load still runs.
+pub data CodeInstruction {
+  operation: Text,
+  access: Access? = none,
+  change: Change? = none,
+  is_conditional: Bool = false,
+}
 
 // A register, and an address for it to hold. If there's a counter, its value at that moment is
 // added.

@@ -35,6 +35,7 @@ pub fn emit(routine: Routine, flow: Flow, take layout: Layout, assignment: Assig
       operands: flow.sites[start..end],
       registers: assignment.of_site[start..end],
       spots: spots[start..end],
+      forced_steps: flow.forced_steps[start..end],
       shifts: flow.shifts[number],
     }
 
@@ -51,7 +52,13 @@ pub fn emit(routine: Routine, flow: Flow, take layout: Layout, assignment: Assig
 }
 
 // One block's sites, and what it does to the counters.
-data Sites { operands: [Operand], registers: [u8], spots: [Spot], shifts: Shifts }
+data Sites {
+  operands: [Operand],
+  registers: [u8],
+  spots: [Spot],
+  forced_steps: [Step?],
+  shifts: Shifts,
+}
 
 // Below, `passages` has what each register does in one block.
 
@@ -88,6 +95,7 @@ fn with_accesses(source: [Instruction], accesses: [Access]) -> List<CodeInstruct
       operation: instruction.operation,
       access,
       change: instruction.change,
+      is_conditional: instruction.is_conditional,
     })
 
     used += Int(access is not none)
@@ -124,7 +132,7 @@ fn replace_loads(edit accesses: [Access], sites: Sites, passages: [Passage]) {
 
     register = accesses[at].register
     if replace(edit latest[register], at) is some(previous) {
-      if not spots[previous].is_near(spot) { continue }
+      if not spots[previous].is_near(spot, sites.forced_steps[previous] is none) { continue }
       accesses[previous].step = step_between(spots[previous].address, spot.address)
       accesses[at].load = none
     } else if passages[register].entry != unknown {
@@ -133,7 +141,7 @@ fn replace_loads(edit accesses: [Access], sites: Sites, passages: [Passage]) {
   }
 
   for register, passage in passages {
-    if latest[register] is some(last) and passage.last.is_near(passage.exit) {
+    if latest[register] is some(last) and passage.last.is_near(passage.exit, passage.can_step) {
       accesses[last].step = step_between(passage.last, passage.exit)
     }
   }

@@ -54,7 +54,7 @@ spec fn Sites.agree_with(self, passages: [Passage]) -> Bool {
   @registers.size == @spots.size
     and (every register in @registers { register < passages.size })
     and every register, passage in passages {
-      passage.sums_up(register, @registers, @spots, @shifts, @registers.size)
+      passage.sums_up(register, @registers, @spots, @forced_steps, @shifts, @registers.size)
         and (passage.entry == unknown or passage.entry == passage.first or not passage.is_used)
     }
 }

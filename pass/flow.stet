@@ -1,7 +1,7 @@
 // A routine, flattened for the search. Its accesses are numbered in block order, and called sites.
 
-import ./address { Address, Shift, Shifts, Spot, fixed, unknown }
-import ./code { RegisterCount }
+import ./address { Address, Shift, Shifts, Spot, fixed, known_change, unknown }
+import ./code { RegisterCount, Step }
 import ./edges { Edge, estimate_frequencies }
 import ./routine { Block, Instruction, Operand, Routine, operands_of }
 
@@ -26,15 +26,16 @@ pub data Node {
 pub type Flow {
   pub readonly sizes: List<Int>,  // Each variable's words.
   pub readonly sites: List<Operand>,
-  pub readonly nodes: List<Node>,         // The routine's blocks, and then the prologue.
+  pub readonly nodes: List<Node>,  // The routine's blocks, and then the prologue.
   pub readonly hottest_first: List<Int>,  // The nodes, by falling frequency.
-  pub readonly branches: List<Int>,       // Those of them that have several jumps out.
-  pub readonly shifts: List<Shifts>,      // What each node does to the counters.
+  pub readonly branches: List<Int>,  // Those of them that have several jumps out.
+  pub readonly shifts: List<Shifts>,  // What each node does to the counters.
   pub readonly site_shifts: List<Shift>,  // What each site's block has done to its counter by then.
+  pub readonly forced_steps: List<Step?>,  // Each site's, or none if it can take any step.
   squeezed: Squeezed,
 }
   claim every node in @nodes { 0 <= node.start <= node.end <= @sites.size }
-  claim @shifts.size == @nodes.size and @site_shifts.size == @sites.size
+  claim @shifts.size == @nodes.size and @site_shifts.size == @sites.size == @forced_steps.size
 
 // A node's part of a list that has an item for each site.
 pub spec fn Node.part_of<T: Exact>(self, items: [T]) -> [T] {
@@ -46,6 +47,7 @@ pub spec fn Flow.describes(self, routine: Routine) -> Bool {
   @sizes.size == routine.variables.size
     and has_sites(@nodes, @sites, routine.blocks + [Block {}])
     and has_shifts(@nodes, @shifts, @site_shifts, routine.blocks + [Block {}])
+    and has_forced_steps(@nodes, @forced_steps, routine.blocks + [Block {}])
     and has_jump(@nodes, routine.blocks.size, 0)
     and every number, block in routine.blocks {
       every successor in block.successors { has_jump(@nodes, number, successor) }
@@ -76,6 +78,22 @@ pub spec fn are_site_shifts(shifts: [Shift], instructions: [Instruction]) -> Boo
   }
 }
 
+spec fn has_forced_steps(nodes: [Node], steps: [Step?], blocks: [Block]) -> Bool {
+  nodes.size == blocks.size and every number, node in nodes {
+    0 <= node.start <= node.end <= steps.size
+      and are_forced_steps(steps[node.start..node.end], blocks[number].instructions)
+  }
+}
+
+pub spec fn are_forced_steps(steps: [Step?], instructions: [Instruction]) -> Bool {
+  every at, instruction in instructions {
+    if instruction.operand is not none {
+      site = operands_of(instructions[..at]).size
+      site < steps.size and steps[site] == forced_step(instruction)
+    }
+  }
+}
+
 pub spec fn has_jump(nodes: [Node], from: Int, to: Int) -> Bool {
   nodes.get(to) is some(node) and any link in node.predecessors { link.node == from }
 }
@@ -89,10 +107,12 @@ pub fn Flow.new(routine: Routine) -> Flow {
   claim result.describes(routine)
 
   var sites = List<Operand>(), nodes = List<Node>(), edges = List<Edge>()
-  var shifts = List<Shifts>(), site_shifts = List<Shift>()
+  var shifts = List<Shifts>(), site_shifts = List<Shift>(), forced_steps = List<Step?>()
   for number, block in routine.blocks {
     invariant has_sites(nodes, sites, routine.blocks[..number]) and site_shifts.size == sites.size
     invariant has_shifts(nodes, shifts, site_shifts, routine.blocks[..number])
+    invariant has_forced_steps(nodes, forced_steps, routine.blocks[..number])
+    invariant forced_steps.size == sites.size
     invariant every done in 0..number {
       every successor in routine.blocks[done].successors { has_edge(edges, done, successor) }
     }
@@ -108,6 +128,7 @@ pub fn Flow.new(routine: Routine) -> Flow {
     (at_sites, at_end) = find_shifts(block.instructions)
     site_shifts.extend(at_sites)
     shifts.push(at_end)
+    forced_steps.extend(find_forced_steps(block.instructions))
     nodes.push(Node { start, end: sites.size, frequency: block.frequency })
     for successor in block.successors { edges.push(Edge { from: number, to: successor }) }
   }
@@ -119,6 +140,7 @@ pub fn Flow.new(routine: Routine) -> Flow {
   for at, edge in edges {
     invariant has_sites(nodes, sites, routine.blocks + [Block {}])
     invariant has_shifts(nodes, shifts, site_shifts, routine.blocks + [Block {}])
+    invariant has_forced_steps(nodes, forced_steps, routine.blocks + [Block {}])
     invariant every done in 0..at { has_jump(nodes, edges[done].from, edges[done].to) }
 
     nodes[edge.from].successors.push(Link { node: edge.to, frequency: edge.frequency })
@@ -130,7 +152,7 @@ pub fn Flow.new(routine: Routine) -> Flow {
   branches = hottest_first.filter(number => nodes[number].successors.size > 1)
   sizes = routine.variables.map(variable => Int(variable.size))
   squeezed = squeeze(sizes, sites)
-  Flow { sizes, sites, nodes, hottest_first, branches, shifts, site_shifts, squeezed }
+  Flow { sizes, sites, nodes, hottest_first, branches, shifts, site_shifts, forced_steps, squeezed }
 }
 
 // What a block has done to each site's counter by then, and to every counter by its end.
@@ -147,11 +169,34 @@ fn find_shifts(instructions: [Instruction]) -> (List<Shift>, Shifts) {
       at_sites.push(if operand is :counted(_, counter, _) { shifts.of(counter) } else { Shift {} })
     }
 
-    if instruction.change is some(change) { shifts.apply(change) }
+    if known_change(instruction) is some(change) { shifts.apply(change) }
   }
 
   (at_sites, shifts)
 }
+
+fn find_forced_steps(instructions: [Instruction]) -> List<Step?> {
+  claim result.size == operands_of(instructions).size and are_forced_steps(result, instructions)
+
+  var steps = List<Step?>()
+  for at, instruction in instructions {
+    invariant steps.size == operands_of(instructions[..at]).size
+    invariant are_forced_steps(steps, instructions[..at])
+
+    if instruction.operand is not none { steps.push(forced_step(instruction)) }
+  }
+
+  steps
+}
+
+// The only step after which an access's register is still known, or none if any will do. A step
+// that may be skipped would leave it in either of two places.
+pub fn forced_step(instruction: Instruction) -> Step? {
+  if instruction.is_conditional { :stay } else { none }
+}
+
+// Whether a site's register can step toward its next use.
+pub inline fn Flow.can_step(self, site: Int) -> Bool { @forced_steps[site] is none }
 
 pub fn Flow.prologue(self) -> Int { @nodes.size - 1 }
 

@@ -41,11 +41,23 @@ pub spec fn known_after_change(change: Change?, known: Known) -> Known? {
   }
 }
 
+// After a conditional instruction, all that's known is what's true whether or not it ran.
 pub spec fn known_after_instruction(
   instruction: CodeInstruction,
   register: Int,
   known: Known?,
 ) -> Known? {
+  ran = known_if_run(instruction, register, known)
+  skipped = if instruction.access is some(access) and access.register == register {
+    known_at_access(access, known)
+  } else {
+    known
+  }
+
+  if instruction.is_conditional and ran != skipped { none } else { ran }
+}
+
+spec fn known_if_run(instruction: CodeInstruction, register: Int, known: Known?) -> Known? {
   if instruction.access is some(access) and access.register == register {
     used = try known_at_access(access, known)
     known_after_change(instruction.change, Known {

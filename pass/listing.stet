@@ -25,10 +25,12 @@ pub fn listing(routine: Routine, code: Code) -> Text {
 
 fn add_block(edit out: Text, routine: Routine, source: Block, block: CodeBlock) {
   for at, instruction in block.instructions {
+    mark = if instruction.is_conditional { "? " } else { "" }
+    operation = "{mark}{instruction.operation}"
     if instruction.access is some(access) and source.instructions[at].operand is some(operand) {
-      add_access(edit out, routine, instruction.operation, access, operand)
+      add_access(edit out, routine, operation, access, operand)
     } else {
-      out.add("  {instruction.operation}\n")
+      out.add("  {operation}\n")
     }
 
     match instruction.change {

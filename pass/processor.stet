@@ -6,8 +6,9 @@
 import ./code { Access, Code, CodeBlock, CodeInstruction, Pointer }
 import ./routine { Block, Instruction, Operand, Routine }
 
-// For each of a block's instructions, its run-time index, and the value that it sets a counter to.
-pub data Inputs { indexes: List<Int> = [], settings: List<Int> = [] }
+// For each of a block's instructions, its run-time index, the value that it sets a counter to, and
+// whether its condition fails.
+pub data Inputs { indexes: List<Int> = [], settings: List<Int> = [], skips: List<Bool> = [] }
 
 // One run of a block.
 pub data Run { block: Int, inputs: Inputs }
@@ -52,6 +53,7 @@ pub spec fn is_same_instruction(
 ) -> Bool {
   instruction.operation == source.operation
     and instruction.change == source.change
+    and instruction.is_conditional == source.is_conditional
     and match instruction.access {
       some(access) => source.operand is not none and access.register < registers
       none => source.operand is none
@@ -158,6 +160,10 @@ pub spec fn weighted_loads(routine: Routine, code: Code) -> Int {
   })
 }
 
+spec fn is_skipped(instruction: CodeInstruction, at: Int, inputs: Inputs) -> Bool {
+  instruction.is_conditional and inputs.skips.get(at) == true
+}
+
 // The next three give a counter's value. `done` has the instructions that have run since the path.
 
 pub spec fn counter_within(
@@ -187,6 +193,7 @@ pub spec fn after_changes(
   last = done.last() else return value
   at = done.size - 1
   before = after_changes(done[..at], inputs, counter, value)
+  if is_skipped(last, at, inputs) { return before }
   match last.change {
     some(:add(changed, amount)) if changed == counter => before + amount
     some(:set(changed)) if changed == counter => inputs.settings.get(at) else 0
@@ -222,7 +229,9 @@ pub spec fn after_instructions(
   access = last.access else return before
   if access.register != register { return before }
 
+  // A load is an instruction of its own, so it's never skipped.
   address = accessed(call, earlier, inputs, access, before)
+  if is_skipped(last, earlier.size, inputs) { return address }
   match access.step {
     :down => address - 1
     :stay => address

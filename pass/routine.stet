@@ -24,7 +24,12 @@ pub type Change =
   | set(Int)  // To a value that the pass doesn't know.
 
 // The pass copies the operation without reading it. It mustn't jump or change an address register.
-pub data Instruction { operation: Text, operand: Operand? = none, change: Change? = none }
+pub data Instruction {
+  operation: Text,
+  operand: Operand? = none,
+  change: Change? = none,
+  is_conditional: Bool = false,
+}
 
 // Instructions that run from first to last. Then any one of the successors runs, or the routine
 // returns if there are none. The frequency says how often the block runs, and only affects costs.
@@ -112,6 +117,11 @@ pub fn Instruction.then_set(take self, counter: Int) -> Instruction {
   require @change is none
 
   Instruction { ..self, change: :set(counter) }
+}
+
+// The same instruction, which the processor may skip, along with its access and its change.
+pub fn Instruction.conditional(take self) -> Instruction {
+  Instruction { ..self, is_conditional: true }
 }
 
 pub fn Operand.variable(self) -> Int {

@@ -1,7 +1,7 @@
 import stepping { Block, Instruction, Routine, Variable, arrange, rewrite }
 import ../bench/workloads { nested_loops }
 import ./machine { expect_runs_correctly }
-import ./samples { counted_tangle, block, looped_switch, scalars, straight, tangled }
+import ./samples { counted_tangle, marked_tangle, block, looped_switch, scalars, straight, tangled }
 
 // The pairs are ad 5 times, cd and af twice, and six others once. A chain can have five of them,
 // so at best it saves 5 + 2 + 2 + 1 + 1 of the 16 loads.
@@ -71,7 +71,7 @@ test "any routine runs correctly, and costs no more than declaration order" (
   seed: u64,
   registers: Few,
 ) {
-  routine = each(tangled(seed), counted_tangle(seed))
+  routine = each(tangled(seed), counted_tangle(seed), marked_tangle(seed))
   arranged = arrange(routine, registers)
   expect_runs_correctly(routine, arranged.code, registers)
 

@@ -3,7 +3,7 @@
 import random
 import stepping { Routine, arrange, rewrite }
 import ./machine { run_path }
-import ./samples { counted_tangle, block, scalars, tangled }
+import ./samples { counted_tangle, marked_tangle, block, scalars, tangled }
 
 // Makes up some calls, and gives the routine their jumps and frequencies. It keeps only those of
 // its own jumps that lead to or from a block that never runs.
@@ -40,7 +40,8 @@ fn profile(edit routine: Routine, edit rng: random.Rng) -> List<List<Int>> {
 }
 
 test "with measured frequencies, both costs are the loads that really run" (seed: u64) {
-  var rng = random.new(seed), routine = each(tangled(seed), counted_tangle(seed))
+  var rng = random.new(seed)
+  var routine = each(tangled(seed), counted_tangle(seed), marked_tangle(seed))
   calls = profile(edit routine, edit rng)
   registers = rng.between(1, 5)
   arranged = arrange(routine, registers)

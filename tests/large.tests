@@ -4,7 +4,7 @@
 import random
 import stepping { Block, Instruction, RegisterCount, Routine, Variable, arrange, rewrite }
 import ./machine { expect_runs_correctly }
-import ./samples { counted_tangle, tangled }
+import ./samples { counted_tangle, marked_tangle, tangled }
 
 fn expect_gets_code(routine: Routine, registers: Int, seed: u64) {
   arranged = arrange(routine, registers, effort: 3)
@@ -26,6 +26,12 @@ test "so does one with counters" {
   set_time_limit(120s)
   registers = each(1, 3, 9)
   expect_gets_code(counted_tangle(u64(registers), 600, 300), registers, 1)
+}
+
+test "and one with conditional instructions" {
+  set_time_limit(120s)
+  registers = each(1, 3, 9)
+  expect_gets_code(marked_tangle(u64(registers), 600, 300), registers, 1)
 }
 
 test "a tangle of over 10,000 blocks gets code" {

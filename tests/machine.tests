@@ -6,7 +6,7 @@ import stepping { Code, Pointer, Routine }
 
 // Expects that every variable has a place of its own, in the layout's order, and that the code does
 // what the routine does on each jump and on random paths, starting with junk in the registers and
-// the counters.
+// the counters. It skips each conditional instruction half of the time.
 pub fn expect_runs_correctly(routine: Routine, code: Code, registers: Int) {
   addresses = code.layout.addresses
   expect addresses.size == routine.variables.size
@@ -92,6 +92,8 @@ pub fn run_path(
       == source.instructions.map(each => each.operation)
 
     for at, instruction in block.instructions {
+      expect instruction.is_conditional == source.instructions[at].is_conditional
+      runs = not instruction.is_conditional or rng.below(2) == 0
       index = rng.below(1000)
       intended = source.instructions[at].operand.map(operand => match operand {
         :word(variable, element) => code.layout.addresses[variable] + element
@@ -110,12 +112,13 @@ pub fn run_path(
 
         edit register = machine.held[access.register]
         reached = register
-        if access.step == :up { register += 1 }
-        if access.step == :down { register -= 1 }
+        if runs and access.step == :up { register += 1 }
+        if runs and access.step == :down { register -= 1 }
       }
 
       expect reached == intended
       expect instruction.change == source.instructions[at].change
+      if not runs { continue }
       match instruction.change {
         some(:add(counter, amount)) => machine.counters[counter] += amount
         some(:set(counter)) => machine.counters[counter] = any_value(edit rng)

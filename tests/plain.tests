@@ -4,11 +4,11 @@ import random
 import stepping { arrange, rewrite }
 import ../bench/filters { without_counters }
 import ./machine { expect_runs_correctly }
-import ./samples { counted_tangle }
+import ./samples { counted_tangle, marked_tangle }
 
 test "no cost is more than with plain indexes" {
   seed = u64(each(0..150))
-  routine = counted_tangle(seed)
+  routine = each(counted_tangle(seed), marked_tangle(seed))
   plain = without_counters(routine)
   var order = List.filled_by(routine.variables.size, variable => variable), rng = random.new(seed)
   rng.shuffle(edit order)

@@ -124,11 +124,31 @@ fn any_offset(edit rng: random.Rng) -> Int {
   [0, 0, 0, 0, 1, 1, 1, -1, -1, 2, 0xffff_ffff, -0xffff_ffff][rng.below(12)]
 }
 
+// A tangle, usually with counters, in which a few, half or all of the instructions are conditional.
+pub fn marked_tangle(seed: u64, most_blocks: Int = 10, most_variables: Int = 9) -> Routine {
+  var rng = random.new(seed ^ 1)
+  var routine = if rng.below(4) == 0 {
+    tangled(seed, most_blocks, most_variables)
+  } else {
+    counted_tangle(seed, most_blocks, most_variables)
+  }
+
+  rarity = [8, 4, 2, 2, 1][rng.below(5)]
+  for edit each in routine.blocks {
+    for edit instruction in each.instructions {
+      instruction.is_conditional = rng.below(rarity) == 0
+    }
+  }
+
+  routine
+}
+
 // A block, given as its frequency, its instructions and its successors.
 pub type Written = (Int, Text, List<Int>)
 
 // A routine whose instructions are written as in "sum, x[i-1], x[?], i += 1, set i", where ? is a
-// plain index. "x[i] & set i" is one instruction. Counters are declared as they're first named.
+// plain index. "x[i] & set i" is one instruction, and "? sum" is conditional. Counters are declared
+// as they're first named.
 pub fn written(variables: Str, blocks: [Written]) -> Routine {
   var routine = Routine {}
   for variable in variables.words() {
@@ -139,8 +159,9 @@ pub fn written(variables: Str, blocks: [Written]) -> Routine {
   for (frequency, text, successors) in blocks {
     var instructions = List<Instruction>()
     for parts in text.split(',').filter(each => not each.is_blank()) {
-      var instruction = Instruction { operation: "add" }
-      for each in parts.split('&') { read_into(edit instruction, edit routine, each.trim()) }
+      unmarked = parts.trim().trim_prefix("?")
+      var instruction = Instruction { operation: "add", is_conditional: unmarked != parts.trim() }
+      for each in unmarked.split('&') { read_into(edit instruction, edit routine, each.trim()) }
       instructions.push(instruction)
     }
 

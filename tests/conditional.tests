@@ -1,0 +1,139 @@
+// Instructions that the processor may skip.
+
+import stepping { Block, Instruction, Position, Routine, arrange, listing, rewrite }
+import ./machine { expect_runs_correctly }
+import ./samples { marked_tangle, scalars, written }
+
+fn peak_keeper() -> Routine {
+  var routine = Routine {}
+  (x, top) = (routine.declare("x", size: 8), routine.declare("top"))
+  (i, n) = (routine.declare_counter("i"), routine.declare_counter("n"))
+  instructions: List<Instruction> = [
+    Instruction.counted("take", x, i).then_add(i, 1),
+    Instruction.on("cmp", top),
+    Instruction.on("store", top).conditional(),
+    Instruction { operation: "count" }.conditional().then_add(n, 1),
+  ]
+
+  routine.blocks = [Block { instructions, successors: [0, 1], frequency: 8 }, Block {}]
+  routine
+}
+
+test "keeping a peak" {
+  arranged = arrange(peak_keeper(), 2)
+  expect (arranged.cost, arranged.declared_cost) == (2, 2)
+  expect listing(peak_keeper(), arranged.code) == """
+    memory:
+      0: x[8]
+      8: top
+    prologue:
+      ar0 = 0 + i
+      ar1 = 8
+    block 0:
+      take *ar0+      ; x[i]
+      ; i += 1
+      cmp *ar1        ; top
+      ? store *ar1    ; top
+      ? count
+      ; n += 1
+      goto block 0 or block 1
+    block 1:
+      return
+
+    """
+}
+
+test "with one register it keeps its marks, and a second mark changes nothing" {
+  var routine = peak_keeper()
+  arranged = arrange(routine, 1)
+  expect arranged.cost == 16
+  for code in [arranged.code, rewrite(routine, [1, 0], 1)] {
+    expect code.blocks[0].instructions.map(each => each.is_conditional)
+      == [false, false, true, true]
+  }
+
+  routine.blocks[0].instructions[2] = routine.blocks[0].instructions[2].conditional()
+  expect arrange(routine, 1) == arranged
+}
+
+test "a routine with marks gets a new layout" {
+  instructions: List<Instruction> = [
+    Instruction.on("take", 0),
+    Instruction { operation: "neg" }.conditional(),
+    Instruction.on("cmp", 2),
+    Instruction.on("store", 1).conditional(),
+  ]
+
+  routine = Routine { variables: scalars(3), blocks: [Block { instructions }] }
+  arranged = arrange(routine, 1)
+  expect (arranged.cost, arranged.declared_cost) == (1, 2) and arranged.code.layout.order[1] == 2
+  expect listing(routine, arranged.code).lines().has("  ? neg")
+}
+
+test "the load of a run-time index isn't marked" {
+  var routine = written("x[8]", [(100, "? x[?]", [0, 1]), (1, "", [])])
+  routine.blocks[0].instructions[0].operation = "store"
+  arranged = arrange(routine, 1)
+  expect arranged.cost == 100
+  expect listing(routine, arranged.code)
+    .contains("block 0:\n  ar0 = 0 + index\n  ? store *ar0    ; x[index]\n")
+}
+
+test "a mark doesn't change why a routine is refused" {
+  stray = Instruction.on("store", 1)
+  block = Block { instructions: [each(stray, stray.conditional())] }
+  routine = Routine { variables: scalars(1), blocks: [block] }
+  expect arrange(routine, 1) fails :unknown_variable(Position { block: 0, instruction: 0 })
+}
+
+fn cost(routine: Routine, registers: Int) -> Int {
+  arranged = arrange(routine, registers)
+  expect_runs_correctly(routine, arranged.code, registers)
+  arranged.cost
+}
+
+const variables = "a b c x[4096] y[4096]"
+
+fn loop_of(instructions: Str) -> Routine {
+  written(variables, [(1000, instructions, [0, 1]), (1, "", [])])
+}
+
+test "nothing relies on a step or a change that may be skipped, in its block or the next" {
+  (first, second, loads) = each(
+    ("a", "? b", 1),
+    ("? a", "a", 1),
+    ("? a", "b", 2),
+    ("? x[i]", "x[i]", 1),
+    ("? x[i]", "x[i+1]", 2),
+    ("? x[i], i += 1", "x[i-1]", 1),
+    ("x[i], ? i += 1", "x[i]", 2),
+    ("x[i], ? i += 1", "x[i-1]", 2),
+    ("x[i], ? i += 1", "? i += -1, x[i]", 2),
+    ("x[i]", "? set i, x[i]", 2),
+    ("x[i], ? i += 0", "x[i+1]", 1),
+    ("x[i], ? j += 1", "? set j, x[i+1]", 1),
+  )
+
+  expect cost(written(variables, [(1, "{first}, {second}", [])]), 1) == loads
+  expect cost(written(variables, [(1, first, [1]), (1, second, [])]), 1) == loads
+}
+
+test "nor does the next time around a loop" {
+  (instructions, loads) = each(
+    ("? a", 1),
+    ("a, ? b, b", 1),
+    ("a, ? b", 1000),
+    ("? x[i], x[i], i += 1", 1),
+    ("x[i], ? x[i], i += 1", 1000),
+    ("x[i], ? i += 1", 1000),
+  )
+
+  expect cost(loop_of(instructions), 1) == loads
+}
+
+test "any routine runs correctly, whichever instructions are skipped" {
+  seed = each(0..600)
+  (routine, registers) = (marked_tangle(u64(seed), 5, 3), seed % 3 + 1)
+  order = List.filled_by(routine.variables.size, variable => variable).reversed()
+  expect_runs_correctly(routine, rewrite(routine, order, registers, effort: 1), registers)
+}
