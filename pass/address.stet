@@ -3,6 +3,7 @@
 // Changing a counter moves no register, so one that holds 5 + i holds 4 + i after `i += 1`. After
 // i is set, nothing is known of it. A change that may be skipped counts as setting it.
 
+import ./code { Step }
 import ./routine { Change, Instruction }
 
 // Stands for no counter. The search compares addresses all the time, and an optional is slower.
@@ -57,8 +58,15 @@ pub inline fn Spot.after(self, shift: Shift) -> Address {
 
 pub inline fn Spot.at_start(self) -> Address { @after(Shift {}) }
 
-pub inline fn Spot.is_near(self, to: Spot, can_step: Bool) -> Bool {
-  (@sets == to.sets) & @address.is_near(to.address, can_step)
+// Where a site leaves its register, before any step that it's free to choose. A forced step keeps
+// up with a change that counts as a set, so the register's address outlives that set.
+pub inline fn Spot.departure(self, forced_step: Step?) -> Spot {
+  Spot { ..self, sets: @sets + Int(forced_step is some(:down | :up)) }
+}
+
+// Whether a site's register can get to a later spot without a load.
+pub inline fn Spot.leads_to(self, to: Spot, forced_step: Step?) -> Bool {
+  (@departure(forced_step).sets == to.sets) & @address.is_near(to.address, forced_step is none)
 }
 
 // What a run of instructions does to each counter.

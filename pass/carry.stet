@@ -63,7 +63,7 @@ pub fn plan_carries(flow: Flow, spots: [Spot], assignment: Assignment) -> List<L
       if not passage.is_used { passage.first = spots[site].at_start() }
       passage.is_used = true
       passage.can_step = flow.can_step(site)
-      passage.last = flow.shifts[number].at_end(spots[site])
+      passage.last = flow.shifts[number].at_end(spots[site].departure(flow.forced_steps[site]))
     }
   }
 
@@ -88,8 +88,8 @@ pub fn price(flow: Flow, spots: [Spot], assignment: Assignment) -> Int {
     var loads = 0
     for site in node.start..node.end {
       previous = replace(edit latest[assignment.of_site[site]], site)
-      is_free =
-        previous >= node.start and spots[previous].is_near(spots[site], flow.can_step(previous))
+      is_free = previous >= node.start
+        and spots[previous].leads_to(spots[site], flow.forced_steps[previous])
       loads += Int(not is_free)
     }
 

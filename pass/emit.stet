@@ -70,6 +70,7 @@ fn emit_block(source: Block, sites: Sites, passages: [Passage], layout: Layout) 
   var accesses = List.filled_by(sites.operands.size, at => Access {
     register: sites.registers[at],
     load: load_for(sites.operands[at], layout),
+    step: sites.forced_steps[at] else :stay,
   })
 
   replace_loads(edit accesses, sites, passages)
@@ -132,8 +133,9 @@ fn replace_loads(edit accesses: [Access], sites: Sites, passages: [Passage]) {
 
     register = accesses[at].register
     if replace(edit latest[register], at) is some(previous) {
-      if not spots[previous].is_near(spot, sites.forced_steps[previous] is none) { continue }
-      accesses[previous].step = step_between(spots[previous].address, spot.address)
+      forced = sites.forced_steps[previous]
+      if not spots[previous].leads_to(spot, forced) { continue }
+      accesses[previous].step = forced else step_between(spots[previous].address, spot.address)
       accesses[at].load = none
     } else if passages[register].entry != unknown {
       accesses[at].load = none
@@ -142,7 +144,7 @@ fn replace_loads(edit accesses: [Access], sites: Sites, passages: [Passage]) {
 
   for register, passage in passages {
     if latest[register] is some(last) and passage.last.is_near(passage.exit, passage.can_step) {
-      accesses[last].step = step_between(passage.last, passage.exit)
+      accesses[last].step = sites.forced_steps[last] else step_between(passage.last, passage.exit)
     }
   }
 }

@@ -190,9 +190,15 @@ fn find_forced_steps(instructions: [Instruction]) -> List<Step?> {
 }
 
 // The only step after which an access's register is still known, or none if any will do. A step
-// that may be skipped would leave it in either of two places.
+// that may be skipped would leave it in either of two places, unless its counter moves with it.
 pub fn forced_step(instruction: Instruction) -> Step? {
-  if instruction.is_conditional { :stay } else { none }
+  if not instruction.is_conditional { return none }
+  some(:counted(_, counter, _)) = instruction.operand else return :stay
+  match instruction.change {
+    some(:add(changed, -1)) if changed == counter => :down
+    some(:add(changed, 1)) if changed == counter => :up
+    else => :stay
+  }
 }
 
 // Whether a site's register can step toward its next use.

@@ -131,6 +131,28 @@ test "nor does the next time around a loop" {
   expect cost(loop_of(instructions), 1) == loads
 }
 
+test "a register keeps up with a counter that its own conditional access moves" {
+  (instructions, loads) = each(
+    ("? x[i] & i += 1", 1),
+    ("? x[i+3] & i += -1", 1),
+    ("? x[i] & i += 1, ? x[i] & i += -1", 1),
+    ("x[i-1], ? x[i] & i += 1, x[i]", 1),
+    ("? x[i] & i += 1, x[i] & i += 1", 1),
+    ("? x[i] & j += 1", 1),
+    ("x[i-1], ? x[i] & i += 1", 1000),
+    ("? x[i] & i += 1, i += 1", 1000),
+    ("? x[i], ? i += 1", 1000),
+    ("? x[i] & i += 2", 1000),
+    ("? x[i] & set i", 1000),
+  )
+
+  expect cost(loop_of(instructions), 1) == loads
+}
+
+test "another register on that counter is lost" {
+  expect cost(loop_of("x[i], ? y[i] & i += 1"), each(2, 4)) == 1001
+}
+
 test "any routine runs correctly, whichever instructions are skipped" {
   seed = each(0..600)
   (routine, registers) = (marked_tangle(u64(seed), 5, 3), seed % 3 + 1)
