@@ -105,11 +105,12 @@ fn Pairs.count_between_blocks(edit self, flow: Flow, spans: [Span?]) {
   }
 }
 
-// A layout can only bring two sites together if each is at an end of its variable.
+// A layout can only bring two sites together if each is at an end of its variable, and the first
+// can step.
 fn Pairs.count(edit self, flow: Flow, from: Int, to: Int, weight: Int) {
   :word(one, one_element) = flow.sites[from] else return
   :word(other, other_element) = flow.sites[to] else return
-  if one == other { return }
+  if one == other or not flow.can_step(from) { return }
 
   if one_element == flow.sizes[one] - 1 and other_element == 0 {
     @add(one, other, weight)

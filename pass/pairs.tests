@@ -1,5 +1,5 @@
 import ./routine { Block, Instruction, Routine, Variable }
-import ../tests/samples { block, scalars, straight }
+import ../tests/samples { block, scalars, straight, written }
 
 fn pairs_with_one_register(routine: Routine) -> Pairs {
   flow = Flow(routine)
@@ -10,6 +10,11 @@ test "two scalars count in either order, and a repeat doesn't count" {
   pairs = pairs_with_one_register(straight(3, "abbac"))
   expect pairs.weight(0, 1) == 2 and pairs.weight(1, 0) == 2
   expect pairs.weight(2, 0) == 1 and pairs.weight(1, 2) == 0 and pairs.list().size == 2
+}
+
+test "a pair doesn't count if its first access is conditional" {
+  pairs = pairs_with_one_register(written("a b c d", [(1, "a, ? b, ? c", [1]), (1, "d", [])]))
+  expect pairs.list() == [Pair { lower: 0, upper: 1, weight: 1 }]
 }
 
 test "only sites that share a register are paired" {

@@ -7,7 +7,7 @@
 import random
 import ./address { Address, unknown }
 import ./code { RegisterCount }
-import ./flow { Assignment, Flow, is_near, nowhere }
+import ./flow { Assignment, Flow, nowhere }
 import ./routine { Operand }
 import ./split { Bounds, Splitter, Visit, cost_of }
 import ./traces { Trace, find_traces }
@@ -90,7 +90,8 @@ pub fn Sharer.first_guess(
 
   homes = park(flow, positions, parked)
   var assigned = List.filled(flow.sites.size, u8(0)), time = 0
-  var held = List.filled(registers - parked, nowhere), used_at = List.filled(held.size, 0)
+  var latest = List.filled(registers - parked, Visit { address: nowhere, weight: 0, side: 0 })
+  var used_at = List.filled(latest.size, 0)
   for trace in @traces {
     for member in trace.nodes {
       for site in flow.nodes[member].start..flow.nodes[member].end {
@@ -100,17 +101,31 @@ pub fn Sharer.first_guess(
           continue
         }
 
-        free = held.find_where(each => is_near(each, position))
+        free = latest.find_where(each => each.leads_to(position))
           else used_at.find_min_by(each => each)
           else panic("at least one register isn't parked")
 
         time += 1
-        (assigned[site], held[free], used_at[free]) = (u8(parked + free), position, time)
+        (assigned[site], used_at[free]) = (u8(parked + free), time)
+        latest[free] = @visit(flow, site, position)
       }
     }
   }
 
   Assignment { registers, of_site: assigned, parked }
+}
+
+inline fn Sharer.visit(
+  self,
+  flow: Flow,
+  site: Int,
+  position: Int,
+  weight: Int = 0,
+  side: u8 = 0,
+) -> Visit {
+  can_step = flow.can_step(site)
+  drift = if can_step { 0 } else { @tracks.drifts[site] }
+  Visit { address: position, weight, side, can_step, drift }
 }
 
 // Parks this many registers on the most used words, and returns the one at each position.
@@ -260,7 +275,7 @@ fn Sharer.gather(
 
     for site in @sites[@visits.size..count] {
       side = u8(assignment.of_site[site] == pair[1])
-      @visits.push(Visit { address: positions[site], weight: node.frequency, side })
+      @visits.push(@visit(flow, site, positions[site], node.frequency, side))
     }
   }
 }
@@ -317,7 +332,7 @@ fn Sharer.record_borders(
   ends: [Hold; 2],
   idle: [Hold; 2],
 ) {
-  var latest: [Int?; 2] = [none, none], targets = ends
+  var latest: [Visit?; 2] = [none, none], targets = ends
   @is_stepped_to.clear()
   for at, visit in @visits {
     // With no address to lead to, the only end that a register can have is a ring's.
@@ -325,8 +340,8 @@ fn Sharer.record_borders(
       targets[visit.side] = :holds(@tracks.address_of(@sites[at], visit.address))
     }
 
-    @is_stepped_to.push(match replace(edit latest[visit.side], visit.address) {
-      some(previous) => is_near(previous, visit.address)
+    @is_stepped_to.push(match replace(edit latest[visit.side], visit) {
+      some(previous) => previous.leads_to(visit.address)
       none => visit.address != nowhere and visit.address == bounds[visit.side].start
     })
   }
@@ -334,7 +349,7 @@ fn Sharer.record_borders(
   var holds = idle, at = @visits.size
   for side in 0..2 {
     last = latest[side] else continue
-    holds[side] = if is_near(last, bounds[side].end) { targets[side] } else { :spare }
+    holds[side] = if last.leads_to(bounds[side].end) { targets[side] } else { :spare }
   }
 
   for member in reverse @traces[number].nodes {

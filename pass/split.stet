@@ -10,7 +10,18 @@ import random
 import ./flow { is_near, nowhere }
 
 // An access. Its side says which of the two registers it uses, as 0 or 1.
-pub data Visit { address: Int, weight: Int, side: u8 }
+pub data Visit {
+  address: Int,
+  weight: Int,
+  side: u8,
+  can_step: Bool = true,
+  drift: Int = 0,  // If it can't step, how far above its address it leaves the register.
+}
+
+// Whether a visit's register can go on to this address without a load.
+pub inline fn Visit.leads_to(self, to: Int) -> Bool {
+  if @can_step { is_near(@address, to) } else { (to != nowhere) & (to == @address + @drift) }
+}
 
 // What's asked of one register at the two ends of the run.
 pub data Bounds {
@@ -24,10 +35,10 @@ pub data Bounds {
 
 // The cost of a run, with the sides that it has now.
 pub fn cost_of(visits: [Visit], bounds: [Bounds; 2]) -> Int {
-  var total = 0, latest: [Int?; 2] = [none, none]
+  var total = 0, latest: [Visit?; 2] = [none, none]
   for visit in visits {
-    total += match replace(edit latest[visit.side], visit.address) {
-      some(previous) => if is_near(previous, visit.address) { 0 } else { visit.weight }
+    total += match replace(edit latest[visit.side], visit) {
+      some(previous) => if previous.leads_to(visit.address) { 0 } else { visit.weight }
       none => bounds[visit.side].cost_to_start(visit)
     }
   }
@@ -43,9 +54,9 @@ fn Bounds.cost_to_start(self, visit: Visit) -> Int {
   }
 }
 
-// `last` is the register's last address, or none if the run doesn't use it.
-fn Bounds.cost_to_end(self, last: Int?) -> Int {
-  is_there = if last is some(address) { is_near(address, @end) } else { @may_idle }
+// `last` is the register's last visit, or none if the run doesn't use it.
+fn Bounds.cost_to_end(self, last: Visit?) -> Int {
+  is_there = if last is some(visit) { visit.leads_to(@end) } else { @may_idle }
   if is_there or @end == nowhere { 0 } else { @end_cost }
 }
 
@@ -60,13 +71,16 @@ const no_state = State { cost: 1 << 62, left_at: unused }
 // use.
 pub type Splitter {
   cheapest_at: List<[State; 2]>,   // By the idle register's address, plus 1.
+  stuck_at: List<[State; 2]>,      // The same, where it can't step from there.
+  has_stuck: Bool = false,         // Whether that's ever been used. Most routines can skip it.
   came_from: List<[Int; 2]> = [],  // For each visit that follows a switch, the state's `left_at`.
   rng: random.Rng,
 }
 
 // Every address has to be nowhere, or from 0 to below the limit.
 pub fn Splitter.new(address_limit: Int, seed: u64) -> Splitter {
-  Splitter { cheapest_at: List.filled(address_limit + 2, [no_state; 2]), rng: random.new(seed) }
+  states = List.filled(address_limit + 2, [no_state; 2])
+  Splitter { cheapest_at: states, stuck_at: states, rng: random.new(seed) }
 }
 
 // Gives the visits the cheapest sides, unless even those cost more than `limit`. Ties are broken
@@ -79,8 +93,8 @@ pub fn Splitter.split(edit self, edit visits: [Visit], bounds: [Bounds; 2], limi
   alone = [bounds[0].cost_to_start(visits[0]), bounds[1].cost_to_start(visits[0])]
   var cheapest = [no_state; 2], running = 0
   for at in 1..visits.size {
-    (previous, visit) = (visits[at - 1].address, visits[at])
-    stay = if is_near(previous, visit.address) { 0 } else { visit.weight }
+    (previous, visit) = (visits[at - 1], visits[at])
+    stay = if previous.leads_to(visit.address) { 0 } else { visit.weight }
     coins = @rng.next()
     var switched = [no_state; 2]
     for side in 0..2 {
@@ -92,10 +106,11 @@ pub fn Splitter.split(edit self, edit visits: [Visit], bounds: [Bounds; 2], limi
     }
 
     running += stay
+    if not previous.can_step { @has_stuck = true }
     for side in 0..2 {
       cheapest[side] = cheaper(cheapest[side], switched[side], coins >> 4)
-      if previous != nowhere {
-        edit slot = @cheapest_at[previous + 1][side]
+      if previous.address != nowhere {
+        edit slot = @states_after(previous)[side]
         slot = cheaper(slot, switched[side], coins >> 5)
       }
     }
@@ -106,17 +121,26 @@ pub fn Splitter.split(edit self, edit visits: [Visit], bounds: [Bounds; 2], limi
   for side in 0..2 {
     idle = bounds[1 - side]
     never_used = alone[side] + idle.cost_to_end(none)
-    load = idle.cost_to_end(nowhere)
+    load = if idle.end == nowhere { 0 } else { idle.end_cost }
     endings[side] = @best_toward(idle.end, load, side, cheapest[side], never_used, coins)
-    endings[side].cost += running + bounds[side].cost_to_end(visits[visits.size - 1].address)
+    endings[side].cost += running + bounds[side].cost_to_end(visits[visits.size - 1])
   }
 
   for visit in visits {
-    if visit.address != nowhere { @cheapest_at[visit.address + 1] = [no_state; 2] }
+    if visit.address != nowhere { @states_after(visit) = [no_state; 2] }
   }
 
   side = Int(endings[1].cost < endings[0].cost + Int((coins >> 4) & 1))
   if endings[side].cost <= limit { @retrace(edit visits, side, endings[side].left_at) }
+}
+
+// The cheapest states in which the idle register is where this visit leaves it.
+inline fn Splitter.states_after(self, visit: Visit) -> edit [State; 2] {
+  if visit.can_step {
+    @cheapest_at[visit.address + 1]
+  } else {
+    @stuck_at[visit.address + visit.drift + 1]
+  }
 }
 
 // The cheapest way to get the idle register to an address, while `side` is in use: by a step, by a
@@ -135,6 +159,10 @@ inline fn Splitter.best_toward(
   if address != nowhere {
     for near in 0..3 {
       best = cheaper(best, @cheapest_at[address + near][side], coins >> (near + 1))
+    }
+
+    if @has_stuck {
+      best = cheaper(best, @stuck_at[address + 1][side], coins >> 6)
     }
   }
 

@@ -41,11 +41,19 @@ fn any_bounds(edit rng: random.Rng) -> Bounds {
 
 test "no other choice of sides is cheaper" (seed: u64) {
   var rng = random.new(seed), splitter = Splitter(7, seed)
+  has_marks = each(false, true)
   for size in 1..=8 {
     bounds = [any_bounds(edit rng), any_bounds(edit rng)]
     var visits = List<Visit>(), least = Int.max_value()
     for _ in 0..size {
       visits.push(Visit { address: any_address(edit rng), weight: rng.between(1, 3), side: 0 })
+    }
+
+    for edit visit in visits {
+      visit.can_step = not has_marks or rng.below(2) == 0
+      if not visit.can_step and visit.address != nowhere and rng.below(2) == 0 {
+        visit.drift = rng.below(7) - visit.address
+      }
     }
 
     for sides in 0..1 << size {

@@ -13,6 +13,7 @@ pub type Tracks {
   shifts: List<Shifts> = [],  // What each trace does to the counters.
   positions: List<Map<Spot, Int>> = [],  // For each trace, those of its spots and their neighbors.
   counted: List<(Int, Int)> = [],  // Each counted site, and its position.
+  pub readonly drifts: List<Int>,  // How far above each site's position its departure's is.
   laps: List<Int>,  // What `lap` returns for each position.
 }
 
@@ -20,7 +21,8 @@ pub type Tracks {
 pub fn Tracks.new(flow: Flow, traces: [Trace], order: [Int]) -> Tracks {
   elsewhere = flow.position_limit() + 1
   laps = List.filled_by(elsewhere + 1, position => position)
-  var tracks = Tracks { site_spots: flow.spots_for(order), elsewhere, laps }
+  drifts = List.filled(flow.sites.size, 0)
+  var tracks = Tracks { site_spots: flow.spots_for(order), elsewhere, drifts, laps }
   var trace_of = List.filled(flow.nodes.size, 0)
   for number, trace in traces {
     for member in trace.nodes { trace_of[member] = number }
@@ -45,19 +47,29 @@ fn Tracks.add(edit self, flow: Flow, trace: Trace, hotter: [Int]) {
     for counter, shift in flow.shifts[member].by_counter { shifts.add(counter, shift) }
   }
 
-  // With its neighbors on either side, a site is only near the spots that it can step to.
-  sites.sort_by(((spot, _)) => (spot.address.counter, spot.sets, spot.address.offset))
-  var positions = Map<Spot, Int>()
+  var spots = sites.map(((spot, _)) => spot)
   for (spot, site) in sites {
+    if not flow.can_step(site) { spots.push(spot.departure(flow.forced_steps[site])) }
+  }
+
+  // With its neighbors on either side, a site is only near the spots that it can step to.
+  spots.sort_by(spot => (spot.address.counter, spot.sets, spot.address.offset))
+  var positions = Map<Spot, Int>()
+  for spot in spots {
     for step in -1..=1 {
       near = Spot {
         ..spot,
         address: Address { ..spot.address, offset: spot.address.offset + step },
       }
 
-      position = positions.get_or_insert(near, @laps.size + positions.size)
-      if step == 0 { @counted.push((site, position)) }
+      _ = positions.get_or_insert(near, @laps.size + positions.size)
     }
+  }
+
+  for (spot, site) in sites {
+    position = positions[spot]
+    @counted.push((site, position))
+    @drifts[site] = positions[spot.departure(flow.forced_steps[site])] - position
   }
 
   starts = positions.keys().map(spot => spot.at_start())

@@ -5,16 +5,17 @@ import stepping { arrange }
 import ./samples { straight }
 
 // The fewest loads for a straight run of addresses, over every choice of a register for each.
-fn fewest_loads(addresses: [Int], registers: Int) -> Int {
-  var costs = Map.of_pairs([(List.filled(registers, -9), 0)])
-  for address in addresses {
-    var next = Map<List<Int>, Int>()
+// `marked` has the positions of the conditional accesses, after which a register can't step.
+fn fewest_loads(addresses: [Int], registers: Int, marked: [Int] = []) -> Int {
+  var costs = Map.of_pairs([(List.filled(registers, (-9, 0)), 0)])
+  for at, address in addresses {
+    var next = Map<List<(Int, Int)>, Int>()
     for held, cost in costs {
-      for register, previous in held {
+      for register, (previous, reach) in held {
         var after = copy held
-        after[register] = address
+        after[register] = (address, if marked.has(at) { 0 } else { 1 })
         after.sort()
-        total = cost + Int((previous - address).abs() > 1)
+        total = cost + Int((previous - address).abs() > reach)
         next[after] = min(total, next.get(after) else total)
       }
     }
@@ -48,6 +49,19 @@ test "on small straight runs, no layout and choice of registers beats the search
   layouts = permutations(6).filter(addresses => addresses[0] < addresses[1])
   best = layouts
     .map(addresses => fewest_loads(uses.map(variable => addresses[variable]), registers))
+    .min()
+  expect arrange(routine, registers).cost == best
+}
+
+test "nor with conditional accesses" {
+  (registers, seed) = (each(1, 2, 3), each(0..10))
+  var rng = random.new(u64(seed))
+  (uses, marked) = (List.filled_by(14, _ => rng.below(5)), List.filled_by(5, _ => rng.below(14)))
+  var routine = straight(5, uses.map(variable => "{Char(u8(Int('a') + variable))}").join(""))
+  for at in marked { routine.blocks[0].instructions[at].is_conditional = true }
+
+  best = permutations(5)
+    .map(addresses => fewest_loads(uses.map(variable => addresses[variable]), registers, marked))
     .min()
   expect arrange(routine, registers).cost == best
 }

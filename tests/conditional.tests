@@ -153,6 +153,18 @@ test "another register on that counter is lost" {
   expect cost(loop_of("x[i], ? y[i] & i += 1"), each(2, 4)) == 1001
 }
 
+test "the registers are shared around the accesses that can't step" {
+  (instructions, registers) = each(
+    ("? a, ? b", 2),
+    ("? a, ? b, ? c", 3),
+    ("a, ? b, c", 2),
+    ("x[i] & i += 1, ? y[j] & j += 1", 2),
+    ("x[i] & i += 1, a, ? a, b, ? b, ? y[j] & j += 1, ? y[k] & k += -1", 5),
+  )
+
+  expect cost(loop_of(instructions), registers) == registers
+}
+
 test "any routine runs correctly, whichever instructions are skipped" {
   seed = each(0..600)
   (routine, registers) = (marked_tangle(u64(seed), 5, 3), seed % 3 + 1)

@@ -212,6 +212,7 @@ test "each of many loops leaves a register alone for a colder path to keep" {
   (blocks, registers, loads) = each(
     (nest_of("x[i], x[i+8], y[i], i += 1"), 4, 301),
     (nest_of("x[i], x[i+8], y[i], i += 2"), 2, 3001),
+    (nest_of("x[i], ? y[j] & j += 1, ? y[k] & k += -1, i += 1"), 4, 103),
     (nest_of("x[?], x[?], x[?], x[?], x[?], x[?]"), 2, 6001),
     (switch_of(["y[j] & j += 1", "y[k] & k += 1", "y[m] & m += 1", "y[n] & n += 1"]), 5, 5),
     (switch_of(["x[?]", "x[?], y[j] & j += 1", "y[j] & j += 1, x[?]", "x[?]"]), 3, 1002),
