@@ -72,7 +72,6 @@ const no_state = State { cost: 1 << 62, left_at: unused }
 pub type Splitter {
   cheapest_at: List<[State; 2]>,   // By the idle register's address, plus 1.
   stuck_at: List<[State; 2]>,      // The same, where it can't step from there.
-  has_stuck: Bool = false,         // Whether that's ever been used. Most routines can skip it.
   came_from: List<[Int; 2]> = [],  // For each visit that follows a switch, the state's `left_at`.
   rng: random.Rng,
 }
@@ -86,6 +85,21 @@ pub fn Splitter.new(address_limit: Int, seed: u64) -> Splitter {
 // Gives the visits the cheapest sides, unless even those cost more than `limit`. Ties are broken
 // at random, so that a search can wander among equally good answers.
 pub fn Splitter.split(edit self, edit visits: [Visit], bounds: [Bounds; 2], limit: Int) {
+  // Most runs have no visit that can't step, and get a faster copy of the loop.
+  if visits.all(visit => visit.can_step) {
+    @split_run(edit visits, bounds, limit, may_stick: false)
+  } else {
+    @split_run(edit visits, bounds, limit, may_stick: true)
+  }
+}
+
+inline fn Splitter.split_run(
+  edit self,
+  edit visits: [Visit],
+  bounds: [Bounds; 2],
+  limit: Int,
+  may_stick: Bool,
+) {
   if visits.is_empty() { return }
   @came_from.grow_to(visits.size, [unused; 2])
 
@@ -93,20 +107,26 @@ pub fn Splitter.split(edit self, edit visits: [Visit], bounds: [Bounds; 2], limi
   alone = [bounds[0].cost_to_start(visits[0]), bounds[1].cost_to_start(visits[0])]
   var cheapest = [no_state; 2], running = 0
   for at in 1..visits.size {
-    (previous, visit) = (visits[at - 1], visits[at])
+    (previous, visit) = (visits[at - 1].assuming(may_stick), visits[at])
     stay = if previous.leads_to(visit.address) { 0 } else { visit.weight }
     coins = @rng.next()
     var switched = [no_state; 2]
     for side in 0..2 {
       first_use = alone[1 - side] + bounds[side].cost_to_start(visit)
-      best =
-        @best_toward(visit.address, visit.weight, 1 - side, cheapest[1 - side], first_use, coins)
+      best = @best_toward(
+        visit.address,
+        visit.weight,
+        1 - side,
+        cheapest[1 - side],
+        first_use,
+        coins,
+        may_stick,
+      )
       @came_from[at][side] = best.left_at
       switched[side] = State { cost: best.cost - stay, left_at: at - 1 }
     }
 
     running += stay
-    if not previous.can_step { @has_stuck = true }
     for side in 0..2 {
       cheapest[side] = cheaper(cheapest[side], switched[side], coins >> 4)
       if previous.address != nowhere {
@@ -122,16 +142,21 @@ pub fn Splitter.split(edit self, edit visits: [Visit], bounds: [Bounds; 2], limi
     idle = bounds[1 - side]
     never_used = alone[side] + idle.cost_to_end(none)
     load = if idle.end == nowhere { 0 } else { idle.end_cost }
-    endings[side] = @best_toward(idle.end, load, side, cheapest[side], never_used, coins)
+    endings[side] = @best_toward(idle.end, load, side, cheapest[side], never_used, coins, may_stick)
     endings[side].cost += running + bounds[side].cost_to_end(visits[visits.size - 1])
   }
 
   for visit in visits {
-    if visit.address != nowhere { @states_after(visit) = [no_state; 2] }
+    if visit.address != nowhere { @states_after(visit.assuming(may_stick)) = [no_state; 2] }
   }
 
   side = Int(endings[1].cost < endings[0].cost + Int((coins >> 4) & 1))
   if endings[side].cost <= limit { @retrace(edit visits, side, endings[side].left_at) }
+}
+
+// The same visit, in a form that lets the faster copy drop its tests of `can_step`.
+inline fn Visit.assuming(self, may_stick: Bool) -> Visit {
+  Visit { ..self, can_step: @can_step or not may_stick }
 }
 
 // The cheapest states in which the idle register is where this visit leaves it.
@@ -153,6 +178,7 @@ inline fn Splitter.best_toward(
   cheapest: State,
   unused_cost: Int,
   coins: u64,
+  may_stick: Bool,
 ) -> State {
   loaded = State { cost: cheapest.cost + load_cost, left_at: cheapest.left_at }
   var best = cheaper(loaded, State { cost: unused_cost, left_at: unused }, coins)
@@ -161,7 +187,7 @@ inline fn Splitter.best_toward(
       best = cheaper(best, @cheapest_at[address + near][side], coins >> (near + 1))
     }
 
-    if @has_stuck {
+    if may_stick {
       best = cheaper(best, @stuck_at[address + 1][side], coins >> 6)
     }
   }
