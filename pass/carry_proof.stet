@@ -21,8 +21,8 @@ pub spec fn last_use(registers: [u8], count: Int, register: Int) -> Int? {
   last_use(registers, count - 1, register)
 }
 
-spec fn is_after(address: Address, spot: Spot, shift: Shift) -> Bool {
-  if spot.sets != shift.sets { return address == unknown }
+spec fn is_after(address: Address, spot: Spot, forced_step: Step?, shift: Shift) -> Bool {
+  if spot.sets + Int(forced_step is some(:down | :up)) != shift.sets { return address == unknown }
   address.counter == spot.address.counter and address.offset == spot.address.offset - shift.added
 }
 
@@ -41,10 +41,10 @@ pub spec fn Passage.sums_up(
     and spots.get(last) is some(spot)
     and last < forced_steps.size
     and @can_step == (forced_steps[last] is none)
-    and is_after(@last, spot, shifts.of(spot.address.counter))
+    and is_after(@last, spot, forced_steps[last], shifts.of(spot.address.counter))
     and every at, used in registers {
       if used == register and last_use(registers, at, register) is none {
-        spots.get(at) is some(first) and is_after(@first, first, Shift {})
+        spots.get(at) is some(first) and is_after(@first, first, none, Shift {})
       }
     }
 }
@@ -104,6 +104,7 @@ pub spec fn is_plan(
 spec fn has_same_uses(passages: [Passage], others: [Passage]) -> Bool {
   passages.size == others.size and every number, passage in passages {
     passage.is_used == others[number].is_used
+      and passage.can_step == others[number].can_step
       and passage.first == others[number].first
       and passage.last == others[number].last
   }

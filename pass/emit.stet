@@ -5,7 +5,7 @@ part emit_proof
 import ./address { Address, Shifts, Spot, added_in, sets_in, unknown }
 import ./carry { Passage, is_plan, last_use, plan_carries }
 import ./code { Access, Code, CodeBlock, CodeInstruction, Load, Pointer, Step }
-import ./flow { Assignment, Flow, are_site_shifts, has_jump }
+import ./flow { Assignment, Flow, are_site_shifts, forced_step, has_jump }
 import ./known {
   Known, known_from, hands_over, is_address_of, is_good_block, is_linked, is_sure, is_sure_at,
   is_sure_code, known_after_instructions, known_after_loads, known_at_exit,
@@ -116,11 +116,12 @@ fn load_for(operand: Operand, layout: Layout) -> Load {
 // A block's accesses all start out with loads. This takes away those that aren't needed.
 fn replace_loads(edit accesses: [Access], sites: Sites, passages: [Passage]) {
   proved require sites.agree_with(passages) and accesses.size == sites.registers.size
+  proved require sites.has_forced_steps(accesses)
   proved require every at, access in accesses {
     access.register == sites.registers[at] and access.load is not none
   }
 
-  claim only_drops_loads(accesses, old accesses)
+  claim only_drops_loads(accesses, old accesses) and sites.has_forced_steps(accesses)
   claim every at in 0..accesses.size { sites.is_ready(accesses, passages, at) }
   claim every register in 0..passages.size { sites.steps_out(accesses, passages, register) }
 

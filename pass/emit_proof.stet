@@ -38,9 +38,13 @@ spec fn is_spot_of(spot: Spot, operand: Operand, done: [Instruction], layout: La
 }
 
 spec fn Sites.has_spot_at(self, source: Block, layout: Layout, at: Int) -> Bool {
-  operand = source.instructions.get(at)?.operand else return true
-  @spots.get(sites_before(source.instructions, at)) is some(spot)
+  instruction = source.instructions.get(at) else return true
+  operand = instruction.operand else return true
+  site = sites_before(source.instructions, at)
+  @spots.get(site) is some(spot)
     and is_spot_of(spot, operand, source.instructions[..at], layout)
+    and site < @forced_steps.size
+    and @forced_steps[site] == forced_step(instruction)
 }
 
 spec fn Sites.belong_to(self, source: Block, layout: Layout) -> Bool {
@@ -51,7 +55,7 @@ spec fn Sites.belong_to(self, source: Block, layout: Layout) -> Bool {
 }
 
 spec fn Sites.agree_with(self, passages: [Passage]) -> Bool {
-  @registers.size == @spots.size
+  @registers.size == @spots.size == @forced_steps.size
     and (every register in @registers { register < passages.size })
     and every register, passage in passages {
       passage.sums_up(register, @registers, @spots, @forced_steps, @shifts, @registers.size)
@@ -70,7 +74,19 @@ spec fn Sites.held(
   last = last_use(@registers, count, register)
     else return held_at(Spot { address: try passages.get(register)?.entry }, 0)
 
-  held_at(try @spots.get(last), (try accesses.get(last)).step.distance)
+  spot = try @spots.get(last)
+  if last < @forced_steps.size and @forced_steps[last] is some(step) {
+    reached = try held_at(spot, 0)
+    return Held { ..reached, sets: reached.sets + Int(step != :stay) }
+  }
+
+  held_at(spot, (try accesses.get(last)).step.distance)
+}
+
+spec fn Sites.has_forced_steps(self, accesses: [Access]) -> Bool {
+  accesses.size == @forced_steps.size and every at, access in accesses {
+    @forced_steps[at] is none or @forced_steps[at] == access.step
+  }
 }
 
 // Whether an access has a load, or else finds its address in its register.
@@ -86,15 +102,15 @@ spec fn Sites.is_ready(self, accesses: [Access], passages: [Passage], at: Int) -
 spec fn Sites.steps_out(self, accesses: [Access], passages: [Passage], register: Int) -> Bool {
   passage = passages.get(register) else return false
   last = last_use(@registers, accesses.size, register) else return true
-  not is_step(passage.last, passage.exit)
+  not (passage.can_step and is_step(passage.last, passage.exit, 1))
     or (accesses.get(last) is some(access)
       and passage.last.offset + access.step.distance == passage.exit.offset)
 }
 
-spec fn is_step(from: Address, to: Address) -> Bool {
+spec fn is_step(from: Address, to: Address, reach: Int) -> Bool {
   from.counter == to.counter
     and to.counter != unknown.counter
-    and -1 <= to.offset - from.offset <= 1
+    and -reach <= to.offset - from.offset <= reach
 }
 
 spec fn only_drops_loads(accesses: [Access], before: [Access]) -> Bool {
@@ -110,6 +126,7 @@ spec fn is_load_for(load: Load?, operand: Operand, layout: Layout) -> Bool {
 
 spec fn Sites.are_reached(self, accesses: [Access], passages: [Passage], layout: Layout) -> Bool {
   accesses.size == @operands.size == @registers.size
+    and @has_forced_steps(accesses)
     and (every register in 0..passages.size { @steps_out(accesses, passages, register) })
     and every at, access in accesses {
       access.register == @registers[at]
@@ -158,6 +175,7 @@ spec fn has_access_at(
   original = source.get(at) else return false
   instruction.operation == original.operation
     and instruction.change == original.change
+    and instruction.is_conditional == original.is_conditional
     and if original.operand is none {
       instruction.access is none
     } else {
@@ -184,7 +202,7 @@ spec fn loaded_exit(passage: Passage, shifts: Shifts) -> Known? {
   Passage { entry, exit, .. } = passage
   shift = shifts.of(entry.counter)
   is_there = if passage.is_used {
-    is_step(passage.last, exit)
+    is_step(passage.last, exit, Int(passage.can_step))
   } else {
     shift.sets == 0 and entry.counter == exit.counter and entry.offset - shift.added == exit.offset
   }
@@ -313,6 +331,7 @@ proof fn sites_belong(
   require flow.has_spots(layout.addresses, spots), identical(sites.shifts, flow.shifts[number])
   require sites.operands == flow.nodes[number].part_of(flow.sites)
   require sites.spots == flow.nodes[number].part_of(spots)
+  require sites.forced_steps == flow.nodes[number].part_of(flow.forced_steps)
   claim sites.belong_to(routine.blocks[number], layout)
 
   source = routine.blocks[number]

@@ -24,6 +24,7 @@ spec fn is_plain_block(plain: Block, block: Block) -> Bool {
 spec fn is_plain_instruction(plain: Instruction, instruction: Instruction) -> Bool {
   plain.operation == instruction.operation
     and plain.change == instruction.change
+    and plain.is_conditional == instruction.is_conditional
     and match instruction.operand {
       some(:counted(array, _, _)) => plain.operand is some(:indexed(same)) and same == array
       else => plain.operand == instruction.operand
@@ -79,6 +80,7 @@ spec fn is_recast_instruction(
   some(:counted(address, added)) = access.load else return false
   instruction.operation == plain.operation
     and instruction.change == plain.change
+    and instruction.is_conditional == plain.is_conditional
     and access.register == before.register
     and access.step == before.step
     and address == base + offset
