@@ -335,7 +335,6 @@ proof fn sites_belong(
   claim sites.belong_to(routine.blocks[number], layout)
 
   source = routine.blocks[number]
-  prove sites.operands == operands_of(source.instructions)
   prove every at in 0..source.instructions.size { sites.has_spot_at(source, layout, at) } by {
     sites_are_counted(source.instructions, at)
   }

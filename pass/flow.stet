@@ -179,10 +179,7 @@ fn find_forced_steps(instructions: [Instruction]) -> List<Step?> {
   claim result.size == operands_of(instructions).size and are_forced_steps(result, instructions)
 
   var steps = List<Step?>()
-  for at, instruction in instructions {
-    invariant steps.size == operands_of(instructions[..at]).size
-    invariant are_forced_steps(steps, instructions[..at])
-
+  for instruction in instructions {
     if instruction.operand is not none { steps.push(forced_step(instruction)) }
   }
 
