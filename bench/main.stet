@@ -3,7 +3,7 @@
 
 import stepping { Routine, arrange }
 import ./filters { counted_loops, without_counters }
-import ./workloads { nested_loops, straight_line, wide_switch }
+import ./workloads { nested_loops, straight_line, wide_switch, with_marks }
 
 fn report(title: Str, routine: Routine) {
   for registers in [1, 2, 4, 8] {
@@ -30,5 +30,7 @@ fn main() -> u8 {
   report("wide switch", wide_switch(variables, accesses, 1))
   report("counted loops", counted_loops(accesses, 1))
   report("the same with plain indexes", without_counters(counted_loops(accesses, 1)))
+  report("nested loops with marks", with_marks(nested_loops(variables, accesses, 1), 2))
+  report("counted loops with marks", with_marks(counted_loops(accesses, 1), 2))
   0
 }

@@ -44,6 +44,16 @@ pub fn nested_loops(variables: Int, accesses: Int, seed: u64) -> Routine {
   builder.routine
 }
 
+// The routine, with about a third of its instructions marked as conditional.
+pub fn with_marks(take routine: Routine, seed: u64) -> Routine {
+  var rng = random.new(seed)
+  for edit block in routine.blocks {
+    for edit instruction in block.instructions { instruction.is_conditional = rng.below(3) == 0 }
+  }
+
+  routine
+}
+
 type Builder { rng: random.Rng, routine: Routine, in_use: List<Int> = [], accesses: Int = 0 }
 
 // Adds blocks that follow on from the last one so far.

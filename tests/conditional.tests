@@ -1,6 +1,7 @@
 // Instructions that the processor may skip.
 
 import stepping { Block, Instruction, Position, Routine, arrange, listing, rewrite }
+import ../bench/workloads { with_marks }
 import ./machine { expect_runs_correctly }
 import ./samples { marked_tangle, scalars, written }
 
@@ -84,6 +85,16 @@ test "a mark doesn't change why a routine is refused" {
   block = Block { instructions: [each(stray, stray.conditional())] }
   routine = Routine { variables: scalars(1), blocks: [block] }
   expect arrange(routine, 1) fails :unknown_variable(Position { block: 0, instruction: 0 })
+  expect refusal(routine) == "instruction 0 of block 0 uses a variable that isn't declared"
+}
+
+fn refusal(routine: Routine) -> Text? {
+  _ = arrange(routine, 1, effort: 1) catch reason { return "{reason}" }
+  none
+}
+
+test "nor which of several faults is named" (routine: Routine, seed: u64) {
+  expect refusal(with_marks(routine, seed)) == refusal(routine)
 }
 
 fn cost(routine: Routine, registers: Int) -> Int {
