@@ -125,6 +125,45 @@ block 2:
   goto block 2 or block 3
 ```
 
+### Conditional instructions
+Mark an instruction with `conditional()` if the processor may skip it. This loop keeps a peak, and counts how often it rises.
+
+```stet
+import dsp/stepping { Block, Instruction, Routine }
+
+fn main() {
+  var routine = Routine {}
+  (x, top) = (routine.declare("x", size: 8), routine.declare("top"))
+  (i, n) = (routine.declare_counter("i"), routine.declare_counter("n"))
+  instructions: List<Instruction> = [
+    Instruction.counted("take", x, i).then_add(i, 1),
+    Instruction.on("cmp", top),
+    Instruction.on("store", top).conditional(),
+    Instruction { operation: "count" }.conditional().then_add(n, 1),
+  ]
+
+  routine.blocks = [Block { instructions, successors: [0, 1], frequency: 8 }, Block {}]
+  Console.print(stepping.listing(routine, stepping.arrange(routine, registers: 2).code))
+}
+```
+
+Its two loads are in the prologue, and this is its loop.
+
+```
+block 0:
+  take *ar0+      ; x[i]
+  ; i += 1
+  cmp *ar1        ; top
+  ? store *ar1    ; top
+  ? count
+  ; n += 1
+  goto block 0 or block 1
+```
+
+Skipping an instruction skips its step and its change of a counter too, but not a load before it. The code has to be right either way, so a mark can cost loads:
+- A conditional access doesn't step, unless the same instruction adds 1 or -1 to the access's own counter. So a register does follow `Instruction.counted("store", y, n).then_add(n, 1).conditional()`.
+- Any other register that follows a counter needs a load after a conditional change of it.
+
 ### The calls
 | Call | What it does |
 |-|-|
@@ -134,7 +173,7 @@ block 2:
 
 - A routine ([pass/routine.stet](pass/routine.stet)) starts at block 0, and may have any jumps. Each instruction uses at most one word: a scalar, a fixed element as in `Instruction.on("add", history, 3)`, an array at a run-time index, or an array at a counter plus an offset, as in `Instruction.counted("add", x, i, -1)` for x[i-1].
 - A counter is a whole number that never wraps, and may hold anything when the routine is called. An instruction may change one, after its access: `then_add` adds a fixed amount, and `then_set` gives it a value that the pass doesn't know. Mark every change, or the code will reach the wrong words. A second `then_add` or `then_set` on one instruction panics.
-- The code ([pass/code.stet](pass/code.stet)) has the same blocks and instructions, with a register, a step and perhaps a load for each access. Emit its `prologue` and each block's `preloads` too. If one of those has a `counter`, or an access's load is `:counted(number, counter)`, the load adds that counter's value at that moment. Each instruction keeps its `change`. `code.layout.addresses` has each variable's first word.
+- The code ([pass/code.stet](pass/code.stet)) has the same blocks and instructions, with a register, a step and perhaps a load for each access. Emit its `prologue` and each block's `preloads` too. If one of those has a `counter`, or an access's load is `:counted(number, counter)`, the load adds that counter's value at that moment. Each instruction keeps its `change` and its mark, `is_conditional`. Emit an access's load as an instruction of its own, with no condition. `code.layout.addresses` has each variable's first word.
 - A cost is the number of loads that run, by your blocks' frequencies and the routine's `calls`. Loads cost nothing in a block whose frequency is 0, so give it 1 if you still want it to have few.
 - A frequency is from 0 to 2^32 - 1, and a size or an effort from 1 to that. An offset or an amount can be that far from 0 either way. A number outside its type panics where you pass it, so scale a larger profile down first.
 - A routine that has no blocks, or names something that it doesn't have, fails with `Malformed`. A bad order fails with `NotAnOrder`.
@@ -158,6 +197,8 @@ With counters, it also follows each register along with its counter, across bloc
 - A large routine does a little worse than its loops would do apart: up to 9% for 200 of those in [bench/filters.stet](bench/filters.stet).
 - It doesn't know that two counters move together, and counted accesses don't draw their arrays together in the layout.
 
+It isn't told the conditions, so it doesn't know when two conditional instructions run together, or when just one of them does.
+
 `arrange` took these times on the routines in bench/ that have no counters, with the default effort. They grow about linearly with the routine's size and with the effort, so lower the effort if you're in a hurry. With 8 registers, `rewrite` takes about a sixth as long.
 
 | Accesses | 1 register | 2 | 4 | 8 |
@@ -167,12 +208,12 @@ With counters, it also follows each register along with its counter, across bloc
 
 For 400,000 accesses and 8 registers, it took 4 to 13 minutes and up to 330 MB. A routine with many blocks takes longer still with more registers: some 25 s for 10,000 accesses and 256 registers. Against declaration order, the nested loops there lose about half of their loads, and code that uses its variables at random loses 12 to 21%.
 
-Those times are from before the pass had counters, and the same routines now take 10 to 20% longer. A routine with counters takes 2 to 3 times as long as with plain indexes. The worst that was seen is 4 to 6 times, on a wide switch with hundreds of counters and no other accesses. The loops in bench/filters.stet have about one access in each block, and 100,000 of their accesses took 83 s with 2 registers, and 5 minutes and 440 MB with 4, with four runs side by side.
+Those times are from before the pass had counters, which added 10 to 20% for the same routines. Allowing for conditional instructions added up to 9% more, and marking a third of them adds up to 11% to that. A routine with counters takes 2 to 3 times as long as with plain indexes. The worst that was seen is 4 to 6 times, on a wide switch with hundreds of counters and no other accesses. The loops in bench/filters.stet have about one access in each block, and 100,000 of their accesses took 83 s with 2 registers, and 5 minutes and 440 MB with 4, with four runs side by side.
 
 ## What's proved, and what's only tested
 **Proved,** for each call of `arrange` or `rewrite` that returns or fails. The processor is the one that [pass/processor.stet](pass/processor.stet) defines.
-- Every access reaches its intended word on every path, including around loops, whatever the registers held at the start, and whatever the counters start at or are set to. Element i of an array is i words above its first. Keeping a run-time index or a counted access inside its array is up to you.
-- The operations, the changes of counters and the jumps are unchanged, and only your processor's registers are used.
+- Every access reaches its intended word on every path, including around loops, whatever the registers held at the start, whatever the counters start at or are set to, and whichever conditional instructions are skipped. Element i of an array is i words above its first. Keeping a run-time index or a counted access inside its array is up to you.
+- The operations, the changes of counters and the jumps are unchanged, and only your processor's registers are used. The code marks as conditional just the instructions that you marked.
 - Each variable has one run of words, which it shares with no other. They're packed from address 0 with no gaps, in the order of `layout.order`. For `rewrite`, that's the order that you gave.
 - A cost counts each load by its block's frequency, or in the prologue by `calls`. If your frequencies are exact, that's the number of loads that the processor runs.
 - `arrange` returns just what `rewrite` makes of declaration order, unless its own code costs less. Nor does its code cost more than what `rewrite` makes of the layout that it returns. Both are for the same registers and effort, and suppose that `rewrite` would return.
@@ -189,6 +230,8 @@ Those times are from before the pass had counters, and the same routines now tak
 **Only tested:**
 - How few loads it finds. On the small straight runs that are tested, it matches a search of every layout and choice of registers, though with two or three registers it misses on about one in twelve others like them. On 120 larger routines, with loops, branches and switches, its total costs have to stay within 2% of those in [tests/quality.tests](tests/quality.tests).
 - That a register follows a counter at all, and how well. Small routines have to get their exact costs, some of them also when they're repeated 50 or 10,000 times, and 60 made-up loops have to stay within 2% of recorded totals.
+- How few loads it finds around conditional instructions. Small loops have to get their exact costs, and 30 straight runs have to match a search of every layout and choice of registers.
+- That a mark doesn't change which reason is given, where a routine has several faults.
 - That plain indexes are still no cheaper if you also drop the counters and their changes. The proof leaves those in.
 - That loads move together where that's cheaper. With one register, 1,000 small switches are compared with a model that tries each set of the cases that begin at one word.
 - How good `declared_cost` is, for the same reason. It's what this search makes of declaration order, so the best possible code for that order can cost less than `arrange`'s.
