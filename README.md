@@ -211,18 +211,24 @@ For 400,000 accesses and 8 registers, it took 4 to 13 minutes and up to 330 MB. 
 Those times are from before the pass had counters, which added 10 to 20% for the same routines. Allowing for conditional instructions added up to 9% more, and marking a third of them adds up to 11% to that. A routine with counters takes 2 to 3 times as long as with plain indexes. The worst that was seen is 4 to 6 times, on a wide switch with hundreds of counters and no other accesses. The loops in bench/filters.stet have about one access in each block, and 100,000 of their accesses took 83 s with 2 registers, and 5 minutes and 440 MB with 4, with four runs side by side.
 
 ## What's proved, and what's only tested
-**Proved,** for each call of `arrange` or `rewrite` that returns or fails. The processor is the one that [pass/processor.stet](pass/processor.stet) defines.
-- Every access reaches its intended word on every path, including around loops, whatever the registers held at the start, whatever the counters start at or are set to, and whichever conditional instructions are skipped. Element i of an array is i words above its first. Keeping a run-time index or a counted access inside its array is up to you.
+The proofs are about the processor that [pass/processor.stet](pass/processor.stet) defines. The pass doesn't read your operations, so these are up to you:
+- No operation jumps, changes an address register, or changes a counter without saying so. Write a conditional jump as a block's successors, and have any routine that you call restore the registers.
+- Your compiler emits every load, with no condition.
+- A run-time index or a counted access stays inside its array.
+
+**Proved,** for `arrange` and `rewrite`, unless the call panics. Where a rule compares two calls, neither may panic, and their other arguments are the same.
+- Every access reaches its intended word on every path, including around loops, whatever the registers held at the start, whatever the counters start at or are set to, and whichever conditional instructions are skipped. Element i of an array is i words above its first.
 - The operations, the changes of counters and the jumps are unchanged, and only your processor's registers are used. The code marks as conditional just the instructions that you marked.
 - Each variable has one run of words, which it shares with no other. They're packed from address 0 with no gaps, in the order of `layout.order`. For `rewrite`, that's the order that you gave.
 - A cost counts each load by its block's frequency, or in the prologue by `calls`. If your frequencies are exact, that's the number of loads that the processor runs.
-- `arrange` returns just what `rewrite` makes of declaration order, unless its own code costs less. Nor does its code cost more than what `rewrite` makes of the layout that it returns. Both are for the same registers and effort, and suppose that `rewrite` would return.
-- With the same effort, no smaller number of registers from 1 to 8 gives a lower `cost` or `declared_cost` from `arrange`, or cheaper code from `rewrite` for the same order. That supposes that both calls return.
-- With the same registers and effort, writing all of your counted accesses as plain indexes gives no lower `cost` or `declared_cost`, and no cheaper code from `rewrite` for the same order. That also supposes that both calls return.
+- `arrange` returns just what `rewrite` makes of declaration order, unless it finds cheaper code.
+- Giving `arrange`'s order to `rewrite` never gets you cheaper code.
+- Asking for fewer registers, from 1 to 8, never gets you cheaper code or a lower `declared_cost`.
+- Nor does writing all of your counted accesses as plain indexes.
 - A routine or an order is refused just when it's malformed. The reason is true, at the place that it names.
 
-**Proved,** for every call:
-- It ends, and reads nothing but its arguments, so the same ones always give the same code.
+**Proved,** for every call of those two:
+- It returns, fails or panics, and never runs forever. It reads nothing but its arguments, so the same ones always give the same code.
 - The search never loses a variable, and the code never fails the pass's final check. That check still runs.
 
 **Checked at run time,** and not proved: that the pass's own indexes are in range, and that its numbers don't overflow. If one were wrong, it would panic and return no code. So the proof that a sensible routine always gets code stops there. Routines with arbitrary jumps are tested, at over 10,000 blocks, with up to 256 registers, and with the largest sizes and frequencies. Their code is run on a separate model of the processor.
@@ -236,5 +242,5 @@ Those times are from before the pass had counters, which added 10 to 20% for the
 - That loads move together where that's cheaper. With one register, 1,000 small switches are compared with a model that tries each set of the cases that begin at one word.
 - How good `declared_cost` is, for the same reason. It's what this search makes of declaration order, so the best possible code for that order can cost less than `arrange`'s.
 - That more `effort` finds cheaper code on the whole. It's only proved that the search makes a start for each unit.
-- That `declare`, `declare_counter` and the calls that make an `Instruction` build what you ask for. The proofs start from the routine that's built.
+- That `declare`, `declare_counter` and the calls that make an `Instruction`, including `conditional`, `then_add` and `then_set`, build what you ask for. The proofs start from the routine that's built.
 - The listing, and the wording of the refusals.
