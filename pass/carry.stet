@@ -3,7 +3,8 @@
 // Left alone, a block loads a register when it first uses it. That load can go if every path into
 // the block leaves the address there, by a last step or by a load of its own. This module moves
 // loads backward like that, hottest first, wherever they then run less often. Where several
-// successors of a branch begin at one address, it also tries moving their loads together.
+// successors of a branch begin at one address, it also tries moving their loads together. A path
+// that doesn't use the register gives way at its branch, if more of them want another address.
 //
 // A counted address is restated as it moves back past each change of its counter.
 
@@ -13,6 +14,7 @@ import ./address { Address, Shift, Shifts, Spot, unknown }
 import ./code { Step }
 import ./flow { Assignment, Flow, Node, has_jump }
 import ./groups { Group, are_found_in, find_groups }
+import ./votes { Poll }
 
 // What one register does in one block. `first` and `entry` go by the counters' values as the block
 // starts, and `last` and `exit` by those as it ends.
@@ -32,14 +34,14 @@ pub fn Passage.needs_preload(self, shifts: Shifts, address: Address) -> Bool {
   (address != unknown) & (not is_there)
 }
 
-inline fn Passage.steps_to(self, address: Address) -> Bool {
+pub inline fn Passage.steps_to(self, address: Address) -> Bool {
   @is_used & @last.is_near(address, @can_step)
 }
 
-// The address that would save the block a load, if it found it in the register. A counted load that
-// has been moved to a block may move on from there.
+// The address that would save the block a load, if it found it in the register. A load that has
+// been moved to a block may move on from there.
 inline fn Passage.wants(self, shifts: Shifts) -> Address {
-  if @exit.is_counted() and not @is_used { shifts.backward(@exit) } else { @first }
+  if @is_used { @first } else { shifts.backward(@exit) }
 }
 
 // A block that branches can leave only one address in the register.
@@ -119,7 +121,7 @@ const allowance_per_load = 24
 data Member { node: Int, address: Address }
 
 // The latest search that counted a block as a predecessor, and what it asked the block to leave.
-data Mark { search: Int = 0, exit: Address = unknown }
+pub data Mark { search: Int = 0, exit: Address = unknown }
 
 // The blocks that an address would be carried into, which grow backward from those that use it.
 type Region {
@@ -129,6 +131,9 @@ type Region {
   search: Int = 0,
   jumps: Int,  // How many the routine has, which each allowance starts from.
   allowance: Int = 0,
+  poll: Poll = Poll.new(),
+  may_give_way: Bool = true,
+  gave_way: Bool = false,  // Whether any block did in the latest search.
 }
 
 // Moves one register's loads. A load that moves can get in the way of a group that would have
@@ -155,16 +160,27 @@ fn Region.hoist_singly(edit self, flow: Flow, edit passages: [Passage]) -> Int {
   claim is_carried(passages, flow) and has_same_uses(passages, old passages)
 
   @allowance = @jumps
-  var total = 0
+  @poll.clear()
+  var total = 0, retries = List<Int>()
   for number in flow.hottest_first {
     address = passages[number].wants(flow.shifts[number])
     if address == unknown { continue }
 
     @allowance += flow.nodes[number].predecessors.size
+    if passages[number].entry != unknown { continue }
     total += @grow(flow, passages, [number], address)
+    carry_into(flow, edit passages, @members)
+    if @gave_way and @members.is_empty() { retries.push(number) }
+  }
+
+  // The paths that these gave way to may have been unable to use the branch.
+  @may_give_way = false
+  for number in retries {
+    total += @grow(flow, passages, [number], passages[number].wants(flow.shifts[number]))
     carry_into(flow, edit passages, @members)
   }
 
+  @may_give_way = true
   total
 }
 
@@ -180,6 +196,7 @@ fn Region.hoist_groups(
   claim is_carried(passages, flow) and has_same_uses(passages, old passages)
 
   @allowance = @jumps
+  @poll.clear()
   var total = 0
   for groups in branches {
     var best_gain = 0, members = List<Member>()
@@ -214,6 +231,7 @@ fn Region.grow(
   @members.clear()
   @frontier.clear()
   @search += 1
+  @gave_way = false
 
   // Each block on the frontier has a load, for now. The targets join first, and then the hottest.
   var cost = 0
@@ -245,14 +263,14 @@ fn Region.grow(
       and predecessors.all(link => passages[link.node].can_leave(wanted))
       and not (address.is_counted()
         and predecessors.any(link => @marks[link.node].forbids(@search, wanted)))
+      and not @gives_way(flow, passages, member)
 
     if not can_join {
       settled += frequency
       continue
     }
 
-    is_skipping = address.is_counted() and not passages[member.node].is_used
-    lost = if is_skipping { steps_lost(flow, passages, member) } else { 0 }
+    lost = if passages[member.node].is_used { 0 } else { steps_lost(flow, passages, member) }
     cost += lost - frequency
     settled += lost
     for at, link in predecessors {
@@ -286,14 +304,28 @@ fn Region.grow(
     if settled >= best_cost { break }
     @members.push(member)
     if cost < best_cost { (best_cost, best_size) = (cost, @members.size) }
-
-    // Each path that skips an access asks its branch for another address than the access does. So
-    // the colder loads that are left wait for their own turns, and the hotter path gets its way.
-    if address.is_counted() and targets.size == 1 and best_size > 0 { break }
   }
 
   @members.truncate(best_size)
   unmoved_cost - best_cost
+}
+
+// A branch can leave only one address. So a block that doesn't use the register keeps its load, if
+// more of the paths out of the branch before it want another address than it does.
+fn Region.gives_way(edit self, flow: Flow, passages: [Passage], member: Member) -> Bool {
+  if passages[member.node].is_used or not @may_give_way { return false }
+
+  Node { frequency, predecessors, .. } = flow.nodes[member.node]
+  for link in predecessors {
+    if 2 * frequency >= flow.nodes[link.node].frequency { continue }
+    winner = @poll.winner(flow, passages, @marks, @search, link.node)
+    if winner.address != member.address and winner.weight > frequency {
+      @gave_way = true
+      return true
+    }
+  }
+
+  false
 }
 
 // How often a free step into the other arm of an if would be lost, if a block relied on its
