@@ -146,9 +146,9 @@ pub fn marked_tangle(seed: u64, most_blocks: Int = 10, most_variables: Int = 9) 
 // A block, given as its frequency, its instructions and its successors.
 pub type Written = (Int, Text, List<Int>)
 
-// A routine whose instructions are written as in "sum, x[i-1], x[?], i += 1, set i", where ? is a
-// plain index. "x[i] & set i" is one instruction, and "? sum" is conditional. Counters are declared
-// as they're first named.
+// A routine whose instructions are written as in "sum, x[3], x[i-1], x[?], i += 1, set i", where ?
+// is a plain index. "x[i] & set i" is one instruction, and "? sum" is conditional. Counters are
+// declared as they're first named.
 pub fn written(variables: Str, blocks: [Written]) -> Routine {
   var routine = Routine {}
   for variable in variables.words() {
@@ -185,6 +185,7 @@ fn read_operand(edit routine: Routine, text: Str) -> Operand {
   variable = routine.variables.find_where(each => each.name == name) else panic("no {name}")
   index = inside else return :word(variable, 0)
   if index == "?" { return :indexed(variable) }
+  if index.to_int() is some(element) { return :word(variable, element) }
   offset = if index.size > 1 { number_in(index[1..]) } else { 0 }
   :counted(variable, counter_named(edit routine, index[..1]), offset)
 }
