@@ -24,8 +24,8 @@ pub spec fn Choice.is_valid(self, flow: Flow, registers: Int) -> Bool {
 // Each unit of effort is this many rounds. More rounds from one start gain less than a new start.
 const rounds = 32
 
-// With most registers parked, there's less to share out.
-const parked_rounds = 4
+// A start from parked registers or from rings leaves less to share out.
+const brief_rounds = 4
 
 // Where there are counted sites, half of a unit's rounds go to settling, from each of two starts.
 const settling_rounds = rounds / 4
@@ -55,16 +55,13 @@ pub fn search_registers(
   }
 
   best.try_parking(flow, registers, edit sharer)
-  if will_settle {
-    best.settle(
-      flow,
-      Assignment { registers, of_site: best.assignment.of_site },
-      effort,
-      edit sharer,
-    )
-    best.settle(flow, sharer.spread(flow, registers), effort, edit sharer)
+  settling = if will_settle { effort * settling_rounds } else { 0 }
+  if settling > 0 {
+    start = Assignment { registers, of_site: best.assignment.of_site }
+    best.settle(flow, start, settling, edit sharer)
   }
 
+  best.settle(flow, sharer.spread(flow, order, registers), max(settling, brief_rounds), edit sharer)
   best
 }
 
@@ -140,7 +137,7 @@ fn Choice.try_parking(edit self, flow: Flow, registers: RegisterCount, edit shar
   var free = 1
   while free < registers {
     var assignment = sharer.first_guess(flow, positions, registers, parked: registers - free)
-    for _ in 0..parked_rounds { sharer.improve(flow, positions, edit assignment) }
+    for _ in 0..brief_rounds { sharer.improve(flow, positions, edit assignment) }
     @keep_cheaper(order, assignment, price(flow, spots, assignment))
     free *= 2
   }
@@ -152,22 +149,22 @@ fn Choice.settle(
   edit self,
   flow: Flow,
   take assignment: Assignment,
-  effort: Count,
+  count: Int,
   edit sharer: Sharer,
 ) {
   proved require @is_valid(flow, assignment.registers) and assignment.fits(flow)
   claim @is_valid(flow, old assignment.registers) and @order == old @order
-  claim if succeeds { Sharer.improve.calls.size >= effort * settling_rounds }
+  claim if succeeds { Sharer.improve.calls.size >= count }
 
   order = @order
   (positions, spots) = (sharer.positions(flow, order), flow.spots_for(order))
   sharer.is_settling = true
   @keep_cheaper(order, assignment, price(flow, spots, assignment))
-  for round in 1..effort * settling_rounds + 1 {
+  for round in 1..count + 1 {
     sharer.improve(flow, positions, edit assignment)
 
     // These rounds seldom make things worse, so few of them need a price.
-    if round % settling_rounds == 0 {
+    if round % settling_rounds == 0 or round == count {
       @keep_cheaper(order, assignment, price(flow, spots, assignment))
     }
   }

@@ -8,7 +8,7 @@ import random
 import ./address { Address, unknown }
 import ./code { RegisterCount }
 import ./flow { Assignment, Flow, nowhere }
-import ./routine { Operand }
+import ./rings { Word, find_rings }
 import ./split { Bounds, Splitter, Visit, cost_of }
 import ./traces { Trace, find_traces }
 import ./tracks { Tracks }
@@ -145,38 +145,48 @@ fn park(flow: Flow, positions: [Int], count: Size) -> List<u8?> {
   homes
 }
 
-// Returns another start for the rounds, in which each loop gives a register each to the operands
-// that it uses most, and the rest share the last one. The rounds can't get there by small gains,
-// since x[i], x[i-1], x[i-2] need three registers to lose their one load, and gain nothing from a
-// second.
-pub fn Sharer.spread(self, flow: Flow, registers: RegisterCount) -> Assignment {
+// Returns another start for the rounds, in which each loop gives a register each to the rings that
+// save most, and the rest share the last one. The rounds can't get there by small gains, since
+// eight words in turn need four registers to lose their one load, and gain nothing from two or
+// three.
+pub fn Sharer.spread(self, flow: Flow, order: [Int], registers: RegisterCount) -> Assignment {
   claim result.fits(flow) and result.registers == registers
 
-  // A trace counts as part of the hotter one that it branches from.
-  var loop_of = List<Int?>.filled(flow.nodes.size, none), demands = Map<(Int, Operand), Demand>()
+  (positions, spots) = (@positions(flow, order), flow.spots_for(order))
+  addresses = List.filled_by(spots.size, site => spots[site].after(flow.site_shifts[site]))
+  var loop_of = List<Int?>.filled(flow.nodes.size, none), given = List.filled(@traces.size, 0)
+  var homes = Map<(Int, Address), Int>(), ranks = List.filled(flow.sites.size, Int(registers))
   for number, trace in @traces {
+    // A trace counts as part of the hotter one that it branches from, and keeps to its rings.
     owner = if trace.before is some(link) { loop_of[link.node] else number } else { number }
+    var sites = List<Int>(), visits = List<Visit>(), words = Map<Address, Word>()
     for member in trace.nodes {
       loop_of[member] = owner
       for site in flow.nodes[member].start..flow.nodes[member].end {
-        edit demand = demands.get_or_insert((owner, flow.sites[site]), Demand { owner })
-        demand.sites.push(site)
-        if flow.sites[site] is not :indexed(_) { demand.uses += flow.nodes[member].frequency }
+        address = addresses[site]
+        if homes.get((owner, address)) is some(home) {
+          ranks[site] = home
+        } else if address != unknown and trace.repeats {
+          stride = @tracks.stride(number, address.counter)
+          words.get_or_insert(address, Word { address, stride }).visits.push(sites.size)
+          sites.push(site)
+          visits.push(@visit(flow, site, positions[site], flow.nodes[member].frequency))
+        }
       }
+    }
+
+    for ring in find_rings(words.values(), visits, @tracks) {
+      for at in ring.visits {
+        ranks[sites[at]] = given[owner]
+        homes[(owner, addresses[sites[at]])] = given[owner]
+      }
+
+      given[owner] += 1
     }
   }
 
-  var assigned = List.filled(flow.sites.size, u8(0)), given = List.filled(@traces.size, 0)
-  for demand in demands.values().sorted_by(each => -each.uses) {
-    for site in demand.sites { assigned[site] = u8(min(given[demand.owner], registers - 1)) }
-    given[demand.owner] += 1
-  }
-
-  Assignment { registers, of_site: assigned }
+  Assignment { registers, of_site: ranks.map(rank => u8(min(rank, registers - 1))) }
 }
-
-// One loop's sites of one operand, and how often a register of their own could save a load.
-data Demand { owner: Int, sites: List<Int> = [], uses: Int = 0 }
 
 // Does one round.
 pub fn Sharer.improve(edit self, flow: Flow, positions: [Int], edit assignment: Assignment) {

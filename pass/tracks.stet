@@ -99,6 +99,11 @@ pub fn Tracks.lap(self, position: Int) -> Int {
   if position == nowhere { nowhere } else { @laps[position] }
 }
 
+// How far a trace moves this counter, either way.
+pub fn Tracks.stride(self, trace: Int, counter: Int) -> Int {
+  @shifts[trace].of(counter).added.abs()
+}
+
 // Between traces, what a register holds is an address. Below, a fixed one's offset is its position.
 
 pub fn Tracks.at_start(self, trace: Int, address: Address) -> Int {
