@@ -1,8 +1,9 @@
 // Loops that share a routine.
 
-import stepping { Routine }
+import random
+import stepping { Instruction, Routine, rewrite }
 import ./machine { costs }
-import ./samples { looped_switch, written }
+import ./samples { any_switch, looped_switch, written }
 
 // One routine after another, each of which has to return from its last block. They share their
 // counters, and unless each has its own, the first one's variables.
@@ -43,4 +44,58 @@ test "loops on scalars in a row cost 2 each" {
   (copies, registers) = each((1, 2), (2, 2), (10, 2), (200, 2), (200, 8))
   routines = List.filled(copies, looped_switch(6, "d", ["fc", "ffe"], "bb"))
   expect costs(in_a_row(routines, has_own_variables: true), registers).0 == 2 * copies
+}
+
+// A filter, or a switch in a loop, with an empty block before and after it.
+fn any_loop(edit rng: random.Rng) -> Routine {
+  if rng.below(2) == 0 { return any_switch(rng.next()) }
+
+  words = ["a", "b", "c", "x[i]", "x[i-1]", "x[i+1]", "y[i]", "y[0]", "y[1]", "x[?]", "? a"]
+  uses = List.filled_by(rng.between(3, 8), _ => words[rng.below(words.size)])
+  filter_of("{uses.join(",")}, i += 1")
+}
+
+test "no loops cost more in a row than apart, for the pass's layout or a given one" {
+  var rng = random.new(u64(each(0..40)))
+  registers = rng.between(1, 5)
+  routines = List.filled_by(10, _ => any_loop(edit rng))
+  apart = routines.map(routine => costs(routine, registers))
+  (cost, declared_cost) = costs(in_a_row(routines, has_own_variables: true), registers)
+  expect cost <= apart.sum(each => each.0)
+  expect declared_cost <= apart.sum(each => each.1)
+}
+
+test "nor do copies of a loop that share its variables" {
+  var rng = random.new(u64(each(0..40)))
+  (registers, routine) = (rng.between(1, 5), any_loop(edit rng))
+  alone = costs(routine, registers)
+  together = costs(in_a_row(List.filled(8, routine), has_own_variables: false), registers)
+  expect together.0 <= 8 * alone.0
+  expect together.1 <= 8 * alone.1
+}
+
+test "code between the loops adds at most a load for each of its own accesses" {
+  var rng = random.new(u64(each(0..20)))
+  registers = rng.between(1, 5)
+  var routines = List.filled_by(6, _ => any_loop(edit rng))
+  apart = routines.map(routine => costs(routine, registers))
+  for edit routine in routines {
+    uses = List.filled_by(3, _ => Instruction.on("add", rng.below(routine.variables.size)))
+    routine.blocks[0].instructions += uses
+  }
+
+  (cost, declared_cost) = costs(in_a_row(routines, has_own_variables: true), registers)
+  expect cost <= apart.sum(each => each.0 + 3)
+  expect declared_cost <= apart.sum(each => each.1 + 3)
+}
+
+fn cost_with_one_register(routine: Routine) -> Int {
+  rewrite(routine, List.filled_by(routine.variables.size, each => each), 1).cost(routine)
+}
+
+test "no loop gets in the way of moving another's loads" {
+  var rng = random.new(u64(each(0..500)))
+  routines = List.filled_by(10, _ => any_switch(rng.next()))
+  expect cost_with_one_register(in_a_row(routines, has_own_variables: true))
+    <= routines.sum(cost_with_one_register)
 }
