@@ -104,13 +104,13 @@ pub fn price(flow: Flow, spots: [Spot], assignment: Assignment) -> Int {
 // How many fewer loads of one register run than if each block loaded it for itself.
 fn saving(flow: Flow, passages: [Passage]) -> Int {
   var total = 0
-  for number, passage in passages {
-    is_carried_in = passage.is_used & (passage.entry != unknown)
-    saved = Int(is_carried_in) - Int(passage.needs_preload(flow.shifts[number], passage.exit))
-    total += saved * flow.nodes[number].frequency
-  }
-
+  for number, passage in passages { total += passage.saving(flow, number) }
   total
+}
+
+inline fn Passage.saving(self, flow: Flow, node: Int) -> Int {
+  is_carried_in = @is_used & (@entry != unknown)
+  (Int(is_carried_in) - Int(@needs_preload(flow.shifts[node], @exit))) * flow.nodes[node].frequency
 }
 
 // Searches that find nothing could each cross the whole routine. So that the time stays linear,
@@ -147,11 +147,34 @@ fn Region.hoist(edit self, flow: Flow, edit passages: List<Passage>) {
   if branches.is_empty() { return }
   gain += @hoist_groups(flow, edit passages, branches)
 
-  var groups_first = passages.map(passage => Passage { ..passage, entry: unknown, exit: unknown })
+  var groups_first = passages.map(unmoved)
   var other_gain = @hoist_groups(flow, edit groups_first, branches)
   if other_gain == 0 { return }
   other_gain += @hoist_singly(flow, edit groups_first)
+  leads = leads_by_loop(flow, groups_first, passages)
   if other_gain > gain { passages = groups_first }
+  if leads.all((_, lead) => lead <= 0) or leads.all((_, lead) => lead >= 0) { return }
+
+  // The loops disagree, so each gets its own way.
+  var mixed = passages.map(unmoved)
+  early = branches.filter(groups => (leads.get(flow.cycles[groups[0].nodes[0]]) else 0) > 0)
+  var mixed_gain = @hoist_groups(flow, edit mixed, early)
+  mixed_gain += @hoist_singly(flow, edit mixed)
+  mixed_gain += @hoist_groups(flow, edit mixed, branches)
+  if mixed_gain > max(gain, other_gain) { passages = mixed }
+}
+
+fn unmoved(passage: Passage) -> Passage { Passage { ..passage, entry: unknown, exit: unknown } }
+
+// How much more one plan saves than another, in each outermost loop and outside them all.
+fn leads_by_loop(flow: Flow, one: [Passage], other: [Passage]) -> Map<Int?, Int> {
+  var leads = Map<Int?, Int>()
+  for number, cycle in flow.cycles {
+    lead = one[number].saving(flow, number) - other[number].saving(flow, number)
+    if lead != 0 { leads.get_or_insert(cycle, 0) += lead }
+  }
+
+  leads
 }
 
 // Moves each block's first load, if that gains by itself. Returns the total gain.
@@ -310,16 +333,23 @@ fn Region.grow(
   unmoved_cost - best_cost
 }
 
-// A branch can leave only one address. So a block that doesn't use the register keeps its load, if
-// more of the paths out of the branch before it want another address than it does.
+// A branch can leave only one address, so a block on one of its rarer paths may have to keep its
+// load. The way out of a loop always waits for the loop's own loads. A block that doesn't use the
+// register waits if more of the paths want another address than it does.
 fn Region.gives_way(edit self, flow: Flow, passages: [Passage], member: Member) -> Bool {
-  if passages[member.node].is_used or not @may_give_way { return false }
+  if not @may_give_way { return false }
 
   Node { frequency, predecessors, .. } = flow.nodes[member.node]
   for link in predecessors {
     if 2 * frequency >= flow.nodes[link.node].frequency { continue }
-    winner = @poll.winner(flow, passages, @marks, @search, link.node)
-    if winner.address != member.address and winner.weight > frequency {
+
+    var waits = flow.cycles[link.node] is some(cycle) and flow.cycles[member.node] != cycle
+    if not waits and not passages[member.node].is_used {
+      winner = @poll.winner(flow, passages, @marks, @search, link.node)
+      waits = winner.address != member.address and winner.weight > frequency
+    }
+
+    if waits {
       @gave_way = true
       return true
     }

@@ -1,5 +1,6 @@
 // A routine, flattened for the search. Its accesses are numbered in block order, and called sites.
 
+import graph { Graph }
 import ./address { Address, Shift, Shifts, Spot, fixed, known_change, unknown }
 import ./code { RegisterCount, Step }
 import ./edges { Edge, estimate_frequencies }
@@ -29,6 +30,7 @@ pub type Flow {
   pub readonly nodes: List<Node>,  // The routine's blocks, and then the prologue.
   pub readonly hottest_first: List<Int>,  // The nodes, by falling frequency.
   pub readonly branches: List<Int>,  // Those of them that have several jumps out.
+  pub readonly cycles: List<Int?>,  // A number for the outermost loop that each node is in.
   pub readonly shifts: List<Shifts>,  // What each node does to the counters.
   pub readonly site_shifts: List<Shift>,  // What each site's block has done to its counter by then.
   pub readonly forced_steps: List<Step?>,  // Each site's, or none if it can take any step.
@@ -152,7 +154,23 @@ pub fn Flow.new(routine: Routine) -> Flow {
   branches = hottest_first.filter(number => nodes[number].successors.size > 1)
   sizes = routine.variables.map(variable => Int(variable.size))
   squeezed = squeeze(sizes, sites)
-  Flow { sizes, sites, nodes, hottest_first, branches, shifts, site_shifts, forced_steps, squeezed }
+  cycles = jumps_between(nodes).cycles()
+  Flow {
+    sizes,
+    sites,
+    nodes,
+    hottest_first,
+    branches,
+    cycles,
+    shifts,
+    site_shifts,
+    forced_steps,
+    squeezed,
+  }
+}
+
+pub fn jumps_between(nodes: [Node]) -> Graph {
+  Graph.of_lists(nodes.map(node => node.successors.map(link => link.node)))
 }
 
 // What a block has done to each site's counter by then, and to every counter by its end.

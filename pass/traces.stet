@@ -1,6 +1,5 @@
 // Cuts a routine into traces, which are runs of blocks that usually follow one another.
 
-import graph { Graph }
 import ./flow { Flow, Link }
 
 pub data Trace {
@@ -12,8 +11,6 @@ pub data Trace {
 
 // Returns traces that have each node once, beginning with the hottest.
 pub fn find_traces(flow: Flow) -> List<Trace> {
-  jumps = Graph.of_lists(flow.nodes.map(node => node.successors.map(link => link.node)))
-  cycles = jumps.cycles()
   var traces = List<Trace>(), is_taken = List.filled(flow.nodes.size, false)
   for seed in flow.hottest_first {
     if replace(edit is_taken[seed], true) { continue }
@@ -22,7 +19,7 @@ pub fn find_traces(flow: Flow) -> List<Trace> {
     after = grow(flow, edit forward, edit is_taken, :forward)
     before = grow(flow, edit backward, edit is_taken, :backward)
     nodes = backward.reversed() + forward[1..]
-    repeats = [nodes[0], nodes[nodes.size - 1]].all(end => cycles[end] is not none)
+    repeats = [nodes[0], nodes[nodes.size - 1]].all(end => flow.cycles[end] is not none)
     traces.push(Trace { nodes, before, after, repeats })
   }
 
