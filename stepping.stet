@@ -91,7 +91,7 @@ pub fn arrange(
   (flow, plain) = (Flow(routine), plain_version(routine))
   order = memory.declaration_order(routine.variables)
   declared = code_for_order(routine, flow, plain, order, registers, effort)
-  found = code_for_any_order(routine, flow, plain, registers, effort).code
+  found = code_for_any_order(routine, flow, plain, registers, effort).own.code
 
   (declared_cost, found_cost) = (declared.cost(routine), found.cost(routine))
   if found_cost < declared_cost {

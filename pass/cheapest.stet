@@ -15,7 +15,7 @@ import ./layout { Layout, is_order }
 import ./plain { Plain, each_index_loads, recasting_is_sound, stands_for, with_counters }
 import ./processor { is_correct, weighted_loads }
 import ./routine { Count, Routine }
-import ./search { Choice, search_layout, search_registers }
+import ./search { Choice, search_both, search_registers }
 
 // Beyond this many, only the processor's own number of registers is searched.
 const most_retried = 8
@@ -34,17 +34,16 @@ pub fn code_for_order(
   effort: Count,
 ) -> Code {
   proved require is_ready(routine, flow, plain) and is_order(order, flow.sizes.size)
-  decreases registers
   claim result.layout.order == order and is_sound(routine, result, registers)
 
-  fewer =
-    next_fewer(registers) else return try_order(routine, flow, plain, order, registers, effort)
-  frugal = code_for_order(routine, flow, plain, order, fewer, effort)
-  cheaper(routine, frugal, try_order(routine, flow, plain, order, registers, effort))
+  try_plain(routine, plain, try_order(routine, flow, order, registers, effort), registers, effort)
 }
 
-// The cheapest code for a routine, and the code that its plain version would get.
-pub data Cheapest { code: Code, plain: Code? }
+// The cheapest code for one version of a routine, and what `try_order` makes of that code's order.
+pub data Found { code: Code, rewritten: Code }
+
+// What's found for a routine, and what its plain version would get.
+pub data Cheapest { own: Found, plain: Found? }
 
 // The cheapest code that's found for an order of the search's own.
 pub fn code_for_any_order(
@@ -56,90 +55,141 @@ pub fn code_for_any_order(
 ) -> Cheapest {
   proved require is_ready(routine, flow, plain)
   decreases registers
-  claim is_sound(routine, result.code, registers)
+  claim is_found(routine, flow, result.own, registers, effort)
   claim if plain is some(other) {
     result.plain is some(rival)
-      and is_sound(other.routine, rival, registers)
-      and weighted_loads(routine, result.code) <= weighted_loads(other.routine, rival)
+      and is_found(other.routine, other.flow, rival, registers, effort)
+      and weighted_loads(routine, result.own.code) <= weighted_loads(other.routine, rival.code)
   }
 
   claim if code_for_order(
-    routine, flow, plain, result.code.layout.order, registers, effort,
+    routine, flow, plain, result.own.code.layout.order, registers, effort,
   ) returns again {
-    result.code.cost(routine) <= again.cost(routine)
+    result.own.code.cost(routine) <= again.cost(routine)
   }
 
-  var frugal: Cheapest? = none, plain_code: Code? = none
+  var frugal: Cheapest? = none, found_plain: Found? = none
   if next_fewer(registers) is some(fewer) {
     frugal = code_for_any_order(routine, flow, plain, fewer, effort)
   }
 
-  var searched = checked_code(routine, flow, search_layout(flow, registers, effort), registers)
+  var searched = try_layout(routine, flow, frugal?.own, registers, effort)
   if plain is some(other) {
-    candidate = checked_code(
-      other.routine,
-      other.flow,
-      search_layout(other.flow, registers, effort),
-      registers,
-    )
-    rival = choose(other.routine, other.flow, none, frugal?.plain, candidate, registers, effort)
-    searched = cheaper(routine, searched, recast(routine, other, rival, registers))
-    plain_code = rival
+    candidate = try_layout(other.routine, other.flow, frugal?.plain, registers, effort)
+    rival = retry_order(other.routine, other.flow, frugal?.plain, candidate, registers, effort)
+    searched = cheaper(routine, searched, recast(routine, other, rival.code, registers))
+    found_plain = rival
   }
 
-  code = choose(routine, flow, plain, frugal?.code, searched, registers, effort)
-  Cheapest { code, plain: plain_code }
+  var own = retry_order(routine, flow, frugal?.own, searched, registers, effort)
+  own.code = cheaper(routine, own.code, try_plain(routine, plain, own.rewritten, registers, effort))
+  Cheapest { own, plain: found_plain }
 }
 
-// Chooses between the code from a search for a layout, and the cheapest for fewer registers.
-fn choose(
+// Below, `frugal` is what was found with the next smaller number of registers.
+
+// Searches for a layout with just one number of registers.
+fn try_layout(
   routine: Routine,
   flow: Flow,
-  plain: Plain?,
-  earlier: Code?,
-  take searched: Code,
+  frugal: Found?,
   registers: RegisterCount,
   effort: Count,
 ) -> Code {
-  proved require is_ready(routine, flow, plain) and is_sound(routine, searched, registers)
-  proved require if earlier is some(code) { is_sound(routine, code, registers) }
+  proved require is_ready(routine, flow, none)
+  proved require if frugal is some(kept) { is_sound(routine, kept.code, registers) }
+  claim is_sound(routine, result, registers)
+  claim if frugal is some(kept) { result.cost(routine) <= kept.code.cost(routine) }
 
-  // The search for a layout gives each order few rounds, so its registers can often be bettered.
-  rewritten = try_order(routine, flow, plain, searched.layout.order, registers, effort)
-  found = cheaper(routine, searched, rewritten)
-  fewer = next_fewer(registers) else return found
-  frugal = earlier else return found
-
-  // The order that wins is tried with each number of registers that it hasn't had yet.
-  if found.cost(routine) < frugal.cost(routine) {
-    cheaper(routine, found, code_for_order(routine, flow, plain, found.layout.order, fewer, effort))
-  } else {
-    cheaper(
-      routine,
-      frugal,
-      try_order(routine, flow, plain, frugal.layout.order, registers, effort),
-    )
-  }
+  choice = search_both(flow, registers, effort)
+  code = checked_code(routine, flow, choice, registers)
+  if frugal is some(kept) { cheaper(routine, kept.code, code) } else { code }
 }
 
-// Searches with just one number of registers.
+// Tries the order that has won with each number of registers that it hasn't had yet.
+fn retry_order(
+  routine: Routine,
+  flow: Flow,
+  frugal: Found?,
+  take code: Code,
+  registers: RegisterCount,
+  effort: Count,
+) -> Found {
+  proved require is_ready(routine, flow, none) and is_sound(routine, code, registers)
+  proved require if frugal is some(kept) {
+    next_fewer(registers) is some(fewer) and is_found(routine, flow, kept, fewer, effort)
+  }
+
+  claim is_found(routine, flow, result, registers, effort)
+  claim result.code.cost(routine) <= min((old code).cost(routine), result.rewritten.cost(routine))
+
+  order = code.layout.order
+  rewritten = if frugal is some(kept) and kept.code.layout.order == order {
+    try_registers(routine, flow, order, kept.rewritten, registers, effort)
+  } else {
+    try_order(routine, flow, order, registers, effort)
+  }
+
+  Found { code: cheaper(routine, code, rewritten), rewritten }
+}
+
+// Searches with each number of registers.
 fn try_order(
   routine: Routine,
   flow: Flow,
-  plain: Plain?,
   order: [Int],
   registers: RegisterCount,
   effort: Count,
 ) -> Code {
-  proved require is_ready(routine, flow, plain) and is_order(order, flow.sizes.size)
+  proved require is_ready(routine, flow, none) and is_order(order, flow.sizes.size)
+  decreases registers
   claim result.layout.order == order and is_sound(routine, result, registers)
 
-  code = checked_code(routine, flow, search_registers(flow, order, registers, effort), registers)
+  var frugal: Code? = none
+  if next_fewer(registers) is some(fewer) {
+    frugal = try_order(routine, flow, order, fewer, effort)
+  }
+
+  try_registers(routine, flow, order, frugal, registers, effort)
+}
+
+// Searches with just one number of registers.
+fn try_registers(
+  routine: Routine,
+  flow: Flow,
+  order: [Int],
+  frugal: Code?,
+  registers: RegisterCount,
+  effort: Count,
+) -> Code {
+  proved require is_ready(routine, flow, none) and is_order(order, flow.sizes.size)
+  proved require if frugal is some(kept) {
+    kept.layout.order == order and is_sound(routine, kept, registers)
+  }
+
+  claim result.layout.order == order and is_sound(routine, result, registers)
+  claim if frugal is some(kept) { result.cost(routine) <= kept.cost(routine) }
+
+  choice = search_registers(flow, order, registers, effort)
+  code = checked_code(routine, flow, choice, registers)
+  if frugal is some(kept) { cheaper(routine, kept, code) } else { code }
+}
+
+// The cheaper of this code, and the plain version's for the same order.
+fn try_plain(
+  routine: Routine,
+  plain: Plain?,
+  take code: Code,
+  registers: RegisterCount,
+  effort: Count,
+) -> Code {
+  proved require stands_for(plain, routine) and is_sound(routine, code, registers)
+  claim result.layout.order == (old code).layout.order and is_sound(routine, result, registers)
+
   other = plain else return code
   if code.cost(routine) <= other.floor { return code }
 
-  choice = search_registers(other.flow, order, registers, effort)
-  rival = checked_code(other.routine, other.flow, choice, registers)
+  rival = try_order(other.routine, other.flow, code.layout.order, registers, effort)
   cheaper(routine, code, recast(routine, other, rival, registers))
 }
 

@@ -13,6 +13,23 @@ pub spec fn is_sound(routine: Routine, code: Code, registers: Int) -> Bool {
     and is_correct(routine, code, registers)
 }
 
+pub spec fn is_found(
+  routine: Routine,
+  flow: Flow,
+  found: Found,
+  registers: RegisterCount,
+  effort: Count,
+) -> Bool {
+  order = found.code.layout.order
+  is_ready(routine, flow, none)
+    and is_sound(routine, found.code, registers)
+    and is_sound(routine, found.rewritten, registers)
+    and found.rewritten.layout.order == order
+    and if try_order(routine, flow, order, registers, effort) returns again {
+      found.rewritten == again
+    }
+}
+
 pub proof fn given_order_never_loses(
   routine: Routine,
   flow: Flow,
@@ -24,14 +41,38 @@ pub proof fn given_order_never_loses(
 ) {
   require is_ready(routine, flow, plain), is_order(order, flow.sizes.size)
   require claimed <= min(registers, most_retried)
-  decreases registers
   claim if code_for_order(routine, flow, plain, order, registers, effort) returns honest
       and code_for_order(routine, flow, plain, order, claimed, effort) returns modest {
     honest.cost(routine) <= modest.cost(routine)
   }
 
+  one_version_never_loses(routine, flow, order, claimed, registers, effort)
+  if plain is some(other) {
+    one_version_never_loses(other.routine, other.flow, order, claimed, registers, effort)
+    if try_order(other.routine, other.flow, order, claimed, effort) returns tried {
+      each_index_loads(other.routine, tried, claimed, tried.blocks.size)
+    }
+  }
+}
+
+proof fn one_version_never_loses(
+  routine: Routine,
+  flow: Flow,
+  order: [Int],
+  claimed: RegisterCount,
+  registers: RegisterCount,
+  effort: Count,
+) {
+  require is_ready(routine, flow, none), is_order(order, flow.sizes.size)
+  require claimed <= min(registers, most_retried)
+  decreases registers
+  claim if try_order(routine, flow, order, registers, effort) returns honest
+      and try_order(routine, flow, order, claimed, effort) returns modest {
+    weighted_loads(routine, honest) <= weighted_loads(routine, modest)
+  }
+
   if claimed < registers and next_fewer(registers) is some(fewer) {
-    given_order_never_loses(routine, flow, plain, order, claimed, fewer, effort)
+    one_version_never_loses(routine, flow, order, claimed, fewer, effort)
   }
 }
 
@@ -47,7 +88,7 @@ pub proof fn any_order_never_loses(
   decreases registers
   claim if code_for_any_order(routine, flow, plain, registers, effort) returns honest
       and code_for_any_order(routine, flow, plain, claimed, effort) returns modest {
-    honest.code.cost(routine) <= modest.code.cost(routine)
+    honest.own.code.cost(routine) <= modest.own.code.cost(routine)
   }
 
   if claimed < registers and next_fewer(registers) is some(fewer) {
@@ -78,19 +119,12 @@ pub proof fn given_order_beats_plain(
 ) {
   require is_ready(routine, flow, plain), is_order(order, flow.sizes.size)
   require is_alone(plain, indexed, own_flow, own_plain)
-  decreases registers
   claim if code_for_order(routine, flow, plain, order, registers, effort) returns code
       and code_for_order(indexed, own_flow, own_plain, order, registers, effort) returns rival {
     weighted_loads(routine, code) <= weighted_loads(indexed, rival)
   }
 
-  if next_fewer(registers) is some(fewer) {
-    given_order_beats_plain(
-      routine, flow, plain, indexed, own_flow, own_plain, order, fewer, effort,
-    )
-  }
-
-  if try_order(indexed, own_flow, own_plain, order, registers, effort) returns tried {
+  if try_order(indexed, own_flow, order, registers, effort) returns tried {
     each_index_loads(indexed, tried, registers, tried.blocks.size)
   }
 }
@@ -109,7 +143,7 @@ pub proof fn any_order_finds_plain(
   decreases registers
   claim if code_for_any_order(routine, flow, plain, registers, effort) returns both
       and code_for_any_order(indexed, own_flow, own_plain, registers, effort) returns alone {
-    both.plain == alone.code
+    both.plain == alone.own
   }
 
   if next_fewer(registers) is some(fewer) {

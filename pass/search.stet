@@ -125,6 +125,15 @@ pub fn search_layout(flow: Flow, registers: RegisterCount, effort: Count) -> Cho
   best
 }
 
+// The search for a layout gives each order few rounds, so its registers can often be bettered.
+pub fn search_both(flow: Flow, registers: RegisterCount, effort: Count) -> Choice {
+  claim result.is_valid(flow, registers)
+
+  var best = search_layout(flow, registers, effort)
+  best.keep(search_registers(flow, best.order, registers, effort))
+  best
+}
+
 // The rounds fit the registers to the hottest path, which serves badly where many paths are about
 // as hot, as in an interpreter's loop. So this tries parking all but 1, 2, 4 and so on of the
 // registers on the most used words, which suits every path.
@@ -184,6 +193,11 @@ fn Choice.refine(edit self, flow: Flow, edit sharer: Sharer, edit rng: random.Rn
     sharer.improve(flow, positions, edit assignment)
     @keep_cheaper(order, assignment, price(flow, flow.spots_for(order), assignment))
   }
+}
+
+// Keeps the cheaper of the two, or this one on a tie.
+pub fn Choice.keep(edit self, other: Choice) {
+  @keep_cheaper(other.order, other.assignment, other.cost)
 }
 
 fn Choice.keep_cheaper(edit self, order: [Int], assignment: Assignment, cost: Int) {
