@@ -6,6 +6,7 @@
 
 part cheapest_proof
 
+import ./apart { Earlier, choose_registers }
 import ./check { is_faithful }
 import ./code { Code, RegisterCount }
 import ./emit { emit }
@@ -15,7 +16,7 @@ import ./layout { Layout, is_order }
 import ./plain { Plain, each_index_loads, recasting_is_sound, stands_for, with_counters }
 import ./processor { is_correct, weighted_loads }
 import ./routine { Count, Routine }
-import ./search { Choice, search_both, search_registers }
+import ./search { Choice, search_both }
 
 // Beyond this many, only the processor's own number of registers is searched.
 const most_retried = 8
@@ -170,7 +171,7 @@ fn try_registers(
   claim result.layout.order == order and is_sound(routine, result, registers)
   claim if frugal is some(kept) { result.cost(routine) <= kept.cost(routine) }
 
-  choice = search_registers(flow, order, registers, effort)
+  choice = choose_registers(routine, flow, order, frugal.map(choices_in), registers, effort)
   code = checked_code(routine, flow, choice, registers)
   if frugal is some(kept) { cheaper(routine, kept, code) } else { code }
 }
@@ -191,6 +192,12 @@ fn try_plain(
 
   rival = try_order(other.routine, other.flow, code.layout.order, registers, effort)
   cheaper(routine, code, recast(routine, other, rival, registers))
+}
+
+fn choices_in(code: Code) -> Earlier {
+  of_site =
+    code.blocks.flat_map(block => block.instructions.filter_map(each => each.access?.register))
+  Earlier { order: code.layout.order, of_site }
 }
 
 // The first wins a tie.

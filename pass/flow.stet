@@ -4,6 +4,7 @@ import graph { Graph }
 import ./address { Address, Shift, Shifts, Spot, fixed, known_change, unknown }
 import ./code { RegisterCount, Step }
 import ./edges { Edge, estimate_frequencies }
+import ./layout { is_order }
 import ./routine { Block, Instruction, Operand, Routine, operands_of }
 
 // Stands for a position that isn't known, such as an indexed site's. No real position is near it.
@@ -220,6 +221,12 @@ pub fn forced_step(instruction: Instruction) -> Step? {
 pub inline fn Flow.can_step(self, site: Int) -> Bool { @forced_steps[site] is none }
 
 pub fn Flow.prologue(self) -> Int { @nodes.size - 1 }
+
+pub fn Flow.declared_order(self) -> List<Int> {
+  claim is_order(result, @sizes.size)
+
+  List.filled_by(@sizes.size, variable => variable)
+}
 
 // Which of the processor's registers each site uses.
 pub data Assignment {

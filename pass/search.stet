@@ -22,48 +22,52 @@ pub spec fn Choice.is_valid(self, flow: Flow, registers: Int) -> Bool {
 }
 
 // Each unit of effort is this many rounds. More rounds from one start gain less than a new start.
-const rounds = 32
+pub const rounds = 32
 
-// A start from parked registers or from rings leaves less to share out.
+// A start from parked registers or from rings leaves less to share out. It gets one round for every
+// eight of the search's, up to this many.
 const brief_rounds = 4
 
-// Where there are counted sites, half of a unit's rounds go to settling, from each of two starts.
-const settling_rounds = rounds / 4
+// Settling rounds seldom make things worse, so only one in this many needs a price.
+const rounds_per_price = 8
 
-// Chooses the registers for an order that's given.
+// Chooses the registers for an order that's given, in `length` rounds for each unit of effort.
 pub fn search_registers(
   flow: Flow,
   order: [Int],
   registers: RegisterCount,
   effort: Count,
+  length: Count = rounds,
 ) -> Choice {
   proved require is_order(order, flow.sizes.size)
   claim result.is_valid(flow, registers) and result.order == order
-  claim if succeeds and registers > 1 { Sharer.improve.calls.size >= effort * rounds }
+  claim if succeeds and registers > 1 { Sharer.improve.calls.size >= effort * length }
 
   var sharer = Sharer(flow, order)
   (positions, spots) = (sharer.positions(flow, order), flow.spots_for(order))
   var assignment = sharer.first_guess(flow, positions, registers)
-  var best = Choice { order, assignment, cost: price(flow, spots, assignment) }
+  var best = priced(flow, order, assignment)
   if registers == 1 { return best }
 
-  will_settle = sharer.has_counted_sites()
-  wandering = if will_settle { rounds - 2 * settling_rounds } else { rounds }
-  for _ in 0..effort * wandering {
+  // Where there are counted sites, half of the rounds go to settling, from each of two starts.
+  total = effort * length
+  settling = if sharer.has_counted_sites() { total / 4 } else { 0 }
+  for _ in 0..total - 2 * settling {
     sharer.improve(flow, positions, edit assignment)
     best.keep_cheaper(order, assignment, price(flow, spots, assignment))
   }
 
-  best.try_parking(flow, registers, edit sharer)
-  settling = if will_settle { effort * settling_rounds } else { 0 }
+  best.try_parking(flow, registers, brief(total), edit sharer)
   if settling > 0 {
     start = Assignment { registers, of_site: best.assignment.of_site }
     best.settle(flow, start, settling, edit sharer)
   }
 
-  best.settle(flow, sharer.spread(flow, order, registers), max(settling, brief_rounds), edit sharer)
+  best.settle(flow, sharer.spread(flow, order, registers), max(settling, brief(total)), edit sharer)
   best
 }
+
+fn brief(total: Int) -> Int { min(total / 8, brief_rounds) }
 
 // Chooses an order and the registers, from one start for each unit of effort. The best order
 // depends on which sites share a register, and the other way around, so each round improves them in
@@ -120,7 +124,7 @@ pub fn search_layout(flow: Flow, registers: RegisterCount, effort: Count) -> Cho
     }
   }
 
-  best.try_parking(flow, registers, edit sharer)
+  best.try_parking(flow, registers, brief_rounds, edit sharer)
   if best.assignment.parked > 0 { best.refine(flow, edit sharer, edit rng) }
   best
 }
@@ -137,7 +141,13 @@ pub fn search_both(flow: Flow, registers: RegisterCount, effort: Count) -> Choic
 // The rounds fit the registers to the hottest path, which serves badly where many paths are about
 // as hot, as in an interpreter's loop. So this tries parking all but 1, 2, 4 and so on of the
 // registers on the most used words, which suits every path.
-fn Choice.try_parking(edit self, flow: Flow, registers: RegisterCount, edit sharer: Sharer) {
+fn Choice.try_parking(
+  edit self,
+  flow: Flow,
+  registers: RegisterCount,
+  count: Int,
+  edit sharer: Sharer,
+) {
   proved require @is_valid(flow, registers)
   claim @is_valid(flow, registers) and @order == old @order
 
@@ -146,7 +156,7 @@ fn Choice.try_parking(edit self, flow: Flow, registers: RegisterCount, edit shar
   var free = 1
   while free < registers {
     var assignment = sharer.first_guess(flow, positions, registers, parked: registers - free)
-    for _ in 0..brief_rounds { sharer.improve(flow, positions, edit assignment) }
+    for _ in 0..count { sharer.improve(flow, positions, edit assignment) }
     @keep_cheaper(order, assignment, price(flow, spots, assignment))
     free *= 2
   }
@@ -171,9 +181,7 @@ fn Choice.settle(
   @keep_cheaper(order, assignment, price(flow, spots, assignment))
   for round in 1..count + 1 {
     sharer.improve(flow, positions, edit assignment)
-
-    // These rounds seldom make things worse, so few of them need a price.
-    if round % settling_rounds == 0 or round == count {
+    if round % rounds_per_price == 0 or round == count {
       @keep_cheaper(order, assignment, price(flow, spots, assignment))
     }
   }
@@ -193,6 +201,33 @@ fn Choice.refine(edit self, flow: Flow, edit sharer: Sharer, edit rng: random.Rn
     sharer.improve(flow, positions, edit assignment)
     @keep_cheaper(order, assignment, price(flow, flow.spots_for(order), assignment))
   }
+}
+
+// Fits the rest of the routine to loops that have been searched alone. If the variables may move,
+// the loops settle too, and otherwise they're left as they are.
+pub fn Choice.fit_around_loops(edit self, flow: Flow, effort: Count, may_move: Bool) {
+  proved require @is_valid(flow, @assignment.registers)
+  claim @is_valid(flow, old @assignment.registers) and (may_move or @order == old @order)
+
+  var order = copy @order, assignment = copy @assignment
+  var sharer = Sharer(flow, order), rng = random.new(4)
+  (sharer.is_settling, sharer.holds_loops) = (may_move, not may_move)
+  for _ in 0..2 * effort {
+    invariant is_order(order, flow.sizes.size) and @is_valid(flow, old @assignment.registers)
+    invariant assignment.fits(flow) and assignment.registers == old @assignment.registers
+    invariant may_move or order == @order == old @order
+
+    positions = sharer.positions(flow, order)
+    for _ in 0..2 { sharer.improve(flow, positions, edit assignment) }
+    @keep_cheaper(order, assignment, price(flow, flow.spots_for(order), assignment))
+    if may_move {
+      order = polish(order, count_pairs(flow, assignment), edit rng)
+    }
+  }
+}
+
+pub fn priced(flow: Flow, order: [Int], take assignment: Assignment) -> Choice {
+  Choice { order, cost: price(flow, flow.spots_for(order), assignment), assignment }
 }
 
 // Keeps the cheaper of the two, or this one on a tie.

@@ -36,6 +36,7 @@ pub type Sharer {
   // In a settling round, it only changes for the better, and gives up any register that it can
   // spare.
   pub is_settling: Bool = false,
+  pub holds_loops: Bool = false,  // Whether the traces in loops are left as they are.
   // The rest is working space.
   borders: List<Borders>,
   visits: List<Visit> = [],
@@ -252,7 +253,7 @@ fn Sharer.improve_trace(
     is_ring[side] = repeats and start == :untouched and end == :untouched
   }
 
-  if not @visits.is_empty() {
+  if not @visits.is_empty() and not (repeats and @holds_loops) {
     @split_visits(@close_rings(fixed, is_ring), is_ring)
     for at, visit in @visits { assignment.of_site[@sites[at]] = pair[visit.side] }
   }

@@ -25,14 +25,14 @@ const recorded: List<(Shape, Int, Int, Int)> = [
   (:straight, 4, 2_851, 1_980),
   (:straight, 8, 1_481, 1_062),
   (:nested, 1, 519_615, 279_984),
-  (:nested, 2, 337_714, 140_642),
-  (:nested, 4, 148_153, 56_078),
-  (:nested, 8, 36_857, 26_046),
-  (:nested, 16, 24_014, 21_384),
+  (:nested, 2, 337_420, 140_603),
+  (:nested, 4, 146_790, 55_722),
+  (:nested, 8, 35_386, 25_178),
+  (:nested, 16, 23_163, 21_027),
   (:switch, 1, 58_210, 49_590),
-  (:switch, 2, 51_476, 43_724),
-  (:switch, 4, 42_300, 36_417),
-  (:switch, 8, 26_879, 22_901),
+  (:switch, 2, 51_220, 43_724),
+  (:switch, 4, 42_071, 36_356),
+  (:switch, 8, 26_800, 22_901),
 ]
 
 test "the costs are within 2% of those recorded" {

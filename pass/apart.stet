@@ -1,0 +1,104 @@
+// Searches each of a routine's loops alone, and fits their answers into the whole.
+//
+// A search of the whole routine only keeps a loop's best answer if every other loop happens to do
+// well in the same round, which gets less likely with each loop that's added. But only that search
+// sees what the loops have in common, and the code between them. So the two share the rounds.
+
+import ./code { RegisterCount }
+import ./flow { Assignment, Flow }
+import ./layout { is_order }
+import ./loops { Alone, Placement, find_loops }
+import ./routine { Count, Routine }
+import ./search { Choice, priced, rounds, search_registers }
+
+// The order and the registers of the cheapest code for fewer registers. Each loop keeps its part of
+// those, unless it finds better.
+pub data Earlier { order: List<Int>, of_site: List<u8> }
+
+// Of each unit of effort's rounds, a short search gets this many, and a loop's registers the rest.
+const short_rounds = 8
+const loop_rounds = rounds - short_rounds
+
+// The most sites that a small loop has.
+const small_loop = 64
+
+// Chooses the registers for an order that's given.
+pub fn choose_registers(
+  routine: Routine,
+  flow: Flow,
+  order: [Int],
+  earlier: Earlier?,
+  registers: RegisterCount,
+  effort: Count,
+) -> Choice {
+  proved require is_order(order, flow.sizes.size)
+  claim result.is_valid(flow, registers) and result.order == order
+
+  loops = find_loops(flow)
+
+  // A routine that's just one loop is only searched once: as a loop if it's small, or else whole.
+  is_one_loop = loops is [only] and only.sites.size == flow.sites.size
+  if loops.is_empty() or registers == 1 or (is_one_loop and flow.sites.size > small_loop) {
+    return search_registers(flow, order, registers, effort)
+  }
+
+  var placement = Placement(flow), answers = List<(Alone, Choice)>(), searched = 0
+  placement.extend(flow, order)
+  for each in loops {
+    alone = each.alone(routine, flow, placement)
+    start = if earlier is some(fewer) {
+      each.part_of(fewer.of_site)
+    } else {
+      alone.flow.on_one_register()
+    }
+
+    var own = priced(alone.flow, alone.flow.declared_order(), start)
+    if alone.could_gain(own) { searched += each.sites.size }
+    retry(alone, edit own, own.order, registers, effort, loop_rounds)
+    answers.push((alone, own))
+  }
+
+  var best = if is_one_loop {
+    priced(flow, order, flow.on_one_register())
+  } else {
+    search_registers(flow, order, registers, effort, whole_rounds(flow, searched))
+  }
+
+  // On a tie, a loop keeps the registers that the code around it was fitted to.
+  var joined = Assignment { registers, of_site: best.assignment.of_site }
+  for at, (alone, own) in answers {
+    if own.cost < priced(alone.flow, own.order, loops[at].part_of(joined.of_site)).cost {
+      loops[at].copy_into(edit joined, own.assignment)
+    }
+  }
+
+  if joined.of_site != best.assignment.of_site {
+    var fitted = priced(flow, order, joined)
+    fitted.fit_around_loops(flow, effort, may_move: false)
+    best.keep(fitted)
+  }
+
+  best
+}
+
+// The more of its sites that have been searched in their loops, the fewer rounds the whole gets.
+fn whole_rounds(flow: Flow, searched: Int) -> Int {
+  rounds - (rounds - short_rounds) * searched / flow.sites.size
+}
+
+// Searches for a loop's registers with one order, unless there's nothing to gain.
+fn retry(
+  alone: Alone,
+  edit best: Choice,
+  order: [Int],
+  registers: RegisterCount,
+  effort: Count,
+  length: Count,
+) {
+  proved require is_order(order, alone.flow.sizes.size)
+
+  usable = min(registers, alone.flow.sites.size)
+  if usable > 1 and alone.could_gain(best) {
+    best.keep(search_registers(alone.flow, order, usable, effort, length))
+  }
+}
