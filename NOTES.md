@@ -25,6 +25,7 @@ None.
 - **A register follows a counter** across blocks and around loops, where free steps keep up with it and the frequencies say that the register can be spared.
 - **A rare path gets the load,** if it has a block of its own, where only that path loses track of a counter or misses an access that the usual paths step from.
 - **A loop that uses its words in turn** has a register step between each two neighbors, if it has enough registers.
+- **Loops that share a routine** should cost no more than they do apart, if they have no outer loop, have a block between them, and don't want different layouts for the same variables. The search may still miss.
 - **A conditional instruction** is run or skipped each time, regardless of any other. Skipping it skips its access, its step and its change of a counter. A load before it is an instruction of its own, which always runs and costs as usual.
 - **A conditional access steps** only where the same instruction adds 1 or -1 to the access's own counter, since the register then keeps up either way. Any other register loses track of a counter that a conditional instruction sets, or adds anything but 0 to.
 - **The pass adds no blocks,** since a new block needs a jump, whose cost the spec doesn't give. So where a loop is entered straight from another loop, or from a block that runs as often as it does, a load may have to stay in it, unless the caller puts an empty block between them.

@@ -9,7 +9,7 @@ import ./flow { Assignment, Flow }
 import ./layout { is_order }
 import ./loops { Alone, Placement, find_loops }
 import ./routine { Count, Routine }
-import ./search { Choice, priced, rounds, search_registers }
+import ./search { Choice, priced, rounds, search_both, search_layout, search_registers }
 
 // The order and the registers of the cheapest code for fewer registers. Each loop keeps its part of
 // those, unless it finds better.
@@ -81,9 +81,85 @@ pub fn choose_registers(
   best
 }
 
+// Chooses an order and the registers. The busiest loop lays out its variables first, and each other
+// one lays out those of its own that are left.
+pub fn choose_layout(
+  routine: Routine,
+  flow: Flow,
+  earlier: Earlier?,
+  registers: RegisterCount,
+  effort: Count,
+) -> Choice {
+  claim result.is_valid(flow, registers)
+
+  loops = find_loops(flow)
+  if loops.is_empty() { return search_both(flow, registers, effort) }
+
+  var ranks = List.filled(flow.sizes.size, 0)
+  if earlier is some(fewer) {
+    for at, variable in fewer.order { ranks[variable] = at }
+  }
+
+  // `covered` counts the sites that a loop is free to lay out, and `searched` those that it tries
+  // to.
+  var joined = Assignment { ..flow.on_one_register(), registers }
+  var placement = Placement(flow), covered = 0, searched = 0
+  for each in loops {
+    alone = each.alone(routine, flow, placement)
+    var own = if earlier is some(fewer) {
+      priced(alone.flow, alone.order_by(ranks), each.part_of(fewer.of_site))
+    } else {
+      priced(alone.flow, alone.flow.declared_order(), alone.flow.on_one_register())
+    }
+
+    if alone.could_gain(own) { searched += each.sites.size - alone.placed_sites }
+    improve_layout(alone, edit own, registers, effort)
+    each.copy_into(edit joined, own.assignment)
+    placement.extend(flow, own.order.filter_map(variable => alone.unplaced.get(variable)))
+    covered += each.sites.size - alone.placed_sites
+  }
+
+  if covered == flow.sites.size {
+    return priced(flow, placement.completed(flow.declared_order()), joined)
+  }
+
+  var best = search_layout(flow, registers, effort, whole_rounds(flow, searched))
+  var fitted = priced(flow, placement.completed(best.order), joined)
+  fitted.fit_around_loops(flow, effort, may_move: true)
+  if best.cost < fitted.cost {
+    found = Earlier { order: best.order, of_site: best.assignment.of_site }
+    best.keep(choose_registers(routine, flow, found.order, found, registers, effort.ceil_div(4)))
+  }
+
+  best.keep(fitted)
+  best
+}
+
 // The more of its sites that have been searched in their loops, the fewer rounds the whole gets.
 fn whole_rounds(flow: Flow, searched: Int) -> Int {
   rounds - (rounds - short_rounds) * searched / flow.sites.size
+}
+
+// Tries declaration order, the order that a loop has, and then new ones.
+fn improve_layout(alone: Alone, edit best: Choice, registers: RegisterCount, effort: Count) {
+  proved require is_order(best.order, alone.flow.sizes.size)
+
+  // Declaration order may suit this loop and not the others, so a small one gives it a full search.
+  (sites, current) = (alone.flow.sites.size, best.order)
+  declared_rounds = if sites <= small_loop { loop_rounds } else { short_rounds }
+  retry(alone, edit best, alone.flow.declared_order(), registers, effort, declared_rounds)
+  retry(alone, edit best, current, registers, effort, short_rounds)
+  if alone.unplaced.size < 2 or not alone.could_gain(best) { return }
+
+  (starts, length) = starts_and_rounds(sites)
+  found = search_layout(alone.flow, min(registers, sites), starts * effort, length)
+  best.keep(found)
+  retry(alone, edit best, found.order, registers, effort, short_rounds)
+}
+
+// For each unit of effort. The smaller a loop is, the sooner it gets as far as it can from a start.
+fn starts_and_rounds(sites: Int) -> (Int, Int) {
+  if sites <= small_loop { (6, 4) } else if sites <= 4 * small_loop { (2, 16) } else { (1, rounds) }
 }
 
 // Searches for a loop's registers with one order, unless there's nothing to gain.

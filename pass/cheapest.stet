@@ -6,7 +6,7 @@
 
 part cheapest_proof
 
-import ./apart { Earlier, choose_registers }
+import ./apart { Earlier, choose_layout, choose_registers }
 import ./check { is_faithful }
 import ./code { Code, RegisterCount }
 import ./emit { emit }
@@ -16,7 +16,7 @@ import ./layout { Layout, is_order }
 import ./plain { Plain, each_index_loads, recasting_is_sound, stands_for, with_counters }
 import ./processor { is_correct, weighted_loads }
 import ./routine { Count, Routine }
-import ./search { Choice, search_both }
+import ./search { Choice }
 
 // Beyond this many, only the processor's own number of registers is searched.
 const most_retried = 8
@@ -102,7 +102,8 @@ fn try_layout(
   claim is_sound(routine, result, registers)
   claim if frugal is some(kept) { result.cost(routine) <= kept.code.cost(routine) }
 
-  choice = search_both(flow, registers, effort)
+  earlier = frugal.map(kept => choices_in(kept.code))
+  choice = choose_layout(routine, flow, earlier, registers, effort)
   code = checked_code(routine, flow, choice, registers)
   if frugal is some(kept) { cheaper(routine, kept.code, code) } else { code }
 }

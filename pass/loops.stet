@@ -80,6 +80,13 @@ pub fn Placement.extend(edit self, flow: Flow, variables: [Int]) {
   }
 }
 
+// The variables that have been placed, and then the others as they come in this order.
+pub fn Placement.completed(self, order: [Int]) -> List<Int> {
+  claim is_permutation(result, order)
+
+  order.sorted_by(variable => @addresses[variable] else @next)
+}
+
 // A loop as a routine of its own, with the same sites in the same order.
 pub data Alone {
   flow: Flow,
@@ -134,6 +141,15 @@ pub fn Loop.alone(self, routine: Routine, flow: Flow, placement: Placement) -> A
 
   own.blocks = blocks
   Alone { flow: Flow(own), unplaced: unplaced.keys(), placed_sites: placed.size, floor }
+}
+
+// An order for its variables, given each one's place in an order for the whole routine.
+pub fn Alone.order_by(self, ranks: [Int]) -> List<Int> {
+  @flow.declared_order().sorted_by(own => if @unplaced.get(own) is some(variable) {
+    ranks[variable]
+  } else {
+    ranks.size
+  })
 }
 
 // Whether a choice costs more than the run-time indexes and a load before the loop for each

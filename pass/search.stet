@@ -69,23 +69,27 @@ pub fn search_registers(
 
 fn brief(total: Int) -> Int { min(total / 8, brief_rounds) }
 
-// Chooses an order and the registers, from one start for each unit of effort. The best order
-// depends on which sites share a register, and the other way around, so each round improves them in
-// turn.
-pub fn search_layout(flow: Flow, registers: RegisterCount, effort: Count) -> Choice {
+// Chooses an order and the registers, in `length` rounds from each start. The best order depends on
+// which sites share a register, and the other way around, so each round improves them in turn.
+pub fn search_layout(
+  flow: Flow,
+  registers: RegisterCount,
+  starts: Size,
+  length: Count = rounds,
+) -> Choice {
   claim result.is_valid(flow, registers)
 
   // Each start deals once.
-  claim if succeeds { deal_variables.calls.size == effort }
+  claim if succeeds { deal_variables.calls.size == starts }
 
   var best = Choice {
-    order: List.filled_by(flow.sizes.size, variable => variable),
+    order: flow.declared_order(),
     assignment: flow.on_one_register(),
     cost: Int.max_value(),
   }
 
   var sharer = Sharer(flow, best.order), rng = random.new(3)
-  for start in 0..effort {
+  for start in 0..starts {
     // Each register costs a load to set up, and the rounds seldom give one up. So every other start
     // does its first half with one fewer than the best answer has.
     is_frugal = start % 2 == 1
@@ -106,16 +110,16 @@ pub fn search_layout(flow: Flow, registers: RegisterCount, effort: Count) -> Cho
     var positions = sharer.positions(flow, order)
     if not is_frugal { assignment = sharer.first_guess(flow, positions, registers) }
 
-    for round in 0..rounds {
+    for round in 0..length {
       invariant is_order(order, flow.sizes.size) and best.is_valid(flow, registers)
       invariant assignment.fits(flow) and assignment.registers <= registers
       invariant pairs.is_array.size == flow.sizes.size
 
-      if round == rounds / 2 { assignment.registers = registers }
+      if round == length / 2 { assignment.registers = registers }
       if assignment.registers > 1 {
         sharer.improve(flow, positions, edit assignment)
         pairs = count_pairs(flow, assignment)
-        if round < rounds / 2 and round % 4 == 0 { order = heaviest_chains(pairs) }
+        if round < length / 2 and round % 4 == 0 { order = heaviest_chains(pairs) }
       }
 
       order = polish(order, pairs, edit rng)
@@ -124,8 +128,8 @@ pub fn search_layout(flow: Flow, registers: RegisterCount, effort: Count) -> Cho
     }
   }
 
-  best.try_parking(flow, registers, brief_rounds, edit sharer)
-  if best.assignment.parked > 0 { best.refine(flow, edit sharer, edit rng) }
+  best.try_parking(flow, registers, brief(starts * length), edit sharer)
+  if best.assignment.parked > 0 { best.refine(flow, length, edit sharer, edit rng) }
   best
 }
 
@@ -188,12 +192,12 @@ fn Choice.settle(
 }
 
 // Does more rounds from this choice, whose order was found for other registers than it has now.
-fn Choice.refine(edit self, flow: Flow, edit sharer: Sharer, edit rng: random.Rng) {
+fn Choice.refine(edit self, flow: Flow, count: Int, edit sharer: Sharer, edit rng: random.Rng) {
   proved require @is_valid(flow, @assignment.registers)
   claim @is_valid(flow, old @assignment.registers)
 
   var order = copy @order, assignment = copy @assignment
-  for _ in 0..rounds {
+  for _ in 0..count {
     invariant is_order(order, flow.sizes.size) and @is_valid(flow, old @assignment.registers)
 
     order = polish(order, count_pairs(flow, assignment), edit rng)

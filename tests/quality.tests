@@ -25,14 +25,14 @@ const recorded: List<(Shape, Int, Int, Int)> = [
   (:straight, 4, 2_851, 1_980),
   (:straight, 8, 1_481, 1_062),
   (:nested, 1, 519_615, 279_984),
-  (:nested, 2, 337_420, 140_603),
-  (:nested, 4, 146_790, 55_722),
-  (:nested, 8, 35_386, 25_178),
-  (:nested, 16, 23_163, 21_027),
-  (:switch, 1, 58_210, 49_590),
-  (:switch, 2, 51_220, 43_724),
-  (:switch, 4, 42_071, 36_356),
-  (:switch, 8, 26_800, 22_901),
+  (:nested, 2, 337_420, 137_081),
+  (:nested, 4, 146_790, 54_642),
+  (:nested, 8, 35_386, 24_001),
+  (:nested, 16, 23_163, 20_808),
+  (:switch, 1, 58_210, 49_580),
+  (:switch, 2, 51_220, 43_536),
+  (:switch, 4, 42_071, 35_633),
+  (:switch, 8, 26_800, 22_680),
 ]
 
 test "the costs are within 2% of those recorded" {
@@ -47,7 +47,7 @@ test "the costs are within 2% of those recorded" {
 
 test "so are those of loops with counters" {
   set_time_limit(120s)
-  (registers, cost) = each((1, 734_590), (2, 467_770), (4, 265_775))
+  (registers, cost) = each((1, 734_510), (2, 467_693), (4, 265_775))
   total = List.filled_by(60, seed => arrange(counted_loops(1, u64(seed)), registers).cost).sum()
   expect cost * 98 / 100 <= total <= cost * 102 / 100
 }
