@@ -3,7 +3,7 @@
 
 import stepping { Routine, arrange }
 import ./filters { counted_loops, without_counters }
-import ./workloads { nested_loops, straight_line, wide_switch, with_marks }
+import ./workloads { many_ifs, nested_loops, straight_line, wide_switch, with_marks }
 
 fn report(title: Str, routine: Routine) {
   for registers in [1, 2, 4, 8] {
@@ -28,6 +28,7 @@ fn main() -> u8 {
   report("straight line", straight_line(variables, accesses, 1))
   report("nested loops", nested_loops(variables, accesses, 1))
   report("wide switch", wide_switch(variables, accesses, 1))
+  report("many ifs", many_ifs(variables, accesses, 1))
   report("counted loops", counted_loops(accesses, 1))
   report("the same with plain indexes", without_counters(counted_loops(accesses, 1)))
   report("nested loops with marks", with_marks(nested_loops(variables, accesses, 1), 2))

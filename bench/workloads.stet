@@ -27,6 +27,25 @@ pub fn wide_switch(variables: Int, accesses: Int, seed: u64) -> Routine {
   routine
 }
 
+// One loop of many ifs with elses, whose blocks each have one access.
+pub fn many_ifs(variables: Int, accesses: Int, seed: u64) -> Routine {
+  count = 3 * max(accesses / 3, 1)
+  var routine = straight_line(variables, count, seed), blocks = List<Block>()
+  for at, instruction in routine.blocks[0].instructions {
+    blocks.push(
+      if at % 3 == 0 {
+        Block { instructions: [instruction], successors: [at + 1, at + 2], frequency: 1000 }
+      } else {
+        Block { instructions: [instruction], successors: [at.round_up(3)], frequency: 500 }
+      }
+    )
+  }
+
+  blocks.extend([Block { successors: [0, count + 1], frequency: 1000 }, Block {}])
+  routine.blocks = blocks
+  routine
+}
+
 // Loops and ifs, nested up to three deep, with about this many accesses. Each outermost statement
 // works on a few of the variables, and a tenth of them are arrays.
 pub fn nested_loops(variables: Int, accesses: Int, seed: u64) -> Routine {
