@@ -183,7 +183,12 @@ Skipping an instruction skips its step and its change of a counter too, but not 
     stet build demo/main.stet -o tmp/demo && tmp/demo
 
 ## How it searches
-It counts which variables are used one after another, joins the heaviest pairs into chains, and then improves the order and the choice of registers in turn, from one start for each unit of `effort`. It ends by choosing the registers afresh for the best order. The search is a heuristic, so it may miss the best answer, for declaration order too.
+It counts which variables are used one after another, joins the heaviest pairs into chains, and then improves the order and the choice of registers in turn, from more starts the more `effort` it has. It ends by choosing the registers afresh for the best order. Each outermost loop is searched alone, and its answer is fitted into the whole. The search is a heuristic, so it may miss the best answer, for declaration order too. The figures below were measured once, on small loops that were drawn at random.
+- Loops in a row cost what they do apart, if they have a block between them, and either you give the order or they share no scalars or fixed elements. Of 1,000 rows of ten loops, five cost more, by 3% at most, and none did in declaration order.
+  - Where loops share scalars, the busiest lays them out, unless a search of the whole routine does better. Rows of ten loops on the same six scalars cost 27% more than apart with two registers, and 54% more with three. Some of that can't be helped, since one layout has to serve them all.
+  - **Loops that have one outer loop, or run straight into each other, are searched as one,** and can keep loads that each would lose alone. With ten in an outer loop, they cost 9% more than apart with two registers, 42% more with three, and 2.3 times as much with four, or 9 times in declaration order. The worst that was seen cost 75,200, where 200 would do.
+- A loop that uses its words in turn gets a register for each two neighbors, if there are enough. Other orders of use can still keep a needless load. In loops of nine accesses to eight scalars, in declaration order, that happened to 5 of 200 with three registers, and to none with two or four.
+- Where a rare path and the usual ones want different addresses from a branch, the rare one gets the load. But it decides one branch at a time. With one register, loops with several ifs and switches cost 1% more than the best code in all, or 3% with a counter, and the worst of 2,000 cost 651 in place of 351.
 - A spare register never costs loads, up to a limit. The pass also searches with each smaller number of registers from 1 to 8, and keeps the cheapest code. So 256 registers never lose to 8, but may lose to 9. More `effort` can give a worse answer.
 - Where several successors of a branch begin their use of a register at the same word, as the cases of a switch may, their loads move together if that makes the code cheaper. That doesn't find the best code for every switch:
   - It tries all of those successors, and those that no other block jumps to, but no other choice among them.
@@ -192,23 +197,32 @@ It counts which variables are used one after another, joins the heaviest pairs i
 
 With counters, it also follows each register along with its counter, across blocks and around loops. It searches the routine with plain indexes as well, and keeps the cheaper code. It falls short in these ways:
 - A register only steps just after an access. So if a path skips the access, and the counter still moves, that path needs a load. Give it a block, even an empty one, or the load stays on the usual path. A stride of 2 needs two accesses.
-- It shares the registers by the usual path through each loop, and misses some ways in which a second register could spare a side path its load.
-- It shares them for one loop at a time. Where several inner loops have one outer loop, or a loop runs straight into another, they may not agree on which registers to leave alone.
-- A large routine does a little worse than its loops would do apart: up to 9% for 200 of those in [bench/filters.stet](bench/filters.stet).
+- It shares the registers by the usual path through each loop, and misses some ways in which a second register could spare a side path its load. One loop with three switches cost 2,000 in place of 1,551.
 - It doesn't know that two counters move together, and counted accesses don't draw their arrays together in the layout.
 
 It isn't told the conditions, so it doesn't know when two conditional instructions run together, or when just one of them does.
 
-`arrange` took these times on the routines in bench/ that have no counters, with the default effort. They grow about linearly with the routine's size and with the effort, so lower the effort if you're in a hurry. With 8 registers, `rewrite` takes about a sixth as long.
+`arrange` took these times on the routines in bench/, with the default effort. Those without counters have a variable for every eight accesses, and "many ifs" is one loop of ifs with elses, whose blocks have one access each. The larger ones ran three at a time, on a machine whose speed varies by up to two times.
 
-| Accesses | 1 register | 2 | 4 | 8 |
-|-|-|-|-|-|
-| 1,000 | 5 to 15 ms | 25 to 60 ms | 70 to 210 ms | 180 to 780 ms |
-| 100,000 | 1 to 4 s | 6 to 14 s | 14 to 37 s | 33 to 116 s |
+| Routine | Accesses | 1 register | 2 | 4 | 8 | 256 |
+|-|-|-|-|-|-|-|
+| Straight line | 1,000 | 12 ms | 54 ms | 140 ms | 270 ms | |
+| | 10,000 | 0.2 s | 0.5 s | 1.6 s | 3.6 s | 5.4 s |
+| | 100,000 | 5 s | 9 s | 24 s | 55 s | |
+| Nested loops | 1,000 | 8 ms | 83 ms | 250 ms | 1.3 s | |
+| | 10,000 | 0.2 s | 0.9 s | 4.6 s | 14 s | 39 s |
+| | 100,000 | 4 s | 11 s | 45 s | 4 min | |
+| Wide switch | 1,000 | 21 ms | 150 ms | 460 ms | 1.9 s | |
+| | 10,000 | 0.3 s | 1.4 s | 4.5 s | 14 s | 49 s |
+| | 100,000 | 7 s | 33 s | 81 s | 4 min | |
+| Many ifs | 1,000 | 19 ms | 110 ms | 480 ms | 1.6 s | |
+| | 10,000 | 0.4 s | 1.8 s | 8.6 s | 23 s | 167 s |
+| | 100,000 | 8 s | 42 s | 127 s | 9 min | |
+| Loops with counters | 1,000 | 17 ms | 240 ms | 890 ms | 3.4 s | |
+| | 10,000 | | | | 64 s | 179 s |
+| | 100,000 | | 84 s | 6 min | | |
 
-For 400,000 accesses and 8 registers, it took 4 to 13 minutes and up to 330 MB. A routine with many blocks takes longer still with more registers: some 25 s for 10,000 accesses and 256 registers. Against declaration order, the nested loops there lose about half of their loads, and code that uses its variables at random loses 12 to 21%.
-
-Those times are from before the pass had counters, which added 10 to 20% for the same routines. Allowing for conditional instructions added up to 9% more, and marking a third of them adds up to 11% to that. A routine with counters takes 2 to 3 times as long as with plain indexes. The worst that was seen is 4 to 6 times, on a wide switch with hundreds of counters and no other accesses. The loops in bench/filters.stet have about one access in each block, and 100,000 of their accesses took 83 s with 2 registers, and 5 minutes and 440 MB with 4, with four runs side by side.
+The work grows about linearly with the routine's size and with the effort, so lower the effort if you're in a hurry. The largest routines take up to three times as long for each access, and up to 580 MB. With 8 registers, `rewrite` takes about a sixth as long as `arrange`. Counters take up to twice as long as plain indexes, and marking a third of the instructions as conditional adds up to two thirds.
 
 ## What's proved, and what's only tested
 The proofs are about the processor that [pass/processor.stet](pass/processor.stet) defines. The pass doesn't read your operations, so these are up to you:
@@ -235,12 +249,13 @@ The proofs are about the processor that [pass/processor.stet](pass/processor.ste
 
 **Only tested:**
 - How few loads it finds. On the small straight runs that are tested, it matches a search of every layout and choice of registers, though with two or three registers it misses on about one in twelve others like them. On 120 larger routines, with loops, branches and switches, its total costs have to stay within 2% of those in [tests/quality.tests](tests/quality.tests).
+- That loops in a row cost no more than apart, that words in turn need no load in their loop, and that a rare path gets the load. Each is tested on a hundred or more drawn routines.
 - That a register follows a counter at all, and how well. Small routines have to get their exact costs, some of them also when they're repeated 50 or 10,000 times, and 60 made-up loops have to stay within 2% of recorded totals.
 - How few loads it finds around conditional instructions. Small loops have to get their exact costs, and 30 straight runs have to match a search of every layout and choice of registers.
 - That a mark doesn't change which reason is given, where a routine has several faults.
 - That plain indexes are still no cheaper if you also drop the counters and their changes. The proof leaves those in.
 - That loads move together where that's cheaper. With one register, 1,000 small switches are compared with a model that tries each set of the cases that begin at one word.
 - How good `declared_cost` is, for the same reason. It's what this search makes of declaration order, so the best possible code for that order can cost less than `arrange`'s.
-- That more `effort` finds cheaper code on the whole. It's only proved that the search makes a start for each unit.
+- That more `effort` finds cheaper code on the whole. It's only proved that each search makes the starts or the rounds that it's asked for.
 - That `declare`, `declare_counter` and the calls that make an `Instruction`, including `conditional`, `then_add` and `then_set`, build what you ask for. The proofs start from the routine that's built.
 - The listing, and the wording of the refusals.
