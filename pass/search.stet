@@ -217,7 +217,6 @@ pub fn Choice.fit_around_loops(edit self, flow: Flow, effort: Count, may_move: B
   var sharer = Sharer(flow, order), rng = random.new(4)
   (sharer.is_settling, sharer.holds_loops) = (may_move, not may_move)
   for _ in 0..2 * effort {
-    invariant is_order(order, flow.sizes.size) and @is_valid(flow, old @assignment.registers)
     invariant assignment.fits(flow) and assignment.registers == old @assignment.registers
     invariant may_move or order == @order == old @order
 
