@@ -256,6 +256,6 @@ The proofs are about the processor that [pass/processor.stet](pass/processor.ste
 - That plain indexes are still no cheaper if you also drop the counters and their changes. The proof leaves those in.
 - That loads move together where that's cheaper. With one register, 1,000 small switches are compared with a model that tries each set of the cases that begin at one word.
 - How good `declared_cost` is, for the same reason. It's what this search makes of declaration order, so the best possible code for that order can cost less than `arrange`'s.
-- That more `effort` finds cheaper code on the whole. It's only proved that each search makes the starts or the rounds that it's asked for.
+- That more `effort` finds cheaper code on the whole. It's only proved that each search for a layout makes at least one start for each unit.
 - That `declare`, `declare_counter` and the calls that make an `Instruction`, including `conditional`, `then_add` and `then_set`, build what you ask for. The proofs start from the routine that's built.
 - The listing, and the wording of the refusals.

@@ -33,6 +33,7 @@ pub fn choose_registers(
 ) -> Choice {
   proved require is_order(order, flow.sizes.size)
   claim result.is_valid(flow, registers) and result.order == order
+  claim before search_registers(_, _, _, given, _) { given == effort }
 
   loops = find_loops(flow)
 
@@ -91,6 +92,7 @@ pub fn choose_layout(
   effort: Count,
 ) -> Choice {
   claim result.is_valid(flow, registers)
+  claim before search_layout(_, _, starts, _) { starts >= effort }
 
   loops = find_loops(flow)
   if loops.is_empty() { return search_both(flow, registers, effort) }
