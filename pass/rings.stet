@@ -73,9 +73,9 @@ fn visits_to(words: [Word]) -> List<Int> { words.flat_map(word => word.visits).s
 fn lap_cost(words: [Word], visits: [Visit], tracks: Tracks) -> Int {
   path = visits_to(words)
   first = visits[path[0]]
-  var next = Visit { ..first, address: tracks.lap(first.address) }, total = 0
+  var next = Visit { ..first, position: tracks.lap(first.position) }, total = 0
   for at in reverse path {
-    if not visits[at].leads_to(next.address) { total += next.weight }
+    if not visits[at].leads_to(next.position) { total += next.weight }
     next = visits[at]
   }
 

@@ -11,17 +11,7 @@ import ./flow { Assignment, Flow, nowhere }
 import ./rings { Word, find_rings }
 import ./split { Bounds, Splitter, Visit, cost_of }
 import ./traces { Trace, find_traces }
-import ./tracks { Tracks }
-
-// What a trace does with a register, at the border between two of its nodes.
-type Hold =
-  | untouched       // It never uses the register.
-  | spare           // It will load the register before it next uses it.
-  | holds(Address)  // A fixed address has its position for an offset.
-
-fn Hold.address(self) -> Address {
-  if self is :holds(address) { address } else { unknown }
-}
+import ./tracks { Hold, Tracks }
 
 // The holds on a pair of registers, before and after a node.
 data Borders { entry: [Hold; 2] = [:untouched; 2], exit: [Hold; 2] = [:untouched; 2] }
@@ -91,7 +81,7 @@ pub fn Sharer.first_guess(
 
   homes = park(flow, positions, parked)
   var assigned = List.filled(flow.sites.size, u8(0)), time = 0
-  var latest = List.filled(registers - parked, Visit { address: nowhere, weight: 0, side: 0 })
+  var latest = List.filled(registers - parked, Visit { position: nowhere, weight: 0, side: 0 })
   var used_at = List.filled(latest.size, 0)
   for trace in @traces {
     for member in trace.nodes {
@@ -126,7 +116,7 @@ inline fn Sharer.visit(
 ) -> Visit {
   can_step = flow.can_step(site)
   drift = if can_step { 0 } else { @tracks.drifts[site] }
-  Visit { address: position, weight, side, can_step, drift }
+  Visit { position, weight, side, can_step, drift }
 }
 
 // Parks this many registers on the most used words, and returns the one at each position.
@@ -231,18 +221,13 @@ fn Sharer.improve_trace(
   ends = if after is some(link) { @borders[link.node].entry } else { [Hold.spare; 2] }
   end_cost = after?.frequency else 0
 
-  var fixed = [Bounds {}; 2], is_ring = [false; 2], idle = [Hold.spare; 2]
+  var bounds = [Bounds {}; 2], is_ring = [false; 2], idle = [Hold.spare; 2]
   for side in 0..2 {
     (start, end) = (starts[side], ends[side])
-    is_kept = if end is :holds(address) {
-      @tracks.keeps(number, start.address(), address)
-    } else {
-      start == end
-    }
-
-    fixed[side] = Bounds {
-      start: @tracks.at_start(number, start.address()),
-      end: @tracks.at_end(number, end.address()),
+    is_kept = @tracks.keeps(number, start, end)
+    bounds[side] = Bounds {
+      start: @tracks.at_start(number, start),
+      end: @tracks.at_end(number, end),
       end_cost,
       may_idle: is_kept,
     }
@@ -254,12 +239,12 @@ fn Sharer.improve_trace(
   }
 
   if not @visits.is_empty() and not (repeats and @holds_loops) {
-    @split_visits(@close_rings(fixed, is_ring), is_ring)
+    @split_visits(@close_rings(bounds, is_ring), is_ring)
     for at, visit in @visits { assignment.of_site[@sites[at]] = pair[visit.side] }
   }
 
   if @is_joined[number] {
-    @record_borders(flow, number, @close_rings(fixed, is_ring), ends, idle)
+    @record_borders(flow, number, @close_rings(bounds, is_ring), ends, idle)
   }
 }
 
@@ -314,8 +299,8 @@ fn Sharer.split_visits(edit self, current: [Bounds; 2], is_ring: [Bool; 2]) {
 
 // The start's cost stands for a load before the loop, so that a loop takes no register needlessly.
 fn Sharer.ring_through(self, first: Visit, end_cost: Int) -> Bounds {
-  end = @tracks.lap(first.address)
-  start = if end == nowhere { nowhere } else { first.address }
+  end = @tracks.lap(first.position)
+  start = if end == nowhere { nowhere } else { first.position }
   ring = Bounds { start, start_cost: 1, end, end_cost, may_idle: true }
 
   // When it's settling, a register that doesn't come around has to cost more than its load.
@@ -333,7 +318,7 @@ fn Sharer.close_rings(self, bounds: [Bounds; 2], is_ring: [Bool; 2]) -> [Bounds;
   closed
 }
 
-// Notes which addresses a trace carries over each of its borders, for the colder traces to keep to.
+// Notes what a trace carries over each of its borders, for the colder traces to keep to.
 // `ends` has the holds that it leads to, and `idle` the hold on a register that it doesn't use.
 fn Sharer.record_borders(
   edit self,
@@ -346,14 +331,14 @@ fn Sharer.record_borders(
   var latest: [Visit?; 2] = [none, none], targets = ends
   @is_stepped_to.clear()
   for at, visit in @visits {
-    // With no address to lead to, the only end that a register can have is a ring's.
-    if latest[visit.side] is none and ends[visit.side] is not :holds(_) {
-      targets[visit.side] = :holds(@tracks.address_of(@sites[at], visit.address))
+    // With no word to lead to, the only end that a register can have is a ring's.
+    if latest[visit.side] is none and ends[visit.side] is :untouched | :spare {
+      targets[visit.side] = @tracks.hold_for(@sites[at], visit.position)
     }
 
     @is_stepped_to.push(match replace(edit latest[visit.side], visit) {
-      some(previous) => previous.leads_to(visit.address)
-      none => visit.address != nowhere and visit.address == bounds[visit.side].start
+      some(previous) => previous.leads_to(visit.position)
+      none => visit.position != nowhere and visit.position == bounds[visit.side].start
     })
   }
 
@@ -366,15 +351,13 @@ fn Sharer.record_borders(
   for member in reverse @traces[number].nodes {
     @borders[member].exit = holds
     for edit hold in holds {
-      if hold is :holds(address) and address.is_counted() {
-        hold = :holds(flow.shifts[member].backward(address))
-      }
+      if hold is :counted(address) { hold = :counted(flow.shifts[member].backward(address)) }
     }
 
     while at > 0 and flow.nodes[member].start <= @sites[at - 1] < flow.nodes[member].end {
       at -= 1
       holds[@visits[at].side] = if @is_stepped_to[at] {
-        :holds(@tracks.address_of(@sites[at], @visits[at].address))
+        @tracks.hold_for(@sites[at], @visits[at].position)
       } else {
         :spare
       }

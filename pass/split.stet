@@ -9,26 +9,27 @@
 import random
 import ./flow { is_near, nowhere }
 
-// An access. Its side says which of the two registers it uses, as 0 or 1.
+// An access. Its position stands in for its address, as Flow.positions and Tracks explain. Its side
+// says which of the two registers it uses, as 0 or 1.
 pub data Visit {
-  address: Int,
+  position: Int,
   weight: Int,
   side: u8,
   can_step: Bool = true,
-  drift: Int = 0,  // If it can't step, how far above its address it leaves the register.
+  drift: Int = 0,  // If it can't step, how far above its position it leaves the register.
 }
 
-// Whether a visit's register can go on to this address without a load.
+// Whether a visit's register can go on to this position without a load.
 pub inline fn Visit.leads_to(self, to: Int) -> Bool {
-  if @can_step { is_near(@address, to) } else { (to != nowhere) & (to == @address + @drift) }
+  if @can_step { is_near(@position, to) } else { (to != nowhere) & (to == @position + @drift) }
 }
 
 // What's asked of one register at the two ends of the run.
 pub data Bounds {
-  start: Int = nowhere,    // The address that it holds at first, which is too late to step from.
+  start: Int = nowhere,    // The position that it holds at first, which is too late to step from.
   start_cost: Int = 0,     // The cost of relying on that.
   surcharge: Int = 0,      // What its first use costs otherwise, beyond the load.
-  end: Int = nowhere,      // The address that it has to be left at.
+  end: Int = nowhere,      // The position that it has to be left at.
   end_cost: Int = 0,       // The cost of a load to put it there.
   may_idle: Bool = false,  // Whether it needs no such load if the run doesn't use it.
 }
@@ -38,7 +39,7 @@ pub fn cost_of(visits: [Visit], bounds: [Bounds; 2]) -> Int {
   var total = 0, latest: [Visit?; 2] = [none, none]
   for visit in visits {
     total += match replace(edit latest[visit.side], visit) {
-      some(previous) => if previous.leads_to(visit.address) { 0 } else { visit.weight }
+      some(previous) => if previous.leads_to(visit.position) { 0 } else { visit.weight }
       none => bounds[visit.side].cost_to_start(visit)
     }
   }
@@ -47,7 +48,7 @@ pub fn cost_of(visits: [Visit], bounds: [Bounds; 2]) -> Int {
 }
 
 fn Bounds.cost_to_start(self, visit: Visit) -> Int {
-  if @start != nowhere and @start == visit.address {
+  if @start != nowhere and @start == visit.position {
     @start_cost
   } else {
     visit.weight + @surcharge
@@ -70,15 +71,15 @@ const no_state = State { cost: 1 << 62, left_at: unused }
 // Space that's kept from one run to the next. Each array has an item for each side that may be in
 // use.
 pub type Splitter {
-  cheapest_at: List<[State; 2]>,   // By the idle register's address, plus 1.
+  cheapest_at: List<[State; 2]>,   // By the idle register's position, plus 1.
   stuck_at: List<[State; 2]>,      // The same, where it can't step from there.
   came_from: List<[Int; 2]> = [],  // For each visit that follows a switch, the state's `left_at`.
   rng: random.Rng,
 }
 
-// Every address has to be nowhere, or from 0 to below the limit.
-pub fn Splitter.new(address_limit: Int, seed: u64) -> Splitter {
-  states = List.filled(address_limit + 2, [no_state; 2])
+// Every position has to be nowhere, or from 0 to below the limit.
+pub fn Splitter.new(position_limit: Int, seed: u64) -> Splitter {
+  states = List.filled(position_limit + 2, [no_state; 2])
   Splitter { cheapest_at: states, stuck_at: states, rng: random.new(seed) }
 }
 
@@ -108,13 +109,13 @@ inline fn Splitter.split_run(
   var cheapest = [no_state; 2], running = 0
   for at in 1..visits.size {
     (previous, visit) = (visits[at - 1].assuming(may_stick), visits[at])
-    stay = if previous.leads_to(visit.address) { 0 } else { visit.weight }
+    stay = if previous.leads_to(visit.position) { 0 } else { visit.weight }
     coins = @rng.next()
     var switched = [no_state; 2]
     for side in 0..2 {
       first_use = alone[1 - side] + bounds[side].cost_to_start(visit)
       best = @best_toward(
-        visit.address,
+        visit.position,
         visit.weight,
         1 - side,
         cheapest[1 - side],
@@ -129,7 +130,7 @@ inline fn Splitter.split_run(
     running += stay
     for side in 0..2 {
       cheapest[side] = cheaper(cheapest[side], switched[side], coins >> 4)
-      if previous.address != nowhere {
+      if previous.position != nowhere {
         edit slot = @states_after(previous)[side]
         slot = cheaper(slot, switched[side], coins >> 5)
       }
@@ -147,7 +148,7 @@ inline fn Splitter.split_run(
   }
 
   for visit in visits {
-    if visit.address != nowhere { @states_after(visit.assuming(may_stick)) = [no_state; 2] }
+    if visit.position != nowhere { @states_after(visit.assuming(may_stick)) = [no_state; 2] }
   }
 
   side = Int(endings[1].cost < endings[0].cost + Int((coins >> 4) & 1))
@@ -162,17 +163,17 @@ inline fn Visit.assuming(self, may_stick: Bool) -> Visit {
 // The cheapest states in which the idle register is where this visit leaves it.
 inline fn Splitter.states_after(self, visit: Visit) -> edit [State; 2] {
   if visit.can_step {
-    @cheapest_at[visit.address + 1]
+    @cheapest_at[visit.position + 1]
   } else {
-    @stuck_at[visit.address + visit.drift + 1]
+    @stuck_at[visit.position + visit.drift + 1]
   }
 }
 
-// The cheapest way to get the idle register to an address, while `side` is in use: by a step, by a
+// The cheapest way to get the idle register to a position, while `side` is in use: by a step, by a
 // load from the cheapest state, or at `unused_cost` if it hasn't been used yet.
 inline fn Splitter.best_toward(
   self,
-  address: Int,
+  position: Int,
   load_cost: Int,
   side: Int,
   cheapest: State,
@@ -182,13 +183,13 @@ inline fn Splitter.best_toward(
 ) -> State {
   loaded = State { cost: cheapest.cost + load_cost, left_at: cheapest.left_at }
   var best = cheaper(loaded, State { cost: unused_cost, left_at: unused }, coins)
-  if address != nowhere {
+  if position != nowhere {
     for near in 0..3 {
-      best = cheaper(best, @cheapest_at[address + near][side], coins >> (near + 1))
+      best = cheaper(best, @cheapest_at[position + near][side], coins >> (near + 1))
     }
 
     if may_stick {
-      best = cheaper(best, @stuck_at[address + 1][side], coins >> 6)
+      best = cheaper(best, @stuck_at[position + 1][side], coins >> 6)
     }
   }
 

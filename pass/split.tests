@@ -1,5 +1,5 @@
-fn visits_at(addresses: [Int]) -> List<Visit> {
-  addresses.map(address => Visit { address, weight: 1, side: 0 })
+fn visits_at(positions: [Int]) -> List<Visit> {
+  positions.map(position => Visit { position, weight: 1, side: 0 })
 }
 
 const unbounded = [Bounds {}; 2]
@@ -17,23 +17,23 @@ test "nothing changes if the best answer is over the limit" {
   expect visits == visits_at([0, 7, 1, 6])
 }
 
-test "a register is left alone if it has to keep its address" {
+test "a register is left alone if it has to keep its position" {
   bounds = [Bounds { start: 3, end: 3, end_cost: 5, may_idle: true }, Bounds {}]
   var visits = visits_at([0, 7, 0]), splitter = Splitter(8, 1)
   splitter.split(edit visits, bounds, 99)
   expect visits.all(visit => visit.side == 1)
 }
 
-fn any_address(edit rng: random.Rng) -> Int {
+fn any_position(edit rng: random.Rng) -> Int {
   if rng.below(8) == 0 { nowhere } else { rng.below(7) }
 }
 
 fn any_bounds(edit rng: random.Rng) -> Bounds {
   Bounds {
-    start: any_address(edit rng),
+    start: any_position(edit rng),
     start_cost: rng.below(2),
     surcharge: rng.below(2),
-    end: any_address(edit rng),
+    end: any_position(edit rng),
     end_cost: rng.below(4),
     may_idle: rng.below(2) == 0,
   }
@@ -46,13 +46,13 @@ test "no other choice of sides is cheaper" (seed: u64) {
     bounds = [any_bounds(edit rng), any_bounds(edit rng)]
     var visits = List<Visit>(), least = Int.max_value()
     for _ in 0..size {
-      visits.push(Visit { address: any_address(edit rng), weight: rng.between(1, 3), side: 0 })
+      visits.push(Visit { position: any_position(edit rng), weight: rng.between(1, 3), side: 0 })
     }
 
     for edit visit in visits {
       visit.can_step = not has_marks or rng.below(2) == 0
-      if not visit.can_step and visit.address != nowhere and rng.below(2) == 0 {
-        visit.drift = rng.below(7) - visit.address
+      if not visit.can_step and visit.position != nowhere and rng.below(2) == 0 {
+        visit.drift = rng.below(7) - visit.position
       }
     }
 

@@ -7,6 +7,14 @@ import ./address { Address, Shifts, Spot, unknown }
 import ./flow { Flow, nowhere }
 import ./traces { Trace }
 
+// What a trace does with a register, at the border between two of its nodes. A counted word has a
+// different position in each trace, so here it goes by its address.
+pub type Hold =
+  | untouched         // It never uses the register.
+  | spare             // It will load the register before it next uses it.
+  | fixed(Int)        // It needs the register at the fixed word that has this position.
+  | counted(Address)  // Or at this address, which is unknown if its counter is about to be set.
+
 pub type Tracks {
   site_spots: List<Spot>,  // Each site's spot in its block.
   elsewhere: Int,  // Stands for any counted address that's near none of a trace's sites.
@@ -76,8 +84,8 @@ fn Tracks.add(edit self, flow: Flow, trace: Trace, hotter: [Int]) {
   @shifts.push(shifts)
   @positions.push(positions)
   for start in starts {
-    is_kept = hotter.all(other => @keeps(other, start, start))
-    @laps.push(if is_kept { @at_end(@shifts.size - 1, start) } else { nowhere })
+    is_kept = hotter.all(other => @shifts[other].forward(start) == start)
+    @laps.push(if is_kept { @at_end(@shifts.size - 1, :counted(start)) } else { nowhere })
   }
 }
 
@@ -104,27 +112,37 @@ pub fn Tracks.stride(self, trace: Int, counter: Int) -> Int {
   @shifts[trace].of(counter).added.abs()
 }
 
-// Between traces, what a register holds is an address. Below, a fixed one's offset is its position.
-
-pub fn Tracks.at_start(self, trace: Int, address: Address) -> Int {
-  @position(trace, Spot { address })
+// The position of a register that's held like this as a trace starts.
+pub fn Tracks.at_start(self, trace: Int, hold: Hold) -> Int {
+  match hold {
+    :untouched | :spare => nowhere
+    :fixed(position) => position
+    :counted(address) => @position(trace, Spot { address })
+  }
 }
 
-pub fn Tracks.at_end(self, trace: Int, address: Address) -> Int {
+// The same, as it ends.
+pub fn Tracks.at_end(self, trace: Int, hold: Hold) -> Int {
+  :counted(address) = hold else return @at_start(trace, hold)
   @position(trace, address.spot(@shifts[trace].of(address.counter)))
 }
 
-inline fn Tracks.position(self, trace: Int, spot: Spot) -> Int {
-  if spot.address.is_counted() { return @positions[trace].get(spot) else @elsewhere }
-  if spot.address == unknown { nowhere } else { spot.address.offset }
+fn Tracks.position(self, trace: Int, spot: Spot) -> Int {
+  if spot.address == unknown { return nowhere }
+  @positions[trace].get(spot) else @elsewhere
 }
 
-// The address of a site that has this position, as its block starts.
-pub fn Tracks.address_of(self, site: Int, position: Int) -> Address {
-  if position > @elsewhere { @site_spots[site].at_start() } else { Address { offset: position } }
+// The hold that would save a site with this position its load, as its block starts.
+pub fn Tracks.hold_for(self, site: Int, position: Int) -> Hold {
+  if position > @elsewhere { :counted(@site_spots[site].at_start()) } else { :fixed(position) }
 }
 
-// Whether a register that a trace doesn't use gets from one address to the other.
-pub fn Tracks.keeps(self, trace: Int, start: Address, end: Address) -> Bool {
-  @shifts[trace].forward(start) == end
+// Whether a register that a trace doesn't use gets from one hold to the other.
+pub fn Tracks.keeps(self, trace: Int, start: Hold, end: Hold) -> Bool {
+  :counted(wanted) = end else return start == end
+  match start {
+    :untouched | :spare => wanted == unknown
+    :fixed(_) => false
+    :counted(address) => @shifts[trace].forward(address) == wanted
+  }
 }
