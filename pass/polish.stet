@@ -16,7 +16,7 @@ pub fn polish(order: [Int], pairs: Pairs, edit rng: random.Rng) -> List<Int> {
   proved require is_order(order, pairs.is_array.size)
   claim is_order(result, pairs.is_array.size)
 
-  var ring = Ring(order, pairs)
+  var circle = Circle(order, pairs)
   for pair in pairs.list() {
     coins = rng.next()
 
@@ -31,12 +31,12 @@ pub fn polish(order: [Int], pairs: Pairs, edit rng: random.Rng) -> List<Int> {
       Move { anchor: upper, side: below, mover: lower, heading }
     }
 
-    if ring.best_run(pairs, attempt, pair.weight) is some(length) {
-      ring.apply(pairs, attempt, length)
+    if circle.best_run(pairs, attempt, pair.weight) is some(length) {
+      circle.apply(pairs, attempt, length)
     }
   }
 
-  ring.order()
+  circle.order()
 }
 
 const below = 0
@@ -50,19 +50,19 @@ data Move { anchor: Int, side: Int, mover: Int, heading: Int }
 data Place { neighbors: [Int; 2], weights: [Int; 2] }
 
 // The order as a circular list. An extra place, `border`, is between the top and the bottom.
-type Ring {
+type Circle {
   places: List<Place>,
   border: Int,
   tour: ProofOnly<List<Int>> = proof_only([]),  // The places, going up from any one of them.
 }
 
-fn Ring.new(order: [Int], pairs: Pairs) -> Ring {
+fn Circle.new(order: [Int], pairs: Pairs) -> Circle {
   proved require is_order(order, pairs.is_array.size)
   claim result.is_whole() and result.border == pairs.is_array.size
 
   proof order_size(order, pairs.is_array.size)
   border = order.size
-  var ring = Ring {
+  var circle = Circle {
     places: List.filled(border + 1, Place { neighbors: [border; 2], weights: [0; 2] }),
     border,
   }
@@ -70,17 +70,17 @@ fn Ring.new(order: [Int], pairs: Pairs) -> Ring {
   spec tour = [border] + order
   var top = border
   for at, variable in order {
-    invariant top == tour[at] and is_path(ring.places, tour[..at + 1], above)
+    invariant top == tour[at] and is_path(circle.places, tour[..at + 1], above)
 
-    ring.link(pairs, replace(edit top, variable), above, variable)
+    circle.link(pairs, replace(edit top, variable), above, variable)
   }
 
-  ring.link(pairs, top, above, border)
-  ring.tour = proof_only(tour)
-  ring
+  circle.link(pairs, top, above, border)
+  circle.tour = proof_only(tour)
+  circle
 }
 
-fn Ring.order(self) -> List<Int> {
+fn Circle.order(self) -> List<Int> {
   proved require @is_whole()
   claim is_order(result, @border)
 
@@ -99,12 +99,12 @@ fn Ring.order(self) -> List<Int> {
 }
 
 // What it would save to have `other` on that side of `one`.
-fn Ring.weight(self, pairs: Pairs, one: Int, side: Int, other: Int) -> Int {
+fn Circle.weight(self, pairs: Pairs, one: Int, side: Int, other: Int) -> Int {
   if one == @border or other == @border { return 0 }
   if side == above { pairs.weight(one, other) } else { pairs.weight(other, one) }
 }
 
-fn Ring.link(edit self, pairs: Pairs, one: Int, side: Int, other: Int) {
+fn Circle.link(edit self, pairs: Pairs, one: Int, side: Int, other: Int) {
   claim @border == old @border and @places.size == old @places.size
   claim are_joined(@places, one, side, other)
   claim every place in 0..@places.size {
@@ -122,7 +122,7 @@ fn Ring.link(edit self, pairs: Pairs, one: Int, side: Int, other: Int) {
 
 // The length of the run that gains most by a move, or none if they all lose. `joined` is the weight
 // of the anchor and the mover together.
-fn Ring.best_run(self, pairs: Pairs, move: Move, joined: Int) -> Int? {
+fn Circle.best_run(self, pairs: Pairs, move: Move, joined: Int) -> Int? {
   proved require @is_whole() and @can_try(move)
   claim if result is some(length) { @is_run(move, length) }
 
@@ -162,7 +162,7 @@ fn Ring.best_run(self, pairs: Pairs, move: Move, joined: Int) -> Int? {
   best
 }
 
-fn Ring.apply(edit self, pairs: Pairs, move: Move, length: Int) {
+fn Circle.apply(edit self, pairs: Pairs, move: Move, length: Int) {
   proved require @is_whole() and @can_try(move) and @is_run(move, length)
   claim @is_whole() and @border == old @border
 
@@ -177,7 +177,7 @@ fn Ring.apply(edit self, pairs: Pairs, move: Move, length: Int) {
 
   @link(pairs, @places[mover].neighbors[1 - heading], heading, run[length])
 
-  // Without the run, the rest is a smaller ring. It's cut open at the anchor, and the run is added.
+  // Without the run, the rest is a smaller circle. It's cut open at the anchor to take the run.
   prove is_cycle(@places, before[length..], heading)
   displaced = @places[anchor].neighbors[side]
   spec rest = turned(before[length..], heading, displaced, side)
@@ -193,7 +193,7 @@ fn Ring.apply(edit self, pairs: Pairs, move: Move, length: Int) {
 
   @link(pairs, previous, side, displaced)
 
-  // That closes the ring again.
+  // That closes the circle again.
   prove is_cycle(@places, after, side)
   proof turning_keeps_cycle(@places, after, side, displaced, above)
   @tour = proof_only(turned(after, side, displaced, above))

@@ -27,11 +27,11 @@ spec fn is_tour(places: [Place], cycle: [Int], side: Int) -> Bool {
   is_cycle(places, cycle, side) and is_order(cycle, places.size)
 }
 
-spec fn Ring.is_whole(self) -> Bool {
+spec fn Circle.is_whole(self) -> Bool {
   @places.size == @border + 1 and is_tour(@places, @tour, above)
 }
 
-spec fn Ring.tour_from(self, first: Int, side: Int) -> [Int] {
+spec fn Circle.tour_from(self, first: Int, side: Int) -> [Int] {
   opaque
 
   claim if @is_whole() and 0 <= first <= @border and 0 <= side <= 1 {
@@ -43,7 +43,7 @@ spec fn Ring.tour_from(self, first: Int, side: Int) -> [Int] {
   turned(@tour, above, first, side)
 }
 
-spec fn Ring.can_try(self, move: Move) -> Bool {
+spec fn Circle.can_try(self, move: Move) -> Bool {
   move.anchor != move.mover
     and 0 <= move.anchor < @border
     and 0 <= move.mover < @border
@@ -52,7 +52,7 @@ spec fn Ring.can_try(self, move: Move) -> Bool {
 }
 
 // Whether a move's run can be this long without taking in its anchor.
-spec fn Ring.is_run(self, move: Move, length: Int) -> Bool {
+spec fn Circle.is_run(self, move: Move, length: Int) -> Bool {
   1 <= length <= (@tour_from(move.mover, move.heading).find(move.anchor) else 0)
 }
 

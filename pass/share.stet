@@ -221,7 +221,7 @@ fn Sharer.improve_trace(
   ends = if after is some(link) { @borders[link.node].entry } else { [Hold.spare; 2] }
   end_cost = after?.frequency else 0
 
-  var bounds = [Bounds {}; 2], is_ring = [false; 2], idle = [Hold.spare; 2]
+  var bounds = [Bounds {}; 2], must_lap = [false; 2], idle = [Hold.spare; 2]
   for side in 0..2 {
     (start, end) = (starts[side], ends[side])
     is_kept = @tracks.keeps(number, start, end)
@@ -234,17 +234,17 @@ fn Sharer.improve_trace(
 
     if is_kept { idle[side] = end }
 
-    // In a loop, a register that no hotter trace uses has to come around to its own first address.
-    is_ring[side] = repeats and start == :untouched and end == :untouched
+    // In a loop, a register that no hotter trace uses has to lap, or come around to its own start.
+    must_lap[side] = repeats and start == :untouched and end == :untouched
   }
 
   if not @visits.is_empty() and not (repeats and @holds_loops) {
-    @split_visits(@close_rings(bounds, is_ring), is_ring)
+    @split_visits(@close_laps(bounds, must_lap), must_lap)
     for at, visit in @visits { assignment.of_site[@sites[at]] = pair[visit.side] }
   }
 
   if @is_joined[number] {
-    @record_borders(flow, number, @close_rings(bounds, is_ring), ends, idle)
+    @record_borders(flow, number, @close_laps(bounds, must_lap), ends, idle)
   }
 }
 
@@ -276,14 +276,14 @@ fn Sharer.gather(
   }
 }
 
-// The splitter has to be told where a ring starts, so this sometimes tries another place, and keeps
+// The splitter has to be told where a lap starts, so this sometimes tries another place, and keeps
 // the answer if it's no worse.
-fn Sharer.split_visits(edit self, current: [Bounds; 2], is_ring: [Bool; 2]) {
+fn Sharer.split_visits(edit self, current: [Bounds; 2], must_lap: [Bool; 2]) {
   var tried = copy current, is_guess = false
   for side in 0..2 {
-    if is_ring[side] and (current[side].start == nowhere or @rng.below(2) == 0) {
+    if must_lap[side] and (current[side].start == nowhere or @rng.below(2) == 0) {
       early = @rng.below(@rng.below(@visits.size) + 1)
-      tried[side] = @ring_through(@visits[early], current[side].end_cost)
+      tried[side] = @lap_from(@visits[early], current[side].end_cost)
       is_guess = true
     }
   }
@@ -297,21 +297,23 @@ fn Sharer.split_visits(edit self, current: [Bounds; 2], is_ring: [Bool; 2]) {
   @splitter.split(edit @visits, tried, limit)
 }
 
-// The start's cost stands for a load before the loop, so that a loop takes no register needlessly.
-fn Sharer.ring_through(self, first: Visit, end_cost: Int) -> Bounds {
+// The bounds of a lap that begins at this visit. The start's cost stands for a load before the
+// loop, so that a loop takes no register needlessly.
+fn Sharer.lap_from(self, first: Visit, end_cost: Int) -> Bounds {
   end = @tracks.lap(first.position)
   start = if end == nowhere { nowhere } else { first.position }
-  ring = Bounds { start, start_cost: 1, end, end_cost, may_idle: true }
+  lap = Bounds { start, start_cost: 1, end, end_cost, may_idle: true }
 
   // When it's settling, a register that doesn't come around has to cost more than its load.
-  if @is_settling { Bounds { ..ring, surcharge: 1, end_cost: first.weight } } else { ring }
+  if @is_settling { Bounds { ..lap, surcharge: 1, end_cost: first.weight } } else { lap }
 }
 
-fn Sharer.close_rings(self, bounds: [Bounds; 2], is_ring: [Bool; 2]) -> [Bounds; 2] {
+// Has each register that must lap end where its first visit will need it on the next turn.
+fn Sharer.close_laps(self, bounds: [Bounds; 2], must_lap: [Bool; 2]) -> [Bounds; 2] {
   var closed = bounds
   for side in 0..2 {
-    if is_ring[side] and @visits.first_where(visit => visit.side == side) is some(first) {
-      closed[side] = @ring_through(first, bounds[side].end_cost)
+    if must_lap[side] and @visits.first_where(visit => visit.side == side) is some(first) {
+      closed[side] = @lap_from(first, bounds[side].end_cost)
     }
   }
 
@@ -331,7 +333,7 @@ fn Sharer.record_borders(
   var latest: [Visit?; 2] = [none, none], targets = ends
   @is_stepped_to.clear()
   for at, visit in @visits {
-    // With no word to lead to, the only end that a register can have is a ring's.
+    // With no word to lead to, the only end that a register can have is a lap's.
     if latest[visit.side] is none and ends[visit.side] is :untouched | :spare {
       targets[visit.side] = @tracks.hold_for(@sites[at], visit.position)
     }

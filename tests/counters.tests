@@ -88,7 +88,7 @@ test "a load leaves nested loops, as far as its counter keeps in step" {
   expect cost(routine, 1) == loads
 }
 
-test "a ring buffer loads in the prologue, and where its counter is set" {
+test "a circular buffer loads in the prologue, and where its counter is set" {
   routine = over_arrays([
     (1000, "x[i], i += 1", [1, 2]),
     (10, "set i", [2]),
