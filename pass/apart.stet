@@ -75,7 +75,7 @@ pub fn choose_registers(
 
   if joined.of_site != best.assignment.of_site {
     var fitted = priced(flow, order, joined)
-    fitted.fit_around_loops(flow, effort, may_move: false)
+    fitted.fit_registers_around_loops(flow, effort)
     best.keep(fitted)
   }
 
@@ -127,7 +127,7 @@ pub fn choose_layout(
 
   var best = search_layout(flow, registers, effort, whole_rounds(flow, searched))
   var fitted = priced(flow, placement.completed(best.order), joined)
-  fitted.fit_around_loops(flow, effort, may_move: true)
+  fitted.fit_layout_around_loops(flow, effort)
   if best.cost < fitted.cost {
     found = Earlier { order: best.order, of_site: best.assignment.of_site }
     best.keep(choose_registers(routine, flow, found.order, found, registers, effort.ceil_div(4)))

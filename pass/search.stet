@@ -31,6 +31,11 @@ const brief_rounds = 4
 // Settling rounds seldom make things worse, so only one in this many needs a price.
 const rounds_per_price = 8
 
+// Fitting a routine around its loops takes few rounds, since the loops have had their own. Each
+// unit of effort buys this many tries, and a try does this many rounds before it's priced.
+const fitting_tries = 2
+const rounds_per_try = 2
+
 // Chooses the registers for an order that's given, in `length` rounds for each unit of effort.
 pub fn search_registers(
   flow: Flow,
@@ -53,7 +58,7 @@ pub fn search_registers(
   total = effort * length
   settling = if sharer.has_counted_sites() { total / 4 } else { 0 }
   for _ in 0..total - 2 * settling {
-    sharer.improve(flow, positions, edit assignment)
+    sharer.improve(flow, positions, edit assignment, :wandering)
     best.keep_cheaper(order, assignment, price(flow, spots, assignment))
   }
 
@@ -117,7 +122,7 @@ pub fn search_layout(
 
       if round == length / 2 { assignment.registers = registers }
       if assignment.registers > 1 {
-        sharer.improve(flow, positions, edit assignment)
+        sharer.improve(flow, positions, edit assignment, :wandering)
         pairs = count_pairs(flow, assignment)
         if round < length / 2 and round % 4 == 0 { order = heaviest_chains(pairs) }
       }
@@ -160,7 +165,7 @@ fn Choice.try_parking(
   var free = 1
   while free < registers {
     var assignment = sharer.first_guess(flow, positions, registers, parked: registers - free)
-    for _ in 0..count { sharer.improve(flow, positions, edit assignment) }
+    for _ in 0..count { sharer.improve(flow, positions, edit assignment, :wandering) }
     @keep_cheaper(order, assignment, price(flow, spots, assignment))
     free *= 2
   }
@@ -181,10 +186,9 @@ fn Choice.settle(
 
   order = @order
   (positions, spots) = (sharer.positions(flow, order), flow.spots_for(order))
-  sharer.is_settling = true
   @keep_cheaper(order, assignment, price(flow, spots, assignment))
   for round in 1..count + 1 {
-    sharer.improve(flow, positions, edit assignment)
+    sharer.improve(flow, positions, edit assignment, :settling)
     if round % rounds_per_price == 0 or round == count {
       @keep_cheaper(order, assignment, price(flow, spots, assignment))
     }
@@ -202,30 +206,43 @@ fn Choice.refine(edit self, flow: Flow, count: Int, edit sharer: Sharer, edit rn
 
     order = polish(order, count_pairs(flow, assignment), edit rng)
     positions = sharer.positions(flow, order)
-    sharer.improve(flow, positions, edit assignment)
+    sharer.improve(flow, positions, edit assignment, :wandering)
     @keep_cheaper(order, assignment, price(flow, flow.spots_for(order), assignment))
   }
 }
 
-// Fits the rest of the routine to loops that have been searched alone. If the variables may move,
-// the loops settle too, and otherwise they're left as they are.
-pub fn Choice.fit_around_loops(edit self, flow: Flow, effort: Count, may_move: Bool) {
+// Fits the registers of the code between loops to those that the loops have chosen alone.
+pub fn Choice.fit_registers_around_loops(edit self, flow: Flow, effort: Count) {
   proved require @is_valid(flow, @assignment.registers)
-  claim @is_valid(flow, old @assignment.registers) and (may_move or @order == old @order)
+  claim @is_valid(flow, old @assignment.registers) and @order == old @order
+
+  order = @order
+  var sharer = Sharer(flow, order), assignment = copy @assignment
+  (positions, spots) = (sharer.positions(flow, order), flow.spots_for(order))
+  for _ in 0..fitting_tries * effort {
+    for _ in 0..rounds_per_try {
+      sharer.improve(flow, positions, edit assignment, :outside_loops)
+    }
+
+    @keep_cheaper(order, assignment, price(flow, spots, assignment))
+  }
+}
+
+// Fits together the order and the registers that loops have chosen alone. Moving a variable can
+// change what suits a loop, so here the loops take part too, but only change for the better.
+pub fn Choice.fit_layout_around_loops(edit self, flow: Flow, effort: Count) {
+  proved require @is_valid(flow, @assignment.registers)
+  claim @is_valid(flow, old @assignment.registers)
 
   var order = copy @order, assignment = copy @assignment
   var sharer = Sharer(flow, order), rng = random.new(4)
-  (sharer.is_settling, sharer.holds_loops) = (may_move, not may_move)
-  for _ in 0..2 * effort {
+  for _ in 0..fitting_tries * effort {
     invariant assignment.fits(flow) and assignment.registers == old @assignment.registers
-    invariant may_move or order == @order == old @order
 
     positions = sharer.positions(flow, order)
-    for _ in 0..2 { sharer.improve(flow, positions, edit assignment) }
+    for _ in 0..rounds_per_try { sharer.improve(flow, positions, edit assignment, :settling) }
     @keep_cheaper(order, assignment, price(flow, flow.spots_for(order), assignment))
-    if may_move {
-      order = polish(order, count_pairs(flow, assignment), edit rng)
-    }
+    order = polish(order, count_pairs(flow, assignment), edit rng)
   }
 }
 

@@ -13,6 +13,12 @@ import ./split { Bounds, Splitter, Visit, cost_of }
 import ./traces { Trace, find_traces }
 import ./tracks { Hold, Tracks }
 
+// What a round lets each trace do.
+pub type Round =
+  | wandering      // It may move among equally good answers, which upsets the colder traces.
+  | outside_loops  // The same, but a trace in a loop is left as it is.
+  | settling       // It only changes for the better, and gives up any register that it can spare.
+
 // The holds on a pair of registers, before and after a node.
 data Borders { entry: [Hold; 2] = [:untouched; 2], exit: [Hold; 2] = [:untouched; 2] }
 
@@ -22,11 +28,6 @@ pub type Sharer {
   tracks: Tracks,
   splitter: Splitter,
   rng: random.Rng,
-  // A round usually lets a trace wander among equally good answers, which upsets the colder ones.
-  // In a settling round, it only changes for the better, and gives up any register that it can
-  // spare.
-  pub is_settling: Bool = false,
-  pub holds_loops: Bool = false,  // Whether the traces in loops are left as they are.
   // The rest is working space.
   borders: List<Borders>,
   visits: List<Visit> = [],
@@ -180,7 +181,13 @@ pub fn Sharer.spread(self, flow: Flow, order: [Int], registers: RegisterCount) -
 }
 
 // Does one round.
-pub fn Sharer.improve(edit self, flow: Flow, positions: [Int], edit assignment: Assignment) {
+pub fn Sharer.improve(
+  edit self,
+  flow: Flow,
+  positions: [Int],
+  edit assignment: Assignment,
+  round: Round,
+) {
   proved require assignment.fits(flow)
   claim assignment.fits(flow) and assignment.registers == old assignment.registers
 
@@ -197,7 +204,7 @@ pub fn Sharer.improve(edit self, flow: Flow, positions: [Int], edit assignment: 
     pair = [players[2 * at], players[2 * at + 1]]
     @borders.fill(Borders {})
     for number in 0..@traces.size {
-      @improve_trace(flow, number, pair, positions, edit assignment)
+      @improve_trace(flow, number, pair, positions, edit assignment, round)
     }
   }
 }
@@ -209,6 +216,7 @@ fn Sharer.improve_trace(
   pair: [u8; 2],
   positions: [Int],
   edit assignment: Assignment,
+  round: Round,
 ) {
   proved require assignment.fits(flow)
     and every register in pair { register < assignment.registers }
@@ -238,13 +246,13 @@ fn Sharer.improve_trace(
     must_lap[side] = repeats and start == :untouched and end == :untouched
   }
 
-  if not @visits.is_empty() and not (repeats and @holds_loops) {
-    @split_visits(@close_laps(bounds, must_lap), must_lap)
+  if not @visits.is_empty() and not (repeats and round == :outside_loops) {
+    @split_visits(@close_laps(bounds, must_lap, round), must_lap, round)
     for at, visit in @visits { assignment.of_site[@sites[at]] = pair[visit.side] }
   }
 
   if @is_joined[number] {
-    @record_borders(flow, number, @close_laps(bounds, must_lap), ends, idle)
+    @record_borders(flow, number, @close_laps(bounds, must_lap, round), ends, idle)
   }
 }
 
@@ -278,18 +286,20 @@ fn Sharer.gather(
 
 // The splitter has to be told where a lap starts, so this sometimes tries another place, and keeps
 // the answer if it's no worse.
-fn Sharer.split_visits(edit self, current: [Bounds; 2], must_lap: [Bool; 2]) {
+fn Sharer.split_visits(edit self, current: [Bounds; 2], must_lap: [Bool; 2], round: Round) {
   var tried = copy current, is_guess = false
   for side in 0..2 {
     if must_lap[side] and (current[side].start == nowhere or @rng.below(2) == 0) {
       early = @rng.below(@rng.below(@visits.size) + 1)
-      tried[side] = @lap_from(@visits[early], current[side].end_cost)
+      tried[side] = @lap_from(@visits[early], current[side].end_cost, round)
       is_guess = true
     }
   }
 
-  limit = if is_guess or @is_settling {
-    cost_of(@visits, current) - Int(@is_settling)
+  limit = if round == :settling {
+    cost_of(@visits, current) - 1
+  } else if is_guess {
+    cost_of(@visits, current)
   } else {
     Int.max_value()
   }
@@ -299,21 +309,21 @@ fn Sharer.split_visits(edit self, current: [Bounds; 2], must_lap: [Bool; 2]) {
 
 // The bounds of a lap that begins at this visit. The start's cost stands for a load before the
 // loop, so that a loop takes no register needlessly.
-fn Sharer.lap_from(self, first: Visit, end_cost: Int) -> Bounds {
+fn Sharer.lap_from(self, first: Visit, end_cost: Int, round: Round) -> Bounds {
   end = @tracks.lap(first.position)
   start = if end == nowhere { nowhere } else { first.position }
   lap = Bounds { start, start_cost: 1, end, end_cost, may_idle: true }
 
   // When it's settling, a register that doesn't come around has to cost more than its load.
-  if @is_settling { Bounds { ..lap, surcharge: 1, end_cost: first.weight } } else { lap }
+  if round == :settling { Bounds { ..lap, surcharge: 1, end_cost: first.weight } } else { lap }
 }
 
 // Has each register that must lap end where its first visit will need it on the next turn.
-fn Sharer.close_laps(self, bounds: [Bounds; 2], must_lap: [Bool; 2]) -> [Bounds; 2] {
+fn Sharer.close_laps(self, bounds: [Bounds; 2], must_lap: [Bool; 2], round: Round) -> [Bounds; 2] {
   var closed = bounds
   for side in 0..2 {
     if must_lap[side] and @visits.first_where(visit => visit.side == side) is some(first) {
-      closed[side] = @lap_from(first, bounds[side].end_cost)
+      closed[side] = @lap_from(first, bounds[side].end_cost, round)
     }
   }
 
