@@ -8,8 +8,16 @@ import ./tracks { Tracks }
 // A word, how far its counter moves it on each turn, and which of the trace's visits are to it.
 pub data Word { address: Address, stride: Int, visits: List<Int> = [] }
 
-// A ring's visits, and about how many loads a register of its own would save.
-pub data Ring { visits: List<Int>, saving: Int }
+// A ring's words, and about how many loads a register of its own would save.
+pub data Ring { addresses: List<Address>, saving: Int }
+
+// The rings that a loop has so far, which are ranked from 0 as they're added.
+pub data Ranking { rank_of: Map<Address, Int> = Map(), size: Int = 0 }
+
+pub fn Ranking.add(edit self, ring: Ring) {
+  for address in ring.addresses { @rank_of[address] = @size }
+  @size += 1
+}
 
 // So that the time stays linear, a run is never cut into rings of more words than this.
 const widest_ring = 16
@@ -28,11 +36,13 @@ pub fn find_rings(take words: List<Word>, visits: [Visit], tracks: Tracks) -> Li
     run = words[replace(edit start, at + 1)..at + 1]
     cost = lap_cost(run, visits, tracks)
     if cost == 0 {
-      all = visits_to(run)
-      rings.push(Ring { visits: all, saving: all.sum(each => visits[each].weight) })
+      saving = run.sum(each => each.visits.sum(visit => visits[visit].weight))
+      rings.push(Ring { addresses: addresses_of(run), saving })
     } else {
       parts = cut_run(run, visits, tracks)
-      for part in parts { rings.push(Ring { visits: part, saving: cost / parts.size }) }
+      for part in parts {
+        rings.push(Ring { addresses: part, saving: cost / parts.size })
+      }
     }
   }
 
@@ -43,8 +53,8 @@ pub fn find_rings(take words: List<Word>, visits: [Visit], tracks: Tracks) -> Li
 // The best way to cut up the start of a run. Its last ring begins at `from`.
 data Cuts { cost: Int, rings: Int = 0, from: Int = 0 }
 
-// Cuts a run of neighboring words into as few rings as it can, and returns the visits of each.
-fn cut_run(run: [Word], visits: [Visit], tracks: Tracks) -> List<List<Int>> {
+// Cuts a run of neighboring words into as few rings as it can, and returns the words of each.
+fn cut_run(run: [Word], visits: [Visit], tracks: Tracks) -> List<List<Address>> {
   stride = run[0].stride
   var best: List<Cuts> = [Cuts { cost: 0 }]
   for end in 1..run.size + 1 {
@@ -59,19 +69,19 @@ fn cut_run(run: [Word], visits: [Visit], tracks: Tracks) -> List<List<Int>> {
     }
   }
 
-  var parts = List<List<Int>>(), end = run.size
+  var parts = List<List<Address>>(), end = run.size
   for from in reverse 0..run.size {
-    if from == best[end].from { parts.push(visits_to(run[from..replace(edit end, from)])) }
+    if from == best[end].from { parts.push(addresses_of(run[from..replace(edit end, from)])) }
   }
 
   parts
 }
 
-fn visits_to(words: [Word]) -> List<Int> { words.flat_map(word => word.visits).sorted() }
+fn addresses_of(words: [Word]) -> List<Address> { words.map(word => word.address) }
 
 // The cost of the loads inside the loop, if one register serves just these words.
 fn lap_cost(words: [Word], visits: [Visit], tracks: Tracks) -> Int {
-  path = visits_to(words)
+  path = words.flat_map(word => word.visits).sorted()
   first = visits[path[0]]
   var next = Visit { ..first, position: tracks.lap(first.position) }, total = 0
   for at in reverse path {

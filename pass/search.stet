@@ -68,7 +68,8 @@ pub fn search_registers(
     best.settle(flow, start, settling, edit sharer)
   }
 
-  best.settle(flow, sharer.spread(flow, order, registers), max(settling, brief(total)), edit sharer)
+  from_rings = sharer.guess_from_rings(flow, order, registers)
+  best.settle(flow, from_rings, max(settling, brief(total)), edit sharer)
   best
 }
 

@@ -8,9 +8,9 @@ import random
 import ./address { Address, unknown }
 import ./code { RegisterCount }
 import ./flow { Assignment, Flow, nowhere }
-import ./rings { Word, find_rings }
+import ./rings { Ranking, Word, find_rings }
 import ./split { Bounds, Splitter, Visit, cost_of }
-import ./traces { Trace, find_traces }
+import ./traces { Trace, find_traces, find_trunks }
 import ./tracks { Hold, Tracks }
 
 // What a round lets each trace do.
@@ -141,43 +141,59 @@ fn park(flow: Flow, positions: [Int], count: Size) -> List<u8?> {
 // save most, and the rest share the last one. The rounds can't get there by small gains, since
 // eight words in turn need four registers to lose their one load, and gain nothing from two or
 // three.
-pub fn Sharer.spread(self, flow: Flow, order: [Int], registers: RegisterCount) -> Assignment {
+pub fn Sharer.guess_from_rings(
+  self,
+  flow: Flow,
+  order: [Int],
+  registers: RegisterCount,
+) -> Assignment {
   claim result.fits(flow) and result.registers == registers
 
   (positions, spots) = (@positions(flow, order), flow.spots_for(order))
   addresses = List.filled_by(spots.size, site => spots[site].after(flow.site_shifts[site]))
-  var loop_of = List<Int?>.filled(flow.nodes.size, none), given = List.filled(@traces.size, 0)
-  var homes = Map<(Int, Address), Int>(), ranks = List.filled(flow.sites.size, Int(registers))
-  for number, trace in @traces {
-    // A trace counts as part of the hotter one that it branches from, and keeps to its rings.
-    owner = if trace.before is some(link) { loop_of[link.node] else number } else { number }
-    var sites = List<Int>(), visits = List<Visit>(), words = Map<Address, Word>()
-    for member in trace.nodes {
-      loop_of[member] = owner
-      for site in flow.nodes[member].start..flow.nodes[member].end {
-        address = addresses[site]
-        if homes.get((owner, address)) is some(home) {
-          ranks[site] = home
-        } else if address != unknown and trace.repeats {
-          stride = @tracks.stride(number, address.counter)
-          words.get_or_insert(address, Word { address, stride }).visits.push(sites.size)
-          sites.push(site)
-          visits.push(@visit(flow, site, positions[site], flow.nodes[member].frequency))
-        }
-      }
+  var rankings = List.filled(@traces.size, Ranking {})
+  var assigned = List.filled(flow.sites.size, u8(registers - 1))
+  for number, trunk in find_trunks(flow, @traces) {
+    // A side path keeps to the rings of the hotter traces in its loop, and then adds its own.
+    edit ranking = rankings[trunk]
+    if @traces[number].repeats {
+      (words, visits) = @unranked_words(flow, number, positions, addresses, ranking)
+      for ring in find_rings(words, visits, @tracks) { ranking.add(ring) }
     }
 
-    for ring in find_rings(words.values(), visits, @tracks) {
-      for at in ring.visits {
-        ranks[sites[at]] = given[owner]
-        homes[(owner, addresses[sites[at]])] = given[owner]
+    for member in @traces[number].nodes {
+      for site in flow.nodes[member].start..flow.nodes[member].end {
+        rank = ranking.rank_of.get(addresses[site]) else continue
+        if rank < registers { assigned[site] = u8(rank) }
       }
-
-      given[owner] += 1
     }
   }
 
-  Assignment { registers, of_site: ranks.map(rank => u8(min(rank, registers - 1))) }
+  Assignment { registers, of_site: assigned }
+}
+
+// Returns the words of a trace that aren't in a ring yet, and its visits to them.
+fn Sharer.unranked_words(
+  self,
+  flow: Flow,
+  number: Int,
+  positions: [Int],
+  addresses: [Address],
+  ranking: Ranking,
+) -> (List<Word>, List<Visit>) {
+  var words = Map<Address, Word>(), visits = List<Visit>()
+  for member in @traces[number].nodes {
+    for site in flow.nodes[member].start..flow.nodes[member].end {
+      address = addresses[site]
+      if address == unknown or ranking.rank_of.has(address) { continue }
+
+      stride = @tracks.stride(number, address.counter)
+      words.get_or_insert(address, Word { address, stride }).visits.push(visits.size)
+      visits.push(@visit(flow, site, positions[site], flow.nodes[member].frequency))
+    }
+  }
+
+  (words.values(), visits)
 }
 
 // Does one round.

@@ -26,6 +26,19 @@ pub fn find_traces(flow: Flow) -> List<Trace> {
   traces
 }
 
+// A trace that branches from a hotter one has the same trunk, and any other is its own. So a loop's
+// side paths go with its usual one. Returns the number of each trace's trunk.
+pub fn find_trunks(flow: Flow, traces: [Trace]) -> List<Int> {
+  var of_node = List<Int?>.filled(flow.nodes.size, none), trunks = List<Int>()
+  for number, trace in traces {
+    trunk = if trace.before is some(link) { of_node[link.node] else number } else { number }
+    for member in trace.nodes { of_node[member] = trunk }
+    trunks.push(trunk)
+  }
+
+  trunks
+}
+
 type Direction = forward | backward
 
 // Extends a path by its commonest jump, until that leads into a trace, and returns that jump.
