@@ -14,38 +14,9 @@ import ./address { Address, Shift, Shifts, Spot, unknown }
 import ./code { Step }
 import ./flow { Assignment, Flow, Node, has_jump }
 import ./groups { Group, are_found_in, find_groups }
+import ./passage { Passage }
+import ./requests { Requests }
 import ./votes { Poll }
-
-// What one register does in one block. `first` and `entry` go by the counters' values as the block
-// starts, and `last` and `exit` by those as it ends.
-pub data Passage {
-  is_used: Bool = false,
-  can_step: Bool = true,     // Whether it can step from `last`.
-  first: Address = unknown,  // The addresses of the register's first and last sites in the block.
-  last: Address = unknown,
-  entry: Address = unknown,  // What the block relies on finding in the register, or unknown.
-  exit: Address = unknown,   // What the block has to leave in it, or unknown.
-}
-
-// Whether the block has to end with a load, in order to leave this address in the register. The
-// tests of passages are hard to predict, so the hottest ones don't branch.
-pub fn Passage.needs_preload(self, shifts: Shifts, address: Address) -> Bool {
-  is_there = @steps_to(address) | ((not @is_used) & (shifts.forward(@entry) == address))
-  (address != unknown) & (not is_there)
-}
-
-pub inline fn Passage.steps_to(self, address: Address) -> Bool {
-  @is_used & @last.is_near(address, @can_step)
-}
-
-// The address that would save the block a load, if it found it in the register. A load that has
-// been moved to a block may move on from there.
-inline fn Passage.wants(self, shifts: Shifts) -> Address {
-  if @is_used { @first } else { shifts.backward(@exit) }
-}
-
-// A block that branches can leave only one address in the register.
-inline fn Passage.can_leave(self, address: Address) -> Bool { @exit == unknown or @exit == address }
 
 // Returns a passage for each register, and in that for each node.
 pub fn plan_carries(flow: Flow, spots: [Spot], assignment: Assignment) -> List<List<Passage>> {
@@ -70,7 +41,7 @@ pub fn plan_carries(flow: Flow, spots: [Spot], assignment: Assignment) -> List<L
   }
 
   jumps = flow.nodes.sum(node => node.predecessors.size)
-  var region = Region { marks: List.filled(flow.nodes.size, Mark {}), jumps }
+  var region = Region { requests: Requests(flow.nodes.size), jumps }
   spec uses = plan
   for edit passages in plan {
     invariant every each, planned in plan {
@@ -108,11 +79,6 @@ fn saving(flow: Flow, passages: [Passage]) -> Int {
   total
 }
 
-inline fn Passage.saving(self, flow: Flow, node: Int) -> Int {
-  is_carried_in = @is_used & (@entry != unknown)
-  (Int(is_carried_in) - Int(@needs_preload(flow.shifts[node], @exit))) * flow.nodes[node].frequency
-}
-
 // Searches that find nothing could each cross the whole routine. So that the time stays linear,
 // they share an allowance of jumps to look at. Each load that's tried adds this many.
 const allowance_per_load = 24
@@ -120,15 +86,11 @@ const allowance_per_load = 24
 // A block, and the address that it would rely on finding.
 data Member { node: Int, address: Address }
 
-// The latest search that counted a block as a predecessor, and what it asked the block to leave.
-pub data Mark { search: Int = 0, exit: Address = unknown }
-
 // The blocks that an address would be carried into, which grow backward from those that use it.
 type Region {
   members: List<Member> = [],
   frontier: Heap<(Int, Member)> = Heap(),  // Each block that could join, after its priority.
-  marks: List<Mark>,
-  search: Int = 0,
+  requests: Requests,
   jumps: Int,  // How many the routine has, which each allowance starts from.
   allowance: Int = 0,
   poll: Poll = Poll.new(),
@@ -253,7 +215,7 @@ fn Region.grow(
 
   @members.clear()
   @frontier.clear()
-  @search += 1
+  @requests.clear()
   @gave_way = false
 
   // Each block on the frontier has a load, for now. The targets join first, and then the hottest.
@@ -270,7 +232,7 @@ fn Region.grow(
   var settled = 0, best_cost = cost, best_size = 0
   while settled < best_cost {
     invariant every member in @members {
-      can_receive(passages, flow, member) and is_marked(@marks, @search, flow, member)
+      can_receive(passages, flow, member) and has_asked(@requests, flow, member)
     }
 
     invariant every item in @frontier.items() { could_use(passages, item.1) }
@@ -285,7 +247,7 @@ fn Region.grow(
       and @spend(predecessors.size)
       and predecessors.all(link => passages[link.node].can_leave(wanted))
       and not (address.is_counted()
-        and predecessors.any(link => @marks[link.node].forbids(@search, wanted)))
+        and predecessors.any(link => @requests.clashes(link.node, wanted)))
       and not @gives_way(flow, passages, member)
 
     if not can_join {
@@ -298,18 +260,15 @@ fn Region.grow(
     settled += lost
     for at, link in predecessors {
       invariant every item in @frontier.items() { could_use(passages, item.1) }
-      invariant every each in @members { is_marked(@marks, @search, flow, each) }
+      invariant every each in @members { has_asked(@requests, flow, each) }
 
-      invariant every done in 0..at {
-        @marks.get(predecessors[done].node) == Mark { search: @search, exit: wanted }
-      }
+      invariant every done in 0..at { @requests.has(predecessors[done].node, wanted) }
 
       node = link.node
       passage = passages[node]
-      is_counted =
-        replace(edit @marks[node], Mark { search: @search, exit: wanted }).search == @search
+      was_asked = @requests.add(node, wanted)
       is_free = (passage.exit == wanted) | passage.steps_to(wanted)
-      if is_counted | is_free { continue }
+      if was_asked | is_free { continue }
 
       added = flow.nodes[node].frequency
       cost += added
@@ -345,7 +304,7 @@ fn Region.gives_way(edit self, flow: Flow, passages: [Passage], member: Member) 
 
     var waits = flow.cycles[link.node] is some(cycle) and flow.cycles[member.node] != cycle
     if not waits and not passages[member.node].is_used {
-      winner = @poll.winner(flow, passages, @marks, @search, link.node)
+      winner = @poll.winner(flow, passages, @requests, link.node)
       waits = winner.address != member.address and winner.weight > frequency
     }
 
@@ -373,9 +332,6 @@ fn steps_lost(flow: Flow, passages: [Passage], member: Member) -> Int {
 
   total
 }
-
-// Two paths back to a block may change a counter by different amounts, and it can only serve one.
-fn Mark.forbids(self, search: Int, exit: Address) -> Bool { @search == search and @exit != exit }
 
 // Has these blocks rely on their addresses, and has every block that leads to one of them leave it.
 fn carry_into(flow: Flow, edit passages: [Passage], members: [Member]) {

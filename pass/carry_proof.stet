@@ -27,8 +27,8 @@ spec fn is_after(address: Address, spot: Spot, forced_step: Step?, shift: Shift)
 }
 
 // Whether a passage is right about its register's part in the first `count` sites.
-pub spec fn Passage.sums_up(
-  self,
+pub spec fn sums_up(
+  passage: Passage,
   register: Int,
   registers: [u8],
   spots: [Spot],
@@ -36,15 +36,16 @@ pub spec fn Passage.sums_up(
   shifts: Shifts,
   count: Int,
 ) -> Bool {
-  last = last_use(registers, count, register) else return not @is_used and @first == unknown
-  @is_used
+  last = last_use(registers, count, register)
+    else return not passage.is_used and passage.first == unknown
+  passage.is_used
     and spots.get(last) is some(spot)
     and last < forced_steps.size
-    and @can_step == (forced_steps[last] is none)
-    and is_after(@last, spot, forced_steps[last], shifts.of(spot.address.counter))
+    and passage.can_step == (forced_steps[last] is none)
+    and is_after(passage.last, spot, forced_steps[last], shifts.of(spot.address.counter))
     and every at, used in registers {
       if used == register and last_use(registers, at, register) is none {
-        spots.get(at) is some(first) and is_after(@first, first, none, Shift {})
+        spots.get(at) is some(first) and is_after(passage.first, first, none, Shift {})
       }
     }
 }
@@ -60,7 +61,8 @@ spec fn is_summed_up(
 ) -> Bool {
   plan.size == assignment.registers and every register, passages in plan {
     passages.size == flow.nodes.size and every number, node in flow.nodes {
-      passages[number].sums_up(
+      sums_up(
+        passages[number],
         register,
         node.part_of(assignment.of_site),
         node.part_of(spots),
@@ -138,13 +140,12 @@ spec fn could_use(passages: [Passage], member: Member) -> Bool {
 }
 
 // Whether this search has asked each of a member's predecessors for its address.
-spec fn is_marked(marks: [Mark], search: Int, flow: Flow, member: Member) -> Bool {
-  flow.nodes.get(member.node) is some(node) and every link in node.predecessors {
-    marks.get(link.node) is some(mark) and mark.search == search and mark.exit == member.address
-  }
+spec fn has_asked(requests: Requests, flow: Flow, member: Member) -> Bool {
+  flow.nodes.get(member.node) is some(node)
+    and every link in node.predecessors { requests.has(link.node, member.address) }
 }
 
-// An address with no counter is the same all through its region, so its marks can't clash.
+// An address with no counter is the same all through its region, so its requests can't clash.
 spec fn Region.stays_at_if_fixed(self, address: Address) -> Bool {
   address.is_counted()
     or ((every member in @members { member.address == address })

@@ -3,7 +3,7 @@
 part emit_proof
 
 import ./address { Address, Shifts, Spot, added_in, sets_in, unknown }
-import ./carry { Passage, is_plan, last_use, plan_carries }
+import ./carry { is_plan, last_use, plan_carries, sums_up }
 import ./code { Access, Code, CodeBlock, CodeInstruction, Load, Pointer, Step }
 import ./flow { Assignment, Flow, are_site_shifts, forced_step, has_jump }
 import ./known {
@@ -11,6 +11,7 @@ import ./known {
   is_sure_code, known_after_instructions, known_after_loads, known_at_exit,
 }
 import ./layout { Layout }
+import ./passage { Passage }
 import ./processor { is_same_instruction, loads_fit }
 import ./routine { Block, Instruction, Operand, Routine, operands_of }
 

@@ -58,7 +58,7 @@ spec fn Sites.agree_with(self, passages: [Passage]) -> Bool {
   @registers.size == @spots.size == @forced_steps.size
     and (every register in @registers { register < passages.size })
     and every register, passage in passages {
-      passage.sums_up(register, @registers, @spots, @forced_steps, @shifts, @registers.size)
+      sums_up(passage, register, @registers, @spots, @forced_steps, @shifts, @registers.size)
         and (passage.entry == unknown or passage.entry == passage.first or not passage.is_used)
     }
 }

@@ -1,8 +1,8 @@
 // Finds the loads that might gain by moving together, as in the cases of a switch.
 
 import ./address { Address, unknown }
-import ./carry { Passage }
 import ./flow { Flow, Node }
+import ./passage { Passage }
 
 // Successors of one branch that begin their use of a register at this address.
 pub data Group { address: Address, nodes: List<Int>, frequency: Int }

@@ -1,8 +1,9 @@
 // Finds the address that most of the paths out of a block want it to leave in a register.
 
 import ./address { Address, unknown }
-import ./carry { Mark, Passage }
 import ./flow { Flow, Node }
+import ./passage { Passage }
+import ./requests { Requests }
 
 // An address, and how often finding it in the register would save a load.
 pub data Vote { address: Address = unknown, weight: Int = 0 }
@@ -20,14 +21,13 @@ pub fn Poll.new() -> Poll { Poll {} }
 
 pub fn Poll.clear(edit self) { @winners.clear() }
 
-// A block that this search has marked is taken to leave what it was asked for.
+// A block that has been asked for an address is taken to leave it.
 // allow(deep-input): the reach starts at `farthest`, and falls with each call.
 pub fn Poll.winner(
   edit self,
   flow: Flow,
   passages: [Passage],
-  marks: [Mark],
-  search: Int,
+  requests: Requests,
   node: Int,
   reach: Size = farthest,
 ) -> Vote {
@@ -35,7 +35,7 @@ pub fn Poll.winner(
 
   Node { frequency, successors, .. } = flow.nodes[node]
   passage = passages[node]
-  exit = if marks[node].search == search { marks[node].exit } else { passage.exit }
+  exit = requests.get(node) else passage.exit
   if exit != unknown { return Vote { address: exit, weight: frequency } }
 
   @winners.grow_to(flow.nodes.size, none)
@@ -48,7 +48,7 @@ pub fn Poll.winner(
   for link in successors {
     var vote = Vote { address: passages[link.node].first, weight: link.frequency }
     if not passages[link.node].is_used {
-      later = @winner(flow, passages, marks, search, link.node, reach - 1)
+      later = @winner(flow, passages, requests, link.node, reach - 1)
       vote.address = flow.shifts[link.node].backward(later.address)
       vote.weight = min(vote.weight, later.weight)
     }
