@@ -86,16 +86,29 @@ const allowance_per_load = 24
 // A block, and the address that it would rely on finding.
 data Member { node: Int, address: Address }
 
+// Whether a search lets a block on a rare path give way to the other paths out of its branch.
+type Manner = yielding | insisting
+
+// How many loads a region would save, and whether any block stayed out of it to give way.
+data Growth { gain: Int, gave_way: Bool }
+
+// What an address's loads cost, as its region grows.
+data Costs {
+  now: Int,
+  settled: Int = 0,  // The part of that which can't move.
+  best: Int,         // The least that it has been.
+}
+
+fn Costs.could_improve(self) -> Bool { @settled < @best }
+
 // The blocks that an address would be carried into, which grow backward from those that use it.
 type Region {
   members: List<Member> = [],
-  frontier: Heap<(Int, Member)> = Heap(),  // Each block that could join, after its priority.
+  frontier: Heap<(Int, Member)> = Heap(),  // Each block whose load may move, by priority.
   requests: Requests,
   jumps: Int,  // How many the routine has, which each allowance starts from.
   allowance: Int = 0,
   poll: Poll = Poll.new(),
-  may_give_way: Bool = true,
-  gave_way: Bool = false,  // Whether any block did in the latest search.
 }
 
 // Moves one register's loads. A load that moves can get in the way of a group that would have
@@ -153,19 +166,19 @@ fn Region.hoist_singly(edit self, flow: Flow, edit passages: [Passage]) -> Int {
 
     @allowance += flow.nodes[number].predecessors.size
     if passages[number].entry != unknown { continue }
-    total += @grow(flow, passages, [number], address)
+    growth = @grow(flow, passages, [number], address, :yielding)
+    total += growth.gain
     carry_into(flow, edit passages, @members)
-    if @gave_way and @members.is_empty() { retries.push(number) }
+    if growth.gave_way and growth.gain == 0 { retries.push(number) }
   }
 
   // The paths that these gave way to may have been unable to use the branch.
-  @may_give_way = false
   for number in retries {
-    total += @grow(flow, passages, [number], passages[number].wants(flow.shifts[number]))
+    address = passages[number].wants(flow.shifts[number])
+    total += @grow(flow, passages, [number], address, :insisting).gain
     carry_into(flow, edit passages, @members)
   }
 
-  @may_give_way = true
   total
 }
 
@@ -189,7 +202,7 @@ fn Region.hoist_groups(
       // Lone successors come last, and are only tried as rivals to a group that gains.
       if group.nodes.size == 1 and best_gain == 0 { break }
       if group.frequency <= best_gain { continue }
-      gain = @grow(flow, passages, group.nodes, group.address)
+      gain = @grow(flow, passages, group.nodes, group.address, :yielding).gain
       if gain > best_gain { (best_gain, members) = (gain, @members) }
     }
 
@@ -200,25 +213,62 @@ fn Region.hoist_groups(
   total
 }
 
-// Looks for cheaper places for these blocks' first loads, which are all of this address. Returns
-// what the best would save, and leaves its blocks in `members`.
+// Looks for cheaper places for these blocks' first loads, which are all of this address. The best
+// region's blocks are left in `members`.
 fn Region.grow(
   edit self,
   flow: Flow,
   passages: [Passage],
   targets: [Int],
   address: Address,
-) -> Int {
+  manner: Manner,
+) -> Growth {
   proved require passages.size == flow.nodes.size
   proved require every target in targets { could_use(passages, Member { node: target, address }) }
   claim can_all_receive(passages, flow, @members)
 
+  before = @start_from(flow, passages, targets, address)
+  var costs = Costs { now: before, best: before }, best_size = 0, gave_way = false
+  while costs.could_improve() {
+    invariant every member in @members {
+      can_receive(passages, flow, member) and has_asked(@requests, flow, member)
+    }
+
+    invariant every item in @frontier.items() { could_use(passages, item.1) }
+    invariant @keeps_to(address)
+    decreases @frontier.size + max(@allowance, 0)
+
+    (_, member) = @frontier.pop(is_hotter) else break
+    if not @can_join(flow, passages, member) {
+      costs.settled += flow.nodes[member.node].frequency
+    } else if manner == :yielding and @gives_way(flow, passages, member) {
+      costs.settled += flow.nodes[member.node].frequency
+      gave_way = true
+    } else {
+      @move_load_back(flow, passages, member, edit costs)
+      if not costs.could_improve() { break }
+      @members.push(member)
+      if costs.now < costs.best { (costs.best, best_size) = (costs.now, @members.size) }
+    }
+  }
+
+  @members.truncate(best_size)
+  Growth { gain: before - costs.best, gave_way }
+}
+
+// Empties the region, and has those targets that still have their loads join first. Returns what
+// the loads cost.
+inline fn Region.start_from(
+  edit self,
+  flow: Flow,
+  passages: [Passage],
+  targets: [Int],
+  address: Address,
+) -> Int {
   @members.clear()
   @frontier.clear()
   @requests.clear()
-  @gave_way = false
 
-  // Each block on the frontier has a load, for now. The targets join first, and then the hottest.
   var cost = 0
   for target in targets {
     if passages[target].entry != unknown { continue }
@@ -227,91 +277,78 @@ fn Region.grow(
     cost += flow.nodes[target].frequency
   }
 
-  // `settled` counts the loads that can't move.
-  unmoved_cost = cost
-  var settled = 0, best_cost = cost, best_size = 0
-  while settled < best_cost {
-    invariant every member in @members {
-      can_receive(passages, flow, member) and has_asked(@requests, flow, member)
-    }
+  cost
+}
 
+// Whether every block that leads to this one could leave its address. Looking at them comes out of
+// the allowance.
+inline fn Region.can_join(edit self, flow: Flow, passages: [Passage], member: Member) -> Bool {
+  Member { node, address } = member
+
+  // Nothing comes before the prologue, and no address can be carried past a set of its counter.
+  if node == flow.prologue() or address == unknown { return false }
+
+  predecessors = flow.nodes[node].predecessors
+  if predecessors.size > @allowance { return false }
+  @allowance -= predecessors.size
+
+  // A block leaves only one address, and an earlier region may have chosen another.
+  if not predecessors.all(link => passages[link.node].can_leave(address)) { return false }
+
+  // So may this one, where two paths back to the block change a counter by different amounts.
+  not (address.is_counted() and predecessors.any(link => @requests.clashes(link.node, address)))
+}
+
+// Takes away a block's load, and asks its predecessors for the address. Each one that can't leave
+// it for free gets a load, which may move on if it doesn't use the register. This stops short if
+// the costs can no longer improve.
+inline fn Region.move_load_back(
+  edit self,
+  flow: Flow,
+  passages: [Passage],
+  member: Member,
+  edit costs: Costs,
+) {
+  Node { frequency, predecessors, .. } = flow.nodes[member.node]
+  lost = if passages[member.node].is_used { 0 } else { steps_lost(flow, passages, member) }
+  costs.now += lost - frequency
+  costs.settled += lost
+
+  wanted = member.address
+  for at, link in predecessors {
     invariant every item in @frontier.items() { could_use(passages, item.1) }
-    invariant @stays_at_if_fixed(address)
-    decreases @frontier.size + max(@allowance, 0)
+    invariant every each in @members { has_asked(@requests, flow, each) }
+    invariant every done in 0..at { @requests.has(predecessors[done].node, wanted) }
 
-    (_, member) = @frontier.pop(is_hotter) else break
-    Node { frequency, predecessors, .. } = flow.nodes[member.node]
-    wanted = member.address
-    can_join = member.node != flow.prologue()
-      and wanted != unknown
-      and @spend(predecessors.size)
-      and predecessors.all(link => passages[link.node].can_leave(wanted))
-      and not (address.is_counted()
-        and predecessors.any(link => @requests.clashes(link.node, wanted)))
-      and not @gives_way(flow, passages, member)
+    (node, passage) = (link.node, passages[link.node])
+    was_asked = @requests.add(node, wanted)
+    is_free = (passage.exit == wanted) | passage.steps_to(wanted)
+    if was_asked | is_free { continue }
 
-    if not can_join {
-      settled += frequency
-      continue
+    added = flow.nodes[node].frequency
+    costs.now += added
+    if passage.is_used {
+      costs.settled += added
+      if not costs.could_improve() { return }
+    } else {
+      earlier = Member { node, address: flow.shifts[node].backward(wanted) }
+      @frontier.push((added, earlier), is_hotter)
     }
-
-    lost = if passages[member.node].is_used { 0 } else { steps_lost(flow, passages, member) }
-    cost += lost - frequency
-    settled += lost
-    for at, link in predecessors {
-      invariant every item in @frontier.items() { could_use(passages, item.1) }
-      invariant every each in @members { has_asked(@requests, flow, each) }
-
-      invariant every done in 0..at { @requests.has(predecessors[done].node, wanted) }
-
-      node = link.node
-      passage = passages[node]
-      was_asked = @requests.add(node, wanted)
-      is_free = (passage.exit == wanted) | passage.steps_to(wanted)
-      if was_asked | is_free { continue }
-
-      added = flow.nodes[node].frequency
-      cost += added
-      if passage.is_used {
-        settled += added
-        if settled >= best_cost { break }
-      } else {
-        @frontier.push(
-          (added, Member { node, address: flow.shifts[node].backward(wanted) }),
-          is_hotter,
-        )
-      }
-    }
-
-    if settled >= best_cost { break }
-    @members.push(member)
-    if cost < best_cost { (best_cost, best_size) = (cost, @members.size) }
   }
-
-  @members.truncate(best_size)
-  unmoved_cost - best_cost
 }
 
 // A branch can leave only one address, so a block on one of its rarer paths may have to keep its
 // load. The way out of a loop always waits for the loop's own loads. A block that doesn't use the
 // register waits if more of the paths want another address than it does.
 fn Region.gives_way(edit self, flow: Flow, passages: [Passage], member: Member) -> Bool {
-  if not @may_give_way { return false }
-
   Node { frequency, predecessors, .. } = flow.nodes[member.node]
   for link in predecessors {
     if 2 * frequency >= flow.nodes[link.node].frequency { continue }
+    if flow.cycles[link.node] is some(cycle) and flow.cycles[member.node] != cycle { return true }
+    if passages[member.node].is_used { continue }
 
-    var waits = flow.cycles[link.node] is some(cycle) and flow.cycles[member.node] != cycle
-    if not waits and not passages[member.node].is_used {
-      winner = @poll.winner(flow, passages, @requests, link.node)
-      waits = winner.address != member.address and winner.weight > frequency
-    }
-
-    if waits {
-      @gave_way = true
-      return true
-    }
+    winner = @poll.winner(flow, passages, @requests, link.node)
+    if winner.address != member.address and winner.weight > frequency { return true }
   }
 
   false
@@ -353,13 +390,6 @@ fn carry_into(flow: Flow, edit passages: [Passage], members: [Member]) {
 
     passages[member.node].entry = member.address
   }
-}
-
-// Takes this many jumps from the allowance, or returns false if it has too few.
-fn Region.spend(edit self, jumps: Int) -> Bool {
-  if jumps > @allowance { return false }
-  @allowance -= jumps
-  true
 }
 
 fn is_hotter(a: (Int, Member), b: (Int, Member)) -> Bool { a.0 > b.0 }

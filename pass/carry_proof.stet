@@ -145,9 +145,13 @@ spec fn has_asked(requests: Requests, flow: Flow, member: Member) -> Bool {
     and every link in node.predecessors { requests.has(link.node, member.address) }
 }
 
-// An address with no counter is the same all through its region, so its requests can't clash.
-spec fn Region.stays_at_if_fixed(self, address: Address) -> Bool {
-  address.is_counted()
-    or ((every member in @members { member.address == address })
-      and every item in @frontier.items() { item.1.address == address })
+// An address with no counter is the same all through its region, so its requests can't clash. A
+// counted one never turns into one of those.
+spec fn Region.keeps_to(self, origin: Address) -> Bool {
+  (every member in @members { comes_from(member.address, origin) })
+    and every item in @frontier.items() { comes_from(item.1.address, origin) }
+}
+
+spec fn comes_from(address: Address, origin: Address) -> Bool {
+  if origin.is_counted() { address.is_counted() or address == unknown } else { address == origin }
 }
