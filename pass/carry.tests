@@ -8,7 +8,7 @@ test "a group only moves if that saves loads, even where some have moved already
   var plan = plan_carries(flow, spots, flow.on_one_register())
   before = saving(flow, plan[0])
 
-  var region = Region { requests: Requests(flow.nodes.size), jumps: 100 }
-  gain = region.hoist_groups(flow, edit plan[0], find_groups(flow, plan[0]))
+  var region = Region(flow, first_allowance: 100)
+  gain = hoist_groups(edit region, flow, edit plan[0], find_groups(flow, plan[0]))
   expect saving(flow, plan[0]) - before == gain >= 0
 }
