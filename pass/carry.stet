@@ -79,7 +79,8 @@ fn saving(flow: Flow, passages: [Passage]) -> Int {
 }
 
 // Moves one register's loads. A load that moves can get in the way of a group that would have
-// gained more, and the other way around, so this lets each go first.
+// gained more, and the other way around. So this tries up to three orders, and keeps the earliest
+// that gains most: single loads first, groups first, and the better of those for each loop.
 fn hoist(edit region: Region, flow: Flow, edit passages: List<Passage>) {
   proved require is_carried(passages, flow)
   claim is_carried(passages, flow) and has_same_uses(passages, old passages)
@@ -89,21 +90,62 @@ fn hoist(edit region: Region, flow: Flow, edit passages: List<Passage>) {
   if branches.is_empty() { return }
   gain += hoist_groups(edit region, flow, edit passages, branches)
 
-  var groups_first = passages.map(unmoved)
-  var other_gain = hoist_groups(edit region, flow, edit groups_first, branches)
-  if other_gain == 0 { return }
-  other_gain += hoist_singly(edit region, flow, edit groups_first)
-  leads = leads_by_loop(flow, groups_first, passages)
-  if other_gain > gain { passages = groups_first }
-  if leads.all((_, lead) => lead <= 0) or leads.all((_, lead) => lead >= 0) { return }
+  groups_first = try_groups_first(edit region, flow, passages, branches) else return
+  mixed = try_mixed(edit region, flow, passages, groups_first.passages, branches)
+  if groups_first.gain > gain {
+    (passages, gain) = (groups_first.passages, groups_first.gain)
+  }
 
-  // The loops disagree, so each gets its own way.
-  var mixed = passages.map(unmoved)
+  if take mixed is some(attempt) and attempt.gain > gain { passages = attempt.passages }
+}
+
+// A register's passages with the loads moved in some other order, and how many that saves.
+data Attempt { passages: List<Passage>, gain: Int }
+
+// Returns none if no group gains by going first.
+fn try_groups_first(
+  edit region: Region,
+  flow: Flow,
+  singles_first: [Passage],
+  branches: [List<Group>],
+) -> Attempt? {
+  proved require is_carried(singles_first, flow)
+  proved require every groups in branches { are_found_in(groups, singles_first) }
+  claim if result is some(attempt) {
+    is_carried(attempt.passages, flow) and has_same_uses(attempt.passages, singles_first)
+  }
+
+  var passages = singles_first.map(unmoved)
+  var gain = hoist_groups(edit region, flow, edit passages, branches)
+  if gain == 0 { return none }
+  gain += hoist_singly(edit region, flow, edit passages)
+  Attempt { passages, gain }
+}
+
+// Lets the groups go first in just those loops where that did better. Returns none if the loops
+// agree on which order is better.
+fn try_mixed(
+  edit region: Region,
+  flow: Flow,
+  singles_first: [Passage],
+  groups_first: [Passage],
+  branches: [List<Group>],
+) -> Attempt? {
+  proved require is_carried(singles_first, flow)
+  proved require every groups in branches { are_found_in(groups, singles_first) }
+  claim if result is some(attempt) {
+    is_carried(attempt.passages, flow) and has_same_uses(attempt.passages, singles_first)
+  }
+
+  leads = leads_by_loop(flow, groups_first, singles_first)
+  if leads.all((_, lead) => lead <= 0) or leads.all((_, lead) => lead >= 0) { return none }
+
   early = branches.filter(groups => (leads.get(flow.cycles[groups[0].nodes[0]]) else 0) > 0)
-  var mixed_gain = hoist_groups(edit region, flow, edit mixed, early)
-  mixed_gain += hoist_singly(edit region, flow, edit mixed)
-  mixed_gain += hoist_groups(edit region, flow, edit mixed, branches)
-  if mixed_gain > max(gain, other_gain) { passages = mixed }
+  var passages = singles_first.map(unmoved)
+  var gain = hoist_groups(edit region, flow, edit passages, early)
+  gain += hoist_singly(edit region, flow, edit passages)
+  gain += hoist_groups(edit region, flow, edit passages, branches)
+  Attempt { passages, gain }
 }
 
 fn unmoved(passage: Passage) -> Passage { Passage { ..passage, entry: unknown, exit: unknown } }
