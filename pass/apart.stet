@@ -11,9 +11,9 @@ import ./loops { Alone, Placement, find_loops }
 import ./routine { Count, Routine }
 import ./search { Choice, priced, rounds, search_both, search_layout, search_registers }
 
-// The order and the registers of the cheapest code for fewer registers. Each loop keeps its part of
-// those, unless it finds better.
-pub data Earlier { order: List<Int>, of_site: List<u8> }
+// An order and registers for the whole routine that have been found already. Each loop keeps its
+// part of them, unless it finds better.
+pub data Start { order: List<Int>, of_site: List<u8> }
 
 // Of each unit of effort's rounds, a short search gets this many, and a loop's registers the rest.
 const short_rounds = 8
@@ -23,11 +23,11 @@ const loop_rounds = rounds - short_rounds
 const small_loop = 64
 
 // Chooses the registers for an order that's given.
-pub fn choose_registers(
+pub fn search_registers_by_loop(
   routine: Routine,
   flow: Flow,
   order: [Int],
-  earlier: Earlier?,
+  start: Start?,
   registers: RegisterCount,
   effort: Count,
 ) -> Choice {
@@ -47,15 +47,15 @@ pub fn choose_registers(
   placement.extend(flow, order)
   for each in loops {
     alone = each.alone(routine, flow, placement)
-    start = if earlier is some(fewer) {
-      each.part_of(fewer.of_site)
+    assignment = if start is some(known) {
+      each.part_of(known.of_site)
     } else {
       alone.flow.on_one_register()
     }
 
-    var own = priced(alone.flow, alone.flow.declared_order(), start)
+    var own = priced(alone.flow, alone.flow.declared_order(), assignment)
     if alone.could_gain(own) { searched += each.sites.size }
-    retry(alone, edit own, own.order, registers, effort, loop_rounds)
+    improve_registers(alone, edit own, own.order, registers, effort, loop_rounds)
     answers.push((alone, own))
   }
 
@@ -84,10 +84,10 @@ pub fn choose_registers(
 
 // Chooses an order and the registers. The busiest loop lays out its variables first, and each other
 // one lays out those of its own that are left.
-pub fn choose_layout(
+pub fn search_layout_by_loop(
   routine: Routine,
   flow: Flow,
-  earlier: Earlier?,
+  start: Start?,
   registers: RegisterCount,
   effort: Count,
 ) -> Choice {
@@ -98,8 +98,8 @@ pub fn choose_layout(
   if loops.is_empty() { return search_both(flow, registers, effort) }
 
   var ranks = List.filled(flow.sizes.size, 0)
-  if earlier is some(fewer) {
-    for at, variable in fewer.order { ranks[variable] = at }
+  if start is some(known) {
+    for at, variable in known.order { ranks[variable] = at }
   }
 
   // `covered` counts the sites that a loop is free to lay out, and `searched` those that it tries
@@ -108,8 +108,8 @@ pub fn choose_layout(
   var placement = Placement(flow), covered = 0, searched = 0
   for each in loops {
     alone = each.alone(routine, flow, placement)
-    var own = if earlier is some(fewer) {
-      priced(alone.flow, alone.order_by(ranks), each.part_of(fewer.of_site))
+    var own = if start is some(known) {
+      priced(alone.flow, alone.order_by(ranks), each.part_of(known.of_site))
     } else {
       priced(alone.flow, alone.flow.declared_order(), alone.flow.on_one_register())
     }
@@ -129,8 +129,10 @@ pub fn choose_layout(
   var fitted = priced(flow, placement.completed(best.order), joined)
   fitted.fit_layout_around_loops(flow, effort)
   if best.cost < fitted.cost {
-    found = Earlier { order: best.order, of_site: best.assignment.of_site }
-    best.keep(choose_registers(routine, flow, found.order, found, registers, effort.ceil_div(4)))
+    found = Start { order: best.order, of_site: best.assignment.of_site }
+    best.keep(
+      search_registers_by_loop(routine, flow, found.order, found, registers, effort.ceil_div(4))
+    )
   }
 
   best.keep(fitted)
@@ -149,14 +151,21 @@ fn improve_layout(alone: Alone, edit best: Choice, registers: RegisterCount, eff
   // Declaration order may suit this loop and not the others, so a small one gives it a full search.
   (sites, current) = (alone.flow.sites.size, best.order)
   declared_rounds = if sites <= small_loop { loop_rounds } else { short_rounds }
-  retry(alone, edit best, alone.flow.declared_order(), registers, effort, declared_rounds)
-  retry(alone, edit best, current, registers, effort, short_rounds)
+  improve_registers(
+    alone,
+    edit best,
+    alone.flow.declared_order(),
+    registers,
+    effort,
+    declared_rounds,
+  )
+  improve_registers(alone, edit best, current, registers, effort, short_rounds)
   if alone.unplaced.size < 2 or not alone.could_gain(best) { return }
 
   (starts, length) = starts_and_rounds(sites)
   found = search_layout(alone.flow, min(registers, sites), starts * effort, length)
   best.keep(found)
-  retry(alone, edit best, found.order, registers, effort, short_rounds)
+  improve_registers(alone, edit best, found.order, registers, effort, short_rounds)
 }
 
 // For each unit of effort. The smaller a loop is, the sooner it gets as far as it can from a start.
@@ -165,7 +174,7 @@ fn starts_and_rounds(sites: Int) -> (Int, Int) {
 }
 
 // Searches for a loop's registers with one order, unless there's nothing to gain.
-fn retry(
+fn improve_registers(
   alone: Alone,
   edit best: Choice,
   order: [Int],

@@ -6,7 +6,7 @@
 
 part cheapest_proof
 
-import ./apart { Earlier, choose_layout, choose_registers }
+import ./apart { Start, search_layout_by_loop, search_registers_by_loop }
 import ./check { is_faithful }
 import ./code { Code, RegisterCount }
 import ./emit { emit }
@@ -37,10 +37,16 @@ pub fn code_for_order(
   proved require is_ready(routine, flow, plain) and is_order(order, flow.sizes.size)
   claim result.layout.order == order and is_sound(routine, result, registers)
 
-  try_plain(routine, plain, try_order(routine, flow, order, registers, effort), registers, effort)
+  try_plain(
+    routine,
+    plain,
+    rewrite_with_each_number(routine, flow, order, registers, effort),
+    registers,
+    effort,
+  )
 }
 
-// The cheapest code for one version of a routine, and what `try_order` makes of that code's order.
+// The cheapest code for one version of a routine, and what that code's order gets if it's given.
 pub data Found { code: Code, rewritten: Code }
 
 // What's found for a routine, and what its plain version would get.
@@ -69,56 +75,58 @@ pub fn code_for_any_order(
     result.own.code.cost(routine) <= again.cost(routine)
   }
 
-  var frugal: Cheapest? = none, found_plain: Found? = none
+  var with_fewer: Cheapest? = none, found_plain: Found? = none
   if next_fewer(registers) is some(fewer) {
-    frugal = code_for_any_order(routine, flow, plain, fewer, effort)
+    with_fewer = code_for_any_order(routine, flow, plain, fewer, effort)
   }
 
-  var searched = try_layout(routine, flow, frugal?.own, registers, effort)
+  var searched = arrange_with_one_number(routine, flow, with_fewer?.own, registers, effort)
   if plain is some(other) {
-    candidate = try_layout(other.routine, other.flow, frugal?.plain, registers, effort)
-    rival = retry_order(other.routine, other.flow, frugal?.plain, candidate, registers, effort)
+    candidate =
+      arrange_with_one_number(other.routine, other.flow, with_fewer?.plain, registers, effort)
+    rival =
+      rewrite_best_order(other.routine, other.flow, with_fewer?.plain, candidate, registers, effort)
     searched = cheaper(routine, searched, recast(routine, other, rival.code, registers))
     found_plain = rival
   }
 
-  var own = retry_order(routine, flow, frugal?.own, searched, registers, effort)
+  var own = rewrite_best_order(routine, flow, with_fewer?.own, searched, registers, effort)
   own.code = cheaper(routine, own.code, try_plain(routine, plain, own.rewritten, registers, effort))
   Cheapest { own, plain: found_plain }
 }
 
-// Below, `frugal` is what was found with the next smaller number of registers.
+// Below, `with_fewer` is what was found with the next smaller number of registers.
 
 // Searches for a layout with just one number of registers.
-fn try_layout(
+fn arrange_with_one_number(
   routine: Routine,
   flow: Flow,
-  frugal: Found?,
+  with_fewer: Found?,
   registers: RegisterCount,
   effort: Count,
 ) -> Code {
   proved require is_ready(routine, flow, none)
-  proved require if frugal is some(kept) { is_sound(routine, kept.code, registers) }
+  proved require if with_fewer is some(kept) { is_sound(routine, kept.code, registers) }
   claim is_sound(routine, result, registers)
-  claim if frugal is some(kept) { result.cost(routine) <= kept.code.cost(routine) }
+  claim if with_fewer is some(kept) { result.cost(routine) <= kept.code.cost(routine) }
 
-  earlier = frugal.map(kept => choices_in(kept.code))
-  choice = choose_layout(routine, flow, earlier, registers, effort)
+  start = with_fewer.map(kept => start_from(kept.code))
+  choice = search_layout_by_loop(routine, flow, start, registers, effort)
   code = checked_code(routine, flow, choice, registers)
-  if frugal is some(kept) { cheaper(routine, kept.code, code) } else { code }
+  if with_fewer is some(kept) { cheaper(routine, kept.code, code) } else { code }
 }
 
 // Tries the order that has won with each number of registers that it hasn't had yet.
-fn retry_order(
+fn rewrite_best_order(
   routine: Routine,
   flow: Flow,
-  frugal: Found?,
+  with_fewer: Found?,
   take code: Code,
   registers: RegisterCount,
   effort: Count,
 ) -> Found {
   proved require is_ready(routine, flow, none) and is_sound(routine, code, registers)
-  proved require if frugal is some(kept) {
+  proved require if with_fewer is some(kept) {
     next_fewer(registers) is some(fewer) and is_found(routine, flow, kept, fewer, effort)
   }
 
@@ -126,17 +134,17 @@ fn retry_order(
   claim result.code.cost(routine) <= min((old code).cost(routine), result.rewritten.cost(routine))
 
   order = code.layout.order
-  rewritten = if frugal is some(kept) and kept.code.layout.order == order {
-    try_registers(routine, flow, order, kept.rewritten, registers, effort)
+  rewritten = if with_fewer is some(kept) and kept.code.layout.order == order {
+    rewrite_with_one_number(routine, flow, order, kept.rewritten, registers, effort)
   } else {
-    try_order(routine, flow, order, registers, effort)
+    rewrite_with_each_number(routine, flow, order, registers, effort)
   }
 
   Found { code: cheaper(routine, code, rewritten), rewritten }
 }
 
-// Searches with each number of registers.
-fn try_order(
+// Searches a given order with each number of registers.
+fn rewrite_with_each_number(
   routine: Routine,
   flow: Flow,
   order: [Int],
@@ -147,34 +155,35 @@ fn try_order(
   decreases registers
   claim result.layout.order == order and is_sound(routine, result, registers)
 
-  var frugal: Code? = none
+  var with_fewer: Code? = none
   if next_fewer(registers) is some(fewer) {
-    frugal = try_order(routine, flow, order, fewer, effort)
+    with_fewer = rewrite_with_each_number(routine, flow, order, fewer, effort)
   }
 
-  try_registers(routine, flow, order, frugal, registers, effort)
+  rewrite_with_one_number(routine, flow, order, with_fewer, registers, effort)
 }
 
-// Searches with just one number of registers.
-fn try_registers(
+// Searches a given order with just one number of registers.
+fn rewrite_with_one_number(
   routine: Routine,
   flow: Flow,
   order: [Int],
-  frugal: Code?,
+  with_fewer: Code?,
   registers: RegisterCount,
   effort: Count,
 ) -> Code {
   proved require is_ready(routine, flow, none) and is_order(order, flow.sizes.size)
-  proved require if frugal is some(kept) {
+  proved require if with_fewer is some(kept) {
     kept.layout.order == order and is_sound(routine, kept, registers)
   }
 
   claim result.layout.order == order and is_sound(routine, result, registers)
-  claim if frugal is some(kept) { result.cost(routine) <= kept.cost(routine) }
+  claim if with_fewer is some(kept) { result.cost(routine) <= kept.cost(routine) }
 
-  choice = choose_registers(routine, flow, order, frugal.map(choices_in), registers, effort)
+  start = with_fewer.map(start_from)
+  choice = search_registers_by_loop(routine, flow, order, start, registers, effort)
   code = checked_code(routine, flow, choice, registers)
-  if frugal is some(kept) { cheaper(routine, kept, code) } else { code }
+  if with_fewer is some(kept) { cheaper(routine, kept, code) } else { code }
 }
 
 // The cheaper of this code, and the plain version's for the same order.
@@ -191,14 +200,14 @@ fn try_plain(
   other = plain else return code
   if code.cost(routine) <= other.floor { return code }
 
-  rival = try_order(other.routine, other.flow, code.layout.order, registers, effort)
+  rival = rewrite_with_each_number(other.routine, other.flow, code.layout.order, registers, effort)
   cheaper(routine, code, recast(routine, other, rival, registers))
 }
 
-fn choices_in(code: Code) -> Earlier {
+fn start_from(code: Code) -> Start {
   of_site =
     code.blocks.flat_map(block => block.instructions.filter_map(each => each.access?.register))
-  Earlier { order: code.layout.order, of_site }
+  Start { order: code.layout.order, of_site }
 }
 
 // The first wins a tie.

@@ -25,7 +25,7 @@ pub spec fn is_found(
     and is_sound(routine, found.code, registers)
     and is_sound(routine, found.rewritten, registers)
     and found.rewritten.layout.order == order
-    and if try_order(routine, flow, order, registers, effort) returns again {
+    and if rewrite_with_each_number(routine, flow, order, registers, effort) returns again {
       found.rewritten == again
     }
 }
@@ -49,7 +49,7 @@ pub proof fn given_order_never_loses(
   one_version_never_loses(routine, flow, order, claimed, registers, effort)
   if plain is some(other) {
     one_version_never_loses(other.routine, other.flow, order, claimed, registers, effort)
-    if try_order(other.routine, other.flow, order, claimed, effort) returns tried {
+    if rewrite_with_each_number(other.routine, other.flow, order, claimed, effort) returns tried {
       each_index_loads(other.routine, tried, claimed, tried.blocks.size)
     }
   }
@@ -66,8 +66,8 @@ proof fn one_version_never_loses(
   require is_ready(routine, flow, none), is_order(order, flow.sizes.size)
   require claimed <= min(registers, most_retried)
   decreases registers
-  claim if try_order(routine, flow, order, registers, effort) returns honest
-      and try_order(routine, flow, order, claimed, effort) returns modest {
+  claim if rewrite_with_each_number(routine, flow, order, registers, effort) returns honest
+      and rewrite_with_each_number(routine, flow, order, claimed, effort) returns modest {
     weighted_loads(routine, honest) <= weighted_loads(routine, modest)
   }
 
@@ -124,7 +124,7 @@ pub proof fn given_order_beats_plain(
     weighted_loads(routine, code) <= weighted_loads(indexed, rival)
   }
 
-  if try_order(indexed, own_flow, order, registers, effort) returns tried {
+  if rewrite_with_each_number(indexed, own_flow, order, registers, effort) returns tried {
     each_index_loads(indexed, tried, registers, tried.blocks.size)
   }
 }

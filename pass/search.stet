@@ -98,8 +98,8 @@ pub fn search_layout(
   for start in 0..starts {
     // Each register costs a load to set up, and the rounds seldom give one up. So every other start
     // does its first half with one fewer than the best answer has.
-    is_frugal = start % 2 == 1
-    groups = if is_frugal {
+    holds_one_back = start % 2 == 1
+    groups = if holds_one_back {
       max(best.assignment.registers_used() - 1, 1)
     } else if start == 0 {
       1
@@ -114,7 +114,7 @@ pub fn search_layout(
     proof shuffling_keeps_order(order, chained, flow.sizes.size)
 
     var positions = sharer.positions(flow, order)
-    if not is_frugal { assignment = sharer.first_guess(flow, positions, registers) }
+    if not holds_one_back { assignment = sharer.first_guess(flow, positions, registers) }
 
     for round in 0..length {
       invariant is_order(order, flow.sizes.size) and best.is_valid(flow, registers)
