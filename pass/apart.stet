@@ -7,20 +7,25 @@
 import ./code { RegisterCount }
 import ./flow { Assignment, Flow }
 import ./layout { is_order }
-import ./loops { Alone, Placement, find_loops }
+import ./loop_search { LoopSearch, Start, loop_rounds, short_rounds, small_loop }
+import ./loops { Loop, Placement, find_loops }
 import ./routine { Count, Routine }
 import ./search { Choice, priced, rounds, search_both, search_layout, search_registers }
 
-// An order and registers for the whole routine that have been found already. Each loop keeps its
-// part of them, unless it finds better.
-pub data Start { order: List<Int>, of_site: List<u8> }
+// The more of its sites that have been searched in their loops, the fewer rounds the whole gets.
+fn whole_rounds(flow: Flow, searched: Int) -> Int {
+  rounds - (rounds - short_rounds) * searched / flow.sites.size
+}
 
-// Of each unit of effort's rounds, a short search gets this many, and a loop's registers the rest.
-const short_rounds = 8
-const loop_rounds = rounds - short_rounds
+// Which parts of a routine get a search for their registers.
+type Scope = whole_only | loops_only | both
 
-// The most sites that a small loop has.
-const small_loop = 64
+// A routine that's just one loop is only searched once: as a loop if it's small, or else whole.
+fn scope_for(flow: Flow, loops: [Loop], registers: RegisterCount) -> Scope {
+  if loops.is_empty() or registers == 1 { return :whole_only }
+  if loops[0].sites.size < flow.sites.size { return :both }
+  if flow.sites.size <= small_loop { :loops_only } else { :whole_only }
+}
 
 // Chooses the registers for an order that's given.
 pub fn search_registers_by_loop(
@@ -36,54 +41,59 @@ pub fn search_registers_by_loop(
   claim before search_registers(_, _, _, given, _) { given == effort }
 
   loops = find_loops(flow)
+  scope = scope_for(flow, loops, registers)
+  if scope == :whole_only { return search_registers(flow, order, registers, effort) }
 
-  // A routine that's just one loop is only searched once: as a loop if it's small, or else whole.
-  is_one_loop = loops is [only] and only.sites.size == flow.sites.size
-  if loops.is_empty() or registers == 1 or (is_one_loop and flow.sites.size > small_loop) {
-    return search_registers(flow, order, registers, effort)
-  }
-
-  var placement = Placement(flow), answers = List<(Alone, Choice)>(), searched = 0
+  var placement = Placement(flow), searches = List<LoopSearch>(), searched = 0
   placement.extend(flow, order)
-  for each in loops {
-    alone = each.alone(routine, flow, placement)
-    assignment = if start is some(known) {
-      each.part_of(known.of_site)
-    } else {
-      alone.flow.on_one_register()
-    }
-
-    var own = priced(alone.flow, alone.flow.declared_order(), assignment)
-    if alone.could_gain(own) { searched += each.sites.size }
-    improve_registers(alone, edit own, own.order, registers, effort, loop_rounds)
-    answers.push((alone, own))
+  for source in take loops {
+    var own = LoopSearch(routine, flow, source, placement, start)
+    if own.could_gain() { searched += own.source.sites.size }
+    own.improve_registers(own.best.order, registers, effort, loop_rounds)
+    searches.push(own)
   }
 
-  var best = if is_one_loop {
-    priced(flow, order, flow.on_one_register())
-  } else {
+  whole = if scope == :both {
     search_registers(flow, order, registers, effort, whole_rounds(flow, searched))
+  } else {
+    priced(flow, order, flow.on_one_register())
   }
 
-  // On a tie, a loop keeps the registers that the code around it was fitted to.
-  var joined = Assignment { registers, of_site: best.assignment.of_site }
-  for at, (alone, own) in answers {
-    if own.cost < priced(alone.flow, own.order, loops[at].part_of(joined.of_site)).cost {
-      loops[at].copy_into(edit joined, own.assignment)
-    }
-  }
-
-  if joined.of_site != best.assignment.of_site {
-    var fitted = priced(flow, order, joined)
-    fitted.fit_registers_around_loops(flow, effort)
-    best.keep(fitted)
-  }
-
-  best
+  join_registers(flow, whole, searches, registers, effort)
 }
 
-// Chooses an order and the registers. The busiest loop lays out its variables first, and each other
-// one lays out those of its own that are left.
+// Gives each loop the registers that it found alone, fits the other code to them, and returns that
+// if it's cheaper than `whole`.
+fn join_registers(
+  flow: Flow,
+  take whole: Choice,
+  searches: [LoopSearch],
+  registers: RegisterCount,
+  effort: Count,
+) -> Choice {
+  proved require whole.is_valid(flow, registers)
+  claim result.is_valid(flow, registers) and result.order == (old whole).order
+
+  // On a tie, a loop keeps the registers that the code around it was fitted to.
+  var joined = Assignment { registers, of_site: whole.assignment.of_site }
+  for own in searches {
+    if own.beats(joined) { own.source.copy_into(edit joined, own.best.assignment) }
+  }
+
+  if joined.of_site == whole.assignment.of_site { return whole }
+
+  var fitted = priced(flow, whole.order, joined)
+  fitted.fit_registers_around_loops(flow, effort)
+  whole.keep(fitted)
+  whole
+}
+
+// Where the whole routine's layout beats the loops' own, its loops get a search for their registers
+// with the effort divided by this. A short one will do, since cheapest.stet goes on to give the
+// winning order a full one.
+const follow_up_divisor = 4
+
+// Chooses an order and the registers.
 pub fn search_layout_by_loop(
   routine: Routine,
   flow: Flow,
@@ -97,95 +107,56 @@ pub fn search_layout_by_loop(
   loops = find_loops(flow)
   if loops.is_empty() { return search_both(flow, registers, effort) }
 
-  var ranks = List.filled(flow.sizes.size, 0)
-  if start is some(known) {
-    for at, variable in known.order { ranks[variable] = at }
-  }
-
-  // `covered` counts the sites that a loop is free to lay out, and `searched` those that it tries
-  // to.
-  var joined = Assignment { ..flow.on_one_register(), registers }
-  var placement = Placement(flow), covered = 0, searched = 0
-  for each in loops {
-    alone = each.alone(routine, flow, placement)
-    var own = if start is some(known) {
-      priced(alone.flow, alone.order_by(ranks), each.part_of(known.of_site))
-    } else {
-      priced(alone.flow, alone.flow.declared_order(), alone.flow.on_one_register())
-    }
-
-    if alone.could_gain(own) { searched += each.sites.size - alone.placed_sites }
-    improve_layout(alone, edit own, registers, effort)
-    each.copy_into(edit joined, own.assignment)
-    placement.extend(flow, own.order.filter_map(variable => alone.unplaced.get(variable)))
-    covered += each.sites.size - alone.placed_sites
-  }
-
+  LoopLayouts { placement, assignment, covered, searched } =
+    lay_out_loops(routine, flow, loops, start, registers, effort)
   if covered == flow.sites.size {
-    return priced(flow, placement.completed(flow.declared_order()), joined)
+    return priced(flow, placement.completed(flow.declared_order()), assignment)
   }
 
   var best = search_layout(flow, registers, effort, whole_rounds(flow, searched))
-  var fitted = priced(flow, placement.completed(best.order), joined)
+  var fitted = priced(flow, placement.completed(best.order), assignment)
   fitted.fit_layout_around_loops(flow, effort)
   if best.cost < fitted.cost {
-    found = Start { order: best.order, of_site: best.assignment.of_site }
-    best.keep(
-      search_registers_by_loop(routine, flow, found.order, found, registers, effort.ceil_div(4))
-    )
+    (found, less) = (Start(best.order, best.assignment.of_site), effort.ceil_div(follow_up_divisor))
+    best.keep(search_registers_by_loop(routine, flow, best.order, found, registers, less))
   }
 
   best.keep(fitted)
   best
 }
 
-// The more of its sites that have been searched in their loops, the fewer rounds the whole gets.
-fn whole_rounds(flow: Flow, searched: Int) -> Int {
-  rounds - (rounds - short_rounds) * searched / flow.sites.size
+// The layouts and the registers that the loops chose alone, put together.
+data LoopLayouts {
+  placement: Placement,
+  assignment: Assignment,  // A site that's in none of the loops has register 0.
+  covered: Int = 0,        // How many sites their loops were free to lay out.
+  searched: Int = 0,       // How many of those were in loops that had something to gain.
 }
 
-// Tries declaration order, the order that a loop has, and then new ones.
-fn improve_layout(alone: Alone, edit best: Choice, registers: RegisterCount, effort: Count) {
-  proved require is_order(best.order, alone.flow.sizes.size)
-
-  // Declaration order may suit this loop and not the others, so a small one gives it a full search.
-  (sites, current) = (alone.flow.sites.size, best.order)
-  declared_rounds = if sites <= small_loop { loop_rounds } else { short_rounds }
-  improve_registers(
-    alone,
-    edit best,
-    alone.flow.declared_order(),
-    registers,
-    effort,
-    declared_rounds,
-  )
-  improve_registers(alone, edit best, current, registers, effort, short_rounds)
-  if alone.unplaced.size < 2 or not alone.could_gain(best) { return }
-
-  (starts, length) = starts_and_rounds(sites)
-  found = search_layout(alone.flow, min(registers, sites), starts * effort, length)
-  best.keep(found)
-  improve_registers(alone, edit best, found.order, registers, effort, short_rounds)
-}
-
-// For each unit of effort. The smaller a loop is, the sooner it gets as far as it can from a start.
-fn starts_and_rounds(sites: Int) -> (Int, Int) {
-  if sites <= small_loop { (6, 4) } else if sites <= 4 * small_loop { (2, 16) } else { (1, rounds) }
-}
-
-// Searches for a loop's registers with one order, unless there's nothing to gain.
-fn improve_registers(
-  alone: Alone,
-  edit best: Choice,
-  order: [Int],
+// The busiest loop lays out its variables first, and each other one lays out those of its own that
+// are left.
+fn lay_out_loops(
+  routine: Routine,
+  flow: Flow,
+  take loops: List<Loop>,
+  start: Start?,
   registers: RegisterCount,
   effort: Count,
-  length: Count,
-) {
-  proved require is_order(order, alone.flow.sizes.size)
+) -> LoopLayouts {
+  claim result.assignment.fits(flow) and result.assignment.registers == registers
 
-  usable = min(registers, alone.flow.sites.size)
-  if usable > 1 and alone.could_gain(best) {
-    best.keep(search_registers(alone.flow, order, usable, effort, length))
+  assignment = Assignment { ..flow.on_one_register(), registers }
+  var all = LoopLayouts { placement: Placement(flow), assignment }
+  for source in take loops {
+    var own = LoopSearch(routine, flow, source, all.placement, start)
+    free_sites = own.source.sites.size - own.alone.placed_sites
+    all.covered += free_sites
+    if own.could_gain() { all.searched += free_sites }
+
+    own.improve_layout(registers, effort)
+    own.source.copy_into(edit all.assignment, own.best.assignment)
+    all.placement.extend(flow, own.laid_out())
   }
+
+  all
 }

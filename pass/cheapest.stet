@@ -6,13 +6,14 @@
 
 part cheapest_proof
 
-import ./apart { Start, search_layout_by_loop, search_registers_by_loop }
+import ./apart { search_layout_by_loop, search_registers_by_loop }
 import ./check { is_faithful }
 import ./code { Code, RegisterCount }
 import ./emit { emit }
 import ./flow { Flow }
 import ./known { is_sure_code }
 import ./layout { Layout, is_order }
+import ./loop_search { Start }
 import ./plain { Plain, each_index_loads, recasting_is_sound, stands_for, with_counters }
 import ./processor { is_correct, weighted_loads }
 import ./routine { Count, Routine }
@@ -207,7 +208,7 @@ fn try_plain(
 fn start_from(code: Code) -> Start {
   of_site =
     code.blocks.flat_map(block => block.instructions.filter_map(each => each.access?.register))
-  Start { order: code.layout.order, of_site }
+  Start(code.layout.order, of_site)
 }
 
 // The first wins a tie.
