@@ -151,6 +151,11 @@ inline fn Region.move_load_back(
   member: Member,
   edit costs: Costs,
 ) {
+  proved require every item in @frontier.items() { could_use(passages, item.1) }
+  proved require every each in @members {
+    has_asked(@requests, flow, each) and agree(flow, each, member)
+  }
+
   Node { frequency, predecessors, .. } = flow.nodes[member.node]
   lost = if passages[member.node].is_used { 0 } else { steps_lost(flow, passages, member) }
   costs.now += lost - frequency
