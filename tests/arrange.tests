@@ -1,7 +1,9 @@
 import stepping { Block, Instruction, Routine, Variable, arrange, rewrite }
 import ../bench/workloads { nested_loops }
 import ./machine { expect_runs_correctly }
-import ./samples { counted_tangle, marked_tangle, block, looped_switch, scalars, straight, tangled }
+import ./samples {
+  as_declared, counted_tangle, marked_tangle, block, looped_switch, scalars, straight, tangled,
+}
 
 // The pairs are ad 5 times, cd and af twice, and six others once. A chain can have five of them,
 // so at best it saves 5 + 2 + 2 + 1 + 1 of the 16 loads.
@@ -82,7 +84,7 @@ test "any routine runs correctly, and costs no more than declaration order" (
     loads += count * routine.blocks[number].frequency
   }
 
-  declared = rewrite(routine, List.filled_by(routine.variables.size, each => each), registers)
+  declared = rewrite(routine, as_declared(routine), registers)
   expect arranged.cost == loads and loads <= declared.cost(routine)
   expect arranged.declared_cost == declared.cost(routine)
   expect arrange(routine, registers) == arranged

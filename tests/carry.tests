@@ -1,73 +1,78 @@
 // How one register is carried between blocks, with the variables in declaration order.
 
-import stepping { Block, Code, Pointer, Routine, rewrite }
-import ./machine { expect_runs_correctly }
-import ./samples { block, scalars }
-
-// The routine is called once, so a load in its prologue costs 1.
-fn code_and_cost(blocks: List<Block>) -> (Code, Int) {
-  routine = Routine { variables: scalars(6), blocks }
-  code = rewrite(routine, [0, 1, 2, 3, 4, 5], 1)
-  expect_runs_correctly(routine, code, 1)
-  (code, code.cost(routine))
-}
-
-fn cost(blocks: List<Block>) -> Int { code_and_cost(blocks).1 }
+import stepping { Pointer }
+import ./checked { rewritten, rewritten_cost }
+import ./samples { block, on_scalars }
 
 test "a step reaches into the next block, even past an empty one" {
-  expect cost([block("ab", [1]), block("", [2]), block("cd")]) == 1
+  routine = on_scalars(6, [block("ab", [1]), block("", [2]), block("cd")])
+  expect rewritten_cost(routine) == 1
 }
 
 test "a loop that steps back to its start loads only once, before it" {
-  (code, total) = code_and_cost([block("f", [1]), block("abcb", [1, 2], 100), block("")])
+  routine = on_scalars(6, [block("f", [1]), block("abcb", [1, 2], 100), block("")])
+  code = rewritten(routine)
   expect code.blocks[0].preloads == [Pointer { register: 0, address: 0 }]
-  expect code.blocks[1].load_count() == 0 and total == 2
+  expect code.blocks[1].load_count() == 0 and code.cost(routine) == 2
 }
 
 test "a loop at the very start is loaded in the prologue" {
-  (code, total) = code_and_cost([block("ba", [0, 1], 100), block("b")])
-  expect code.prologue == [Pointer { register: 0, address: 1 }] and total == 1
+  routine = on_scalars(6, [block("ba", [0, 1], 100), block("b")])
+  code = rewritten(routine)
+  expect code.prologue == [Pointer { register: 0, address: 1 }] and code.cost(routine) == 1
 }
 
 test "a loop that ends too far from its start loads each time around" {
-  expect cost([block("", [1]), block("abc", [1, 2], 100), block("")]) == 100
+  routine = on_scalars(6, [block("", [1]), block("abc", [1, 2], 100), block("")])
+  expect rewritten_cost(routine) == 100
 }
 
 test "a load is moved out of nested loops" {
-  expect cost([
+  routine = on_scalars(6, [
     block("", [1]),
     block("", [2], 10),
     block("ab", [2, 3], 100),
     block("", [1, 4], 10),
     block(""),
-  ]) == 1
+  ])
+
+  expect rewritten_cost(routine) == 1
 }
 
 test "paths that meet agree on the address, and a rare one pays to do so" {
-  expect cost([block("a", [1, 2], 10), block("b", [3], 9), block("bf", [3]), block("c", [], 10)])
-    == 1 + 1 + 1
+  routine = on_scalars(6, [
+    block("a", [1, 2], 10),
+    block("b", [3], 9),
+    block("bf", [3]),
+    block("c", [], 10),
+  ])
+
+  expect rewritten_cost(routine) == 1 + 1 + 1
 }
 
 test "where two branches want different steps, the hotter one gets its way" {
-  expect cost([block("b", [1, 2], 10), block("a", [], 3), block("c", [], 7)]) == 1 + 3
-  expect cost([block("b", [1, 2], 10), block("a", [], 7), block("c", [], 3)]) == 1 + 3
+  (down, up) = each((3, 7), (7, 3))
+  routine = on_scalars(6, [block("b", [1, 2], 10), block("a", [], down), block("c", [], up)])
+  expect rewritten_cost(routine) == 1 + 3
 }
 
 test "a load stays in a rare branch" {
-  expect cost([block("a", [1, 2], 10), block("f"), block("", [], 9)]) == 1 + 1
+  routine = on_scalars(6, [block("a", [1, 2], 10), block("f"), block("", [], 9)])
+  expect rewritten_cost(routine) == 1 + 1
 }
 
 test "a load is moved out of a loop of many blocks" {
   var blocks = List.filled_by(2000, number => block("", [number + 1], 100))
   blocks.push(block("a", [0], 100))
-  expect cost(blocks) == 1
+  expect rewritten_cost(on_scalars(6, blocks)) == 1
 }
 
 // This runs out of time if each case's load looks at every jump back to the switch.
 test "a switch with very many cases takes linear time" {
   cases = 100_000
   switch = block("", List.filled_by(cases, at => at + 1), cases)
-  expect cost([switch] + List.filled(cases, block("af", [0]))) == 2 * cases
+  routine = on_scalars(6, [switch] + List.filled(cases, block("af", [0])))
+  expect rewritten_cost(routine) == 2 * cases
 }
 
 // Each case's load is followed back through all of the empty blocks, and can't be moved.
@@ -78,5 +83,5 @@ test "a load is moved out of a short loop, even after long searches have failed"
   blocks.push(block("", [109]))
   for _ in 0..10 { blocks.push(block("", [blocks.size + 1], 500)) }
   blocks.push(block("c", [109], 500))
-  expect cost(blocks) == 8 * 2 * 1000 + 1
+  expect rewritten_cost(on_scalars(6, blocks)) == 8 * 2 * 1000 + 1
 }

@@ -3,15 +3,15 @@
 import sim
 import stepping { Block, Instruction, Routine, arrange, rewrite }
 import tasks
-import ./machine { costs }
-import ./samples { block, scalars, written }
+import ./checked { checked_arrange, costs }
+import ./samples { block, on_scalars, scalars, written }
 
 test "a loop that's entered straight from another keeps a load, unless a block is between them" {
   touching = [block("ab", [0, 1], 1000), block("ef", [1, 2], 1000), block("")]
-  expect costs(Routine { variables: scalars(6), blocks: touching }, 1).1 == 1001
+  expect checked_arrange(on_scalars(6, touching), 1).declared_cost == 1001
 
   parted = [block("ab", [0, 1], 1000), block("", [2]), block("ef", [2, 3], 1000), block("")]
-  expect costs(Routine { variables: scalars(6), blocks: parted }, 1).1 == 2
+  expect checked_arrange(on_scalars(6, parted), 1).declared_cost == 2
 }
 
 test "where loops want different layouts, the two busiest get their way" {

@@ -2,8 +2,9 @@
 
 import stepping { Block, Instruction, Position, Routine, arrange, listing, rewrite }
 import ../bench/workloads { with_marks }
+import ./checked { checked_arrange }
 import ./machine { expect_runs_correctly }
-import ./samples { marked_tangle, scalars, written }
+import ./samples { as_declared, marked_tangle, scalars, written }
 
 fn peak_keeper() -> Routine {
   var routine = Routine {}
@@ -97,12 +98,6 @@ test "nor which of several faults is named" (routine: Routine, seed: u64) {
   expect refusal(with_marks(routine, seed)) == refusal(routine)
 }
 
-fn cost(routine: Routine, registers: Int) -> Int {
-  arranged = arrange(routine, registers)
-  expect_runs_correctly(routine, arranged.code, registers)
-  arranged.cost
-}
-
 const variables = "a b c x[4096] y[4096]"
 
 fn loop_of(instructions: Str) -> Routine {
@@ -125,8 +120,8 @@ test "nothing relies on a step or a change that may be skipped, in its block or 
     ("x[i], ? j += 1", "? set j, x[i+1]", 1),
   )
 
-  expect cost(written(variables, [(1, "{first}, {second}", [])]), 1) == loads
-  expect cost(written(variables, [(1, first, [1]), (1, second, [])]), 1) == loads
+  expect checked_arrange(written(variables, [(1, "{first}, {second}", [])]), 1).cost == loads
+  expect checked_arrange(written(variables, [(1, first, [1]), (1, second, [])]), 1).cost == loads
 }
 
 test "nor does the next time around a loop" {
@@ -139,7 +134,7 @@ test "nor does the next time around a loop" {
     ("x[i], ? i += 1", 1000),
   )
 
-  expect cost(loop_of(instructions), 1) == loads
+  expect checked_arrange(loop_of(instructions), 1).cost == loads
 }
 
 test "a register keeps up with a counter that its own conditional access moves" {
@@ -157,11 +152,11 @@ test "a register keeps up with a counter that its own conditional access moves" 
     ("? x[i] & set i", 1000),
   )
 
-  expect cost(loop_of(instructions), 1) == loads
+  expect checked_arrange(loop_of(instructions), 1).cost == loads
 }
 
 test "another register on that counter is lost" {
-  expect cost(loop_of("x[i], ? y[i] & i += 1"), each(2, 4)) == 1001
+  expect checked_arrange(loop_of("x[i], ? y[i] & i += 1"), each(2, 4)).cost == 1001
 }
 
 test "the registers are shared around the accesses that can't step" {
@@ -173,12 +168,12 @@ test "the registers are shared around the accesses that can't step" {
     ("x[i] & i += 1, a, ? a, b, ? b, ? y[j] & j += 1, ? y[k] & k += -1", 5),
   )
 
-  expect cost(loop_of(instructions), registers) == registers
+  expect checked_arrange(loop_of(instructions), registers).cost == registers
 }
 
 test "any routine runs correctly, whichever instructions are skipped" {
   seed = each(0..600)
   (routine, registers) = (marked_tangle(u64(seed), 5, 3), seed % 3 + 1)
-  order = List.filled_by(routine.variables.size, variable => variable).reversed()
+  order = as_declared(routine).reversed()
   expect_runs_correctly(routine, rewrite(routine, order, registers, effort: 1), registers)
 }

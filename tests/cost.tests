@@ -3,7 +3,7 @@
 import random
 import stepping { Routine, arrange, rewrite }
 import ./machine { run_path }
-import ./samples { counted_tangle, marked_tangle, block, scalars, tangled }
+import ./samples { as_declared, counted_tangle, marked_tangle, block, scalars, tangled }
 
 // Makes up some calls, and gives the routine their jumps and frequencies. It keeps only those of
 // its own jumps that lead to or from a block that never runs.
@@ -45,7 +45,7 @@ test "with measured frequencies, both costs are the loads that really run" (seed
   calls = profile(edit routine, edit rng)
   registers = rng.between(1, 5)
   arranged = arrange(routine, registers)
-  declared = rewrite(routine, List.filled_by(routine.variables.size, each => each), registers)
+  declared = rewrite(routine, as_declared(routine), registers)
 
   var loads = 0, declared_loads = 0
   for path in calls {

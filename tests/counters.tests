@@ -1,16 +1,8 @@
 // How registers follow counters.
 
 import stepping { Routine, arrange, listing, rewrite }
-import ./machine { expect_runs_correctly }
-import ./samples { Written, written }
-
-// The cost, which has to be the same in declaration order as where the pass chooses the layout.
-fn cost(routine: Routine, registers: Int) -> Int {
-  arranged = arrange(routine, registers)
-  expect_runs_correctly(routine, arranged.code, registers)
-  expect arranged.cost == arranged.declared_cost
-  arranged.cost
-}
+import ./checked { costs, rewritten_cost }
+import ./samples { Written, as_declared, written }
 
 fn over_arrays(blocks: [Written]) -> Routine { written("x[4096] y[4096]", blocks) }
 
@@ -31,7 +23,7 @@ test "the load leaves a loop just where free steps keep up with the counter" {
     ("x[?], i += 1", 1000),
   )
 
-  expect cost(loop_of(instructions), each(1, 4)) == loads
+  expect costs(loop_of(instructions), each(1, 4)) == (loads, loads)
 }
 
 test "a rare path with no access gets the load" {
@@ -44,7 +36,7 @@ test "a rare path with no access gets the load" {
     (1, "", []),
   ])
 
-  expect cost(routine, 1) == 101
+  expect costs(routine, 1) == (101, 101)
   expect arrange(routine, 1).code.blocks.map(each => each.preloads.size) == [1, 0, 0, 1, 0, 0]
 }
 
@@ -58,7 +50,7 @@ test "it does so too where a hotter access could step along that path" {
     (1, "", []),
   ])
 
-  expect cost(routine, 1) == 101
+  expect costs(routine, 1) == (101, 101)
 }
 
 test "a load stays in the loop if moving it would lose a hotter step" {
@@ -70,7 +62,7 @@ test "a load stays in the loop if moving it would lose a hotter step" {
     (1, "", []),
   ])
 
-  expect cost(routine, 1) == 1000
+  expect costs(routine, 1) == (1000, 1000)
 }
 
 test "a load leaves nested loops, as far as its counter keeps in step" {
@@ -85,7 +77,7 @@ test "a load leaves nested loops, as far as its counter keeps in step" {
     (1, "", []),
   ])
 
-  expect cost(routine, 1) == loads
+  expect costs(routine, 1) == (loads, loads)
 }
 
 test "a circular buffer loads in the prologue, and where its counter is set" {
@@ -96,21 +88,23 @@ test "a circular buffer loads in the prologue, and where its counter is set" {
     (1, "", []),
   ])
 
-  expect cost(routine, 1) == 11
+  expect costs(routine, 1) == (11, 11)
   code = arrange(routine, 1).code
   expect code.prologue.size == 1 and code.blocks[1].preloads.size == 1
 }
 
 test "an offset isn't checked against its array" {
-  expect cost(written("x[8]", [(1, "x[i+100]", [])]), 1) == 1
+  expect costs(written("x[8]", [(1, "x[i+100]", [])]), 1) == (1, 1)
 }
 
-test "an address may be below 0" { expect cost(loop_of("x[i{each(-4..0)}], i += 1"), 1) == 1 }
+test "an address may be below 0" {
+  expect costs(loop_of("x[i{each(-4..0)}], i += 1"), 1) == (1, 1)
+}
 
 test "the listing of a loop over an array" {
   var routine = written("x[8] s", [(8, "x[i-1] & i += 1", [0, 1]), (1, "s", [])])
   routine.blocks[1].instructions[0].operation = "store"
-  expect cost(routine, 1) == 2
+  expect costs(routine, 1) == (2, 2)
   expect listing(routine, arrange(routine, 1).code) == """
     memory:
       0: x[8]
@@ -139,12 +133,12 @@ test "a filter keeps a register on each array that it can spare one for" {
   ])
 
   (registers, loads) = each((4, 514), (3, 769), (2, 16_641))
-  expect cost(routine, registers) == loads
+  expect costs(routine, registers) == (loads, loads)
 }
 
 test "several registers follow one counter" {
   (registers, loads) = each((3, 3), (2, 2001), (1, 3000))
-  expect cost(loop_of("x[i], x[i+8], y[i], i += 1"), registers) == loads
+  expect costs(loop_of("x[i], x[i+8], y[i], i += 1"), registers) == (loads, loads)
 }
 
 test "a register follows a counter that only moves on a side path" {
@@ -156,13 +150,13 @@ test "a register follows a counter that only moves on a side path" {
     (1, "", []),
   ])
 
-  expect cost(routine, 2) == 2
+  expect costs(routine, 2) == (2, 2)
 }
 
 test "taps that are read against the counter get a register each" {
   taps = each(3..=8)
   instructions = List.filled_by(taps, tap => "x[i-{tap}]").join(",")
-  expect cost(loop_of("{instructions}, i += 1"), taps) == taps
+  expect costs(loop_of("{instructions}, i += 1"), taps) == (taps, taps)
 }
 
 // The routine many times over, with new counters each time. It has to return from its last block.
@@ -221,14 +215,12 @@ test "each of many loops leaves a register alone for a colder path to keep" {
 
   times = each(1, 50)
   routine = repeated(over_arrays(blocks), times)
-  code = rewrite(routine, [0, 1], registers)
-  expect_runs_correctly(routine, code, registers)
-  expect code.cost(routine) == times * loads
+  expect rewritten_cost(routine, registers) == times * loads
 }
 
 // This runs out of time if any work is done for each counter in each block.
 test "thousands of loops with a counter each take linear time" {
   set_time_limit(120s)
   routine = repeated(loop_of("x[i], y[i], i += 1"), 10_000)
-  expect rewrite(routine, [0, 1], 2, effort: 1).cost(routine) == 2 * 10_000
+  expect rewrite(routine, as_declared(routine), 2, effort: 1).cost(routine) == 2 * 10_000
 }

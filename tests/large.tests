@@ -4,15 +4,15 @@
 import random
 import stepping { Block, Instruction, RegisterCount, Routine, Variable, arrange, rewrite }
 import ./machine { expect_runs_correctly }
-import ./samples { counted_tangle, marked_tangle, tangled }
+import ./samples { any_order, counted_tangle, marked_tangle, tangled }
 
 fn expect_gets_code(routine: Routine, registers: Int, seed: u64) {
   arranged = arrange(routine, registers, effort: 3)
   expect_runs_correctly(routine, arranged.code, registers)
   expect arranged.cost <= arranged.declared_cost
 
-  var order = List.filled_by(routine.variables.size, variable => variable), rng = random.new(seed)
-  rng.shuffle(edit order)
+  var rng = random.new(seed)
+  order = any_order(routine, edit rng)
   expect_runs_correctly(routine, rewrite(routine, order, registers, effort: 1), registers)
 }
 

@@ -2,8 +2,8 @@
 
 import random
 import stepping { Instruction, Routine, rewrite }
-import ./machine { costs }
-import ./samples { any_switch, looped_switch, written }
+import ./checked { checked_arrange, costs }
+import ./samples { any_switch, as_declared, looped_switch, written }
 
 // One routine after another, each of which has to return from its last block. They share their
 // counters, and unless each has its own, the first one's variables.
@@ -36,14 +36,17 @@ fn filter_of(instructions: Str) -> Routine {
 test "filters in a row cost at most 6 each" {
   copies = each(1, 2, 50)
   filter = filter_of("x[i], a, x[i-1], b, x[i-2], c, y[i] & i += 1")
-  expect costs(in_a_row(List.filled(copies, filter), has_own_variables: false), 6).1 <= 6 * copies
+  expect checked_arrange(
+    in_a_row(List.filled(copies, filter), has_own_variables: false),
+    6,
+  ).declared_cost <= 6 * copies
 }
 
 test "loops on scalars in a row cost 2 each" {
   set_time_limit(120s)
   (copies, registers) = each((1, 2), (2, 2), (10, 2), (200, 2), (200, 8))
   routines = List.filled(copies, looped_switch(6, "d", ["fc", "ffe"], "bb"))
-  expect costs(in_a_row(routines, has_own_variables: true), registers).0 == 2 * copies
+  expect checked_arrange(in_a_row(routines, has_own_variables: true), registers).cost == 2 * copies
 }
 
 // A filter, or a switch in a loop, with an empty block before and after it.
@@ -90,7 +93,7 @@ test "code between the loops adds at most a load for each of its own accesses" {
 }
 
 fn cost_with_one_register(routine: Routine) -> Int {
-  rewrite(routine, List.filled_by(routine.variables.size, each => each), 1).cost(routine)
+  rewrite(routine, as_declared(routine), 1).cost(routine)
 }
 
 test "no loop gets in the way of moving another's loads" {

@@ -2,7 +2,7 @@
 // package's own check, and ignores what blocks say that they expect.
 
 import random
-import stepping { Code, Pointer, Routine, arrange }
+import stepping { Code, Pointer, Routine }
 
 // Expects that every variable has a place of its own, in the layout's order, and that the code does
 // what the routine does on each jump and on random paths, starting with junk in the registers and
@@ -29,13 +29,6 @@ pub fn expect_runs_correctly(routine: Routine, code: Code, registers: Int) {
   for start in List.filled(20, List.filled(1, 0)) + paths_to_jumps(routine) {
     _ = run_path(routine, code, registers, wander(routine, start, edit rng), edit rng)
   }
-}
-
-// The costs for the pass's layout and for declaration order, once the code has run correctly.
-pub fn costs(routine: Routine, registers: Int) -> (Int, Int) {
-  arranged = arrange(routine, registers)
-  expect_runs_correctly(routine, arranged.code, registers)
-  (arranged.cost, arranged.declared_cost)
 }
 
 // A shortest path that ends with each jump, since random ones miss much of a large routine. This

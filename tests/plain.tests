@@ -4,14 +4,14 @@ import random
 import stepping { arrange, rewrite }
 import ../bench/filters { without_counters }
 import ./machine { expect_runs_correctly }
-import ./samples { counted_tangle, marked_tangle }
+import ./samples { any_order, counted_tangle, marked_tangle }
 
 test "no cost is more than with plain indexes" {
   seed = u64(each(0..150))
   routine = each(counted_tangle(seed), marked_tangle(seed))
   plain = without_counters(routine)
-  var order = List.filled_by(routine.variables.size, variable => variable), rng = random.new(seed)
-  rng.shuffle(edit order)
+  var rng = random.new(seed)
+  order = any_order(routine, edit rng)
   (registers, effort) = (rng.between(1, 5), rng.between(1, 2))
 
   (named, unnamed) = (arrange(routine, registers, effort), arrange(plain, registers, effort))

@@ -3,6 +3,7 @@
 import stepping { Block, Routine, arrange, rewrite }
 import ../bench/filters { counted_loops }
 import ../bench/workloads { nested_loops, straight_line, wide_switch }
+import ./samples { as_declared }
 
 type Shape = straight | nested | switch
 
@@ -93,14 +94,14 @@ test "each fourfold rise in effort finds cheaper code, for both orders" {
 
 test "rewrite spends its effort as arrange does" {
   (routine, effort) = (sample(:nested, each(5..10)), each(1, 16))
-  order = List.filled_by(routine.variables.size, variable => variable)
+  order = as_declared(routine)
   expect rewrite(routine, order, 8, effort).cost(routine)
     == arrange(routine, 8, effort).declared_cost
 }
 
 test "the effort is 4 unless it's given" {
   routine = sample(:nested, each(5..10))
-  order = List.filled_by(routine.variables.size, variable => variable)
+  order = as_declared(routine)
   expect rewrite(routine, order, 8) == rewrite(routine, order, 8, 4)
   expect arrange(routine, 8) == arrange(routine, 8, 4)
 }

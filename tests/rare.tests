@@ -2,7 +2,7 @@
 
 import random
 import stepping { Routine, arrange }
-import ./machine { costs }
+import ./checked { checked_arrange, costs }
 import ./samples { Written, written }
 
 fn if_with_rare_else(head: Str, hot_arm: Str) -> Routine {
@@ -95,7 +95,7 @@ test "rare paths that use nothing never cost the usual ones a load" {
     if used != after { rare_runs += rare }
   }
 
-  expect costs(looped(blocks), registers).1 <= registers + rare_runs
+  expect checked_arrange(looped(blocks), registers).declared_cost <= registers + rare_runs
 }
 
 test "nor do rare cases that do something else to a counter" {
@@ -116,5 +116,5 @@ test "nor do rare cases that do something else to a counter" {
     rare_runs += rare
   }
 
-  expect costs(looped(blocks), registers).1 <= registers + rare_runs
+  expect checked_arrange(looped(blocks), registers).declared_cost <= registers + rare_runs
 }

@@ -1,7 +1,7 @@
 import random
 import stepping { Block, Instruction, NotAnOrder, Routine, Step, Variable, rewrite }
 import ./machine { expect_runs_correctly }
-import ./samples { counted_tangle, straight, tangled }
+import ./samples { any_order, counted_tangle, straight, tangled }
 
 test "a move of one word is a step, and a longer one is a load" {
   routine = straight(4, "abbadc")
@@ -41,8 +41,8 @@ test "a bad routine or order is refused" {
 
 test "code for any order runs correctly" (seed: u64) {
   routine = each(tangled(seed), counted_tangle(seed))
-  var order = List.filled_by(routine.variables.size, variable => variable), rng = random.new(seed)
-  rng.shuffle(edit order)
+  var rng = random.new(seed)
+  order = any_order(routine, edit rng)
   registers = rng.between(1, 4)
   code = rewrite(routine, order, registers)
   expect code.layout.order == order

@@ -1,7 +1,17 @@
-// Routines for the tests.
+// Routines for the tests, and orders for their variables.
 
 import random
 import stepping { Block, Instruction, Operand, Routine, Variable }
+
+pub fn as_declared(routine: Routine) -> List<Int> {
+  List.filled_by(routine.variables.size, variable => variable)
+}
+
+pub fn any_order(routine: Routine, edit rng: random.Rng) -> List<Int> {
+  var order = as_declared(routine)
+  rng.shuffle(edit order)
+  order
+}
 
 // Scalars that are named a, b, c and so on.
 pub fn scalars(count: Int) -> List<Variable> {
@@ -14,9 +24,12 @@ pub fn block(letters: Str, successors: List<Int> = [], frequency: Int = 1) -> Bl
   Block { instructions, successors, frequency }
 }
 
-pub fn straight(variables: Int, letters: Str) -> Routine {
-  Routine { variables: scalars(variables), blocks: [block(letters)] }
+// A routine that has this many of those scalars, and is called once.
+pub fn on_scalars(count: Int, take blocks: List<Block>) -> Routine {
+  Routine { variables: scalars(count), blocks }
 }
+
+pub fn straight(variables: Int, letters: Str) -> Routine { on_scalars(variables, [block(letters)]) }
 
 // A loop that runs 1,000 times, through its head, one of its arms and its tail. The head is block
 // 1, and the arms come next. They share the runs equally.

@@ -1,26 +1,19 @@
 // How several registers are shared, with the variables in declaration order.
 
 import random
-import stepping { Block, Routine, rewrite }
-import ./machine { expect_runs_correctly }
-import ./samples { block, scalars }
-
-fn cost(registers: Int, blocks: List<Block>) -> Int {
-  routine = Routine { variables: scalars(26), blocks }
-  code = rewrite(routine, List.filled_by(26, each => each), registers)
-  expect_runs_correctly(routine, code, registers)
-  code.cost(routine)
-}
+import stepping { Block, Routine }
+import ./checked { rewritten_cost }
+import ./samples { block, on_scalars, scalars, straight }
 
 test "each interleaved walk gets a register, and spare ones cost nothing" {
-  walks = block("akzblycmxdnw")
-  expect cost(1, [walks]) == 12
-  expect cost(each(3, 4, 8, 256), [walks]) == 3
+  walks = straight(26, "akzblycmxdnw")
+  expect rewritten_cost(walks, 1) == 12
+  expect rewritten_cost(walks, each(3, 4, 8, 256)) == 3
 }
 
 test "the registers stay in place around a loop" {
-  expect cost(2, [block("akbl", [0, 1], 100), block("")]) == 2
-  expect cost(4, [block("aeimbfjn", [0, 1], 100), block("")]) == 4
+  expect rewritten_cost(on_scalars(26, [block("akbl", [0, 1], 100), block("")]), 2) == 2
+  expect rewritten_cost(on_scalars(26, [block("aeimbfjn", [0, 1], 100), block("")]), 4) == 4
 }
 
 test "they do so too in a loop that few calls reach" {
@@ -36,32 +29,42 @@ test "they do so too in a loop that few calls reach" {
     calls,
   }
 
-  expect rewrite(routine, [0, 1, 2, 3], 2).cost(routine) == 2
+  expect rewritten_cost(routine, 2) == 2
 }
 
 test "each loop has all of the registers" {
-  expect cost(2, [
+  routine = on_scalars(26, [
     block("ae", [0, 1], 100),
     block("", [2]),
     block("ai", [2, 3], 100),
     block("", [4]),
     block("ei", [4], 100),
-  ]) == 4
+  ])
+
+  expect rewritten_cost(routine, 2) == 4
 }
 
 test "a rare branch leaves the loop's registers alone" {
-  expect cost(3, [
+  routine = on_scalars(26, [
     block("a", [1, 2], 100),
     block("z", [3], 10),
     block("k", [3], 90),
     block("b", [0, 4], 100),
     block(""),
-  ]) == 3
+  ])
+
+  expect rewritten_cost(routine, 3) == 3
 }
 
 test "an outer loop keeps a register that its inner loop doesn't need" {
-  expect cost(3, [block("x", [1], 10), block("ak", [1, 2], 100), block("y", [0, 3], 10), block("")])
-    == 3
+  routine = on_scalars(26, [
+    block("x", [1], 10),
+    block("ak", [1, 2], 100),
+    block("y", [0, 3], 10),
+    block(""),
+  ])
+
+  expect rewritten_cost(routine, 3) == 3
 }
 
 // A loop that runs each of 20 cases 100 times, in any order. Each uses three of these letters.
@@ -73,11 +76,11 @@ fn switch(letters: Str, seed: Int) -> List<Block> {
 }
 
 test "with a register for each variable, a switch in a loop needs no loads" {
-  expect cost(each(12, 16), switch("abcdefghijkl", each(0..5))) <= 12
+  expect rewritten_cost(on_scalars(26, switch("abcdefghijkl", each(0..5))), each(12, 16)) <= 12
 }
 
 test "the words that most cases use keep their registers, and only the others need loads" {
   blocks = switch("aaaabbbbccccddddwxyz", each(0..5))
   others = blocks.sum(each => each.instructions.count(use => use.operand is :word(22..=25, _)))
-  expect cost(5, blocks) <= 5 + 100 * others
+  expect rewritten_cost(on_scalars(26, blocks), 5) <= 5 + 100 * others
 }

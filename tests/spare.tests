@@ -2,7 +2,7 @@
 
 import stepping { arrange, rewrite }
 import ../bench/workloads { nested_loops }
-import ./samples { any_switch, looped_switch }
+import ./samples { any_switch, as_declared, looped_switch }
 
 test "a loop that needs two loads with two registers needs no more with more" {
   routine = looped_switch(6, "d", ["fc", "ffe"], "bb")
@@ -12,7 +12,7 @@ test "a loop that needs two loads with two registers needs no more with more" {
 test "nor does a switch in declaration order that needs four loads with four" {
   routine = looped_switch(6, "f", ["bcd", "bcd", "d", "bef"], "ea")
   registers = each(4, 5, 8, 9, 256)
-  expect rewrite(routine, [0, 1, 2, 3, 4, 5], registers).cost(routine) <= 4
+  expect rewrite(routine, as_declared(routine), registers).cost(routine) <= 4
   expect arrange(routine, registers).declared_cost <= 4
 }
 

@@ -1,34 +1,26 @@
 // How the loads of a switch's cases move together, with the variables in declaration order.
 
-import stepping { Block, Code, Instruction, Pointer, Routine, Variable, rewrite }
-import ./machine { expect_runs_correctly }
-import ./samples { any_switch, block, looped_switch, scalars }
-
-fn code_for(routine: Routine) -> Code {
-  code = rewrite(routine, List.filled_by(routine.variables.size, each => each), 1)
-  expect_runs_correctly(routine, code, 1)
-  code
-}
-
-fn cost(routine: Routine) -> Int { code_for(routine).cost(routine) }
+import stepping { Block, Instruction, Pointer, Routine, Variable, rewrite }
+import ./checked { rewritten, rewritten_cost }
+import ./samples { any_switch, as_declared, block, looped_switch, scalars }
 
 test "cases that all begin at one word have it loaded before the loop" {
   routine = looped_switch(3, "", List<Text>.filled(9, "ab") + ["abc"], "")
-  code = code_for(routine)
+  code = rewritten(routine)
   expect code.cost(routine) == 101
   expect code.blocks[11].preloads == [Pointer { register: 0, address: 0 }]
 }
 
 test "they do so too when another case begins elsewhere" {
   routine = looped_switch(5, "", ["cc", "cde", "c", "edd"], "")
-  code = code_for(routine)
+  code = rewritten(routine)
   expect code.cost(routine) == 501
   expect code.blocks.map(each => each.load_count()) == [1, 0, 0, 1, 0, 1, 0, 0]
   expect code.blocks[each(0, 3)].preloads == [Pointer { register: 0, address: 2 }]
 }
 
 test "the loads stay in the cases if it would cost more to move them" {
-  expect cost(looped_switch(3, "", ["abc", "abc"], "")) == 1000
+  expect rewritten_cost(looped_switch(3, "", ["abc", "abc"], "")) == 1000
 }
 
 test "each branch steps toward the cases that run most often between them" {
@@ -47,7 +39,7 @@ test "each branch steps toward the cases that run most often between them" {
   }
 
   // The loads are of b, a, e and both f's.
-  expect cost(routine) == 1 + 40 + 100 + 10 + 10
+  expect rewritten_cost(routine) == 1 + 40 + 100 + 10 + 10
 }
 
 test "rare cases give way to a hotter load further on, and other groups still move" {
@@ -65,7 +57,7 @@ test "rare cases give way to a hotter load further on, and other groups still mo
   }
 
   // The loads are of b, both c's, d, and one a for the last two blocks.
-  expect cost(routine) == 1 + 10 + 10 + 80 + 80
+  expect rewritten_cost(routine) == 1 + 10 + 10 + 80 + 80
 }
 
 test "a group can gain by a load that has been moved out of a loop" {
@@ -82,7 +74,7 @@ test "a group can gain by a load that has been moved out of a loop" {
     ],
   }
 
-  expect cost(routine) == 1 + 100 + 20
+  expect rewritten_cost(routine) == 1 + 100 + 20
 }
 
 test "a case that a hot loop falls into doesn't hold the others back" {
@@ -93,7 +85,7 @@ test "a case that a hot loop falls into doesn't hold the others back" {
   routine.blocks[4].frequency = 200
 
   // The loads are before the switch, before "d", after "abc", and in the case after the loop.
-  expect cost(routine) == 1 + 100 + 100 + 200
+  expect rewritten_cost(routine) == 1 + 100 + 100 + 200
 }
 
 // This runs out of time if each group's search looks at every jump back to the switch.
@@ -108,7 +100,7 @@ test "a switch with very many groups of cases takes linear time" {
     routine.blocks.push(Block { instructions: [Instruction.on("add", at / 2)], successors: [0] })
   }
 
-  expect rewrite(routine, List.filled_by(cases / 2, each => each), 1).cost(routine) == cases
+  expect rewrite(routine, as_declared(routine), 1).cost(routine) == cases
 }
 
 // And this does if each group's search looks at every jump into the block that they share.
@@ -116,7 +108,7 @@ test "very many branches with one successor in common take linear time" {
   branches = 100_000
   blocks = List.filled_by(branches, number => block("af", [number + 1, branches])) + [block("a")]
   routine = Routine { variables: scalars(6), blocks }
-  expect rewrite(routine, [0, 1, 2, 3, 4, 5], 1).cost(routine) == 2 * branches + 1
+  expect rewrite(routine, as_declared(routine), 1).cost(routine) == 2 * branches + 1
 }
 
 fn words(source: Block) -> List<Int> {
@@ -150,7 +142,7 @@ fn subsets(items: [Int]) -> List<List<Int>> {
 // those in another order, and can end a load above the best.
 test "no cases that begin at one word would do better by moving their loads together" {
   routine = any_switch(u64(each(0..1000)))
-  found = cost(routine)
+  found = rewritten_cost(routine)
   numbers = List.filled_by(routine.blocks.size, number => number)
   tail = routine.blocks.size - 2
   empty = numbers.filter(number => {

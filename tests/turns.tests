@@ -2,7 +2,7 @@
 
 import random
 import stepping { Routine }
-import ./machine { costs }
+import ./checked { checked_arrange, costs }
 import ./samples { written }
 
 fn loop_of(variables: [Text], uses: [Text]) -> Routine {
@@ -50,16 +50,17 @@ test "with a register for each two neighbors, no loop keeps a load for them" {
     (1, "", []),
   ])
 
-  expect costs(routine, pairs + taken + rng.below(3)).1 <= pairs + cost + 1
+  expect checked_arrange(routine, pairs + taken + rng.below(3)).declared_cost <= pairs + cost + 1
 }
 
 test "nor for taps that are read along their counter" {
   (stride, registers) = (each(1..=4), each(3..=5))
   taps = List.filled_by(registers * each(stride, stride + 1), tap => "x[i+{tap}]")
-  expect costs(loop_of(["x[2000]"], taps + ["i += {stride}"]), registers).1 <= registers
+  expect checked_arrange(loop_of(["x[2000]"], taps + ["i += {stride}"]), registers).declared_cost
+    <= registers
 }
 
 test "too few registers go to the words that they can free of a load" {
   routine = loop_of(["h[12]", "unused"] + names(6), elements(12) + names(6))
-  expect costs(routine, 4).1 == 1003
+  expect checked_arrange(routine, 4).declared_cost == 1003
 }
