@@ -58,7 +58,10 @@ test "two nested loops get code as cheap as rewrite's for the same layout" {
 
 // These cost 1,002 and 502 if the search only starts from the heaviest chains.
 test "a start from a shuffled order finds layouts that the chains miss" {
-  routine = each(looped_switch(5, "ab", ["ec", "d"], "de"), looped_switch(5, "a", ["b", "de"], "d"))
+  routine = each(
+    looped_switch("a b c d e", "a, b", ["e, c", "d"], "d, e"),
+    looped_switch("a b c d e", "a", ["b", "d, e"], "d"),
+  )
   expect arrange(routine, 2).cost == 2
 }
 

@@ -4,7 +4,7 @@ import stepping { Block, Instruction, Position, Routine, arrange, listing, rewri
 import ../bench/workloads { with_marks }
 import ./checked { checked_arrange }
 import ./machine { expect_runs_correctly }
-import ./samples { as_declared, marked_tangle, scalars, written }
+import ./samples { as_declared, loop_of, marked_tangle, scalars, written }
 
 fn peak_keeper() -> Routine {
   var routine = Routine {}
@@ -100,10 +100,6 @@ test "nor which of several faults is named" (routine: Routine, seed: u64) {
 
 const variables = "a b c x[4096] y[4096]"
 
-fn loop_of(instructions: Str) -> Routine {
-  written(variables, [(1000, instructions, [0, 1]), (1, "", [])])
-}
-
 test "nothing relies on a step or a change that may be skipped, in its block or the next" {
   (first, second, loads) = each(
     ("a", "? b", 1),
@@ -134,7 +130,7 @@ test "nor does the next time around a loop" {
     ("x[i], ? i += 1", 1000),
   )
 
-  expect checked_arrange(loop_of(instructions), 1).cost == loads
+  expect checked_arrange(loop_of(variables, instructions), 1).cost == loads
 }
 
 test "a register keeps up with a counter that its own conditional access moves" {
@@ -152,11 +148,11 @@ test "a register keeps up with a counter that its own conditional access moves" 
     ("? x[i] & set i", 1000),
   )
 
-  expect checked_arrange(loop_of(instructions), 1).cost == loads
+  expect checked_arrange(loop_of(variables, instructions), 1).cost == loads
 }
 
 test "another register on that counter is lost" {
-  expect checked_arrange(loop_of("x[i], ? y[i] & i += 1"), each(2, 4)).cost == 1001
+  expect checked_arrange(loop_of(variables, "x[i], ? y[i] & i += 1"), each(2, 4)).cost == 1001
 }
 
 test "the registers are shared around the accesses that can't step" {
@@ -168,7 +164,7 @@ test "the registers are shared around the accesses that can't step" {
     ("x[i] & i += 1, a, ? a, b, ? b, ? y[j] & j += 1, ? y[k] & k += -1", 5),
   )
 
-  expect checked_arrange(loop_of(instructions), registers).cost == registers
+  expect checked_arrange(loop_of(variables, instructions), registers).cost == registers
 }
 
 test "any routine runs correctly, whichever instructions are skipped" {

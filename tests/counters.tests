@@ -2,13 +2,9 @@
 
 import stepping { Routine, arrange, listing, rewrite }
 import ./checked { costs, rewritten_cost }
-import ./samples { Written, as_declared, written }
+import ./samples { as_declared, counted_loop, in_a_row, looped_switch, written }
 
-fn over_arrays(blocks: [Written]) -> Routine { written("x[4096] y[4096]", blocks) }
-
-fn loop_of(instructions: Str) -> Routine {
-  over_arrays([(1, "set i", [1]), (1000, instructions, [1, 2]), (1, "", [])])
-}
+const arrays = "x[4096] y[4096]"
 
 test "the load leaves a loop just where free steps keep up with the counter" {
   (instructions, loads) = each(
@@ -23,11 +19,11 @@ test "the load leaves a loop just where free steps keep up with the counter" {
     ("x[?], i += 1", 1000),
   )
 
-  expect costs(loop_of(instructions), each(1, 4)) == (loads, loads)
+  expect costs(counted_loop(arrays, instructions), each(1, 4)) == (loads, loads)
 }
 
 test "a rare path with no access gets the load" {
-  routine = over_arrays([
+  routine = written(arrays, [
     (1, "set i", [1]),
     (1000, "", [2, 3]),
     (900, "x[i]", [4]),
@@ -41,7 +37,7 @@ test "a rare path with no access gets the load" {
 }
 
 test "it does so too where a hotter access could step along that path" {
-  routine = over_arrays([
+  routine = written(arrays, [
     (1, "set i", [1]),
     (1000, "x[i]", [2, 3]),
     (900, "x[i]", [4]),
@@ -54,7 +50,7 @@ test "it does so too where a hotter access could step along that path" {
 }
 
 test "a load stays in the loop if moving it would lose a hotter step" {
-  routine = over_arrays([
+  routine = written(arrays, [
     (1, "set i", [1]),
     (1000, "x[i]", [2, 3]),
     (900, "x[i-1], set i", [3]),
@@ -67,7 +63,7 @@ test "a load stays in the loop if moving it would lose a hotter step" {
 
 test "a load leaves nested loops, as far as its counter keeps in step" {
   (between, loads) = each(("", 1), ("set j", 1), ("i += 3", 10), ("set i", 10))
-  routine = over_arrays([
+  routine = written(arrays, [
     (1, "set i", [1]),
     (10, "", [2]),
     (100, "", [3]),
@@ -81,7 +77,7 @@ test "a load leaves nested loops, as far as its counter keeps in step" {
 }
 
 test "a circular buffer loads in the prologue, and where its counter is set" {
-  routine = over_arrays([
+  routine = written(arrays, [
     (1000, "x[i], i += 1", [1, 2]),
     (10, "set i", [2]),
     (1000, "", [0, 3]),
@@ -98,7 +94,7 @@ test "an offset isn't checked against its array" {
 }
 
 test "an address may be below 0" {
-  expect costs(loop_of("x[i{each(-4..0)}], i += 1"), 1) == (1, 1)
+  expect costs(counted_loop(arrays, "x[i{each(-4..0)}], i += 1"), 1) == (1, 1)
 }
 
 test "the listing of a loop over an array" {
@@ -138,11 +134,11 @@ test "a filter keeps a register on each array that it can spare one for" {
 
 test "several registers follow one counter" {
   (registers, loads) = each((3, 3), (2, 2001), (1, 3000))
-  expect costs(loop_of("x[i], x[i+8], y[i], i += 1"), registers) == (loads, loads)
+  expect costs(counted_loop(arrays, "x[i], x[i+8], y[i], i += 1"), registers) == (loads, loads)
 }
 
 test "a register follows a counter that only moves on a side path" {
-  routine = over_arrays([
+  routine = written(arrays, [
     (1, "set i, set j", [1]),
     (1000, "x[i]", [2, 3]),
     (300, "y[j], j += 1", [3]),
@@ -156,71 +152,43 @@ test "a register follows a counter that only moves on a side path" {
 test "taps that are read against the counter get a register each" {
   taps = each(3..=8)
   instructions = List.filled_by(taps, tap => "x[i-{tap}]").join(",")
-  expect costs(loop_of("{instructions}, i += 1"), taps) == (taps, taps)
-}
-
-// The routine many times over, with new counters each time. It has to return from its last block.
-fn repeated(routine: Routine, times: Int) -> Routine {
-  var all = Routine { variables: routine.variables }
-  for _ in 0..times {
-    (blocks, counters) = (all.blocks.size, all.counters.size)
-    if blocks > 0 { all.blocks[blocks - 1].successors.push(blocks) }
-    all.blocks += routine.blocks
-    all.counters += routine.counters
-    for edit block in all.blocks[blocks..] {
-      for edit successor in block.successors { successor += blocks }
-      for edit instruction in block.instructions {
-        if edit instruction.operand is some(:counted(_, counter, _)) { counter += counters }
-        if edit instruction.change is some(:add(counter, _) | :set(counter)) { counter += counters }
-      }
-    }
-  }
-
-  all
-}
-
-// A loop that reads x[i], and then runs any one of these arms.
-fn switch_of(arms: [Text]) -> List<Written> {
-  tail = arms.size + 2
-  var blocks: List<Written> = [
-    (1, "", [1]),
-    (1000, "x[i]", List.filled_by(arms.size, at => at + 2)),
-  ]
-  for arm in arms { blocks.push((1000 / arms.size, arm, [tail])) }
-  blocks.extend([(1000, "i += 1", [1, tail + 1]), (1, "", [])])
-  blocks
+  expect costs(counted_loop(arrays, "{instructions}, i += 1"), taps) == (taps, taps)
 }
 
 // A loop that runs an inner one ten times around, and then writes y[n].
-fn nest_of(inner: Str) -> List<Written> {
-  [
+fn nest_of(inner: Str) -> Routine {
+  written(arrays, [
     (1, "", [1]),
     (100, "set i", [2]),
     (1000, inner, [2, 3]),
     (100, "y[n], n += 1", [1, 4]),
     (1, "", []),
-  ]
+  ])
 }
 
 test "each of many loops leaves a register alone for a colder path to keep" {
-  (blocks, registers, loads) = each(
+  filling: List<Text> = ["y[j] & j += 1", "y[k] & k += 1", "y[m] & m += 1", "y[n] & n += 1"]
+  mixed: List<Text> = ["x[?]", "x[?], y[j] & j += 1", "y[j] & j += 1, x[?]", "x[?]"]
+  in_step: List<Text> = ["x[?]", "x[?], y[i]", "y[i], x[?]", "x[?], y[i]"]
+  (one_loop, registers, loads) = each(
     (nest_of("x[i], x[i+8], y[i], i += 1"), 4, 301),
     (nest_of("x[i], x[i+8], y[i], i += 2"), 2, 3001),
     (nest_of("x[i], ? y[j] & j += 1, ? y[k] & k += -1, i += 1"), 4, 103),
     (nest_of("x[?], x[?], x[?], x[?], x[?], x[?]"), 2, 6001),
-    (switch_of(["y[j] & j += 1", "y[k] & k += 1", "y[m] & m += 1", "y[n] & n += 1"]), 5, 5),
-    (switch_of(["x[?]", "x[?], y[j] & j += 1", "y[j] & j += 1, x[?]", "x[?]"]), 3, 1002),
-    (switch_of(["x[?]", "x[?], y[i]", "y[i], x[?]", "x[?], y[i]"]), 3, 1252),
+    (looped_switch(arrays, "x[i]", filling, "i += 1"), 5, 5),
+    (looped_switch(arrays, "x[i]", mixed, "i += 1"), 3, 1002),
+    (looped_switch(arrays, "x[i]", in_step, "i += 1"), 3, 1252),
   )
 
   times = each(1, 50)
-  routine = repeated(over_arrays(blocks), times)
+  routine = in_a_row(List.filled(times, one_loop), own: :counters)
   expect rewritten_cost(routine, registers) == times * loads
 }
 
 // This runs out of time if any work is done for each counter in each block.
 test "thousands of loops with a counter each take linear time" {
   set_time_limit(120s)
-  routine = repeated(loop_of("x[i], y[i], i += 1"), 10_000)
+  one_loop = counted_loop(arrays, "x[i], y[i], i += 1")
+  routine = in_a_row(List.filled(10_000, one_loop), own: :counters)
   expect rewrite(routine, as_declared(routine), 2, effort: 1).cost(routine) == 2 * 10_000
 }

@@ -3,50 +3,22 @@
 import random
 import stepping { Instruction, Routine, rewrite }
 import ./checked { checked_arrange, costs }
-import ./samples { any_switch, as_declared, looped_switch, written }
+import ./samples { any_switch, as_declared, counted_loop, in_a_row, looped_switch }
 
-// One routine after another, each of which has to return from its last block. They share their
-// counters, and unless each has its own, the first one's variables.
-fn in_a_row(routines: [Routine], has_own_variables: Bool) -> Routine {
-  var all = Routine {}
-  for routine in routines {
-    (blocks, variables) = (all.blocks.size, if has_own_variables { all.variables.size } else { 0 })
-    if blocks > 0 { all.blocks[blocks - 1].successors.push(blocks) }
-    if blocks == 0 or has_own_variables { all.variables += routine.variables }
-    all.counters.grow_to(routine.counters.size, "i")
-    all.blocks += routine.blocks
-    for edit block in all.blocks[blocks..] {
-      for edit successor in block.successors { successor += blocks }
-      for edit instruction in block.instructions {
-        if edit instruction.operand
-            is some(:word(used, _) | :indexed(used) | :counted(used, _, _)) {
-          used += variables
-        }
-      }
-    }
-  }
-
-  all
-}
-
-fn filter_of(instructions: Str) -> Routine {
-  written("x[2000] y[2000] a b c", [(1, "set i", [1]), (1000, instructions, [1, 2]), (1, "", [])])
-}
+const filter_variables = "x[2000] y[2000] a b c"
 
 test "filters in a row cost at most 6 each" {
   copies = each(1, 2, 50)
-  filter = filter_of("x[i], a, x[i-1], b, x[i-2], c, y[i] & i += 1")
-  expect checked_arrange(
-    in_a_row(List.filled(copies, filter), has_own_variables: false),
-    6,
-  ).declared_cost <= 6 * copies
+  filter = counted_loop(filter_variables, "x[i], a, x[i-1], b, x[i-2], c, y[i] & i += 1")
+  routine = in_a_row(List.filled(copies, filter), own: :nothing)
+  expect checked_arrange(routine, 6).declared_cost <= 6 * copies
 }
 
 test "loops on scalars in a row cost 2 each" {
   set_time_limit(120s)
   (copies, registers) = each((1, 2), (2, 2), (10, 2), (200, 2), (200, 8))
-  routines = List.filled(copies, looped_switch(6, "d", ["fc", "ffe"], "bb"))
-  expect checked_arrange(in_a_row(routines, has_own_variables: true), registers).cost == 2 * copies
+  routines = List.filled(copies, looped_switch("a b c d e f", "d", ["f, c", "f, f, e"], "b, b"))
+  expect checked_arrange(in_a_row(routines, own: :variables), registers).cost == 2 * copies
 }
 
 // A filter, or a switch in a loop, with an empty block before and after it.
@@ -55,7 +27,7 @@ fn any_loop(edit rng: random.Rng) -> Routine {
 
   words = ["a", "b", "c", "x[i]", "x[i-1]", "x[i+1]", "y[i]", "y[0]", "y[1]", "x[?]", "? a"]
   uses = List.filled_by(rng.between(3, 8), _ => words[rng.below(words.size)])
-  filter_of("{uses.join(",")}, i += 1")
+  counted_loop(filter_variables, "{uses.join(",")}, i += 1")
 }
 
 test "no loops cost more in a row than apart, for the pass's layout or a given one" {
@@ -63,7 +35,7 @@ test "no loops cost more in a row than apart, for the pass's layout or a given o
   registers = rng.between(1, 5)
   routines = List.filled_by(10, _ => any_loop(edit rng))
   apart = routines.map(routine => costs(routine, registers))
-  (cost, declared_cost) = costs(in_a_row(routines, has_own_variables: true), registers)
+  (cost, declared_cost) = costs(in_a_row(routines, own: :variables), registers)
   expect cost <= apart.sum(each => each.0)
   expect declared_cost <= apart.sum(each => each.1)
 }
@@ -72,7 +44,7 @@ test "nor do copies of a loop that share its variables" {
   var rng = random.new(u64(each(0..40)))
   (registers, routine) = (rng.between(1, 5), any_loop(edit rng))
   alone = costs(routine, registers)
-  together = costs(in_a_row(List.filled(8, routine), has_own_variables: false), registers)
+  together = costs(in_a_row(List.filled(8, routine), own: :nothing), registers)
   expect together.0 <= 8 * alone.0
   expect together.1 <= 8 * alone.1
 }
@@ -87,7 +59,7 @@ test "code between the loops adds at most a load for each of its own accesses" {
     routine.blocks[0].instructions += uses
   }
 
-  (cost, declared_cost) = costs(in_a_row(routines, has_own_variables: true), registers)
+  (cost, declared_cost) = costs(in_a_row(routines, own: :variables), registers)
   expect cost <= apart.sum(each => each.0 + 3)
   expect declared_cost <= apart.sum(each => each.1 + 3)
 }
@@ -99,6 +71,6 @@ fn cost_with_one_register(routine: Routine) -> Int {
 test "no loop gets in the way of moving another's loads" {
   var rng = random.new(u64(each(0..500)))
   routines = List.filled_by(10, _ => any_switch(rng.next()))
-  expect cost_with_one_register(in_a_row(routines, has_own_variables: true))
+  expect cost_with_one_register(in_a_row(routines, own: :variables))
     <= routines.sum(cost_with_one_register)
 }

@@ -31,25 +31,36 @@ pub fn on_scalars(count: Int, take blocks: List<Block>) -> Routine {
 
 pub fn straight(variables: Int, letters: Str) -> Routine { on_scalars(variables, [block(letters)]) }
 
-// A loop that runs 1,000 times, through its head, one of its arms and its tail. The head is block
-// 1, and the arms come next. They share the runs equally.
-pub fn looped_switch(variables: Int, head: Str, arms: [Text], tail: Str) -> Routine {
-  end = arms.size + 2
-  var blocks: List<Block> = [block("", [1])]
-  blocks.push(block(head, List.filled_by(arms.size, at => at + 2), 1000))
-  for arm in arms { blocks.push(block(arm, [end], 1000 / arms.size)) }
-  blocks.extend([block(tail, [1, end + 1], 1000), block("")])
-  Routine { variables: scalars(variables), blocks }
+// The loops below take their variables and instructions as `written` does, and run 1,000 times.
+
+// A loop of one block, at the very start of its routine.
+pub fn loop_of(variables: Str, instructions: Str) -> Routine {
+  written(variables, [(1000, instructions, [0, 1]), (1, "", [])])
+}
+
+// The same, after a block that sets the counter i.
+pub fn counted_loop(variables: Str, instructions: Str) -> Routine {
+  written(variables, [(1, "set i", [1]), (1000, instructions, [1, 2]), (1, "", [])])
+}
+
+// A loop through its head, one of its arms and its tail. The head is block 1, and the arms come
+// next. They share the runs equally.
+pub fn looped_switch(variables: Str, head: Str, arms: [Text], tail: Str) -> Routine {
+  (end, cases) = (arms.size + 2, List.filled_by(arms.size, at => at + 2))
+  var blocks: List<Written> = [(1, "", [1]), (1000, head, cases)]
+  for arm in arms { blocks.push((1000 / arms.size, arm, [end])) }
+  blocks.extend([(1000, tail, [1, end + 1]), (1, "", [])])
+  written(variables, blocks)
 }
 
 // A loop like that, whose arms have their own frequencies. The head may name an arm twice, an arm
 // may fall through to the next, and any block may be empty.
 pub fn any_switch(seed: u64) -> Routine {
   var rng = random.new(seed)
-  variables = rng.between(3, 6)
-  ends = List.filled_by(2, _ => any_letters(edit rng, variables, 2 * rng.below(2)))
-  arms = List.filled_by(rng.between(2, 7), _ => any_letters(edit rng, variables, rng.below(4)))
-  var routine = looped_switch(variables, ends[0], arms, ends[1])
+  names = scalars(rng.between(3, 6)).map(variable => variable.name)
+  ends = List.filled_by(2, _ => any_uses(edit rng, names, 2 * rng.below(2)))
+  arms = List.filled_by(rng.between(2, 7), _ => any_uses(edit rng, names, rng.below(4)))
+  var routine = looped_switch(names.join(" "), ends[0], arms, ends[1])
 
   var runs = 0, fallen = 0
   for arm in 2..arms.size + 2 {
@@ -67,9 +78,43 @@ pub fn any_switch(seed: u64) -> Routine {
   routine
 }
 
-fn any_letters(edit rng: random.Rng, variables: Int, count: Int) -> Text {
-  names = scalars(variables)
-  List.filled_by(count, _ => names[rng.below(variables)].name).join("")
+fn any_uses(edit rng: random.Rng, names: [Text], count: Int) -> Text {
+  List.filled_by(count, _ => names[rng.below(names.size)]).join(",")
+}
+
+// What each routine in a row has to itself.
+pub type Own = nothing | variables | counters
+
+// One routine after another, each of which has to return from its last block. Shared variables are
+// those of the first one.
+pub fn in_a_row(routines: [Routine], own: Own) -> Routine {
+  var all = Routine {}
+  for routine in routines {
+    blocks = all.blocks.size
+    variables = if own == :variables { all.variables.size } else { 0 }
+    counters = if own == :counters { all.counters.size } else { 0 }
+    if blocks > 0 { all.blocks[blocks - 1].successors.push(blocks) }
+    if blocks == 0 or own == :variables { all.variables += routine.variables }
+    all.counters.grow_to(counters + routine.counters.size, "i")
+    all.blocks += routine.blocks.map(each => renumbered(each, blocks, variables, counters))
+  }
+
+  all
+}
+
+// The block, for a routine that has this many more blocks, variables and counters before its own.
+fn renumbered(take moved: Block, blocks: Int, variables: Int, counters: Int) -> Block {
+  for edit successor in moved.successors { successor += blocks }
+  for edit instruction in moved.instructions {
+    if edit instruction.operand is some(:word(used, _) | :indexed(used) | :counted(used, _, _)) {
+      used += variables
+    }
+
+    if edit instruction.operand is some(:counted(_, counter, _)) { counter += counters }
+    if edit instruction.change is some(:add(counter, _) | :set(counter)) { counter += counters }
+  }
+
+  moved
 }
 
 // A routine with arrays and any jumps at all, so it may have loops with two entries, jumps to its

@@ -5,12 +5,12 @@ import ../bench/workloads { nested_loops }
 import ./samples { any_switch, as_declared, looped_switch }
 
 test "a loop that needs two loads with two registers needs no more with more" {
-  routine = looped_switch(6, "d", ["fc", "ffe"], "bb")
+  routine = looped_switch("a b c d e f", "d", ["f, c", "f, f, e"], "b, b")
   expect arrange(routine, each(2, 3, 4, 5, 6, 7, 8, 9, 256)).cost <= 2
 }
 
 test "nor does a switch in declaration order that needs four loads with four" {
-  routine = looped_switch(6, "f", ["bcd", "bcd", "d", "bef"], "ea")
+  routine = looped_switch("a b c d e f", "f", ["b, c, d", "b, c, d", "d", "b, e, f"], "e, a")
   registers = each(4, 5, 8, 9, 256)
   expect rewrite(routine, as_declared(routine), registers).cost(routine) <= 4
   expect arrange(routine, registers).declared_cost <= 4

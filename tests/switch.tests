@@ -5,14 +5,14 @@ import ./checked { rewritten, rewritten_cost }
 import ./samples { any_switch, as_declared, block, looped_switch, scalars }
 
 test "cases that all begin at one word have it loaded before the loop" {
-  routine = looped_switch(3, "", List<Text>.filled(9, "ab") + ["abc"], "")
+  routine = looped_switch("a b c", "", List<Text>.filled(9, "a, b") + ["a, b, c"], "")
   code = rewritten(routine)
   expect code.cost(routine) == 101
   expect code.blocks[11].preloads == [Pointer { register: 0, address: 0 }]
 }
 
 test "they do so too when another case begins elsewhere" {
-  routine = looped_switch(5, "", ["cc", "cde", "c", "edd"], "")
+  routine = looped_switch("a b c d e", "", ["c, c", "c, d, e", "c", "e, d, d"], "")
   code = rewritten(routine)
   expect code.cost(routine) == 501
   expect code.blocks.map(each => each.load_count()) == [1, 0, 0, 1, 0, 1, 0, 0]
@@ -20,7 +20,7 @@ test "they do so too when another case begins elsewhere" {
 }
 
 test "the loads stay in the cases if it would cost more to move them" {
-  expect rewritten_cost(looped_switch(3, "", ["abc", "abc"], "")) == 1000
+  expect rewritten_cost(looped_switch("a b c", "", ["a, b, c", "a, b, c"], "")) == 1000
 }
 
 test "each branch steps toward the cases that run most often between them" {
@@ -78,7 +78,7 @@ test "a group can gain by a load that has been moved out of a loop" {
 }
 
 test "a case that a hot loop falls into doesn't hold the others back" {
-  var routine = looped_switch(4, "", ["d", "abc"] + List<Text>.filled(8, "ab"), "")
+  var routine = looped_switch("a b c d", "", ["d", "a, b, c"] + List<Text>.filled(8, "a, b"), "")
   inner = routine.blocks.size
   routine.blocks.push(block("d", [inner, 4], 100_000))
   routine.blocks[2].successors = [inner]

@@ -1,13 +1,8 @@
 // Loops that use their words in turn, where each register can step between two of them.
 
 import random
-import stepping { Routine }
 import ./checked { checked_arrange, costs }
-import ./samples { written }
-
-fn loop_of(variables: [Text], uses: [Text]) -> Routine {
-  written(variables.join(" "), [(1000, uses.join(","), [0, 1]), (1, "", [])])
-}
+import ./samples { loop_of, written }
 
 fn names(count: Int) -> List<Text> { List.filled_by(count, number => "v{number}") }
 
@@ -16,11 +11,11 @@ fn elements(count: Int) -> List<Text> { List.filled_by(count, number => "h[{numb
 test "scalars in turn need a register for each two" {
   registers = each(3, 4, 8)
   words = names(2 * registers)
-  expect costs(loop_of(words, words), registers) == (registers, registers)
+  expect costs(loop_of(words.join(" "), words.join(",")), registers) == (registers, registers)
 }
 
 test "so do an array's elements" {
-  expect costs(loop_of(["h[8]"], elements(8)), each(4, 8)) == (4, 4)
+  expect costs(loop_of("h[8]", elements(8).join(",")), each(4, 8)) == (4, 4)
 }
 
 // A register can always get from either of two neighbors to the other.
@@ -56,11 +51,11 @@ test "with a register for each two neighbors, no loop keeps a load for them" {
 test "nor for taps that are read along their counter" {
   (stride, registers) = (each(1..=4), each(3..=5))
   taps = List.filled_by(registers * each(stride, stride + 1), tap => "x[i+{tap}]")
-  expect checked_arrange(loop_of(["x[2000]"], taps + ["i += {stride}"]), registers).declared_cost
-    <= registers
+  routine = loop_of("x[2000]", "{taps.join(",")}, i += {stride}")
+  expect checked_arrange(routine, registers).declared_cost <= registers
 }
 
 test "too few registers go to the words that they can free of a load" {
-  routine = loop_of(["h[12]", "unused"] + names(6), elements(12) + names(6))
+  routine = loop_of("h[12] unused {names(6).join(" ")}", (elements(12) + names(6)).join(","))
   expect checked_arrange(routine, 4).declared_cost == 1003
 }
