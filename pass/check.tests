@@ -105,7 +105,7 @@ type Damage =
   | lost_instruction
   | lost_block
 
-test "damage to the rest of the code is refused" {
+test "code that's damaged outside its accesses is refused" {
   var code = sample_code()
   match each(Damage.all) {
     :no_prologue => code.prologue.clear()

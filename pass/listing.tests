@@ -2,7 +2,7 @@ import ./code { CodeInstruction }
 import ./layout { Layout }
 import ./routine { Instruction, Variable }
 
-test "each kind of line" {
+test "the listing prints each kind of line" {
   routine = Routine {
     variables: [Variable { name: "sum" }, Variable { name: "taps", size: 2 }],
     blocks: [
@@ -61,7 +61,7 @@ test "each kind of line" {
     """
 }
 
-test "each kind of line that names a counter" {
+test "the listing prints each kind of line that names a counter" {
   instructions: List<Instruction> = [
     Instruction.counted("load", 0, 1, -1),
     Instruction.counted("add", 0, 1).then_add(0, -2),

@@ -16,7 +16,7 @@ fn saving(order: [Int], pairs: Pairs) -> Int {
   total
 }
 
-test "it gives up a heavy pair that the greedy chains took, for two lighter ones" {
+test "polishing gives up a heavy pair that the greedy chains took, for two lighter ones" {
   blocks = [
     block("ab", [], 6),
     block("ac", [], 5),
@@ -32,7 +32,7 @@ test "it gives up a heavy pair that the greedy chains took, for two lighter ones
   expect saving(order, pairs) == 18
 }
 
-test "it never loses a variable or any weight" (seed: u64) {
+test "polishing never loses a variable or any weight" (seed: u64) {
   routine = tangled(seed)
   pairs = pairs_of(routine)
   var order = declaration_order(routine.variables), rng = random.new(seed)

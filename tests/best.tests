@@ -53,7 +53,7 @@ test "on small straight runs, no layout and choice of registers beats the search
   expect arrange(routine, registers).cost == best
 }
 
-test "nor with conditional accesses" {
+test "with conditional accesses, no layout and choice of registers beats the search" {
   (registers, seed) = (each(1, 2, 3), each(0..10))
   var rng = random.new(u64(seed))
   (uses, marked) = (List.filled_by(14, _ => rng.below(5)), List.filled_by(5, _ => rng.below(14)))

@@ -45,7 +45,7 @@ test "keeping a peak" {
     """
 }
 
-test "with one register it keeps its marks, and a second mark changes nothing" {
+test "the code keeps a routine's marks, and a second mark changes nothing" {
   var routine = peak_keeper()
   arranged = arrange(routine, 1)
   expect arranged.cost == 16
@@ -94,7 +94,7 @@ fn refusal(routine: Routine) -> Text? {
   none
 }
 
-test "nor which of several faults is named" (routine: Routine, seed: u64) {
+test "a mark doesn't change which of several faults is named" (routine: Routine, seed: u64) {
   expect refusal(with_marks(routine, seed)) == refusal(routine)
 }
 
@@ -120,7 +120,7 @@ test "nothing relies on a step or a change that may be skipped, in its block or 
   expect checked_arrange(written(variables, [(1, first, [1]), (1, second, [])]), 1).cost == loads
 }
 
-test "nor does the next time around a loop" {
+test "a loop's next turn doesn't rely on a step or a change that may be skipped" {
   (instructions, loads) = each(
     ("? a", 1),
     ("a, ? b, b", 1),
@@ -151,7 +151,7 @@ test "a register keeps up with a counter that its own conditional access moves" 
   expect checked_arrange(loop_of(variables, instructions), 1).cost == loads
 }
 
-test "another register on that counter is lost" {
+test "a register loses a counter that another register's conditional access moves" {
   expect checked_arrange(loop_of(variables, "x[i], ? y[i] & i += 1"), each(2, 4)).cost == 1001
 }
 

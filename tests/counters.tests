@@ -36,7 +36,7 @@ test "a rare path with no access gets the load" {
   expect arrange(routine, 1).code.blocks.map(each => each.preloads.size) == [1, 0, 0, 1, 0, 0]
 }
 
-test "it does so too where a hotter access could step along that path" {
+test "a rare path gets the load even where a hotter access could step along it" {
   routine = written(arrays, [
     (1, "set i", [1]),
     (1000, "x[i]", [2, 3]),

@@ -22,13 +22,13 @@ test "a tangle of hundreds of blocks and variables gets code" {
   expect_gets_code(tangled(seed + u64(10 * registers), 600, 300), registers, seed)
 }
 
-test "so does one with counters" {
+test "a large tangle with counters gets code" {
   set_time_limit(120s)
   registers = each(1, 3, 9)
   expect_gets_code(counted_tangle(u64(registers), 600, 300), registers, 1)
 }
 
-test "and one with conditional instructions" {
+test "a large tangle with conditional instructions gets code" {
   set_time_limit(120s)
   registers = each(1, 3, 9)
   expect_gets_code(marked_tangle(u64(registers), 600, 300), registers, 1)
@@ -45,7 +45,7 @@ test "any number of registers gets code" (seed: u64, registers: RegisterCount) {
   expect_gets_code(tangled(seed, 30, 30), registers, seed)
 }
 
-test "so does any number with counters" (seed: u64, registers: RegisterCount) {
+test "any number of registers gets code with counters" (seed: u64, registers: RegisterCount) {
   expect_gets_code(counted_tangle(seed), registers, seed)
 }
 

@@ -40,7 +40,7 @@ test "no loops cost more in a row than apart, for the pass's layout or a given o
   expect declared_cost <= apart.sum(each => each.1)
 }
 
-test "nor do copies of a loop that share its variables" {
+test "copies of a loop that share its variables cost no more in a row than apart" {
   var rng = random.new(u64(each(0..40)))
   (registers, routine) = (rng.between(1, 5), any_loop(edit rng))
   alone = costs(routine, registers)

@@ -46,7 +46,7 @@ test "the costs are within 2% of those recorded" {
   expect cost * 98 / 100 <= results.sum(each => each.cost) <= cost * 102 / 100
 }
 
-test "so are those of loops with counters" {
+test "the costs of loops with counters are within 2% of those recorded" {
   set_time_limit(120s)
   (registers, cost) = each((1, 734_510), (2, 467_693), (4, 265_775))
   total = List.filled_by(60, seed => arrange(counted_loops(1, u64(seed)), registers).cost).sum()

@@ -22,7 +22,7 @@ test "a rare, empty arm gets the load" {
   expect code.prologue.size == 1 and code.blocks[2].preloads.size == 1
 }
 
-test "it doesn't cost a conditional access in the hot arm a load" {
+test "a rare, empty arm doesn't cost a conditional access in the hot arm a load" {
   expect costs(if_with_rare_else("", "? a"), 1) == (1001, 1001)
 }
 
@@ -37,11 +37,11 @@ fn skipping_switch(cases: Int, further: Int, extra: Int = 0) -> Routine {
   written("x[2000]", blocks)
 }
 
-test "so does the one case that moves a counter further, whichever it is" {
+test "the one case that moves a counter further gets the load, whichever it is" {
   expect costs(skipping_switch(10, each(1..=10)), 1) == (101, 101)
 }
 
-test "even if it's the commonest case, or one of 100" {
+test "a case that moves a counter further gets the load, even as the commonest, or one of 100" {
   expect costs(skipping_switch(10, 6, extra: 1), 1) == (102, 102)
   expect costs(skipping_switch(100, 1), 1) == (101, 101)
 }
@@ -98,7 +98,7 @@ test "rare paths that use nothing never cost the usual ones a load" {
   expect checked_arrange(looped(blocks), registers).declared_cost <= registers + rare_runs
 }
 
-test "nor do rare cases that do something else to a counter" {
+test "rare cases that do something else to a counter never cost the usual ones a load" {
   var rng = random.new(u64(each(0..300))), rare_runs = 0
   (registers, switches) = (rng.between(1, 2), rng.between(1, 3))
 

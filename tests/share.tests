@@ -16,7 +16,7 @@ test "the registers stay in place around a loop" {
   expect rewritten_cost(on_scalars(26, [block("aeimbfjn", [0, 1], 100), block("")]), 4) == 4
 }
 
-test "they do so too in a loop that few calls reach" {
+test "the registers stay in place around a loop that few calls reach" {
   calls = each(1, 99, 100, 1000)
   routine = Routine {
     variables: scalars(4),

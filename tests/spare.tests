@@ -9,7 +9,7 @@ test "a loop that needs two loads with two registers needs no more with more" {
   expect arrange(routine, each(2, 3, 4, 5, 6, 7, 8, 9, 256)).cost <= 2
 }
 
-test "nor does a switch in declaration order that needs four loads with four" {
+test "a switch that needs four loads in declaration order needs no more with spare registers" {
   routine = looped_switch("a b c d e f", "f", ["b, c, d", "b, c, d", "d", "b, e, f"], "e, a")
   registers = each(4, 5, 8, 9, 256)
   expect rewrite(routine, as_declared(routine), registers).cost(routine) <= 4

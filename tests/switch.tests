@@ -11,7 +11,7 @@ test "cases that all begin at one word have it loaded before the loop" {
   expect code.blocks[11].preloads == [Pointer { register: 0, address: 0 }]
 }
 
-test "they do so too when another case begins elsewhere" {
+test "most cases have their first word loaded before the loop, though one begins elsewhere" {
   routine = looped_switch("a b c d e", "", ["c, c", "c, d, e", "c", "e, d, d"], "")
   code = rewritten(routine)
   expect code.cost(routine) == 501

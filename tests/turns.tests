@@ -14,7 +14,7 @@ test "scalars in turn need a register for each two" {
   expect costs(loop_of(words.join(" "), words.join(",")), registers) == (registers, registers)
 }
 
-test "so do an array's elements" {
+test "an array's elements in turn need a register for each two" {
   expect costs(loop_of("h[8]", elements(8).join(",")), each(4, 8)) == (4, 4)
 }
 
@@ -48,7 +48,7 @@ test "with a register for each two neighbors, no loop keeps a load for them" {
   expect checked_arrange(routine, pairs + taken + rng.below(3)).declared_cost <= pairs + cost + 1
 }
 
-test "nor for taps that are read along their counter" {
+test "with enough registers, no loop keeps a load for taps that are read along their counter" {
   (stride, registers) = (each(1..=4), each(3..=5))
   taps = List.filled_by(registers * each(stride, stride + 1), tap => "x[i+{tap}]")
   routine = loop_of("x[2000]", "{taps.join(",")}, i += {stride}")
