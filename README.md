@@ -32,7 +32,7 @@ fn main() {
 
 That prints the following, where `*ar0+` is an access through register 0, which then steps up.
 
-```
+```text
 memory:
   0: sample
   1: sum
@@ -100,13 +100,34 @@ fn main() {
 
   arranged = stepping.arrange(routine, registers: 4)
   Console.print(stepping.listing(routine, arranged.code))
-  Console.print("{arranged.cost} loads")
+
+  // For comparison, write each counted access as a plain index.
+  for edit block in routine.blocks {
+    for edit each in block.instructions {
+      if each.operand is some(:counted(array, _, _)) { each.operand = :indexed(array) }
+    }
+  }
+
+  plain = stepping.arrange(routine, registers: 4)
+  Console.print("{arranged.cost} loads, against {plain.cost} with plain indexes")
 }
 ```
 
-It costs 514 loads, against 16,641 with plain indexes. This part of the listing has the inner loop, which needs none.
+In what it prints, block 2 is the inner loop, which needs no load.
 
-```
+```text
+memory:
+  0: h[32]
+  32: x[287]
+  319: y[256]
+  575: sum
+  576: gain
+block 0:
+  start
+  ; n = ?
+  ar2 = 575
+  ar3 = 319 + n
+  goto block 1
 block 1:
   zero *ar2       ; sum
   start
@@ -123,6 +144,16 @@ block 2:
   ; j += -1
   acc *ar2        ; sum
   goto block 2 or block 3
+block 3:
+  take *ar2+      ; sum
+  mul *ar2-       ; gain
+  put *ar3+       ; y[n]
+  ; n += 1
+  goto block 1 or block 4
+block 4:
+  return
+
+514 loads, against 16641 with plain indexes
 ```
 
 ### Conditional instructions
@@ -143,13 +174,21 @@ fn main() {
   ]
 
   routine.blocks = [Block { instructions, successors: [0, 1], frequency: 8 }, Block {}]
-  Console.print(stepping.listing(routine, stepping.arrange(routine, registers: 2).code))
+  arranged = stepping.arrange(routine, registers: 2)
+  Console.print(stepping.listing(routine, arranged.code))
+  Console.print("{arranged.cost} loads, and {arranged.declared_cost} in declaration order")
 }
 ```
 
-Its two loads are in the prologue, and this is its loop.
+Both of its loads are in the prologue. The listing puts a `?` before a conditional instruction.
 
-```
+```text
+memory:
+  0: x[8]
+  8: top
+prologue:
+  ar0 = 0 + i
+  ar1 = 8
 block 0:
   take *ar0+      ; x[i]
   ; i += 1
@@ -158,6 +197,10 @@ block 0:
   ? count
   ; n += 1
   goto block 0 or block 1
+block 1:
+  return
+
+2 loads, and 2 in declaration order
 ```
 
 Skipping an instruction skips its step and its change of a counter too, but not a load before it. The code has to be right either way, so a mark can cost loads:

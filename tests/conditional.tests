@@ -6,47 +6,9 @@ import ./checked { checked_arrange }
 import ./machine { expect_runs_correctly }
 import ./samples { as_declared, loop_of, marked_tangle, scalars, written }
 
-fn peak_keeper() -> Routine {
-  var routine = Routine {}
-  (x, top) = (routine.declare("x", size: 8), routine.declare("top"))
-  (i, n) = (routine.declare_counter("i"), routine.declare_counter("n"))
-  instructions: List<Instruction> = [
-    Instruction.counted("take", x, i).then_add(i, 1),
-    Instruction.on("cmp", top),
-    Instruction.on("store", top).conditional(),
-    Instruction { operation: "count" }.conditional().then_add(n, 1),
-  ]
-
-  routine.blocks = [Block { instructions, successors: [0, 1], frequency: 8 }, Block {}]
-  routine
-}
-
-test "keeping a peak" {
-  arranged = arrange(peak_keeper(), 2)
-  expect (arranged.cost, arranged.declared_cost) == (2, 2)
-  expect listing(peak_keeper(), arranged.code) == """
-    memory:
-      0: x[8]
-      8: top
-    prologue:
-      ar0 = 0 + i
-      ar1 = 8
-    block 0:
-      take *ar0+      ; x[i]
-      ; i += 1
-      cmp *ar1        ; top
-      ? store *ar1    ; top
-      ? count
-      ; n += 1
-      goto block 0 or block 1
-    block 1:
-      return
-
-    """
-}
-
 test "the code keeps a routine's marks, and a second mark changes nothing" {
-  var routine = peak_keeper()
+  instructions = "x[i] & i += 1, top, ? top, ? n += 1"
+  var routine = written("x[8] top", [(8, instructions, [0, 1]), (1, "", [])])
   arranged = arrange(routine, 1)
   expect arranged.cost == 16
   for code in [arranged.code, rewrite(routine, [1, 0], 1)] {

@@ -1,6 +1,7 @@
 // How registers follow counters.
 
 import stepping { Routine, arrange, listing, rewrite }
+import ../bench/filters { without_counters }
 import ./checked { costs, rewritten_cost }
 import ./samples { as_declared, counted_loop, in_a_row, looped_switch, written }
 
@@ -130,6 +131,7 @@ test "a filter keeps a register on each array that it can spare one for" {
 
   (registers, loads) = each((4, 514), (3, 769), (2, 16_641))
   expect costs(routine, registers) == (loads, loads)
+  expect arrange(without_counters(routine), 4).cost == 16_641
 }
 
 test "several registers follow one counter" {
