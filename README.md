@@ -1,9 +1,19 @@
 # stepping
 
-A compiler pass, as a Stet package, for a signal processor that reaches memory only through address registers. After an access, its register can step up or down by one for free. Any longer move costs a load. Give the pass a routine, and it returns a layout for the variables and the rewritten code, with as few loads as its search can find.
+This Stet package is a compiler pass for a signal processor that reaches memory only through address registers. Just after an access, the register that it used can step up or down by one for free. Any other move of a register costs an extra instruction, which is called a load. You give the pass a routine, and it returns a layout for the variables and the rewritten code, with as few loads as its search can find.
+
+- [Using it](#using-it)
+- [The calls](#the-calls)
+- [Stepping through an array](#stepping-through-an-array)
+- [Conditional instructions](#conditional-instructions)
+- [What's proved, and what's only tested](#whats-proved-and-whats-only-tested)
+- [How it searches](#how-it-searches)
+- [Where the search falls short](#where-the-search-falls-short)
+- [How long it takes](#how-long-it-takes)
+- [Working on the package](#working-on-the-package)
 
 ## Using it
-Add this folder to your project with `stet add DIR dsp/stepping`.
+Add this folder to your project with `stet add DIR dsp/stepping`. Then save this program as src/main.stet, and run it with `stet run src/main.stet`.
 
 ```stet
 import dsp/stepping { Block, Instruction, Routine }
@@ -30,7 +40,7 @@ fn main() {
 }
 ```
 
-That prints the following, where `*ar0+` is an access through register 0, which then steps up.
+That prints the following, where `*ar0+` is an access through register 0, which then steps up. The 201 is the cost with the variables in the order that they were declared.
 
 ```text
 memory:
@@ -51,8 +61,28 @@ block 1:
 2 loads, down from 201
 ```
 
-### Stepping through an array
-A plain index needs a load each time. If you say how an index moves, by naming a counter, a register can follow it by free steps. This is a 32-tap filter over 256 samples.
+[demo/main.stet](demo/main.stet) arranges a biquad filter for two registers, and is a good file to start from:
+
+    stet build demo/main.stet -o tmp/demo && tmp/demo
+
+## The calls
+| Call | What it does |
+|-|-|
+| `arrange(routine, registers, effort = 4)` | It chooses a layout, and returns the `code`, its `cost`, and the `declared_cost` of declaration order. |
+| `rewrite(routine, order, registers, effort = 4)` | It returns the code for an order of the variables that you choose, from the lowest address up. |
+| `listing(routine, code)` | It returns the layout and the code as text. |
+
+**The listing is only for reading, so a compiler should emit from the returned code.** The listing doesn't escape names. For example, an operation named `? store` prints just as a conditional `store` does, and a counter named `index` prints as a plain index does.
+
+- A routine ([pass/routine.stet](pass/routine.stet)) starts at block 0, and may have any jumps. Each instruction uses at most one word: a scalar, a fixed element as in `Instruction.on("add", history, 3)`, an array at a run-time index, or an array at a counter plus an offset, as in `Instruction.counted("add", x, i, -1)` for x[i-1].
+- A counter is a whole number that never wraps, and may hold anything when the routine is called. An instruction may change one, after its access: `then_add` adds a fixed amount, and `then_set` gives it a value that the pass doesn't know. Mark every change, or the code will reach the wrong words. A second `then_add` or `then_set` on one instruction panics.
+- The code ([pass/code.stet](pass/code.stet)) has the same blocks and instructions, with a register, a step and perhaps a load for each access. Emit its `prologue` and each block's `preloads` too. If one of those has a `counter`, or an access's load is `:counted(number, counter)`, the load adds that counter's value at that moment. Each instruction keeps its `change` and its mark, `is_conditional`. Emit an access's load as an instruction of its own, with no condition. `code.layout.addresses` has each variable's first word.
+- A cost is the number of loads that run, by your blocks' frequencies and the routine's `calls`. Loads cost nothing in a block whose frequency is 0, so give it 1 if you still want it to have few.
+- The processor has from 1 to 256 registers, since an instruction names one in a byte. A frequency is from 0 to 2^32 - 1, and a size or an effort from 1 to that. An offset or an amount can be that far from 0 either way. A number outside its type panics where you pass it, so scale a larger profile down first.
+- A routine that has no blocks, or names something that it doesn't have, fails with `Malformed`. A bad order fails with `NotAnOrder`.
+
+## Stepping through an array
+A plain index needs a load each time. If you say how an index moves, by naming a counter, a register can follow it by free steps. This example is a 32-tap filter over 256 samples.
 
 ```stet
 import dsp/stepping { Block, Instruction, Routine }
@@ -156,7 +186,7 @@ block 4:
 514 loads, against 16641 with plain indexes
 ```
 
-### Conditional instructions
+## Conditional instructions
 Mark an instruction with `conditional()` if the processor may skip it. This loop keeps a peak, and counts how often it rises.
 
 ```stet
@@ -203,69 +233,9 @@ block 1:
 2 loads, and 2 in declaration order
 ```
 
-Skipping an instruction skips its step and its change of a counter too, but not a load before it. The code has to be right either way, so a mark can cost loads:
+A conditional instruction is run or skipped each time, regardless of any other. Skipping it skips its step and its change of a counter too, but not a load before it. The code has to be right either way, so a mark can cost loads:
 - A conditional access doesn't step, unless the same instruction adds 1 or -1 to the access's own counter. So a register does follow `Instruction.counted("store", y, n).then_add(n, 1).conditional()`.
-- Any other register that follows a counter needs a load after a conditional change of it.
-
-### The calls
-| Call | What it does |
-|-|-|
-| `arrange(routine, registers, effort = 4)` | Chooses a layout. Returns the `code`, its `cost`, and the `declared_cost` of declaration order. |
-| `rewrite(routine, order, registers, effort = 4)` | Returns the code for an order of the variables that you choose. |
-| `listing(routine, code)` | Returns the layout and the code as text. |
-
-- A routine ([pass/routine.stet](pass/routine.stet)) starts at block 0, and may have any jumps. Each instruction uses at most one word: a scalar, a fixed element as in `Instruction.on("add", history, 3)`, an array at a run-time index, or an array at a counter plus an offset, as in `Instruction.counted("add", x, i, -1)` for x[i-1].
-- A counter is a whole number that never wraps, and may hold anything when the routine is called. An instruction may change one, after its access: `then_add` adds a fixed amount, and `then_set` gives it a value that the pass doesn't know. Mark every change, or the code will reach the wrong words. A second `then_add` or `then_set` on one instruction panics.
-- The code ([pass/code.stet](pass/code.stet)) has the same blocks and instructions, with a register, a step and perhaps a load for each access. Emit its `prologue` and each block's `preloads` too. If one of those has a `counter`, or an access's load is `:counted(number, counter)`, the load adds that counter's value at that moment. Each instruction keeps its `change` and its mark, `is_conditional`. Emit an access's load as an instruction of its own, with no condition. `code.layout.addresses` has each variable's first word.
-- A cost is the number of loads that run, by your blocks' frequencies and the routine's `calls`. Loads cost nothing in a block whose frequency is 0, so give it 1 if you still want it to have few.
-- A frequency is from 0 to 2^32 - 1, and a size or an effort from 1 to that. An offset or an amount can be that far from 0 either way. A number outside its type panics where you pass it, so scale a larger profile down first.
-- A routine that has no blocks, or names something that it doesn't have, fails with `Malformed`. A bad order fails with `NotAnOrder`.
-
-[demo/main.stet](demo/main.stet) arranges a biquad filter for two registers, and is a good file to start from:
-
-    stet build demo/main.stet -o tmp/demo && tmp/demo
-
-## How it searches
-It counts which variables are used one after another, joins the heaviest pairs into chains, and then improves the order and the choice of registers in turn, from more starts the more `effort` it has. It ends by choosing the registers afresh for the best order. Each outermost loop is searched alone, and its answer is fitted into the whole. The search is a heuristic, so it may miss the best answer, for declaration order too. The figures below were measured once, on small loops that were drawn at random.
-- Loops in a row cost what they do apart, if they have a block between them, and either you give the order or they share no scalars or fixed elements. Of 1,000 rows of ten loops, five cost more, by 3% at most, and none did in declaration order.
-  - Where loops share scalars, the busiest lays them out, unless a search of the whole routine does better. Rows of ten loops on the same six scalars cost 27% more than apart with two registers, and 54% more with three. Some of that can't be helped, since one layout has to serve them all.
-  - **Loops that have one outer loop, or run straight into each other, are searched as one,** and can keep loads that each would lose alone. With ten in an outer loop, they cost 9% more than apart with two registers, 42% more with three, and 2.3 times as much with four, or 9 times in declaration order. The worst that was seen cost 75,200, where 200 would do.
-- A loop that uses its words in turn gets a register for each two neighbors, if there are enough. Other orders of use can still keep a needless load. In loops of nine accesses to eight scalars, in declaration order, that happened to 5 of 200 with three registers, and to none with two or four.
-- Where a rare path and the usual ones want different addresses from a branch, the rare one gets the load. But it decides one branch at a time. With one register, loops with several ifs and switches cost 1% more than the best code in all, or 3% with a counter, and the worst of 2,000 cost 651 in place of 351.
-- A spare register never costs loads, up to a limit. The pass also searches with each smaller number of registers from 1 to 8, and keeps the cheapest code. So 256 registers never lose to 8, but may lose to 9. More `effort` can give a worse answer.
-- Where several successors of a branch begin their use of a register at the same word, as the cases of a switch may, their loads move together if that makes the code cheaper. That doesn't find the best code for every switch:
-  - It tries all of those successors, and those that no other block jumps to, but no other choice among them.
-  - It only counts a successor that uses the register in its own block, and takes one branch at a time. So loads may stay in the arms of a chain of ifs, or in cases that begin with an empty block.
-  - To keep the time linear, a load may stay in a loop of dozens of blocks, and a few cases may keep theirs in a switch that has dozens of others.
-
-With counters, it also follows each register along with its counter, across blocks and around loops. It searches the routine with plain indexes as well, and keeps the cheaper code. It falls short in these ways:
-- A register only steps just after an access. So if a path skips the access, and the counter still moves, that path needs a load. Give it a block, even an empty one, or the load stays on the usual path. A stride of 2 needs two accesses.
-- It shares the registers by the usual path through each loop, and misses some ways in which a second register could spare a side path its load. One loop with three switches cost 2,000 in place of 1,551.
-- It doesn't know that two counters move together, and counted accesses don't draw their arrays together in the layout.
-
-It isn't told the conditions, so it doesn't know when two conditional instructions run together, or when just one of them does.
-
-`arrange` took these times on the routines in bench/, with the default effort. Those without counters have a variable for every eight accesses, and "many ifs" is one loop of ifs with elses, whose blocks have one access each. The larger ones ran three at a time, on a machine whose speed varies by up to two times.
-
-| Routine | Accesses | 1 register | 2 | 4 | 8 | 256 |
-|-|-|-|-|-|-|-|
-| Straight line | 1,000 | 12 ms | 54 ms | 140 ms | 270 ms | |
-| | 10,000 | 0.2 s | 0.5 s | 1.6 s | 3.6 s | 5.4 s |
-| | 100,000 | 5 s | 9 s | 24 s | 55 s | |
-| Nested loops | 1,000 | 8 ms | 83 ms | 250 ms | 1.3 s | |
-| | 10,000 | 0.2 s | 0.9 s | 4.6 s | 14 s | 39 s |
-| | 100,000 | 4 s | 11 s | 45 s | 4 min | |
-| Wide switch | 1,000 | 21 ms | 150 ms | 460 ms | 1.9 s | |
-| | 10,000 | 0.3 s | 1.4 s | 4.5 s | 14 s | 49 s |
-| | 100,000 | 7 s | 33 s | 81 s | 4 min | |
-| Many ifs | 1,000 | 19 ms | 110 ms | 480 ms | 1.6 s | |
-| | 10,000 | 0.4 s | 1.8 s | 8.6 s | 23 s | 167 s |
-| | 100,000 | 8 s | 42 s | 127 s | 9 min | |
-| Loops with counters | 1,000 | 17 ms | 240 ms | 890 ms | 3.4 s | |
-| | 10,000 | | | | 64 s | 179 s |
-| | 100,000 | | 84 s | 6 min | | |
-
-The work grows about linearly with the routine's size and with the effort, so lower the effort if you're in a hurry. The largest routines take up to three times as long for each access, and up to 580 MB. With 8 registers, `rewrite` takes about a sixth as long as `arrange`. Counters take up to twice as long as plain indexes, and marking a third of the instructions as conditional adds up to two thirds.
+- Any other register that follows a counter needs a load after a conditional instruction sets it, or adds anything but 0 to it.
 
 ## What's proved, and what's only tested
 The proofs are about the processor that [pass/processor.stet](pass/processor.stet) defines. The pass doesn't read your operations, so these are up to you:
@@ -291,14 +261,90 @@ The proofs are about the processor that [pass/processor.stet](pass/processor.ste
 **Checked at run time,** and not proved: that the pass's own indexes are in range, and that its numbers don't overflow. If one were wrong, it would panic and return no code. So the proof that a sensible routine always gets code stops there. Routines with arbitrary jumps are tested, at over 10,000 blocks, with up to 256 registers, and with the largest sizes and frequencies. Their code is run on a separate model of the processor.
 
 **Only tested:**
-- How few loads it finds. On the small straight runs that are tested, it matches a search of every layout and choice of registers, though with two or three registers it misses on about one in twelve others like them. On 120 larger routines, with loops, branches and switches, its total costs have to stay within 2% of those in [tests/quality.tests](tests/quality.tests).
-- That loops in a row cost no more than apart, that words in turn need no load in their loop, and that a rare path gets the load. Each is tested on a hundred or more drawn routines.
-- That a register follows a counter at all, and how well. Small routines have to get their exact costs, some of them also when they're repeated 50 or 10,000 times, and 60 made-up loops have to stay within 2% of recorded totals.
-- How few loads it finds around conditional instructions. Small loops have to get their exact costs, and 30 straight runs have to match a search of every layout and choice of registers.
-- That a mark doesn't change which reason is given, where a routine has several faults.
-- That plain indexes are still no cheaper if you also drop the counters and their changes. The proof leaves those in.
-- That loads move together where that's cheaper. With one register, 1,000 small switches are compared with a model that tries each set of the cases that begin at one word.
-- How good `declared_cost` is, for the same reason. It's what this search makes of declaration order, so the best possible code for that order can cost less than `arrange`'s.
-- That more `effort` finds cheaper code on the whole. It's only proved that each search for a layout makes at least one start for each unit.
-- That `declare`, `declare_counter` and the calls that make an `Instruction`, including `conditional`, `then_add` and `then_set`, build what you ask for. The proofs start from the routine that's built.
-- The listing, and the wording of the refusals.
+- The search finds few loads. On the small straight runs that are tested, it matches a search of every layout and choice of registers. On 120 larger routines, with loops, branches and switches, its total costs have to stay within 2% of those in [tests/quality.tests](tests/quality.tests). That goes for `declared_cost` too.
+- Loops in a row cost no more than apart, words in turn need no load in their loop, and a rare path gets the load. Each is tested on a hundred or more drawn routines.
+- A register follows a counter. Small routines have to get their exact costs, some of them also when they're repeated 50 or 10,000 times, and 60 made-up loops have to stay within 2% of recorded totals.
+- The search finds few loads around conditional instructions. Small loops have to get their exact costs, and 30 straight runs have to match a search of every layout and choice of registers.
+- A mark doesn't change which reason is given, where a routine has several faults.
+- Plain indexes are still no cheaper if you also drop the counters and their changes. The proof leaves those in.
+- Loads move together where that's cheaper. With one register, 1,000 small switches are compared with a model that tries each set of the cases that begin at one word.
+- More `effort` finds cheaper code on the whole. It's only proved that each search for a layout makes at least one start for each unit.
+- `declare`, `declare_counter` and the calls that make an `Instruction`, including `conditional`, `then_add` and `then_set`, build what you ask for. The proofs start from the routine that's built.
+- The listing shows the code, and each refusal is worded as it should be.
+- The three programs on this page print just what it shows.
+
+## How it searches
+The pass counts which variables are used one after another, and joins the heaviest pairs into chains. It then improves the order and the choice of registers in turn, from more starts the more `effort` it has. It ends by choosing the registers afresh for the best order.
+- Each outermost loop is searched alone, and its answer is fitted into the whole. Where loops share scalars, the busiest lays them out, unless a search of the whole routine does better.
+- A loop that uses its words in turn gets a register for each two neighbors, if there are enough.
+- A load moves back to earlier blocks wherever it then runs less often. Where a rare path and the usual ones want different addresses from a branch, the rare one gets the load.
+- Where several successors of a branch begin their use of a register at the same word, as the cases of a switch may, their loads move together if that makes the code cheaper.
+- A register follows a counter across blocks and around loops, where free steps keep up with it and the frequencies say that the register can be spared.
+- The pass also searches with each smaller number of registers from 1 to 8, and with counted accesses as plain indexes, and keeps the cheapest code.
+
+## Where the search falls short
+The search is a heuristic, so it may miss the best answer. The figures below were measured once, mostly on small loops that were drawn at random.
+
+**In any routine**
+- With two or three registers, it misses the best code on about one small straight run in twelve.
+- `declared_cost` is what this search makes of declaration order, so the best possible code for that order can cost less than `arrange`'s.
+- More `effort` can give a worse answer.
+- A spare register never costs loads, but only up to a limit. So 256 registers never lose to 8, but may lose to 9.
+
+**In loops**
+- **Loops that have one outer loop, or run straight into each other, are searched as one,** and can keep loads that each would lose alone. With ten in an outer loop, they cost 9% more than apart with two registers, 42% more with three, and 2.3 times as much with four, or 9 times in declaration order. The worst that was seen cost 75,200, where 200 would do.
+- Loops in a row nearly always cost what they do apart, if they have a block between them, and either you give the order or they share no scalars or fixed elements. Of 1,000 rows of ten loops, five cost more, by 3% at most, and none did in declaration order.
+- Rows of ten loops on the same six scalars cost 27% more than apart with two registers, and 54% more with three. Some of that can't be helped, since one layout has to serve them all.
+- A loop that doesn't use its words in turn can keep a needless load. In loops of nine accesses to eight scalars, in declaration order, that happened to 5 of 200 with three registers, and to none with two or four.
+- The pass adds no blocks, since a new block needs a jump, whose cost it doesn't know. So where a loop is entered straight from another loop, or from a block that runs as often as it does, a load may have to stay in it, unless you put an empty block between them. Two loops that cost 1,001 without that block cost 2 with it.
+
+**At branches**
+- It decides which path gets a load one branch at a time. With one register, loops with several ifs and switches cost 1% more than the best code in all, or 3% with a counter, and the worst of 2,000 cost 651 in place of 351.
+- To move loads together, it tries all of the successors that begin at one word, and those of them that no other block jumps to, but no other choice among them.
+- It only counts a successor that uses the register in its own block, and takes one branch at a time. So loads may stay in the arms of a chain of ifs, or in cases that begin with an empty block.
+- To keep the time linear, a load may stay in a loop of dozens of blocks, and a few cases may keep theirs in a switch that has dozens of others.
+
+**With counters and conditions**
+- A register only steps just after an access. So if a path skips the access, and the counter still moves, that path needs a load. Give it a block, even an empty one, or the load stays on the usual path. A stride of 2 needs two accesses.
+- It shares the registers by the usual path through each loop, and misses some ways in which a second register could spare a side path its load. One loop with three switches cost 2,000 in place of 1,551.
+- It doesn't know that two counters move together, and counted accesses don't draw their arrays together in the layout.
+- It isn't told the conditions, so it doesn't know when two conditional instructions run together, or when just one of them does.
+
+## How long it takes
+`arrange` took these times on the routines in bench/, with the default effort. Those without counters have a variable for every eight accesses, and "many ifs" is one loop of ifs with elses, whose blocks have one access each. The larger ones ran three at a time, on a machine whose speed varies by up to two times.
+
+| Routine | Accesses | 1 register | 2 | 4 | 8 | 256 |
+|-|-|-|-|-|-|-|
+| Straight line | 1,000 | 12 ms | 54 ms | 140 ms | 270 ms | |
+| | 10,000 | 0.2 s | 0.5 s | 1.6 s | 3.6 s | 5.4 s |
+| | 100,000 | 5 s | 9 s | 24 s | 55 s | |
+| Nested loops | 1,000 | 8 ms | 83 ms | 250 ms | 1.3 s | |
+| | 10,000 | 0.2 s | 0.9 s | 4.6 s | 14 s | 39 s |
+| | 100,000 | 4 s | 11 s | 45 s | 4 min | |
+| Wide switch | 1,000 | 21 ms | 150 ms | 460 ms | 1.9 s | |
+| | 10,000 | 0.3 s | 1.4 s | 4.5 s | 14 s | 49 s |
+| | 100,000 | 7 s | 33 s | 81 s | 4 min | |
+| Many ifs | 1,000 | 19 ms | 110 ms | 480 ms | 1.6 s | |
+| | 10,000 | 0.4 s | 1.8 s | 8.6 s | 23 s | 167 s |
+| | 100,000 | 8 s | 42 s | 127 s | 9 min | |
+| Loops with counters | 1,000 | 17 ms | 240 ms | 890 ms | 3.4 s | |
+| | 10,000 | | | | 64 s | 179 s |
+| | 100,000 | | 84 s | 6 min | | |
+
+The work grows about linearly with the routine's size and with the effort, so lower the effort if you're in a hurry. The largest routines take up to three times as long for each access, and up to 580 MB. With 8 registers, `rewrite` takes about a sixth as long as `arrange`. Counters take up to twice as long as plain indexes, and marking a third of the instructions as conditional adds up to two thirds.
+
+## Working on the package
+A change has to pass `stet prove --thorough` and `stet test --thorough --scripts`. While you work, `stet test --optimized` is quicker.
+
+The calls and their claims are in [stepping.stet](stepping.stet). The search is in pass/, where each of these layers calls the ones below it.
+
+| Modules | What they do |
+|-|-|
+| cheapest | It tries each number of registers, and plain indexes, and keeps the cheapest code. |
+| apart, loop_search, loops | They search each loop alone, and join the answers. |
+| search | It runs the rounds for one routine or loop. |
+| pairs, chains, polish | They choose an order for the variables. |
+| share, split, rings, tracks, traces | They choose a register for each access. |
+| carry, region, groups, votes, requests, passage | They move loads between blocks, and price the result. |
+
+pass/emit.stet writes the code for a choice, and pass/check.stet checks it. The tests build their routines with [tests/samples.tests](tests/samples.tests), and [tests/checked.tests](tests/checked.tests) runs each call's code on the model in [tests/machine.tests](tests/machine.tests).
