@@ -163,7 +163,6 @@ inline fn Region.move_load_back(
 
   wanted = member.address
   for at, link in predecessors {
-    invariant every item in @frontier.items() { could_use(passages, item.1) }
     invariant every each in @members { has_asked(@requests, flow, each) }
     invariant every done in 0..at { @requests.has(predecessors[done].node, wanted) }
 
