@@ -79,7 +79,7 @@ fn saving(flow: Flow, passages: [Passage]) -> Int {
 }
 
 // Moves one register's loads. A load that moves can get in the way of a group that would have
-// gained more, and the other way around. So this tries up to three orders, and keeps the earliest
+// gained more, and the other way around. So this makes up to three attempts, and keeps the earliest
 // that gains most: single loads first, groups first, and the better of those for each loop.
 fn hoist(edit region: Region, flow: Flow, edit passages: List<Passage>) {
   proved require is_carried(passages, flow)
@@ -99,7 +99,7 @@ fn hoist(edit region: Region, flow: Flow, edit passages: List<Passage>) {
   if take mixed is some(attempt) and attempt.gain > gain { passages = attempt.passages }
 }
 
-// A register's passages with the loads moved in some other order, and how many that saves.
+// A register's passages once its loads have moved, and how many loads that saves.
 data Attempt { passages: List<Passage>, gain: Int }
 
 // Returns none if no group gains by going first.
@@ -123,7 +123,7 @@ fn try_groups_first(
 }
 
 // Lets the groups go first in just those loops where that did better. Returns none if the loops
-// agree on which order is better.
+// agree on which should go first.
 fn try_mixed(
   edit region: Region,
   flow: Flow,
